@@ -2,6 +2,8 @@
 // fraction has an inverse.
 import big { Nat }
 
+part proofs/fraction
+
 pub type Fraction { pub readonly numerator: Nat, pub readonly denominator: Nat }
   claim @numerator.value() > 0 and @denominator.value() > 0
 
