@@ -47,6 +47,42 @@ pub proof fn ratio_is_unique(a: Fraction, r: Fraction, s: Fraction, b: Fraction)
   scaling_keeps_order(r.top() * s.bottom(), s.top() * r.bottom(), b.top() * a.bottom())
 }
 
+// If a = r × b, then k × a = r × (k × b).
+pub proof fn scaling_keeps_ratio(
+  a: Fraction,
+  r: Fraction,
+  b: Fraction,
+  k: Fraction,
+  ka: Fraction,
+  kb: Fraction,
+) {
+  require is_product(a, r, b), is_product(ka, k, a), is_product(kb, k, b)
+  claim is_product(ka, r, kb)
+
+  multiply_product(ka, k, a, r.bottom() * kb.bottom() * b.bottom())
+  multiply_product(a, r, b, k.top() * ka.bottom() * kb.bottom())
+  multiply_product(kb, k, b, r.top() * a.bottom() * ka.bottom())
+  cancel_product(ka, r, kb, k.bottom() * a.bottom() * b.bottom())
+}
+
+// If k × a is wanted, and what's wanted is r × b, then k × a = r × b.
+pub proof fn scaling_reaches(
+  ka: Fraction,
+  wanted: Fraction,
+  k: Fraction,
+  a: Fraction,
+  r: Fraction,
+  b: Fraction,
+) {
+  require is_product(ka, k, a), is_product(wanted, k, a), is_product(wanted, r, b)
+  claim is_product(ka, r, b)
+
+  multiply_product(ka, k, a, r.bottom() * b.bottom() * wanted.bottom())
+  multiply_product(wanted, k, a, ka.bottom() * r.bottom() * b.bottom())
+  multiply_product(wanted, r, b, k.bottom() * a.bottom() * ka.bottom())
+  cancel_product(ka, r, b, k.bottom() * a.bottom() * wanted.bottom())
+}
+
 // Multiplies both sides of the equation that says product = a × b.
 proof fn multiply_product(product: Fraction, a: Fraction, b: Fraction, factor: Int) {
   require is_product(product, a, b)
