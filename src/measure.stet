@@ -1,0 +1,93 @@
+// The four kinds of measure, and the units that each is told in.
+import ./fraction { Fraction }
+
+// The last three columns are the words in "is as tall as" and "must be as tall as".
+pub table Measure | verb: Str | plain_verb: Str | adverb: Str {
+  height          | "is"      | "be"            | "tall"
+  weight          | "weighs"  | "weigh"         | "much"
+  speed           | "goes"    | "go"            | "fast"
+  time            | "takes"   | "take"          | "long"
+}
+
+// A unit is top / bottom of its measure's base unit: a foot, a pound, a foot a second or a second.
+// The jackalope picks among those marked `is_spoken`, and prefers the earlier ones.
+pub table Unit | measure: Measure | top: Int | bottom: Int | is_spoken: Bool | singular: Str
+    | plural: Str | aliases: Str {
+  mile       | :height | 5280          | 1          | true  | "mile"              | "miles"              | "mi"
+  yard       | :height | 3             | 1          | false | "yard"              | "yards"              | "yd"
+  foot       | :height | 1             | 1          | true  | "foot"              | "feet"               | "ft"
+  hand       | :height | 1             | 3          | false | "hand"              | "hands"              | ""
+  inch       | :height | 1             | 12         | true  | "inch"              | "inches"             | ""
+  kilometer  | :height | 1_250_000     | 381        | true  | "kilometer"         | "kilometers"         | "km kilometre kilometres"
+  meter      | :height | 1250          | 381        | true  | "meter"             | "meters"             | "m metre metres"
+  centimeter | :height | 25            | 762        | true  | "centimeter"        | "centimeters"        | "cm centimetre centimetres"
+  ton        | :weight | 2000          | 1          | true  | "ton"               | "tons"               | ""
+  pound      | :weight | 1             | 1          | true  | "pound"             | "pounds"             | "lb lbs"
+  ounce      | :weight | 1             | 16         | true  | "ounce"             | "ounces"             | "oz"
+  kilogram   | :weight | 100_000_000   | 45_359_237 | true  | "kilogram"          | "kilograms"          | "kg kilo kilos"
+  gram       | :weight | 100_000       | 45_359_237 | true  | "gram"              | "grams"              | "g"
+  mph        | :speed  | 22            | 15         | true  | "mile an hour"      | "miles an hour"      | "mph"
+  fps        | :speed  | 1             | 1          | true  | "foot a second"     | "feet a second"      | "ft/s"
+  fpm        | :speed  | 1             | 60         | true  | "foot a minute"     | "feet a minute"      | ""
+  kph        | :speed  | 3125          | 3429       | true  | "kilometer an hour" | "kilometers an hour" | "kph km/h"
+  ipd        | :speed  | 1             | 1_036_800  | true  | "inch a day"        | "inches a day"       | ""
+  century    | :time   | 3_153_600_000 | 1          | false | "century"           | "centuries"          | ""
+  year       | :time   | 31_536_000    | 1          | true  | "year"              | "years"              | ""
+  month      | :time   | 2_628_000     | 1          | false | "month"             | "months"             | ""
+  week       | :time   | 604_800       | 1          | false | "week"              | "weeks"              | ""
+  day        | :time   | 86_400        | 1          | true  | "day"               | "days"               | ""
+  hour       | :time   | 3600          | 1          | true  | "hour"              | "hours"              | "hr hrs"
+  minute     | :time   | 60            | 1          | true  | "minute"            | "minutes"            | "min mins"
+  second     | :time   | 1             | 1          | true  | "second"            | "seconds"            | "sec secs"
+}
+
+pub fn Unit.named(word: Str) -> Unit? {
+  for unit in Unit.all {
+    if word == unit.singular or word == unit.plural or unit.aliases.words().has(word) {
+      return unit
+    }
+  }
+
+  none
+}
+
+fn Unit.size(self) -> Fraction { Fraction(@top, @bottom) }
+
+pub data Amount { count: Fraction, unit: Unit }
+
+// Returns the amount in its measure's base unit.
+pub fn Amount.size(self) -> Fraction { @count.times(@unit.size()) }
+
+// Tells a size in the unit that reads best. The size itself is never rounded.
+pub fn Amount.of(measure: Measure, size: Fraction) -> Amount {
+  claim result.unit.measure == measure
+
+  choices = Unit.all
+    .filter(unit => unit.measure == measure and unit.is_spoken)
+    .map(unit => Amount { count: size.over(unit.size()), unit })
+  choices.min_by(amount => awkwardness(amount.count)) else panic("each measure has a spoken unit")
+}
+
+// Halves, thirds and quarters read as easily as whole numbers do. Other counts go by their length.
+fn awkwardness(count: Fraction) -> Int {
+  is_simple = count.denominator.to_u64() is some(parts) and parts <= 4
+  digits = count.numerator.bit_length() + count.denominator.bit_length()
+  if is_simple and not count.is_below_one() {
+    0
+  } else if count.is_below_one() {
+    digits + 8
+  } else {
+    digits
+  }
+}
+
+pub Amount is Shown {
+  fn text(self) -> Text {
+    if @count.is_below_one() {
+      article = if @unit is :inch | :ounce | :hour | :ipd { "an" } else { "a" }
+      return "{@count} of {article} {@unit.singular}"
+    }
+
+    "{@count} {if @count.is_one() { @unit.singular } else { @unit.plural }}"
+  }
+}
