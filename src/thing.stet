@@ -1,0 +1,122 @@
+// The things that boasts are about, and how the jackalope says their names.
+import unicode
+import ./noun
+
+// Which form of a verb goes with a name.
+pub type Person = singular | plural | player | jackalope
+
+// Two names for one thing have the same `key`. The name is in the jackalope's words, so the
+// player's "my horse" is "your horse". A kind of thing can be counted, and so has a `plural`.
+// A key's parts are set off by tabs, which no word contains.
+pub data Thing { key: Text, name: Text, person: Person = :singular, plural: Text? = none }
+
+pub const player = Thing { key: "\tplayer", name: "you", person: :player }
+pub const jackalope = Thing { key: "\tjackalope", name: "I", person: :jackalope }
+
+// Makes a thing from the words that the player used, such as "my horse" or "a bale of hay".
+pub fn Thing.named(words: [Text]) -> Thing? {
+  parts = split_at_owners(words)
+  var thing = try first_part(try parts.first())
+  for owned in parts[1..] { thing = thing.owning(owned) }
+  thing
+}
+
+// Splits "my horse's left ear" into "my horse" and "left ear".
+fn split_at_owners(words: [Text]) -> List<List<Text>> {
+  var parts = List<List<Text>>(), current = List<Text>()
+  for at, word in words {
+    owner = word.strip_suffix("'s") else word.strip_suffix("'S") else word.trim_suffix("'")
+    is_owner = 0 < owner.size < word.size and at < words.size - 1
+    current.push(if is_owner { owner } else { word })
+    if is_owner or at == words.size - 1 { parts.push(replace(edit current, [])) }
+  }
+
+  parts
+}
+
+fn first_part(words: [Text]) -> Thing? {
+  rest = try words.slice(1, words.size)
+  first = unicode.lower(words[0])
+  if rest.is_empty() {
+    match first[..] {
+      "i" | "me" | "myself" => return player
+      "you" | "yourself" | "jackalope" => return jackalope
+      "a" | "an" | "the" | "my" | "our" | "your" => return none
+      else => {}
+    }
+  }
+
+  match first[..] {
+    "my" | "our" => player.owning(rest)
+    "your" => jackalope.owning(rest)
+    "a" | "an" => Thing { ..Thing.counted(rest), name: "{first} {rest.join(" ")}" }
+    "the" if key_of(rest) == "jackalopes" => jackalope
+    "the" => Thing { key: key_of(rest), name: "the {rest.join(" ")}", person: person_of(rest) }
+    else => {
+      is_proper = first != words[0]
+      person = if is_proper { Person.singular } else { person_of(words) }
+      Thing { key: key_of(words), name: words.join(" "), person }
+    }
+  }
+}
+
+// Makes a kind of thing from the words that follow a number, such as "bales of hay".
+pub fn Thing.counted(words: [Text]) -> Thing {
+  require not words.is_empty()
+
+  one = with_head(words, noun.singular)
+  article = if "aeiouAEIOU".has(one[0]) { "an" } else { "a" }
+  Thing { key: key_of(words), name: "{article} {one}", plural: with_head(words, noun.plural) }
+}
+
+// Returns the thing that belongs to this one, such as "your horse's breakfast".
+pub fn Thing.owning(self, words: [Text]) -> Thing {
+  require not words.is_empty()
+
+  name = "{@possessive()} {words.join(" ")}"
+  Thing { key: "{@key}\t{key_of(words)}", name, person: person_of(words) }
+}
+
+pub fn Thing.possessive(self) -> Text {
+  match @person {
+    :player => "your"
+    :jackalope => "my"
+    :plural if @name.ends_with("s") => "{@name}'"
+    :singular | :plural => "{@name}'s"
+  }
+}
+
+// The name as it's said anywhere but before the verb.
+pub fn Thing.object(self) -> Str {
+  if @person is :jackalope { "me" } else { @name }
+}
+
+// Finds the word that takes the plural, which is "bale" in "big bale of hay".
+fn head_of(words: [Text]) -> Int {
+  for at in 1..words.size {
+    if ["of", "in", "on", "to", "from", "with"].has(unicode.lower(words[at])) { return at - 1 }
+  }
+
+  words.size - 1
+}
+
+fn person_of(words: [Text]) -> Person {
+  if noun.is_plural(unicode.lower(words[head_of(words)])) { :plural } else { :singular }
+}
+
+fn key_of(words: [Text]) -> Text { unicode.lower(with_head(words, noun.key)) }
+
+// Joins the words, with the head in another form.
+fn with_head(words: [Text], form: fn(Str) -> Text) -> Text {
+  var changed = copy words
+  edit head = changed[head_of(words)]
+  lower = unicode.lower(head)
+  formed = form(lower)
+  head = if lower == head { formed } else { capitalized(formed) }
+  changed.join(" ")
+}
+
+pub fn capitalized(text: Str) -> Text {
+  first = unicode.first_graphemes(text, 1)
+  unicode.upper(first) + text[first.size..]
+}
