@@ -1,0 +1,132 @@
+// What a boast says, as an equation and in the jackalope's words.
+import ./fraction { Fraction }
+import ./measure { Amount, Measure }
+import ./thing { Thing }
+
+// One measure of one thing, such as the horse's height.
+pub data Quantity { thing: Thing, measure: Measure }
+
+pub type Span = Amount where it.unit.measure is :time
+
+// A comparison has one measure for both of its sides, and an amount gets its measure from its unit,
+// so neither can mix two. Only the last two cases join measures, and they name the units that do
+// it.
+pub type Predicate =
+  | compared(measure: Measure, times: Fraction, other: Thing)  // is as tall as 3 barns
+  | measured(Amount)  // is 90 feet tall
+  | rated(amount: Amount, per: Amount, other: Thing)  // takes 1 minute for every 2 feet of a barn
+  | covers(times: Fraction, other: Thing, span: Span)  // covers 3 barns in 1 minute
+
+pub data Boast { subject: Thing, predicate: Predicate }
+
+// Says that left = ratio × right, in base units. With no right side, it says that left = ratio.
+pub data Equation { left: Quantity, ratio: Fraction, right: Quantity? }
+
+pub fn Boast.measure(self) -> Measure {
+  match @predicate {
+    :compared(measure, _, _) => measure
+    :measured(amount) | :rated(amount, _, _) => amount.unit.measure
+    :covers(_, _, _) => :speed
+  }
+}
+
+pub fn Boast.equation(self) -> Equation {
+  // It takes a rate to tie one measure to another.
+  claim if result.right is some(right) and right.measure != result.left.measure {
+    @predicate is :rated(_, _, _) | :covers(_, _, _)
+  }
+
+  left = Quantity { thing: @subject, measure: @measure() }
+  match @predicate {
+    :compared(measure, times, other) => Equation {
+      left,
+      ratio: times,
+      right: Quantity { thing: other, measure },
+    }
+    :measured(amount) => Equation { left, ratio: amount.size(), right: none }
+    :rated(amount, per, other) => Equation {
+      left,
+      ratio: amount.size().over(per.size()),
+      right: Quantity { thing: other, measure: per.unit.measure },
+    }
+    :covers(times, other, span) => Equation {
+      left,
+      ratio: times.over(span.size()),
+      right: Quantity { thing: other, measure: :height },
+    }
+  }
+}
+
+// Returns the same boast with its figure changed, so that its equation has this ratio.
+pub fn Boast.with_ratio(self, ratio: Fraction) -> Boast {
+  claim result.measure() == @measure()
+
+  predicate: Predicate = match @predicate {
+    :compared(measure, _, other) => :compared(measure, ratio, other)
+    :measured(amount) => :measured(Amount.of(amount.unit.measure, ratio))
+    :rated(amount, per, other) =>
+      :rated(Amount.of(amount.unit.measure, ratio.times(per.size())), per, other)
+    :covers(_, other, span) => :covers(ratio.times(span.size()), other, span)
+  }
+
+  Boast { subject: @subject, predicate }
+}
+
+// Says it as a fact: "your horse is as tall as 3 barns".
+pub fn Boast.stated(self) -> Text {
+  (third_person, plain) = @verbs()
+  verb = match @subject.person {
+    :singular => third_person
+    :jackalope if plain == "be" => "am"
+    :plural | :player if plain == "be" => "are"
+    :plural | :player | :jackalope => plain
+  }
+
+  "{@subject.name} {verb} {@complement()}"
+}
+
+// Says it as a conclusion: "your horse must be as tall as 3 barns".
+pub fn Boast.concluded(self) -> Text { "{@subject.name} must {@verbs().1} {@complement()}" }
+
+fn Boast.verbs(self) -> (Str, Str) {
+  if @predicate is :covers(_, _, _) { return ("covers", "cover") }
+  (@measure().verb, @measure().plain_verb)
+}
+
+fn Boast.complement(self) -> Text {
+  match @predicate {
+    :compared(measure, times, other) => comparison_text(measure.adverb, times, other)
+    :measured(amount) => amount_text(amount)
+    :rated(amount, per, other) => {
+      "{amount_text(amount)} for every {per} of {other.possessive()} {per.unit.measure.name}"
+    }
+    :covers(times, other, span) => "{distance_text(times, other)} in {span}"
+  }
+}
+
+fn amount_text(amount: Amount) -> Text {
+  if amount.unit.measure is :height { "{amount} tall" } else { "{amount}" }
+}
+
+fn comparison_text(adverb: Str, times: Fraction, other: Thing) -> Text {
+  if other.plural is some(plural) and times.is_above_one() {
+    return "as {adverb} as {times} {plural}"
+  }
+
+  likeness = "as {adverb} as {other.object()}"
+  if times.is_one() { return likeness }
+  if times == Fraction(2) { return "twice {likeness}" }
+  if times == Fraction(1, 2) { return "half {likeness}" }
+  if times.is_below_one() { "{times} {likeness}" } else { "{times} times {likeness}" }
+}
+
+fn distance_text(times: Fraction, other: Thing) -> Text {
+  height = "the height of {other.object()}"
+  if times.is_one() { return height }
+  if times.is_below_one() { return "{times} of {height}" }
+  if other.plural is some(plural) {
+    "the height of {times} {plural}"
+  } else {
+    "{times} times {height}"
+  }
+}
