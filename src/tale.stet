@@ -1,0 +1,93 @@
+// The boasts that stand, by number and by name. The ledger does their arithmetic.
+import ./boast { Boast, Predicate, Quantity }
+import ./chain { Chain, Link, Unknown }
+import ./ledger { Ledger }
+import ./measure { Amount, Measure }
+import ./thing { Thing }
+
+pub type Teller = player | jackalope
+pub data Told { number: Int, teller: Teller, boast: Boast }
+
+// A conclusion, and the chain of boasts that proves it, in order.
+pub data Deduction { conclusion: Boast, chain: List<Told> }
+
+// The ledger's first unknown is the number one, which ties a quantity to a figure in units.
+const yardstick: Unknown = 0
+
+// `told` keeps every boast, even one that was refused or taken back. The ledger says which stand.
+// `quantities` says what each of the ledger's unknowns is, and has none for the yardstick.
+pub type Tale {
+  ledger: Ledger,
+  told: List<Told> = [],
+  quantities: List<Quantity?>,
+  unknowns: Map<(Text, Measure), Unknown> = Map(),
+}
+
+pub fn Tale.new() -> Tale {
+  var ledger = Ledger()
+  _ = ledger.add_unknown()
+  Tale { ledger, quantities: [none] }
+}
+
+// Gives a boast its number. It doesn't stand until it has been offered.
+pub fn Tale.hear(edit self, teller: Teller, boast: Boast) -> Told {
+  told = Told { number: @told.size + 1, teller, boast }
+  @told.push(told)
+  told
+}
+
+// Accepts a boast that was heard, or else returns what the standing boasts make of its figure.
+pub fn Tale.offer(edit self, told: Told) -> Deduction? {
+  equation = told.boast.equation()
+  left = @unknown_for(equation.left)
+  right = if equation.right is some(quantity) { @unknown_for(quantity) } else { yardstick }
+  against = try @ledger.offer(Link { number: told.number, left, ratio: equation.ratio, right })
+  Deduction { conclusion: told.boast.with_ratio(against.ratio), chain: @told_in(against.links) }
+}
+
+pub fn Tale.retract(edit self, number: Int) { @ledger.retract(number) }
+
+pub fn Tale.standing(self) -> List<Told> { @told_in(@ledger.links) }
+
+// Works out a quantity in units, or else against the same measure of another thing.
+pub fn Tale.deduce(self, quantity: Quantity, against: Thing?) -> Deduction? {
+  claim if result is some(found) { found.conclusion.measure() == quantity.measure }
+
+  measure = quantity.measure
+  chain = try @chain(quantity, against.map(thing => Quantity { thing, measure }))
+  predicate: Predicate = match against {
+    some(other) => :compared(measure, chain.ratio, other)
+    none => :measured(Amount.of(measure, chain.ratio))
+  }
+
+  Deduction {
+    conclusion: Boast { subject: quantity.thing, predicate },
+    chain: @told_in(chain.links),
+  }
+}
+
+// Works out what a boast's figure should be, by the boasts that stand.
+pub fn Tale.rework(self, boast: Boast) -> Deduction? {
+  equation = boast.equation()
+  chain = try @chain(equation.left, equation.right)
+  Deduction { conclusion: boast.with_ratio(chain.ratio), chain: @told_in(chain.links) }
+}
+
+fn Tale.chain(self, start: Quantity, end: Quantity?) -> Chain? {
+  @ledger.chain(try @find(start), try @find(end))
+}
+
+fn Tale.told_in(self, links: [Link]) -> List<Told> { links.map(link => @told[link.number - 1]) }
+
+fn Tale.find(self, quantity: Quantity?) -> Unknown? {
+  known = quantity else return yardstick
+  @unknowns.get((known.thing.key, known.measure))
+}
+
+fn Tale.unknown_for(edit self, quantity: Quantity) -> Unknown {
+  if @find(quantity) is some(unknown) { return unknown }
+  unknown = @ledger.add_unknown()
+  @quantities.push(quantity)
+  @unknowns[(quantity.thing.key, quantity.measure)] = unknown
+  unknown
+}

@@ -1,0 +1,57 @@
+import ./fraction { Fraction }
+import ./measure { Unit }
+
+fn kind(name: Str) -> Thing { Thing.counted([name]) }
+fn amount(count: Int, unit: Unit) -> Amount { Amount { count: Fraction(count), unit } }
+
+fn Tale.tell(edit self, subject: Str, predicate: Predicate) -> Deduction? {
+  @offer(@hear(:player, Boast { subject: kind(subject), predicate }))
+}
+
+fn Tale.answer(self, name: Str, measure: Measure, against: Thing? = none) -> Text? {
+  @deduce(Quantity { thing: kind(name), measure }, against).map(found => found.conclusion.stated())
+}
+
+fn ranch() -> Tale {
+  var tale = Tale()
+  expect tale.tell("horse", :compared(:height, Fraction(3), kind("barn"))) is none
+  expect tale.tell("barn", :measured(amount(10, :yard))) is none
+  tale
+}
+
+test "deduces a size that nobody stated, until a boast is taken back" {
+  var tale = ranch()
+  expect tale.answer("horse", :height) == "a horse is 90 feet tall"
+  expect tale.answer("barn", :height, kind("horse")) == "a barn is 1/3 as tall as a horse"
+
+  tale.retract(2)
+  expect tale.answer("horse", :height) is none
+  expect tale.standing().map(told => told.number) == [1]
+}
+
+test "a refusal gives the chain, and the figure that it leads to" {
+  var tale = ranch()
+  against = tale.tell("horse", :measured(amount(6, :foot))) else panic("it's refused")
+  expect against.conclusion.stated() == "a horse is 90 feet tall"
+  expect against.chain.map(told => told.number) == [1, 2]
+  expect tale.standing().size == 2
+}
+
+test "heights say nothing of any other measure" {
+  var tale = ranch()
+  measure = each(Measure.weight, Measure.speed, Measure.time)
+  expect tale.tell("barn", :measured(Amount.of(measure, Fraction(7)))) is none
+  expect tale.answer("horse", measure) is none
+    and tale.answer("horse", measure, kind("barn")) is none
+  expect tale.tell("horse", :compared(measure, Fraction(5), kind("barn"))) is none
+  expect tale.answer("horse", :height) == "a horse is 90 feet tall"
+}
+
+test "a rate carries a height over into a time or a speed" {
+  var tale = ranch()
+  expect tale.tell("breakfast", :rated(amount(1, :minute), amount(24, :inch), kind("horse")))
+    is none
+  expect tale.answer("breakfast", :time) == "a breakfast takes 45 minutes"
+  expect tale.tell("squirrel", :covers(Fraction(44), kind("horse"), amount(1, :minute))) is none
+  expect tale.answer("squirrel", :speed) == "a squirrel goes 45 miles an hour"
+}
