@@ -14,9 +14,10 @@ pub const player = Thing { key: "\tplayer", name: "you", person: :player }
 pub const jackalope = Thing { key: "\tjackalope", name: "I", person: :jackalope }
 
 // Makes a thing from the words that the player used, such as "my horse" or "a bale of hay".
-pub fn Thing.named(words: [Text]) -> Thing? {
+// `topic` is what "he" or "its" refers to.
+pub fn Thing.named(words: [Text], topic: Thing? = none) -> Thing? {
   parts = split_at_owners(words)
-  var thing = try first_part(try parts.first())
+  var thing = try first_part(try parts.first(), topic)
   for owned in parts[1..] { thing = thing.owning(owned) }
   thing
 }
@@ -34,14 +35,16 @@ fn split_at_owners(words: [Text]) -> List<List<Text>> {
   parts
 }
 
-fn first_part(words: [Text]) -> Thing? {
+fn first_part(words: [Text], topic: Thing?) -> Thing? {
   rest = try words.slice(1, words.size)
   first = unicode.lower(words[0])
   if rest.is_empty() {
     match first[..] {
       "i" | "me" | "myself" => return player
       "you" | "yourself" | "jackalope" => return jackalope
-      "a" | "an" | "the" | "my" | "our" | "your" => return none
+      "he" | "she" | "it" | "they" | "him" | "her" | "them" => return topic
+      "himself" | "herself" | "itself" => return topic
+      "a" | "an" | "the" | "my" | "our" | "your" | "his" | "its" | "their" => return none
       else => {}
     }
   }
@@ -49,6 +52,7 @@ fn first_part(words: [Text]) -> Thing? {
   match first[..] {
     "my" | "our" => player.owning(rest)
     "your" => jackalope.owning(rest)
+    "his" | "her" | "its" | "their" => (try topic).owning(rest)
     "a" | "an" => Thing { ..Thing.counted(rest), name: "{first} {rest.join(" ")}" }
     "the" if key_of(rest) == "jackalopes" => jackalope
     "the" => Thing { key: key_of(rest), name: "the {rest.join(" ")}", person: person_of(rest) }

@@ -32,3 +32,9 @@ test "an owner does make another thing" {
 expect named("my horse's breakfast") == named("my horse").owning(["breakfast"])
 expect named("my boots").person == :plural and named("James").person == :singular
 expect Thing.named([]) is none and Thing.named(["the"]) is none
+
+test "a pronoun stands for the topic" {
+  horse = named("my horse")
+  expect Thing.named(["He"], horse) == horse and Thing.named(["he"]) is none
+  expect Thing.named(["his", "ear's", "tip"], horse) == named("my horse's ear's tip")
+}

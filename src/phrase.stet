@@ -1,0 +1,137 @@
+// Reads the parts of a sentence: names, amounts, and counts of things.
+import ./fraction { Fraction }
+import ./measure { Amount, Measure, Unit }
+import ./number
+import ./thing { Thing }
+import ./words { Word, after, before, cut, skip }
+
+// Why a line wasn't understood.
+pub type Confusion =
+  | unclear
+  | not_positive
+  | wrong_unit(wanted: Measure, found: Unit)
+  | which_measure
+  | by_how_much
+  | vague_number
+  | unit_as_thing
+  | needs_clock
+  | who
+
+pub data AmountReading { amount: Amount, rest: [Word] }
+
+// What a thing is held up against: "three barns", or "90 feet".
+pub type Standard = things(count: Fraction, thing: Thing) | amount(Amount)
+
+// A name with one of these in it is more likely two boasts, or one that says more than was read.
+const joining_words = "as|than|times|and|or|but|plus|not|never|isn't|is|are|weighs|takes|for every"
+const vague_numbers = "several|many|some|a few|few|a lot|lots|no|dozens|hundreds|thousands|millions|a zillion|a gazillion|umpteen|about|almost|nearly|over|at least"
+const pronouns = "he|she|it|they|him|her|them|his|its|their"
+const determiners = "a|an|the|my|our|your|his|her|its|their|me|you|him|them"
+
+pub fn read_thing(words: [Word], topic: Thing?) -> Thing {
+  if topic is none and after(words, pronouns) is not none { fail Confusion.who }
+  Thing.named(name_words(words), topic) else fail Confusion.unclear
+}
+
+fn name_words(words: [Word]) -> List<Text> {
+  first = words.first() else fail Confusion.unclear
+  if after(words, vague_numbers) is not none { fail Confusion.vague_number }
+  if first.lower[0].is_digit() or cut(words, joining_words) is not none { fail Confusion.unclear }
+  if skip(words, "a|an") is [only] and Unit.named(only.lower) is not none {
+    fail Confusion.unit_as_thing
+  }
+
+  words.map(word => word.said)
+}
+
+pub fn read_standard(words: [Word], topic: Thing?) -> Standard {
+  plain = before(words, "stacked up|put together|end to end|combined") else words
+  if read_amount(plain) is some(reading) {
+    // Three tons of bricks weigh three tons, but a pound cake is a thing.
+    if reading.rest.is_empty() or after(reading.rest, "of") is not none {
+      return :amount(reading.amount)
+    }
+
+    if after(plain, "a|an") is none { fail Confusion.unclear }
+  }
+
+  (count, thing) = read_things(plain, topic)
+  :things(count, thing)
+}
+
+// Reads "my horse", "three barns", "half a barn" or "two of my horses".
+pub fn read_things(words: [Word], topic: Thing?) -> (Fraction, Thing) {
+  count = number.read(words) else return (Fraction(1), read_thing(words, topic))
+  rest = skip(count.rest, "of|times")
+  if after(rest, determiners) is not none or rest.any(word => word.lower.has('\'')) {
+    return (count.value, read_thing(rest, topic))
+  }
+
+  // A quarter horse is a whole one.
+  if count.value.is_below_one()
+      and after(words, "a|an") is not none
+      and rest.size == count.rest.size {
+    return (Fraction(1), read_thing(words, topic))
+  }
+
+  (count.value, Thing.counted(name_words(rest)))
+}
+
+// Reads the amount that the words begin with, such as "6 feet 2 inches" or "a mile a minute".
+pub fn read_amount(words: [Word]) -> AmountReading? {
+  first = try read_sum(words)
+  if first.amount.unit.measure is not :height { return first }
+  span = read_span(first.rest) else return first
+  speed = first.amount.size().over(span.amount.size())
+  AmountReading { amount: Amount.of(:speed, speed), rest: span.rest }
+}
+
+// Reads the time that a distance is covered in: "an hour", "per second" or "in 3 minutes".
+pub fn read_span(words: [Word]) -> AmountReading? {
+  rest = try after(words, "a|an|per|every|each|in")
+  span = read_sum(rest) else try read_unit(Fraction(1), rest)
+  if span.amount.unit.measure is :time { span } else { none }
+}
+
+fn read_sum(words: [Word]) -> AmountReading? {
+  var sum = try read_term(words)
+  measure = sum.amount.unit.measure
+  while read_term(skip(sum.rest, "and")) is some(term) {
+    // "3 hours a day" isn't a sum.
+    if term.amount.unit.measure != measure or after(sum.rest, "a|an") is not none { break }
+    sum = AmountReading {
+      amount: Amount.of(measure, sum.amount.size().plus(term.amount.size())),
+      rest: term.rest,
+    }
+  }
+
+  sum
+}
+
+fn read_term(words: [Word]) -> AmountReading? {
+  if number.read(words) is some(count) {
+    return read_unit(
+      count.value,
+      skip(count.rest, if count.value.is_below_one() { "of an|of a|an|a" } else { "of" }),
+    )
+  }
+
+  read_unit(Fraction(1), try after(words, "a|an"))
+}
+
+// Reads a unit, and the end of "a mile and a half".
+fn read_unit(count: Fraction, words: [Word]) -> AmountReading? {
+  from words
+
+  unit = try Unit.named((try words.first()).lower)
+  if after(words[1..], "and") is some(more)
+      and number.read_part(more) is some(extra)
+      and read_term(more) is none {
+    return AmountReading {
+      amount: Amount { count: count.plus(extra.value), unit },
+      rest: extra.rest,
+    }
+  }
+
+  AmountReading { amount: Amount { count, unit }, rest: words[1..] }
+}
