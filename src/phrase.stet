@@ -1,9 +1,10 @@
 // Reads the parts of a sentence: names, amounts, and counts of things.
+import unicode
 import ./fraction { Fraction }
 import ./measure { Amount, Measure, Unit }
 import ./number
 import ./thing { Thing }
-import ./words { Word, after, before, cut, skip }
+import ./words { Word, after, before, cut, is_just, skip }
 
 // Why a line wasn't understood.
 pub type Confusion =
@@ -31,6 +32,19 @@ const determiners = "a|an|the|my|our|your|his|her|its|their|me|you|him|them"
 pub fn read_thing(words: [Word], topic: Thing?) -> Thing {
   if topic is none and after(words, pronouns) is not none { fail Confusion.who }
   Thing.named(name_words(words), topic) else fail Confusion.unclear
+}
+
+// Reads the owner in "my horse's height" or "your speed", given the words before the measure.
+pub fn read_owner(words: [Word], topic: Thing?) -> Thing {
+  if is_just(words, "my") { return thing.player }
+  if is_just(words, "your") { return thing.jackalope }
+  if is_just(words, "his|her|its|their") { return topic else fail Confusion.who }
+  var owner = copy words
+  edit last = owner.last() else fail Confusion.unclear
+  bare = last.said.strip_suffix("'s") else last.said.trim_suffix("'")
+  if not 0 < bare.size < last.said.size { fail Confusion.unclear }
+  last = Word { said: bare, lower: unicode.lower(bare) }
+  read_thing(owner, topic)
 }
 
 fn name_words(words: [Word]) -> List<Text> {
@@ -120,7 +134,7 @@ fn read_term(words: [Word]) -> AmountReading? {
 }
 
 // Reads a unit, and the end of "a mile and a half".
-fn read_unit(count: Fraction, words: [Word]) -> AmountReading? {
+pub fn read_unit(count: Fraction, words: [Word]) -> AmountReading? {
   from words
 
   unit = try Unit.named((try words.first()).lower)

@@ -1,0 +1,233 @@
+// Reads a whole boast.
+import ./boast { Boast, Predicate }
+import ./fraction { Fraction }
+import ./measure { Amount, Measure }
+import ./number { NotPositive, Reading }
+import ./phrase { Confusion, Standard, read_amount, read_standard, read_thing, read_things }
+import ./thing { Thing }
+import ./words { Word, after, before, cut, is_just, skip }
+
+// Each form is listed without its final s.
+pub table Verb | measure: Measure? | forms: Str {
+  be           | none              | "be is are am was were"
+  stand        | :height           | "stand stood tower"
+  weigh        | :weight           | "weigh weighed"
+  go           | :speed            | "go goe went run ran gallop trot walk fly flie flew swim crawl creep move travel ride race roll blow hop climb cross crosse cover dig flow slither"
+  last         | :time             | "last lasted take took"
+}
+
+pub fn verb_of(word: Word) -> Verb? {
+  for verb in Verb.all {
+    if verb.forms.words().any(form => word.lower == form or word.lower.trim_suffix("s") == form) {
+      return verb
+    }
+  }
+
+  none
+}
+
+// One with no measure leaves that to the verb, since "is as long as" could be about a rope or a
+// nap.
+pub table Adjective | measure: Measure? | is_inverse: Bool | comparative: Str {
+  tall              | :height           | false            | "taller"
+  high              | :height           | false            | "higher"
+  heavy             | :weight           | false            | "heavier"
+  light             | :weight           | true             | "lighter"
+  fast              | :speed            | false            | "faster"
+  quick             | :speed            | false            | "quicker"
+  swift             | :speed            | false            | "swifter"
+  slow              | :speed            | true             | "slower"
+  long              | none              | false            | "longer"
+  short             | none              | true             | "shorter"
+  much              | none              | false            | "more"
+  little            | none              | true             | "less"
+  big               | none              | false            | "bigger"
+  small             | none              | true             | "smaller"
+}
+
+// `topic` is what "he" or "its" refers to. Any word that could be the verb is tried, since the
+// first may be part of a name, as in "the cattle run takes a week".
+pub fn read_boast(words: [Word], topic: Thing?) -> Boast fails Confusion {
+  plain = before(words, "flat|exactly") else words
+  var confusion = Confusion.unclear
+  for at in 1..plain.size {
+    verb = verb_of(plain[at]) else continue
+    return read_around(plain, at, verb, topic) catch e {
+      if confusion is :unclear {
+        confusion = match e {
+          Confusion(reason) => reason
+          NotPositive(_) => :not_positive
+        }
+      }
+
+      continue
+    }
+  }
+
+  fail confusion
+}
+
+fn read_around(words: [Word], at: Int, verb: Verb, topic: Thing?) -> Boast {
+  predicate = read_predicate(verb, skip(words[at + 1..], "exactly|just|every bit"), topic)
+  var subject = copy (before(words[..at], "can|could|must|will") else words[..at])
+  if subject.is_empty() { fail Confusion.unclear }
+
+  // "Barns" in "Barns are tall" only has its capital because it comes first.
+  if is_just(words[at..=at], "are|were|stand|weigh|go|run|last|take") and subject.size == at {
+    subject[0].said = subject[0].lower
+  }
+
+  if read_amount(subject) is some(reading) and reading.rest.is_empty() {
+    fail Confusion.unit_as_thing
+  }
+
+  // Ten cows that weigh five tons weigh half a ton each, but together they're no faster.
+  (count, thing) = read_things(subject, topic)
+  boast = Boast { subject: thing, predicate }
+  if count.is_one() { return boast }
+  if boast.measure() is :speed { fail Confusion.unclear }
+  boast.with_ratio(boast.equation().ratio.over(count))
+}
+
+fn read_predicate(verb: Verb, words: [Word], topic: Thing?) -> Predicate {
+  if cut(words, "for every|for each") is some((amount, basis)) {
+    return read_rate(verb, amount, basis, topic)
+  }
+
+  if read_comparison(verb, words, topic) is some(comparison) { return comparison }
+  if cut(words, "than") is not none { fail Confusion.by_how_much }
+  if verb is :go { return read_pace(words, topic) }
+
+  // What's left is "is 90 feet tall", "is three barns tall" or "weighs three cows".
+  (counted, adjective) = split_adjective(words)
+  standard = read_standard(counted, topic)
+  is_counted = standard is :amount(_) or adjective is not none or number.read(counted) is not none
+  if not is_counted { fail Confusion.unclear }
+  predicate_for(measure_of(verb, adjective, standard), Fraction(1), standard)
+}
+
+// Reads "twice as tall as …", "3 times slower than …" or "half the weight of …".
+fn read_comparison(verb: Verb, words: [Word], topic: Thing?) -> Predicate? {
+  multiple = read_multiple(words)
+  (times, rest) = if multiple is some(found) {
+    (found.value, found.rest)
+  } else {
+    (Fraction(1), words)
+  }
+
+  if verb is :be
+      and after(rest, "the") is some(named)
+      and read_measure_of(named) is some((measure, other)) {
+    return predicate_for(measure, times, read_standard(other, topic))
+  }
+
+  [first, second, ..] = rest else return none
+  is_likeness = first.lower == "as" and after(rest[2..], "as") is not none
+  adjective = if is_likeness {
+    Adjective.from_name(second.lower) else fail Confusion.which_measure
+  } else {
+    // "A third taller" adds, so only a multiple that says "times" will do here.
+    says_times = before(words[..words.size - rest.size], "times|twice|thrice") is not none
+    if second.lower != "than" or not says_times { return none }
+    Adjective.all.first_where(each => each.comparative == first.lower)
+      else fail Confusion.which_measure
+  }
+
+  standard = read_standard(rest[if is_likeness { 3 } else { 2 }..], topic)
+  factor = if adjective.is_inverse { times.inverse() } else { times }
+  predicate_for(measure_of(verb, adjective, standard), factor, standard)
+}
+
+fn read_multiple(words: [Word]) -> Reading? {
+  if after(words, "twice|double") is some(rest) { return Reading { value: Fraction(2), rest } }
+  if after(words, "thrice|triple") is some(rest) { return Reading { value: Fraction(3), rest } }
+  count = try number.read(words)
+  Reading { value: count.value, rest: skip(count.rest, "times|of") }
+}
+
+// Reads the start of "height of a barn".
+fn read_measure_of(words: [Word]) -> (Measure, [Word])? {
+  (try Measure.from_name((try words.first()).lower), try after(words[1..], "of"))
+}
+
+// Reads "60 miles an hour" or "three barns in a minute".
+fn read_pace(words: [Word], topic: Thing?) -> Predicate {
+  if read_amount(skip(words, "at")) is some(speed) and speed.rest.is_empty() {
+    return predicate_for(:speed, Fraction(1), :amount(speed.amount))
+  }
+
+  for at in 1..words.size {
+    span = phrase.read_span(words[at..]) else continue
+    if not span.rest.is_empty() { continue }
+    distance = words[..at]
+    (multiple, counted) = cut(distance, "the height of") else (distance[..0], distance)
+    :things(count, other) = read_standard(counted, topic) else fail Confusion.unclear
+    if multiple.is_empty() { return :covers(count, other, span.amount) }
+    times = read_multiple(multiple) else fail Confusion.unclear
+    if not times.rest.is_empty() { fail Confusion.unclear }
+    return :covers(times.value.times(count), other, span.amount)
+  }
+
+  fail if cut(words, "in") is none { Confusion.unclear } else { Confusion.needs_clock }
+}
+
+// Reads the two sides of "1 minute for every 2 feet of my horse's height".
+fn read_rate(verb: Verb, amount_words: [Word], basis: [Word], topic: Thing?) -> Predicate {
+  :measured(amount) = read_predicate(verb, amount_words, topic) else fail Confusion.unclear
+  per = read_amount(basis) else phrase.read_unit(Fraction(1), basis) else fail Confusion.unclear
+  whose = after(per.rest, "of") else fail Confusion.unclear
+  if whose.last() is some(last) and Measure.from_name(last.lower) is some(measure) {
+    check_unit(measure, per.amount)
+    return :rated(amount, per.amount, phrase.read_owner(whose[..whose.size - 1], topic))
+  }
+
+  :rated(amount, per.amount, read_thing(whose, topic))
+}
+
+fn split_adjective(words: [Word]) -> ([Word], Adjective?) {
+  last = words.last() else return (words, none)
+  if is_just([last], "wide|deep|old|around|across") { fail Confusion.which_measure }
+  adjective = Adjective.from_name(last.lower) else return (words, none)
+  (words[..words.size - 1], adjective)
+}
+
+// The verb and the adjective have to agree. If neither names a measure, a unit may.
+fn measure_of(verb: Verb, adjective: Adjective?, standard: Standard) -> Measure {
+  if verb is :be and standard is :amount(amount) {
+    is_long_time = adjective is some(:long | :short) and amount.unit.measure is :time
+    if adjective is none or is_long_time { return amount.unit.measure }
+  }
+
+  named_measure(verb, adjective) else fail Confusion.which_measure
+}
+
+// Returns the one measure that these words are about, if there is just one.
+pub fn named_measure(verb: Verb, adjective: Adjective?) -> Measure? {
+  word = adjective else return verb.measure
+  if word is :long | :short {
+    return if verb is :last { :time } else { none }
+  }
+
+  measure = word.measure else return verb.measure
+  if (verb.measure else measure) == measure { measure } else { none }
+}
+
+fn predicate_for(measure: Measure, times: Fraction, standard: Standard) -> Predicate {
+  // Whatever was said to be tall comes out as a height, and likewise for the other measures.
+  claim if succeeds {
+    (result is :compared(told, _, _) and told == measure)
+      or (result is :measured(amount) and amount.unit.measure == measure)
+  }
+
+  match standard {
+    :things(count, other) => :compared(measure, times.times(count), other)
+    :amount(amount) => {
+      check_unit(measure, amount)
+      :measured(Amount { count: times.times(amount.count), unit: amount.unit })
+    }
+  }
+}
+
+fn check_unit(measure: Measure, amount: Amount) {
+  if amount.unit.measure != measure { fail Confusion.wrong_unit(measure, amount.unit) }
+}
