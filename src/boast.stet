@@ -6,6 +6,10 @@ import ./thing { Thing }
 // One measure of one thing, such as the horse's height.
 pub data Quantity { thing: Thing, measure: Measure }
 
+pub fn Quantity.is_same(self, other: Quantity) -> Bool {
+  @thing.key == other.thing.key and @measure == other.measure
+}
+
 pub type Span = Amount where it.unit.measure is :time
 
 // A comparison has one measure for both of its sides, and an amount gets its measure from its unit,
@@ -55,6 +59,12 @@ pub fn Boast.equation(self) -> Equation {
       right: Quantity { thing: other, measure: :height },
     }
   }
+}
+
+// True of "my horse is as tall as my horse".
+pub fn Boast.says_nothing(self) -> Bool {
+  Equation { left, ratio, right } = @equation()
+  ratio.is_one() and right is some(other) and other.is_same(left)
 }
 
 // Returns the same boast with its figure changed, so that its equation has this ratio.

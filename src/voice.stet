@@ -1,0 +1,70 @@
+// What the jackalope says. Each function returns whole lines.
+import ./phrase { Confusion }
+import ./tale { Deduction, Told }
+import ./thing { capitalized }
+
+pub const greeting: List<Text> = [
+  "Dusk on the range. Something with long ears and antlers is listening from the",
+  "sagebrush, and it never forgets a figure. Tell it a tall one, such as:",
+  "  My horse is as tall as three barns.",
+]
+
+pub const farewell: List<Text> = ["Two antlers dip into the sage, and the jackalope is gone."]
+
+const yodels = ["Yodel-ay", "Odel-ee", "Ay-ee-oo", "Lay-dee", "Little-ol"]
+
+pub fn numbered(told: Told) -> Text {
+  who = if told.teller is :player { "You say" } else { "I say" }
+  "#{told.number} {who} {told.boast.stated()}."
+}
+
+pub fn concluded(deduction: Deduction) -> Text { "So {deduction.conclusion.concluded()}!" }
+
+pub fn yodel(told: Told, against: Deduction) -> List<Text> {
+  var lines: List<Text> = ["Yodel-ay-ee-WHOA! Those figures don't agree."]
+  for at, step in against.chain { lines.push(yodeled(yodels[at % yodels.size], step)) }
+  lines.push(concluded(against))
+  lines.push(yodeled("But-ee-hoo", told))
+  lines.push(ask_which(told, against))
+  lines
+}
+
+fn yodeled(call: Str, told: Told) -> Text { "  {"{call}!".pad_end(12)}{numbered(told)}" }
+
+pub fn ask_which(told: Told, against: Deduction) -> Text {
+  numbers = (against.chain + [told]).map(step => "{step.number}")
+  "Which part was stretched? Say {listed(numbers, "or")}."
+}
+
+fn listed(items: [Text], conjunction: Str) -> Text {
+  require not items.is_empty()
+
+  last = items.size - 1
+  if last == 0 { items[0] } else { "{items[..last].join(", ")} {conjunction} {items[last]}" }
+}
+
+pub fn struck(told: Told) -> Text {
+  match told.teller {
+    :player => "Out goes #{told.number}. It happens to the best of us."
+    :jackalope => "Out goes #{told.number}. Caught by the antlers! I did stretch that one."
+  }
+}
+
+pub fn corrected(deduction: Deduction) -> Text { "Told straight, {deduction.conclusion.stated()}." }
+
+pub fn confused(confusion: Confusion) -> Text {
+  match confusion {
+    :unclear => "My ears missed that. Try one boast, like \"my mule weighs as much as six cows\"."
+    :not_positive => "Everything out here measures more than nothing. Give me a figure above zero."
+    :wrong_unit(wanted, found) => {
+      "{capitalized(found.plural)} measure {found.measure.name}, partner, and you were talking {wanted.name}."
+    }
+    :which_measure =>
+      "Which measure? I know \"is as tall as\", \"weighs\", \"is as fast as\" and \"takes\"."
+    :by_how_much => "By how many times? Say it like \"three times taller than a barn\"."
+    :vague_number => "I only deal in exact figures. Put a number on it."
+    :unit_as_thing => "Even out here a yardstick won't stretch. Boast about something else."
+    :needs_clock => "Give me that by the clock, like \"runs three barns in a minute\"."
+    :who => "Who's that? Give me a name first."
+  }
+}
