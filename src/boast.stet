@@ -67,6 +67,11 @@ pub fn Boast.says_nothing(self) -> Bool {
   ratio.is_one() and right is some(other) and other.is_same(left)
 }
 
+// True of "my dog is half as tall as a flea".
+pub fn Boast.is_of_smallness(self) -> Bool {
+  @predicate is :compared(_, times, _) and times.is_below_one()
+}
+
 // Returns the same boast with its figure changed, so that its equation has this ratio.
 pub fn Boast.with_ratio(self, ratio: Fraction) -> Boast {
   claim result.measure() == @measure()

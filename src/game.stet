@@ -3,6 +3,7 @@ import ./boast { Boast }
 import ./request
 import ./tale { Deduction, Tale, Told }
 import ./thing { Thing }
+import ./topping { Topper }
 import ./voice
 
 // A boast that's waiting for the player to say which part was stretched.
@@ -11,12 +12,13 @@ data Dispute { told: Told, against: Deduction }
 // `topic` is the subject of the player's last boast.
 pub type Game {
   tale: Tale,
+  topper: Topper,
   topic: Thing? = none,
   dispute: Dispute? = none,
   pub readonly is_over: Bool = false,
 }
 
-pub fn Game.new() -> Game { Game { tale: Tale() } }
+pub fn Game.new(seed: Int) -> Game { Game { tale: Tale(), topper: Topper(seed) } }
 
 pub fn Game.respond(edit self, line: Str) -> List<Text> {
   if line.is_blank() { return [] }
@@ -47,14 +49,15 @@ fn Game.hear(edit self, boast: Boast) -> List<Text> {
   @weigh(@tale.hear(:player, boast))
 }
 
-// Accepts the boast, or opens a dispute over it.
+// Accepts the boast and tops it, or opens a dispute over it.
 fn Game.weigh(edit self, told: Told) -> List<Text> {
+  questions = @topper.open_questions(@tale, told.boast)
   if @tale.offer(told) is some(against) {
     @dispute = Dispute { told, against }
     return voice.yodel(told, against)
   }
 
-  [voice.numbered(told)]
+  voice.topped(told, @topper.top(edit @tale, told.boast, questions))
 }
 
 fn Game.blame_newest(edit self) -> List<Text> {

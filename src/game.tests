@@ -1,6 +1,6 @@
 // Makes a game in which just these boasts stand, numbered from 1.
 fn game_with(boasts: [Str]) -> Game {
-  var game = Game()
+  var game = Game(1)
   for line in boasts {
     :boast(boast) = request.read(line, none) else panic("it's a boast")
     expect game.tale.offer(game.tale.hear(:player, boast)) is none
@@ -61,7 +61,7 @@ test "a second chain against the same boast is yodeled too" {
 }
 
 test "a thing is only as big as itself" {
-  var game = Game()
+  var game = Game(1)
   expect game.respond("a barn is as tall as the barn")
     == ["Everything matches itself. That's no boast."]
   expect game.respond("it is as tall as two barns").last() == "Which part was stretched? Say 1."

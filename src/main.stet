@@ -5,7 +5,9 @@ import ./game { Game }
 import ./voice
 
 // Swap tall tales with a jackalope who works out what your boasts imply.
-data Options {}
+data Options {
+  seed: Int?,  // makes the jackalope answer the same way each time
+}
 
 Options is cli.Cli
 
@@ -16,8 +18,8 @@ fn say(lines: [Text]) {
   Console.print("")
 }
 
-fn play() {
-  var game = Game(), input = io.stdin()
+fn play(seed: Int) {
+  var game = Game(seed), input = io.stdin()
   say(voice.greeting)
   while not game.is_over {
     line = input.read_line() else return say(voice.farewell)
@@ -26,7 +28,10 @@ fn play() {
 }
 
 fn main() -> u8 {
-  _ = cli.read<Options>("jackalope") catch e { return cli.report(e) }
-  play() catch e { return io.report(2, "jackalope: {e}") }
+  options = cli.read<Options>("jackalope") catch e { return cli.report(e) }
+  play(options.seed else Random.below(Int.max_value())) catch e {
+    return io.report(2, "jackalope: {e}")
+  }
+
   0
 }

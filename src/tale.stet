@@ -11,6 +11,9 @@ pub data Told { number: Int, teller: Teller, boast: Boast }
 // A conclusion, and the chain of boasts that proves it, in order.
 pub data Deduction { conclusion: Boast, chain: List<Told> }
 
+// `is_invented` is true until the player has spoken of the quantity.
+pub data Known { quantity: Quantity, is_invented: Bool }
+
 // The ledger's first unknown is the number one, which ties a quantity to a figure in units.
 const yardstick: Unknown = 0
 
@@ -19,7 +22,7 @@ const yardstick: Unknown = 0
 pub type Tale {
   ledger: Ledger,
   told: List<Told> = [],
-  quantities: List<Quantity?>,
+  quantities: List<Known?>,
   unknowns: Map<(Text, Measure), Unknown> = Map(),
 }
 
@@ -39,8 +42,8 @@ pub fn Tale.hear(edit self, teller: Teller, boast: Boast) -> Told {
 // Accepts a boast that was heard, or else returns what the standing boasts make of its figure.
 pub fn Tale.offer(edit self, told: Told) -> Deduction? {
   equation = told.boast.equation()
-  left = @unknown_for(equation.left)
-  right = if equation.right is some(quantity) { @unknown_for(quantity) } else { yardstick }
+  left = @mention(equation.left, told.teller)
+  right = if equation.right is some(quantity) { @mention(quantity, told.teller) } else { yardstick }
   against = try @ledger.offer(Link { number: told.number, left, ratio: equation.ratio, right })
   Deduction { conclusion: told.boast.with_ratio(against.ratio), chain: @told_in(against.links) }
 }
@@ -73,6 +76,29 @@ pub fn Tale.rework(self, boast: Boast) -> Deduction? {
   Deduction { conclusion: boast.with_ratio(chain.ratio), chain: @told_in(chain.links) }
 }
 
+pub fn Tale.has_heard_of(self, quantity: Quantity) -> Bool { @find(quantity) is not none }
+
+// Says whether the quantity can be told in units.
+pub fn Tale.has_figure(self, quantity: Quantity) -> Bool {
+  @find(quantity) is some(unknown) and @ledger.connects(unknown, yardstick)
+}
+
+// Returns the other quantities that a chain leads to, oldest first. Given none, it returns those
+// that have a figure.
+pub fn Tale.relatives(self, quantity: Quantity?) -> List<read Known> {
+  from self
+
+  var found = List<read Known>()
+  start = @find(quantity) else return found
+  for unknown, entry in @quantities {
+    if entry is some(known) and unknown != start and @ledger.connects(unknown, start) {
+      found.push(known)
+    }
+  }
+
+  found
+}
+
 fn Tale.chain(self, start: Quantity, end: Quantity?) -> Chain? {
   @ledger.chain(try @find(start), try @find(end))
 }
@@ -84,10 +110,14 @@ fn Tale.find(self, quantity: Quantity?) -> Unknown? {
   @unknowns.get((known.thing.key, known.measure))
 }
 
-fn Tale.unknown_for(edit self, quantity: Quantity) -> Unknown {
-  if @find(quantity) is some(unknown) { return unknown }
+fn Tale.mention(edit self, quantity: Quantity, teller: Teller) -> Unknown {
+  if @find(quantity) is some(unknown) {
+    if teller is :player and edit @quantities[unknown] is some(known) { known.is_invented = false }
+    return unknown
+  }
+
   unknown = @ledger.add_unknown()
-  @quantities.push(quantity)
+  @quantities.push(Known { quantity, is_invented: teller is :jackalope })
   @unknowns[(quantity.thing.key, quantity.measure)] = unknown
   unknown
 }

@@ -2,6 +2,7 @@
 import ./phrase { Confusion }
 import ./tale { Deduction, Told }
 import ./thing { capitalized }
+import ./topping { Topping }
 
 pub const greeting: List<Text> = [
   "Dusk on the range. Something with long ears and antlers is listening from the",
@@ -19,6 +20,19 @@ pub fn numbered(told: Told) -> Text {
 }
 
 pub fn concluded(deduction: Deduction) -> Text { "So {deduction.conclusion.concluded()}!" }
+
+pub fn topped(told: Told, topping: Topping) -> List<Text> {
+  var lines: List<Text> = [numbered(told)]
+  for remark in topping.remarks {
+    lines.push(match remark {
+      :aside(words) => copy words
+      :boast(own) => numbered(own)
+      :consequence(deduction) => concluded(deduction)
+    })
+  }
+
+  lines
+}
 
 pub fn yodel(told: Told, against: Deduction) -> List<Text> {
   var lines: List<Text> = ["Yodel-ay-ee-WHOA! Those figures don't agree."]

@@ -1,0 +1,115 @@
+// Decides how the jackalope tops a boast. It only picks what to say: the tale works out each
+// figure, and weighs the jackalope's boasts just as it does the player's.
+import random
+import ./boast { Boast, Quantity }
+import ./fraction { Fraction }
+import ./lore
+import ./measure { Measure }
+import ./tale { Deduction, Tale, Told }
+import ./thing { Thing }
+
+pub type Remark = aside(Text) | boast(Told) | consequence(Deduction)
+pub data Topping { remarks: List<Remark> }
+
+// Asks for a quantity in units, or else against another thing.
+pub data Question { quantity: Quantity, against: Thing? }
+
+// `kin_used` counts the relations that have been boasted of.
+pub type Topper { rng: random.Rng, kin_used: Size = 0 }
+
+pub fn Topper.new(seed: Int) -> Topper { Topper { rng: random.new(seed) } }
+
+// Picks questions that the tale can't answer now, but can once it has accepted the boast. That
+// makes each answer a consequence of this boast, and one that nobody has stated.
+pub fn Topper.open_questions(edit self, tale: Tale, boast: Boast) -> List<Question> {
+  if tale.rework(boast) is not none { return [] }
+  [@open_comparison(tale, boast), @open_figure(tale, boast)].filter_map(question => question)
+}
+
+// Pairs one end of the boast with something of the player's that's tied to the other end.
+fn Topper.open_comparison(edit self, tale: Tale, boast: Boast) -> Question? {
+  equation = boast.equation()
+  if @pick_relative(tale, equation.right, equation.left.measure) is some(far) {
+    return Question { quantity: equation.left, against: far }
+  }
+
+  right = try equation.right
+  Question { quantity: right, against: try @pick_relative(tale, equation.left, right.measure) }
+}
+
+fn Topper.pick_relative(edit self, tale: Tale, of: Quantity?, measure: Measure) -> Thing? {
+  fitting =
+    tale.relatives(of).filter(known => known.quantity.measure == measure and not known.is_invented)
+  (try @rng.choice(fitting)).quantity.thing
+}
+
+// Finds something that the boast gives its first figure.
+fn Topper.open_figure(edit self, tale: Tale, boast: Boast) -> Question? {
+  equation = boast.equation()
+  if equation.right is some(right) {
+    if tale.has_figure(right) { return Question { quantity: equation.left, against: none } }
+    return if tale.has_figure(equation.left) {
+      Question { quantity: right, against: none }
+    } else {
+      none
+    }
+  }
+
+  relatives = tale.relatives(equation.left)
+  players = relatives.filter(known => not known.is_invented)
+  chosen = try @rng.choice(if players.is_empty() { relatives } else { players })
+  Question { quantity: chosen.quantity, against: none }
+}
+
+// Tops a boast that the tale has just accepted, given the questions that were open before that.
+pub fn Topper.top(edit self, edit tale: Tale, boast: Boast, questions: [Question]) -> Topping {
+  claim result.remarks.any(remark => remark is :consequence(_))
+
+  var remarks = questions.map(question => Remark.consequence(answer(tale, question)))
+  if remarks.is_empty() { remarks = @boast_of_kin(edit tale, boast) }
+  Topping { remarks }
+}
+
+// A comparison is told with the greater thing first, as a boast should be.
+fn answer(tale: Tale, question: Question) -> Deduction {
+  Question { quantity, against } = question
+  found = tale.deduce(quantity, against) else panic("the boast settled this question")
+  if against is some(other) and found.conclusion.equation().ratio.is_below_one() {
+    return answer(tale, Question {
+      quantity: Quantity { ..quantity, thing: other },
+      against: quantity.thing,
+    })
+  }
+
+  found
+}
+
+// Outdoes the boast's subject with a relation, and says the same boast of that relation.
+fn Topper.boast_of_kin(edit self, edit tale: Tale, boast: Boast) -> List<Remark> {
+  claim result.any(remark => remark is :consequence(_))
+
+  measure = boast.measure()
+  var kin = lore.kin(@kin_used, measure)
+  while tale.has_heard_of(kin) {
+    @kin_used += 1
+    kin = lore.kin(@kin_used, measure)
+  }
+
+  @kin_used += 1
+  factor = Fraction(@rng.between(2, 7))
+  times = if boast.is_of_smallness() { factor.inverse() } else { factor }
+  own = tell(edit tale, Boast {
+    subject: kin.thing,
+    predicate: :compared(measure, times, boast.subject),
+  })
+
+  outdone = tale.rework(Boast { ..boast, subject: kin.thing }) else panic("two boasts make a chain")
+  [:aside(lore.scoffs[@rng.below(lore.scoffs.size)]), :boast(own), :consequence(outdone)]
+}
+
+// The jackalope only boasts about what the tale leaves open, so it can't be refused.
+fn tell(edit tale: Tale, boast: Boast) -> Told {
+  told = tale.hear(:jackalope, boast)
+  if tale.offer(told) is not none { panic("the jackalope's boast was about something left open") }
+  told
+}

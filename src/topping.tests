@@ -1,0 +1,42 @@
+import ./request
+
+// Has a tale accept each line, and returns how the last is topped. The others aren't.
+fn topping_after(lines: [Str], seed: Int = 1) -> List<Text> {
+  var tale = Tale(), topper = Topper(seed), said = List<Text>()
+  for at, line in lines {
+    :boast(boast) = request.read(line, none) else panic("it's a boast")
+    questions = topper.open_questions(tale, boast)
+    expect tale.offer(tale.hear(:player, boast)) is none
+    if at < lines.size - 1 { continue }
+    for remark in topper.top(edit tale, boast, questions).remarks {
+      match remark {
+        :aside(_) => {}
+        :boast(own) => said.push(own.boast.stated())
+        :consequence(deduction) => said.push(deduction.conclusion.concluded())
+      }
+    }
+  }
+
+  said
+}
+
+test "links two of the player's boasts, with the greater thing first" (seed: Int) {
+  expect topping_after(
+    ["Bo weighs 3 times as much as Cy", "Al weighs a sixth as much as Bo"],
+    seed,
+  )[0] == "Cy must weigh twice as much as Al"
+}
+
+test "passes a figure along to what had none" (seed: Int) {
+  expect topping_after(["Bo is twice as fast as Cy", "Cy runs 30 mph"], seed)[0]
+    == "Bo must go 60 miles an hour"
+  expect topping_after(["Bo runs 30 mph", "Bo is twice as fast as Cy"], seed)[0]
+    == "Cy must go 15 miles an hour"
+}
+
+test "with nothing to link, outdoes the boast with a relation that the player hasn't named" {
+  said = topping_after(["your granddaddy weighs a ton", "Bo weighs as much as 10 zorps"])
+  expect any n in 2..=7 {
+    said[1] == "my aunt Hester must weigh as much as {10 * n} zorps"
+  }
+}
