@@ -90,6 +90,9 @@ pub fn Thing.possessive(self) -> Text {
   }
 }
 
+// Says whether the name ends with this noun, as "my old horse" does with "horse".
+pub fn Thing.is_a(self, kind: Str) -> Bool { @key.words().last() == noun.key(kind) }
+
 // The name as it's said anywhere but before the verb.
 pub fn Thing.object(self) -> Str {
   if @person is :jackalope { "me" } else { @name }

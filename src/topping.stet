@@ -3,7 +3,7 @@
 import random
 import ./boast { Boast, Quantity }
 import ./fraction { Fraction }
-import ./lore
+import ./lore { Spun }
 import ./measure { Measure }
 import ./tale { Deduction, Tale, Told }
 import ./thing { Thing }
@@ -14,8 +14,9 @@ pub data Topping { remarks: List<Remark> }
 // Asks for a quantity in units, or else against another thing.
 pub data Question { quantity: Quantity, against: Thing? }
 
-// `kin_used` counts the relations that have been boasted of.
-pub type Topper { rng: random.Rng, kin_used: Size = 0 }
+// `kin_used` counts the relations that have been boasted of, and `guessed` has the measures for
+// which the jackalope has offered a figure of its own.
+pub type Topper { rng: random.Rng, kin_used: Size = 0, guessed: List<Measure> = [] }
 
 pub fn Topper.new(seed: Int) -> Topper { Topper { rng: random.new(seed) } }
 
@@ -66,8 +67,52 @@ pub fn Topper.top(edit self, edit tale: Tale, boast: Boast, questions: [Question
   claim result.remarks.any(remark => remark is :consequence(_))
 
   var remarks = questions.map(question => Remark.consequence(answer(tale, question)))
+  if remarks.is_empty() { remarks = @guess_figure(edit tale, boast) }
+
+  // What the player's own boasts imply comes first, and a long answer gets no yarn on top.
+  has_room = remarks.count(remark => remark is :consequence(_)) < 2
+  if has_room and spin_yarn(edit tale, boast.equation().left) is some(yarn) { remarks += yarn }
   if remarks.is_empty() { remarks = @boast_of_kin(edit tale, boast) }
   Topping { remarks }
+}
+
+// Puts a figure on the thing that the subject was held up against. This is done just once for a
+// measure, and only if the player has given none, since two guesses could contradict a tale that
+// was sound.
+fn Topper.guess_figure(edit self, edit tale: Tale, boast: Boast) -> List<Remark> {
+  claim result.is_empty() or result.any(remark => remark is :consequence(_))
+
+  equation = boast.equation()
+  other = equation.right else return []
+  is_measured = tale.relatives(none)
+    .any(known => known.quantity.measure == other.measure and not known.is_invented)
+  if is_measured or tale.has_figure(other) or @guessed.has(other.measure) { return [] }
+  guess = lore.look_up(other) else return []
+  @guessed.push(other.measure)
+  tell_with_figure(edit tale, guess, equation.left)
+}
+
+// Tells the first yarn about the quantity that hasn't been told, if there's a figure to spin it
+// from.
+fn spin_yarn(edit tale: Tale, quantity: Quantity) -> List<Remark>? {
+  claim if result is some(remarks) { remarks.any(remark => remark is :consequence(_)) }
+
+  if not tale.has_figure(quantity) { return none }
+  yarns = lore.yarns_about(quantity)
+  yarn = try yarns.first_where(each => not tale.has_heard_of(each.boast.equation().left))
+  tell_with_figure(edit tale, yarn, yarn.boast.equation().left)
+}
+
+// Tells a boast, and then the figure that it gives a quantity.
+fn tell_with_figure(edit tale: Tale, spun: Spun, quantity: Quantity) -> List<Remark> {
+  claim result.any(remark => remark is :consequence(_))
+
+  own = tell(edit tale, spun.boast)
+  [
+    :aside(spun.aside),
+    :boast(own),
+    :consequence(answer(tale, Question { quantity, against: none })),
+  ]
 }
 
 // A comparison is told with the greater thing first, as a boast should be.

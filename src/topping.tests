@@ -40,3 +40,26 @@ test "with nothing to link, outdoes the boast with a relation that the player ha
     said[1] == "my aunt Hester must weigh as much as {10 * n} zorps"
   }
 }
+
+test "works out how long the horse's breakfast must take" (seed: Int) {
+  expect topping_after(["my horse is as tall as three barns"], seed) == [
+    "a barn is 30 feet tall",
+    "your horse must be 90 feet tall",
+    "your horse's breakfast takes 1 minute for every 2 feet of your horse's height",
+    "your horse's breakfast must take 45 minutes",
+  ]
+}
+
+test "doesn't guess a figure once the player has given one, or for what's the player's own" {
+  expect topping_after(["an oak is 9 feet tall", "I am as tall as a barn"])[0]
+    .starts_with("my granddaddy")
+  expect topping_after(["I am as tall as my barn"])[0].starts_with("my granddaddy")
+}
+
+test "leaves a breakfast that the player has spoken of alone" {
+  said = topping_after(["my horse's breakfast takes an hour", "my horse is 8 feet tall"])
+  expect said.last() == "your horse's Sunday hat must weigh 1 1/2 pounds"
+}
+
+expect topping_after(["my silo is 90 feet tall"]).last()
+  == "your silo's paint job must take 1 1/4 days"
