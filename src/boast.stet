@@ -113,7 +113,8 @@ fn Boast.complement(self) -> Text {
     :compared(measure, times, other) => comparison_text(measure.adverb, times, other)
     :measured(amount) => amount_text(amount)
     :rated(amount, per, other) => {
-      "{amount_text(amount)} for every {per} of {other.possessive()} {per.unit.measure.name}"
+      step = if per.count.is_one() { copy per.unit.singular } else { "{per}" }
+      "{amount_text(amount)} for every {step} of {other.possessive()} {per.unit.measure.name}"
     }
     :covers(times, other, span) => "{distance_text(times, other)} in {span}"
   }

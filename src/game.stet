@@ -1,6 +1,6 @@
 // One conversation: takes the player's lines, and returns the jackalope's.
-import ./boast { Boast }
-import ./request
+import ./boast { Boast, Quantity }
+import ./request { Scale }
 import ./tale { Deduction, Tale, Told }
 import ./thing { Thing }
 import ./topping { Topper }
@@ -9,12 +9,13 @@ import ./voice
 // A boast that's waiting for the player to say which part was stretched.
 data Dispute { told: Told, against: Deduction }
 
-// `topic` is the subject of the player's last boast.
+// `topic` is the subject of the player's last boast, and `to_explain` has the latest deductions.
 pub type Game {
   tale: Tale,
   topper: Topper,
   topic: Thing? = none,
   dispute: Dispute? = none,
+  to_explain: List<Deduction> = [],
   pub readonly is_over: Bool = false,
 }
 
@@ -30,6 +31,11 @@ pub fn Game.respond(edit self, line: Str) -> List<Text> {
     :boast(boast) => @hear(boast)
     :blame(number) => @blame(number)
     :blame_newest => @blame_newest()
+    :forget(number) => if @dispute is none { @take_back(number) } else { @blame(number) }
+    :ask(quantity, scale) => @answer(quantity, scale)
+    :explain => voice.explained(@to_explain)
+    :recite => voice.recited(@tale.standing())
+    :help => voice.help
     :quit => {
       @is_over = true
       voice.farewell
@@ -54,19 +60,22 @@ fn Game.weigh(edit self, told: Told) -> List<Text> {
   questions = @topper.open_questions(@tale, told.boast)
   if @tale.offer(told) is some(against) {
     @dispute = Dispute { told, against }
+    @to_explain = [against]
     return voice.yodel(told, against)
   }
 
-  voice.topped(told, @topper.top(edit @tale, told.boast, questions))
+  topping = @topper.top(edit @tale, told.boast, questions)
+  @to_explain = topping.consequences()
+  voice.topped(told, topping)
 }
 
 fn Game.blame_newest(edit self) -> List<Text> {
-  open = @dispute.take() else return ["Nothing's in dispute. Tell me another."]
+  open = @dispute.take() else return [voice.no_dispute]
   [voice.struck(open.told), voice.corrected(open.against)]
 }
 
 fn Game.blame(edit self, number: Int) -> List<Text> {
-  open = @dispute else return ["Nothing's in dispute. Tell me another."]
+  open = @dispute else return [voice.no_dispute]
   if number == open.told.number { return @blame_newest() }
   stretched = open.against.chain.first_where(step => step.number == number)
     else return ["#{number} is no part of this.", voice.ask_which(open.told, open.against)]
@@ -77,8 +86,43 @@ fn Game.blame(edit self, number: Int) -> List<Text> {
   outcome = @weigh(open.told)
   var lines: List<Text> = [voice.struck(stretched)]
   if @dispute is none and @tale.rework(stretched.boast) is some(truth) {
-    lines.push(voice.corrected(truth))
+    if not outcome.has(voice.concluded(truth)) { lines.push(voice.corrected(truth)) }
   }
 
   lines + outcome
+}
+
+fn Game.take_back(edit self, number: Int) -> List<Text> {
+  told = @tale.standing().first_where(each => each.number == number)
+    else return ["No boast #{number} stands. Say \"tale\" to hear the ones that do."]
+
+  @tale.retract(number)
+  @to_explain = []  // They may have rested on that boast.
+  [voice.struck(told)]
+}
+
+fn Game.answer(edit self, quantity: Quantity, scale: Scale) -> List<Text> {
+  found = deduce_in(@tale, quantity, scale) else return [voice.unknown(quantity)]
+  @to_explain = [found]
+  [voice.answered(found)]
+}
+
+fn deduce_in(tale: Tale, quantity: Quantity, scale: Scale) -> Deduction? {
+  match scale {
+    :thing(other) => tale.deduce(quantity, other)
+    :unit(unit) => {
+      var found = try tale.deduce(quantity, none)
+      :measured(amount) = found.conclusion.predicate else panic("a figure is in units")
+      found.conclusion.predicate = :measured(amount.in_unit(unit))
+      found
+    }
+    :anything => {
+      if tale.has_figure(quantity) { return tale.deduce(quantity, none) }
+
+      // With no figure to give, it's told against the thing that was last brought up.
+      alike = tale.relatives(quantity).filter(known => known.quantity.measure == quantity.measure)
+      other = alike.last_where(known => not known.is_invented) else try alike.last()
+      tale.deduce(quantity, other.quantity.thing)
+    }
+  }
 }

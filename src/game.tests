@@ -40,9 +40,23 @@ test "blaming the new boast leaves the tale as it was" {
 
 test "blaming an old boast lets the new one in" {
   var game = disputed()
-  expect game.respond(each("1", "number one was stretched"))
-    .has("Told straight, your horse is as tall as 2 1/2 barns.")
+  expect game.respond(each("1", "number one was stretched")) == [
+    "Out goes #1. It happens to the best of us.",
+    "#4 You say your horse is as tall as 5 oaks.",
+    "So your horse must be as tall as 2 1/2 barns!",
+  ]
+
   expect game.standing() == [2, 3, 4] and game.dispute is none
+}
+
+test "says what the stretched boast should have been" {
+  var game = game_with([
+    "Al is twice as tall as Bo",
+    "Bo is twice as tall as Cy",
+    "Cy is twice as tall as Di",
+  ])
+  _ = game.respond("Al is 12 times as tall as Di")
+  expect game.respond("2").has("Told straight, Bo is 3 times as tall as Cy.")
 }
 
 test "a dispute stays open until a part of its chain is named" {
@@ -65,4 +79,70 @@ test "a thing is only as big as itself" {
   expect game.respond("a barn is as tall as the barn")
     == ["Everything matches itself. That's no boast."]
   expect game.respond("it is as tall as two barns").last() == "Which part was stretched? Say 1."
+}
+
+fn ranch() -> Game {
+  game_with([
+    "my horse is as tall as 3 barns",
+    "a barn is 30 feet tall",
+    "my horse weighs 9 cows",
+    "the man in the moon runs 60 mph",
+    "my nap takes 90 minutes",
+  ])
+}
+
+test "answers a question in what it asks for" {
+  (question, answer) = each(
+    ("How tall is my horse?", "your horse is 90 feet tall"),
+    ("how tall is my horse in meters", "your horse is 27 54/125 meters tall"),
+    ("how tall is a barn next to my horse", "a barn is 1/3 as tall as your horse"),
+    ("how much does my horse weigh", "your horse weighs as much as 9 cows"),
+    ("how heavy is my horse in cows", "your horse weighs as much as 9 cows"),
+    ("how fast is the man in the moon", "the man in the moon goes 60 miles an hour"),
+    (
+      "how fast does the man in the moon run in feet per second",
+      "the man in the moon goes 88 feet a second",
+    ),
+    ("how long is my nap", "your nap takes 1 1/2 hours"),
+  )
+
+  var game = ranch()
+  expect game.respond(question) == ["By my figures, {answer}."]
+}
+
+test "doesn't answer across measures, or beyond the boasts" {
+  var game = ranch()
+  question = each(
+    "how heavy is a barn",
+    "how tall is my horse in cows",
+    "how heavy is my horse in tons",
+    "how long is my horse",
+  )
+  expect game.respond(question)[0].starts_with("I can't work that out")
+  expect game.respond("how tall is my horse in pounds")
+    == ["Pounds measure weight, partner, and you were talking height."]
+}
+
+test "gives its reasons, but none that were taken back" {
+  var game = ranch()
+  _ = game.respond("how tall is my horse")
+  expect game.respond("Why?") == [
+    "  #1 You say your horse is as tall as 3 barns.",
+    "  #2 You say a barn is 30 feet tall.",
+    "So your horse must be 90 feet tall!",
+  ]
+
+  expect game.respond("2") == [voice.no_dispute]
+  expect game.respond("forget 2") == ["Out goes #2. It happens to the best of us."]
+  expect game.respond("why") == ["Why what? Boast or ask first."]
+  expect game.respond("forget 2")[0].starts_with("No boast #2 stands.")
+  expect game.respond("tale").map(line => line[..2]) == ["#1", "#3", "#4", "#5"]
+}
+
+test "understands every example in its help" {
+  for line in voice.help.filter(line => line.starts_with("  ")) {
+    for example in line.split_text("  ").filter(part => not part.is_blank()) {
+      expect request.read(example, thing.player) is :boast(_) | :ask(_, _)
+    }
+  }
 }

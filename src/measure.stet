@@ -58,6 +58,12 @@ pub data Amount { count: Fraction, unit: Unit }
 // Returns the amount in its measure's base unit.
 pub fn Amount.size(self) -> Fraction { @count.times(@unit.size()) }
 
+pub fn Amount.in_unit(self, unit: Unit) -> Amount {
+  require unit.measure == @unit.measure
+
+  Amount { count: @size().over(unit.size()), unit }
+}
+
 // Tells a size in the unit that reads best. The size itself is never rounded.
 pub fn Amount.of(measure: Measure, size: Fraction) -> Amount {
   claim result.unit.measure == measure

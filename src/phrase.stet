@@ -34,6 +34,9 @@ pub fn read_thing(words: [Word], topic: Thing?) -> Thing {
   Thing.named(name_words(words), topic) else fail Confusion.unclear
 }
 
+// Reads a name that's being counted, such as "barns".
+pub fn read_kind(words: [Word]) -> Thing { Thing.counted(name_words(words)) }
+
 // Reads the owner in "my horse's height" or "your speed", given the words before the measure.
 pub fn read_owner(words: [Word], topic: Thing?) -> Thing {
   if is_just(words, "my") { return thing.player }
@@ -88,7 +91,7 @@ pub fn read_things(words: [Word], topic: Thing?) -> (Fraction, Thing) {
     return (Fraction(1), read_thing(words, topic))
   }
 
-  (count.value, Thing.counted(name_words(rest)))
+  (count.value, read_kind(rest))
 }
 
 // Reads the amount that the words begin with, such as "6 feet 2 inches" or "a mile a minute".
@@ -134,7 +137,7 @@ fn read_term(words: [Word]) -> AmountReading? {
 }
 
 // Reads a unit, and the end of "a mile and a half".
-pub fn read_unit(count: Fraction, words: [Word]) -> AmountReading? {
+fn read_unit(count: Fraction, words: [Word]) -> AmountReading? {
   from words
 
   unit = try Unit.named((try words.first()).lower)

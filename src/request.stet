@@ -1,12 +1,25 @@
 // Works out what a line asks for.
-import ./boast { Boast }
+import ./boast { Boast, Quantity }
+import ./measure { Unit }
 import ./number
 import ./phrase { Confusion }
-import ./sentence
+import ./sentence { Adjective, Verb }
 import ./thing { Thing }
-import ./words { Word, after, before, is_just, skip }
+import ./words { Word, after, before, cut, is_just, skip }
 
-pub type Request = boast(Boast) | blame(number: Int) | blame_newest | quit
+pub type Request =
+  | boast(Boast)
+  | ask(Quantity, Scale)
+  | blame(number: Int)
+  | blame_newest
+  | forget(number: Int)
+  | explain
+  | recite
+  | help
+  | quit
+
+// What a question wants its answer in.
+pub type Scale = anything | unit(Unit) | thing(Thing)
 
 const openers = "well|why|now|and|but|so|oh|okay|ok|howdy|heck|shoot|shucks|actually|i reckon|i swear|i say|i tell you|that"
 
@@ -14,6 +27,9 @@ const openers = "well|why|now|and|but|so|oh|okay|ok|howdy|heck|shoot|shucks|actu
 pub fn read(line: Str, topic: Thing?) -> Request fails Confusion {
   all = words.split(line)
   if is_just(all, "bye|goodbye|good night|goodnight|so long|adios|quit|exit") { return :quit }
+  if is_just(all, "help") or line.trim() == "?" { return :help }
+  if is_just(all, "why|how so|how come|prove it") { return :explain }
+  if is_just(all, "tale|tales|list|boasts") { return :recite }
 
   var rest = all[..]
   while after(rest, openers) is some(shorter) { rest = shorter }
@@ -22,7 +38,56 @@ pub fn read(line: Str, topic: Thing?) -> Request fails Confusion {
     return :blame(blamed)
   }
 
+  if after(rest, "forget|take back|i stretched|you stretched") is some(named) {
+    return :forget(read_boast_number(named) else fail Confusion.unclear)
+  }
+
+  if after(rest, "how") is some(question) { return read_question(question, topic) }
+
   :boast(sentence.read_boast(without_contraction(rest), topic))
+}
+
+// Reads what follows "how": "tall is my horse", or "much does my horse weigh in cows".
+fn read_question(words: [Word], topic: Thing?) -> Request {
+  first = words.first() else fail Confusion.unclear
+  adjective = Adjective.from_name(first.lower) else fail Confusion.which_measure
+  (asked, scale) = split_scale(words[1..], topic)
+  (verb, name) = split_verb(asked) else fail Confusion.unclear
+
+  // Only a time can be asked for with "long", and nothing is recorded, so "is" will do.
+  is_time = adjective is :long and verb is :be
+  measure = if is_time {
+    :time
+  } else {
+    sentence.named_measure(verb, adjective) else fail Confusion.which_measure
+  }
+
+  if scale is :unit(unit) and unit.measure != measure { fail Confusion.wrong_unit(measure, unit) }
+  :ask(Quantity { thing: phrase.read_thing(name, topic), measure }, scale)
+}
+
+fn split_verb(words: [Word]) -> (Verb, [Word])? {
+  if after(words, "is|are|am|was|were") is some(name) { return (:be, name) }
+  rest = try after(words, "does|do|did|must|can")
+  (try sentence.verb_of(try rest.last()), rest[..rest.size - 1])
+}
+
+// A name may have an "in" of its own, as "the man in the moon" does. A scale has no article.
+fn split_scale(words: [Word], topic: Thing?) -> ([Word], Scale) {
+  if cut(words, "next to|compared to|compared with|beside") is some((asked, other)) {
+    return (asked, :thing(phrase.read_thing(other, topic)))
+  }
+
+  at = words.find_last_where(word => word.lower == "in") else return (words, :anything)
+  scale = words[at + 1..]
+  if after(scale, "a|an|the|my|your") is not none { return (words, :anything) }
+  name = scale
+    .map(word => word.lower[..])
+    .join(" ")
+    .replace("per hour", "an hour")
+    .replace(" per ", " a ")
+  if Unit.named(name) is some(unit) { return (words[..at], :unit(unit)) }
+  (words[..at], :thing(phrase.read_kind(scale)))
 }
 
 fn read_boast_number(words: [Word]) -> Int? {

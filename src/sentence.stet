@@ -174,7 +174,8 @@ fn read_pace(words: [Word], topic: Thing?) -> Predicate {
 // Reads the two sides of "1 minute for every 2 feet of my horse's height".
 fn read_rate(verb: Verb, amount_words: [Word], basis: [Word], topic: Thing?) -> Predicate {
   :measured(amount) = read_predicate(verb, amount_words, topic) else fail Confusion.unclear
-  per = read_amount(basis) else phrase.read_unit(Fraction(1), basis) else fail Confusion.unclear
+  counted = words.split("one") + copy basis  // "Every foot" is every one foot.
+  per = read_amount(basis) else read_amount(counted) else fail Confusion.unclear
   whose = after(per.rest, "of") else fail Confusion.unclear
   if whose.last() is some(last) and Measure.from_name(last.lower) is some(measure) {
     check_unit(measure, per.amount)

@@ -20,7 +20,7 @@ test "understands the ways to put a boast" {
       my nap is 3 hours long = your nap takes 3 hours
       my nap lasts 2/3 as long as winter = your nap takes 2/3 as long as winter
       my cat climbs three barns a minute = your cat covers the height of 3 barns in 1 minute
-      lunch takes an hour for every ton of me = lunch takes 1 hour for every 1 ton of your weight
+      lunch takes an hour for every ton of me = lunch takes 1 hour for every ton of your weight
       """.lines() {
     (said, some(understood)) = line.cut_text(" = ") else panic("each line has both")
     expect heard(said) == understood

@@ -1,7 +1,7 @@
 // Decides how the jackalope tops a boast. It only picks what to say: the tale works out each
 // figure, and weighs the jackalope's boasts just as it does the player's.
 import random
-import ./boast { Boast, Quantity }
+import ./boast { Boast, Equation, Quantity }
 import ./fraction { Fraction }
 import ./lore { Spun }
 import ./measure { Measure }
@@ -10,6 +10,14 @@ import ./thing { Thing }
 
 pub type Remark = aside(Text) | boast(Told) | consequence(Deduction)
 pub data Topping { remarks: List<Remark> }
+
+pub fn Topping.consequences(self) -> List<Deduction> {
+  @remarks.filter_map(remark => if remark is :consequence(deduction) {
+    some(copy deduction)
+  } else {
+    none
+  })
+}
 
 // Asks for a quantity in units, or else against another thing.
 pub data Question { quantity: Quantity, against: Thing? }
@@ -44,22 +52,21 @@ fn Topper.pick_relative(edit self, tale: Tale, of: Quantity?, measure: Measure) 
   (try @rng.choice(fitting)).quantity.thing
 }
 
-// Finds something that the boast gives its first figure.
+// Finds something that the boast gives its first figure. One from an earlier boast is the better
+// surprise.
 fn Topper.open_figure(edit self, tale: Tale, boast: Boast) -> Question? {
-  equation = boast.equation()
-  if equation.right is some(right) {
-    if tale.has_figure(right) { return Question { quantity: equation.left, against: none } }
-    return if tale.has_figure(equation.left) {
-      Question { quantity: right, against: none }
-    } else {
-      none
-    }
+  Equation { left, right, .. } = boast.equation()
+  has_right_figure = right.map(quantity => tale.has_figure(quantity)) else true
+  if not has_right_figure and not tale.has_figure(left) { return none }
+  settled = if has_right_figure { left } else { try right }
+  relatives = tale.relatives(settled)
+  if @rng.choice(relatives.filter(known => not known.is_invented)) is some(known) {
+    return Question { quantity: known.quantity, against: none }
   }
 
-  relatives = tale.relatives(equation.left)
-  players = relatives.filter(known => not known.is_invented)
-  chosen = try @rng.choice(if players.is_empty() { relatives } else { players })
-  Question { quantity: chosen.quantity, against: none }
+  // A boast in units has stated its own figure.
+  quantity = if right is none { (try @rng.choice(relatives)).quantity } else { settled }
+  Question { quantity, against: none }
 }
 
 // Tops a boast that the tale has just accepted, given the questions that were open before that.

@@ -63,3 +63,9 @@ test "leaves a breakfast that the player has spoken of alone" {
 
 expect topping_after(["my silo is 90 feet tall"]).last()
   == "your silo's paint job must take 1 1/4 days"
+
+test "reaches back to an earlier boast for its figure" (seed: Int) {
+  lines = ["Al is twice as tall as Bo", "Cy is 5 feet tall", "Bo is twice as tall as Cy"]
+  expect topping_after(lines, seed)
+    == ["Al must be 4 times as tall as Cy", "Al must be 20 feet tall"]
+}

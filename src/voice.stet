@@ -1,4 +1,5 @@
 // What the jackalope says. Each function returns whole lines.
+import ./boast { Quantity }
 import ./phrase { Confusion }
 import ./tale { Deduction, Told }
 import ./thing { capitalized }
@@ -8,9 +9,24 @@ pub const greeting: List<Text> = [
   "Dusk on the range. Something with long ears and antlers is listening from the",
   "sagebrush, and it never forgets a figure. Tell it a tall one, such as:",
   "  My horse is as tall as three barns.",
+  "Say \"help\" for more, or \"bye\" to ride on.",
+]
+
+pub const help: List<Text> = [
+  "Boast of height, weight, speed or time, one boast to a line:",
+  "  My dog is twice as tall as my horse.     A barn is 40 feet tall.",
+  "  He weighs as much as a dozen cows.       My hat weighs 2 1/2 tons.",
+  "  I run ten times faster than a train.     My cat climbs 3 barns a minute.",
+  "  My nap lasts as long as three winters.   A sneeze takes half a second.",
+  "Or ask what I've worked out:",
+  "  How tall is my dog?   How much does he weigh in cows?   How long is my nap?",
+  "\"Why\" gets you my reasons, and \"tale\" every boast that stands.",
+  "\"Forget 3\" takes back boast #3, yours or mine. \"Bye\" ends the night.",
 ]
 
 pub const farewell: List<Text> = ["Two antlers dip into the sage, and the jackalope is gone."]
+
+pub const no_dispute = "Nothing's in dispute. To take a boast back, say \"forget\" and its number."
 
 const yodels = ["Yodel-ay", "Odel-ee", "Ay-ee-oo", "Lay-dee", "Little-ol"]
 
@@ -65,6 +81,22 @@ pub fn struck(told: Told) -> Text {
 }
 
 pub fn corrected(deduction: Deduction) -> Text { "Told straight, {deduction.conclusion.stated()}." }
+
+pub fn answered(deduction: Deduction) -> Text { "By my figures, {deduction.conclusion.stated()}." }
+
+pub fn unknown(quantity: Quantity) -> Text {
+  "I can't work that out yet. Tell me more about {quantity.thing.possessive()} {quantity.measure.name}."
+}
+
+pub fn explained(deductions: [Deduction]) -> List<Text> {
+  if deductions.is_empty() { return ["Why what? Boast or ask first."] }
+  deductions.flat_map(each => each.chain.map(step => "  {numbered(step)}") + [concluded(each)])
+}
+
+pub fn recited(standing: [Told]) -> List<Text> {
+  if standing.is_empty() { return ["Not one boast stands. The night is young."] }
+  standing.map(told => numbered(told))
+}
 
 pub fn confused(confusion: Confusion) -> Text {
   match confusion {
