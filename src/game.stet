@@ -1,6 +1,7 @@
 // One conversation: takes the player's lines, and returns the jackalope's.
 import ./boast { Boast, Quantity }
 import ./request { Scale }
+import ./song { Singer }
 import ./tale { Deduction, Tale, Told }
 import ./thing { Thing }
 import ./topping { Topper }
@@ -13,13 +14,16 @@ data Dispute { told: Told, against: Deduction }
 pub type Game {
   tale: Tale,
   topper: Topper,
+  singer: Singer,
   topic: Thing? = none,
   dispute: Dispute? = none,
   to_explain: List<Deduction> = [],
   pub readonly is_over: Bool = false,
 }
 
-pub fn Game.new(seed: Int) -> Game { Game { tale: Tale(), topper: Topper(seed) } }
+pub fn Game.new(seed: Int) -> Game {
+  Game { tale: Tale(), topper: Topper(seed), singer: Singer() }
+}
 
 pub fn Game.respond(edit self, line: Str) -> List<Text> {
   if line.is_blank() { return [] }
@@ -57,6 +61,7 @@ fn Game.hear(edit self, boast: Boast) -> List<Text> {
 
 // Accepts the boast and tops it, or opens a dispute over it.
 fn Game.weigh(edit self, told: Told) -> List<Text> {
+  foreseen = @tale.rework(told.boast)
   questions = @topper.open_questions(@tale, told.boast)
   if @tale.offer(told) is some(against) {
     @dispute = Dispute { told, against }
@@ -66,7 +71,7 @@ fn Game.weigh(edit self, told: Told) -> List<Text> {
 
   topping = @topper.top(edit @tale, told.boast, questions)
   @to_explain = topping.consequences()
-  voice.topped(told, topping)
+  voice.sung(@singer.sing(told.boast)) + voice.accepted(told, foreseen) + voice.topped(topping)
 }
 
 fn Game.blame_newest(edit self) -> List<Text> {

@@ -42,6 +42,8 @@ test "blaming an old boast lets the new one in" {
   var game = disputed()
   expect game.respond(each("1", "number one was stretched")) == [
     "Out goes #1. It happens to the best of us.",
+    "  ~ I looked up at your horse from down on the flat,",
+    "  ~ Leaned back a mite farther, and off came my hat.",
     "#4 You say your horse is as tall as 5 oaks.",
     "So your horse must be as tall as 2 1/2 barns!",
   ]
@@ -145,4 +147,10 @@ test "understands every example in its help" {
       expect request.read(example, thing.player) is :boast(_) | :ask(_, _)
     }
   }
+}
+
+test "a boast that already follows is accepted, and told so" {
+  var game = ranch()
+  expect game.respond("my horse is 30 yards tall")
+    .has("That squares exactly with #1 and #2. An honest liar!")
 }

@@ -37,17 +37,21 @@ pub fn numbered(told: Told) -> Text {
 
 pub fn concluded(deduction: Deduction) -> Text { "So {deduction.conclusion.concluded()}!" }
 
-pub fn topped(told: Told, topping: Topping) -> List<Text> {
-  var lines: List<Text> = [numbered(told)]
-  for remark in topping.remarks {
-    lines.push(match remark {
-      :aside(words) => copy words
-      :boast(own) => numbered(own)
-      :consequence(deduction) => concluded(deduction)
-    })
-  }
+pub fn sung(couplet: [Text]) -> List<Text> { couplet.map(line => "  ~ {line}") }
 
-  lines
+// `foreseen` is how the boast already followed from the others, if it did.
+pub fn accepted(told: Told, foreseen: Deduction?) -> List<Text> {
+  known = foreseen else return [numbered(told)]
+  numbers = known.chain.map(step => "#{step.number}")
+  [numbered(told), "That squares exactly with {listed(numbers, "and")}. An honest liar!"]
+}
+
+pub fn topped(topping: Topping) -> List<Text> {
+  topping.remarks.map(remark => match remark {
+    :aside(words) => copy words
+    :boast(own) => numbered(own)
+    :consequence(deduction) => concluded(deduction)
+  })
 }
 
 pub fn yodel(told: Told, against: Deduction) -> List<Text> {
