@@ -62,14 +62,14 @@ fn Game.hear(edit self, boast: Boast) -> List<Text> {
 // Accepts the boast and tops it, or opens a dispute over it.
 fn Game.weigh(edit self, told: Told) -> List<Text> {
   foreseen = @tale.rework(told.boast)
-  questions = @topper.open_questions(@tale, told.boast)
+  survey = @topper.survey(@tale, told.boast)
   if @tale.offer(told) is some(against) {
     @dispute = Dispute { told, against }
     @to_explain = [against]
     return voice.yodel(told, against)
   }
 
-  topping = @topper.top(edit @tale, told.boast, questions)
+  topping = @topper.top(edit @tale, told.boast, survey)
   @to_explain = topping.consequences()
   voice.sung(@singer.sing(told.boast)) + voice.accepted(told, foreseen) + voice.topped(topping)
 }

@@ -56,7 +56,7 @@ table Yarn | suits: Suits | title: Str | count: Int | unit: Unit | per: Int | pe
   paint     | :objects  | "paint job"     | 1  | :hour   | 3  | :foot   | "I pity whoever has to paint that."
   siesta    | :critters | "siesta"        | 1  | :minute | 10 | :pound  | "Hauling that much around is tiring work."
   splash    | :anything | "splash"        | 1  | :foot   | 20 | :pound  | "Keep that out of the creek."
-  dust      | :anything | "dust cloud"    | 10 | :foot   | 1  | :mph    | "So that's where all the dust comes from."
+  dust      | :anything | "dust cloud"    | 10 | :foot   | 1  | :mph    | "That explains all the dust around here."
   skid      | :anything | "skid"          | 3  | :second | 1  | :mph    | "Going is easy. It's the stopping that's hard."
   coffee    | :anything | "coffee ration" | 1  | :ounce  | 5  | :minute | "Nobody sits through that without coffee."
   cobweb    | :anything | "cobweb"        | 1  | :inch   | 1  | :minute | "The spiders won't waste a wait like that."

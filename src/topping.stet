@@ -20,7 +20,10 @@ pub fn Topping.consequences(self) -> List<Deduction> {
 }
 
 // Asks for a quantity in units, or else against another thing.
-pub data Question { quantity: Quantity, against: Thing? }
+data Question { quantity: Quantity, against: Thing? }
+
+// What a boast is about to settle. `news` is the end of it that had no figure, if just one had.
+pub type Survey { questions: List<Question>, news: Quantity }
 
 // `kin_used` counts the relations that have been boasted of, and `guessed` has the measures for
 // which the jackalope has offered a figure of its own.
@@ -28,11 +31,17 @@ pub type Topper { rng: random.Rng, kin_used: Size = 0, guessed: List<Measure> = 
 
 pub fn Topper.new(seed: Int) -> Topper { Topper { rng: random.new(seed) } }
 
-// Picks questions that the tale can't answer now, but can once it has accepted the boast. That
-// makes each answer a consequence of this boast, and one that nobody has stated.
-pub fn Topper.open_questions(edit self, tale: Tale, boast: Boast) -> List<Question> {
-  if tale.rework(boast) is not none { return [] }
-  [@open_comparison(tale, boast), @open_figure(tale, boast)].filter_map(question => question)
+// Looks at the tale before it accepts the boast. The questions are ones that it can't answer now
+// but can then, so each answer is a consequence of this boast, and one that nobody has stated.
+pub fn Topper.survey(edit self, tale: Tale, boast: Boast) -> Survey {
+  Equation { left, right, .. } = boast.equation()
+  if tale.rework(boast) is not none { return Survey { questions: [], news: left } }
+  Survey {
+    questions: [@open_comparison(tale, boast), @open_figure(tale, boast)].filter_map(
+      question => question
+    ),
+    news: if right is some(other) and tale.has_figure(left) { other } else { left },
+  }
 }
 
 // Pairs one end of the boast with something of the player's that's tied to the other end.
@@ -69,16 +78,16 @@ fn Topper.open_figure(edit self, tale: Tale, boast: Boast) -> Question? {
   Question { quantity, against: none }
 }
 
-// Tops a boast that the tale has just accepted, given the questions that were open before that.
-pub fn Topper.top(edit self, edit tale: Tale, boast: Boast, questions: [Question]) -> Topping {
+// Tops a boast that the tale has just accepted.
+pub fn Topper.top(edit self, edit tale: Tale, boast: Boast, survey: Survey) -> Topping {
   claim result.remarks.any(remark => remark is :consequence(_))
 
-  var remarks = questions.map(question => Remark.consequence(answer(tale, question)))
+  var remarks = survey.questions.map(question => Remark.consequence(answer(tale, question)))
   if remarks.is_empty() { remarks = @guess_figure(edit tale, boast) }
 
   // What the player's own boasts imply comes first, and a long answer gets no yarn on top.
   has_room = remarks.count(remark => remark is :consequence(_)) < 2
-  if has_room and spin_yarn(edit tale, boast.equation().left) is some(yarn) { remarks += yarn }
+  if has_room and spin_yarn(edit tale, survey.news) is some(yarn) { remarks += yarn }
   if remarks.is_empty() { remarks = @boast_of_kin(edit tale, boast) }
   Topping { remarks }
 }

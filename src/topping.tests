@@ -5,10 +5,10 @@ fn topping_after(lines: [Str], seed: Int = 1) -> List<Text> {
   var tale = Tale(), topper = Topper(seed), said = List<Text>()
   for at, line in lines {
     :boast(boast) = request.read(line, none) else panic("it's a boast")
-    questions = topper.open_questions(tale, boast)
+    survey = topper.survey(tale, boast)
     expect tale.offer(tale.hear(:player, boast)) is none
     if at < lines.size - 1 { continue }
-    for remark in topper.top(edit tale, boast, questions).remarks {
+    for remark in topper.top(edit tale, boast, survey).remarks {
       match remark {
         :aside(_) => {}
         :boast(own) => said.push(own.boast.stated())
@@ -68,4 +68,9 @@ test "reaches back to an earlier boast for its figure" (seed: Int) {
   lines = ["Al is twice as tall as Bo", "Cy is 5 feet tall", "Bo is twice as tall as Cy"]
   expect topping_after(lines, seed)
     == ["Al must be 4 times as tall as Cy", "Al must be 20 feet tall"]
+}
+
+test "a yarn is spun from the end of the boast that was news" {
+  said = topping_after(["my horse is 90 feet tall", "my horse is as tall as 3 silos"])
+  expect said.last() == "a silo's paint job must take 10 hours"
 }

@@ -1,0 +1,199 @@
+// Plays whole games, and checks what the jackalope prints against a slow model. The model sees
+// only the printed lines, and shares nothing with the tale or the ledger.
+import ./fraction { Fraction }
+import ./game { Game }
+import ./sentence
+import ./words
+
+// Says that left = ratio × right. The name "" is the number one.
+data Fact { number: Int, left: Text, ratio: Fraction, right: Text }
+
+// Reads a sentence of the jackalope's. Its "my" and "your" stay swapped, which does no harm.
+fn fact_in(text: Str, number: Int) -> Fact {
+  equation = sentence.read_boast(words.split(text), none).equation()
+  left = "{equation.left.thing.key} {equation.left.measure}"
+  right = equation.right.map(quantity => "{quantity.thing.key} {quantity.measure}") else ""
+  Fact { number, left, ratio: equation.ratio, right }
+}
+
+// Reads a line that has a boast, such as "#3 I say a barn is 30 feet tall."
+fn boast_in(line: Str) -> Fact? {
+  (number, rest) = (try line.cut('#').1).cut(' ')
+  said = (try rest).strip_prefix("You say ") else try (try rest).strip_prefix("I say ")
+  fact_in(said, try number.to_int())
+}
+
+fn conclusion_in(line: Str) -> Fact? {
+  fact_in(line.strip_prefix("So ") else try line.strip_prefix("Told straight, "), 0)
+}
+
+// Goes over the facts until nothing more follows, and returns what they make of this one's ratio.
+fn implied(facts: [Fact], fact: Fact) -> Fraction? {
+  var sizes = Map.of_pairs([(copy fact.right, Fraction(1))]), count = 0
+  while sizes.size > count {
+    count = sizes.size
+    for each in facts {
+      if sizes.get(each.right) is some(size) { sizes[each.left] = size.times(each.ratio) }
+      if sizes.get(each.left) is some(size) { sizes[each.right] = size.over(each.ratio) }
+    }
+  }
+
+  sizes.get(fact.left)
+}
+
+fn check_yodel(standing: [Fact], lines: [Text]) {
+  var chain = lines.filter_map(line => boast_in(line))
+  newest = chain.pop() else panic("a yodel ends with the new boast")
+  expect chain.all(step => standing.has(step))
+  expect implied(chain, newest) is some(ratio) and ratio != newest.ratio
+  expect lines.filter_map(line => conclusion_in(line)) is [said]
+    and implied(chain, said) == said.ratio
+
+  // No part of the chain is idle, so any of them could be the stretched one.
+  for idle in chain {
+    expect implied(chain.filter(step => step != idle), newest) is none
+  }
+}
+
+fn check_acceptance(edit standing: List<Fact>, lines: [Text]) {
+  boasts = lines.filter_map(line => boast_in(line))
+  was_open = boasts.first() is some(first) and implied(standing, first) is none
+  for fact in boasts {
+    expect (implied(standing, fact) else fact.ratio) == fact.ratio
+    standing.push(fact)
+  }
+
+  for said in lines.filter_map(line => conclusion_in(line)) {
+    expect implied(standing, said) == said.ratio
+  }
+
+  newest = boasts.first() else return
+  toppers = lines.filter(line => line.starts_with("So ")).filter_map(line => conclusion_in(line))
+  expect not toppers.is_empty()
+
+  // If the boast was news, then nobody stated what tops it, and that wouldn't follow without it.
+  if not was_open { return }
+  for said in toppers {
+    expect standing.all(fact => implied([fact], said) is none)
+    expect implied(standing.filter(fact => fact != newest), said) is none
+  }
+}
+
+// There are few names and counts, so that boasts often meet.
+table Name  | said: Str {
+  horse     | "my horse"
+  barn      | "a barn"
+  train     | "a train"
+  breakfast | "my horse's breakfast"
+  kin       | "your granddaddy"
+}
+
+table Count | said: Str {
+  half      | "1/2"
+  one       | "1"
+  three     | "3"
+}
+
+table Wording | verb: Str | adverb: Str | unit: Str {
+  height      | "stands"  | "tall"      | "feet"
+  weight      | "weighs"  | "much"      | "tons"
+  speed       | "runs"    | "fast"      | "mph"
+  time        | "takes"   | "long"      | "minutes"
+}
+
+type Move =
+  | compare(Name, Wording, Count, Name)
+  | measure(Name, Wording, Count)
+  | rate(Name, Wording, Count, Wording, Name)
+  | cover(Name, Count, Name)
+  | forget(u8)
+
+fn Move.line(self, standing: [Fact]) -> Text {
+  match self {
+    :compare(a, how, count, b) =>
+      "{a.said} {how.verb} {count.said} times as {how.adverb} as {b.said}"
+    :measure(a, how, count) => "{a.said} {how.verb} {count.said} {how.unit}"
+    :rate(a, how, count, per, b) =>
+      "{a.said} {how.verb} {count.said} {how.unit} for every 2 {per.unit} of {b.said}"
+    :cover(a, count, b) => "{a.said} covers {count.said} times the height of {b.said} in a minute"
+    :forget(which) => if standing.is_empty() {
+      "forget 1"
+    } else {
+      "forget {standing[Int(which) % standing.size].number}"
+    }
+  }
+}
+
+// Each move comes with a number that picks the part to blame, if it's disputed.
+test "everything that the jackalope says follows from the boasts that stand" (
+  seed: Int,
+  moves: List<(Move, u8)>,
+) {
+  set_time_limit(120s)
+  var game = Game(seed), standing = List<Fact>()
+  for (move, blame) in moves {
+    var lines = game.respond(move.line(standing))
+    expect move is :forget(_) or lines.size > 1 or lines[0].contains("That's no boast")
+    loop {
+      if lines[0].strip_prefix("Out goes #") is some(rest) {
+        standing.retain(fact => fact.number != rest.cut('.').0.to_int())
+      }
+
+      if not lines.any(line => line.starts_with("Which part")) { break }
+      check_yodel(standing, lines)
+      suspects = lines.filter_map(line => boast_in(line))
+      lines = game.respond("{suspects[Int(blame) % suspects.size].number}")
+    }
+
+    check_acceptance(edit standing, lines)
+  }
+
+  expect game.respond("tale").filter_map(line => boast_in(line)) == standing
+}
+
+const vocabulary = """
+    my your his the a I you he's horse horse's 's ' barns s is are weighs runs takes covers can as tall
+    long much fast than taller times twice half 3 0 1/2 1,000 . - and of in for every feet miles hour
+    tons height how does next to forget why hundred third # é
+    """
+
+test "no jumble of words stops the game" (lines: List<List<u8>>) {
+  known = vocabulary.words().list()
+  var game = Game(1)
+  for picks in lines {
+    line = picks.map(pick => known[Int(pick) % known.size]).join(" ")
+    expect game.respond(line).is_empty() == line.is_blank()
+  }
+}
+
+test "a word out of place in a good line doesn't stop the game" {
+  line = each(
+    "my horse's ear is 3 times as tall as half a barn",
+    "I take 1 hour for every 2 feet of my horse's height",
+    "my horse covers the height of 3 barns in 2 minutes",
+    "how much does my horse weigh in tons",
+  )
+
+  parts = line.words().list()
+  for at in 0..parts.size {
+    for word in vocabulary.words().list() + [""] {
+      var game = Game(1), changed = copy parts
+      changed[at] = word
+      expect not game.respond(changed.join(" ")).is_empty()
+      _ = game.respond(changed[..at].join(" "))
+      _ = game.respond(changed[at..].join(" "))
+    }
+  }
+}
+
+test "no text at all stops the game" (line: Text) {
+  var game = Game(1)
+  for said in [
+    line,
+    "{line} is as tall as a barn",
+    "I weigh as much as 3 {line}",
+    "how tall is {line}",
+  ] {
+    expect game.respond(said).all(reply => not reply.chars.any(c => c.is_unsafe_to_print()))
+  }
+}
