@@ -67,11 +67,17 @@ pub fn Amount.in_unit(self, unit: Unit) -> Amount {
 // Tells a size in the unit that reads best. The size itself is never rounded.
 pub fn Amount.of(measure: Measure, size: Fraction) -> Amount {
   claim result.unit.measure == measure
+  claim fraction.is_product(size, result.count, result.unit.size())
 
-  choices = Unit.all
-    .filter(unit => unit.measure == measure and unit.is_spoken)
-    .map(unit => Amount { count: size.over(unit.size()), unit })
-  choices.min_by(amount => awkwardness(amount.count)) else panic("each measure has a spoken unit")
+  spoken = Unit.all.filter(unit => unit.measure == measure and unit.is_spoken)
+  var best = spoken[0]
+  for unit in spoken[1..] {
+    invariant best.measure == measure
+
+    if awkwardness(size.over(unit.size())) < awkwardness(size.over(best.size())) { best = unit }
+  }
+
+  Amount { count: size.over(best.size()), unit: best }
 }
 
 // Halves, thirds and quarters read as easily as whole numbers do. Other counts go by their length.
