@@ -105,6 +105,7 @@ test "answers a question in what it asks for" {
       "how fast does the man in the moon run in feet per second",
       "the man in the moon goes 88 feet a second",
     ),
+    ("what is the height of my horse", "your horse is 90 feet tall"),
     ("how long is my nap", "your nap takes 1 1/2 hours"),
   )
 

@@ -2,7 +2,6 @@
 import ./boast { Boast, Quantity }
 import ./fraction { Fraction }
 import ./measure { Amount, Measure, Unit }
-import ./noun
 import ./thing { Thing, jackalope }
 
 const close_kin =
@@ -98,6 +97,8 @@ const almanac: List<(Text, Int, Unit)> = [
   ("cactus", 12, :foot),
   ("house", 20, :foot),
   ("tree", 50, :foot),
+  ("oak", 60, :foot),
+  ("pine", 80, :foot),
   ("mountain", 2, :mile),
   ("horse", 6, :foot),
   ("cow", 1200, :pound),
@@ -105,6 +106,8 @@ const almanac: List<(Text, Int, Unit)> = [
   ("anvil", 150, :pound),
   ("wagon", 1, :ton),
   ("elephant", 6, :ton),
+  ("locomotive", 90, :ton),
+  ("bull", 1, :ton),
   ("train", 60, :mph),
   ("horse", 30, :mph),
   ("jackrabbit", 40, :mph),
@@ -119,8 +122,9 @@ const almanac: List<(Text, Int, Unit)> = [
 
 // Only a plain kind is looked up. The player's own horse could be any size.
 pub fn look_up(quantity: Quantity) -> Spun? {
+  if quantity.thing.is_owned() { return none }
   (_, count, unit) = try almanac.first_where(
-    entry => noun.key(entry.0) == quantity.thing.key and entry.2.measure == quantity.measure
+    entry => quantity.thing.is_a(entry.0) and entry.2.measure == quantity.measure
   )
 
   amount = Amount { count: Fraction(count), unit }

@@ -118,7 +118,7 @@ fn below_hundred(word: Str) -> Int? {
 fn scale_at(words: [Word]) -> Scale? { Scale.from_name((try words.first()).lower) }
 
 // Reads "1,200" or "0.75". Commas have to set off thousands, so "1,5" is no number.
-fn read_digits(text: Str) -> Fraction? {
+pub fn read_digits(text: Str) -> Fraction? {
   (whole, point) = text.trim_prefix("-").cut('.')
   groups = whole.split(',').list()
   if groups[1..].any(group => group.size != 3) { return none }

@@ -1,5 +1,6 @@
 // Reads the parts of a sentence: names, amounts, and counts of things.
 import unicode
+import ./boast { Quantity }
 import ./fraction { Fraction }
 import ./measure { Amount, Measure, Unit }
 import ./number
@@ -26,6 +27,7 @@ pub type Standard = things(count: Fraction, thing: Thing) | amount(Amount)
 // A name with one of these in it is more likely two boasts, or one that says more than was read.
 const joining_words = "as|than|times|and|or|but|plus|not|never|isn't|is|are|weighs|takes|for every"
 const vague_numbers = "several|many|some|a few|few|a lot|lots|no|dozens|hundreds|thousands|millions|a zillion|a gazillion|umpteen|about|almost|nearly|over|at least"
+const question_words = "what|what's|who|which|where|when|does|do|did|if|suppose"
 const pronouns = "he|she|it|they|him|her|them|his|its|their"
 const determiners = "a|an|the|my|our|your|his|her|its|their|me|you|him|them"
 
@@ -37,15 +39,30 @@ pub fn read_thing(words: [Word], topic: Thing?) -> Thing {
 // Reads a name that's being counted, such as "barns".
 pub fn read_kind(words: [Word]) -> Thing { Thing.counted(name_words(words)) }
 
+// Reads "the height of my horse" or "my horse's height".
+pub fn read_quantity(words: [Word], topic: Thing?) -> Quantity? {
+  if after(words, "the") is some(rest) and read_measure_of(rest) is some((measure, name)) {
+    return Quantity { thing: read_thing(name, topic), measure }
+  }
+
+  measure = try Measure.from_name((try words.last()).lower)
+  Quantity { thing: try read_owner(words[..words.size - 1], topic), measure }
+}
+
+// Reads the start of "height of a barn".
+pub fn read_measure_of(words: [Word]) -> (Measure, [Word])? {
+  (try Measure.from_name((try words.first()).lower), try after(words[1..], "of"))
+}
+
 // Reads the owner in "my horse's height" or "your speed", given the words before the measure.
-pub fn read_owner(words: [Word], topic: Thing?) -> Thing {
+fn read_owner(words: [Word], topic: Thing?) -> Thing? {
   if is_just(words, "my") { return thing.player }
   if is_just(words, "your") { return thing.jackalope }
   if is_just(words, "his|her|its|their") { return topic else fail Confusion.who }
   var owner = copy words
-  edit last = owner.last() else fail Confusion.unclear
+  edit last = owner.last() else return none
   bare = last.said.strip_suffix("'s") else last.said.trim_suffix("'")
-  if not 0 < bare.size < last.said.size { fail Confusion.unclear }
+  if not 0 < bare.size < last.said.size { return none }
   last = Word { said: bare, lower: unicode.lower(bare) }
   read_thing(owner, topic)
 }
@@ -53,6 +70,7 @@ pub fn read_owner(words: [Word], topic: Thing?) -> Thing {
 fn name_words(words: [Word]) -> List<Text> {
   first = words.first() else fail Confusion.unclear
   if after(words, vague_numbers) is not none { fail Confusion.vague_number }
+  if after(words, question_words) is not none { fail Confusion.unclear }
   if first.lower[0].is_digit() or cut(words, joining_words) is not none { fail Confusion.unclear }
   if skip(words, "a|an") is [only] and Unit.named(only.lower) is not none {
     fail Confusion.unit_as_thing
@@ -126,6 +144,10 @@ fn read_sum(words: [Word]) -> AmountReading? {
 }
 
 fn read_term(words: [Word]) -> AmountReading? {
+  if read_run_together(try words.first()) is some(amount) {
+    return AmountReading { amount, rest: words[1..] }
+  }
+
   if number.read(words) is some(count) {
     return read_unit(
       count.value,
@@ -134,6 +156,13 @@ fn read_term(words: [Word]) -> AmountReading? {
   }
 
   read_unit(Fraction(1), try after(words, "a|an"))
+}
+
+// Reads "90mph".
+fn read_run_together(word: Word) -> Amount? {
+  at = try word.lower.bytes.find_where(byte => byte.is_letter())
+  unit = try Unit.named(word.lower[at..])
+  Amount { count: try number.read_digits(word.lower[..at]), unit }
 }
 
 // Reads a unit, and the end of "a mile and a half".

@@ -8,6 +8,8 @@ fn standard(text: Str) -> Text {
 test "reads amounts" {
   (said, understood) = each(
     ("90 ft", "90 feet"),
+    ("90mph", "90 miles an hour"),
+    ("2½ tons", "2 1/2 tons"),
     ("half a mile", "1/2 of a mile"),
     ("a mile and a half", "1 1/2 miles"),
     ("6 feet 3 inches", "6 1/4 feet"),

@@ -42,6 +42,11 @@ pub fn read(line: Str, topic: Thing?) -> Request fails Confusion {
     return :forget(read_boast_number(named) else fail Confusion.unclear)
   }
 
+  if after(rest, "what is|what's") is some(asked) {
+    quantity = phrase.read_quantity(asked, topic)
+    return :ask(quantity else fail Confusion.unclear, :anything)
+  }
+
   if after(rest, "how") is some(question) { return read_question(question, topic) }
 
   :boast(sentence.read_boast(without_contraction(rest), topic))

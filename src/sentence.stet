@@ -1,5 +1,5 @@
 // Reads a whole boast.
-import ./boast { Boast, Predicate }
+import ./boast { Boast, Predicate, Quantity }
 import ./fraction { Fraction }
 import ./measure { Amount, Measure }
 import ./number { NotPositive, Reading }
@@ -68,7 +68,14 @@ pub fn read_boast(words: [Word], topic: Thing?) -> Boast fails Confusion {
 }
 
 fn read_around(words: [Word], at: Int, verb: Verb, topic: Thing?) -> Boast {
-  predicate = read_predicate(verb, skip(words[at + 1..], "exactly|just|every bit"), topic)
+  rest = skip(words[at + 1..], "exactly|just|every bit")
+  if verb is :be and phrase.read_quantity(words[..at], topic) is some(Quantity { thing, measure }) {
+    measuring =
+      Verb.all.first_where(each => each.measure == measure) else panic("each measure has a verb")
+    return Boast { subject: thing, predicate: read_predicate(measuring, rest, topic) }
+  }
+
+  predicate = read_predicate(verb, rest, topic)
   var subject = copy (before(words[..at], "can|could|must|will") else words[..at])
   if subject.is_empty() { fail Confusion.unclear }
 
@@ -94,6 +101,7 @@ fn read_predicate(verb: Verb, words: [Word], topic: Thing?) -> Predicate {
     return read_rate(verb, amount, basis, topic)
   }
 
+  if verb is :go and cut(words, "the height of") is not none { return read_pace(words, topic) }
   if read_comparison(verb, words, topic) is some(comparison) { return comparison }
   if cut(words, "than") is not none { fail Confusion.by_how_much }
   if verb is :go { return read_pace(words, topic) }
@@ -115,10 +123,10 @@ fn read_comparison(verb: Verb, words: [Word], topic: Thing?) -> Predicate? {
     (Fraction(1), words)
   }
 
-  if verb is :be
-      and after(rest, "the") is some(named)
-      and read_measure_of(named) is some((measure, other)) {
-    return predicate_for(measure, times, read_standard(other, topic))
+  has_adjective = after(rest, "as") is not none or cut(rest, "than") is not none
+  if not has_adjective and read_quantities(rest, topic) is some((measure, standard)) {
+    if (verb.measure else measure) != measure { fail Confusion.which_measure }
+    return predicate_for(measure, times, standard)
   }
 
   [first, second, ..] = rest else return none
@@ -138,16 +146,21 @@ fn read_comparison(verb: Verb, words: [Word], topic: Thing?) -> Predicate? {
   predicate_for(measure_of(verb, adjective, standard), factor, standard)
 }
 
+// Reads "the height of three barns" or "my horse's height".
+fn read_quantities(words: [Word], topic: Thing?) -> (Measure, Standard)? {
+  if after(words, "the") is some(rest) and phrase.read_measure_of(rest) is some((measure, other)) {
+    return (measure, read_standard(other, topic))
+  }
+
+  quantity = try phrase.read_quantity(words, topic)
+  (quantity.measure, :things(Fraction(1), quantity.thing))
+}
+
 fn read_multiple(words: [Word]) -> Reading? {
   if after(words, "twice|double") is some(rest) { return Reading { value: Fraction(2), rest } }
   if after(words, "thrice|triple") is some(rest) { return Reading { value: Fraction(3), rest } }
   count = try number.read(words)
   Reading { value: count.value, rest: skip(count.rest, "times|of") }
-}
-
-// Reads the start of "height of a barn".
-fn read_measure_of(words: [Word]) -> (Measure, [Word])? {
-  (try Measure.from_name((try words.first()).lower), try after(words[1..], "of"))
 }
 
 // Reads "60 miles an hour" or "three barns in a minute".
@@ -177,9 +190,9 @@ fn read_rate(verb: Verb, amount_words: [Word], basis: [Word], topic: Thing?) -> 
   counted = words.split("one") + copy basis  // "Every foot" is every one foot.
   per = read_amount(basis) else read_amount(counted) else fail Confusion.unclear
   whose = after(per.rest, "of") else fail Confusion.unclear
-  if whose.last() is some(last) and Measure.from_name(last.lower) is some(measure) {
-    check_unit(measure, per.amount)
-    return :rated(amount, per.amount, phrase.read_owner(whose[..whose.size - 1], topic))
+  if phrase.read_quantity(whose, topic) is some(quantity) {
+    check_unit(quantity.measure, per.amount)
+    return :rated(amount, per.amount, quantity.thing)
   }
 
   :rated(amount, per.amount, read_thing(whose, topic))
@@ -192,11 +205,22 @@ fn split_adjective(words: [Word]) -> ([Word], Adjective?) {
   (words[..words.size - 1], adjective)
 }
 
-// The verb and the adjective have to agree. If neither names a measure, a unit may.
+// These have no length but a time, so "is as long as" one of them is plain enough.
+const events = """
+    winter summer autumn night morning afternoon evening lifetime drought storm thunderstorm sermon
+    speech story song rodeo dance war nap siesta breakfast lunch supper dinner wait sneeze blink
+    wink yawn heartbeat
+    """
+
+// The verb and the adjective have to agree. If neither names a measure, a unit or an event may.
 fn measure_of(verb: Verb, adjective: Adjective?, standard: Standard) -> Measure {
   if verb is :be and standard is :amount(amount) {
     is_long_time = adjective is some(:long | :short) and amount.unit.measure is :time
     if adjective is none or is_long_time { return amount.unit.measure }
+  }
+
+  if verb is :be and adjective is some(:long | :short) and standard is :things(_, other) {
+    if events.words().any(event => other.is_a(event)) { return :time }
   }
 
   named_measure(verb, adjective) else fail Confusion.which_measure

@@ -17,6 +17,10 @@ test "understands the ways to put a boast" {
       Pecos Bill can run a mile a minute = Pecos Bill goes 60 miles an hour
       a fly flies twice as fast as 10 mph = a fly goes 20 miles an hour
       the cattle run takes a week flat = the cattle run takes 1 week
+      the wait is twice as long as a Sunday sermon = the wait takes as long as 2 Sunday sermons
+      my horse's height is twice my dog's height = your horse is twice as tall as your dog
+      the speed of my mule is half the speed of light = your mule goes half as fast as light
+      my weight is 3 tons = you weigh 3 tons
       my nap is 3 hours long = your nap takes 3 hours
       my nap lasts 2/3 as long as winter = your nap takes 2/3 as long as winter
       my cat climbs three barns a minute = your cat covers the height of 3 barns in 1 minute
@@ -56,6 +60,7 @@ test "refuses to guess" {
       "my rope is 30 feet long",
       "my horse is as big as a barn",
       "my horse weighs as tall as a barn",
+      "my horse's weight is twice my dog's height",
       "my pa is 90 years old",
       "my pa is as mean as a snake",
     )
@@ -72,7 +77,12 @@ expect heard("I run 3 miles in a sneeze") fails :needs_clock
 expect heard("lunch takes 1 hour for every 2 tons of my height") fails :wrong_unit(:height, :ton)
 
 expect heard(
-  each("I am not as tall as a barn", "my horse takes a nap", "I am as tall as Bo and weigh a ton")
+  each(
+    "I am not as tall as a barn",
+    "my horse takes a nap",
+    "does my horse weigh 3 tons",
+    "I am as tall as Bo and weigh a ton",
+  )
 ) fails :unclear
 
 table Name | said: Str {

@@ -93,6 +93,8 @@ pub fn Thing.possessive(self) -> Text {
 // Says whether the name ends with this noun, as "my old horse" does with "horse".
 pub fn Thing.is_a(self, kind: Str) -> Bool { @key.words().last() == noun.key(kind) }
 
+pub fn Thing.is_owned(self) -> Bool { @key.has('\t') }
+
 // The name as it's said anywhere but before the verb.
 pub fn Thing.object(self) -> Str {
   if @person is :jackalope { "me" } else { @name }

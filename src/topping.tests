@@ -74,3 +74,5 @@ test "a yarn is spun from the end of the boast that was news" {
   said = topping_after(["my horse is 90 feet tall", "my horse is as tall as 3 silos"])
   expect said.last() == "a silo's paint job must take 10 hours"
 }
+
+expect topping_after(["Paul is as tall as 10 pine trees"])[0] == "a pine tree is 50 feet tall"

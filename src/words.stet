@@ -6,9 +6,19 @@ pub data Word { said: Text, lower: Text }
 
 const punctuation = ascii_set(",!?;:\"()#")
 
+const respellings = [
+  ("’", "'"),
+  ("“", " "),
+  ("”", " "),
+  ("½", " 1/2"),
+  ("¼", " 1/4"),
+  ("¾", " 3/4"),
+]
+
 // Control characters count as spaces, so that a name can't carry one back to the terminal.
 pub fn split(line: Str) -> List<Word> {
-  plain = line.replace("’", "'").replace("“", " ").replace("”", " ")
+  var plain = copy line
+  for (fancy, spelled) in respellings { plain = plain.replace(fancy, spelled) }
   var words = List<Word>()
   for piece in unicode.split_where(plain, c => c.is_space() or c.is_unsafe_to_print()) {
     var said = piece.trim_chars(punctuation)
