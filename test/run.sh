@@ -1,5 +1,26 @@
 #!/bin/sh
-# Runs the built program, $PROGRAM.
+# Plays the built program, $PROGRAM, in an empty folder.
 set -eu
 
-"$PROGRAM" < /dev/null | grep -q sagebrush
+expect_line() {
+  grep -qF -- "$1" out || { echo "expected '$1', but the game ended with:"; tail -n 20 out; exit 1; }
+}
+
+# Bytes that aren't text don't end the game.
+printf '\377\376\nMy horse is as tall as three barns.\nbye\n' | "$PROGRAM" > out
+expect_line "So your horse's breakfast must take 45 minutes!"
+
+# A seed repeats a game.
+printf 'Al weighs 3 zorps\nBo weighs 5 yurts\nCy weighs 2 Als\n' > in
+"$PROGRAM" --seed 7 < in > out
+"$PROGRAM" --seed 7 < in | diff out -
+
+# A long night: each of 2,000 critters is ten times the last. The whole chain is yodeled, with its
+# exact figure.
+awk 'BEGIN {
+  for (i = 1; i <= 2000; i++) print "Critter" i " is ten times as tall as Critter" (i - 1)
+  print "Critter2000 is as tall as Critter0"
+}' | "$PROGRAM" > out
+figure=$(awk 'BEGIN { printf "100"; for (i = 0; i < 666; i++) printf ",000" }')
+expect_line "So Critter2000 must be $figure times as tall as Critter0!"
+test "$(sed -n '/WHOA/,$p' out | grep -c 'You say')" = 2001
