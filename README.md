@@ -1,3 +1,64 @@
 # The Jackalope Does the Math
 
-Swap tall tales with a horned rabbit who works out what your boasts imply. SPEC.md describes it.
+Swap tall tales with a horned rabbit who remembers every comparison of height, weight, speed and
+time, and works out what your boasts imply. It tops each one, and when your figures disagree, it
+yodels the chain back and asks which part was stretched.
+
+    stet build
+    tmp/main             # with --seed N, it answers the same way each time
+
+Type a boast on each line. `help` lists the rest, and `bye` ends the game.
+
+    My horse is as tall as three barns.
+        ~ I looked up at your horse from down on the flat,
+        ~ Leaned back a mite farther, and off came my hat.
+      #1 You say your horse is as tall as 3 barns.
+      I've measured one of those myself.
+      #2 I say a barn is 30 feet tall.
+      So your horse must be 90 feet tall!
+      Think how far breakfast has to travel.
+      #3 I say your horse's breakfast takes 1 minute for every 2 feet of your horse's height.
+      So your horse's breakfast must take 45 minutes!
+
+    His breakfast takes five minutes.
+      Yodel-ay-ee-WHOA! Those figures don't agree.
+        Yodel-ay!   #3 I say your horse's breakfast takes 1 minute for every 2 feet of your horse's height.
+        Odel-ee!    #1 You say your horse is as tall as 3 barns.
+        Ay-ee-oo!   #2 I say a barn is 30 feet tall.
+      So your horse's breakfast must take 45 minutes!
+        But-ee-hoo! #4 You say your horse's breakfast takes 5 minutes.
+      Which part was stretched? Say 3, 1, 2 or 4.
+
+Answer with a number. You may blame the jackalope's boasts as well as your own. Then try:
+
+    My mule weighs as much as a dozen cows.
+    I run ten times faster than a train.
+    My cat climbs three barns a minute.
+    My nap is as long as three winters.
+    How much does my mule weigh in tons?
+    why
+    tale
+    forget 1
+
+## What's proved
+Each boast becomes an equation between two sizes. These hold for the equations, whoever told them:
+- Fractions of any size are multiplied, divided, added and compared exactly.
+- The figure at the end of a chain is true whenever the boasts in that chain are.
+- A boast is refused only with a chain of standing boasts that can't all be true along with it.
+- The boasts that stand can always all be true at once.
+- Accepting a boast removes no other, and taking one back removes just that one.
+
+So are these:
+- A boast's equation ties two measures together only if the boast is a rate, such as "1 minute for
+  every 2 feet" or "3 barns a minute". A size that's deduced is told in the measure that was asked for.
+- The jackalope's topper always has a consequence in it.
+
+## What's checked at run time
+Reducing a fraction leaves no remainder, a search for a chain that should exist finds it, and the
+jackalope's own boasts are never refused. If one of those failed, the program would stop.
+
+## What's only tested
+Reading English and numbers, the sizes of the units, telling which names are one thing, turning a
+boast into its equation and back into words, the handling of a dispute, and that a topper is news
+that follows from the boast it tops. src/conversation.tests plays generated games, and checks each
+printed boast, consequence and yodel against a slow model.
