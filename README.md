@@ -42,7 +42,7 @@ Answer with a number. You may blame the jackalope's boasts as well as your own. 
 
 ## What's proved
 Each boast becomes an equation between two sizes. These hold for the equations, whoever told them:
-- Fractions of any size are multiplied, divided, added and compared exactly.
+- Fractions of any size are multiplied, divided, added and tested for equality exactly.
 - The figure at the end of a chain is true whenever the boasts in that chain are.
 - A boast is refused only with a chain of standing boasts that can't all be true along with it.
 - The boasts that stand can always all be true at once.

@@ -176,11 +176,7 @@ fn find_groups(links: [Link], unknown_count: Size) -> List<Unknown> {
   claim result.size == unknown_count and stay_in_groups(links, result)
 
   var groups = List<Unknown>.filled_by(unknown_count, unknown => unknown)
-  for at, link in links {
-    invariant groups.size == unknown_count and stay_in_groups(links[..at], groups)
-
-    join_groups(edit groups, link)
-  }
+  for link in links { join_groups(edit groups, link) }
 
   groups
 }

@@ -72,8 +72,6 @@ pub fn Amount.of(measure: Measure, size: Fraction) -> Amount {
   spoken = Unit.all.filter(unit => unit.measure == measure and unit.is_spoken)
   var best = spoken[0]
   for unit in spoken[1..] {
-    invariant best.measure == measure
-
     if awkwardness(size.over(unit.size())) < awkwardness(size.over(best.size())) { best = unit }
   }
 

@@ -13,6 +13,7 @@ pub proof fn products_compose(
   require is_product(a, r, b), is_product(b, s, c), is_product(rs, r, s)
   claim is_product(a, rs, c)
 
+  // Scale the three given equations until their sides meet, and then cancel what was added.
   multiply_product(a, r, b, rs.bottom() * c.bottom() * s.bottom())
   multiply_product(b, s, c, r.top() * a.bottom() * rs.bottom())
   multiply_product(rs, r, s, c.top() * b.bottom() * a.bottom())
@@ -31,6 +32,7 @@ pub proof fn quotients_compose(
   require is_product(a, r, b), is_product(c, s, b), is_product(r, quotient, s)
   claim is_product(a, quotient, c)
 
+  // Scale the three given equations until their sides meet, and then cancel what was added.
   multiply_product(a, r, b, quotient.bottom() * c.bottom() * s.top())
   multiply_product(c, s, b, r.top() * a.bottom() * quotient.bottom())
   multiply_product(r, quotient, s, c.top() * b.bottom() * a.bottom())
@@ -42,7 +44,6 @@ pub proof fn ratio_is_unique(a: Fraction, r: Fraction, s: Fraction, b: Fraction)
   require is_product(a, r, b)
   claim is_product(a, s, b) == are_equal(r, s)
 
-  multiply_product(a, r, b, s.bottom())
   scaling_keeps_order(a.top() * s.bottom() * b.bottom(), s.top() * b.top() * a.bottom(), r.bottom())
   scaling_keeps_order(r.top() * s.bottom(), s.top() * r.bottom(), b.top() * a.bottom())
 }
@@ -59,6 +60,7 @@ pub proof fn scaling_keeps_ratio(
   require is_product(a, r, b), is_product(ka, k, a), is_product(kb, k, b)
   claim is_product(ka, r, kb)
 
+  // Scale the three given equations until their sides meet, and then cancel what was added.
   multiply_product(ka, k, a, r.bottom() * kb.bottom() * b.bottom())
   multiply_product(a, r, b, k.top() * ka.bottom() * kb.bottom())
   multiply_product(kb, k, b, r.top() * a.bottom() * ka.bottom())
@@ -77,6 +79,7 @@ pub proof fn scaling_reaches(
   require is_product(ka, k, a), is_product(wanted, k, a), is_product(wanted, r, b)
   claim is_product(ka, r, b)
 
+  // Scale the three given equations until their sides meet, and then cancel what was added.
   multiply_product(ka, k, a, r.bottom() * b.bottom() * wanted.bottom())
   multiply_product(wanted, k, a, ka.bottom() * r.bottom() * b.bottom())
   multiply_product(wanted, r, b, k.bottom() * a.bottom() * ka.bottom())
