@@ -1,0 +1,76 @@
+// Whole games, word for word. The player's lines begin with "> ".
+import ./game { Game }
+
+fn check_transcript(transcript: Str) {
+  var game = Game(1), played = List<Text>()
+  for line in transcript.lines() {
+    said = line.strip_prefix("> ") else continue
+    played.push(line)
+    played += game.respond(said)
+  }
+
+  expect played.join("\n") == transcript
+}
+
+test "a stray word beside the verb doesn't hide a contradiction" {
+  check_transcript("""
+      > My horse weighs 3 tons.
+        ~ They tried to weigh your horse on the stockyard's new scale,
+        ~ And the needle came down by the Oregon Trail.
+      #1 You say your horse weighs 3 tons.
+      Hauling that much around is tiring work.
+      #2 I say your horse's siesta takes 1 minute for every 10 pounds of your horse's weight.
+      So your horse's siesta must take 10 hours!
+      > My horse only weighs 2 tons.
+      Yodel-ay-ee-WHOA! Those figures don't agree.
+        Yodel-ay!   #1 You say your horse weighs 3 tons.
+      So your horse must weigh 3 tons!
+        But-ee-hoo! #3 You say your horse weighs 2 tons.
+      Which part was stretched? Say 1 or 3.
+      > 3
+      Out goes #3. It happens to the best of us.
+      Told straight, your horse weighs 3 tons.
+      > My horse is only 3 feet tall.
+        ~ I looked up at your horse from down on the flat,
+        ~ Leaned back a mite farther, and off came my hat.
+      #4 You say your horse is 3 feet tall.
+      Think how far breakfast has to travel.
+      #5 I say your horse's breakfast takes 1 minute for every 2 feet of your horse's height.
+      So your horse's breakfast must take 1 1/2 minutes!
+      > My horse can also run 30 mph.
+        ~ I raced against your horse from here to Cheyenne,
+        ~ And my shadow gave up and went home again.
+      #6 You say your horse goes 30 miles an hour.
+      That explains all the dust around here.
+      #7 I say your horse's dust cloud is 10 feet tall for every mile an hour of your horse's speed.
+      So your horse's dust cloud must be 300 feet tall!
+      > tale
+      #1 You say your horse weighs 3 tons.
+      #2 I say your horse's siesta takes 1 minute for every 10 pounds of your horse's weight.
+      #4 You say your horse is 3 feet tall.
+      #5 I say your horse's breakfast takes 1 minute for every 2 feet of your horse's height.
+      #6 You say your horse goes 30 miles an hour.
+      #7 I say your horse's dust cloud is 10 feet tall for every mile an hour of your horse's speed.
+      """)
+}
+
+test "a still is a thing, and stacked barns are barns" {
+  check_transcript("""
+      > My still really is as tall as three barns stacked on top of each other.
+        ~ I looked up at your still from down on the flat,
+        ~ Leaned back a mite farther, and off came my hat.
+      #1 You say your still is as tall as 3 barns.
+      I've measured one of those myself.
+      #2 I say a barn is 30 feet tall.
+      So your still must be 90 feet tall!
+      I pity whoever has to paint that.
+      #3 I say your still's paint job takes 1 hour for every 3 feet of your still's height.
+      So your still's paint job must take 1 1/4 days!
+      > My still is as tall as two barns piled up too.
+      Yodel-ay-ee-WHOA! Those figures don't agree.
+        Yodel-ay!   #1 You say your still is as tall as 3 barns.
+      So your still must be as tall as 3 barns!
+        But-ee-hoo! #4 You say your still is as tall as 2 barns.
+      Which part was stretched? Say 1 or 4.
+      """)
+}
