@@ -1,0 +1,90 @@
+// Checks that the jackalope hears what the player said, across the ways to say it.
+import ./game { Game }
+
+// Returns the answer to a line partway through a game, and then what shows the state that it left:
+// the reasons, who "he" is, the next boast's number, and the boasts that stand.
+fn outcome(line: Str) -> List<List<Text>> {
+  var game = Game(1)
+  _ = game.respond("My horse is 60 feet tall")
+  [line, "why", "how tall is he", "Bo weighs as much as Cy", "tale"].map(said => game.respond(said))
+}
+
+fn is_understood(line: Str) -> Bool {
+  reply = outcome(line)[0]
+  reply.size > 1 or reply[0].starts_with("By my figures")
+}
+
+// A star is beside the verb, and a plus follows what's counted.
+const frames = """
+    My horse * is * as tall as three barns +
+    My horse * is * twice as tall as two barns + exactly
+    My horse * is * three barns + high
+    My horse * stands * every bit as tall as a barn +
+    My horse * is * the height of three barns +
+    My horse * weighs * 3 tons +
+    My horse * can * run * 30 mph
+    My cat * climbs * three barns + a minute
+    The cattle run * takes * a week flat
+    Lunch * takes * an hour for every ton of me
+    Barns + * are * 30 feet tall
+    Ten cows + * weigh * five tons
+    My horse's height * is * 90 feet
+    My still * must * be * 9 feet tall
+    Bill's still * is * 9 feet tall
+    The height of my still * is * 9 feet
+    My darlin' * weighs * a ton
+    A friend of his * weighs * a ton
+    Well, I reckon he * weighs * a ton
+    I'm * 6 feet tall
+    How tall * is * my horse
+    How tall * does * my horse * stand * in yards
+    What is * my horse's height
+    """
+
+fn filled(frame: Str, beside_verb: Str = "", after_count: Str = "") -> Text {
+  frame.replace("*", beside_verb).replace("+", after_count)
+}
+
+expect is_understood(filled(each(frames.lines())))
+
+test "a stray word on either side of the verb changes nothing" {
+  frame = each(frames.lines())
+  plain = outcome(filled(frame))
+  for stray in "only just also still now really actually sure always even easily".words() {
+    expect outcome(filled(frame, stray)) == plain
+  }
+
+  for at in 0..frame.size {
+    if frame[at] != '*' { continue }
+    expect outcome(filled("{frame[..at]}, Really only,{frame[at + 1..]}")) == plain
+  }
+}
+
+test "nor does a final \"too\", or a word on how things are stacked" {
+  frame = each(frames.lines())
+  plain = outcome(filled(frame))
+  for stack in ["stacked", "piled"] {
+    for how in ["", "up", "on top of each other"] {
+      expect outcome(filled(frame, "still", "{stack} {how}") + ", too!") == plain
+    }
+  }
+}
+
+test "a stray word stays if there's no name without it" {
+  (said, name) = each(
+    ("My still", "your still"),
+    ("A still", "a still"),
+    ("The only", "the only"),
+    ("Still", "Still"),
+    ("One still", "a still"),
+    ("This still", "This still"),
+    ("Bill's still", "Bill's still"),
+    ("Even Steven", "Even Steven"),
+    ("Stacked", "Stacked"),
+  )
+
+  var game = Game(1)
+  expect game.respond("{said} weighs 3 tons").has("#1 You say {name} weighs 3 tons.")
+  expect game.respond("How heavy is {name.replace("your", "my")}?")
+    == ["By my figures, {name} weighs 3 tons."]
+}
