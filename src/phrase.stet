@@ -4,6 +4,7 @@ import ./boast { Quantity }
 import ./fraction { Fraction }
 import ./measure { Amount, Measure, Unit }
 import ./number
+import ./stray
 import ./thing { Thing }
 import ./words { Word, after, before, cut, is_just, skip }
 
@@ -80,7 +81,9 @@ fn name_words(words: [Word]) -> List<Text> {
 }
 
 pub fn read_standard(words: [Word], topic: Thing?) -> Standard {
-  plain = before(words, "stacked up|put together|end to end|combined") else words
+  unstacked = stray.without_stacking(words)
+  plain =
+    stray.without_stacking(before(unstacked, "put together|end to end|combined") else unstacked)
   if read_amount(plain) is some(reading) {
     // Three tons of bricks weigh three tons, but a pound cake is a thing.
     if reading.rest.is_empty() or after(reading.rest, "of") is not none {

@@ -4,6 +4,7 @@ import ./measure { Unit }
 import ./number
 import ./phrase { Confusion }
 import ./sentence { Adjective, Verb }
+import ./stray
 import ./thing { Thing }
 import ./words { Word, after, before, cut, is_just, skip }
 
@@ -43,11 +44,13 @@ pub fn read(line: Str, topic: Thing?) -> Request fails Confusion {
   }
 
   if after(rest, "what is|what's") is some(asked) {
-    quantity = phrase.read_quantity(asked, topic)
+    quantity = phrase.read_quantity(stray.trim_up_to_name(stray.without_too(asked)), topic)
     return :ask(quantity else fail Confusion.unclear, :anything)
   }
 
-  if after(rest, "how") is some(question) { return read_question(question, topic) }
+  if after(rest, "how") is some(question) {
+    return read_question(stray.without_too(question), topic)
+  }
 
   :boast(sentence.read_boast(without_contraction(rest), topic))
 }
@@ -56,7 +59,7 @@ pub fn read(line: Str, topic: Thing?) -> Request fails Confusion {
 fn read_question(words: [Word], topic: Thing?) -> Request {
   first = words.first() else fail Confusion.unclear
   adjective = Adjective.from_name(first.lower) else fail Confusion.which_measure
-  (asked, scale) = split_scale(words[1..], topic)
+  (asked, scale) = split_scale(stray.trim_start(words[1..]), topic)
   (verb, name) = split_verb(asked) else fail Confusion.unclear
 
   // Only a time can be asked for with "long", and nothing is recorded, so "is" will do.
@@ -72,9 +75,9 @@ fn read_question(words: [Word], topic: Thing?) -> Request {
 }
 
 fn split_verb(words: [Word]) -> (Verb, [Word])? {
-  if after(words, "is|are|am|was|were") is some(name) { return (:be, name) }
-  rest = try after(words, "does|do|did|must|can")
-  (try sentence.verb_of(try rest.last()), rest[..rest.size - 1])
+  if after(words, "is|are|am|was|were") is some(name) { return (:be, stray.trim_up_to_name(name)) }
+  rest = stray.trim_end(stray.trim_up_to_name(try after(words, "does|do|did|must|can")))
+  (try sentence.verb_of(try rest.last()), stray.trim_end(rest[..rest.size - 1]))
 }
 
 // A name may have an "in" of its own, as "the man in the moon" does. A scale has no article.
@@ -92,7 +95,7 @@ fn split_scale(words: [Word], topic: Thing?) -> ([Word], Scale) {
     .replace("per hour", "an hour")
     .replace(" per ", " a ")
   if Unit.named(name) is some(unit) { return (words[..at], :unit(unit)) }
-  (words[..at], :thing(phrase.read_kind(scale)))
+  (words[..at], :thing(phrase.read_kind(stray.without_stacking(scale))))
 }
 
 fn read_boast_number(words: [Word]) -> Int? {

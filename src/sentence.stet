@@ -4,6 +4,7 @@ import ./fraction { Fraction }
 import ./measure { Amount, Measure }
 import ./number { NotPositive, Reading }
 import ./phrase { Confusion, Standard, read_amount, read_standard, read_thing, read_things }
+import ./stray
 import ./thing { Thing }
 import ./words { Word, after, before, cut, is_just, skip }
 
@@ -48,7 +49,8 @@ pub table Adjective | measure: Measure? | is_inverse: Bool | comparative: Str {
 // `topic` is what "he" or "its" refers to. Any word that could be the verb is tried, since the
 // first may be part of a name, as in "the cattle run takes a week".
 pub fn read_boast(words: [Word], topic: Thing?) -> Boast fails Confusion {
-  plain = before(words, "flat|exactly") else words
+  said = stray.without_too(words)
+  plain = before(said, "flat|exactly") else said
   var confusion = Confusion.unclear
   for at in 1..plain.size {
     verb = verb_of(plain[at]) else continue
@@ -68,19 +70,23 @@ pub fn read_boast(words: [Word], topic: Thing?) -> Boast fails Confusion {
 }
 
 fn read_around(words: [Word], at: Int, verb: Verb, topic: Thing?) -> Boast {
-  rest = skip(words[at + 1..], "exactly|just|every bit")
-  if verb is :be and phrase.read_quantity(words[..at], topic) is some(Quantity { thing, measure }) {
+  rest = skip(stray.trim_start(words[at + 1..]), "exactly|every bit")
+  opening = stray.trim_end(words[..at])
+  before_modal = before(opening, "can|could|must|will")
+  if verb is :be
+      and phrase.read_quantity(stray.without_stacking(opening), topic)
+        is some(Quantity { thing, measure }) {
     measuring =
       Verb.all.first_where(each => each.measure == measure) else panic("each measure has a verb")
     return Boast { subject: thing, predicate: read_predicate(measuring, rest, topic) }
   }
 
   predicate = read_predicate(verb, rest, topic)
-  var subject = copy (before(words[..at], "can|could|must|will") else words[..at])
+  var subject = copy stray.without_stacking(stray.trim_end(before_modal else opening))
   if subject.is_empty() { fail Confusion.unclear }
 
   // "Barns" in "Barns are tall" only has its capital because it comes first.
-  if is_just(words[at..=at], "are|were|stand|weigh|go|run|last|take") and subject.size == at {
+  if is_just(words[at..=at], "are|were|stand|weigh|go|run|last|take") and before_modal is none {
     subject[0].said = subject[0].lower
   }
 
