@@ -74,3 +74,25 @@ test "a still is a thing, and stacked barns are barns" {
       Which part was stretched? Say 1 or 4.
       """)
 }
+
+test "trimmings and a bare \"mine\" are no part of a name" {
+  check_transcript("""
+      > My horse is as tall as three barns, partner!
+      Just the boast, partner. Leave off the trimmings.
+      > Listen, my horse weighs 3 tons.
+      Just the boast, partner. Leave off the trimmings.
+      > I have a horse that weighs 3 tons.
+      Just the boast, partner. Leave off the trimmings.
+      > My dog is twice as tall as mine.
+      Who's that? Give me a name first.
+      > tale
+      Not one boast stands. The night is young.
+      > Well, I reckon my horse weighs 3 tons, 1,000 pounds.
+        ~ They tried to weigh your horse on the stockyard's new scale,
+        ~ And the needle came down by the Oregon Trail.
+      #1 You say your horse weighs 3 1/2 tons.
+      Hauling that much around is tiring work.
+      #2 I say your horse's siesta takes 1 minute for every 10 pounds of your horse's weight.
+      So your horse's siesta must take 11 2/3 hours!
+      """)
+}
