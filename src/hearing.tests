@@ -88,3 +88,71 @@ test "a stray word stays if there's no name without it" {
   expect game.respond("How heavy is {name.replace("your", "my")}?")
     == ["By my figures, {name} weighs 3 tons."]
 }
+
+// Expects just this answer, and a game that goes on as if the line had been blank.
+fn check_refused(line: Str, answer: Str) {
+  replies = outcome(line)
+  expect replies[0] == [answer]
+  expect replies[1..] == outcome("")[1..]
+}
+
+const trimmings = "Just the boast, partner. Leave off the trimmings."
+const who = "Who's that? Give me a name first."
+
+// Each has a star where a name goes.
+const places = """
+    * weighs 3 tons
+    * really can run 30 mph
+    Well, I reckon * now is as tall as a barn
+    The height of * is 9 feet
+    My dog is twice as tall as *
+    My dog is 3 times taller than *
+    My dog weighs as much as two of *
+    My dog weighs half *
+    My dog is half the height of *
+    My dog covers the height of * in a minute
+    Lunch takes an hour for every ton of *
+    How tall is *
+    How much does * weigh
+    How tall is my horse next to *
+    What is the speed of *
+    """
+
+test "wherever a name goes, it doesn't run across a comma or hold \"I\"" {
+  place = each(places.lines())
+  for name in [
+    "my mule, partner",
+    "listen, my mule",
+    "my mule , partner",
+    "my mule ,partner",
+    "my mule,partner",
+    "my \"mule\", partner",
+    "the mule I ride",
+    "a mule I've got",
+  ] {
+    check_refused(place.replace("*", name), trimmings)
+  }
+}
+
+test "wherever a name goes, a word that only points isn't one" {
+  check_refused(each(places.lines()).replace("*", each("mine", "yours", "this", "That")), who)
+}
+
+expect outcome("No, my horse weighs 3 tons")[0] == [trimmings]
+
+test "a comma or a pointing word that does no harm is let be" {
+  (said, plain) = each(
+    ("Well, now, I reckon, my mule, weighs, 3 tons,", "my mule weighs 3 tons"),
+    ("My mule is 6 feet, 3 inches tall", "My mule is 6 feet 3 inches tall"),
+    ("I reckon that my mule weighs 3 tons", "my mule weighs 3 tons"),
+    ("That tower is 3 feet tall", "tower is 3 feet tall"),
+    ("That still weighs 3 tons", "still weighs 3 tons"),
+    ("My mule is as tall as one mine", "My mule is as tall as a mine"),
+  )
+
+  expect is_understood(said) and outcome(said) == outcome(plain)
+}
+
+expect is_understood(
+  each("I weigh as much as a 1,000 pound bull", "My mine is as tall as I", "This mule weighs a ton")
+)
