@@ -6,7 +6,7 @@ import ./measure { Amount, Measure, Unit }
 import ./number
 import ./stray
 import ./thing { Thing }
-import ./words { Word, after, before, cut, is_just, skip }
+import ./words { Word, after, before, cut, has_comma, is_just, skip }
 
 // Why a line wasn't understood.
 pub type Confusion =
@@ -19,6 +19,7 @@ pub type Confusion =
   | unit_as_thing
   | needs_clock
   | who
+  | trimmings
 
 pub data AmountReading { amount: Amount, rest: [Word] }
 
@@ -30,10 +31,12 @@ const joining_words = "as|than|times|and|or|but|plus|not|never|isn't|is|are|weig
 const vague_numbers = "several|many|some|a few|few|a lot|lots|no|dozens|hundreds|thousands|millions|a zillion|a gazillion|umpteen|about|almost|nearly|over|at least"
 const question_words = "what|what's|who|which|where|when|does|do|did|if|suppose"
 const pronouns = "he|she|it|they|him|her|them|his|its|their"
+const pointers = "mine|yours|this|that"
 const determiners = "a|an|the|my|our|your|his|her|its|their|me|you|him|them"
 
 pub fn read_thing(words: [Word], topic: Thing?) -> Thing {
   if topic is none and after(words, pronouns) is not none { fail Confusion.who }
+  if is_just(words, pointers) { fail Confusion.who }
   Thing.named(name_words(words), topic) else fail Confusion.unclear
 }
 
@@ -64,15 +67,18 @@ fn read_owner(words: [Word], topic: Thing?) -> Thing? {
   edit last = owner.last() else return none
   bare = last.said.strip_suffix("'s") else last.said.trim_suffix("'")
   if not 0 < bare.size < last.said.size { return none }
-  last = Word { said: bare, lower: unicode.lower(bare) }
+  last = Word { ..last, said: bare, lower: unicode.lower(bare) }
   read_thing(owner, topic)
 }
 
 fn name_words(words: [Word]) -> List<Text> {
   first = words.first() else fail Confusion.unclear
+  is_joined = cut(words, joining_words) is not none
+  has_speaker = words.size > 1 and cut(words, "i|i've") is not none
+  if not is_joined and (has_speaker or has_comma(words)) { fail Confusion.trimmings }
   if after(words, vague_numbers) is not none { fail Confusion.vague_number }
   if after(words, question_words) is not none { fail Confusion.unclear }
-  if first.lower[0].is_digit() or cut(words, joining_words) is not none { fail Confusion.unclear }
+  if first.lower[0].is_digit() or is_joined { fail Confusion.unclear }
   if skip(words, "a|an") is [only] and Unit.named(only.lower) is not none {
     fail Confusion.unit_as_thing
   }
@@ -112,6 +118,8 @@ pub fn read_things(words: [Word], topic: Thing?) -> (Fraction, Thing) {
     return (Fraction(1), read_thing(words, topic))
   }
 
+  // "Two of mine" names nothing, but one mine is a hole in the ground.
+  if is_just(rest, pointers) and not is_just(words, "one mine|1 mine") { fail Confusion.who }
   (count.value, read_kind(rest))
 }
 

@@ -52,6 +52,13 @@ pub fn read(line: Str, topic: Thing?) -> Request fails Confusion {
     return read_question(stray.without_too(question), topic)
   }
 
+  // "That" is an opener in "that tower is …", but in "that weighs …" it's all the name there is,
+  // and the line is refused.
+  if all[..all.size - rest.size].find_last_where(word => word.lower == "that") is some(at)
+      and sentence.starts_with_verb(all[at + 1..]) {
+    _ = sentence.read_boast(all[at..], topic)
+  }
+
   :boast(sentence.read_boast(without_contraction(rest), topic))
 }
 

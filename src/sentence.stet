@@ -46,6 +46,14 @@ pub table Adjective | measure: Measure? | is_inverse: Bool | comparative: Str {
   small             | none              | true             | "smaller"
 }
 
+const modals = "can|could|must|will"
+
+// True of "can only run …", which has no subject.
+pub fn starts_with_verb(words: [Word]) -> Bool {
+  rest = stray.trim_start(skip(stray.trim_start(words), modals))
+  rest.first() is some(word) and verb_of(word) is not none
+}
+
 // `topic` is what "he" or "its" refers to. Any word that could be the verb is tried, since the
 // first may be part of a name, as in "the cattle run takes a week".
 pub fn read_boast(words: [Word], topic: Thing?) -> Boast fails Confusion {
@@ -72,7 +80,7 @@ pub fn read_boast(words: [Word], topic: Thing?) -> Boast fails Confusion {
 fn read_around(words: [Word], at: Int, verb: Verb, topic: Thing?) -> Boast {
   rest = skip(stray.trim_start(words[at + 1..]), "exactly|every bit")
   opening = stray.trim_end(words[..at])
-  before_modal = before(opening, "can|could|must|will")
+  before_modal = before(opening, modals)
   if verb is :be
       and phrase.read_quantity(stray.without_stacking(opening), topic)
         is some(Quantity { thing, measure }) {

@@ -116,5 +116,6 @@ pub fn confused(confusion: Confusion) -> Text {
     :unit_as_thing => "Even out here a yardstick won't stretch. Boast about something else."
     :needs_clock => "Give me that by the clock, like \"runs three barns in a minute\"."
     :who => "Who's that? Give me a name first."
+    :trimmings => "Just the boast, partner. Leave off the trimmings."
   }
 }

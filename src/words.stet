@@ -2,7 +2,7 @@
 import unicode
 
 // `said` keeps the player's capitals, for names.
-pub data Word { said: Text, lower: Text }
+pub data Word { said: Text, lower: Text, follows_comma: Bool }
 
 const punctuation = ascii_set(",!?;:\"()#")
 
@@ -19,11 +19,15 @@ const respellings = [
 pub fn split(line: Str) -> List<Word> {
   var plain = copy line
   for (fancy, spelled) in respellings { plain = plain.replace(fancy, spelled) }
-  var words = List<Word>()
+  var words = List<Word>(), follows_comma = false
   for piece in unicode.split_where(plain, c => c.is_space() or c.is_unsafe_to_print()) {
     var said = piece.trim_chars(punctuation)
     while said.strip_suffix(".") is some(shorter) { said = shorter.trim_chars(punctuation) }
-    if not said.is_empty() { words.push(Word { said, lower: unicode.lower(said) }) }
+    (leading, trailing) = if said.is_empty() { (piece, none) } else { piece.cut_text(said) }
+    if leading.has(',') { follows_comma = true }
+    if said.is_empty() { continue }
+    words.push(Word { said, lower: unicode.lower(said), follows_comma })
+    follows_comma = trailing is some(marks) and marks.has(',')
   }
 
   words
@@ -64,6 +68,22 @@ pub fn cut(words: [Word], phrases: Str) -> ([Word], [Word])? {
   }
 
   none
+}
+
+// Says whether a comma comes between these words, even with no space after it. One between digits
+// is part of a figure.
+pub fn has_comma(words: [Word]) -> Bool {
+  for position, word in words {
+    if position > 0 and word.follows_comma { return true }
+    text = word.said.bytes
+    for at in 1..text.size - 1 {
+      if text[at] == ',' and not (text[at - 1].is_digit() and text[at + 1].is_digit()) {
+        return true
+      }
+    }
+  }
+
+  false
 }
 
 fn spells(words: [Word], phrase: Str) -> Bool {
