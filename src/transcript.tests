@@ -96,3 +96,14 @@ test "trimmings and a bare \"mine\" are no part of a name" {
       So your horse's siesta must take 11 2/3 hours!
       """)
 }
+
+test "a denial isn't a boast" {
+  check_transcript("""
+      > My horse doesn't weigh 3 tons.
+      My ears missed that. Try one boast, like "my mule weighs as much as six cows".
+      > My horse cannot run as fast as a train.
+      My ears missed that. Try one boast, like "my mule weighs as much as six cows".
+      > tale
+      Not one boast stands. The night is young.
+      """)
+}
