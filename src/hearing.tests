@@ -156,3 +156,20 @@ test "a comma or a pointing word that does no harm is let be" {
 expect is_understood(
   each("I weigh as much as a 1,000 pound bull", "My mine is as tall as I", "This mule weighs a ton")
 )
+
+const missed = "My ears missed that. Try one boast, like \"my mule weighs as much as six cows\"."
+
+test "a denial anywhere in a boast keeps it from being recorded" {
+  boasts =
+    frames.lines().filter(frame => not frame.starts_with("How") and not frame.starts_with("What"))
+  parts = filled(each(boasts)).words().map(word => copy word)
+  for at in 0..=parts.size {
+    for denial in ["cannot", "doesn't", "Can’t", "ain't,", "WOULDN'T"] {
+      var denied = copy parts
+      denied.insert(at, denial)
+      check_refused(denied.join(" "), missed)
+    }
+  }
+}
+
+expect is_understood(each("My aunt weighs a ton", "A cannon weighs a ton", "I weigh 3 ants"))
