@@ -57,6 +57,10 @@ pub fn starts_with_verb(words: [Word]) -> Bool {
 // `topic` is what "he" or "its" refers to. Any word that could be the verb is tried, since the
 // first may be part of a name, as in "the cattle run takes a week".
 pub fn read_boast(words: [Word], topic: Thing?) -> Boast fails Confusion {
+  if words.any(word => word.lower == "cannot" or word.lower.ends_with("n't")) {
+    fail Confusion.unclear
+  }
+
   said = stray.without_too(words)
   plain = before(said, "flat|exactly") else said
   var confusion = Confusion.unclear
