@@ -107,3 +107,27 @@ test "a denial isn't a boast" {
       Not one boast stands. The night is young.
       """)
 }
+
+test "\"very\" and \"too\" are no figures" {
+  check_transcript("""
+      > My horse doesn't weigh 3 tons.
+      My ears missed that. Try one boast, like "my mule weighs as much as six cows".
+      > My horse cannot run as fast as a train.
+      My ears missed that. Try one boast, like "my mule weighs as much as six cows".
+      > My horse is very tall.
+      I only deal in exact figures. Put a number on it.
+      > My horse is really tall.
+      I only deal in exact figures. Put a number on it.
+      > My mule weighs too much.
+      I only deal in exact figures. Put a number on it.
+      > tale
+      Not one boast stands. The night is young.
+      > My horse is a mile high.
+        ~ I looked up at your horse from down on the flat,
+        ~ Leaned back a mite farther, and off came my hat.
+      #1 You say your horse is 1 mile tall.
+      Think how far breakfast has to travel.
+      #2 I say your horse's breakfast takes 1 minute for every 2 feet of your horse's height.
+      So your horse's breakfast must take 44 hours!
+      """)
+}
