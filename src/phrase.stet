@@ -16,6 +16,7 @@ pub type Confusion =
   | which_measure
   | by_how_much
   | vague_number
+  | no_figure
   | unit_as_thing
   | needs_clock
   | who
@@ -71,14 +72,15 @@ fn read_owner(words: [Word], topic: Thing?) -> Thing? {
   read_thing(owner, topic)
 }
 
+pub fn is_joined(words: [Word]) -> Bool { cut(words, joining_words) is not none }
+
 fn name_words(words: [Word]) -> List<Text> {
   first = words.first() else fail Confusion.unclear
-  is_joined = cut(words, joining_words) is not none
   has_speaker = words.size > 1 and cut(words, "i|i've") is not none
-  if not is_joined and (has_speaker or has_comma(words)) { fail Confusion.trimmings }
+  if not is_joined(words) and (has_speaker or has_comma(words)) { fail Confusion.trimmings }
   if after(words, vague_numbers) is not none { fail Confusion.vague_number }
   if after(words, question_words) is not none { fail Confusion.unclear }
-  if first.lower[0].is_digit() or is_joined { fail Confusion.unclear }
+  if first.lower[0].is_digit() or is_joined(words) { fail Confusion.unclear }
   if skip(words, "a|an") is [only] and Unit.named(only.lower) is not none {
     fail Confusion.unit_as_thing
   }

@@ -69,6 +69,7 @@ pub fn read_boast(words: [Word], topic: Thing?) -> Boast fails Confusion {
     return read_around(plain, at, verb, topic) catch e {
       if confusion is :unclear {
         confusion = match e {
+          Confusion(:no_figure) if says_more(plain, at) => :unclear
           Confusion(reason) => reason
           NotPositive(_) => :not_positive
         }
@@ -79,6 +80,12 @@ pub fn read_boast(words: [Word], topic: Thing?) -> Boast fails Confusion {
   }
 
   fail confusion
+}
+
+// With a denial or a second verb in the line, a missing figure isn't what's wrong with it.
+fn says_more(words: [Word], verb_at: Int) -> Bool {
+  phrase.is_joined(words[..verb_at])
+    or cut(words[verb_at + 1..], "not|never|is|are|was|were|stands|weighs|takes|lasts") is not none
 }
 
 fn read_around(words: [Word], at: Int, verb: Verb, topic: Thing?) -> Boast {
@@ -126,10 +133,19 @@ fn read_predicate(verb: Verb, words: [Word], topic: Thing?) -> Predicate {
 
   // What's left is "is 90 feet tall", "is three barns tall" or "weighs three cows".
   (counted, adjective) = split_adjective(words)
+  if adjective is not none and not starts_with_figure(counted) { fail Confusion.no_figure }
   standard = read_standard(counted, topic)
   is_counted = standard is :amount(_) or adjective is not none or number.read(counted) is not none
   if not is_counted { fail Confusion.unclear }
   predicate_for(measure_of(verb, adjective, standard), Fraction(1), standard)
+}
+
+fn starts_with_figure(words: [Word]) -> Bool {
+  first = words.first() else return false
+  is_just([first], "a|an")
+    or first.lower[0].is_digit()
+    or number.read(words) is not none
+    or read_amount(words) is not none
 }
 
 // Reads "twice as tall as …", "3 times slower than …" or "half the weight of …".
