@@ -131,3 +131,49 @@ test "\"very\" and \"too\" are no figures" {
       So your horse's breakfast must take 44 hours!
       """)
 }
+
+test "a dozen and a half is 18" {
+  check_transcript("""
+      > A cow weighs 1,000 pounds.
+        ~ They tried to weigh a cow on the stockyard's new scale,
+        ~ And the needle came down by the Oregon Trail.
+      #1 You say a cow weighs 1,000 pounds.
+      Hauling that much around is tiring work.
+      #2 I say a cow's siesta takes 1 minute for every 10 pounds of a cow's weight.
+      So a cow's siesta must take 1 2/3 hours!
+      > My mule weighs 9 tons.
+        ~ They rested your mule on the plain for a spell,
+        ~ And that's how the county came into a well.
+      #3 You say your mule weighs 9 tons.
+      So your mule must weigh as much as 18 cows!
+      Hauling that much around is tiring work.
+      #4 I say your mule's siesta takes 1 minute for every 10 pounds of your mule's weight.
+      So your mule's siesta must take 1 1/4 days!
+      > My mule weighs as much as a dozen and a half cows.
+        ~ We ferried your mule on the Rio one day,
+        ~ And the river got up and moved out of the way.
+      #5 You say your mule weighs as much as 18 cows.
+      That squares exactly with #3 and #1. An honest liar!
+      Keep that out of the creek.
+      #6 I say your mule's splash is 1 foot tall for every 20 pounds of your mule's weight.
+      So your mule's splash must be 900 feet tall!
+      """)
+}
+
+test "a half is half a million after a million, but not half a hundred" {
+  check_transcript("""
+      > My ox weighs two million and a half pounds.
+        ~ They tried to weigh your ox on the stockyard's new scale,
+        ~ And the needle came down by the Oregon Trail.
+      #1 You say your ox weighs 2,500,000 pounds.
+      Hauling that much around is tiring work.
+      #2 I say your ox's siesta takes 1 minute for every 10 pounds of your ox's weight.
+      So your ox's siesta must take 4,166 2/3 hours!
+      > My ox weighs a hundred and a half pounds.
+      Yodel-ay-ee-WHOA! Those figures don't agree.
+        Yodel-ay!   #1 You say your ox weighs 2,500,000 pounds.
+      So your ox must weigh 1,250 tons!
+        But-ee-hoo! #3 You say your ox weighs 100 1/2 pounds.
+      Which part was stretched? Say 1 or 3.
+      """)
+}
