@@ -47,3 +47,41 @@ test "reads back any fraction that it writes" (top: Positive, bottom: Positive) 
 test "a number may have more digits than any machine integer" {
   expect whole_of("1" + "000".repeat(2000)) == "1" + ",000".repeat(2000)
 }
+
+test "a part right after a dozen or a million is a part of one of those" {
+  (count, times) = each(
+    ("a", Fraction(1)),
+    ("twenty-one", Fraction(21)),
+    ("a hundred", Fraction(100)),
+    ("1.5", Fraction(3, 2)),
+    ("half a", Fraction(1, 2)),
+    ("two and a half", Fraction(5, 2)),
+  )
+
+  (scale, size) = each(
+    ("dozen", 12),
+    ("million", 1_000_000),
+    ("billion", 1_000_000_000),
+    ("trillion", 1_000_000_000_000),
+  )
+
+  (part, top, bottom) =
+    each(("a half", 1, 2), ("a third", 1, 3), ("three quarters", 3, 4), ("2/5", 2, 5))
+  expect whole_of("{count} {scale} and {part}")
+    == "{times.plus(Fraction(top, bottom)).times(Fraction(size))}"
+}
+
+test "only the word right before a part says what it's a part of" {
+  (said, value) = each(
+    ("a billion two million and a half", "1,002,500,000"),
+    ("a hundred and a half", "100 1/2"),
+    ("a thousand and a half", "1,000 1/2"),
+    ("a million two thousand and a half", "1,002,000 1/2"),
+    ("a million six and a half", "1,000,006 1/2"),
+    ("1,000,000 and a half", "1,000,000 1/2"),
+    ("a dozen 1/2", "12 1/2"),
+    ("a million and six", "1,000,006"),
+  )
+
+  expect whole_of(said) == value
+}
