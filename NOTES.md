@@ -23,6 +23,7 @@
 - "Is not 3 feet tall" and "does not weigh much" get "My ears missed that", as other denials do, and not a request for a figure. So does "runs very fast", since "runs … fast" isn't a form that's read.
 - Height is the only length. "Is as long as" is read as a time if it's followed by a time unit or a well-known event, such as a winter. Otherwise, as with "as big as", the jackalope asks which measure was meant.
 - "Three times taller" is three times as tall, and "three times slower" is a third as fast. "As light as three feathers" is the weight of three. "Three feet taller" is refused, as is a figure of zero or less.
+- Right after dozen, million, billion or trillion, "and a half" (or another part) is that part of one of those. After any other number it's a part of one.
 - A ton is 2,000 pounds, a year is 365 days, and a month is a twelfth of a year.
 - A thing that's covered in a time ("three barns a minute") counts by its height, and the time has to be in units.
 - The jackalope puts a figure on something of the player's tale at most once for each measure. It only does so for a common thing that nobody owns, and only if the player has no figure in that measure. Its other boasts are about things that nobody has mentioned.

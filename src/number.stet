@@ -44,14 +44,31 @@ pub fn read(words: [Word]) -> Reading? {
   loop {
     rest = if number.value.is_below_one() { skip(number.rest, "of a|a") } else { number.rest }
     scale = scale_at(rest) else return number
-    number = Reading { value: number.value.times(Fraction(scale.size)), rest: rest[1..] }
+    value = number.value.times(Fraction(scale.size))
+    number = add_part_of_scale(value, scale, rest[1..]) else Reading { value, rest: rest[1..] }
   }
 }
 
 fn read_mixed(words: [Word]) -> Reading? {
   whole = try read_whole(words, none)
+  last_read = words.size - whole.rest.size - 1
+  if scale_at(words[last_read..]) is some(scale)
+      and add_part_of_scale(whole.value, scale, whole.rest) is some(sum) {
+    return sum
+  }
+
   extra = read_part(skip(whole.rest, "and")) else return whole
   Reading { value: whole.value.plus(extra.value), rest: extra.rest }
+}
+
+// Reads the end of "a dozen and a half", which is half a dozen more. "A hundred and a half" isn't
+// said that way.
+fn add_part_of_scale(value: Fraction, scale: Scale, rest: [Word]) -> Reading? {
+  from rest
+
+  if scale is :hundred | :thousand { return none }
+  extra = try read_part(try after(rest, "and"))
+  Reading { value: value.plus(extra.value.times(Fraction(scale.size))), rest: extra.rest }
 }
 
 // Reads "3/4", "half", "a third", "two thirds" or "two-thirds".
