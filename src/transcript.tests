@@ -177,3 +177,24 @@ test "a half is half a million after a million, but not half a hundred" {
       Which part was stretched? Say 1 or 3.
       """)
 }
+
+test "a thousand pound bull is one bull, and a 100 foot pine isn't guessed at" {
+  check_transcript("""
+      > My mule weighs as much as a thousand pound bull.
+        ~ They tried to weigh your mule on the stockyard's new scale,
+        ~ And the needle came down by the Oregon Trail.
+      #1 You say your mule weighs as much as a thousand pound bull.
+      Not bad, for someone with no antlers.
+      #2 I say my granddaddy weighs 6 times as much as your mule.
+      So my granddaddy must weigh 6 times as much as a thousand pound bull!
+      > My horse is as tall as a 100 foot pine.
+        ~ I looked up at your horse from down on the flat,
+        ~ Leaned back a mite farther, and off came my hat.
+      #3 You say your horse is as tall as a 100 foot pine.
+      You call that a tall one?
+      #4 I say my aunt Hester is 5 times as tall as your horse.
+      So my aunt Hester must be 5 times as tall as a 100 foot pine!
+      > How much does my mule weigh in pounds?
+      I can't work that out yet. Tell me more about your mule's weight.
+      """)
+}
