@@ -215,3 +215,62 @@ test "a line with more wrong than its gap is told that first" {
 
   check_refused(said, answer)
 }
+
+// Each begins with a number and a unit.
+const sizes = """
+    a hundred foot
+    a thousand pound
+    a million ton
+    a dozen yard
+    a hundred thousand ton
+    a hundred and fifty foot
+    a hundred mile an hour
+    a two ton
+    a half ton
+    a quarter mile
+    a 100 foot
+    an 80ft
+    a 1,000-pound
+    a hundred-foot
+    a twenty-five-foot
+    a two-and-a-half-ton
+    a 60-mile-an-hour
+    the 100-foot
+    the thousand pound
+    """
+
+test "a name with a size in it is one thing, which is never guessed at or counted" {
+  name = "{each(sizes.lines())} {each("pine", "bull", "horse")}"
+  for (verb, adverb) in [("is", "tall"), ("weighs", "much"), ("goes", "fast")] {
+    var game = Game(1)
+    reply = game.respond("Bo {verb} 5 times as {adverb} as {name}")
+    expect reply.has("#1 You say Bo {verb} 5 times as {adverb} as {name}.")
+    expect reply.last() is some(topper) and topper.ends_with(" times as {adverb} as {name}!")
+    expect game.respond("{name} {verb} as {adverb} as Bo")[0].contains("WHOA")
+  }
+}
+
+test "such a name is the same thing wherever it goes" {
+  // After "half", "a thousand" is part of the count.
+  place = each(places.lines().filter(place => not place.contains("half *")))
+  told = outcome(place.replace("*", "a thousand pound bull")).map(reply => reply.join("\n"))
+  expect told.map(reply => reply.replace("a thousand pound", "a two ton"))
+    == outcome(place.replace("*", "a two ton bull")).map(reply => reply.join("\n"))
+}
+
+test "a count is still a count" {
+  (said, understood) = each(
+    ("a thousand pound cakes", "as much as 1,000 pound cakes"),
+    ("a hundred pound sacks of flour", "as much as 100 pound sacks of flour"),
+    ("a hundred pound sack of flour", "as much as a hundred pound sack of flour"),
+    ("a thousand pounds of flour", "1,000 pounds"),
+    ("a thousand pounds", "1,000 pounds"),
+    ("a thousand sheep", "as much as 1,000 sheep"),
+    ("three pound-cakes", "as much as 3 pound-cakes"),
+    ("three two-ton trucks", "3 times as much as a two-ton truck"),
+    ("a thousand pound bull's weight", "as much as a thousand pound bull"),
+    ("a thousand pound bull's horns", "as much as a thousand pound bull's horns"),
+  )
+
+  expect outcome("Bo weighs {said}")[0].has("#3 You say Bo weighs {understood}.")
+}
