@@ -24,9 +24,10 @@
 - Height is the only length. "Is as long as" is read as a time if it's followed by a time unit or a well-known event, such as a winter. Otherwise, as with "as big as", the jackalope asks which measure was meant.
 - "Three times taller" is three times as tall, and "three times slower" is a third as fast. "As light as three feathers" is the weight of three. "Three feet taller" is refused, as is a figure of zero or less.
 - Right after dozen, million, billion or trillion, "and a half" (or another part) is that part of one of those. After any other number it's a part of one.
+- "A thousand pound bull" is one thing, and "a thousand pound cakes" are a thousand. A size in a name is no boast, so it gives the thing no figure, and such a thing is never counted ("5 times as tall as a 100 foot pine").
 - A ton is 2,000 pounds, a year is 365 days, and a month is a twelfth of a year.
 - A thing that's covered in a time ("three barns a minute") counts by its height, and the time has to be in units.
-- The jackalope puts a figure on something of the player's tale at most once for each measure. It only does so for a common thing that nobody owns, and only if the player has no figure in that measure. Its other boasts are about things that nobody has mentioned.
+- The jackalope puts a figure on something of the player's tale at most once for each measure. It only does so for a common thing that nobody owns and whose name doesn't begin with a number and a unit, and only if the player has no figure in that measure. Its other boasts are about things that nobody has mentioned.
 - A boast that already follows from others is accepted, and gets a number of its own. "A barn is as tall as a barn" isn't recorded.
 - A yodel gives a shortest chain. If another chain still stands against the boast once a part has been blamed, that one is yodeled next.
 - During a dispute, questions are answered, but no new boast is heard and only a part of the chain or the new boast can be taken back.

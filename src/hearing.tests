@@ -230,6 +230,7 @@ const sizes = """
     a quarter mile
     a 100 foot
     an 80ft
+    a 0-foot
     a 1,000-pound
     a hundred-foot
     a twenty-five-foot

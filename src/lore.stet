@@ -120,9 +120,10 @@ const almanac: List<(Text, Int, Unit)> = [
   ("sneeze", 2, :second),
 ]
 
-// Only a plain kind is looked up. The player's own horse could be any size.
+// Only a plain kind is looked up. The player's own horse could be any size, and a 100 foot pine
+// needs no guess.
 pub fn look_up(quantity: Quantity) -> Spun? {
-  if quantity.thing.is_owned() { return none }
+  if quantity.thing.is_owned() or quantity.thing.has_size { return none }
   (_, count, unit) = try almanac.first_where(
     entry => quantity.thing.is_a(entry.0) and entry.2.measure == quantity.measure
   )

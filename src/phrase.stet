@@ -3,7 +3,7 @@ import unicode
 import ./boast { Quantity }
 import ./fraction { Fraction }
 import ./measure { Amount, Measure, Unit }
-import ./number
+import ./number { NotPositive }
 import ./stray
 import ./thing { Thing }
 import ./words { Word, after, before, cut, has_comma, is_just, skip }
@@ -38,11 +38,40 @@ const determiners = "a|an|the|my|our|your|his|her|its|their|me|you|him|them"
 pub fn read_thing(words: [Word], topic: Thing?) -> Thing {
   if topic is none and after(words, pronouns) is not none { fail Confusion.who }
   if is_just(words, pointers) { fail Confusion.who }
-  Thing.named(name_words(words), topic) else fail Confusion.unclear
+  named = Thing.named(name_words(words), topic) else fail Confusion.unclear
+  if starts_with_size(skip(words, "a|an|the")) { named.with_size() } else { named }
 }
 
 // Reads a name that's being counted, such as "barns".
-pub fn read_kind(words: [Word]) -> Thing { Thing.counted(name_words(words)) }
+pub fn read_kind(words: [Word]) -> Thing {
+  kind = Thing.counted(name_words(words))
+  if starts_with_size(words) { kind.with_size() } else { kind }
+}
+
+// Says whether a name, less its article, begins with a number and a unit: "100-foot pine", or
+// "thousand pound bull".
+fn starts_with_size(name: [Word]) -> Bool {
+  pieces = words.split(name.map(word => word.lower.replace("-", " ")).join(" "))
+  first = pieces.first() else return false
+  if Unit.named(first.lower) is not none { return false }  // A pound cake has no number.
+  with_article = words.split("a") + pieces
+  (read_term(pieces) is not none or read_term(with_article) is not none) catch NotPositive(_) {
+    pieces.get(1) is some(second) and Unit.named(second.lower) is not none
+  }
+}
+
+// Returns the bull in "a thousand pound bull", where the number is no count. "A thousand pound
+// cakes" and "a thousand pounds of flour" have none.
+pub fn after_size(words: [Word]) -> [Word]? {
+  if after(words, "a") is none { return none }
+  size = (if number.read(words) is none { none } else { read_amount(words) }) catch NotPositive(_) {
+    none
+  }
+
+  name = (try size).rest
+  is_one = after(name, "of") is none and thing.is_singular(name.map(word => word.said))
+  if is_one { name } else { none }
+}
 
 // Reads "the height of my horse" or "my horse's height".
 pub fn read_quantity(words: [Word], topic: Thing?) -> Quantity? {
@@ -72,7 +101,10 @@ fn read_owner(words: [Word], topic: Thing?) -> Thing? {
   read_thing(owner, topic)
 }
 
-pub fn is_joined(words: [Word]) -> Bool { cut(words, joining_words) is not none }
+pub fn is_joined(words: [Word]) -> Bool {
+  // The "and" in "a hundred and fifty pound dog" is part of a number.
+  cut(after_size(words) else words, joining_words) is not none
+}
 
 fn name_words(words: [Word]) -> List<Text> {
   first = words.first() else fail Confusion.unclear
@@ -107,6 +139,7 @@ pub fn read_standard(words: [Word], topic: Thing?) -> Standard {
 
 // Reads "my horse", "three barns", "half a barn" or "two of my horses".
 pub fn read_things(words: [Word], topic: Thing?) -> (Fraction, Thing) {
+  if after_size(words) is not none { return (Fraction(1), read_thing(words, topic)) }
   count = number.read(words) else return (Fraction(1), read_thing(words, topic))
   rest = skip(count.rest, "of|times")
   if after(rest, determiners) is not none or rest.any(word => word.lower.has('\'')) {

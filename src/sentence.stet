@@ -193,6 +193,7 @@ fn read_quantities(words: [Word], topic: Thing?) -> (Measure, Standard)? {
 fn read_multiple(words: [Word]) -> Reading? {
   if after(words, "twice|double") is some(rest) { return Reading { value: Fraction(2), rest } }
   if after(words, "thrice|triple") is some(rest) { return Reading { value: Fraction(3), rest } }
+  if phrase.after_size(words) is not none { return none }
   count = try number.read(words)
   Reading { value: count.value, rest: skip(count.rest, "times|of") }
 }

@@ -7,8 +7,15 @@ pub type Person = singular | plural | player | jackalope
 
 // Two names for one thing have the same `key`. The name is in the jackalope's words, so the
 // player's "my horse" is "your horse". A kind of thing can be counted, and so has a `plural`.
-// A key's parts are set off by tabs, which no word contains.
-pub data Thing { key: Text, name: Text, person: Person = :singular, plural: Text? = none }
+// A key's parts are set off by tabs, which no word contains. `has_size` is true of "a 100 foot
+// pine".
+pub data Thing {
+  key: Text,
+  name: Text,
+  person: Person = :singular,
+  plural: Text? = none,
+  has_size: Bool = false,
+}
 
 pub const player = Thing { key: "\tplayer", name: "you", person: :player }
 pub const jackalope = Thing { key: "\tjackalope", name: "I", person: :jackalope }
@@ -81,6 +88,10 @@ pub fn Thing.owning(self, words: [Text]) -> Thing {
   Thing { key: "{@key}\t{key_of(words)}", name, person: person_of(words) }
 }
 
+// Marks a name that begins with a size. It loses its plural, since "5 100 foot pines" would
+// mislead.
+pub fn Thing.with_size(self) -> Thing { Thing { ..self, plural: none, has_size: true } }
+
 pub fn Thing.possessive(self) -> Text {
   match @person {
     :player => "your"
@@ -111,6 +122,11 @@ fn head_of(words: [Text]) -> Int {
 
 fn person_of(words: [Text]) -> Person {
   if noun.is_plural(unicode.lower(words[head_of(words)])) { :plural } else { :singular }
+}
+
+// Goes by the first owner, if there is one, so it's true of "bull's horns".
+pub fn is_singular(words: [Text]) -> Bool {
+  split_at_owners(words).first() is some(first) and person_of(first) is :singular
 }
 
 fn key_of(words: [Text]) -> Text { unicode.lower(with_head(words, noun.key)) }
