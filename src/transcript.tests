@@ -198,3 +198,34 @@ test "a thousand pound bull is one bull, and a 100 foot pine isn't guessed at" {
       I can't work that out yet. Tell me more about your mule's weight.
       """)
 }
+
+test "a thing's weight is no height, and its height is its own" {
+  check_transcript("""
+      > My dog is as tall as my horse's weight.
+      Which measure? I know "is as tall as", "weighs", "is as fast as" and "takes".
+      > My horse's height weighs 3 tons.
+      Which measure? I know "is as tall as", "weighs", "is as fast as" and "takes".
+      > My horse is 90 feet tall.
+        ~ I looked up at your horse from down on the flat,
+        ~ Leaned back a mite farther, and off came my hat.
+      #1 You say your horse is 90 feet tall.
+      Think how far breakfast has to travel.
+      #2 I say your horse's breakfast takes 1 minute for every 2 feet of your horse's height.
+      So your horse's breakfast must take 45 minutes!
+      > My dog is twice as tall as my horse's height.
+        ~ There's snow up on your dog the whole of July,
+        ~ And a line of tired eagles that couldn't get by.
+      #3 You say your dog is twice as tall as your horse.
+      So your dog must be 180 feet tall!
+      Think how far breakfast has to travel.
+      #4 I say your dog's breakfast takes 1 minute for every 2 feet of your dog's height.
+      So your dog's breakfast must take 1 1/2 hours!
+      > My dog is as fast as the speed of light.
+        ~ I raced against your dog from here to Cheyenne,
+        ~ And my shadow gave up and went home again.
+      #5 You say your dog goes as fast as light.
+      Not bad, for someone with no antlers.
+      #6 I say my granddaddy goes 6 times as fast as your dog.
+      So my granddaddy must go 6 times as fast as light!
+      """)
+}
