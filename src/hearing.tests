@@ -275,3 +275,75 @@ test "a count is still a count" {
 
   expect outcome("Bo weighs {said}")[0].has("#3 You say Bo weighs {understood}.")
 }
+
+const which =
+  "Which measure? I know \"is as tall as\", \"weighs\", \"is as fast as\" and \"takes\"."
+
+// Each has a star where a name goes, after the measure that's taken of that name.
+const measured_places = """
+    height: * stands 90 feet tall
+    height: * must be as tall as a barn
+    height: Half of * stands 9 feet tall
+    height: My dog is twice as tall as *
+    height: My dog is as tall as half of *
+    height: My dog is 3 times taller than *
+    height: My dog is half of * tall
+    height: My dog climbs * in a minute
+    height: How tall is *
+    height: How tall is a barn next to *
+    weight: * weighs 3 tons
+    weight: * weighs a ton for every foot of me
+    weight: My dog weighs as much as *
+    weight: My dog is as light as *
+    weight: How much does * weigh
+    speed: * can run 30 mph
+    speed: * covers 3 barns a minute
+    speed: My dog is as fast as *
+    speed: My dog runs 3 times slower than *
+    time: * takes an hour
+    time: My nap lasts as long as *
+    time: How long does * take
+    """
+
+test "a measure of a thing is that thing where the measures agree, and is refused elsewhere" {
+  (wanted, some(place)) = each(measured_places.lines()).cut_text(": ") else panic("each has both")
+  for measure in ["height", "weight", "speed", "time"] {
+    for (said, name) in [
+      ("my horse's {measure}", "my horse"),
+      ("the {measure} of light", "light"),
+      ("his {measure}", "him"),
+      ("your {measure}", "you"),
+    ] {
+      if measure == wanted {
+        expect outcome(place.replace("*", said)) == outcome(place.replace("*", name))
+      } else {
+        check_refused(place.replace("*", said), which)
+      }
+    }
+  }
+}
+
+test "a measure has no measure of its own" {
+  check_refused(
+    each(
+      "My horse's weight's height is 3 feet",
+      "My dog is the height of my horse's weight",
+      "My dog is as tall as the height of the speed of light",
+      "My dog covers the height of my horse's weight in a minute",
+      "Lunch takes an hour for every foot of the height of my weight",
+      "What is the height of my horse's weight",
+    ),
+    which,
+  )
+}
+
+test "a measure may be of several things, or of a figure" {
+  (said, plain) = each(
+    ("I am as tall as the height of three barns", "I am as tall as three barns"),
+    ("I am as tall as twice the height of three barns", "I am as tall as six barns"),
+    ("I am as fast as the speed of 60 mph", "I am as fast as 60 mph"),
+    ("The weight of ten cows weighs five tons", "Ten cows weigh five tons"),
+  )
+
+  expect is_understood(said) and outcome(said) == outcome(plain)
+}
