@@ -26,8 +26,10 @@ pub data Boast { subject: Thing, predicate: Predicate }
 // Says that left = ratio × right, in base units. With no right side, it says that left = ratio.
 pub data Equation { left: Quantity, ratio: Fraction, right: Quantity? }
 
-pub fn Boast.measure(self) -> Measure {
-  match @predicate {
+pub fn Boast.measure(self) -> Measure { @predicate.measure() }
+
+pub fn Predicate.measure(self) -> Measure {
+  match self {
     :compared(measure, _, _) => measure
     :measured(amount) | :rated(amount, _, _) => amount.unit.measure
     :covers(_, _, _) => :speed

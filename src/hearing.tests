@@ -310,7 +310,7 @@ test "a measure of a thing is that thing where the measures agree, and is refuse
   for measure in ["height", "weight", "speed", "time"] {
     for (said, name) in [
       ("my horse's {measure}", "my horse"),
-      ("the {measure} of light", "light"),
+      ("the {measure} of the moon", "the moon"),
       ("his {measure}", "him"),
       ("your {measure}", "you"),
     ] {
@@ -341,6 +341,8 @@ test "a measure may be of several things, or of a figure" {
   (said, plain) = each(
     ("I am as tall as the height of three barns", "I am as tall as three barns"),
     ("I am as tall as twice the height of three barns", "I am as tall as six barns"),
+    ("I am as tall as a quarter horse's height", "I am as tall as a quarter horse"),
+    ("The height of my mule must be 3 barns", "My mule is as tall as 3 barns"),
     ("I am as fast as the speed of 60 mph", "I am as fast as 60 mph"),
     ("The weight of ten cows weighs five tons", "Ten cows weigh five tons"),
   )

@@ -35,11 +35,24 @@ const pronouns = "he|she|it|they|him|her|them|his|its|their"
 const pointers = "mine|yours|this|that"
 const determiners = "a|an|the|my|our|your|his|her|its|their|me|you|him|them"
 
+// A measure of a thing is no thing, so "my horse's weight" is refused here. Otherwise it could be
+// given a height.
 pub fn read_thing(words: [Word], topic: Thing?) -> Thing {
   if topic is none and after(words, pronouns) is not none { fail Confusion.who }
   if is_just(words, pointers) { fail Confusion.who }
   named = Thing.named(name_words(words), topic) else fail Confusion.unclear
+  if read_measure_of(words) is not none or split_owner(words) is not none {
+    fail Confusion.which_measure
+  }
+
   if starts_with_size(skip(words, "a|an|the")) { named.with_size() } else { named }
+}
+
+// Reads a thing whose measure is wanted. The name may repeat that measure, but not give another.
+pub fn read_thing_for(measure: Measure, words: [Word], topic: Thing?) -> Thing {
+  quantity = read_quantity(words, topic) else return read_thing(words, topic)
+  if quantity.measure != measure { fail Confusion.which_measure }
+  quantity.thing
 }
 
 // Reads a name that's being counted, such as "barns".
@@ -75,30 +88,32 @@ pub fn after_size(words: [Word]) -> [Word]? {
 
 // Reads "the height of my horse" or "my horse's height".
 pub fn read_quantity(words: [Word], topic: Thing?) -> Quantity? {
-  if after(words, "the") is some(rest) and read_measure_of(rest) is some((measure, name)) {
+  if read_measure_of(words) is some((measure, name)) {
     return Quantity { thing: read_thing(name, topic), measure }
   }
 
-  measure = try Measure.from_name((try words.last()).lower)
-  Quantity { thing: try read_owner(words[..words.size - 1], topic), measure }
+  (owner, measure) = try split_owner(words)
+  Quantity { thing: read_thing(owner, topic), measure }
 }
 
-// Reads the start of "height of a barn".
+// Reads the start of "the height of a barn".
 pub fn read_measure_of(words: [Word]) -> (Measure, [Word])? {
-  (try Measure.from_name((try words.first()).lower), try after(words[1..], "of"))
+  rest = try after(words, "the")
+  (try Measure.from_name((try rest.first()).lower), try after(rest[1..], "of"))
 }
 
-// Reads the owner in "my horse's height" or "your speed", given the words before the measure.
-fn read_owner(words: [Word], topic: Thing?) -> Thing? {
-  if is_just(words, "my") { return thing.player }
-  if is_just(words, "your") { return thing.jackalope }
-  if is_just(words, "his|her|its|their") { return topic else fail Confusion.who }
-  var owner = copy words
+// Splits "my horse's height" or "your speed" into the owner's name and the measure.
+fn split_owner(said: [Word]) -> (List<Word>, Measure)? {
+  measure = try Measure.from_name((try said.last()).lower)
+  var owner = copy said[..said.size - 1]
+  if is_just(owner, "my|our") { return (words.split("me"), measure) }
+  if is_just(owner, "your") { return (words.split("you"), measure) }
+  if is_just(owner, "his|her|its|their") { return (words.split("it"), measure) }
   edit last = owner.last() else return none
   bare = last.said.strip_suffix("'s") else last.said.trim_suffix("'")
   if not 0 < bare.size < last.said.size { return none }
   last = Word { ..last, said: bare, lower: unicode.lower(bare) }
-  read_thing(owner, topic)
+  (owner, measure)
 }
 
 pub fn is_joined(words: [Word]) -> Bool {
@@ -146,16 +161,19 @@ pub fn read_things(words: [Word], topic: Thing?) -> (Fraction, Thing) {
     return (count.value, read_thing(rest, topic))
   }
 
-  // A quarter horse is a whole one.
-  if count.value.is_below_one()
-      and after(words, "a|an") is not none
-      and rest.size == count.rest.size {
-    return (Fraction(1), read_thing(words, topic))
-  }
+  if is_like_quarter_horse(words) { return (Fraction(1), read_thing(words, topic)) }
 
   // "Two of mine" names nothing, but one mine is a hole in the ground.
   if is_just(rest, pointers) and not is_just(words, "one mine|1 mine") { fail Confusion.who }
   (count.value, read_kind(rest))
+}
+
+// A quarter horse is a whole one.
+pub fn is_like_quarter_horse(words: [Word]) -> Bool {
+  count = number.read(words) else return false
+  count.value.is_below_one()
+    and after(words, "a|an") is not none
+    and after(count.rest, "of|times|{determiners}") is none
 }
 
 // Reads the amount that the words begin with, such as "6 feet 2 inches" or "a mile a minute".

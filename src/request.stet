@@ -1,6 +1,6 @@
 // Works out what a line asks for.
 import ./boast { Boast, Quantity }
-import ./measure { Unit }
+import ./measure { Measure, Unit }
 import ./number
 import ./phrase { Confusion }
 import ./sentence { Adjective, Verb }
@@ -66,7 +66,7 @@ pub fn read(line: Str, topic: Thing?) -> Request fails Confusion {
 fn read_question(words: [Word], topic: Thing?) -> Request {
   first = words.first() else fail Confusion.unclear
   adjective = Adjective.from_name(first.lower) else fail Confusion.which_measure
-  (asked, scale) = split_scale(stray.trim_start(words[1..]), topic)
+  (asked, scale, named) = split_scale(stray.trim_start(words[1..]), topic)
   (verb, name) = split_verb(asked) else fail Confusion.unclear
 
   // Only a time can be asked for with "long", and nothing is recorded, so "is" will do.
@@ -78,7 +78,8 @@ fn read_question(words: [Word], topic: Thing?) -> Request {
   }
 
   if scale is :unit(unit) and unit.measure != measure { fail Confusion.wrong_unit(measure, unit) }
-  :ask(Quantity { thing: phrase.read_thing(name, topic), measure }, scale)
+  if (named else measure) != measure { fail Confusion.which_measure }
+  :ask(Quantity { thing: phrase.read_thing_for(measure, name, topic), measure }, scale)
 }
 
 fn split_verb(words: [Word]) -> (Verb, [Word])? {
@@ -88,21 +89,24 @@ fn split_verb(words: [Word]) -> (Verb, [Word])? {
 }
 
 // A name may have an "in" of its own, as "the man in the moon" does. A scale has no article.
-fn split_scale(words: [Word], topic: Thing?) -> ([Word], Scale) {
+// The measure is the one that the scale names, as in "next to my horse's height".
+fn split_scale(words: [Word], topic: Thing?) -> ([Word], Scale, Measure?) {
   if cut(words, "next to|compared to|compared with|beside") is some((asked, other)) {
-    return (asked, :thing(phrase.read_thing(other, topic)))
+    quantity = phrase.read_quantity(other, topic)
+      else return (asked, :thing(phrase.read_thing(other, topic)), none)
+    return (asked, :thing(quantity.thing), quantity.measure)
   }
 
-  at = words.find_last_where(word => word.lower == "in") else return (words, :anything)
+  at = words.find_last_where(word => word.lower == "in") else return (words, :anything, none)
   scale = words[at + 1..]
-  if after(scale, "a|an|the|my|your") is not none { return (words, :anything) }
+  if after(scale, "a|an|the|my|your") is not none { return (words, :anything, none) }
   name = scale
     .map(word => word.lower[..])
     .join(" ")
     .replace("per hour", "an hour")
     .replace(" per ", " a ")
-  if Unit.named(name) is some(unit) { return (words[..at], :unit(unit)) }
-  (words[..at], :thing(phrase.read_kind(stray.without_stacking(scale))))
+  if Unit.named(name) is some(unit) { return (words[..at], :unit(unit), none) }
+  (words[..at], :thing(phrase.read_kind(stray.without_stacking(scale))), none)
 }
 
 fn read_boast_number(words: [Word]) -> Int? {

@@ -92,16 +92,18 @@ fn read_around(words: [Word], at: Int, verb: Verb, topic: Thing?) -> Boast {
   rest = skip(stray.trim_start(words[at + 1..]), "exactly|every bit")
   opening = stray.trim_end(words[..at])
   before_modal = before(opening, modals)
-  if verb is :be
-      and phrase.read_quantity(stray.without_stacking(opening), topic)
-        is some(Quantity { thing, measure }) {
+  doer = stray.without_stacking(stray.trim_end(before_modal else opening))
+
+  // A modal goes with "be", so the can in "the height of my tin can is" stays.
+  named = if words[at].lower == "be" { doer } else { stray.without_stacking(opening) }
+  if verb is :be and phrase.read_quantity(named, topic) is some(Quantity { thing, measure }) {
     measuring =
       Verb.all.first_where(each => each.measure == measure) else panic("each measure has a verb")
     return Boast { subject: thing, predicate: read_predicate(measuring, rest, topic) }
   }
 
   predicate = read_predicate(verb, rest, topic)
-  var subject = copy stray.without_stacking(stray.trim_end(before_modal else opening))
+  var subject = copy doer
   if subject.is_empty() { fail Confusion.unclear }
 
   // "Barns" in "Barns are tall" only has its capital because it comes first.
@@ -114,11 +116,17 @@ fn read_around(words: [Word], at: Int, verb: Verb, topic: Thing?) -> Boast {
   }
 
   // Ten cows that weigh five tons weigh half a ton each, but together they're no faster.
-  (count, thing) = read_things(subject, topic)
+  (count, thing) = read_subject(predicate.measure(), subject, topic)
   boast = Boast { subject: thing, predicate }
   if count.is_one() { return boast }
   if boast.measure() is :speed { fail Confusion.unclear }
   boast.with_ratio(boast.equation().ratio.over(count))
+}
+
+fn read_subject(measure: Measure, words: [Word], topic: Thing?) -> (Fraction, Thing) {
+  side = read_named_measure(words, topic) else return read_things(words, topic)
+  :things(count, thing) = side.standard_for(measure) else fail Confusion.unit_as_thing
+  (count, thing)
 }
 
 fn read_predicate(verb: Verb, words: [Word], topic: Thing?) -> Predicate {
@@ -126,7 +134,12 @@ fn read_predicate(verb: Verb, words: [Word], topic: Thing?) -> Predicate {
     return read_rate(verb, amount, basis, topic)
   }
 
-  if verb is :go and cut(words, "the height of") is not none { return read_pace(words, topic) }
+  if verb is :go
+      and cut(words, "the height of") is some((lead, _))
+      and cut(lead, "as|than") is none {
+    return read_pace(words, topic)
+  }
+
   if read_comparison(verb, words, topic) is some(comparison) { return comparison }
   if cut(words, "than") is not none { fail Confusion.by_how_much }
   if verb is :go { return read_pace(words, topic) }
@@ -134,10 +147,12 @@ fn read_predicate(verb: Verb, words: [Word], topic: Thing?) -> Predicate {
   // What's left is "is 90 feet tall", "is three barns tall" or "weighs three cows".
   (counted, adjective) = split_adjective(words)
   if adjective is not none and not starts_with_figure(counted) { fail Confusion.no_figure }
-  standard = read_standard(counted, topic)
-  is_counted = standard is :amount(_) or adjective is not none or number.read(counted) is not none
+  side = read_side(counted, topic)
+  is_counted =
+    side.standard is :amount(_) or adjective is not none or number.read(counted) is not none
   if not is_counted { fail Confusion.unclear }
-  predicate_for(measure_of(verb, adjective, standard), Fraction(1), standard)
+  measure = measure_of(verb, adjective, side.standard)
+  predicate_for(measure, Fraction(1), side.standard_for(measure))
 }
 
 fn starts_with_figure(words: [Word]) -> Bool {
@@ -157,9 +172,13 @@ fn read_comparison(verb: Verb, words: [Word], topic: Thing?) -> Predicate? {
     (Fraction(1), words)
   }
 
-  has_adjective = after(rest, "as") is not none or cut(rest, "than") is not none
+  has_adjective = after(rest, "as") is not none
+    or cut(rest, "than") is not none
+    or before(rest, "tall|high|heavy|fast") is not none
   if not has_adjective and read_quantities(rest, topic) is some((measure, standard)) {
-    if (verb.measure else measure) != measure { fail Confusion.which_measure }
+    // What's covered in a time is a height.
+    is_distance = verb is :go and standard is :things(_, _) and split_span(rest) is not none
+    if is_distance or (verb.measure else measure) != measure { fail Confusion.which_measure }
     return predicate_for(measure, times, standard)
   }
 
@@ -175,18 +194,50 @@ fn read_comparison(verb: Verb, words: [Word], topic: Thing?) -> Predicate? {
       else fail Confusion.which_measure
   }
 
-  standard = read_standard(rest[if is_likeness { 3 } else { 2 }..], topic)
+  side = read_side(rest[if is_likeness { 3 } else { 2 }..], topic)
   factor = if adjective.is_inverse { times.inverse() } else { times }
-  predicate_for(measure_of(verb, adjective, standard), factor, standard)
+  measure = measure_of(verb, adjective, side.standard)
+  predicate_for(measure, factor, side.standard_for(measure))
+}
+
+// One side of a comparison, and the measure that it names, as "my horse's height" does.
+data Side { standard: Standard, named: Measure? }
+
+fn Side.standard_for(self, measure: Measure) -> Standard {
+  if (@named else measure) != measure { fail Confusion.which_measure }
+  @standard
+}
+
+fn read_side(words: [Word], topic: Thing?) -> Side {
+  read_named_measure(words, topic) else Side { standard: read_standard(words, topic), named: none }
+}
+
+// Reads "my horse's height" or "twice the height of three barns".
+fn read_named_measure(words: [Word], topic: Thing?) -> Side? {
+  multiple = if phrase.is_like_quarter_horse(words) { none } else { read_multiple(words) }
+  (times, rest) = if multiple is some(found) {
+    (found.value, found.rest)
+  } else {
+    (Fraction(1), words)
+  }
+
+  (measure, standard) = try read_quantities(rest, topic)
+  scaled: Standard = match standard {
+    :things(count, thing) => :things(times.times(count), thing)
+    :amount(amount) => :amount(Amount { ..amount, count: times.times(amount.count) })
+  }
+
+  if scaled is :amount(amount) { check_unit(measure, amount) }
+  Side { standard: scaled, named: measure }
 }
 
 // Reads "the height of three barns" or "my horse's height".
 fn read_quantities(words: [Word], topic: Thing?) -> (Measure, Standard)? {
-  if after(words, "the") is some(rest) and phrase.read_measure_of(rest) is some((measure, other)) {
+  if phrase.read_measure_of(words) is some((measure, other)) {
     return (measure, read_standard(other, topic))
   }
 
-  quantity = try phrase.read_quantity(words, topic)
+  quantity = try phrase.read_quantity(stray.without_stacking(words), topic)
   (quantity.measure, :things(Fraction(1), quantity.thing))
 }
 
@@ -204,19 +255,25 @@ fn read_pace(words: [Word], topic: Thing?) -> Predicate {
     return predicate_for(:speed, Fraction(1), :amount(speed.amount))
   }
 
+  (distance, span) = split_span(words)
+    else fail if cut(words, "in") is none { Confusion.unclear } else { Confusion.needs_clock }
+  (multiple, counted) = cut(distance, "the height of") else (distance[..0], distance)
+  :things(count, other) =
+    read_side(counted, topic).standard_for(:height) else fail Confusion.unclear
+  if multiple.is_empty() { return :covers(count, other, span) }
+  times = read_multiple(multiple) else fail Confusion.unclear
+  if not times.rest.is_empty() { fail Confusion.unclear }
+  :covers(times.value.times(count), other, span)
+}
+
+// Splits "three barns in a minute" into the distance and the time.
+fn split_span(words: [Word]) -> ([Word], Amount)? {
   for at in 1..words.size {
     span = phrase.read_span(words[at..]) else continue
-    if not span.rest.is_empty() { continue }
-    distance = words[..at]
-    (multiple, counted) = cut(distance, "the height of") else (distance[..0], distance)
-    :things(count, other) = read_standard(counted, topic) else fail Confusion.unclear
-    if multiple.is_empty() { return :covers(count, other, span.amount) }
-    times = read_multiple(multiple) else fail Confusion.unclear
-    if not times.rest.is_empty() { fail Confusion.unclear }
-    return :covers(times.value.times(count), other, span.amount)
+    if span.rest.is_empty() { return (words[..at], span.amount) }
   }
 
-  fail if cut(words, "in") is none { Confusion.unclear } else { Confusion.needs_clock }
+  none
 }
 
 // Reads the two sides of "1 minute for every 2 feet of my horse's height".
