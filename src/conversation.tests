@@ -155,6 +155,7 @@ const vocabulary = """
     my your his the a I you he's horse horse's 's ' barns s is are weighs runs takes covers can as tall
     long much fast than taller times twice half 3 0 1/2 1,000 . - and of in for every feet miles hour
     tons height how does next to forget why hundred third # é
+    only still too stacked up , mine that doesn't very dozen thousand foot 9-foot weight
     """
 
 test "no jumble of words stops the game" (lines: List<List<u8>>) {

@@ -146,6 +146,7 @@ test "a comma or a pointing word that does no harm is let be" {
     ("My mule is 6 feet, 3 inches tall", "My mule is 6 feet 3 inches tall"),
     ("I reckon that my mule weighs 3 tons", "my mule weighs 3 tons"),
     ("That tower is 3 feet tall", "tower is 3 feet tall"),
+    ("I swear that, towers are 3 feet tall", "towers are 3 feet tall"),
     ("That still weighs 3 tons", "still weighs 3 tons"),
     ("My mule is as tall as one mine", "My mule is as tall as a mine"),
   )

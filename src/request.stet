@@ -56,7 +56,7 @@ pub fn read(line: Str, topic: Thing?) -> Request fails Confusion {
   // and the line is refused.
   if all[..all.size - rest.size].find_last_where(word => word.lower == "that") is some(at)
       and sentence.starts_with_verb(all[at + 1..]) {
-    _ = sentence.read_boast(all[at..], topic)
+    _ = sentence.read_boast(all[at..], topic) catch :trimmings {}  // An opener may have a comma.
   }
 
   :boast(sentence.read_boast(without_contraction(rest), topic))
