@@ -40,6 +40,26 @@ Answer with a number. You may blame the jackalope's boasts as well as your own. 
     tale
     forget 1
 
+## What the jackalope can hear
+It reads by a few simple rules, and no rule can read all English.
+- Only, just, also, still, now, really, actually, sure, always, even and easily are passed over on
+  either side of the verb, unless that leaves no name ("my still"). So is a final "too", and so is
+  "stacked" or "piled" after what's counted, alone or with "up" or "on top of each other".
+- A name can't run across a comma, or hold "I" or "I've" among other words. Alone, "mine", "yours",
+  "this" and "that" name nothing.
+- A denial, with "not", "cannot" or a word ending in "n't", isn't a boast.
+- The gap in "is … tall" and its like has to begin with a number, "a" or "an".
+- "A dozen and a half" is 18, and "a thousand pound bull" is one bull. A size in a name is only part
+  of the name: to give a 100 foot pine a height, say how tall it is.
+- "My horse's height" and "the speed of light" mean that measure of the horse, or of light, and are
+  refused where another measure is wanted.
+
+**Their limit:** any other word is taken as part of a name, and so makes a new thing. That goes for
+"my horse *probably* weighs", "as tall as *only* three barns", "three barns *partner*" with no comma,
+"is *a bit* tall" and "my horse's *top speed*". The rules can also take too much: "my old still weighs
+3 tons" is about "your old". So read the "You say" line, which shows what was recorded, and `forget`
+it if it's wrong.
+
 ## What's proved
 Each boast becomes an equation between two sizes. These hold for the equations, whoever told them:
 - Fractions of any size are multiplied, divided, added and tested for equality exactly.
@@ -62,3 +82,7 @@ Reading English and numbers, the sizes of the units, telling which names are one
 boast into its equation and back into words, the handling of a dispute, and that a topper is news
 that follows from the boast it tops. src/conversation.tests plays generated games, and checks each
 printed boast, consequence and yodel against a slow model.
+
+The rules of hearing are only tested too. src/hearing.tests tries each in many forms of sentence. It
+checks that a word that's passed over changes nothing, that a refused line records nothing and uses
+no number, and that "my horse's weight" is never read as a height.
