@@ -21,7 +21,7 @@
 - Stray words are passed over in questions too, except at the start of a name that has no article ("how fast is still water"). "Still" is a noun after an article, an owner, a number, "this" or "that".
 - A question's names are held to the same rules as a boast's. A line that looks like two boasts ("…, and my dog …") gets "My ears missed that", even if it has a comma or an "I".
 - "Is not 3 feet tall" and "does not weigh much" get "My ears missed that", as other denials do, and not a request for a figure. So does "runs very fast", since "runs … fast" isn't a form that's read.
-- "My horse's height" and "the speed of light" are never things, in a boast or a question. They stand for the horse or for light where that measure is wanted, and get "Which measure?" anywhere else.
+- "My horse's height" and "the speed of light" are never things, in a boast or a question. They stand for the horse or for light where that measure is wanted. Where another is, the line gets "Which measure?", or is told that its unit is wrong if that alone disagrees ("my height is 3 tons").
 - Height is the only length. "Is as long as" is read as a time if it's followed by a time unit or a well-known event, such as a winter. Otherwise, as with "as big as", the jackalope asks which measure was meant.
 - "Three times taller" is three times as tall, and "three times slower" is a third as fast. "As light as three feathers" is the weight of three. "Three feet taller" is refused, as is a figure of zero or less.
 - Right after dozen, million, billion or trillion, "and a half" (or another part) is that part of one of those. After any other number it's a part of one.

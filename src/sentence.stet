@@ -92,10 +92,10 @@ fn read_around(words: [Word], at: Int, verb: Verb, topic: Thing?) -> Boast {
   rest = skip(stray.trim_start(words[at + 1..]), "exactly|every bit")
   opening = stray.trim_end(words[..at])
   before_modal = before(opening, modals)
-  doer = stray.without_stacking(stray.trim_end(before_modal else opening))
+  subject_words = stray.without_stacking(stray.trim_end(before_modal else opening))
 
   // A modal goes with "be", so the can in "the height of my tin can is" stays.
-  named = if words[at].lower == "be" { doer } else { stray.without_stacking(opening) }
+  named = if words[at].lower == "be" { subject_words } else { stray.without_stacking(opening) }
   if verb is :be and phrase.read_quantity(named, topic) is some(Quantity { thing, measure }) {
     measuring =
       Verb.all.first_where(each => each.measure == measure) else panic("each measure has a verb")
@@ -103,7 +103,7 @@ fn read_around(words: [Word], at: Int, verb: Verb, topic: Thing?) -> Boast {
   }
 
   predicate = read_predicate(verb, rest, topic)
-  var subject = copy doer
+  var subject = copy subject_words
   if subject.is_empty() { fail Confusion.unclear }
 
   // "Barns" in "Barns are tall" only has its capital because it comes first.
