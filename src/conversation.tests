@@ -1,49 +1,28 @@
 // Plays whole games, and checks what the jackalope prints against a slow model. The model sees
-// only the printed lines, and shares nothing with the tale or the ledger.
+// only the printed lines, which it reads without the program's parser or units.
 import ./fraction { Fraction }
 import ./game { Game }
-import ./sentence
-import ./words
+import ./listener { Fact, Numbered, Term, boast_in, conclusion_in }
 
-// Says that left = ratio × right. The name "" is the number one.
-data Fact { number: Int, left: Text, ratio: Fraction, right: Text }
-
-// Reads a sentence of the jackalope's. Its "my" and "your" stay swapped, which does no harm.
-fn fact_in(text: Str, number: Int) -> Fact {
-  equation = sentence.read_boast(words.split(text), none).equation()
-  left = "{equation.left.thing.key} {equation.left.measure}"
-  right = equation.right.map(quantity => "{quantity.thing.key} {quantity.measure}") else ""
-  Fact { number, left, ratio: equation.ratio, right }
-}
-
-// Reads a line that has a boast, such as "#3 I say a barn is 30 feet tall."
-fn boast_in(line: Str) -> Fact? {
-  (number, rest) = (try line.cut('#').1).cut(' ')
-  said = (try rest).strip_prefix("You say ") else try (try rest).strip_prefix("I say ")
-  fact_in(said, try number.to_int())
-}
-
-fn conclusion_in(line: Str) -> Fact? {
-  fact_in(line.strip_prefix("So ") else try line.strip_prefix("Told straight, "), 0)
-}
-
-// Goes over the facts until nothing more follows, and returns what they make of this one's ratio.
-fn implied(facts: [Fact], fact: Fact) -> Fraction? {
-  var sizes = Map.of_pairs([(copy fact.right, Fraction(1))]), count = 0
+// Goes over the boasts until nothing more follows, and returns what they make of this fact's ratio.
+fn implied(boasts: [Numbered], fact: Fact) -> Fraction? {
+  var sizes = Map<Term?, Fraction>(), count = 0
+  sizes[fact.right] = Fraction(1)
   while sizes.size > count {
     count = sizes.size
-    for each in facts {
-      if sizes.get(each.right) is some(size) { sizes[each.left] = size.times(each.ratio) }
-      if sizes.get(each.left) is some(size) { sizes[each.right] = size.over(each.ratio) }
+    for boast in boasts {
+      Fact { left, ratio, right } = boast.fact
+      if sizes.get(right) is some(size) { sizes[left] = size.times(ratio) }
+      if sizes.get(left) is some(size) { sizes[right] = size.over(ratio) }
     }
   }
 
   sizes.get(fact.left)
 }
 
-fn check_yodel(standing: [Fact], lines: [Text]) {
+fn check_yodel(standing: [Numbered], lines: [Text]) {
   var chain = lines.filter_map(line => boast_in(line))
-  newest = chain.pop() else panic("a yodel ends with the new boast")
+  newest = (chain.pop() else panic("a yodel ends with the new boast")).fact
   expect chain.all(step => standing.has(step))
   expect implied(chain, newest) is some(ratio) and ratio != newest.ratio
   expect lines.filter_map(line => conclusion_in(line)) is [said]
@@ -55,12 +34,12 @@ fn check_yodel(standing: [Fact], lines: [Text]) {
   }
 }
 
-fn check_acceptance(edit standing: List<Fact>, lines: [Text]) {
+fn check_acceptance(edit standing: List<Numbered>, lines: [Text]) {
   boasts = lines.filter_map(line => boast_in(line))
-  was_open = boasts.first() is some(first) and implied(standing, first) is none
-  for fact in boasts {
-    expect (implied(standing, fact) else fact.ratio) == fact.ratio
-    standing.push(fact)
+  was_open = boasts.first() is some(first) and implied(standing, first.fact) is none
+  for boast in boasts {
+    expect (implied(standing, boast.fact) else boast.fact.ratio) == boast.fact.ratio
+    standing.push(boast)
   }
 
   for said in lines.filter_map(line => conclusion_in(line)) {
@@ -74,8 +53,8 @@ fn check_acceptance(edit standing: List<Fact>, lines: [Text]) {
   // If the boast was news, then nobody stated what tops it, and that wouldn't follow without it.
   if not was_open { return }
   for said in toppers {
-    expect standing.all(fact => implied([fact], said) is none)
-    expect implied(standing.filter(fact => fact != newest), said) is none
+    expect standing.all(boast => implied([boast], said) is none)
+    expect implied(standing.filter(boast => boast != newest), said) is none
   }
 }
 
@@ -108,7 +87,7 @@ type Move =
   | cover(Name, Count, Name)
   | forget(u8)
 
-fn Move.line(self, standing: [Fact]) -> Text {
+fn Move.line(self, standing: [Numbered]) -> Text {
   match self {
     :compare(a, how, count, b) =>
       "{a.said} {how.verb} {count.said} times as {how.adverb} as {b.said}"
@@ -130,13 +109,13 @@ test "everything that the jackalope says follows from the boasts that stand" (
   moves: List<(Move, u8)>,
 ) {
   set_time_limit(120s)
-  var game = Game(seed), standing = List<Fact>()
+  var game = Game(seed), standing = List<Numbered>()
   for (move, blame) in moves {
     var lines = game.respond(move.line(standing))
     expect move is :forget(_) or lines.size > 1 or lines[0].contains("That's no boast")
     loop {
       if lines[0].strip_prefix("Out goes #") is some(rest) {
-        standing.retain(fact => fact.number != rest.cut('.').0.to_int())
+        standing.retain(boast => boast.number != rest.cut('.').0.to_int())
       }
 
       if not lines.any(line => line.starts_with("Which part")) { break }
