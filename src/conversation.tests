@@ -3,6 +3,7 @@
 import ./fraction { Fraction }
 import ./game { Game }
 import ./listener { Fact, Numbered, Term, boast_in, conclusion_in }
+import ./player { Brag, Name }
 
 // Goes over the boasts until nothing more follows, and returns what they make of this fact's ratio.
 fn implied(boasts: [Numbered], fact: Fact) -> Fraction? {
@@ -58,43 +59,25 @@ fn check_acceptance(edit standing: List<Numbered>, lines: [Text]) {
   }
 }
 
-// There are few names and counts, so that boasts often meet.
-table Name  | said: Str {
-  horse     | "my horse"
-  barn      | "a barn"
-  train     | "a train"
-  breakfast | "my horse's breakfast"
-  kin       | "your granddaddy"
+// The player's boast is the last in a yodel, and the first otherwise. Only one that's true of
+// anything may go without an echo.
+fn check_echo(meant: Fact, lines: [Text]) {
+  boasts = lines.filter_map(line => boast_in(line))
+  echo = if is_yodel(lines) { boasts.last() } else { boasts.first() }
+  if meant.right == meant.left and meant.ratio == Fraction(1) {
+    expect lines == ["Everything matches itself. That's no boast."]
+  } else {
+    expect echo is some(boast) and boast.is_players and boast.fact == meant
+  }
 }
 
-table Count | said: Str {
-  half      | "1/2"
-  one       | "1"
-  three     | "3"
-}
+fn is_yodel(lines: [Text]) -> Bool { lines.any(line => line.starts_with("Which part")) }
 
-table Wording | verb: Str | adverb: Str | unit: Str {
-  height      | "stands"  | "tall"      | "feet"
-  weight      | "weighs"  | "much"      | "tons"
-  speed       | "runs"    | "fast"      | "mph"
-  time        | "takes"   | "long"      | "minutes"
-}
-
-type Move =
-  | compare(Name, Wording, Count, Name)
-  | measure(Name, Wording, Count)
-  | rate(Name, Wording, Count, Wording, Name)
-  | cover(Name, Count, Name)
-  | forget(u8)
+type Move = boast(Name, Brag) | forget(u8)
 
 fn Move.line(self, standing: [Numbered]) -> Text {
   match self {
-    :compare(a, how, count, b) =>
-      "{a.said} {how.verb} {count.said} times as {how.adverb} as {b.said}"
-    :measure(a, how, count) => "{a.said} {how.verb} {count.said} {how.unit}"
-    :rate(a, how, count, per, b) =>
-      "{a.said} {how.verb} {count.said} {how.unit} for every 2 {per.unit} of {b.said}"
-    :cover(a, count, b) => "{a.said} covers {count.said} times the height of {b.said} in a minute"
+    :boast(subject, brag) => "{subject.subject} {brag.said()}"
     :forget(which) => if standing.is_empty() {
       "forget 1"
     } else {
@@ -112,13 +95,13 @@ test "everything that the jackalope says follows from the boasts that stand" (
   var game = Game(seed), standing = List<Numbered>()
   for (move, blame) in moves {
     var lines = game.respond(move.line(standing))
-    expect move is :forget(_) or lines.size > 1 or lines[0].contains("That's no boast")
+    if move is :boast(subject, brag) { check_echo(brag.meant(subject), lines) }
     loop {
       if lines[0].strip_prefix("Out goes #") is some(rest) {
         standing.retain(boast => boast.number != rest.cut('.').0.to_int())
       }
 
-      if not lines.any(line => line.starts_with("Which part")) { break }
+      if not is_yodel(lines) { break }
       check_yodel(standing, lines)
       suspects = lines.filter_map(line => boast_in(line))
       lines = game.respond("{suspects[Int(blame) % suspects.size].number}")
