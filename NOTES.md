@@ -27,6 +27,7 @@
 - Right after dozen, million, billion or trillion, "and a half" (or another part) is that part of one of those. After any other number it's a part of one.
 - "A thousand pound bull" is one thing, and "a thousand pound cakes" are a thousand. A size in a name is no boast, so it gives the thing no figure, and such a thing is never counted ("5 times as tall as a 100 foot pine").
 - A ton is 2,000 pounds, a year is 365 days, and a month is a twelfth of a year.
+- A speed may be boasted in any unit of height for any unit of time, but only asked for in miles or kilometers an hour, feet a second or a minute, or inches a day. Any other, such as "miles a minute", is taken for a kind of thing.
 - A thing that's covered in a time ("three barns a minute") counts by its height, and the time has to be in units.
 - The jackalope puts a figure on something of the player's tale at most once for each measure. It only does so for a common thing that nobody owns and whose name doesn't begin with a number and a unit, and only if the player has no figure in that measure. Its other boasts are about things that nobody has mentioned.
 - A boast that already follows from others is accepted, and gets a number of its own. "A barn is as tall as a barn" isn't recorded.

@@ -2,23 +2,27 @@
 // only the printed lines, which it reads without the program's parser or units.
 import ./fraction { Fraction }
 import ./game { Game }
-import ./listener { Fact, Numbered, Term, boast_in, conclusion_in }
-import ./player { Brag, Name }
+import ./listener { Fact, Kind, Numbered, Term, boast_in, conclusion_in, fact_in }
+import ./player { Brag, Figure, Name, Question, Wanted }
 
-// Goes over the boasts until nothing more follows, and returns what they make of this fact's ratio.
-fn implied(boasts: [Numbered], fact: Fact) -> Fraction? {
+// Goes over the boasts until nothing more follows, and returns what they say of left and right.
+fn worked_out(boasts: [Numbered], left: Term, right: Term?) -> Fact? {
   var sizes = Map<Term?, Fraction>(), count = 0
-  sizes[fact.right] = Fraction(1)
+  sizes[right] = Fraction(1)
   while sizes.size > count {
     count = sizes.size
-    for boast in boasts {
-      Fact { left, ratio, right } = boast.fact
-      if sizes.get(right) is some(size) { sizes[left] = size.times(ratio) }
-      if sizes.get(left) is some(size) { sizes[right] = size.over(ratio) }
+    for Numbered { fact, .. } in boasts {
+      if sizes.get(fact.right) is some(size) { sizes[fact.left] = size.times(fact.ratio) }
+      if sizes.get(fact.left) is some(size) { sizes[fact.right] = size.over(fact.ratio) }
     }
   }
 
-  sizes.get(fact.left)
+  Fact { left, ratio: try sizes.get(left), right }
+}
+
+// Returns what the boasts make of this fact's ratio.
+fn implied(boasts: [Numbered], fact: Fact) -> Fraction? {
+  worked_out(boasts, fact.left, fact.right)?.ratio
 }
 
 fn check_yodel(standing: [Numbered], lines: [Text]) {
@@ -73,44 +77,124 @@ fn check_echo(meant: Fact, lines: [Text]) {
 
 fn is_yodel(lines: [Text]) -> Bool { lines.any(line => line.starts_with("Which part")) }
 
-type Move = boast(Name, Brag) | forget(u8)
+// A game, and what the model has gathered from its lines. `mentioned` has the terms of every boast,
+// even one that was refused.
+type Night { game: Game, standing: List<Numbered> = [], mentioned: List<Term> = [] }
 
-fn Move.line(self, standing: [Numbered]) -> Text {
-  match self {
-    :boast(subject, brag) => "{subject.subject} {brag.said()}"
-    :forget(which) => if standing.is_empty() {
-      "forget 1"
-    } else {
-      "forget {standing[Int(which) % standing.size].number}"
+fn Night.new(seed: Int) -> Night { Night { game: Game(seed) } }
+
+fn Night.say(edit self, line: Str) -> List<Text> {
+  lines = @game.respond(line)
+  for boast in lines.filter_map(reply => boast_in(reply)) {
+    @mentioned.push_unique(boast.fact.left)
+    if boast.fact.right is some(right) { @mentioned.push_unique(right) }
+  }
+
+  lines
+}
+
+// `blame` picks the part that was stretched, if the boast is disputed.
+fn Night.boast(edit self, subject: Name, brag: Brag, blame: u8) {
+  var lines = @say("{subject.subject} {brag.said()}")
+  check_echo(brag.meant(subject), lines)
+  while is_yodel(lines) {
+    check_yodel(@standing, lines)
+    suspects = lines.filter_map(line => boast_in(line))
+    lines = @strike("number", suspects[Int(blame) % suspects.size].number)
+  }
+
+  check_acceptance(edit @standing, lines)
+}
+
+fn Night.strike(edit self, command: Str, number: Int) -> List<Text> {
+  lines = @say("{command} {number}")
+  expect lines[0].starts_with("Out goes #{number}.")
+  @standing.retain(boast => boast.number != number)
+  lines
+}
+
+fn Night.forget(edit self, which: u8) {
+  if @standing.is_empty() {
+    expect @say("forget 1")[0].starts_with("No boast #1 stands.")
+  } else {
+    expect @strike("forget", @standing[Int(which) % @standing.size].number).size == 1
+  }
+}
+
+// Returns every answer that would be right. A figure is better than a comparison.
+fn Night.answers_to(self, question: Question) -> List<Fact> {
+  left = question.subject.term(question.kind)
+  if not @mentioned.has(left) { return [] }
+  rights: List<Term?> = match question.wanted {
+    :thing(other) => [other.term(question.kind)]
+    :anything if worked_out(@standing, left, none) is none => @mentioned
+      .filter(term => term.kind == left.kind and term != left)
+      .map(term => some(copy term))
+    :anything | :unit(_) => [none]
+  }
+
+  rights.filter_map(right => worked_out(@standing, left, right))
+}
+
+fn Night.ask(edit self, question: Question) {
+  [line] = @say(question.said()) else panic("an answer is one line")
+  right_answers = @answers_to(question)
+  if right_answers.is_empty() {
+    expect line.starts_with("I can't work that out yet.")
+    return
+  }
+
+  expect line.starts_with("By my figures, ")
+  answer = fact_in(line.trim_prefix("By my figures, "))
+  expect right_answers.has(answer)
+  if question.wanted is :unit(which) {
+    expect line.contains(
+      " {answer.ratio.over(player.pick_asked_scale(question.kind, which).size)} "
+    )
+  }
+}
+
+type Move = boast(Name, Brag, blame: u8) | forget(u8) | ask(Question)
+
+fn Night.play(edit self, moves: [Move]) {
+  for move in moves {
+    match move {
+      :boast(subject, brag, blame) => @boast(subject, brag, blame)
+      :forget(which) => @forget(which)
+      :ask(question) => @ask(question)
+    }
+  }
+
+  expect @say("tale").filter_map(line => boast_in(line)) == @standing
+}
+
+test "everything that the jackalope says follows from the boasts that stand" (
+  seed: Int,
+  moves: List<Move>,
+  unit: u8,
+  other: Name,
+) {
+  set_time_limit(120s)
+  var night = Night(seed)
+  night.play(moves)
+
+  // Few of the generated questions have an answer, so every size is asked for at the end.
+  for subject in Name.all {
+    for kind in Kind.all {
+      for wanted in [Wanted.anything, :unit(unit), :thing(other)] {
+        night.ask(Question { subject, kind, wanted })
+      }
     }
   }
 }
 
-// Each move comes with a number that picks the part to blame, if it's disputed.
-test "everything that the jackalope says follows from the boasts that stand" (
-  seed: Int,
-  moves: List<(Move, u8)>,
-) {
-  set_time_limit(120s)
-  var game = Game(seed), standing = List<Numbered>()
-  for (move, blame) in moves {
-    var lines = game.respond(move.line(standing))
-    if move is :boast(subject, brag) { check_echo(brag.meant(subject), lines) }
-    loop {
-      if lines[0].strip_prefix("Out goes #") is some(rest) {
-        standing.retain(boast => boast.number != rest.cut('.').0.to_int())
-      }
-
-      if not is_yodel(lines) { break }
-      check_yodel(standing, lines)
-      suspects = lines.filter_map(line => boast_in(line))
-      lines = game.respond("{suspects[Int(blame) % suspects.size].number}")
-    }
-
-    check_acceptance(edit standing, lines)
+test "a figure can be asked for in each unit" {
+  kind = each(Kind.all)
+  var night = Night(1)
+  night.boast(:horse, :measure(kind, Figure { count: :mixed, unit: 1 }), 0)
+  for unit in 0..8 {
+    night.ask(Question { subject: :horse, kind, wanted: :unit(u8(unit)) })
   }
-
-  expect game.respond("tale").filter_map(line => boast_in(line)) == standing
 }
 
 const vocabulary = """

@@ -116,3 +116,37 @@ pub fn Brag.meant(self, subject: Name) -> Fact {
     }
   }
 }
+
+// What a question wants its answer in.
+pub type Wanted = anything | unit(u8) | thing(Name)
+pub data Question { subject: Name, kind: Kind, wanted: Wanted }
+
+pub fn Question.said(self) -> Text {
+  name = @subject.object
+  asked = match @kind {
+    :height => "How tall is {name}"
+    :weight => "How much does {name} weigh"
+    :speed => "How fast does {name} run"
+    :time => "How long does {name} take"
+  }
+
+  match @wanted {
+    :anything => "{asked}?"
+    :unit(which) => "{asked} in {pick_asked_scale(@kind, which).said}?"
+    :thing(other) => "{asked} next to {other.object}?"
+  }
+}
+
+// A speed can only be asked for in these.
+const asked_speeds: List<Text> = [
+  "miles per hour",
+  "kilometers per hour",
+  "feet per second",
+  "feet per minute",
+  "inches per day",
+]
+
+pub fn pick_asked_scale(kind: Kind, which: u8) -> Scale {
+  scales = scales_for(kind).filter(scale => kind is not :speed or asked_speeds.has(scale.said))
+  scales[Int(which) % scales.size]
+}
