@@ -3,7 +3,7 @@
 import ./fraction { Fraction }
 import ./game { Game }
 import ./listener { Fact, Kind, Numbered, Term, boast_in, conclusion_in, fact_in }
-import ./player { Brag, Figure, Name, Question, Wanted }
+import ./player { Brag, Comparison, Count, Figure, Name, Question, Wanted }
 
 // Goes over the boasts until nothing more follows, and returns what they say of left and right.
 fn worked_out(boasts: [Numbered], left: Term, right: Term?) -> Fact? {
@@ -25,13 +25,44 @@ fn implied(boasts: [Numbered], fact: Fact) -> Fraction? {
   worked_out(boasts, fact.left, fact.right)?.ratio
 }
 
+// Counts the boasts in a shortest chain between this fact's two sides.
+fn distance(boasts: [Numbered], fact: Fact) -> Int? {
+  var reached: List<Term?> = [fact.left]
+  for steps in 0..=boasts.size {
+    if reached.has(fact.right) { return steps }
+    touching = boasts.filter(each => reached.has(each.fact.left) or reached.has(each.fact.right))
+    for boast in touching {
+      reached.push_unique(boast.fact.left)
+      reached.push_unique(boast.fact.right)
+    }
+  }
+
+  none
+}
+
+// Walks the chain in its order, and returns where it ends.
+fn end_of(chain: [Numbered], start: Term) -> Term? {
+  var end: Term? = start
+  for Numbered { fact, .. } in chain {
+    expect end == fact.left or end == fact.right
+    end = if end == fact.left { fact.right } else { fact.left }
+  }
+
+  end
+}
+
 fn check_yodel(standing: [Numbered], lines: [Text]) {
   var chain = lines.filter_map(line => boast_in(line))
   newest = (chain.pop() else panic("a yodel ends with the new boast")).fact
   expect chain.all(step => standing.has(step))
   expect implied(chain, newest) is some(ratio) and ratio != newest.ratio
   expect lines.filter_map(line => conclusion_in(line)) is [said]
-    and implied(chain, said) == said.ratio
+    and worked_out(chain, newest.left, newest.right) == said
+  expect end_of(chain, newest.left) == newest.right and distance(standing, newest) == chain.size
+
+  offered =
+    lines[lines.size - 1].words().filter_map(word => word.trim_chars(ascii_set(",.")).to_int())
+  expect offered == lines.filter_map(line => boast_in(line)?.number)
 
   // No part of the chain is idle, so any of them could be the stretched one.
   for idle in chain {
@@ -52,7 +83,7 @@ fn check_acceptance(edit standing: List<Numbered>, lines: [Text]) {
   }
 
   newest = boasts.first() else return
-  toppers = lines.filter(line => line.starts_with("So ")).filter_map(line => conclusion_in(line))
+  toppers = deductions_in(lines)
   expect not toppers.is_empty()
 
   // If the boast was news, then nobody stated what tops it, and that wouldn't follow without it.
@@ -77,33 +108,99 @@ fn check_echo(meant: Fact, lines: [Text]) {
 
 fn is_yodel(lines: [Text]) -> Bool { lines.any(line => line.starts_with("Which part")) }
 
-// A game, and what the model has gathered from its lines. `mentioned` has the terms of every boast,
-// even one that was refused.
-type Night { game: Game, standing: List<Numbered> = [], mentioned: List<Term> = [] }
+// A game, and what the model has gathered from its lines. `heard` has every boast, even one that
+// was refused, and `deduced` has the conclusions that "why" would explain.
+type Night {
+  game: Game,
+  heard: List<Numbered> = [],
+  standing: List<Numbered> = [],
+  deduced: List<Fact> = [],
+  topic: Name? = none,
+}
 
 fn Night.new(seed: Int) -> Night { Night { game: Game(seed) } }
 
+// Numbers are given out in turn, and each is always told with the same words.
 fn Night.say(edit self, line: Str) -> List<Text> {
   lines = @game.respond(line)
   for boast in lines.filter_map(reply => boast_in(reply)) {
-    @mentioned.push_unique(boast.fact.left)
-    if boast.fact.right is some(right) { @mentioned.push_unique(right) }
+    if boast.number == @heard.size + 1 { @heard.push(boast) }
+    expect @heard.get(boast.number - 1) == boast
   }
 
   lines
 }
 
-// `blame` picks the part that was stretched, if the boast is disputed.
-fn Night.boast(edit self, subject: Name, brag: Brag, blame: u8) {
-  var lines = @say("{subject.subject} {brag.said()}")
-  check_echo(brag.meant(subject), lines)
+fn Night.mentioned(self) -> List<Term> {
+  terms = @heard.map(boast => boast.fact.left) + @heard.filter_map(boast => boast.fact.right)
+  Set.of(terms).keys()
+}
+
+fn deductions_in(lines: [Text]) -> List<Fact> {
+  lines.filter(line => line.starts_with("So ")).filter_map(line => conclusion_in(line))
+}
+
+// How the player meets a yodel. `part` picks the boast to blame.
+data Blame { part: u8 = 0, says_forget: Bool = false, stalls: Bool = false }
+
+// With no name, the boast is about "he".
+fn Night.boast(edit self, name: Name?, brag: Brag, blame: Blame = Blame {}) {
+  var lines = @say("{name?.subject else "He"} {brag.said()}")
+  subject = name else @topic else {
+    expect lines == ["Who's that? Give me a name first."]
+    return
+  }
+
+  @topic = subject
+  meant = brag.meant(subject)
+  check_echo(meant, lines)
   while is_yodel(lines) {
     check_yodel(@standing, lines)
+    @deduced = deductions_in(lines)
     suspects = lines.filter_map(line => boast_in(line))
-    lines = @strike("number", suspects[Int(blame) % suspects.size].number)
+    if blame.stalls {
+      @stall(suspects, lines[lines.size - 1])
+      @ask(Question { subject, kind: meant.left.kind, wanted: :anything })
+    }
+
+    stretched = suspects[Int(blame.part) % suspects.size]
+    lines = @strike(if blame.says_forget { "forget" } else { "number" }, stretched.number)
+    if suspects.last() == stretched {
+      expect lines is [_, told_straight]
+        and conclusion_in(told_straight) == worked_out(@standing, meant.left, meant.right)
+    } else {
+      check_echo(meant, lines)
+    }
   }
 
   check_acceptance(edit @standing, lines)
+  if lines.any(line => line.starts_with("So ")) { @deduced = deductions_in(lines) }
+}
+
+// Says all sorts of things that mustn't settle a dispute, or change the tale.
+fn Night.stall(edit self, suspects: [Numbered], question: Str) {
+  var stalls: List<Text> = ["My dog weighs 3 tons", "My horse isn't 3 feet tall", "huh", "9999"]
+  for bystander in @heard.filter(boast => not suspects.has(boast)) {
+    stalls += ["{bystander.number}", "forget {bystander.number}"]
+  }
+
+  for line in stalls { expect @say(line).last() == question }
+  @check_memory()
+}
+
+// "Tale" gives the boasts that stand, and "why" proves each of the latest deductions from them.
+fn Night.check_memory(edit self) {
+  expect @say("tale").filter_map(line => boast_in(line)) == @standing
+
+  reasons = @say("why")
+  expect deductions_in(reasons) == @deduced
+  var chain = List<Numbered>()
+  for line in reasons {
+    if boast_in(line) is some(step) { chain.push(step) }
+    said = conclusion_in(line) else continue
+    expect chain.all(step => @standing.has(step)) and implied(chain, said) == said.ratio
+    chain.clear()
+  }
 }
 
 fn Night.strike(edit self, command: Str, number: Int) -> List<Text> {
@@ -118,16 +215,17 @@ fn Night.forget(edit self, which: u8) {
     expect @say("forget 1")[0].starts_with("No boast #1 stands.")
   } else {
     expect @strike("forget", @standing[Int(which) % @standing.size].number).size == 1
+    @deduced = []
   }
 }
 
 // Returns every answer that would be right. A figure is better than a comparison.
 fn Night.answers_to(self, question: Question) -> List<Fact> {
   left = question.subject.term(question.kind)
-  if not @mentioned.has(left) { return [] }
+  if not @mentioned().has(left) { return [] }
   rights: List<Term?> = match question.wanted {
     :thing(other) => [other.term(question.kind)]
-    :anything if worked_out(@standing, left, none) is none => @mentioned
+    :anything if worked_out(@standing, left, none) is none => @mentioned()
       .filter(term => term.kind == left.kind and term != left)
       .map(term => some(copy term))
     :anything | :unit(_) => [none]
@@ -147,6 +245,7 @@ fn Night.ask(edit self, question: Question) {
   expect line.starts_with("By my figures, ")
   answer = fact_in(line.trim_prefix("By my figures, "))
   expect right_answers.has(answer)
+  @deduced = [answer]
   if question.wanted is :unit(which) {
     expect line.contains(
       " {answer.ratio.over(player.pick_asked_scale(question.kind, which).size)} "
@@ -154,18 +253,19 @@ fn Night.ask(edit self, question: Question) {
   }
 }
 
-type Move = boast(Name, Brag, blame: u8) | forget(u8) | ask(Question)
+type Move = boast(Name, Brag, Blame) | boast_of_him(Brag, Blame) | forget(u8) | ask(Question)
 
 fn Night.play(edit self, moves: [Move]) {
   for move in moves {
     match move {
       :boast(subject, brag, blame) => @boast(subject, brag, blame)
+      :boast_of_him(brag, blame) => @boast(none, brag, blame)
       :forget(which) => @forget(which)
       :ask(question) => @ask(question)
     }
-  }
 
-  expect @say("tale").filter_map(line => boast_in(line)) == @standing
+    @check_memory()
+  }
 }
 
 test "everything that the jackalope says follows from the boasts that stand" (
@@ -188,10 +288,21 @@ test "everything that the jackalope says follows from the boasts that stand" (
   }
 }
 
+// With just one measure, chains are long and disputes are common.
+test "so it does in a quarrel over one measure" (
+  seed: Int,
+  how: Comparison,
+  boasts: List<(Name, Count, Name, Blame)>,
+) {
+  set_time_limit(120s)
+  var night = Night(seed)
+  night.play(boasts.map(((a, count, b, blame)) => Move.boast(a, :compare(how, count, b), blame)))
+}
+
 test "a figure can be asked for in each unit" {
   kind = each(Kind.all)
   var night = Night(1)
-  night.boast(:horse, :measure(kind, Figure { count: :mixed, unit: 1 }), 0)
+  night.boast(:horse, :measure(kind, Figure { count: :mixed, unit: 1 }))
   for unit in 0..8 {
     night.ask(Question { subject: :horse, kind, wanted: :unit(u8(unit)) })
   }
