@@ -1,5 +1,6 @@
 // What a boast says, as an equation and in the jackalope's words.
 import ./fraction { Fraction }
+import ./meaning { comes_to, in_base_units, meaning_of, product_of_equals, value_of }
 import ./measure { Amount, Measure }
 import ./thing { Thing }
 
@@ -37,6 +38,8 @@ pub fn Predicate.measure(self) -> Measure {
 }
 
 pub fn Boast.equation(self) -> Equation {
+  claim comes_to(self, result.left, result.ratio, result.right)
+
   // It takes a rate to tie one measure to another.
   claim if result.right is some(right) and right.measure != result.left.measure {
     @predicate is :rated(_, _, _) | :covers(_, _, _)
@@ -50,15 +53,17 @@ pub fn Boast.equation(self) -> Equation {
       right: Quantity { thing: other, measure },
     }
     :measured(amount) => Equation { left, ratio: amount.size(), right: none }
-    :rated(amount, per, other) => Equation {
-      left,
-      ratio: amount.size().over(per.size()),
-      right: Quantity { thing: other, measure: per.unit.measure },
+    :rated(amount, per, other) => {
+      (size, step) = (amount.size(), per.size())
+      ratio = size.over(step)
+      proof product_of_equals(size, ratio, step, in_base_units(amount), in_base_units(per))
+      Equation { left, ratio, right: Quantity { thing: other, measure: per.unit.measure } }
     }
-    :covers(times, other, span) => Equation {
-      left,
-      ratio: times.over(span.size()),
-      right: Quantity { thing: other, measure: :height },
+    :covers(times, other, span) => {
+      time = span.size()
+      ratio = times.over(time)
+      proof product_of_equals(times, ratio, time, value_of(times), in_base_units(span))
+      Equation { left, ratio, right: Quantity { thing: other, measure: :height } }
     }
   }
 }
@@ -77,13 +82,24 @@ pub fn Boast.is_of_smallness(self) -> Bool {
 // Returns the same boast with its figure changed, so that its equation has this ratio.
 pub fn Boast.with_ratio(self, ratio: Fraction) -> Boast {
   claim result.measure() == @measure()
+  claim comes_to(result, meaning_of(self).left, ratio, meaning_of(self).right)
 
   predicate: Predicate = match @predicate {
     :compared(measure, _, other) => :compared(measure, ratio, other)
     :measured(amount) => :measured(Amount.of(amount.unit.measure, ratio))
-    :rated(amount, per, other) =>
-      :rated(Amount.of(amount.unit.measure, ratio.times(per.size())), per, other)
-    :covers(_, other, span) => :covers(ratio.times(span.size()), other, span)
+    :rated(amount, per, other) => {
+      step = per.size()
+      size = ratio.times(step)
+      changed = Amount.of(amount.unit.measure, size)
+      proof product_of_equals(size, ratio, step, in_base_units(changed), in_base_units(per))
+      :rated(changed, per, other)
+    }
+    :covers(_, other, span) => {
+      time = span.size()
+      times = ratio.times(time)
+      proof product_of_equals(times, ratio, time, value_of(times), in_base_units(span))
+      :covers(times, other, span)
+    }
   }
 
   Boast { subject: @subject, predicate }

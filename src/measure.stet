@@ -1,5 +1,6 @@
 // The four kinds of measure, and the units that each is told in.
 import ./fraction { Fraction }
+import ./meaning { in_base_units, value_of }
 
 // The last three columns are the words in "is as tall as" and "must be as tall as".
 pub table Measure | verb: Str | plain_verb: Str | adverb: Str {
@@ -56,18 +57,39 @@ fn Unit.size(self) -> Fraction { Fraction(@top, @bottom) }
 pub data Amount { count: Fraction, unit: Unit }
 
 // Returns the amount in its measure's base unit.
-pub fn Amount.size(self) -> Fraction { @count.times(@unit.size()) }
+pub fn Amount.size(self) -> Fraction {
+  claim value_of(result).equals(in_base_units(self))
+
+  @count.times(@unit.size())
+}
 
 pub fn Amount.in_unit(self, unit: Unit) -> Amount {
   require unit.measure == @unit.measure
+  claim result.unit == unit and in_base_units(result).equals(in_base_units(self))
 
-  Amount { count: @size().over(unit.size()), unit }
+  size = @size()
+  converted = Amount.counted_in(unit, size)
+  proof meaning.equals_both_or_neither(
+    in_base_units(converted),
+    value_of(size),
+    in_base_units(self),
+  )
+  converted
+}
+
+fn Amount.counted_in(unit: Unit, size: Fraction) -> Amount {
+  claim result.unit == unit and value_of(size).equals(in_base_units(result))
+
+  one = unit.size()
+  count = size.over(one)
+  proof meaning.product_of_equals(size, count, one, value_of(size), meaning.unit_value(unit))
+  Amount { count, unit }
 }
 
 // Tells a size in the unit that reads best. The size itself is never rounded.
 pub fn Amount.of(measure: Measure, size: Fraction) -> Amount {
   claim result.unit.measure == measure
-  claim fraction.is_product(size, result.count, result.unit.size())
+  claim value_of(size).equals(in_base_units(result))
 
   spoken = Unit.all.filter(unit => unit.measure == measure and unit.is_spoken)
   var best = spoken[0]
@@ -75,7 +97,7 @@ pub fn Amount.of(measure: Measure, size: Fraction) -> Amount {
     if awkwardness(size.over(unit.size())) < awkwardness(size.over(best.size())) { best = unit }
   }
 
-  Amount { count: size.over(best.size()), unit: best }
+  Amount.counted_in(best, size)
 }
 
 // Halves, thirds and quarters read as easily as whole numbers do. Other counts go by their length.
