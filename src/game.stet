@@ -20,6 +20,7 @@ pub type Game {
   to_explain: List<Deduction> = [],
   pub readonly is_over: Bool = false,
 }
+  claim if @dispute is some(open) { @tale.has_heard(open.told) }
 
 pub fn Game.new(seed: Int) -> Game {
   Game { tale: Tale(), topper: Topper(seed), singer: Singer() }
@@ -61,6 +62,8 @@ fn Game.hear(edit self, boast: Boast) -> List<Text> {
 
 // Accepts the boast and tops it, or opens a dispute over it.
 fn Game.weigh(edit self, told: Told) -> List<Text> {
+  proved require @dispute is none and @tale.has_heard(told)
+
   foreseen = @tale.rework(told.boast)
   survey = @topper.survey(@tale, told.boast)
   if @tale.offer(told) is some(against) {

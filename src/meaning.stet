@@ -43,6 +43,8 @@ pub spec fn World.size_of(self, quantity: Quantity?) -> Fraction {
 pub spec data Balance { left: Quantity, left_times: Value, right: Quantity?, right_times: Value }
 
 pub spec fn meaning_of(boast: Boast) -> Balance {
+  opaque
+
   claim result.left_times.is_positive() and result.right_times.is_positive()
 
   thing = boast.subject

@@ -2,6 +2,7 @@
 import ./boast { Boast, Predicate, Quantity }
 import ./chain { Chain, Link, Unknown }
 import ./ledger { Ledger }
+import ./meaning { comes_to, meaning_of }
 import ./measure { Amount, Measure }
 import ./thing { Thing }
 
@@ -21,12 +22,50 @@ const yardstick: Unknown = 0
 // `quantities` says what each of the ledger's unknowns is, and has none for the yardstick.
 pub type Tale {
   ledger: Ledger,
-  told: List<Told> = [],
+  pub readonly told: List<Told> = [],
   quantities: List<Known?>,
-  unknowns: Map<(Text, Measure), Unknown> = Map(),
+  unknowns: Unknowns = Map(),
+}
+  // Each measure of each thing has an unknown of its own, and none has the yardstick's.
+  claim @quantities.size == @ledger.sizes.size and @quantities.size > 0
+  claim @quantities[yardstick] is none
+  claim every key, unknown in @unknowns {
+    unknown < @quantities.size
+      and @quantities[unknown] is some(known)
+      and key == (known.quantity.thing.key, known.quantity.measure)
+  }
+  claim every unknown, entry in @quantities { unknown_of(entry?.quantity, @unknowns) == unknown }
+  // A number finds its boast, and each link says what the boast with its number does.
+  claim every at, told in @told { told.number == at + 1 }
+  claim every link in @ledger.links {
+    1 <= link.number <= @told.size and is_link_for(link, @told[link.number - 1].boast, @unknowns)
+  }
+
+type Unknowns = Map<(Text, Measure), Unknown>
+
+spec fn unknown_of(quantity: Quantity?, unknowns: Unknowns) -> Unknown? {
+  named = quantity else return yardstick
+  unknowns.get((named.thing.key, named.measure))
+}
+
+spec fn is_link_for(link: Link, boast: Boast, unknowns: Unknowns) -> Bool {
+  meant = meaning_of(boast)
+  unknown_of(meant.left, unknowns) == link.left
+    and unknown_of(meant.right, unknowns) == link.right
+    and comes_to(boast, meant.left, link.ratio, meant.right)
+}
+
+pub spec fn Tale.has_heard(self, told: Told) -> Bool {
+  1 <= told.number <= @told.size and @told[told.number - 1] == told
+}
+
+pub spec fn Tale.stands(self, told: Told) -> Bool {
+  @has_heard(told) and any link in @ledger.links { link.number == told.number }
 }
 
 pub fn Tale.new() -> Tale {
+  claim result.told.is_empty()
+
   var ledger = Ledger()
   _ = ledger.add_unknown()
   Tale { ledger, quantities: [none] }
@@ -34,6 +73,10 @@ pub fn Tale.new() -> Tale {
 
 // Gives a boast its number. It doesn't stand until it has been offered.
 pub fn Tale.hear(edit self, teller: Teller, boast: Boast) -> Told {
+  claim result.teller == teller and result.boast == boast
+  claim @told == old @told + [result] and result.number == @told.size
+  claim every other: Told { @stands(other) == (old self).stands(other) }
+
   told = Told { number: @told.size + 1, teller, boast }
   @told.push(told)
   told
@@ -41,6 +84,12 @@ pub fn Tale.hear(edit self, teller: Teller, boast: Boast) -> Told {
 
 // Accepts a boast that was heard, or else returns what the standing boasts make of its figure.
 pub fn Tale.offer(edit self, told: Told) -> Deduction? {
+  proved require @has_heard(told)
+  claim @told == old @told
+  claim every other: Told {
+    @stands(other) == ((old self).stands(other) or (result is none and other == told))
+  }
+
   equation = told.boast.equation()
   left = @mention(equation.left, told.teller)
   right = if equation.right is some(quantity) { @mention(quantity, told.teller) } else { yardstick }
@@ -48,9 +97,20 @@ pub fn Tale.offer(edit self, told: Told) -> Deduction? {
   Deduction { conclusion: told.boast.with_ratio(against.ratio), chain: @told_in(against.links) }
 }
 
-pub fn Tale.retract(edit self, number: Int) { @ledger.retract(number) }
+pub fn Tale.retract(edit self, number: Int) {
+  claim @told == old @told
+  claim every told: Told {
+    @stands(told) == ((old self).stands(told) and told.number != number)
+  }
 
-pub fn Tale.standing(self) -> List<Told> { @told_in(@ledger.links) }
+  @ledger.retract(number)
+}
+
+pub fn Tale.standing(self) -> List<Told> {
+  claim every told: Told { result.has(told) == @stands(told) }
+
+  @told_in(@ledger.links)
+}
 
 // Works out a quantity in units, or else against the same measure of another thing.
 pub fn Tale.deduce(self, quantity: Quantity, against: Thing?) -> Deduction? {
@@ -106,11 +166,17 @@ fn Tale.chain(self, start: Quantity, end: Quantity?) -> Chain? {
 fn Tale.told_in(self, links: [Link]) -> List<Told> { links.map(link => @told[link.number - 1]) }
 
 fn Tale.find(self, quantity: Quantity?) -> Unknown? {
+  claim result == unknown_of(quantity, @unknowns)
+
   known = quantity else return yardstick
   @unknowns.get((known.thing.key, known.measure))
 }
 
 fn Tale.mention(edit self, quantity: Quantity, teller: Teller) -> Unknown {
+  claim @told == old @told and @ledger.links == old @ledger.links
+  claim unknown_of(quantity, @unknowns) == result
+  claim every key, unknown in old @unknowns { @unknowns.get(key) == unknown }
+
   if @find(quantity) is some(unknown) {
     if teller is :player and edit @quantities[unknown] is some(known) { known.is_invented = false }
     return unknown
