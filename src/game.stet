@@ -118,12 +118,7 @@ fn Game.answer(edit self, quantity: Quantity, scale: Scale) -> List<Text> {
 fn deduce_in(tale: Tale, quantity: Quantity, scale: Scale) -> Deduction? {
   match scale {
     :thing(other) => tale.deduce(quantity, other)
-    :unit(unit) => {
-      var found = try tale.deduce(quantity, none)
-      :measured(amount) = found.conclusion.predicate else panic("a figure is in units")
-      found.conclusion.predicate = :measured(amount.in_unit(unit))
-      found
-    }
+    :unit(unit) => (try tale.deduce(quantity, none)).in_unit(unit)
     :anything => {
       if tale.has_figure(quantity) { return tale.deduce(quantity, none) }
 

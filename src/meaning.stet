@@ -3,6 +3,7 @@
 import ./boast { Boast, Quantity }
 import ./fraction { Fraction, is_product }
 import ./measure { Amount, Measure, Unit }
+import ./thing { Thing }
 
 part proofs/meaning
 
@@ -88,12 +89,15 @@ pub spec fn is_true(boast: Boast, world: World) -> Bool {
     .equals(value_of(world.size_of(meant.right)).times(meant.right_times))
 }
 
+// Says that the boast gives `left` in terms of `right`, or else in units.
+pub spec fn is_about(boast: Boast, left: Quantity, right: Quantity?) -> Bool {
+  meaning_of(boast).left == left and meaning_of(boast).right == right
+}
+
 // Says that the boast comes to left = ratio × right.
 pub spec fn comes_to(boast: Boast, left: Quantity, ratio: Fraction, right: Quantity?) -> Bool {
   meant = meaning_of(boast)
-  meant.left == left
-    and meant.right == right
-    and value_of(ratio).times(meant.left_times).equals(meant.right_times)
+  is_about(boast, left, right) and value_of(ratio).times(meant.left_times).equals(meant.right_times)
 }
 
 // A boast is true in just the worlds where the equation that it comes to holds.

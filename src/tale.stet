@@ -1,16 +1,40 @@
 // The boasts that stand, by number and by name. The ledger does their arithmetic.
 import ./boast { Boast, Predicate, Quantity }
 import ./chain { Chain, Link, Unknown }
+import ./fraction { Fraction }
 import ./ledger { Ledger }
-import ./meaning { comes_to, meaning_of }
-import ./measure { Amount, Measure }
+import ./meaning { World, comes_to, is_about, is_true, meaning_of }
+import ./measure { Amount, Measure, Unit }
 import ./thing { Thing }
+
+part proofs/tale
 
 pub type Teller = player | jackalope
 pub data Told { number: Int, teller: Teller, boast: Boast }
 
 // A conclusion, and the chain of boasts that proves it, in order.
-pub data Deduction { conclusion: Boast, chain: List<Told> }
+pub type Deduction { pub readonly conclusion: Boast, pub readonly chain: List<Told> }
+  claim every world: World {
+    if all_true(@chain, world) { is_true(@conclusion, world) }
+  }
+
+pub spec fn all_true(boasts: [Told], world: World) -> Bool {
+  every told in boasts { is_true(told.boast, world) }
+}
+
+// Tells a figure in another unit.
+pub fn Deduction.in_unit(self, unit: Unit) -> Deduction {
+  claim result.chain == @chain and is_about(result.conclusion, meaning_of(@conclusion).left, none)
+  claim result.conclusion.predicate is :measured(amount) and amount.unit == unit
+
+  :measured(amount) = @conclusion.predicate else panic("a figure is in units")
+  conclusion = Boast { subject: @conclusion.subject, predicate: :measured(amount.in_unit(unit)) }
+  prove every world: World { is_true(conclusion, world) == is_true(@conclusion, world) } by {
+    meaning.unit_is_ignored(conclusion.subject, amount.in_unit(unit), amount, world)
+  }
+
+  Deduction { conclusion, chain: @chain }
+}
 
 // `is_invented` is true until the player has spoken of the quantity.
 pub data Known { quantity: Quantity, is_invented: Bool }
@@ -38,7 +62,8 @@ pub type Tale {
   // A number finds its boast, and each link says what the boast with its number does.
   claim every at, told in @told { told.number == at + 1 }
   claim every link in @ledger.links {
-    1 <= link.number <= @told.size and is_link_for(link, @told[link.number - 1].boast, @unknowns)
+    1 <= link.number <= @told.size
+      and says(@told[link.number - 1].boast, link.left, link.ratio, link.right, @unknowns)
   }
 
 type Unknowns = Map<(Text, Measure), Unknown>
@@ -48,11 +73,18 @@ spec fn unknown_of(quantity: Quantity?, unknowns: Unknowns) -> Unknown? {
   unknowns.get((named.thing.key, named.measure))
 }
 
-spec fn is_link_for(link: Link, boast: Boast, unknowns: Unknowns) -> Bool {
+// Says that the boast comes to left = ratio × right, in the ledger's terms.
+spec fn says(
+  boast: Boast,
+  left: Unknown,
+  ratio: Fraction,
+  right: Unknown,
+  unknowns: Unknowns,
+) -> Bool {
   meant = meaning_of(boast)
-  unknown_of(meant.left, unknowns) == link.left
-    and unknown_of(meant.right, unknowns) == link.right
-    and comes_to(boast, meant.left, link.ratio, meant.right)
+  unknown_of(meant.left, unknowns) == left
+    and unknown_of(meant.right, unknowns) == right
+    and comes_to(boast, meant.left, ratio, meant.right)
 }
 
 pub spec fn Tale.has_heard(self, told: Told) -> Bool {
@@ -61,6 +93,10 @@ pub spec fn Tale.has_heard(self, told: Told) -> Bool {
 
 pub spec fn Tale.stands(self, told: Told) -> Bool {
   @has_heard(told) and any link in @ledger.links { link.number == told.number }
+}
+
+pub spec fn Tale.supports(self, deduction: Deduction) -> Bool {
+  every told in deduction.chain { @stands(told) }
 }
 
 pub fn Tale.new() -> Tale {
@@ -94,7 +130,7 @@ pub fn Tale.offer(edit self, told: Told) -> Deduction? {
   left = @mention(equation.left, told.teller)
   right = if equation.right is some(quantity) { @mention(quantity, told.teller) } else { yardstick }
   against = try @ledger.offer(Link { number: told.number, left, ratio: equation.ratio, right })
-  Deduction { conclusion: told.boast.with_ratio(against.ratio), chain: @told_in(against.links) }
+  @conclude(against, told.boast.with_ratio(against.ratio))
 }
 
 pub fn Tale.retract(edit self, number: Int) {
@@ -115,6 +151,10 @@ pub fn Tale.standing(self) -> List<Told> {
 // Works out a quantity in units, or else against the same measure of another thing.
 pub fn Tale.deduce(self, quantity: Quantity, against: Thing?) -> Deduction? {
   claim if result is some(found) { found.conclusion.measure() == quantity.measure }
+  claim if result is some(found) {
+    other = against.map(thing => Quantity { ..quantity, thing })
+    @supports(found) and is_about(found.conclusion, quantity, other)
+  }
 
   measure = quantity.measure
   chain = try @chain(quantity, against.map(thing => Quantity { thing, measure }))
@@ -123,17 +163,18 @@ pub fn Tale.deduce(self, quantity: Quantity, against: Thing?) -> Deduction? {
     none => :measured(Amount.of(measure, chain.ratio))
   }
 
-  Deduction {
-    conclusion: Boast { subject: quantity.thing, predicate },
-    chain: @told_in(chain.links),
-  }
+  @conclude(chain, Boast { subject: quantity.thing, predicate })
 }
 
 // Works out what a boast's figure should be, by the boasts that stand.
 pub fn Tale.rework(self, boast: Boast) -> Deduction? {
+  claim if result is some(found) {
+    @supports(found) and is_about(found.conclusion, meaning_of(boast).left, meaning_of(boast).right)
+  }
+
   equation = boast.equation()
   chain = try @chain(equation.left, equation.right)
-  Deduction { conclusion: boast.with_ratio(chain.ratio), chain: @told_in(chain.links) }
+  @conclude(chain, boast.with_ratio(chain.ratio))
 }
 
 pub fn Tale.has_heard_of(self, quantity: Quantity) -> Bool { @find(quantity) is not none }
@@ -161,6 +202,25 @@ pub fn Tale.relatives(self, quantity: Quantity?) -> List<read Known> {
 
 fn Tale.chain(self, start: Quantity, end: Quantity?) -> Chain? {
   @ledger.chain(try @find(start), try @find(end))
+}
+
+// Turns a chain of links into the boasts that they stand for.
+fn Tale.conclude(self, chain: Chain, take conclusion: Boast) -> Deduction {
+  proved require every link in chain.links { @ledger.links.has(link) }
+  proved require says(conclusion, chain.start, chain.ratio, chain.end, @unknowns)
+  claim result.conclusion == conclusion and @supports(result)
+  claim result.chain.size == chain.links.size
+  claim every at, link in chain.links { result.chain[at].number == link.number }
+
+  boasts = @told_in(chain.links)
+  prove every world: World {
+    if all_true(boasts, world) { is_true(conclusion, world) }
+  } by {
+    links_hold(self, chain.links, boasts, world)
+    truth_in_ledger(self, conclusion, chain.start, chain.ratio, chain.end, world)
+  }
+
+  Deduction { conclusion, chain: boasts }
 }
 
 fn Tale.told_in(self, links: [Link]) -> List<Told> { links.map(link => @told[link.number - 1]) }

@@ -45,6 +45,21 @@ proof fn balance_is_ratio(
   )
 }
 
+// A figure says the same in any unit of its measure.
+pub proof fn unit_is_ignored(subject: Thing, a: Amount, b: Amount, world: World) {
+  require a.unit.measure == b.unit.measure and in_base_units(a).equals(in_base_units(b))
+  claim is_true(Boast { subject, predicate: :measured(a) }, world)
+    == is_true(Boast { subject, predicate: :measured(b) }, world)
+
+  spec size = world.size_of(Quantity { thing: subject, measure: a.unit.measure })
+  spec figure = Value {
+    top: size.top() * world.yardstick.bottom(),
+    bottom: size.bottom() * world.yardstick.top(),
+  }
+
+  equals_both_or_neither(figure, in_base_units(a), in_base_units(b))
+}
+
 pub proof fn equals_both_or_neither(x: Value, a: Value, b: Value) {
   require a.bottom > 0, b.bottom > 0, a.equals(b)
   claim x.equals(a) == x.equals(b)
