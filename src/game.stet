@@ -20,13 +20,20 @@ pub type Game {
   to_explain: List<Deduction> = [],
   pub readonly is_over: Bool = false,
 }
-  claim if @dispute is some(open) { @tale.has_heard(open.told) }
+  // A dispute is only open while standing boasts prove the new one false.
+  claim if @dispute is some(open) {
+    @tale.has_heard(open.told)
+      and @tale.supports(open.against)
+      and open.against.refutes(open.told.boast)
+  }
 
 pub fn Game.new(seed: Int) -> Game {
   Game { tale: Tale(), topper: Topper(seed), singer: Singer() }
 }
 
 pub fn Game.respond(edit self, line: Str) -> List<Text> {
+  claim never uses voice.yodel except [Game.weigh]
+
   if line.is_blank() { return [] }
   asked = request.read(line, @topic) catch confusion {
     return [@reminder() else voice.confused(confusion)]
@@ -63,6 +70,10 @@ fn Game.hear(edit self, boast: Boast) -> List<Text> {
 // Accepts the boast and tops it, or opens a dispute over it.
 fn Game.weigh(edit self, told: Told) -> List<Text> {
   proved require @dispute is none and @tale.has_heard(told)
+  claim (@dispute is not none) == (voice.yodel called)
+  claim if @dispute is some(open) {
+    open.told == told and result == voice.yodel(told, open.against)
+  }
 
   foreseen = @tale.rework(told.boast)
   survey = @topper.survey(@tale, told.boast)
@@ -101,6 +112,8 @@ fn Game.blame(edit self, number: Int) -> List<Text> {
 }
 
 fn Game.take_back(edit self, number: Int) -> List<Text> {
+  proved require @dispute is none
+
   told = @tale.standing().first_where(each => each.number == number)
     else return ["No boast #{number} stands. Say \"tale\" to hear the ones that do."]
 

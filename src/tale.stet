@@ -22,6 +22,13 @@ pub spec fn all_true(boasts: [Told], world: World) -> Bool {
   every told in boasts { is_true(told.boast, world) }
 }
 
+// Says that the chain can't be true along with the boast, and that its conclusion is a figure for
+// just what the boast gave one for.
+pub spec fn Deduction.refutes(self, boast: Boast) -> Bool {
+  is_about(@conclusion, meaning_of(boast).left, meaning_of(boast).right)
+    and every world: World { not (all_true(@chain, world) and is_true(boast, world)) }
+}
+
 // Tells a figure in another unit.
 pub fn Deduction.in_unit(self, unit: Unit) -> Deduction {
   claim result.chain == @chain and is_about(result.conclusion, meaning_of(@conclusion).left, none)
@@ -126,11 +133,23 @@ pub fn Tale.offer(edit self, told: Told) -> Deduction? {
     @stands(other) == ((old self).stands(other) or (result is none and other == told))
   }
 
+  // A boast is only refused with standing boasts that prove it false.
+  claim if result is some(against) { @supports(against) and against.refutes(told.boast) }
+
   equation = told.boast.equation()
   left = @mention(equation.left, told.teller)
   right = if equation.right is some(quantity) { @mention(quantity, told.teller) } else { yardstick }
-  against = try @ledger.offer(Link { number: told.number, left, ratio: equation.ratio, right })
-  @conclude(against, told.boast.with_ratio(against.ratio))
+  link = Link { number: told.number, left, ratio: equation.ratio, right }
+  chain = try @ledger.offer(link)
+  against = @conclude(chain, told.boast.with_ratio(chain.ratio))
+  prove every world: World {
+    if all_true(against.chain, world) { not is_true(told.boast, world) }
+  } by {
+    links_hold(self, chain.links, against.chain, world)
+    truth_in_ledger(self, told.boast, left, link.ratio, right, world)
+  }
+
+  against
 }
 
 pub fn Tale.retract(edit self, number: Int) {

@@ -55,6 +55,13 @@ pub fn topped(topping: Topping) -> List<Text> {
 }
 
 pub fn yodel(told: Told, against: Deduction) -> List<Text> {
+  // Nobody is called out without proof, and all of that proof is sung, in order.
+  proved require against.refutes(told.boast)
+  claim result.size == against.chain.size + 4
+  claim every at, step in against.chain { result[at + 1].ends_with(numbered(step)) }
+  claim result[result.size - 3] == concluded(against)
+  claim result[result.size - 2].ends_with(numbered(told))
+
   var lines: List<Text> = ["Yodel-ay-ee-WHOA! Those figures don't agree."]
   for at, step in against.chain { lines.push(yodeled(yodels[at % yodels.size], step)) }
   lines.push(concluded(against))
