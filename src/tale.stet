@@ -106,6 +106,24 @@ pub spec fn Tale.supports(self, deduction: Deduction) -> Bool {
   every told in deduction.chain { @stands(told) }
 }
 
+// The boasts that stand can all be true at once.
+pub proof fn standing_boasts_agree(tale: Tale) {
+  claim any world: World {
+    every told: Told {
+      if tale.stands(told) { is_true(told.boast, world) }
+    }
+  }
+
+  spec world = ledgers_world(tale)
+  prove every link in tale.ledger.links { is_true(tale.told[link.number - 1].boast, world) } by {
+    link_is_true(tale, link)
+  }
+
+  prove every told: Told {
+    if tale.stands(told) { is_true(told.boast, world) }
+  }
+}
+
 pub fn Tale.new() -> Tale {
   claim result.told.is_empty()
 

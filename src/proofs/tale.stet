@@ -34,3 +34,33 @@ proof fn links_hold(tale: Tale, links: [Link], boasts: [Told], world: World) {
     truth_in_ledger(tale, boasts[at].boast, link.left, link.ratio, link.right, world)
   }
 }
+
+// The ledger's own sizes, by name.
+spec fn ledgers_world(tale: Tale) -> World {
+  World { sizes: named_sizes(tale, tale.quantities.size), yardstick: tale.ledger.sizes[yardstick] }
+}
+
+spec fn named_sizes(tale: Tale, count: Int) -> SpecMap<(Text, Measure), Fraction> {
+  claim every key, unknown in tale.unknowns {
+    if unknown < count { result.get(key) == tale.ledger.sizes[unknown] }
+  }
+
+  if count <= 0 { return SpecMap() }
+  earlier = named_sizes(tale, count - 1)
+  some(some(known)) = tale.quantities.get(count - 1) else return earlier
+  earlier.with_entry(
+    (known.quantity.thing.key, known.quantity.measure),
+    tale.ledger.sizes[count - 1],
+  )
+}
+
+proof fn link_is_true(tale: Tale, link: Link) {
+  require tale.ledger.links.has(link)
+  claim is_true(tale.told[link.number - 1].boast, ledgers_world(tale))
+
+  spec boast = tale.told[link.number - 1].boast
+  spec meant = meaning_of(boast)
+  prove ledgers_world(tale).size_of(meant.left) == tale.ledger.sizes[link.left]
+  prove ledgers_world(tale).size_of(meant.right) == tale.ledger.sizes[link.right]
+  meaning.truth_is_equation(boast, meant.left, link.ratio, meant.right, ledgers_world(tale))
+}
