@@ -1,5 +1,6 @@
 // One conversation: takes the player's lines, and returns the jackalope's.
 import ./boast { Boast, Quantity }
+import ./meaning { is_about, meaning_of }
 import ./request { Scale }
 import ./song { Singer }
 import ./tale { Deduction, Tale, Told }
@@ -129,6 +130,30 @@ fn Game.answer(edit self, quantity: Quantity, scale: Scale) -> List<Text> {
 }
 
 fn deduce_in(tale: Tale, quantity: Quantity, scale: Scale) -> Deduction? {
+  // An answer rests on standing boasts, and is about what was asked, in the terms that were asked
+  // for.
+  claim if result is some(found) {
+    tale.supports(found) and meaning_of(found.conclusion).left == quantity
+  }
+
+  claim match scale {
+    :thing(thing) => if tale.connects(quantity, Quantity { ..quantity, thing }) {
+      result is some(found) and is_about(found.conclusion, quantity, Quantity { ..quantity, thing })
+    } else {
+      result is none
+    }
+    :unit(unit) => if tale.connects(quantity, none) {
+      result is some(found)
+        and found.conclusion.predicate is :measured(amount)
+        and amount.unit == unit
+    } else {
+      result is none
+    }
+    :anything => if tale.connects(quantity, none) {
+      result is some(found) and is_about(found.conclusion, quantity, none)
+    }
+  }
+
   match scale {
     :thing(other) => tale.deduce(quantity, other)
     :unit(unit) => (try tale.deduce(quantity, none)).in_unit(unit)

@@ -106,6 +106,24 @@ pub spec fn Tale.supports(self, deduction: Deduction) -> Bool {
   every told in deduction.chain { @stands(told) }
 }
 
+// Says that one quantity can be worked out from the other. No quantity stands for a figure in
+// units.
+pub spec fn Tale.connects(self, a: Quantity?, b: Quantity?) -> Bool {
+  unknown_of(a, @unknowns) is some(start)
+    and unknown_of(b, @unknowns) is some(end)
+    and @ledger.connects(start, end)
+}
+
+// Any chain of standing boasts connects its ends, whichever way round each was told.
+pub proof fn chains_connect(tale: Tale, told: Told, a: Quantity?, b: Quantity?, c: Quantity?) {
+  claim if tale.stands(told) {
+    tale.connects(meaning_of(told.boast).left, meaning_of(told.boast).right)
+  }
+
+  claim tale.connects(a, b) == tale.connects(b, a)
+  claim if tale.connects(a, b) and tale.connects(b, c) { tale.connects(a, c) }
+}
+
 // The boasts that stand can all be true at once.
 pub proof fn standing_boasts_agree(tale: Tale) {
   claim any world: World {
@@ -188,9 +206,10 @@ pub fn Tale.standing(self) -> List<Told> {
 // Works out a quantity in units, or else against the same measure of another thing.
 pub fn Tale.deduce(self, quantity: Quantity, against: Thing?) -> Deduction? {
   claim if result is some(found) { found.conclusion.measure() == quantity.measure }
+  spec standard = against.map(thing => Quantity { ..quantity, thing })
+  claim (result is not none) == @connects(quantity, standard)
   claim if result is some(found) {
-    other = against.map(thing => Quantity { ..quantity, thing })
-    @supports(found) and is_about(found.conclusion, quantity, other)
+    @supports(found) and is_about(found.conclusion, quantity, standard)
   }
 
   measure = quantity.measure
@@ -205,8 +224,10 @@ pub fn Tale.deduce(self, quantity: Quantity, against: Thing?) -> Deduction? {
 
 // Works out what a boast's figure should be, by the boasts that stand.
 pub fn Tale.rework(self, boast: Boast) -> Deduction? {
+  spec meant = meaning_of(boast)
+  claim (result is not none) == @connects(meant.left, meant.right)
   claim if result is some(found) {
-    @supports(found) and is_about(found.conclusion, meaning_of(boast).left, meaning_of(boast).right)
+    @supports(found) and is_about(found.conclusion, meant.left, meant.right)
   }
 
   equation = boast.equation()
