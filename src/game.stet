@@ -21,6 +21,8 @@ pub type Game {
   to_explain: List<Deduction> = [],
   pub readonly is_over: Bool = false,
 }
+  // "Why" never gives a reason that has been taken back.
+  claim every deduction in @to_explain { @tale.supports(deduction) }
   // A dispute is only open while standing boasts prove the new one false.
   claim if @dispute is some(open) {
     @tale.has_heard(open.told)
@@ -102,7 +104,7 @@ fn Game.blame(edit self, number: Int) -> List<Text> {
 
   // Another chain may still stand against the new boast, so it's weighed again.
   @dispute = none
-  @tale.retract(number)
+  @retract(number)
   outcome = @weigh(open.told)
   var lines: List<Text> = [voice.struck(stretched)]
   if @dispute is none and @tale.rework(stretched.boast) is some(truth) {
@@ -118,9 +120,15 @@ fn Game.take_back(edit self, number: Int) -> List<Text> {
   told = @tale.standing().first_where(each => each.number == number)
     else return ["No boast #{number} stands. Say \"tale\" to hear the ones that do."]
 
+  @retract(number)
+  [voice.struck(told)]
+}
+
+fn Game.retract(edit self, number: Int) {
+  proved require @dispute is none
+
   @tale.retract(number)
   @to_explain = []  // They may have rested on that boast.
-  [voice.struck(told)]
 }
 
 fn Game.answer(edit self, quantity: Quantity, scale: Scale) -> List<Text> {

@@ -106,6 +106,13 @@ pub spec fn Tale.supports(self, deduction: Deduction) -> Bool {
   every told in deduction.chain { @stands(told) }
 }
 
+// Says that no boast has fallen since the earlier tale.
+pub spec fn Tale.keeps(self, earlier: Tale) -> Bool {
+  every told: Told {
+    if earlier.stands(told) { @stands(told) }
+  }
+}
+
 // Says that one quantity can be worked out from the other. No quantity stands for a figure in
 // units.
 pub spec fn Tale.connects(self, a: Quantity?, b: Quantity?) -> Bool {

@@ -11,7 +11,20 @@ import ./thing { Thing }
 pub type Remark = aside(Text) | boast(Told) | consequence(Deduction)
 pub data Topping { remarks: List<Remark> }
 
+// Says that each boast is the jackalope's and stands, and each consequence rests on boasts that do.
+pub spec fn are_backed(remarks: [Remark], tale: Tale) -> Bool {
+  every remark in remarks {
+    match remark {
+      :aside(_) => true
+      :boast(own) => own.teller is :jackalope and tale.stands(own)
+      :consequence(deduction) => tale.supports(deduction)
+    }
+  }
+}
+
 pub fn Topping.consequences(self) -> List<Deduction> {
+  claim every deduction in result { @remarks.has(:consequence(deduction)) }
+
   @remarks.filter_map(remark => if remark is :consequence(deduction) {
     some(copy deduction)
   } else {
@@ -80,6 +93,7 @@ fn Topper.open_figure(edit self, tale: Tale, boast: Boast) -> Question? {
 
 // Tops a boast that the tale has just accepted.
 pub fn Topper.top(edit self, edit tale: Tale, boast: Boast, survey: Survey) -> Topping {
+  claim tale.keeps(old tale) and are_backed(result.remarks, tale)
   claim result.remarks.any(remark => remark is :consequence(_))
 
   var remarks = survey.questions.map(question => Remark.consequence(answer(tale, question)))
@@ -96,6 +110,7 @@ pub fn Topper.top(edit self, edit tale: Tale, boast: Boast, survey: Survey) -> T
 // measure, and only if the player has given none, since two guesses could contradict a tale that
 // was sound.
 fn Topper.guess_figure(edit self, edit tale: Tale, boast: Boast) -> List<Remark> {
+  claim tale.keeps(old tale) and are_backed(result, tale)
   claim result.is_empty() or result.any(remark => remark is :consequence(_))
 
   equation = boast.equation()
@@ -111,6 +126,8 @@ fn Topper.guess_figure(edit self, edit tale: Tale, boast: Boast) -> List<Remark>
 // Tells the first yarn about the quantity that hasn't been told, if there's a figure to spin it
 // from.
 fn spin_yarn(edit tale: Tale, quantity: Quantity) -> List<Remark>? {
+  claim tale.keeps(old tale)
+  claim if result is some(remarks) { are_backed(remarks, tale) }
   claim if result is some(remarks) { remarks.any(remark => remark is :consequence(_)) }
 
   if not tale.has_figure(quantity) { return none }
@@ -121,6 +138,7 @@ fn spin_yarn(edit tale: Tale, quantity: Quantity) -> List<Remark>? {
 
 // Tells a boast, and then the figure that it gives a quantity.
 fn tell_with_figure(edit tale: Tale, spun: Spun, quantity: Quantity) -> List<Remark> {
+  claim tale.keeps(old tale) and are_backed(result, tale)
   claim result.any(remark => remark is :consequence(_))
 
   own = tell(edit tale, spun.boast)
@@ -133,6 +151,8 @@ fn tell_with_figure(edit tale: Tale, spun: Spun, quantity: Quantity) -> List<Rem
 
 // A comparison is told with the greater thing first, as a boast should be.
 fn answer(tale: Tale, question: Question) -> Deduction {
+  claim tale.supports(result)
+
   Question { quantity, against } = question
   found = tale.deduce(quantity, against) else panic("the boast settled this question")
   if against is some(other) and found.conclusion.equation().ratio.is_below_one() {
@@ -147,6 +167,7 @@ fn answer(tale: Tale, question: Question) -> Deduction {
 
 // Outdoes the boast's subject with a relation, and says the same boast of that relation.
 fn Topper.boast_of_kin(edit self, edit tale: Tale, boast: Boast) -> List<Remark> {
+  claim tale.keeps(old tale) and are_backed(result, tale)
   claim result.any(remark => remark is :consequence(_))
 
   measure = boast.measure()
@@ -170,6 +191,8 @@ fn Topper.boast_of_kin(edit self, edit tale: Tale, boast: Boast) -> List<Remark>
 
 // The jackalope only boasts about what the tale leaves open, so it can't be refused.
 fn tell(edit tale: Tale, boast: Boast) -> Told {
+  claim tale.keeps(old tale) and tale.stands(result) and result.teller is :jackalope
+
   told = tale.hear(:jackalope, boast)
   if tale.offer(told) is not none { panic("the jackalope's boast was about something left open") }
   told
