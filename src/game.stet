@@ -37,6 +37,18 @@ pub fn Game.new(seed: Int) -> Game {
 pub fn Game.respond(edit self, line: Str) -> List<Text> {
   claim never uses voice.yodel except [Game.weigh]
 
+  // A line that isn't understood changes nothing at all.
+  claim if request.read(line, old @topic) fails _ { identical(self, old self) }
+
+  // A boast stands until the player names its number.
+  claim every told: Told {
+    if (old @tale).stands(told) and not @tale.stands(told) {
+      request.read(line, old @topic) returns asked
+        and asked is :blame(number) | :forget(number)
+        and number == told.number
+    }
+  }
+
   if line.is_blank() { return [] }
   asked = request.read(line, @topic) catch confusion {
     return [@reminder() else voice.confused(confusion)]
@@ -64,6 +76,8 @@ fn Game.reminder(self) -> Text? {
 }
 
 fn Game.hear(edit self, boast: Boast) -> List<Text> {
+  claim @tale.keeps(old @tale)
+
   if @reminder() is some(question) { return ["One whopper at a time.", question] }
   @topic = boast.subject
   if boast.says_nothing() { return ["Everything matches itself. That's no boast."] }
@@ -73,9 +87,18 @@ fn Game.hear(edit self, boast: Boast) -> List<Text> {
 // Accepts the boast and tops it, or opens a dispute over it.
 fn Game.weigh(edit self, told: Told) -> List<Text> {
   proved require @dispute is none and @tale.has_heard(told)
+  claim @tale.keeps(old @tale)
   claim (@dispute is not none) == (voice.yodel called)
   claim if @dispute is some(open) {
     open.told == told and result == voice.yodel(told, open.against)
+  }
+
+  // An accepted boast is echoed, and topped with a consequence.
+  claim if @dispute is none {
+    @tale.stands(told)
+      and result.has(voice.numbered(told))
+      and not @to_explain.is_empty()
+      and every deduction in @to_explain { result.has(voice.concluded(deduction)) }
   }
 
   foreseen = @tale.rework(told.boast)
@@ -97,6 +120,10 @@ fn Game.blame_newest(edit self) -> List<Text> {
 }
 
 fn Game.blame(edit self, number: Int) -> List<Text> {
+  claim every told: Told {
+    if (old @tale).stands(told) and told.number != number { @tale.stands(told) }
+  }
+
   open = @dispute else return [voice.no_dispute]
   if number == open.told.number { return @blame_newest() }
   stretched = open.against.chain.first_where(step => step.number == number)
@@ -132,6 +159,8 @@ fn Game.retract(edit self, number: Int) {
 }
 
 fn Game.answer(edit self, quantity: Quantity, scale: Scale) -> List<Text> {
+  claim identical(@tale, old @tale)
+
   found = deduce_in(@tale, quantity, scale) else return [voice.unknown(quantity)]
   @to_explain = [found]
   [voice.answered(found)]

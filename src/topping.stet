@@ -24,6 +24,7 @@ pub spec fn are_backed(remarks: [Remark], tale: Tale) -> Bool {
 
 pub fn Topping.consequences(self) -> List<Deduction> {
   claim every deduction in result { @remarks.has(:consequence(deduction)) }
+  claim result.is_empty() == not @remarks.any(remark => remark is :consequence(_))
 
   @remarks.filter_map(remark => if remark is :consequence(deduction) {
     some(copy deduction)

@@ -47,6 +47,10 @@ pub fn accepted(told: Told, foreseen: Deduction?) -> List<Text> {
 }
 
 pub fn topped(topping: Topping) -> List<Text> {
+  claim every remark in topping.remarks {
+    if remark is :consequence(deduction) { result.has(concluded(deduction)) }
+  }
+
   topping.remarks.map(remark => match remark {
     :aside(words) => copy words
     :boast(own) => numbered(own)
