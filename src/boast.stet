@@ -1,6 +1,8 @@
 // What a boast says, as an equation and in the jackalope's words.
 import ./fraction { Fraction }
-import ./meaning { comes_to, in_base_units, meaning_of, product_of_equals, value_of }
+import ./meaning {
+  World, comes_to, in_base_units, is_true, meaning_of, product_of_equals, value_of,
+}
 import ./measure { Amount, Measure }
 import ./thing { Thing }
 
@@ -70,6 +72,13 @@ pub fn Boast.equation(self) -> Equation {
 
 // True of "my horse is as tall as my horse".
 pub fn Boast.says_nothing(self) -> Bool {
+  // Such a boast is never weighed, so it has to be one that can't be false.
+  claim every world: World {
+    if result { is_true(self, world) }
+  } by {
+    meaning.truth_is_equation(self, @equation().left, @equation().ratio, @equation().right, world)
+  }
+
   Equation { left, ratio, right } = @equation()
   ratio.is_one() and right is some(other) and other.is_same(left)
 }

@@ -96,7 +96,13 @@ pub fn Fraction.equals(self, other: Fraction) -> Bool {
   @numerator.mul(other.denominator).compare(other.numerator.mul(@denominator)) == 0
 }
 
-pub fn Fraction.is_one(self) -> Bool { @numerator == @denominator }
+pub fn Fraction.is_one(self) -> Bool {
+  claim result == (@top() == @bottom())
+
+  proof @numerator.equals_by_value(@denominator)
+  @numerator == @denominator
+}
+
 pub fn Fraction.is_below_one(self) -> Bool { @numerator.compare(@denominator) < 0 }
 pub fn Fraction.is_above_one(self) -> Bool { @numerator.compare(@denominator) > 0 }
 

@@ -78,6 +78,16 @@ fn Game.reminder(self) -> Text? {
 fn Game.hear(edit self, boast: Boast) -> List<Text> {
   claim @tale.keeps(old @tale)
 
+  // Outside a dispute, a boast that says something is either accepted or disputed, just as it was
+  // read.
+  claim if old @dispute is none and not boast.says_nothing() {
+    any told in @tale.told {
+      told.teller is :player
+        and told.boast == boast
+        and (@tale.stands(told) or @dispute?.told == told)
+    }
+  }
+
   if @reminder() is some(question) { return ["One whopper at a time.", question] }
   @topic = boast.subject
   if boast.says_nothing() { return ["Everything matches itself. That's no boast."] }
@@ -160,6 +170,7 @@ fn Game.retract(edit self, number: Int) {
 
 fn Game.answer(edit self, quantity: Quantity, scale: Scale) -> List<Text> {
   claim identical(@tale, old @tale)
+  claim if deduce_in(@tale, quantity, scale) is some(found) { result == [voice.answered(found)] }
 
   found = deduce_in(@tale, quantity, scale) else return [voice.unknown(quantity)]
   @to_explain = [found]
