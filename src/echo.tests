@@ -51,6 +51,9 @@ test "a unit's other names mean that unit" {
     ("goes", "mph", "miles an hour"),
     ("goes", "ft/s", "feet a second"),
     ("goes", "kph km/h", "kilometers an hour"),
+    ("takes", "hr hrs", "hours"),
+    ("takes", "min mins", "minutes"),
+    ("takes", "sec secs", "seconds"),
   )
 
   for name in names.words() {
@@ -100,3 +103,26 @@ test "a boast with several figures in it is echoed with them all worked in" {
     expect echo_of(said) == fact_in(meant)
   }
 }
+
+test "each verb has its measure" {
+  (verbs, said, meant) = each(
+    ("stands stood towers", "3 feet", "is 3 feet tall"),
+    ("weighs weighed", "3 tons", "weighs 3 tons"),
+    (
+      "goes went runs ran gallops trots walks flies flew swims crawls creeps moves",
+      "3 mph",
+      "goes 3 miles an hour",
+    ),
+    (
+      "travels rides races rolls blows hops climbs crosses covers digs flows slithers",
+      "3 mph",
+      "goes 3 miles an hour",
+    ),
+    ("lasts lasted takes took", "3 days", "takes 3 days"),
+  )
+
+  for verb in verbs.words() { expect echo_of("Al {verb} {said}") == fact_in("Al {meant}") }
+}
+
+// Three horses together are no faster than one.
+expect echo_of("three horses run 30 mph") is none

@@ -85,3 +85,55 @@ test "only the word right before a part says what it's a part of" {
 
   expect whole_of(said) == value
 }
+
+const below_twenty = [
+  "", "one", "two", "three", "four", "five", "six", "seven", "eight", "nine", "ten", "eleven",
+  "twelve", "thirteen", "fourteen", "fifteen", "sixteen", "seventeen", "eighteen", "nineteen",
+]
+
+const by_tens = [
+  "", "", "twenty", "thirty", "forty", "fifty", "sixty", "seventy", "eighty", "ninety",
+]
+
+// Writes a number in words. Zero is written as nothing.
+fn spelled(number: Int) -> Text {
+  for (size, name) in [(1_000_000, "million"), (1000, "thousand"), (100, "hundred")] {
+    if number >= size {
+      return "{spelled(number / size)} {name} {spelled(number % size)}"
+    }
+  }
+
+  if number < 20 { return below_twenty[number] }
+  "{by_tens[number / 10]}-{below_twenty[number % 10]}".trim_suffix("-")
+}
+
+test "reads every number to a thousand in words, with or without hyphens" {
+  for number in 1..=1000 {
+    expect whole_of(spelled(number)) == number.with_commas()
+    expect whole_of(spelled(number).replace("-", " ")) == number.with_commas()
+  }
+}
+
+type BelowBillion = Int where 0 < it < 1_000_000_000
+
+test "reads larger numbers in words" (number: BelowBillion) {
+  expect whole_of(spelled(number)) == number.with_commas()
+}
+
+test "reads each part by its name or its sign" {
+  for at, name in "half third fourth fifth sixth seventh eighth ninth tenth".words().list() {
+    expect whole_of("one {name}") == "1/{at + 2}"
+  }
+
+  for (said, value) in [
+    ("three quarters", "3/4"),
+    ("three hundredths", "3/100"),
+    ("three thousandths", "3/1,000"),
+    ("three millionths", "3/1,000,000"),
+    ("¼", "1/4"),
+    ("2½", "2 1/2"),
+    ("¾", "3/4"),
+  ] {
+    expect whole_of(said) == value
+  }
+}
