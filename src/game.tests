@@ -155,3 +155,19 @@ test "a boast that already follows is accepted, and told so" {
   expect game.respond("my horse is 30 yards tall")
     .has("That squares exactly with #1 and #2. An honest liar!")
 }
+
+test "guesses at most once for each measure, even if its guess is taken back" {
+  var game = Game(1)
+  expect game.respond("Al is as tall as 3 barns").has("#2 I say a barn is 30 feet tall.")
+  _ = game.respond("forget 2")
+  expect not game.respond("Bo is as tall as 3 oaks").has("I've measured one of those myself.")
+  expect game.respond("Bo weighs as much as 3 cows").has("I've measured one of those myself.")
+}
+
+test "nothing is taken back without a number" {
+  var game = ranch()
+  expect game.respond("the new one") == [voice.no_dispute]
+  expect game.respond(each("forget it", "forget 1/2", "forget 1 and 2"))[0]
+    .starts_with("My ears missed")
+  expect game.standing() == [1, 2, 3, 4, 5]
+}

@@ -70,3 +70,20 @@ test "a chain takes the shortest way, and the long way once that's taken back" {
   ledger.retract(1)
   expect ledger.offer(wrong) is none
 }
+
+test "a chain goes the short way round a ring" {
+  size = 7
+  var ledger = ledger_with(size)
+  for at in 0..size {
+    expect ledger.offer(Link { number: at, left: at, ratio: Fraction(1), right: (at + 1) % size })
+      is none
+  }
+
+  for start in 0..size {
+    for end in 0..size {
+      apart = (start - end).abs()
+      expect ledger.chain(start, end) is some(found)
+        and found.links.size == min(apart, size - apart)
+    }
+  }
+}

@@ -76,3 +76,10 @@ test "a yarn is spun from the end of the boast that was news" {
 }
 
 expect topping_after(["Paul is as tall as 10 pine trees"])[0] == "a pine tree is 50 feet tall"
+
+test "a boast of smallness is outdone with something smaller" (seed: Int) {
+  said = topping_after(["Bo is half as tall as a zorp"], seed)
+  expect any n in 2..=7 {
+    said[1] == "my granddaddy must be 1/{2 * n} as tall as a zorp"
+  }
+}

@@ -10,6 +10,12 @@ expect_line() {
 printf '\377\376\nMy horse is as tall as three barns.\nbye\n' | "$PROGRAM" > out
 expect_line "So your horse's breakfast must take 45 minutes!"
 
+# Input that can't be read, such as a folder, exits with 2.
+status=0
+"$PROGRAM" < . > out 2> errors || status=$?
+test "$status" = 2
+grep -q '^jackalope: ' errors
+
 # A seed repeats a game.
 printf 'Al weighs 3 zorps\nBo weighs 5 yurts\nCy weighs 2 Als\n' > in
 "$PROGRAM" --seed 7 < in > out
