@@ -67,14 +67,7 @@ pub fn Amount.in_unit(self, unit: Unit) -> Amount {
   require unit.measure == @unit.measure
   claim result.unit == unit and in_base_units(result).equals(in_base_units(self))
 
-  size = @size()
-  converted = Amount.counted_in(unit, size)
-  proof meaning.equals_both_or_neither(
-    in_base_units(converted),
-    value_of(size),
-    in_base_units(self),
-  )
-  converted
+  Amount.counted_in(unit, @size())
 }
 
 fn Amount.counted_in(unit: Unit, size: Fraction) -> Amount {

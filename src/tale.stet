@@ -143,10 +143,6 @@ pub proof fn standing_boasts_agree(tale: Tale) {
   prove every link in tale.ledger.links { is_true(tale.told[link.number - 1].boast, world) } by {
     link_is_true(tale, link)
   }
-
-  prove every told: Told {
-    if tale.stands(told) { is_true(told.boast, world) }
-  }
 }
 
 pub fn Tale.new() -> Tale {

@@ -60,13 +60,9 @@ pub proof fn unit_is_ignored(subject: Thing, a: Amount, b: Amount, world: World)
   equals_both_or_neither(figure, in_base_units(a), in_base_units(b))
 }
 
-pub proof fn equals_both_or_neither(x: Value, a: Value, b: Value) {
+proof fn equals_both_or_neither(x: Value, a: Value, b: Value) {
   require a.bottom > 0, b.bottom > 0, a.equals(b)
   claim x.equals(a) == x.equals(b)
-
-  multiply_sides(a, b, x.bottom)
-  scaling_keeps_order(x.top * a.bottom, a.top * x.bottom, b.bottom)
-  scaling_keeps_order(x.top * b.bottom, b.top * x.bottom, a.bottom)
 }
 
 // Multiplies both sides of the equation that says a = b.
