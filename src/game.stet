@@ -30,6 +30,15 @@ pub type Game {
       and open.against.refutes(open.told.boast)
   }
 
+// Says that the player's boast stands, or else is in dispute.
+spec fn Game.has_weighed(self, boast: Boast) -> Bool {
+  any told in @tale.told {
+    told.teller is :player
+      and told.boast == boast
+      and (@tale.stands(told) or @dispute?.told == told)
+  }
+}
+
 pub fn Game.new(seed: Int) -> Game {
   Game { tale: Tale(), topper: Topper(seed), singer: Singer() }
 }
@@ -39,6 +48,13 @@ pub fn Game.respond(edit self, line: Str) -> List<Text> {
 
   // A line that isn't understood changes nothing at all.
   claim if request.read(line, old @topic) fails _ { identical(self, old self) }
+
+  // Outside a dispute, a boast that says something is weighed just as it was read.
+  claim if request.read(line, old @topic) returns :boast(boast) {
+    if old @dispute is none and not line.is_blank() and not boast.says_nothing() {
+      @has_weighed(boast)
+    }
+  }
 
   // A boast stands until the player names its number.
   claim every told: Told {
@@ -77,16 +93,7 @@ fn Game.reminder(self) -> Text? {
 
 fn Game.hear(edit self, boast: Boast) -> List<Text> {
   claim @tale.keeps(old @tale)
-
-  // Outside a dispute, a boast that says something is either accepted or disputed, just as it was
-  // read.
-  claim if old @dispute is none and not boast.says_nothing() {
-    any told in @tale.told {
-      told.teller is :player
-        and told.boast == boast
-        and (@tale.stands(told) or @dispute?.told == told)
-    }
-  }
+  claim if old @dispute is none and not boast.says_nothing() { @has_weighed(boast) }
 
   if @reminder() is some(question) { return ["One whopper at a time.", question] }
   @topic = boast.subject

@@ -34,7 +34,7 @@ pub spec fn in_base_units(amount: Amount) -> Value {
 // base unit is `yardstick`, and so is anything that isn't listed.
 pub spec data World { sizes: SpecMap<(Text, Measure), Fraction>, yardstick: Fraction }
 
-// No quantity stands for the base unit.
+// `none` stands for the base unit.
 pub spec fn World.size_of(self, quantity: Quantity?) -> Fraction {
   named = quantity else return @yardstick
   @sizes.get((named.thing.key, named.measure)) else @yardstick

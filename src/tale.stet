@@ -113,8 +113,7 @@ pub spec fn Tale.keeps(self, earlier: Tale) -> Bool {
   }
 }
 
-// Says that one quantity can be worked out from the other. No quantity stands for a figure in
-// units.
+// Says that one quantity can be worked out from the other. `none` stands for the base unit.
 pub spec fn Tale.connects(self, a: Quantity?, b: Quantity?) -> Bool {
   unknown_of(a, @unknowns) is some(start)
     and unknown_of(b, @unknowns) is some(end)
