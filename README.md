@@ -61,27 +61,49 @@ It reads by a few simple rules, and no rule can read all English.
 it if it's wrong.
 
 ## What's proved
-Each boast becomes an equation between two sizes. These hold for the equations, whoever told them:
-- Fractions of any size are multiplied, divided, added and tested for equality exactly.
-- The figure at the end of a chain is true whenever the boasts in that chain are.
-- A boast is refused only with a chain of standing boasts that can't all be true along with it.
-- The boasts that stand can always all be true at once.
-- Accepting a boast removes no other, and taking one back removes just that one.
+The proofs begin once a line has been read, and end where a boast is put into words.
+src/meaning.stet says what it is for a boast to be true. It gives each measure of each thing a size of
+its own, so a deduction that took a height for a weight couldn't be proved.
 
-So are these:
-- A boast's equation ties two measures together only if the boast is a rate, such as "1 minute for
-  every 2 feet" or "3 barns a minute". A size that's deduced is told in the measure that was asked for.
-- The jackalope's topper always has a consequence in it.
+Figures:
+- Fractions of any size are multiplied, divided, added and tested for equality exactly.
+- Every figure that's deduced, for a topper, a yodel, a correction or an answer, is true whenever the
+  boasts in its chain are, whichever unit it's told in.
+- Only a rate, such as "1 minute for every 2 feet" or "3 barns a minute", ties two measures together.
+- An answer rests on standing boasts, and is about the thing and the measure that were asked for. If
+  a chain leads to the thing or the units that were asked for, the question is answered in those. If
+  neither was asked for and a chain leads to a figure, that's given.
+
+Contradictions:
+- The boasts that stand, yours and the jackalope's, can always all be true at once.
+- Outside a dispute, each boast is accepted or disputed, unless it's one that can't be false.
+- A yodel comes only with standing boasts that can't all be true along with the new one. It has a line
+  for each of them, then the figure that they give in place of the new one's, and then the new one.
+
+The conversation:
+- Each of your boasts that's accepted is echoed, and topped with a consequence of boasts that stand.
+- The jackalope's boasts stand as it tells them, and the reasons that it keeps for "why" still stand.
+- A boast stands until a line blames or forgets its number, and taking one back removes just that one.
+- A line that isn't understood changes nothing.
 
 ## What's checked at run time
-Reducing a fraction leaves no remainder, a search for a chain that should exist finds it, and the
-jackalope's own boasts are never refused. If one of those failed, the program would stop.
+Reducing a fraction leaves no remainder, a search for a chain that should exist finds it, a figure is
+only converted to a unit of its own measure, the jackalope's own boasts are never refused, and the
+consequence that it picks can be worked out. If one of those failed, the program would stop. The
+proofs are about the turns that finish.
 
 ## What's only tested
-Reading English and numbers, the sizes of the units, telling which names are one thing, turning a
-boast into its equation and back into words, the handling of a dispute, and that a topper is news
-that follows from the boast it tops. src/conversation.tests plays generated games, and checks each
-printed boast, consequence and yodel against a slow model.
+- Reading English and numbers, the sizes of the units, and telling which names are one thing.
+- The wording of every line, and all that's printed for "why", "tale" and a boast that's blamed or
+  forgotten.
+- That a yodel's chain is a shortest one, in order, and which answers settle a dispute.
+- That a size with no figure is told against another thing.
+- When the jackalope guesses a figure, and that a topper is news that follows from the boast it tops.
+
+src/conversation.tests plays generated games against a slow model. It checks each echo against what
+the player meant, and each consequence, yodel, answer and reason against the boasts that stand.
+src/echo.tests tries each unit, verb and word of comparison. Both read the jackalope's lines with
+src/listener.tests, which has its own grammar and units, and shares only fractions with the program.
 
 The rules of hearing are only tested too. src/hearing.tests tries each in many forms of sentence. It
 checks that a word that's passed over changes nothing, that a refused line records nothing and uses
