@@ -171,3 +171,8 @@ test "nothing is taken back without a number" {
     .starts_with("My ears missed")
   expect game.standing() == [1, 2, 3, 4, 5]
 }
+
+test "neither \"that one\" nor \"why #1\" says that #1 was stretched" {
+  var game = disputed()
+  expect game.respond(each("That one.", "Why #1?")) == ["Which part was stretched? Say 1, 3 or 4."]
+}
