@@ -176,3 +176,31 @@ test "neither \"that one\" nor \"why #1\" says that #1 was stretched" {
   var game = disputed()
   expect game.respond(each("That one.", "Why #1?")) == ["Which part was stretched? Say 1, 3 or 4."]
 }
+
+// Each has a star where a boast is named.
+const ways_to_blame = ["*", "* was stretched", "forget *", "take back *", "I stretched *"]
+
+test "a line that asks why, or only points, takes nothing back" {
+  opener = each("", "Well,", "but", "I reckon")
+  var lines: List<Text> = ["why the new one", "why last", "that one", "that one was stretched"]
+  for way in ways_to_blame {
+    for named in ["1", "#3", "four", "number 1"] {
+      lines += ["why {way.replace("*", named)}?", "why that {way.replace("*", named)}?"]
+    }
+  }
+
+  for line in lines {
+    var quarrel = disputed(), calm = ranch()
+    _ = quarrel.respond("{opener} {line}")
+    _ = calm.respond("{opener} {line}")
+    expect quarrel.standing() == [1, 2, 3] and quarrel.dispute is not none
+    expect calm.standing() == [1, 2, 3, 4, 5]
+  }
+}
+
+test "an opener doesn't keep a boast from being taken back" {
+  var game = disputed()
+  opener = each("Well,", "Why,", "I reckon that", "oh shucks")
+  _ = game.respond("{opener} {each(ways_to_blame).replace("*", each("1", "number one"))}")
+  expect game.standing() == [2, 3, 4]
+}
