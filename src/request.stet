@@ -34,13 +34,10 @@ pub fn read(line: Str, topic: Thing?) -> Request fails Confusion {
 
   var rest = all[..]
   while after(rest, openers) is some(shorter) { rest = shorter }
-  if is_just(rest, "new|the new one|the last one|my new one|last") { return :blame_newest }
-  if read_boast_number(before(rest, "was stretched") else rest) is some(blamed) {
-    return :blame(blamed)
-  }
-
-  if after(rest, "forget|take back|i stretched|you stretched") is some(named) {
-    return :forget(read_boast_number(named) else fail Confusion.unclear)
+  start = all.size - rest.size
+  if read_taking_back(rest) is some(asked) {
+    if asks_or_points(all, start) { fail Confusion.unclear }
+    return asked
   }
 
   if after(rest, "what is|what's") is some(asked) {
@@ -54,12 +51,32 @@ pub fn read(line: Str, topic: Thing?) -> Request fails Confusion {
 
   // "That" is an opener in "that tower is …", but in "that weighs …" it's all the name there is,
   // and the line is refused.
-  if all[..all.size - rest.size].find_last_where(word => word.lower == "that") is some(at)
+  if all[..start].find_last_where(word => word.lower == "that") is some(at)
       and sentence.starts_with_verb(all[at + 1..]) {
     _ = sentence.read_boast(all[at..], topic) catch :trimmings {}  // An opener may have a comma.
   }
 
   :boast(sentence.read_boast(without_contraction(rest), topic))
+}
+
+fn read_taking_back(words: [Word]) -> Request? {
+  if is_just(words, "new|the new one|the last one|my new one|last") { return :blame_newest }
+  if read_boast_number(before(words, "was stretched") else words) is some(blamed) {
+    return :blame(blamed)
+  }
+
+  named = try after(words, "forget|take back|i stretched|you stretched")
+  :forget(read_boast_number(named) else fail Confusion.unclear)
+}
+
+// True of "why 3" and "that one", where a word before `start` is more than an opener.
+fn asks_or_points(words: [Word], start: Int) -> Bool {
+  for at in 0..start {
+    if words[at].lower == "why" and not words[at + 1].follows_comma { return true }
+    if after(words[at..], "that one") is not none { return true }
+  }
+
+  false
 }
 
 // Reads what follows "how": "tall is my horse", or "much does my horse weigh in cows".
