@@ -350,3 +350,7 @@ test "a measure may be of several things, or of a figure" {
 
   expect is_understood(said) and outcome(said) == outcome(plain)
 }
+
+test "a weight isn't taken for a height in capitals" {
+  check_refused("MY HORSE'S WEIGHT IS 3 FEET TALL", which)
+}
