@@ -354,3 +354,11 @@ test "a measure may be of several things, or of a figure" {
 test "a weight isn't taken for a height in capitals" {
   check_refused("MY HORSE'S WEIGHT IS 3 FEET TALL", which)
 }
+
+test "capitals change nothing but capitals" {
+  places_of_heights = measured_places.lines()
+    .filter_map(line => line.cut_text(": ").1.map(place => place.replace("*", "my horse's height")))
+  line = each(frames.lines().map(frame => filled(frame)) + places_of_heights)
+  expect outcome(line.upper_ascii()).map(reply => reply.join("\n").lower_ascii())
+    == outcome(line).map(reply => reply.join("\n").lower_ascii())
+}
