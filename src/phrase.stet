@@ -110,8 +110,7 @@ fn split_owner(said: [Word]) -> (List<Word>, Measure)? {
   if is_just(owner, "your") { return (words.split("you"), measure) }
   if is_just(owner, "his|her|its|their") { return (words.split("it"), measure) }
   edit last = owner.last() else return none
-  bare = last.said.strip_suffix("'s") else last.said.trim_suffix("'")
-  if not 0 < bare.size < last.said.size { return none }
+  bare = try thing.owner_in(last.said)
   last = Word { ..last, said: bare, lower: unicode.lower(bare) }
   (owner, measure)
 }

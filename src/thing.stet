@@ -33,13 +33,19 @@ pub fn Thing.named(words: [Text], topic: Thing? = none) -> Thing? {
 fn split_at_owners(words: [Text]) -> List<List<Text>> {
   var parts = List<List<Text>>(), current = List<Text>()
   for at, word in words {
-    owner = word.strip_suffix("'s") else word.strip_suffix("'S") else word.trim_suffix("'")
-    is_owner = 0 < owner.size < word.size and at < words.size - 1
-    current.push(if is_owner { owner } else { word })
-    if is_owner or at == words.size - 1 { parts.push(replace(edit current, [])) }
+    is_last = at == words.size - 1
+    owner = if is_last { none } else { owner_in(word) }
+    current.push(owner else word)
+    if is_last or owner is not none { parts.push(replace(edit current, [])) }
   }
 
   parts
+}
+
+// Returns the "horse" in "horse's", or the "horses" in "horses'".
+pub fn owner_in(word: Str) -> Str? {
+  owner = word.strip_suffix("'s") else word.strip_suffix("'S") else try word.strip_suffix("'")
+  if owner.is_empty() { none } else { owner }
 }
 
 fn first_part(words: [Text], topic: Thing?) -> Thing? {
