@@ -362,3 +362,13 @@ test "capitals change nothing but capitals" {
   expect outcome(line.upper_ascii()).map(reply => reply.join("\n").lower_ascii())
     == outcome(line).map(reply => reply.join("\n").lower_ascii())
 }
+
+// Says whether the last of these lines is yodeled.
+fn is_disputed(lines: [Str]) -> Bool {
+  var game = Game(1)
+  lines.map(line => game.respond(line)).last() is some(reply) and reply[0].contains("WHOA")
+}
+
+test "the weight of ten cows is ten times a cow's" {
+  expect is_disputed(["The weight of ten cows is five tons", "A cow weighs 3 tons"])
+}
