@@ -372,3 +372,19 @@ fn is_disputed(lines: [Str]) -> Bool {
 test "the weight of ten cows is ten times a cow's" {
   expect is_disputed(["The weight of ten cows is five tons", "A cow weighs 3 tons"])
 }
+
+test "\"the weight of … is\" says the same as \"… weighs\", whatever the subject" {
+  (measure, verb, figure) = each(
+    ("height", "stands", "90 feet"),
+    ("weight", "weighs", "3 tons"),
+    ("speed", "goes", "30 mph"),
+    ("time", "takes", "an hour"),
+  )
+
+  for subject in ["my mule", "ten cows", "3 cows", "half a barn", "two of my horses", "a mile"] {
+    expect outcome("The {measure} of {subject} is {figure}") == outcome("{subject} {verb} {figure}")
+  }
+
+  expect outcome("Half of my horse's {measure} is {figure}")
+    == outcome("Half of my horse {verb} {figure}")
+}
