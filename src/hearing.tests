@@ -381,8 +381,15 @@ test "\"the weight of … is\" says the same as \"… weighs\", whatever the sub
     ("time", "takes", "an hour"),
   )
 
-  for subject in ["my mule", "ten cows", "3 cows", "half a barn", "two of my horses", "a mile"] {
+  for subject in ["my mule", "ten cows", "3 cows", "half a barn", "two of my horses", figure] {
     expect outcome("The {measure} of {subject} is {figure}") == outcome("{subject} {verb} {figure}")
+  }
+
+  if measure != "height" {
+    check_refused(
+      "The {measure} of a mile is {figure}",
+      "Miles measure height, partner, and you were talking {measure}.",
+    )
   }
 
   expect outcome("Half of my horse's {measure} is {figure}")

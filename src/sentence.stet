@@ -1,5 +1,5 @@
 // Reads a whole boast.
-import ./boast { Boast, Predicate, Quantity }
+import ./boast { Boast, Predicate }
 import ./fraction { Fraction }
 import ./measure { Amount, Measure }
 import ./number { NotPositive, Reading }
@@ -96,10 +96,10 @@ fn read_around(words: [Word], at: Int, verb: Verb, topic: Thing?) -> Boast {
 
   // A modal goes with "be", so the can in "the height of my tin can is" stays.
   named = if words[at].lower == "be" { subject_words } else { stray.without_stacking(opening) }
-  if verb is :be and phrase.read_quantity(named, topic) is some(Quantity { thing, measure }) {
+  if verb is :be and read_named_measure(named, topic) is some(Side { named: some(measure), .. }) {
     measuring =
       Verb.all.first_where(each => each.measure == measure) else panic("each measure has a verb")
-    return Boast { subject: thing, predicate: read_predicate(measuring, rest, topic) }
+    return boast_about(named, read_predicate(measuring, rest, topic), topic)
   }
 
   predicate = read_predicate(verb, rest, topic)
@@ -111,6 +111,10 @@ fn read_around(words: [Word], at: Int, verb: Verb, topic: Thing?) -> Boast {
     subject[0].said = subject[0].lower
   }
 
+  boast_about(subject, predicate, topic)
+}
+
+fn boast_about(subject: [Word], predicate: Predicate, topic: Thing?) -> Boast {
   if read_amount(subject) is some(reading) and reading.rest.is_empty() {
     fail Confusion.unit_as_thing
   }
