@@ -395,3 +395,7 @@ test "\"the weight of … is\" says the same as \"… weighs\", whatever the sub
   expect outcome("Half of my horse's {measure} is {figure}")
     == outcome("Half of my horse {verb} {figure}")
 }
+
+test "the hay isn't dropped from \"3 tons of bricks and 2 tons of hay\"" {
+  check_refused("My mule weighs 3 tons of bricks and 2 tons of hay", missed)
+}
