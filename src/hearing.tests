@@ -399,3 +399,28 @@ test "\"the weight of … is\" says the same as \"… weighs\", whatever the sub
 test "the hay isn't dropped from \"3 tons of bricks and 2 tons of hay\"" {
   check_refused("My mule weighs 3 tons of bricks and 2 tons of hay", missed)
 }
+
+test "what an amount is of can't hide another figure, another boast or a denial" {
+  boast = each(
+    "My mule weighs 3 tons of bricks",
+    "My mule is twice as heavy as a ton of bricks",
+    "My mule is the height of 3 feet of snow",
+    "My nap lasts an hour of the night",
+  )
+
+  expect is_understood(boast)
+  for more in [
+    "and 2 tons of hay",
+    "plus a cow",
+    "times three",
+    ", and my dog weighs 2 tons",
+    ", my dog runs 30 mph",
+    "an hour",
+    "per day",
+    ", I think not",
+  ] {
+    check_refused("{boast} {more}", missed)
+  }
+}
+
+expect is_understood("My mule weighs 3 tons, of course")
