@@ -28,7 +28,9 @@ pub data AmountReading { amount: Amount, rest: [Word] }
 pub type Standard = things(count: Fraction, thing: Thing) | amount(Amount)
 
 // A name with one of these in it is more likely two boasts, or one that says more than was read.
-const joining_words = "as|than|times|and|or|but|plus|not|never|isn't|is|are|weighs|takes|for every"
+const joining_words =
+  "as|than|times|and|or|but|plus|not|never|isn't|is|are|weighs|takes|lasts|for every"
+
 const vague_numbers = "several|many|some|a few|few|a lot|lots|no|dozens|hundreds|thousands|millions|a zillion|a gazillion|umpteen|about|almost|nearly|over|at least"
 const question_words = "what|what's|who|which|where|when|does|do|did|if|suppose"
 const pronouns = "he|she|it|they|him|her|them|his|its|their"
@@ -141,6 +143,7 @@ pub fn read_standard(words: [Word], topic: Thing?) -> Standard {
   if read_amount(plain) is some(reading) {
     // Three tons of bricks weigh three tons, but a pound cake is a thing.
     if reading.rest.is_empty() or after(reading.rest, "of") is not none {
+      if is_joined(reading.rest) or has_amount(reading.rest) { fail Confusion.unclear }
       return :amount(reading.amount)
     }
 
@@ -149,6 +152,15 @@ pub fn read_standard(words: [Word], topic: Thing?) -> Standard {
 
   (count, thing) = read_things(plain, topic)
   :things(count, thing)
+}
+
+// True if "2 tons" or "per day" is anywhere among the words.
+fn has_amount(words: [Word]) -> Bool {
+  for at in 0..words.size {
+    if read_term(words[at..]) is not none or read_span(words[at..]) is not none { return true }
+  }
+
+  false
 }
 
 // Reads "my horse", "three barns", "half a barn" or "two of my horses".
