@@ -424,3 +424,9 @@ test "what an amount is of can't hide another figure, another boast or a denial"
 }
 
 expect is_understood("My mule weighs 3 tons, of course")
+
+const yardstick = "Even out here a yardstick won't stretch. Boast about something else."
+
+test "a ton of bricks can't be given another weight" {
+  check_refused("3 tons of bricks weigh as much as my horse", yardstick)
+}
