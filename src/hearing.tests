@@ -430,3 +430,14 @@ const yardstick = "Even out here a yardstick won't stretch. Boast about somethin
 test "a ton of bricks can't be given another weight" {
   check_refused("3 tons of bricks weigh as much as my horse", yardstick)
 }
+
+test "an amount of something is only boasted of in another measure" {
+  figures = [("stands", "foot"), ("weighs", "ton"), ("goes", "mph"), ("takes", "day")]
+  (own_verb, unit) = each(figures)
+  for count in ["a", "3", "half a"] {
+    for (verb, other_unit) in figures {
+      line = "{count} {unit} of snow {verb} 2 {other_unit}"
+      if verb == own_verb { check_refused(line, yardstick) } else { expect is_understood(line) }
+    }
+  }
+}
