@@ -437,7 +437,13 @@ test "an amount of something is only boasted of in another measure" {
   for count in ["a", "3", "half a"] {
     for (verb, other_unit) in figures {
       line = "{count} {unit} of snow {verb} 2 {other_unit}"
-      if verb == own_verb { check_refused(line, yardstick) } else { expect is_understood(line) }
+      if verb == own_verb {
+        check_refused(line, yardstick)
+      } else if verb == "goes" and count != "a" {
+        check_refused(line, missed)  // What's counted has no speed.
+      } else {
+        expect is_understood(line)
+      }
     }
   }
 }

@@ -24,6 +24,9 @@ pub type Confusion =
 
 pub data AmountReading { amount: Amount, rest: [Word] }
 
+// Three tons of bricks weigh three tons, but a pound cake is a thing.
+pub fn AmountReading.is_whole(self) -> Bool { @rest.is_empty() or after(@rest, "of") is not none }
+
 // What a thing is held up against: "three barns", or "90 feet".
 pub type Standard = things(count: Fraction, thing: Thing) | amount(Amount)
 
@@ -141,8 +144,7 @@ pub fn read_standard(words: [Word], topic: Thing?) -> Standard {
   plain =
     stray.without_stacking(before(unstacked, "put together|end to end|combined") else unstacked)
   if read_amount(plain) is some(reading) {
-    // Three tons of bricks weigh three tons, but a pound cake is a thing.
-    if reading.rest.is_empty() or after(reading.rest, "of") is not none {
+    if reading.is_whole() {
       if is_joined(reading.rest) or has_amount(reading.rest) { fail Confusion.unclear }
       return :amount(reading.amount)
     }

@@ -115,8 +115,10 @@ fn read_around(words: [Word], at: Int, verb: Verb, topic: Thing?) -> Boast {
 }
 
 fn boast_about(subject: [Word], predicate: Predicate, topic: Thing?) -> Boast {
-  if read_amount(subject) is some(reading) and reading.rest.is_empty() {
-    fail Confusion.unit_as_thing
+  // A ton of hay may be given a height, but not a weight.
+  if read_amount(subject) is some(reading) and reading.is_whole() {
+    is_own_measure = reading.amount.unit.measure == predicate.measure()
+    if reading.rest.is_empty() or is_own_measure { fail Confusion.unit_as_thing }
   }
 
   // Ten cows that weigh five tons weigh half a ton each, but together they're no faster.
