@@ -447,3 +447,13 @@ test "an amount of something is only boasted of in another measure" {
     }
   }
 }
+
+test "a small part is read as the part that was said" {
+  (said, plain) = each(
+    ("one ten-thousandth as tall as me", "1/10000 as tall as me"),
+    ("a sixteenth of an inch tall", "1/16 of an inch tall"),
+    ("3 quarters of an inch tall", "3/4 of an inch tall"),
+  )
+
+  expect outcome("My flea is {said}") == outcome("My flea is {plain}")
+}
