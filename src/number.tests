@@ -137,3 +137,44 @@ test "reads each part by its name or its sign" {
     expect whole_of(said) == value
   }
 }
+
+// Writes "sixteenth" or "ten thousandth".
+fn spelled_part(parts: Int) -> Text {
+  number = spelled(parts).words().list().join(" ")
+  for (ending, ordinal) in [
+    ("one", "first"),
+    ("two", "second"),
+    ("three", "third"),
+    ("ve", "fth"),
+    ("eight", "eighth"),
+    ("nine", "ninth"),
+    ("y", "ieth"),
+  ] {
+    if number.strip_suffix(ending) is some(stem) { return "{stem}{ordinal}" }
+  }
+
+  "{number}th"
+}
+
+test "reads any count of any part, with or without hyphens" {
+  (count, top) = each(("a", 1), ("one", 1), ("1", 1), ("three", 3), ("7", 7), ("twenty-five", 25))
+  var bottoms: List<Int> = [100, 200, 1000, 10_000, 50_000, 1_000_000, 10_000_000]
+  for bottom in 3..100 { bottoms.push(bottom) }
+  for bottom in bottoms {
+    part = spelled_part(bottom) + if top == 1 { "" } else { "s" }
+    for name in [part.replace(" ", "-"), part.replace("-", " ")] {
+      all = words.split("{count} {name} of")
+      expect read(all) is some(found)
+        and found.value == Fraction(top, bottom)
+        and found.rest.size == 1
+    }
+  }
+}
+
+expect whole_of("a hundred-thousandth") == "1/100,000"
+expect whole_of("one-hundredth") == "1/100"
+expect whole_of("twenty five hundredths") == "1/4"
+expect whole_of("two and a sixteenth") == "2 1/16"
+
+// These are places in line, a time and some coins.
+expect whole_of(each("twenty-fifth", "ten-thousandth", "a thirty-second", "3 quarters")) is none
