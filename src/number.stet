@@ -12,6 +12,8 @@ pub data Reading { value: Fraction, rest: [Word] }
 
 const ones = "one two three four five six seven eight nine ten eleven twelve thirteen fourteen fifteen sixteen seventeen eighteen nineteen"
 const tens = "twenty thirty forty fifty sixty seventy eighty ninety"
+const ordinal_ones = "first second third fourth fifth sixth seventh eighth ninth tenth eleventh twelfth thirteenth fourteenth fifteenth sixteenth seventeenth eighteenth nineteenth"
+const ordinal_tens = "twentieth thirtieth fortieth fiftieth sixtieth seventieth eightieth ninetieth"
 
 table Scale | size: Int {
   dozen     | 12
@@ -20,22 +22,6 @@ table Scale | size: Int {
   million   | 1_000_000
   billion   | 1_000_000_000
   trillion  | 1_000_000_000_000
-}
-
-table Part   | parts: Int {
-  half       | 2
-  third      | 3
-  quarter    | 4
-  fourth     | 4
-  fifth      | 5
-  sixth      | 6
-  seventh    | 7
-  eighth     | 8
-  ninth      | 9
-  tenth      | 10
-  hundredth  | 100
-  thousandth | 1000
-  millionth  | 1_000_000
 }
 
 // Reads the number that the words begin with, such as "2 1/2", "two and a half" or "half a dozen".
@@ -79,17 +65,63 @@ pub fn read_part(words: [Word]) -> Reading? {
   }
 
   if first == "half" { return Reading { value: Fraction(1, 2), rest: words[1..] } }
-  if first.cut('-') is (count, some(name)) and part_of(count, name) is some(value) {
-    return Reading { value, rest: words[1..] }
+
+  // "Twenty-fifth" isn't twenty fifths.
+  if parts_in(first) is not none and not first.starts_with("one-") { return none }
+  if first.cut('-') is (count, some(name)) and parts_in(name.trim_suffix("s")) is some(parts) {
+    return Reading { value: Fraction(try count_in(count), parts), rest: words[1..] }
   }
 
-  Reading { value: try part_of(first, (try words.get(1)).lower), rest: words[2..] }
+  // Alone, "3 quarters" are coins.
+  if first.to_u64() is not none {
+    part = try read_part_name(words[1..])
+    if not leads_to_whole(part.rest) { return none }
+    return Reading { value: part.value.times(try read_digits(first)), rest: part.rest }
+  }
+
+  pair = below_hundred("{first}-{(try words.get(1)).lower}")
+  count = pair else try count_in(first)
+  part = try read_part_name(words[if pair is none { 1 } else { 2 }..])
+  Reading { value: part.value.times(Fraction(count)), rest: part.rest }
 }
 
-fn part_of(count: Str, name: Str) -> Fraction? {
-  part = try Part.from_name(name.trim_suffix("s"))
-  Fraction(if count == "a" or count == "an" { 1 } else { try below_hundred(count) }, part.parts)
+fn count_in(word: Str) -> Int? {
+  if word == "a" or word == "an" { 1 } else { below_hundred(word) }
 }
+
+// Reads "thirds", "sixty-fourth" or "ten thousandths" as one such part.
+fn read_part_name(words: [Word]) -> Reading? {
+  for size in 1..=min(words.size, 2) {
+    name = words[..size].map(word => word.lower[..]).join("-")
+    parts = parts_in(name.trim_suffix("s")) else continue
+
+    // A thirty-second nap is a whole one.
+    if name.contains("second") and not leads_to_whole(words[size..]) { return none }
+    return Reading { value: Fraction(1, parts), rest: words[size..] }
+  }
+
+  none
+}
+
+// Says whether these words go on to say what a part is of.
+fn leads_to_whole(words: [Word]) -> Bool { after(words, "of|as|a|an|the") is not none }
+
+// Returns how many make a whole, which is 16 for "sixteenth".
+fn parts_in(name: Str) -> Int? {
+  if name == "half" { return 2 }
+  if name == "quarter" { return 4 }
+  if ordinal_ones.words().list()[2..].find(name) is some(at) { return at + 3 }
+  if ordinal_tens.words().list().find(name) is some(at) { return 20 + 10 * at }
+  (first, second) = name.cut('-')
+  last = second else return scale_of_part(name)
+  if scale_of_part(last) is some(size) {
+    return size * if first == "hundred" { 100 } else { try below_hundred(first) }
+  }
+
+  21 + 10 * (try tens.words().list().find(first)) + try ordinal_ones.words().list()[..9].find(last)
+}
+
+fn scale_of_part(name: Str) -> Int? { Scale.from_name(try name.strip_suffix("th"))?.size }
 
 // Reads "12.5", "a dozen" or "two hundred and six". What follows a scale may only use smaller ones.
 fn read_whole(words: [Word], below: Scale?) -> Reading? {
