@@ -457,3 +457,12 @@ test "a small part is read as the part that was said" {
 
   expect outcome("My flea is {said}") == outcome("My flea is {plain}")
 }
+
+test "a couple of hundred pounds is a figure" {
+  expect is_disputed(["I weigh a couple of hundred pounds", "I weigh a ton"])
+}
+
+test "two quarter horses aren't half a horse" {
+  expect outcome("I weigh as much as two quarter horses")[0]
+    .has("#3 You say you weigh as much as 2 quarter horses.")
+}
