@@ -466,3 +466,24 @@ test "two quarter horses aren't half a horse" {
   expect outcome("I weigh as much as two quarter horses")[0]
     .has("#3 You say you weigh as much as 2 quarter horses.")
 }
+
+test "a count means the same in words as in digits, whatever it counts" {
+  (said, digits) = each(
+    ("two", "2"),
+    ("twenty-five", "25"),
+    ("twenty five", "25"),
+    ("a dozen", "12"),
+    ("a couple of", "2"),
+    ("a couple dozen", "24"),
+    ("a couple of dozen", "24"),
+    ("a couple of hundred", "200"),
+    ("a couple of hundred thousand", "200,000"),
+  )
+
+  for counted in ["pounds", "cows", "quarter horses", "half brothers", "fifth graders"] {
+    for place in ["I weigh *", "I weigh as much as *", "* weigh a ton"] {
+      expect outcome(place.replace("*", "{said} {counted}"))
+        == outcome(place.replace("*", "{digits} {counted}"))
+    }
+  }
+}
