@@ -480,10 +480,14 @@ test "a count means the same in words as in digits, whatever it counts" {
     ("a couple of hundred thousand", "200,000"),
   )
 
-  for counted in ["pounds", "cows", "quarter horses", "half brothers", "fifth graders"] {
+  for counted in [
+    "pounds", "cows", "quarter horses", "half brothers", "half tons", "fifth graders",
+  ] {
     for place in ["I weigh *", "I weigh as much as *", "* weigh a ton"] {
       expect outcome(place.replace("*", "{said} {counted}"))
         == outcome(place.replace("*", "{digits} {counted}"))
     }
   }
 }
+
+expect outcome("I weigh two and three quarter tons") == outcome("I weigh 2 3/4 tons")

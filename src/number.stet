@@ -43,6 +43,11 @@ fn read_mixed(words: [Word]) -> Reading? {
     return sum
   }
 
+  // With no "and", "6 half hours" are 3.
+  if after(whole.rest, "half") is some(rest) {
+    return Reading { value: whole.value.over(Fraction(2)), rest }
+  }
+
   extra = read_part(skip(whole.rest, "and")) else return whole
   Reading { value: whole.value.plus(extra.value), rest: extra.rest }
 }
@@ -107,7 +112,7 @@ fn read_part_name(words: [Word]) -> Reading? {
 fn leads_to_whole(words: [Word]) -> Bool { after(words, "of|as|a|an|the") is not none }
 
 // Returns how many make a whole, which is 16 for "sixteenth".
-fn parts_in(name: Str) -> Int? {
+pub fn parts_in(name: Str) -> Int? {
   if name == "half" { return 2 }
   if name == "quarter" { return 4 }
   if ordinal_ones.words().list()[2..].find(name) is some(at) { return at + 3 }
@@ -144,7 +149,7 @@ fn read_small(words: [Word]) -> Reading? {
   if first == "zero" or first == "minus" or first == "negative" { fail NotPositive {} }
   if first == "a" and scale_at(rest) is not none { return Reading { value: Fraction(1), rest } }
   if after(words, "a couple|a pair") is some(more) {
-    return Reading { value: Fraction(2), rest: more }
+    return Reading { value: Fraction(2), rest: skip(more, "of") }
   }
 
   if read_digits(first) is some(value) { return Reading { value, rest } }

@@ -176,6 +176,15 @@ pub fn read_things(words: [Word], topic: Thing?) -> (Fraction, Thing) {
 
   if is_like_quarter_horse(words) { return (Fraction(1), read_thing(words, topic)) }
 
+  // "Two quarter horses" are two whole ones, where the count ends a word sooner.
+  last = words.size - rest.size - 1
+  if number.parts_in(words[last].lower) is not none
+      and number.read(words[..last]) is some(whole)
+      and whole.rest.is_empty()
+      and whole.value.is_above_one() {
+    return (whole.value, read_kind(words[last..]))
+  }
+
   // "Two of mine" names nothing, but one mine is a hole in the ground.
   if is_just(rest, pointers) and not is_just(words, "one mine|1 mine") { fail Confusion.who }
   (count.value, read_kind(rest))
