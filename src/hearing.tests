@@ -491,3 +491,9 @@ test "a count means the same in words as in digits, whatever it counts" {
 }
 
 expect outcome("I weigh two and three quarter tons") == outcome("I weigh 2 3/4 tons")
+
+test "an oil can isn't oil" {
+  expect not is_disputed(["My oil can weighs 2 pounds", "My oil weighs 1 pound"])
+}
+
+test "a question isn't recorded as a boast" { check_refused("Can my horse run 30 mph?", missed) }
