@@ -497,3 +497,35 @@ test "an oil can isn't oil" {
 }
 
 test "a question isn't recorded as a boast" { check_refused("Can my horse run 30 mph?", missed) }
+
+test "a modal is part of the name, unless the verb's plain form follows it" {
+  modal = each("can", "could", "must", "will")
+  for (plain, others, figure) in [
+    ("be", "is was", "3 feet"),
+    ("stand", "stands stood towers", "3 feet"),
+    ("weigh", "weighs weighed", "3 tons"),
+    ("cross", "goes went ran flies flew crosses", "3 mph"),
+    ("last", "lasts lasted takes took", "3 days"),
+  ] {
+    expect outcome("Uncle {modal} {plain} {figure}")
+      == outcome("Uncle {others.cut(' ').0} {figure}")
+    for verb in others.words() {
+      expect outcome("Uncle {modal} {verb} {figure}")[0]
+        .any(line => line.starts_with("#3 You say Uncle {modal} "))
+      expect is_understood("{modal} {verb} {figure}")
+    }
+  }
+}
+
+test "no question that wants a yes or a no is recorded" {
+  opening = each("Can", "Could", "Must", "Will", "Would", "Should", "Might", "Does", "Well, can")
+  for name in ["my horse", "a barn", "Bo", "he", "you"] {
+    for rest in ["run 30 mph", "weigh 3 tons", "be as tall as an oak", "really take a day"] {
+      check_refused("{opening} {name} {rest}?", missed)
+    }
+  }
+
+  check_refused("{each("Is", "Was", "Were")} the water tower 30 feet tall?", missed)
+}
+
+expect is_understood(each("Will Rogers weighs a ton", "Will Rogers can run 30 mph"))
