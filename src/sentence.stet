@@ -48,6 +48,12 @@ pub table Adjective | measure: Measure? | is_inverse: Bool | comparative: Str {
 
 const modals = "can|could|must|will"
 
+// Says whether a modal can go with this verb, as it can with "run" but not "runs" or "ran".
+fn is_plain_form(verb: Word) -> Bool {
+  has_ending = verb.lower.ends_with("s") and not verb.lower.ends_with("ss")
+  not has_ending and not is_just([verb], "are|am|were|stood|weighed|went|ran|flew|lasted|took")
+}
+
 // True of "can only run …", which has no subject.
 pub fn starts_with_verb(words: [Word]) -> Bool {
   rest = stray.trim_start(skip(stray.trim_start(words), modals))
@@ -91,15 +97,20 @@ fn says_more(words: [Word], verb_at: Int) -> Bool {
 fn read_around(words: [Word], at: Int, verb: Verb, topic: Thing?) -> Boast {
   rest = skip(stray.trim_start(words[at + 1..]), "exactly|every bit")
   opening = stray.trim_end(words[..at])
-  before_modal = before(opening, modals)
+
+  // The can in "my tin can weighs" stays.
+  is_plain = is_plain_form(words[at])
+  before_modal = if is_plain { before(opening, modals) } else { none }
   subject_words = stray.without_stacking(stray.trim_end(before_modal else opening))
 
-  // A modal goes with "be", so the can in "the height of my tin can is" stays.
-  named = if words[at].lower == "be" { subject_words } else { stray.without_stacking(opening) }
-  if verb is :be and read_named_measure(named, topic) is some(Side { named: some(measure), .. }) {
+  // "Will Bo run …" is a question.
+  is_inverted = after(opening, "{modals}|would|should|might|was|were") is not none
+  if is_inverted and is_plain and before_modal is none { fail Confusion.unclear }
+  if verb is :be
+      and read_named_measure(subject_words, topic) is some(Side { named: some(measure), .. }) {
     measuring =
       Verb.all.first_where(each => each.measure == measure) else panic("each measure has a verb")
-    return boast_about(named, read_predicate(measuring, rest, topic), topic)
+    return boast_about(subject_words, read_predicate(measuring, rest, topic), topic)
   }
 
   predicate = read_predicate(verb, rest, topic)
