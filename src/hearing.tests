@@ -529,3 +529,8 @@ test "no question that wants a yes or a no is recorded" {
 }
 
 expect is_understood(each("Will Rogers weighs a ton", "Will Rogers can run 30 mph"))
+
+test "a race horse doesn't race" {
+  expect outcome("Bill's race horse runs 60 miles an hour")[0]
+    .has("#3 You say Bill's race horse goes 60 miles an hour.")
+}
