@@ -534,3 +534,22 @@ test "a race horse doesn't race" {
   expect outcome("Bill's race horse runs 60 miles an hour")[0]
     .has("#3 You say Bill's race horse goes 60 miles an hour.")
 }
+
+test "a name may hold a word that could be a verb" {
+  name = each("race horse", "horse fly", "morning walk", "water tower", "last stand", "hops wagon")
+  for place in [
+    "Bill's * runs 60 miles an hour",
+    "The * can go a mile a minute",
+    "My old * goes at 3 feet per second",
+    "My old * climbs 3 barns a minute",
+    "My old * weighs 3 tons",
+    "My cat crosses the * in a minute",
+    "My cat crosses Bill's old * road in a minute",
+  ] {
+    expect outcome(place.replace("*", name))[0]
+      .has(outcome(place.replace("*", "zorp"))[0][2].replace("zorp", name))
+  }
+}
+
+expect outcome("Bill's race horse climbs Pikes Peak in a minute")[0]
+  .has("#3 You say Bill's race horse covers the height of Pikes Peak in 1 minute.")
