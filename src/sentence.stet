@@ -70,8 +70,7 @@ pub fn read_boast(words: [Word], topic: Thing?) -> Boast fails Confusion {
   said = stray.without_too(words)
   plain = before(said, "flat|exactly") else said
   var confusion = Confusion.unclear
-  for at in 1..plain.size {
-    verb = verb_of(plain[at]) else continue
+  for (at, verb) in find_verbs(plain) {
     return read_around(plain, at, verb, topic) catch e {
       if confusion is :unclear {
         confusion = match e {
@@ -86,6 +85,23 @@ pub fn read_boast(words: [Word], topic: Thing?) -> Boast fails Confusion {
   }
 
   fail confusion
+}
+
+// Returns each word that could be the verb, with its position, likeliest first. That's one that a
+// figure or an article follows, and then one like "runs", so that a race horse doesn't race.
+fn find_verbs(words: [Word]) -> List<(Int, Verb)> {
+  var verbs = List<(Int, Verb)>()
+  for at in 1..words.size {
+    if verb_of(words[at]) is some(verb) { verbs.push((at, verb)) }
+  }
+
+  verbs.sorted_by(((at, _)) => (not may_follow_verb(words[at + 1..]), is_plain_form(words[at])))
+}
+
+fn may_follow_verb(words: [Word]) -> Bool {
+  rest = stray.trim_start(words)
+  if after(rest, "at|as|twice|the|my|your") is not none { return true }
+  starts_with_figure(rest) catch NotPositive(_) { true }
 }
 
 // With a denial or a second verb in the line, a missing figure isn't what's wrong with it.
