@@ -553,3 +553,20 @@ test "a name may hold a word that could be a verb" {
 
 expect outcome("Bill's race horse climbs Pikes Peak in a minute")[0]
   .has("#3 You say Bill's race horse covers the height of Pikes Peak in 1 minute.")
+
+test "\"that tower\" is one thing on either side of the verb" {
+  expect is_disputed([
+    "That tower is 30 feet tall",
+    "I am as tall as that tower",
+    "I am 6 feet tall",
+  ])
+}
+
+test "\"himself\" isn't the subject of the boast before" {
+  check_refused("My dog is twice as tall as himself", who)
+}
+
+test "the roof of my barn isn't on the jackalope's" {
+  expect outcome("The roof of my barn weighs a ton")[0]
+    .has("#3 You say the roof of your barn weighs 1 ton.")
+}
