@@ -570,3 +570,38 @@ test "the roof of my barn isn't on the jackalope's" {
   expect outcome("The roof of my barn weighs a ton")[0]
     .has("#3 You say the roof of your barn weighs 1 ton.")
 }
+
+test "wherever a name goes, a word that points is heard from the player's side" {
+  place = each(places.lines())
+  for own in ["himself", "herself", "itself", "themselves"] {
+    check_refused(place.replace("*", own), who)
+  }
+
+  for (said, answered) in [
+    ("the roof of my barn", "the roof of your barn"),
+    ("the roof of our barn", "the roof of your barn"),
+    ("the tip of your ear", "the tip of my ear"),
+    ("the statue of me", "the statue of you"),
+    ("the statue of you", "the statue of me"),
+    ("the friend of mine", "the friend of yours"),
+    ("the friend of yours", "the friend of mine"),
+    ("the gold mine", "the gold mine"),
+  ] {
+    expect outcome(place.replace("*", said))[0].join("\n")
+      == outcome(place.replace("*", "the zorp"))[0].join("\n").replace("the zorp", answered)
+  }
+}
+
+test "wherever a name goes, \"that\" is as good as \"the\"" {
+  place = each(places.lines())
+  replies = ["that tower", "the tower"].map(name => {
+    var game = Game(1)
+    for boast in ["is 3 feet tall", "weighs a ton", "goes 1 mph"] {
+      _ = game.respond("A tower {boast}")
+    }
+
+    game.respond(place.replace("*", name)).join("\n").replace(name, "tower")
+  })
+
+  expect replies[0] == replies[1]
+}
