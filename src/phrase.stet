@@ -37,8 +37,8 @@ const joining_words =
 const vague_numbers = "several|many|some|a few|few|a lot|lots|no|dozens|hundreds|thousands|millions|a zillion|a gazillion|umpteen|about|almost|nearly|over|at least"
 const question_words = "what|what's|who|which|where|when|does|do|did|if|suppose"
 const pronouns = "he|she|it|they|him|her|them|his|its|their"
-const pointers = "mine|yours|this|that"
-const determiners = "a|an|the|my|our|your|his|her|its|their|me|you|him|them"
+const pointers = "mine|yours|this|that|himself|herself|itself|themselves"
+const determiners = "a|an|the|that|my|our|your|his|her|its|their|me|you|him|them"
 
 // A measure of a thing is no thing, so "my horse's weight" is refused here. Otherwise it could be
 // given a height.
@@ -50,7 +50,7 @@ pub fn read_thing(words: [Word], topic: Thing?) -> Thing {
     fail Confusion.which_measure
   }
 
-  if starts_with_size(skip(words, "a|an|the")) { named.with_size() } else { named }
+  if starts_with_size(skip(words, "a|an|the|that")) { named.with_size() } else { named }
 }
 
 // Reads a thing whose measure is wanted. The name may repeat that measure, but not give another.

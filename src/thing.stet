@@ -23,10 +23,29 @@ pub const jackalope = Thing { key: "\tjackalope", name: "I", person: :jackalope 
 // Makes a thing from the words that the player used, such as "my horse" or "a bale of hay".
 // `topic` is what "he" or "its" refers to.
 pub fn Thing.named(words: [Text], topic: Thing? = none) -> Thing? {
-  parts = split_at_owners(words)
+  parts = split_at_owners(turned_around(words))
   var thing = try first_part(try parts.first(), topic)
   for owned in parts[1..] { thing = thing.owning(owned) }
   thing
+}
+
+// Turns "the roof of my barn" into "the roof of your barn". The first word is left for
+// `first_part`.
+fn turned_around(words: [Text]) -> List<Text> {
+  var turned = copy words
+  for at in 1..words.size {
+    turned[at] = match unicode.lower(words[at])[..] {
+      "my" | "our" => "your"
+      "your" => "my"
+      "me" | "myself" => "you"
+      "you" | "yourself" => "me"
+      "mine" if unicode.lower(words[at - 1]) == "of" => "yours"
+      "yours" => "mine"
+      else => continue
+    }
+  }
+
+  turned
 }
 
 // Splits "my horse's left ear" into "my horse" and "left ear".
@@ -56,7 +75,6 @@ fn first_part(words: [Text], topic: Thing?) -> Thing? {
       "i" | "me" | "myself" => return player
       "you" | "yourself" | "jackalope" => return jackalope
       "he" | "she" | "it" | "they" | "him" | "her" | "them" => return topic
-      "himself" | "herself" | "itself" => return topic
       "a" | "an" | "the" | "my" | "our" | "your" | "his" | "its" | "their" => return none
       else => {}
     }
@@ -67,8 +85,12 @@ fn first_part(words: [Text], topic: Thing?) -> Thing? {
     "your" => jackalope.owning(rest)
     "his" | "her" | "its" | "their" => (try topic).owning(rest)
     "a" | "an" => Thing { ..Thing.counted(rest), name: "{first} {rest.join(" ")}" }
-    "the" if key_of(rest) == "jackalopes" => jackalope
-    "the" => Thing { key: key_of(rest), name: "the {rest.join(" ")}", person: person_of(rest) }
+    "the" | "that" if key_of(rest) == "jackalopes" => jackalope
+    "the" | "that" => Thing {
+      key: key_of(rest),
+      name: "{first} {rest.join(" ")}",
+      person: person_of(rest),
+    }
     else => {
       is_proper = first != words[0]
       person = if is_proper { Person.singular } else { person_of(words) }
