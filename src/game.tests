@@ -204,3 +204,9 @@ test "an opener doesn't keep a boast from being taken back" {
   _ = game.respond("{opener} {each(ways_to_blame).replace("*", each("1", "number one"))}")
   expect game.standing() == [2, 3, 4]
 }
+
+test "a speed that's known isn't called unknown for its unit" {
+  var game = ranch()
+  expect not game.respond("how fast is the man in the moon in miles a minute")[0]
+    .starts_with("I can't work that out")
+}
