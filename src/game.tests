@@ -210,3 +210,27 @@ test "a speed that's known isn't called unknown for its unit" {
   expect not game.respond("how fast is the man in the moon in miles a minute")[0]
     .starts_with("I can't work that out")
 }
+
+test "a speed is told in the unit that's asked for, or else the player is told which will do" {
+  far = each("miles", "mi", "yards", "feet", "ft", "inches", "kilometers", "km", "meters", "cm")
+  answers = Map.of_pairs([
+    ("miles hour", "60 miles an hour"),
+    ("mi hour", "60 miles an hour"),
+    ("feet second", "88 feet a second"),
+    ("ft second", "88 feet a second"),
+    ("feet minute", "5,280 feet a minute"),
+    ("ft minute", "5,280 feet a minute"),
+    ("inches day", "91,238,400 inches a day"),
+    ("kilometers hour", "96 1,752/3,125 kilometers an hour"),
+    ("km hour", "96 1,752/3,125 kilometers an hour"),
+  ])
+
+  var game = game_with(["Al runs 60 mph"])
+  for long in ["second", "minute", "hour", "day", "year"] {
+    expected = answers.get("{far} {long}").map(speed => "By my figures, Al goes {speed}.")
+      else "I tell speeds in miles or kilometers an hour, feet a second or a minute, or inches a day."
+    for per in ["per", "a", "an"] {
+      expect game.respond("how fast is Al in {far} {per} {long}") == [expected]
+    }
+  }
+}
