@@ -52,7 +52,7 @@ pub fn Unit.named(word: Str) -> Unit? {
   none
 }
 
-fn Unit.size(self) -> Fraction { Fraction(@top, @bottom) }
+pub fn Unit.size(self) -> Fraction { Fraction(@top, @bottom) }
 
 pub data Amount { count: Fraction, unit: Unit }
 

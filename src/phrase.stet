@@ -19,6 +19,7 @@ pub type Confusion =
   | no_figure
   | unit_as_thing
   | needs_clock
+  | odd_speed
   | who
   | trimmings
 

@@ -117,13 +117,22 @@ fn split_scale(words: [Word], topic: Thing?) -> ([Word], Scale, Measure?) {
   at = words.find_last_where(word => word.lower == "in") else return (words, :anything, none)
   scale = words[at + 1..]
   if after(scale, "a|an|the|my|your") is not none { return (words, :anything, none) }
-  name = scale
-    .map(word => word.lower[..])
-    .join(" ")
-    .replace("per hour", "an hour")
-    .replace(" per ", " a ")
-  if Unit.named(name) is some(unit) { return (words[..at], :unit(unit), none) }
+  if read_unit(scale) is some(unit) { return (words[..at], :unit(unit), none) }
   (words[..at], :thing(phrase.read_kind(stray.without_stacking(scale))), none)
+}
+
+// Reads "tons" or "km per hour".
+fn read_unit(name: [Word]) -> Unit? {
+  one = words.split("1") + copy name
+  reading = try (phrase.read_amount(one) catch number.NotPositive(_) { none })
+  if not reading.rest.is_empty() { return none }
+  amount = reading.amount
+  if amount.unit.measure is not :speed {
+    return if amount.count.is_one() { amount.unit } else { none }
+  }
+
+  Unit.all.first_where(unit => unit.measure is :speed and unit.size() == amount.size())
+    else fail Confusion.odd_speed
 }
 
 fn read_boast_number(words: [Word]) -> Int? {

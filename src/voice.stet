@@ -126,6 +126,8 @@ pub fn confused(confusion: Confusion) -> Text {
     :vague_number | :no_figure => "I only deal in exact figures. Put a number on it."
     :unit_as_thing => "Even out here a yardstick won't stretch. Boast about something else."
     :needs_clock => "Give me that by the clock, like \"runs three barns in a minute\"."
+    :odd_speed =>
+      "I tell speeds in miles or kilometers an hour, feet a second or a minute, or inches a day."
     :who => "Who's that? Give me a name first."
     :trimmings => "Just the boast, partner. Leave off the trimmings."
   }
