@@ -605,3 +605,7 @@ test "wherever a name goes, \"that\" is as good as \"the\"" {
 
   expect replies[0] == replies[1]
 }
+
+expect is_disputed(["A statue of me weighs a ton", "3 statues of me weigh a ton"])
+
+expect outcome("A thank you note weighs a ton")[0].has("#3 You say a thank you note weighs 1 ton.")

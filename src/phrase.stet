@@ -137,7 +137,26 @@ fn name_words(words: [Word]) -> List<Text> {
     fail Confusion.unit_as_thing
   }
 
-  words.map(word => word.said)
+  turned_around(words)
+}
+
+// Turns "the roof of my barn" into "the roof of your barn". The first word is left for Thing.named.
+fn turned_around(words: [Word]) -> List<Text> {
+  var turned: List<Text> = words.map(word => word.said)
+  for at in 1..words.size {
+    follows_of = words[at - 1].lower == "of"
+    turned[at] = match words[at].lower[..] {
+      "my" | "our" => "your"
+      "your" => "my"
+      "me" if follows_of => "you"
+      "you" if follows_of => "me"
+      "mine" if follows_of => "yours"
+      "yours" if follows_of => "mine"
+      else => continue
+    }
+  }
+
+  turned
 }
 
 pub fn read_standard(words: [Word], topic: Thing?) -> Standard {

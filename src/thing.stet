@@ -23,29 +23,10 @@ pub const jackalope = Thing { key: "\tjackalope", name: "I", person: :jackalope 
 // Makes a thing from the words that the player used, such as "my horse" or "a bale of hay".
 // `topic` is what "he" or "its" refers to.
 pub fn Thing.named(words: [Text], topic: Thing? = none) -> Thing? {
-  parts = split_at_owners(turned_around(words))
+  parts = split_at_owners(words)
   var thing = try first_part(try parts.first(), topic)
   for owned in parts[1..] { thing = thing.owning(owned) }
   thing
-}
-
-// Turns "the roof of my barn" into "the roof of your barn". The first word is left for
-// `first_part`.
-fn turned_around(words: [Text]) -> List<Text> {
-  var turned = copy words
-  for at in 1..words.size {
-    turned[at] = match unicode.lower(words[at])[..] {
-      "my" | "our" => "your"
-      "your" => "my"
-      "me" | "myself" => "you"
-      "you" | "yourself" => "me"
-      "mine" if unicode.lower(words[at - 1]) == "of" => "yours"
-      "yours" => "mine"
-      else => continue
-    }
-  }
-
-  turned
 }
 
 // Splits "my horse's left ear" into "my horse" and "left ear".
