@@ -609,3 +609,8 @@ test "wherever a name goes, \"that\" is as good as \"the\"" {
 expect is_disputed(["A statue of me weighs a ton", "3 statues of me weigh a ton"])
 
 expect outcome("A thank you note weighs a ton")[0].has("#3 You say a thank you note weighs 1 ton.")
+
+test "Mary isn't Marie, but firemen are each a fireman" {
+  expect not is_disputed(["Mary is 5 feet tall", "Marie is 6 feet tall"])
+  expect is_disputed(["A fireman weighs 200 pounds", "3 firemen weigh a ton"])
+}
