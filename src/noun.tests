@@ -26,3 +26,28 @@ expect key("cactuses") == key("cacti") and key("tornados") == key("tornadoes")
 expect key("brownie") == key("brownies") and key("texas") == key("texases")
 expect key("pines") != key("pins") and key("planes") != key("plans")
 expect not is_plural("molasses") and not is_plural("grass")
+
+test "no two singulars have one key, however they end" {
+  var words: List<Text> = ["b"], longest: List<Text> = ["b"]
+  for _ in 0..3 {
+    longest = longest.flat_map(word => "acehiosuxyz".char_list().map(letter => "{word}{letter}"))
+    words += longest
+  }
+
+  singulars = words.filter(word => not is_plural(word))
+  expect Set.of(singulars.map(word => key(word))).size == singulars.size
+}
+
+test "each kind of ending leads back to its singular" {
+  for pair in """
+      collie/collies dogie/dogies magpie/magpies necktie/neckties city/cities puppy/puppies
+      mustache/mustaches avalanche/avalanches headache/headaches coach/coaches stomach/stomachs
+      posse/posses boss/bosses axe/axes pickaxe/pickaxes tax/taxes waltz/waltzes breeze/breezes
+      house/houses pause/pauses fuse/fuses cayuse/cayuses hippopotamus/hippopotamuses
+      tortoise/tortoises iris/irises canvas/canvases lens/lenses rose/roses canoe/canoes
+      lawman/lawmen cattleman/cattlemen bayou/bayous chili/chilis werewolf/werewolves
+      """.words() {
+    (one, some(many)) = pair.cut('/') else panic("each has both forms")
+    expect key(one) == key(many) and singular(many) == one
+  }
+}
