@@ -585,6 +585,7 @@ test "wherever a name goes, a word that points is heard from the player's side" 
     ("the statue of you", "the statue of me"),
     ("the friend of mine", "the friend of yours"),
     ("the friend of yours", "the friend of mine"),
+    ("the wagon of mine", "the wagon of yours"),
     ("the gold mine", "the gold mine"),
   ] {
     expect outcome(place.replace("*", said))[0].join("\n")

@@ -7,6 +7,12 @@ const irregular: List<(Text, Text)> = [
   ("woman", "women"),
   ("horseman", "horsemen"),
   ("snowman", "snowmen"),
+  ("fireman", "firemen"),
+  ("lawman", "lawmen"),
+  ("cattleman", "cattlemen"),
+  ("gentleman", "gentlemen"),
+  ("fisherman", "fishermen"),
+  ("foreman", "foremen"),
   ("person", "people"),
   ("child", "children"),
   ("ox", "oxen"),
@@ -17,6 +23,7 @@ const irregular: List<(Text, Text)> = [
   ("foot", "feet"),
   ("cactus", "cacti"),
   ("wolf", "wolves"),
+  ("werewolf", "werewolves"),
   ("calf", "calves"),
   ("hoof", "hooves"),
   ("leaf", "leaves"),
@@ -40,16 +47,9 @@ const irregular: List<(Text, Text)> = [
   ("gnu", "gnus"),
   ("ski", "skis"),
   ("taxi", "taxis"),
-  ("pie", "pies"),
-  ("tie", "ties"),
-  ("lie", "lies"),
-  ("cookie", "cookies"),
-  ("prairie", "prairies"),
-  ("movie", "movies"),
-  ("bus", "buses"),
-  ("walrus", "walruses"),
-  ("circus", "circuses"),
-  ("octopus", "octopuses"),
+  ("bayou", "bayous"),
+  ("chili", "chilis"),
+  ("kiwi", "kiwis"),
 ]
 
 const unchanging: List<Text> = [
@@ -57,8 +57,17 @@ const unchanging: List<Text> = [
 ]
 
 const singular_in_s: List<Text> = [
-  "molasses", "texas", "kansas", "arkansas", "christmas", "canvas", "atlas", "gas", "lens",
+  "molasses", "texas", "kansas", "arkansas", "christmas", "canvas", "atlas", "gas", "lens", "iris",
+  "mantis", "trellis", "metropolis", "rhinoceros",
 ]
+
+// Each just adds an s, though its plural looks like that of "pony", "ranch" or "walrus".
+const singular_in_e = """
+    pie tie lie die cookie prairie movie brownie collie dogie doggie magpie necktie auntie birdie
+    calorie rookie zombie genie pixie eyrie hoodie smoothie goalie hippie sweetie weenie
+    ache headache toothache bellyache heartache mustache moustache avalanche cache niche quiche
+    axe pickaxe posse crevasse use fuse muse ruse excuse cayuse recluse
+    """
 
 pub fn is_plural(word: Str) -> Bool {
   if irregular.any(pair => pair.1 == word) { return true }
@@ -69,10 +78,6 @@ pub fn is_plural(word: Str) -> Bool {
 pub fn plural(word: Str) -> Text {
   if is_plural(word) or unchanging.has(word) { return word }
   if irregular.first_where(pair => pair.0 == word) is some(pair) { return pair.1 }
-  regular_plural(word)
-}
-
-fn regular_plural(word: Str) -> Text {
   if ["s", "x", "z", "ch", "sh"].any(ending => word.ends_with(ending)) { return "{word}es" }
   if word.strip_suffix("y") is some(stem) and not ends_in_vowel(stem) { return "{stem}ies" }
   "{word}s"
@@ -80,18 +85,22 @@ fn regular_plural(word: Str) -> Text {
 
 fn ends_in_vowel(word: Str) -> Bool { word.bytes.last() is some(last) and "aeiou".has(last) }
 
-// This is a guess, so it's only used for wording. `key` decides what's the same thing.
+// A plural's ending can have come from two words, so this guesses the commoner.
 pub fn singular(word: Str) -> Text {
-  if irregular.first_where(pair => pair.1 == word) is some(pair) { return pair.0 }
+  // A thing goes by its singular, so Mary is never taken for Marie.
+  claim if not is_plural(word) { result == word }
+
   if not is_plural(word) or word.size < 3 { return word }
+  if irregular.first_where(pair => pair.1 == word) is some(pair) { return pair.0 }
+  without_s = word.trim_suffix("s")
+  if singular_in_e.words().has(without_s) { return without_s }
   if word.strip_suffix("ies") is some(stem) { return "{stem}y" }
-  adds_es = ["sses", "xes", "ches", "shes"].any(ending => word.ends_with(ending))
-  word.trim_suffix(if adds_es { "es" } else { "s" })
+  if word.strip_suffix("es") is some(stem) and adds_es(stem) { stem } else { without_s }
 }
 
-// Returns the same text for a noun and its plural. It goes by the plural, since dropping endings
-// would make one thing of "pines" and "pins".
-pub fn key(word: Str) -> Text {
-  if irregular.first_where(pair => pair.1 == word) is some(pair) { return regular_plural(pair.0) }
-  if is_plural(word) { word } else { regular_plural(word) }
+// True of "box" and "walrus", but not of the "hous" in "houses".
+fn adds_es(stem: Str) -> Bool {
+  if stem.ends_with("ous") or stem.ends_with("aus") { return false }
+  singular_in_s.has(stem)
+    or ["ss", "us", "x", "tz", "zz", "ch", "sh"].any(ending => stem.ends_with(ending))
 }

@@ -1,4 +1,4 @@
-test "a noun and its plural have one key, and each gives the other" {
+test "a noun and its plural each give the other" {
   (one, many) = each(
     ("barn", "barns"),
     ("horse", "horses"),
@@ -19,15 +19,15 @@ test "a noun and its plural have one key, and each gives the other" {
     ("mesa", "mesas"),
   )
 
-  expect key(one) == key(many) and plural(one) == many and singular(many) == one
+  expect singular(one) == one and plural(one) == many and singular(many) == one
 }
 
-expect key("cactuses") == key("cacti") and key("tornados") == key("tornadoes")
-expect key("brownie") == key("brownies") and key("texas") == key("texases")
-expect key("pines") != key("pins") and key("planes") != key("plans")
+expect singular("cactuses") == singular("cacti") and singular("tornados") == singular("tornadoes")
+expect singular("brownie") == singular("brownies") and singular("texas") == singular("texases")
+expect singular("pines") != singular("pins") and singular("planes") != singular("plans")
 expect not is_plural("molasses") and not is_plural("grass")
 
-test "no two singulars have one key, however they end" {
+test "no two singulars are made one, however they end" {
   var words: List<Text> = ["b"], longest: List<Text> = ["b"]
   for _ in 0..3 {
     longest = longest.flat_map(word => "acehiosuxyz".char_list().map(letter => "{word}{letter}"))
@@ -35,7 +35,7 @@ test "no two singulars have one key, however they end" {
   }
 
   singulars = words.filter(word => not is_plural(word))
-  expect Set.of(singulars.map(word => key(word))).size == singulars.size
+  expect Set.of(singulars.map(word => singular(word))).size == singulars.size
 }
 
 test "each kind of ending leads back to its singular" {
@@ -48,6 +48,6 @@ test "each kind of ending leads back to its singular" {
       lawman/lawmen cattleman/cattlemen bayou/bayous chili/chilis werewolf/werewolves
       """.words() {
     (one, some(many)) = pair.cut('/') else panic("each has both forms")
-    expect key(one) == key(many) and singular(many) == one
+    expect singular(one) == one and singular(many) == one
   }
 }

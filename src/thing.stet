@@ -66,7 +66,7 @@ fn first_part(words: [Text], topic: Thing?) -> Thing? {
     "your" => jackalope.owning(rest)
     "his" | "her" | "its" | "their" => (try topic).owning(rest)
     "a" | "an" => Thing { ..Thing.counted(rest), name: "{first} {rest.join(" ")}" }
-    "the" | "that" if key_of(rest) == "jackalopes" => jackalope
+    "the" | "that" if key_of(rest) == "jackalope" => jackalope
     "the" | "that" => Thing {
       key: key_of(rest),
       name: "{first} {rest.join(" ")}",
@@ -110,8 +110,12 @@ pub fn Thing.possessive(self) -> Text {
   }
 }
 
-// Says whether the name ends with this noun, as "my old horse" does with "horse".
-pub fn Thing.is_a(self, kind: Str) -> Bool { @key.words().last() == noun.key(kind) }
+// Says whether it's plainly of this kind, as "my old horse" is, and "the tail of a horse" isn't.
+pub fn Thing.is_a(self, kind: Str) -> Bool {
+  (whole, owned) = @key.cut_last('\t')
+  words = (owned else whole).words().map(word => copy word)
+  words[head_of(words)..] is [head] and head == kind
+}
 
 pub fn Thing.is_owned(self) -> Bool { @key.has('\t') }
 
@@ -138,7 +142,7 @@ pub fn is_singular(words: [Text]) -> Bool {
   split_at_owners(words).first() is some(first) and person_of(first) is :singular
 }
 
-fn key_of(words: [Text]) -> Text { unicode.lower(with_head(words, noun.key)) }
+fn key_of(words: [Text]) -> Text { unicode.lower(with_head(words, noun.singular)) }
 
 // Joins the words, with the head in another form.
 fn with_head(words: [Text], form: fn(Str) -> Text) -> Text {

@@ -38,3 +38,6 @@ test "a pronoun stands for the topic" {
   expect Thing.named(["He"], horse) == horse and Thing.named(["he"]) is none
   expect Thing.named(["his", "ear's", "tip"], horse) == named("my horse's ear's tip")
 }
+
+expect named(each("my old horse", "Bill's horses")).is_a("horse")
+expect not named(each("the tail of a horse", "a herd of horses", "my horse's hat")).is_a("horse")
