@@ -615,3 +615,8 @@ test "Mary isn't Marie, but firemen are each a fireman" {
   expect not is_disputed(["Mary is 5 feet tall", "Marie is 6 feet tall"])
   expect is_disputed(["A fireman weighs 200 pounds", "3 firemen weigh a ton"])
 }
+
+test "two half pints aren't echoed as 2 1/2 pints" {
+  expect outcome("I am twice as tall as a 1/2 pint")[0]
+    .has("#3 You say you are twice as tall as a 1/2 pint.")
+}
