@@ -620,3 +620,10 @@ test "two half pints aren't echoed as 2 1/2 pints" {
   expect outcome("I am twice as tall as a 1/2 pint")[0]
     .has("#3 You say you are twice as tall as a 1/2 pint.")
 }
+
+test "a count is never put right before a name that begins with a digit" {
+  name = each("a 1/2 pint", "a 10 gallon hat", "a 2x4", "an 8-ball", "a 1,000 dollar saddle")
+  for said in ["is 3 times as tall as {name}", "covers 3 times the height of {name} in 1 hour"] {
+    expect outcome("Bo {said}")[0].has("#3 You say Bo {said}.")
+  }
+}
