@@ -86,7 +86,10 @@ pub fn Thing.counted(words: [Text]) -> Thing {
 
   one = with_head(words, noun.singular)
   article = if "aeiouAEIOU".has(one[0]) { "an" } else { "a" }
-  Thing { key: key_of(words), name: "{article} {one}", plural: with_head(words, noun.plural) }
+
+  // "2 10 gallon hats" would mislead.
+  plural = if one[0].is_digit() { none } else { some(with_head(words, noun.plural)) }
+  Thing { key: key_of(words), name: "{article} {one}", plural }
 }
 
 // Returns the thing that belongs to this one, such as "your horse's breakfast".
