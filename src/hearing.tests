@@ -627,3 +627,7 @@ test "a count is never put right before a name that begins with a digit" {
     expect outcome("Bo {said}")[0].has("#3 You say Bo {said}.")
   }
 }
+
+test "a horse can run at a speed of 60 miles an hour" {
+  expect is_disputed(["My horse runs at a speed of 60 miles an hour", "My horse runs 5 mph"])
+}
