@@ -631,3 +631,18 @@ test "a count is never put right before a name that begins with a digit" {
 test "a horse can run at a speed of 60 miles an hour" {
   expect is_disputed(["My horse runs at a speed of 60 miles an hour", "My horse runs 5 mph"])
 }
+
+test "\"at\" may come before any way to give a speed" {
+  speed = each(
+    "60 miles an hour",
+    "3 barns a minute",
+    "the height of a barn in a minute",
+    "the speed of light",
+    "twice my horse's speed",
+  )
+
+  expect is_understood("Bo runs {speed}")
+  expect outcome("Bo runs {each("at", "at a speed of")} {speed}") == outcome("Bo runs {speed}")
+}
+
+expect outcome("Bo runs at least 60 miles an hour")[0] == [exact]
