@@ -162,7 +162,9 @@ fn read_subject(measure: Measure, words: [Word], topic: Thing?) -> (Fraction, Th
   (count, thing)
 }
 
-fn read_predicate(verb: Verb, words: [Word], topic: Thing?) -> Predicate {
+fn read_predicate(verb: Verb, said: [Word], topic: Thing?) -> Predicate {
+  may_have_at = verb is :go and after(said, "at least") is none
+  words = if may_have_at { skip(said, "at a speed of|at") } else { said }
   if cut(words, "for every|for each") is some((amount, basis)) {
     return read_rate(verb, amount, basis, topic)
   }
@@ -284,7 +286,7 @@ fn read_multiple(words: [Word]) -> Reading? {
 
 // Reads "60 miles an hour" or "three barns in a minute".
 fn read_pace(words: [Word], topic: Thing?) -> Predicate {
-  if read_amount(skip(words, "at")) is some(speed) and speed.rest.is_empty() {
+  if read_amount(words) is some(speed) and speed.rest.is_empty() {
     return predicate_for(:speed, Fraction(1), :amount(speed.amount))
   }
 
