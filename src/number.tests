@@ -178,3 +178,5 @@ expect whole_of("two and a sixteenth") == "2 1/16"
 
 // These are places in line, a time and some coins.
 expect whole_of(each("twenty-fifth", "ten-thousandth", "a thirty-second", "3 quarters")) is none
+
+test "0,125 isn't 125" { expect whole_of("0,125") is none }
