@@ -180,3 +180,10 @@ expect whole_of("two and a sixteenth") == "2 1/16"
 expect whole_of(each("twenty-fifth", "ten-thousandth", "a thirty-second", "3 quarters")) is none
 
 test "0,125 isn't 125" { expect whole_of("0,125") is none }
+
+test "a figure with commas is only read if that's how it's written" {
+  said =
+    each("0", "01", "7", "70", "700", "7000") + each(",5", ",500", ",5000", ",000,001", ",00,001")
+  written = (said.replace(",", "").to_int() else panic("it's all digits")).with_commas()
+  if said == written { expect whole_of(said) == said } else { expect whole_of(said) is none }
+}
