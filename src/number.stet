@@ -176,6 +176,7 @@ pub fn read_digits(text: Str) -> Fraction? {
   (whole, point) = text.trim_prefix("-").cut('.')
   groups = whole.split(',').list()
   if groups[1..].any(group => group.size != 3) { return none }
+  if groups.size > 1 and (groups[0].size > 3 or groups[0].starts_with("0")) { return none }
   places = point else ""
   top = try Nat.parse_decimal(groups.join("") + places, system.no_limit)
   if text.starts_with("-") { fail NotPositive {} }
