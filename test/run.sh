@@ -30,3 +30,14 @@ awk 'BEGIN {
 figure=$(awk 'BEGIN { printf "100"; for (i = 0; i < 666; i++) printf ",000" }')
 expect_line "So Critter2000 must be $figure times as tall as Critter0!"
 test "$(sed -n '/WHOA/,$p' out | grep -c 'You say')" = 2001
+
+# A long line of nonsense is answered promptly.
+answers_promptly() {
+  awk -v start="$1" -v more="$2" 'BEGIN {
+    printf "%s", start
+    for (i = 0; i < 1000; i++) printf " %s", more
+    print " zorp"
+  }' | timeout 30 "$PROGRAM" > out || { echo "no answer to '$1 $2 $2 ...'"; exit 1; }
+}
+
+answers_promptly "I run far" "and a half hour"
