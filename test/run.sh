@@ -40,4 +40,8 @@ answers_promptly() {
   }' | timeout 30 "$PROGRAM" > out || { echo "no answer to '$1 $2 $2 ...'"; exit 1; }
 }
 
-answers_promptly "I run far" "and a half hour"
+for start in "I run far" "I am a mile" "How fast am I in"; do
+  for more in "and a half hour" "and a half mile" "a hundred" "horse's" "is" "of"; do
+    answers_promptly "$start" "$more"
+  done
+done
