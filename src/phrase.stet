@@ -230,14 +230,16 @@ pub fn read_amount(words: [Word]) -> AmountReading? {
 // Reads the time that a distance is covered in: "an hour", "per second" or "in 3 minutes".
 pub fn read_span(words: [Word]) -> AmountReading? {
   rest = try after(words, "a|an|per|every|each|in")
-  span = read_sum(rest) else try read_unit(Fraction(1), rest)
+  span = read_sum(rest) else (try read_unit(Fraction(1), rest)).with_part()
   if span.amount.unit.measure is :time { span } else { none }
 }
 
 fn read_sum(words: [Word]) -> AmountReading? {
-  var sum = try read_term(words)
+  var sum = (try read_term(words)).with_part()
   measure = sum.amount.unit.measure
-  while read_term(skip(sum.rest, "and")) is some(term) {
+  while read_term(skip(sum.rest, "and")) is some(next) {
+    term = next.with_part()
+
     // "3 hours a day" isn't a sum.
     if term.amount.unit.measure != measure or after(sum.rest, "a|an") is not none { break }
     sum = AmountReading {
@@ -271,19 +273,20 @@ fn read_run_together(word: Word) -> Amount? {
   Amount { count: try number.read_digits(word.lower[..at]), unit }
 }
 
-// Reads a unit, and the end of "a mile and a half".
 fn read_unit(count: Fraction, words: [Word]) -> AmountReading? {
   from words
 
   unit = try Unit.named((try words.first()).lower)
-  if after(words[1..], "and") is some(more)
-      and number.read_part(more) is some(extra)
-      and read_term(more) is none {
-    return AmountReading {
-      amount: Amount { count: count.plus(extra.value), unit },
-      rest: extra.rest,
-    }
-  }
-
   AmountReading { amount: Amount { count, unit }, rest: words[1..] }
+}
+
+// Reads the end of "a mile and a half", unless that part has a unit of its own.
+fn AmountReading.with_part(take self) -> AmountReading {
+  more = after(@rest, "and") else return self
+  extra = number.read_part(more) else return self
+  if read_term(more) is not none { return self }
+  AmountReading {
+    amount: Amount { count: @amount.count.plus(extra.value), unit: @amount.unit },
+    rest: extra.rest,
+  }
 }
