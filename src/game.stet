@@ -39,6 +39,23 @@ spec fn Game.has_weighed(self, boast: Boast) -> Bool {
   }
 }
 
+spec fn Game.next_told(self, boast: Boast) -> Told {
+  Told { number: @tale.told.size + 1, teller: :player, boast }
+}
+
+// Says that the lines yodel the boast if it's in dispute, and otherwise echo it and top it with a
+// consequence.
+spec fn Game.is_verdict(self, lines: [Text], told: Told) -> Bool {
+  if @dispute is some(open) {
+    return open.told == told and lines == voice.yodel(told, open.against)
+  }
+
+  @tale.stands(told)
+    and lines.has(voice.numbered(told))
+    and not @to_explain.is_empty()
+    and every deduction in @to_explain { lines.has(voice.concluded(deduction)) }
+}
+
 pub fn Game.new(seed: Int) -> Game {
   Game { tale: Tale(), topper: Topper(seed), singer: Singer() }
 }
@@ -63,6 +80,24 @@ pub fn Game.respond(edit self, line: Str) -> List<Text> {
         and asked is :blame(number) | :forget(number)
         and number == told.number
     }
+  }
+
+  // Outside a dispute, the player is told what became of a boast, and one that's forgotten falls.
+  claim if old @dispute is none
+      and not line.is_blank()
+      and request.read(line, old @topic) returns asked {
+    match asked {
+      :boast(boast) => boast.says_nothing() or @is_verdict(result, (old self).next_told(boast))
+      :forget(number) => every told: Told {
+        if told.number == number { not @tale.stands(told) }
+      }
+      else => true
+    }
+  }
+
+  // A question gets the answer that was worked out for it.
+  claim if not line.is_blank() and request.read(line, old @topic) returns :ask(quantity, scale) {
+    if deduce_in(old @tale, quantity, scale) is some(found) { result == [voice.answered(found)] }
   }
 
   if line.is_blank() { return [] }
@@ -93,7 +128,9 @@ fn Game.reminder(self) -> Text? {
 
 fn Game.hear(edit self, boast: Boast) -> List<Text> {
   claim @tale.keeps(old @tale)
-  claim if old @dispute is none and not boast.says_nothing() { @has_weighed(boast) }
+  claim if old @dispute is none and not boast.says_nothing() {
+    @has_weighed(boast) and @is_verdict(result, (old self).next_told(boast))
+  }
 
   if @reminder() is some(question) { return ["One whopper at a time.", question] }
   @topic = boast.subject
@@ -106,17 +143,7 @@ fn Game.weigh(edit self, told: Told) -> List<Text> {
   proved require @dispute is none and @tale.has_heard(told)
   claim @tale.keeps(old @tale)
   claim (@dispute is not none) == (voice.yodel called)
-  claim if @dispute is some(open) {
-    open.told == told and result == voice.yodel(told, open.against)
-  }
-
-  // An accepted boast is echoed, and topped with a consequence.
-  claim if @dispute is none {
-    @tale.stands(told)
-      and result.has(voice.numbered(told))
-      and not @to_explain.is_empty()
-      and every deduction in @to_explain { result.has(voice.concluded(deduction)) }
-  }
+  claim @is_verdict(result, told)
 
   foreseen = @tale.rework(told.boast)
   survey = @topper.survey(@tale, told.boast)
