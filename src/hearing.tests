@@ -646,3 +646,5 @@ test "\"at\" may come before any way to give a speed" {
 }
 
 expect outcome("Bo runs at least 60 miles an hour")[0] == [exact]
+
+expect outcome("The height of a ton of hay is 9 feet") == outcome("A ton of hay is 9 feet tall")

@@ -269,6 +269,14 @@ fn read_named_measure(words: [Word], topic: Thing?) -> Side? {
 // Reads "the height of three barns" or "my horse's height".
 fn read_quantities(words: [Word], topic: Thing?) -> (Measure, Standard)? {
   if phrase.read_measure_of(words) is some((measure, other)) {
+    // In "the height of a ton of hay", the hay is a thing.
+    if read_amount(other) is some(size)
+        and size.amount.unit.measure != measure
+        and not size.rest.is_empty() {
+      (count, thing) = read_things(other, topic)
+      return (measure, :things(count, thing))
+    }
+
     return (measure, read_standard(other, topic))
   }
 
