@@ -3,6 +3,10 @@
 ## Open questions
 - The spec wants a horse's height to say how long its breakfast takes, and also that measures are never confused. A height alone can't give a time, so the jackalope first boasts a rate with units on both sides ("1 minute for every 2 feet of your horse's height"). That boast is numbered, and can be called stretched like any other. Is that the link that was meant?
 - The spec doesn't say whether a tale outlives the program. It doesn't: nothing is saved.
+- In "Bill is twice as tall as his hat", whose hat is it? Today it belongs to the subject of the boast before, which suits "My dog is as tall as his knee". It could be the subject of the same line.
+- Inside a name, "his" or "its" is only a word, so "the top of his hat" is one thing whoever is being talked of, and two men's hats can be yodeled as one. Reading it as the last subject would spoil "a cowboy on his horse". Should such a name be refused?
+- Words that aren't known go into a name, as README.md says. That takes in "no longer weighs", "runs up to 60 miles an hour", "a barn's heights", and a second sentence after a full stop. Should any of those be refused? Stopping at a full stop would also refuse "Mr. Smith".
+- Should a speed be told in any pair of units? Today the jackalope has five, and says so.
 
 ## Rules that must always hold
 1. Every figure is exact. Nothing is ever rounded, however large or small it gets.
@@ -16,7 +20,7 @@
 9. A line that isn't understood records nothing and uses no number.
 
 ## Other rules
-- "A barn", "the barn" and "barns" are one thing, whatever the capitals, and a plural means each one. "My barn" is another thing.
+- "A barn", "the barn", "that barn" and "barns" are one thing, whatever the capitals, and a plural means each one. "My barn" is another thing.
 - "He", "it" and "his" refer to the subject of the player's last boast, even if it was refused.
 - Stray words are passed over in questions too, except at the start of a name that has no article ("how fast is still water"). "Still" is a noun after an article, an owner, a number, "this" or "that".
 - A question's names are held to the same rules as a boast's. A line that looks like two boasts ("…, and my dog …") gets "My ears missed that", even if it has a comma or an "I".
@@ -27,9 +31,13 @@
 - Right after dozen, million, billion or trillion, "and a half" (or another part) is that part of one of those. After any other number it's a part of one.
 - "A thousand pound bull" is one thing, and "a thousand pound cakes" are a thousand. A size in a name is no boast, so it gives the thing no figure, and such a thing is never counted ("5 times as tall as a 100 foot pine").
 - A ton is 2,000 pounds, a year is 365 days, and a month is a twelfth of a year.
-- A speed may be boasted in any unit of height for any unit of time, but only asked for in miles or kilometers an hour, feet a second or a minute, or inches a day. Any other, such as "miles a minute", is taken for a kind of thing.
+- A speed may be boasted in any unit of height for any unit of time, but only asked for in miles or kilometers an hour, feet a second or a minute, or inches a day. Asked for any other, such as "miles a minute", the jackalope lists those five.
+- In a question, the words after the last "in" are what the answer is wanted in, unless they begin with an article, "my" or "your". So the man in black is asked about with "what is the height of …".
+- "3 tons of bricks" is 3 tons, and can be given a height but not a weight. A second figure, a second boast or a denial after the "of" gets "My ears missed that".
+- "Two quarter horses" are two horses, and "one ten-thousandth" is 1/10,000. A count in digits makes a part only before "of", "as" or an article, so "3 quarters" alone are coins.
+- "That one" and "why 3" take nothing back. "Why, 3" blames #3.
 - A thing that's covered in a time ("three barns a minute") counts by its height, and the time has to be in units.
-- The jackalope puts a figure on something of the player's tale at most once for each measure. It only does so for a common thing that nobody owns and whose name doesn't begin with a number and a unit, and only if the player has no figure in that measure. Its other boasts are about things that nobody has mentioned.
+- The jackalope puts a figure on something of the player's tale at most once for each measure. It only does so for a common thing that nobody owns and whose name doesn't begin with a number and a unit or hold an "of", "in" or the like, and only if the player has no figure in that measure. Its other boasts are about sizes that nobody has mentioned.
 - A boast that already follows from others is accepted, and gets a number of its own. "A barn is as tall as a barn" isn't recorded.
 - A yodel gives a shortest chain. If another chain still stands against the boast once a part has been blamed, that one is yodeled next.
 - During a dispute, questions are answered, but no new boast is heard and only a part of the chain or the new boast can be taken back.

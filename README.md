@@ -46,8 +46,9 @@ It reads by a few simple rules, and no rule can read all English.
   either side of the verb, unless that leaves no name ("my still"). So is a final "too", and so is
   "stacked" or "piled" after what's counted, alone or with "up" or "on top of each other".
 - A name can't run across a comma, or hold "I" or "I've" among other words. Alone, "mine", "yours",
-  "this" and "that" name nothing.
-- A denial, with "not", "cannot" or a word ending in "n't", isn't a boast.
+  "this", "that" and "himself" name nothing.
+- A denial, with "not", "cannot" or a word ending in "n't", isn't a boast. Nor is "can my horse
+  run 30 mph".
 - The gap in "is … tall" and its like has to begin with a number, "a" or "an".
 - "A dozen and a half" is 18, and "a thousand pound bull" is one bull. A size in a name is only part
   of the name: to give a 100 foot pine a height, say how tall it is.
@@ -57,8 +58,12 @@ It reads by a few simple rules, and no rule can read all English.
 **Their limit:** any other word is taken as part of a name, and so makes a new thing. That goes for
 "my horse *probably* weighs", "as tall as *only* three barns", "three barns *partner*" with no comma,
 "is *a bit* tall" and "my horse's *top speed*". The rules can also take too much: "my old still weighs
-3 tons" is about "your old". So read the "You say" line, which shows what was recorded, and `forget`
-it if it's wrong.
+3 tons" is about "your old", and "as tall as a salt flat" is about "a salt". So read the "You say" line,
+which shows what was recorded, and `forget` it if it's wrong.
+
+A few slips don't show there. A unit or a number that isn't known ("3 *decades*", "a *quadrillion*
+barns") makes a thing. So does an odd plural that src/noun.stet doesn't list. "The roof of a barn",
+"the roof of the barn" and "the barn's roof" are three things.
 
 ## What's proved
 The proofs begin once a line has been read, and end where a boast is put into words.
@@ -81,9 +86,11 @@ Contradictions:
   for each of them, then the figure that they give in place of the new one's, and then the new one.
 
 The conversation:
-- Each of your boasts that's accepted is echoed, and topped with a consequence of boasts that stand.
+- Each of your boasts that's accepted at once is echoed, and topped with a consequence of boasts that
+  stand.
 - The jackalope's boasts stand as it tells them, and the reasons that it keeps for "why" still stand.
-- A boast stands until a line blames or forgets its number, and taking one back removes just that one.
+- A boast stands until a line blames or forgets its number. Outside a dispute, forgetting one removes
+  just that one.
 - A line that isn't understood changes nothing.
 
 ## What's checked at run time
@@ -95,7 +102,7 @@ proofs are about the turns that finish.
 ## What's only tested
 - Reading English and numbers, the sizes of the units, and telling which names are one thing.
 - The wording of every line, and all that's printed for "why", "tale" and a boast that's blamed or
-  forgotten.
+  forgotten, including the topper or the next yodel that follows a blame.
 - That a yodel's chain is a shortest one, in order, and which answers settle a dispute.
 - That a size with no figure is told against another thing.
 - When the jackalope guesses a figure, and that a topper is news that follows from the boast it tops.
