@@ -648,3 +648,8 @@ test "\"at\" may come before any way to give a speed" {
 expect outcome("Bo runs at least 60 miles an hour")[0] == [exact]
 
 expect outcome("The height of a ton of hay is 9 feet") == outcome("A ton of hay is 9 feet tall")
+
+test "an article owns nothing" {
+  article = each("a", "an", "the", "that", "my", "our", "your", "his", "its", "their")
+  check_refused("{article}{each("' a", "'s horse")} is as tall as a barn", missed)
+}
