@@ -56,7 +56,7 @@ fn first_part(words: [Text], topic: Thing?) -> Thing? {
       "i" | "me" | "myself" => return player
       "you" | "yourself" | "jackalope" => return jackalope
       "he" | "she" | "it" | "they" | "him" | "her" | "them" => return topic
-      "a" | "an" | "the" | "my" | "our" | "your" | "his" | "its" | "their" => return none
+      "a" | "an" | "the" | "that" | "my" | "our" | "your" | "his" | "its" | "their" => return none
       else => {}
     }
   }
