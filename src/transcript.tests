@@ -229,3 +229,39 @@ test "a thing's weight is no height, and its height is its own" {
       So my granddaddy must go 6 times as fast as light!
       """)
 }
+
+test "two men's hats aren't yodeled as one" {
+  check_transcript("""
+      > Bill is 6 feet tall.
+        ~ I looked up at Bill from down on the flat,
+        ~ Leaned back a mite farther, and off came my hat.
+      #1 You say Bill is 6 feet tall.
+      I pity whoever has to paint that.
+      #2 I say Bill's paint job takes 1 hour for every 3 feet of Bill's height.
+      So Bill's paint job must take 2 hours!
+      > The top of his hat is 7 feet high.
+      Who's that? Give me a name first.
+      > Sam is 20 feet tall.
+        ~ There's snow up on Sam the whole of July,
+        ~ And a line of tired eagles that couldn't get by.
+      #3 You say Sam is 20 feet tall.
+      So Sam must be 3 1/3 times as tall as Bill!
+      I pity whoever has to paint that.
+      #4 I say Sam's paint job takes 1 hour for every 3 feet of Sam's height.
+      So Sam's paint job must take 6 2/3 hours!
+      > The top of his hat is 22 feet high.
+      Who's that? Give me a name first.
+      > My dog is as tall as the top of it.
+      Who's that? Give me a name first.
+      > How tall is the top of his hat?
+      Who's that? Give me a name first.
+      > The height of his hat is 2 feet.
+        ~ I climbed up on Sam's hat one late afternoon,
+        ~ And got both my antlers hung up on the moon.
+      #5 You say Sam's hat is 2 feet tall.
+      So Sam must be 10 times as tall as Sam's hat!
+      I pity whoever has to paint that.
+      #6 I say Sam's hat's paint job takes 1 hour for every 3 feet of Sam's hat's height.
+      So Sam's hat's paint job must take 40 minutes!
+      """)
+}
