@@ -653,3 +653,58 @@ test "an article owns nothing" {
   article = each("a", "an", "the", "that", "my", "our", "your", "his", "its", "their")
   check_refused("{article}{each("' a", "'s horse")} is as tall as a barn", missed)
 }
+
+test "wherever a name goes, it holds no pronoun after its first word" {
+  place = each(places.lines())
+  for name in [
+    "the top of *",
+    "the top of * hat",
+    "a cowboy on * horse",
+    "cowboys on * horses",
+    "Bill's picture of * mule",
+    "the friend of * mule's ear",
+  ] {
+    expect outcome(place.replace("*", name.replace("*", "Bo")))[0] != [who]
+    for pronoun in "his her its their him it them HIS It".words() {
+      check_refused(place.replace("*", name.replace("*", pronoun)), who)
+    }
+  }
+}
+
+test "nor is such a name read some other way" {
+  check_refused(
+    each(
+      "The man who rides his horse runs 60 miles an hour",
+      "The top of it's hat is 7 feet high",
+      "How tall is the cowboy in his saddle",
+      "How tall is my horse in tops of his hat",
+    ),
+    who,
+  )
+}
+
+test "a measure or a count in front of \"his\" is no part of the name" {
+  line = each(
+    "The height of his hat is 2 feet",
+    "Two of his horses weigh a ton",
+    "I weigh as much as two of his horses",
+    "I am twice the height of his hat",
+    "What is the height of his hat",
+  )
+
+  expect outcome(line) == outcome(line.replace("his", "my horse's"))
+}
+
+expect outcome("How much do two of his horses weigh")[0][0].starts_with("I can't work that out")
+expect is_understood(each("I am twice as tall as him", "I weigh half of it"))
+
+test "a line with more wrong than a pronoun is told that first" {
+  (said, answer) = each(
+    ("Listen, his hat is 3 feet tall", trimmings),
+    ("I am as tall as a barn and his hat is 3 feet tall", missed),
+    ("My dog is twice his size", missed),
+    ("The height of his hat weighs 3 tons", which),
+  )
+
+  check_refused(said, answer)
+}
