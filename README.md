@@ -47,6 +47,8 @@ It reads by a few simple rules, and no rule can read all English.
   "stacked" or "piled" after what's counted, alone or with "up" or "on top of each other".
 - A name can't run across a comma, or hold "I" or "I've" among other words. Alone, "mine", "yours",
   "this", "that" and "himself" name nothing.
+- A name can't hold his, her, its, their, him, it or them after its first word, as "the top of his
+  hat" does. "The height of his hat" and "two of his horses" are fine.
 - A denial, with "not", "cannot" or a word ending in "n't", isn't a boast. Nor is "can my horse
   run 30 mph".
 - The gap in "is … tall" and its like has to begin with a number, "a" or "an".

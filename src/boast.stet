@@ -31,6 +31,13 @@ pub data Equation { left: Quantity, ratio: Fraction, right: Quantity? }
 
 pub fn Boast.measure(self) -> Measure { @predicate.measure() }
 
+pub fn Boast.things(self) -> List<Thing> {
+  match @predicate {
+    :compared(_, _, other) | :rated(_, _, other) | :covers(_, other, _) => [@subject, other]
+    :measured(_) => [@subject]
+  }
+}
+
 pub fn Predicate.measure(self) -> Measure {
   match self {
     :compared(measure, _, _) => measure

@@ -33,7 +33,7 @@ const frames = """
     Bill's still * is * 9 feet tall
     The height of my still * is * 9 feet
     My darlin' * weighs * a ton
-    A friend of his * weighs * a ton
+    A friend of mine * weighs * a ton
     Well, I reckon he * weighs * a ton
     I'm * 6 feet tall
     How tall * is * my horse
@@ -675,6 +675,7 @@ test "nor is such a name read some other way" {
   check_refused(
     each(
       "The man who rides his horse runs 60 miles an hour",
+      "A friend of his still weighs a ton",
       "The top of it's hat is 7 feet high",
       "How tall is the cowboy in his saddle",
       "How tall is my horse in tops of his hat",

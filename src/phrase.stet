@@ -67,6 +67,20 @@ pub fn read_kind(words: [Word]) -> Thing {
   if starts_with_size(words) { kind.with_size() } else { kind }
 }
 
+// The "an" that counting puts before the "it" of "half of it" is no part of the name.
+pub fn name_of(thing: Thing) -> List<Word> {
+  words.split(if pronouns.split('|').has(thing.key) { thing.key } else { thing.name })
+}
+
+// True of "the top of his hat", which would be one thing whoever was meant.
+pub fn hides_pronoun(name: [Word]) -> Bool {
+  rest = name.slice(1, name.size) else return false
+  rest.any(word => {
+    bare = thing.owner_in(word.lower) else word.lower
+    bare is "his" | "her" | "its" | "their" | "him" | "it" | "them"
+  })
+}
+
 // Says whether a name, less its article, begins with a number and a unit: "100-foot pine", or
 // "thousand pound bull".
 fn starts_with_size(name: [Word]) -> Bool {

@@ -26,6 +26,31 @@ const openers = "well|why|now|and|but|so|oh|okay|ok|howdy|heck|shoot|shucks|actu
 
 // `topic` is what "he" or "its" refers to.
 pub fn read(line: Str, topic: Thing?) -> Request fails Confusion {
+  asked = read_request(line, topic)
+
+  // This waits until the verb is settled. Otherwise "the man who rides his horse runs 9 miles an
+  // hour" would be read again, around "rides".
+  if asked.names().any(name => phrase.hides_pronoun(name)) { fail Confusion.who }
+  asked
+}
+
+fn Request.names(self) -> List<List<Word>> {
+  match self {
+    :boast(boast) => boast.things().map(thing => phrase.name_of(thing))
+    :ask(quantity, :thing(other)) => [uncounted(quantity.thing), uncounted(other)]
+    :ask(quantity, _) => [uncounted(quantity.thing)]
+    else => []
+  }
+}
+
+// A question counts nothing, so there "two of his horses" has been read as one name.
+fn uncounted(thing: Thing) -> List<Word> {
+  name = phrase.name_of(thing)
+  count = (number.read(name) catch _ { none }) else return name
+  copy skip(count.rest, "of")
+}
+
+fn read_request(line: Str, topic: Thing?) -> Request fails Confusion {
   all = words.split(line)
   if is_just(all, "bye|goodbye|good night|goodnight|so long|adios|quit|exit") { return :quit }
   if is_just(all, "help") or line.trim() == "?" { return :help }
