@@ -265,3 +265,35 @@ test "two men's hats aren't yodeled as one" {
       So Sam's hat's paint job must take 40 minutes!
       """)
 }
+
+test "his saddle is the horse's, and not the mule's" {
+  check_transcript("""
+      > My mule weighs 3 tons.
+        ~ They tried to weigh your mule on the stockyard's new scale,
+        ~ And the needle came down by the Oregon Trail.
+      #1 You say your mule weighs 3 tons.
+      Hauling that much around is tiring work.
+      #2 I say your mule's siesta takes 1 minute for every 10 pounds of your mule's weight.
+      So your mule's siesta must take 10 hours!
+      > My horse weighs ten times as much as his saddle.
+        ~ They rested your horse on the plain for a spell,
+        ~ And that's how the county came into a well.
+      #3 You say your horse weighs 10 times as much as your horse's saddle.
+      Not bad, for someone with no antlers.
+      #4 I say my granddaddy weighs 6 times as much as your horse.
+      So my granddaddy must weigh 60 times as much as your horse's saddle!
+      > His saddle weighs 40 pounds.
+        ~ We ferried your horse's saddle on the Rio one day,
+        ~ And the river got up and moved out of the way.
+      #5 You say your horse's saddle weighs 40 pounds.
+      So your mule must weigh 150 times as much as your horse's saddle!
+      So your horse must weigh 400 pounds!
+      > My horse weighs 1,000 pounds.
+      Yodel-ay-ee-WHOA! Those figures don't agree.
+        Yodel-ay!   #3 You say your horse weighs 10 times as much as your horse's saddle.
+        Odel-ee!    #5 You say your horse's saddle weighs 40 pounds.
+      So your horse must weigh 400 pounds!
+        But-ee-hoo! #6 You say your horse weighs 1,000 pounds.
+      Which part was stretched? Say 3, 5 or 6.
+      """)
+}
