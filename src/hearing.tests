@@ -709,3 +709,109 @@ test "a line with more wrong than a pronoun is told that first" {
 
   check_refused(said, answer)
 }
+
+// Each has a star for an owner.
+const owned_places = """
+    weighs ten times as much as * saddle
+    stands 3 times taller than * hat's brim
+    is half the height of * hat
+    is twice * hat's weight
+    weighs as much as two of * boots
+    weighs half * saddle
+    climbs * tree in 2 minutes
+    covers twice * height in a second
+    takes an hour for every ton of * saddle
+    weighs a ton for every foot of * height
+    """
+
+// Expects the same game whether the star is a pronoun or the owner's name.
+fn check_owner(line: Str, owner: Str) {
+  expect is_understood(line.replace("*", owner))
+  named = outcome(line.replace("*", owner))
+  for pronoun in ["his", "her", "its", "Their"] {
+    expect outcome(line.replace("*", pronoun)) == named
+  }
+}
+
+test "after the verb, \"his\" is as good as naming the subject, up to its first owner" {
+  (subject, owner) = each(
+    ("Bill", "Bill's"),
+    ("Well, I reckon Bill really", "Bill's"),
+    ("My mule", "my mule's"),
+    ("Your aunt", "your aunt's"),
+    ("My mules", "my mules'"),
+    ("The jackalope", "your"),
+    ("Bill's belt", "Bill's"),
+    ("My mule's left ear's tip", "my mule's"),
+    ("The cowboys' wagon", "the cowboys'"),
+    ("The jackalope's ear", "your"),
+    ("A thousand pound bull's horn", "a thousand pound bull's"),
+  )
+
+  for place in owned_places.lines() {
+    // After "half", "a thousand" is part of the count.
+    check_owner("{subject} {place.replace("half *", "half of *")}", owner)
+  }
+}
+
+test "so it is where the subject is counted, or its measure is named" {
+  (line, owner) = each(
+    ("Ten cows weigh as much as * barn", "a cow's"),
+    ("Two of Bill's mules weigh as much as * barn", "Bill's"),
+    ("Bill's height is twice * hat's height", "Bill's"),
+    ("Twice Bill's belt's height is the height of * hat", "Bill's"),
+    ("The weight of Bill's belt is half * weight", "Bill's"),
+    ("A barn's shadow is 3 times * height", "a barn's"),
+    ("A two ton bull's shadow is 3 times * height", "a two ton bull's"),
+  )
+
+  check_owner(line, owner)
+}
+
+test "it's the last boast's subject after \"I\", \"you\" or another pronoun" {
+  subject = each("I", "You", "He", "His belt", "Her mule's ear")
+  for place in owned_places.lines() { check_owner("{subject} {place}", "my horse's") }
+}
+
+test "so it is after their measures, and where a thing would be compared with itself" {
+  line = each(
+    "My height is twice * hat's height",
+    "The height of his belt is twice the height of * hat",
+    "Two of his mules weigh as much as * barn",
+    "My dog is twice * height",
+    "My dog's weight is * weight",
+    "Bill's hat is twice as tall as * hat",
+    "My dog is 2 feet tall for every foot of * height",
+  )
+
+  check_owner(line, "my horse's")
+}
+
+test "a lone pronoun is still the last boast's subject" {
+  line = each("Bill's belt is twice as tall as *", "Bill climbs * in 2 minutes")
+  expect outcome(line.replace("*", each("him", "her", "it", "them")))
+    == outcome(line.replace("*", "my horse"))
+}
+
+test "a pronoun stands for all of the last boast's subject, and not its first owner" {
+  expect is_disputed([
+    "Bill's horse's saddle weighs a ton",
+    "Bill's horse's hat weighs a ton",
+    "Bill's horse weighs a ton",
+    "{each("He", "His hat")} weighs twice as much as his saddle",
+  ])
+}
+
+test "a first boast is asked for a name only if it needs an earlier subject" {
+  (said, answer) = each(
+    ("Bill is twice as tall as his hat", "#1 You say Bill is twice as tall as Bill's hat."),
+    ("Listen, Bill is twice as tall as his hat", trimmings),
+    ("Bill is twice his height", who),
+    ("Bill is twice as tall as her", who),
+    ("I am twice as tall as his hat", who),
+    ("His belt is twice as tall as his hat", who),
+  )
+
+  var game = Game(1)
+  expect game.respond(said).has(answer)
+}

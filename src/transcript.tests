@@ -297,3 +297,55 @@ test "his saddle is the horse's, and not the mule's" {
       Which part was stretched? Say 3, 5 or 6.
       """)
 }
+
+test "\"his\" is the last boast's subject where it can't be this one's" {
+  check_transcript("""
+      > Sam is 6 feet tall.
+        ~ I looked up at Sam from down on the flat,
+        ~ Leaned back a mite farther, and off came my hat.
+      #1 You say Sam is 6 feet tall.
+      I pity whoever has to paint that.
+      #2 I say Sam's paint job takes 1 hour for every 3 feet of Sam's height.
+      So Sam's paint job must take 2 hours!
+      > His hat is twice as tall as his boots.
+        ~ There's snow up on Sam's hat the whole of July,
+        ~ And a line of tired eagles that couldn't get by.
+      #3 You say Sam's hat is twice as tall as Sam's boots.
+      Not bad, for someone with no antlers.
+      #4 I say my granddaddy is 6 times as tall as Sam's hat.
+      So my granddaddy must be 12 times as tall as Sam's boots!
+      > Sam weighs 200 pounds.
+        ~ They tried to weigh Sam on the stockyard's new scale,
+        ~ And the needle came down by the Oregon Trail.
+      #5 You say Sam weighs 200 pounds.
+      Keep that out of the creek.
+      #6 I say Sam's splash is 1 foot tall for every 20 pounds of Sam's weight.
+      So Sam's splash must be 10 feet tall!
+      > I am twice as tall as his hat.
+        ~ I climbed up on you one late afternoon,
+        ~ And got both my antlers hung up on the moon.
+      #7 You say you are twice as tall as Sam's hat.
+      So you must be 4 times as tall as Sam's boots!
+      > Sam runs 10 mph.
+        ~ I raced against Sam from here to Cheyenne,
+        ~ And my shadow gave up and went home again.
+      #8 You say Sam goes 10 miles an hour.
+      That explains all the dust around here.
+      #9 I say Sam's dust cloud is 10 feet tall for every mile an hour of Sam's speed.
+      So Sam's dust cloud must be 100 feet tall!
+      > My dog is twice his height.
+        ~ I looked up at your dog from down on the flat,
+        ~ Leaned back a mite farther, and off came my hat.
+      #10 You say your dog is twice as tall as Sam.
+      So your dog must be 12 feet tall!
+      Think how far breakfast has to travel.
+      #11 I say your dog's breakfast takes 1 minute for every 2 feet of your dog's height.
+      So your dog's breakfast must take 6 minutes!
+      > My cat is half as tall as him.
+        ~ I hunted for your cat till the summer was over,
+        ~ And never once thought to look under the clover.
+      #12 You say your cat is half as tall as your dog.
+      So your cat must be as tall as Sam!
+      So your cat must be 6 feet tall!
+      """)
+}
