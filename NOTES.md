@@ -3,7 +3,6 @@
 ## Open questions
 - The spec wants a horse's height to say how long its breakfast takes, and also that measures are never confused. A height alone can't give a time, so the jackalope first boasts a rate with units on both sides ("1 minute for every 2 feet of your horse's height"). That boast is numbered, and can be called stretched like any other. Is that the link that was meant?
 - The spec doesn't say whether a tale outlives the program. It doesn't: nothing is saved.
-- In "Bill is twice as tall as his hat", whose hat is it? Today it belongs to the subject of the boast before, which suits "My dog is as tall as his knee". It could be the subject of the same line.
 - Words that aren't known go into a name, as README.md says. That takes in "no longer weighs", "runs up to 60 miles an hour", "a barn's heights", and a second sentence after a full stop. Should any of those be refused? Stopping at a full stop would also refuse "Mr. Smith".
 - Should a speed be told in any pair of units? Today the jackalope has five, and says so.
 
@@ -17,10 +16,13 @@
 7. A boast stands until I say that it was stretched.
 8. A word that's passed over changes nothing: the answer is the same as without it.
 9. A line that isn't understood records nothing and uses no number.
+10. A boast with "his" or its like is refused, or is answered just as it would be with the owner named.
 
 ## Other rules
 - "A barn", "the barn", "that barn" and "barns" are one thing, whatever the capitals, and a plural means each one. "My barn" is another thing.
-- "He", "it" and "his" refer to the subject of the player's last boast, even if it was refused.
+- The last boast's subject, which "he" or "it" refers to, is that of the player's last boast even if it was refused. It's meant whole: after a boast about Bill's horse, "he weighs as much as his saddle" is about that horse's saddle.
+- Only the same measure of the same thing is "compared with itself". So in "my cat covers twice his height in a second", or in a rate, the height is the cat's own.
+- "The jackalope" isn't "you" to the rule for "his": in "the jackalope is twice as tall as his ears", the ears are the jackalope's.
 - Stray words are passed over in questions too, except at the start of a name that has no article ("how fast is still water"). "Still" is a noun after an article, an owner, a number, "this" or "that".
 - A question's names are held to the same rules as a boast's. A line that looks like two boasts ("…, and my dog …") gets "My ears missed that", even if it has a comma or an "I".
 - A pronoun inside a name gets "Who's that?" only if nothing else is wrong with the line. So does one that begins the words after a question's last "in" ("how tall is the cowboy in his saddle").

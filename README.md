@@ -47,6 +47,10 @@ It reads by a few simple rules, and no rule can read all English.
   "stacked" or "piled" after what's counted, alone or with "up" or "on top of each other".
 - A name can't run across a comma, or hold "I" or "I've" among other words. Alone, "mine", "yours",
   "this", "that" and "himself" name nothing.
+- After a boast's verb, "his", "her", "its" or "their" before a word means that line's subject, up to
+  its first owner: Bill, in "Bill's belt is half as tall as his hat". It means the last boast's
+  subject where this line's subject is "I" or "you", begins with such a word, or would be compared
+  with itself ("my dog is twice his height"). So does any other pronoun, such as a lone "him".
 - A name can't hold his, her, its, their, him, it or them after its first word, as "the top of his
   hat" does. "The height of his hat" and "two of his horses" are fine.
 - A denial, with "not", "cannot" or a word ending in "n't", isn't a boast. Nor is "can my horse
@@ -63,7 +67,11 @@ It reads by a few simple rules, and no rule can read all English.
 3 tons" is about "your old", and "as tall as a salt flat" is about "a salt". So read the "You say" line,
 which shows what was recorded, and `forget` it if it's wrong.
 
-A few slips don't show there. A unit or a number that isn't known ("3 *decades*", "a *quadrillion*
+The rule for "his" goes by position, and not by sense. "My dog is as tall as his knee" is about the
+dog's knee, whoever came before, and "Bill's horse weighs as much as its saddle" is about Bill's
+saddle. To mean another owner, name it.
+
+A few slips don't show at all. A unit or a number that isn't known ("3 *decades*", "a *quadrillion*
 barns") makes a thing. So does an odd plural that src/noun.stet doesn't list. "The roof of a barn",
 "the roof of the barn" and "the barn's roof" are three things.
 

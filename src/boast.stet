@@ -90,6 +90,12 @@ pub fn Boast.says_nothing(self) -> Bool {
   ratio.is_one() and right is some(other) and other.is_same(left)
 }
 
+// True of "my horse is twice as tall as my horse".
+pub fn Boast.compares_with_itself(self) -> Bool {
+  Equation { left, right, .. } = @equation()
+  right is some(other) and other.is_same(left)
+}
+
 // True of "my dog is half as tall as a flea".
 pub fn Boast.is_of_smallness(self) -> Bool {
   @predicate is :compared(_, times, _) and times.is_below_one()

@@ -5,7 +5,7 @@ import ./fraction { Fraction }
 import ./measure { Amount, Measure, Unit }
 import ./number { NotPositive }
 import ./stray
-import ./thing { Thing }
+import ./thing { Thing, Topic }
 import ./words { Word, after, before, cut, has_comma, is_just, skip }
 
 // Why a line wasn't understood.
@@ -38,13 +38,15 @@ const joining_words =
 const vague_numbers = "several|many|some|a few|few|a lot|lots|no|dozens|hundreds|thousands|millions|a zillion|a gazillion|umpteen|about|almost|nearly|over|at least"
 const question_words = "what|what's|who|which|where|when|does|do|did|if|suppose"
 const pronouns = "he|she|it|they|him|her|them|his|its|their"
+pub const possessives = "his|her|its|their"
 const pointers = "mine|yours|this|that|himself|herself|itself|themselves"
 const determiners = "a|an|the|that|my|our|your|his|her|its|their|me|you|him|them"
 
 // A measure of a thing is no thing, so "my horse's weight" is refused here. Otherwise it could be
 // given a height.
-pub fn read_thing(words: [Word], topic: Thing?) -> Thing {
-  if topic is none and after(words, pronouns) is not none { fail Confusion.who }
+pub fn read_thing(words: [Word], topic: Topic) -> Thing {
+  meant = if after(words, possessives) is some([_, ..]) { topic.his } else { topic.him }
+  if meant is none and after(words, pronouns) is not none { fail Confusion.who }
   if is_just(words, pointers) { fail Confusion.who }
   named = Thing.named(name_words(words), topic) else fail Confusion.unclear
   if read_measure_of(words) is not none or split_owner(words) is not none {
@@ -55,7 +57,7 @@ pub fn read_thing(words: [Word], topic: Thing?) -> Thing {
 }
 
 // Reads a thing whose measure is wanted. The name may repeat that measure, but not give another.
-pub fn read_thing_for(measure: Measure, words: [Word], topic: Thing?) -> Thing {
+pub fn read_thing_for(measure: Measure, words: [Word], topic: Topic) -> Thing {
   quantity = read_quantity(words, topic) else return read_thing(words, topic)
   if quantity.measure != measure { fail Confusion.which_measure }
   quantity.thing
@@ -107,12 +109,16 @@ pub fn after_size(words: [Word]) -> [Word]? {
 }
 
 // Reads "the height of my horse" or "my horse's height".
-pub fn read_quantity(words: [Word], topic: Thing?) -> Quantity? {
+pub fn read_quantity(words: [Word], topic: Topic) -> Quantity? {
   if read_measure_of(words) is some((measure, name)) {
     return Quantity { thing: read_thing(name, topic), measure }
   }
 
   (owner, measure) = try split_owner(words)
+  if after(words, possessives) is some([_]) {
+    return Quantity { thing: topic.his else fail Confusion.who, measure }
+  }
+
   Quantity { thing: read_thing(owner, topic), measure }
 }
 
@@ -128,7 +134,7 @@ fn split_owner(said: [Word]) -> (List<Word>, Measure)? {
   var owner = copy said[..said.size - 1]
   if is_just(owner, "my|our") { return (words.split("me"), measure) }
   if is_just(owner, "your") { return (words.split("you"), measure) }
-  if is_just(owner, "his|her|its|their") { return (words.split("it"), measure) }
+  if is_just(owner, possessives) { return (owner, measure) }
   edit last = owner.last() else return none
   bare = try thing.owner_in(last.said)
   last = Word { ..last, said: bare, lower: unicode.lower(bare) }
@@ -173,7 +179,7 @@ fn turned_around(words: [Word]) -> List<Text> {
   turned
 }
 
-pub fn read_standard(words: [Word], topic: Thing?) -> Standard {
+pub fn read_standard(words: [Word], topic: Topic) -> Standard {
   unstacked = stray.without_stacking(words)
   plain =
     stray.without_stacking(before(unstacked, "put together|end to end|combined") else unstacked)
@@ -200,7 +206,7 @@ fn has_amount(words: [Word]) -> Bool {
 }
 
 // Reads "my horse", "three barns", "half a barn" or "two of my horses".
-pub fn read_things(words: [Word], topic: Thing?) -> (Fraction, Thing) {
+pub fn read_things(words: [Word], topic: Topic) -> (Fraction, Thing) {
   if after_size(words) is not none { return (Fraction(1), read_thing(words, topic)) }
   count = number.read(words) else return (Fraction(1), read_thing(words, topic))
   rest = skip(count.rest, "of|times")

@@ -1,5 +1,5 @@
 fn standard(text: Str) -> Text {
-  match read_standard(words.split(text), none) {
+  match read_standard(words.split(text), Topic(none)) {
     :amount(amount) => "{amount}"
     :things(count, thing) => "{count} × {thing.name}"
   }

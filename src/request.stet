@@ -5,7 +5,7 @@ import ./number
 import ./phrase { Confusion }
 import ./sentence { Adjective, Verb }
 import ./stray
-import ./thing { Thing }
+import ./thing { Thing, Topic }
 import ./words { Word, after, before, cut, is_just, skip }
 
 pub type Request =
@@ -24,9 +24,8 @@ pub type Scale = anything | unit(Unit) | thing(Thing)
 
 const openers = "well|why|now|and|but|so|oh|okay|ok|howdy|heck|shoot|shucks|actually|i reckon|i swear|i say|i tell you|that"
 
-// `topic` is what "he" or "its" refers to.
-pub fn read(line: Str, topic: Thing?) -> Request fails Confusion {
-  asked = read_request(line, topic)
+pub fn read(line: Str, last_subject: Thing?) -> Request fails Confusion {
+  asked = read_request(line, Topic(last_subject))
 
   // This waits until the verb is settled. Otherwise "the man who rides his horse runs 9 miles an
   // hour" would be read again, around "rides".
@@ -50,7 +49,7 @@ fn uncounted(thing: Thing) -> List<Word> {
   copy skip(count.rest, "of")
 }
 
-fn read_request(line: Str, topic: Thing?) -> Request fails Confusion {
+fn read_request(line: Str, topic: Topic) -> Request fails Confusion {
   all = words.split(line)
   if is_just(all, "bye|goodbye|good night|goodnight|so long|adios|quit|exit") { return :quit }
   if is_just(all, "help") or line.trim() == "?" { return :help }
@@ -105,7 +104,7 @@ fn asks_or_points(words: [Word], start: Int) -> Bool {
 }
 
 // Reads what follows "how": "tall is my horse", or "much does my horse weigh in cows".
-fn read_question(words: [Word], topic: Thing?) -> Request {
+fn read_question(words: [Word], topic: Topic) -> Request {
   first = words.first() else fail Confusion.unclear
   adjective = Adjective.from_name(first.lower) else fail Confusion.which_measure
   (asked, scale, named) = split_scale(stray.trim_start(words[1..]), topic)
@@ -132,7 +131,7 @@ fn split_verb(words: [Word]) -> (Verb, [Word])? {
 
 // A name may have an "in" of its own, as "the man in the moon" does. A scale has no article.
 // The measure is the one that the scale names, as in "next to my horse's height".
-fn split_scale(words: [Word], topic: Thing?) -> ([Word], Scale, Measure?) {
+fn split_scale(words: [Word], topic: Topic) -> ([Word], Scale, Measure?) {
   if cut(words, "next to|compared to|compared with|beside") is some((asked, other)) {
     quantity = phrase.read_quantity(other, topic)
       else return (asked, :thing(phrase.read_thing(other, topic)), none)

@@ -5,7 +5,7 @@ import ./measure { Amount, Measure }
 import ./number { NotPositive, Reading }
 import ./phrase { Confusion, Standard, read_amount, read_standard, read_thing, read_things }
 import ./stray
-import ./thing { Thing }
+import ./thing { Thing, Topic }
 import ./words { Word, after, before, cut, is_just, skip }
 
 // Each form is listed without its final s.
@@ -60,9 +60,9 @@ pub fn starts_with_verb(words: [Word]) -> Bool {
   rest.first() is some(word) and verb_of(word) is not none
 }
 
-// `topic` is what "he" or "its" refers to. Any word that could be the verb is tried, since the
-// first may be part of a name, as in "the cattle run takes a week".
-pub fn read_boast(words: [Word], topic: Thing?) -> Boast fails Confusion {
+// Any word that could be the verb is tried, since the first may be part of a name, as in "the
+// cattle run takes a week".
+pub fn read_boast(words: [Word], topic: Topic) -> Boast fails Confusion {
   if words.any(word => word.lower == "cannot" or word.lower.ends_with("n't")) {
     fail Confusion.unclear
   }
@@ -110,7 +110,7 @@ fn says_more(words: [Word], verb_at: Int) -> Bool {
     or cut(words[verb_at + 1..], "not|never|is|are|was|were|stands|weighs|takes|lasts") is not none
 }
 
-fn read_around(words: [Word], at: Int, verb: Verb, topic: Thing?) -> Boast {
+fn read_around(words: [Word], at: Int, verb: Verb, topic: Topic) -> Boast {
   rest = skip(stray.trim_start(words[at + 1..]), "exactly|every bit")
   opening = stray.trim_end(words[..at])
 
@@ -126,22 +126,45 @@ fn read_around(words: [Word], at: Int, verb: Verb, topic: Thing?) -> Boast {
       and read_named_measure(subject_words, topic) is some(Side { named: some(measure), .. }) {
     measuring =
       Verb.all.first_where(each => each.measure == measure) else panic("each measure has a verb")
-    return boast_about(subject_words, read_predicate(measuring, rest, topic), topic)
+    return read_clause(subject_words, measuring, rest, topic)
   }
-
-  predicate = read_predicate(verb, rest, topic)
-  var subject = copy subject_words
-  if subject.is_empty() { fail Confusion.unclear }
 
   // "Barns" in "Barns are tall" only has its capital because it comes first.
+  var subject = copy subject_words
   if is_just(words[at..=at], "are|were|stand|weigh|go|run|last|take") and before_modal is none {
-    subject[0].said = subject[0].lower
+    if edit subject.first() is some(first) { first.said = first.lower }
   }
 
-  boast_about(subject, predicate, topic)
+  read_clause(subject, verb, rest, topic)
 }
 
-fn boast_about(subject: [Word], predicate: Predicate, topic: Thing?) -> Boast {
+// After the verb, "his" is the subject's if it can be, and otherwise the last boast's subject's.
+fn read_clause(subject: [Word], verb: Verb, rest: [Word], topic: Topic) -> Boast {
+  if cut(rest, phrase.possessives) is not none {
+    // A subject that can't be read is refused by boast_about. Until then anyone may stand in for
+    // it, so that the player isn't asked who "his" is instead.
+    his = read_owner(subject, topic) catch _ { thing.player }
+    boast = boast_about(subject, read_predicate(verb, rest, Topic { ..topic, his }), topic)
+    if not boast.compares_with_itself() { return boast }
+  }
+
+  boast_about(subject, read_predicate(verb, rest, topic), topic)
+}
+
+// Returns who "his" is after this subject.
+fn read_owner(subject: [Word], topic: Topic) -> Thing? {
+  named = match read_named_measure(subject, topic)?.standard {
+    some(:things(_, measured)) => measured
+    else => read_things(subject, topic).1
+  }
+
+  if named.first_owner is some(owner) { return owner.value }
+  is_i_or_you =
+    named.person is :player | :jackalope and cut(subject, "jackalope|jackalope's") is none
+  if is_i_or_you { topic.his } else { named }
+}
+
+fn boast_about(subject: [Word], predicate: Predicate, topic: Topic) -> Boast {
   // A ton of hay may be given a height, but not a weight.
   if read_amount(subject) is some(reading) and reading.is_whole() {
     is_own_measure = reading.amount.unit.measure == predicate.measure()
@@ -156,13 +179,13 @@ fn boast_about(subject: [Word], predicate: Predicate, topic: Thing?) -> Boast {
   boast.with_ratio(boast.equation().ratio.over(count))
 }
 
-fn read_subject(measure: Measure, words: [Word], topic: Thing?) -> (Fraction, Thing) {
+fn read_subject(measure: Measure, words: [Word], topic: Topic) -> (Fraction, Thing) {
   side = read_named_measure(words, topic) else return read_things(words, topic)
   :things(count, thing) = side.standard_for(measure) else fail Confusion.unit_as_thing
   (count, thing)
 }
 
-fn read_predicate(verb: Verb, said: [Word], topic: Thing?) -> Predicate {
+fn read_predicate(verb: Verb, said: [Word], topic: Topic) -> Predicate {
   may_have_at = verb is :go and after(said, "at least") is none
   words = if may_have_at { skip(said, "at a speed of|at") } else { said }
   if cut(words, "for every|for each") is some((amount, basis)) {
@@ -199,7 +222,7 @@ fn starts_with_figure(words: [Word]) -> Bool {
 }
 
 // Reads "twice as tall as …", "3 times slower than …" or "half the weight of …".
-fn read_comparison(verb: Verb, words: [Word], topic: Thing?) -> Predicate? {
+fn read_comparison(verb: Verb, words: [Word], topic: Topic) -> Predicate? {
   multiple = read_multiple(words)
   (times, rest) = if multiple is some(found) {
     (found.value, found.rest)
@@ -243,12 +266,12 @@ fn Side.standard_for(self, measure: Measure) -> Standard {
   @standard
 }
 
-fn read_side(words: [Word], topic: Thing?) -> Side {
+fn read_side(words: [Word], topic: Topic) -> Side {
   read_named_measure(words, topic) else Side { standard: read_standard(words, topic), named: none }
 }
 
 // Reads "my horse's height" or "twice the height of three barns".
-fn read_named_measure(words: [Word], topic: Thing?) -> Side? {
+fn read_named_measure(words: [Word], topic: Topic) -> Side? {
   multiple = if phrase.is_like_quarter_horse(words) { none } else { read_multiple(words) }
   (times, rest) = if multiple is some(found) {
     (found.value, found.rest)
@@ -267,7 +290,7 @@ fn read_named_measure(words: [Word], topic: Thing?) -> Side? {
 }
 
 // Reads "the height of three barns" or "my horse's height".
-fn read_quantities(words: [Word], topic: Thing?) -> (Measure, Standard)? {
+fn read_quantities(words: [Word], topic: Topic) -> (Measure, Standard)? {
   if phrase.read_measure_of(words) is some((measure, other)) {
     // In "the height of a ton of hay", the hay is a thing.
     if read_amount(other) is some(size)
@@ -293,7 +316,7 @@ fn read_multiple(words: [Word]) -> Reading? {
 }
 
 // Reads "60 miles an hour" or "three barns in a minute".
-fn read_pace(words: [Word], topic: Thing?) -> Predicate {
+fn read_pace(words: [Word], topic: Topic) -> Predicate {
   if read_amount(words) is some(speed) and speed.rest.is_empty() {
     return predicate_for(:speed, Fraction(1), :amount(speed.amount))
   }
@@ -320,7 +343,7 @@ fn split_span(words: [Word]) -> ([Word], Amount)? {
 }
 
 // Reads the two sides of "1 minute for every 2 feet of my horse's height".
-fn read_rate(verb: Verb, amount_words: [Word], basis: [Word], topic: Thing?) -> Predicate {
+fn read_rate(verb: Verb, amount_words: [Word], basis: [Word], topic: Topic) -> Predicate {
   :measured(amount) = read_predicate(verb, amount_words, topic) else fail Confusion.unclear
   counted = words.split("one") + copy basis  // "Every foot" is every one foot.
   per = read_amount(basis) else read_amount(counted) else fail Confusion.unclear

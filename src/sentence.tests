@@ -1,6 +1,9 @@
 import ./measure { Unit }
 
-fn boast_in(text: Str) -> Boast { read_boast(words.split(text), thing.player.owning(["mule"])) }
+fn boast_in(text: Str) -> Boast {
+  read_boast(words.split(text), Topic(thing.player.owning(["mule"])))
+}
+
 fn heard(text: Str) -> Text { boast_in(text).stated() }
 
 test "understands the ways to put a boast" {
@@ -100,7 +103,7 @@ type Part = Int where 1 <= it <= 5000
 data Count { top: Part, bottom: Part }
 type Shape = compared(Measure) | measured(Unit) | rated(Unit, Unit) | covers
 
-fn Name.thing(self) -> Thing { read_thing(words.split(@said), none) }
+fn Name.thing(self) -> Thing { read_thing(words.split(@said), Topic(none)) }
 
 // Turns the jackalope's words into the player's.
 fn said_back(text: Str) -> Text {

@@ -8,21 +8,29 @@ pub type Person = singular | plural | player | jackalope
 // Two names for one thing have the same `key`. The name is in the jackalope's words, so the
 // player's "my horse" is "your horse". A kind of thing can be counted, and so has a `plural`.
 // A key's parts are set off by tabs, which no word contains. `has_size` is true of "a 100 foot
-// pine".
+// pine". `first_owner` is Bill for "Bill's belt's buckle", and none for "my horse".
 pub data Thing {
   key: Text,
   name: Text,
   person: Person = :singular,
   plural: Text? = none,
   has_size: Bool = false,
+  first_owner: Frozen<Thing>? = none,
+}
+
+// Who is meant by a pronoun that stands alone, and by one like "his" before a word.
+pub data Topic { him: Thing?, his: Thing? }
+
+pub fn Topic.new(last_subject: Thing?) -> Topic {
+  meant = last_subject.map(thing => thing.as_one_part())
+  Topic { him: meant, his: meant }
 }
 
 pub const player = Thing { key: "\tplayer", name: "you", person: :player }
 pub const jackalope = Thing { key: "\tjackalope", name: "I", person: :jackalope }
 
 // Makes a thing from the words that the player used, such as "my horse" or "a bale of hay".
-// `topic` is what "he" or "its" refers to.
-pub fn Thing.named(words: [Text], topic: Thing? = none) -> Thing? {
+pub fn Thing.named(words: [Text], topic: Topic = Topic(none)) -> Thing? {
   parts = split_at_owners(words)
   var thing = try first_part(try parts.first(), topic)
   for owned in parts[1..] { thing = thing.owning(owned) }
@@ -48,23 +56,23 @@ pub fn owner_in(word: Str) -> Str? {
   if owner.is_empty() { none } else { owner }
 }
 
-fn first_part(words: [Text], topic: Thing?) -> Thing? {
+fn first_part(words: [Text], topic: Topic) -> Thing? {
   rest = try words.slice(1, words.size)
   first = unicode.lower(words[0])
   if rest.is_empty() {
     match first[..] {
       "i" | "me" | "myself" => return player
       "you" | "yourself" | "jackalope" => return jackalope
-      "he" | "she" | "it" | "they" | "him" | "her" | "them" => return topic
+      "he" | "she" | "it" | "they" | "him" | "her" | "them" => return topic.him
       "a" | "an" | "the" | "that" | "my" | "our" | "your" | "his" | "its" | "their" => return none
       else => {}
     }
   }
 
   match first[..] {
-    "my" | "our" => player.owning(rest)
-    "your" => jackalope.owning(rest)
-    "his" | "her" | "its" | "their" => (try topic).owning(rest)
+    "my" | "our" => player.owning(rest).as_one_part()
+    "your" => jackalope.owning(rest).as_one_part()
+    "his" | "her" | "its" | "their" => (try topic.his).owning(rest)
     "a" | "an" => Thing { ..Thing.counted(rest), name: "{first} {rest.join(" ")}" }
     "the" | "that" if key_of(rest) == "jackalope" => jackalope
     "the" | "that" => Thing {
@@ -97,12 +105,19 @@ pub fn Thing.owning(self, words: [Text]) -> Thing {
   require not words.is_empty()
 
   name = "{@possessive()} {words.join(" ")}"
-  Thing { key: "{@key}\t{key_of(words)}", name, person: person_of(words) }
+  first_owner = @first_owner else Frozen.of(self)
+  Thing { key: "{@key}\t{key_of(words)}", name, person: person_of(words), first_owner }
 }
+
+// "My horse" and "he" name no owner, whoever they belong to.
+fn Thing.as_one_part(self) -> Thing { Thing { ..self, first_owner: none } }
 
 // Marks a name that begins with a size. It loses its plural, since "5 100 foot pines" would
 // mislead.
-pub fn Thing.with_size(self) -> Thing { Thing { ..self, plural: none, has_size: true } }
+pub fn Thing.with_size(self) -> Thing {
+  first_owner = @first_owner.map(owner => Frozen.of(owner.with_size()))
+  Thing { ..self, plural: none, has_size: true, first_owner }
+}
 
 pub fn Thing.possessive(self) -> Text {
   match @person {

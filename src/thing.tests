@@ -35,8 +35,8 @@ expect Thing.named([]) is none and Thing.named(["the"]) is none
 
 test "a pronoun stands for the topic" {
   horse = named("my horse")
-  expect Thing.named(["He"], horse) == horse and Thing.named(["he"]) is none
-  expect Thing.named(["his", "ear's", "tip"], horse) == named("my horse's ear's tip")
+  expect Thing.named(["He"], Topic(horse)) == horse and Thing.named(["he"]) is none
+  expect Thing.named(["his", "ear's", "tip"], Topic(horse)) == named("my horse's ear's tip")
 }
 
 expect named(each("my old horse", "Bill's horses")).is_a("horse")
