@@ -44,7 +44,8 @@ Answer with a number. You may blame the jackalope's boasts as well as your own. 
 It reads by a few simple rules, and no rule can read all English.
 - Only, just, also, still, now, really, actually, sure, always, even and easily are passed over on
   either side of the verb, unless that leaves no name ("my still"). So is a final "too", and so is
-  "stacked" or "piled" after what's counted, alone or with "up" or "on top of each other".
+  "stacked" or "piled" after what's counted, alone or with "up" or "on top of each other", and "own"
+  after "his", "her", "its" or "their".
 - A name can't run across a comma, or hold "I" or "I've" among other words. Alone, "mine", "yours",
   "this", "that" and "himself" name nothing.
 - After a boast's verb, "his", "her", "its" or "their" before a word means that line's subject, up to

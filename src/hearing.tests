@@ -813,3 +813,16 @@ test "a first boast is asked for a name only if it needs an earlier subject" {
   var game = Game(1)
   expect game.respond(said).has(answer)
 }
+
+test "\"own\" after \"his\" or its like changes nothing" {
+  place = each(places.lines())
+  for owner in ["his", "her", "its", "Their"] {
+    for owned in ["", "hat", "height"] {
+      expect outcome(place.replace("*", "{owner} own {owned}"))
+        == outcome(place.replace("*", "{owner} {owned}"))
+    }
+  }
+}
+
+expect outcome("My own hat weighs a ton")[0].has("#3 You say your own hat weighs 1 ton.")
+expect outcome("I am as tall as her, own it")[0] == [trimmings]

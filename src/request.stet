@@ -50,7 +50,7 @@ fn uncounted(thing: Thing) -> List<Word> {
 }
 
 fn read_request(line: Str, topic: Topic) -> Request fails Confusion {
-  all = words.split(line)
+  all = stray.without_own(words.split(line))
   if is_just(all, "bye|goodbye|good night|goodnight|so long|adios|quit|exit") { return :quit }
   if is_just(all, "help") or line.trim() == "?" { return :help }
   if is_just(all, "why|how so|how come|prove it") { return :explain }

@@ -1,5 +1,6 @@
 // Passes over the words that add nothing to a boast, so that they don't end up in a name.
 import ./number
+import ./phrase
 import ./words { Word, after, before, is_just, skip }
 
 const adverbs = "only|just|also|still|now|really|actually|sure|always|even|easily"
@@ -34,6 +35,17 @@ pub fn without_too(words: [Word]) -> [Word] {
   var rest = words
   while before(rest, "too") is some(shorter) { rest = shorter }
   rest
+}
+
+// Drops the "own" in "his own hat".
+pub fn without_own(words: [Word]) -> List<Word> {
+  var kept = List<Word>()
+  for word in words {
+    is_own = word.lower == "own" and not word.follows_comma
+    if not is_own or before(kept, phrase.possessives) is none { kept.push(word) }
+  }
+
+  kept
 }
 
 // Drops the end of "three barns piled up".

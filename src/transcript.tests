@@ -349,3 +349,29 @@ test "\"his\" is the last boast's subject where it can't be this one's" {
       So your cat must be 6 feet tall!
       """)
 }
+
+test "his own hat is his hat" {
+  check_transcript("""
+      > Bill is twice as tall as his own hat.
+        ~ I looked up at Bill from down on the flat,
+        ~ Leaned back a mite farther, and off came my hat.
+      #1 You say Bill is twice as tall as Bill's hat.
+      Not bad, for someone with no antlers.
+      #2 I say my granddaddy is 6 times as tall as Bill.
+      So my granddaddy must be 12 times as tall as Bill's hat!
+      > Bill's belt is a third as tall as his hat.
+        ~ I hunted for Bill's belt till the summer was over,
+        ~ And never once thought to look under the clover.
+      #3 You say Bill's belt is 1/3 as tall as Bill's hat.
+      So Bill must be 6 times as tall as Bill's belt!
+      > How tall is Bill next to Bill's belt?
+      By my figures, Bill is 6 times as tall as Bill's belt.
+      > My cat climbs her tree in 2 minutes.
+        ~ I raced against your cat from here to Cheyenne,
+        ~ And my shadow gave up and went home again.
+      #4 You say your cat covers the height of your cat's tree in 2 minutes.
+      Not bad, for someone with no antlers.
+      #5 I say my aunt Hester goes 4 times as fast as your cat.
+      So my aunt Hester must cover 4 times the height of your cat's tree in 2 minutes!
+      """)
+}
