@@ -826,3 +826,7 @@ test "\"own\" after \"his\" or its like changes nothing" {
 
 expect outcome("My own hat weighs a ton")[0].has("#3 You say your own hat weighs 1 ton.")
 expect outcome("I am as tall as her, own it")[0] == [trimmings]
+
+test "there are no \"barns Honests\"" {
+  check_refused("My horse is as tall as three barns. Honest!", trimmings)
+}
