@@ -174,7 +174,8 @@ test "nothing is taken back without a number" {
 
 test "neither \"that one\" nor \"why #1\" says that #1 was stretched" {
   var game = disputed()
-  expect game.respond(each("That one.", "Why #1?")) == ["Which part was stretched? Say 1, 3 or 4."]
+  expect game.respond(each("That one.", "Why #1?", "Why? 1"))
+    == ["Which part was stretched? Say 1, 3 or 4."]
 }
 
 // Each has a star where a boast is named.

@@ -830,3 +830,52 @@ expect outcome("I am as tall as her, own it")[0] == [trimmings]
 test "there are no \"barns Honests\"" {
   check_refused("My horse is as tall as three barns. Honest!", trimmings)
 }
+
+test "the end of a sentence is answered as a comma would be, wherever it comes" {
+  parts = filled(each(frames.lines())).words().map(word => copy word)
+  for at in 1..parts.size {
+    line = "{parts[..at].join(" ")}* {parts[at..].join(" ")}"
+    with_comma = outcome(line.replace("*", ","))
+    for mark in [".", "!", "?", ";"] { expect outcome(line.replace("*", mark)) == with_comma }
+  }
+}
+
+test "wherever a name goes, it doesn't run across the end of a sentence" {
+  place = each(places.lines())
+  for name in [
+    "my mule. Honest",
+    "my mule... honest",
+    "my \"mule.\" Honest",
+    "my (mule)? Honest",
+    "Honest! My mule",
+    "my mule; honest",
+    "Mr! Smith",
+    "John B.; Stetson",
+    "Route 6. Honest",
+    "a 6 foot. Pine",
+    "a 6 metre. Pine",
+    "the barn we sleep in. Honest",
+    "her. Own up",
+  ] {
+    check_refused(place.replace("*", name), trimmings)
+  }
+}
+
+test "wherever a name goes, a full stop after a short form changes nothing" {
+  place = each(places.lines())
+  for name in ["U.S* Grant", "John B* Stetson", "j* r* Ewing", "É* Zola", "MR* Smith's mule"] {
+    line = place.replace("*", name)
+    expect outcome(line.replace("*", ".")) == outcome(line.replace("*", ""))
+  }
+}
+
+test "each title and each unit's short form may have a full stop" {
+  var names = "Mr Mrs Ms Dr St Mt Jr".words().map(title => "{title}* Smith")
+  for unit in "mi yd ft in km m cm lb lbs oz kg g mph kph km/h ft/s hr hrs min mins sec secs".words() {
+    for gap in [" ", "-", ""] { names.push("a 6.5{gap}{unit}* zorp") }
+  }
+
+  line = "Bo is as tall as {each(names)}"
+  expect is_understood(line.replace("*", "."))
+  expect outcome(line.replace("*", ".")) == outcome(line.replace("*", ""))
+}

@@ -375,3 +375,32 @@ test "his own hat is his hat" {
       So my aunt Hester must cover 4 times the height of your cat's tree in 2 minutes!
       """)
 }
+
+test "a full stop after a title, an initial or a unit is let be" {
+  check_transcript("""
+      > Well! Mr. Smith is as tall as a 6 ft. pine.
+        ~ I looked up at Mr Smith from down on the flat,
+        ~ Leaned back a mite farther, and off came my hat.
+      #1 You say Mr Smith is as tall as a 6 ft pine.
+      Not bad, for someone with no antlers.
+      #2 I say my granddaddy is 6 times as tall as Mr Smith.
+      So my granddaddy must be 6 times as tall as a 6 ft pine!
+      > John B. Stetson is twice as tall as U.S. Grant.
+        ~ There's snow up on John B Stetson the whole of July,
+        ~ And a line of tired eagles that couldn't get by.
+      #3 You say John B Stetson is twice as tall as U.S Grant.
+      You call that a tall one?
+      #4 I say my aunt Hester is 5 times as tall as John B Stetson.
+      So my aunt Hester must be 10 times as tall as U.S Grant!
+      > Mt. Hood is as tall as... three barns!
+        ~ I climbed up on Mt Hood one late afternoon,
+        ~ And got both my antlers hung up on the moon.
+      #5 You say Mt Hood is as tall as 3 barns.
+      I've measured one of those myself.
+      #6 I say a barn is 30 feet tall.
+      So Mt Hood must be 90 feet tall!
+      I pity whoever has to paint that.
+      #7 I say Mt Hood's paint job takes 1 hour for every 3 feet of Mt Hood's height.
+      So Mt Hood's paint job must take 1 1/4 days!
+      """)
+}
