@@ -48,6 +48,8 @@ It reads by a few simple rules, and no rule can read all English.
   after "his", "her", "its" or "their".
 - A name can't run across a comma, or hold "I" or "I've" among other words. Alone, "mine", "yours",
   "this", "that" and "himself" name nothing.
+- Nor can a name run across a full stop, "!", "?" or ";" that ends a word. A full stop doesn't count
+  after an initial, a unit's short form ("a 6 ft. pine"), or Mr, Mrs, Ms, Dr, St, Mt or Jr.
 - After a boast's verb, "his", "her", "its" or "their" before a word means that line's subject, up to
   its first owner: Bill, in "Bill's belt is half as tall as his hat". It means the last boast's
   subject where this line's subject is "I" or "you", begins with such a word, or would be compared

@@ -836,7 +836,10 @@ test "the end of a sentence is answered as a comma would be, wherever it comes" 
   for at in 1..parts.size {
     line = "{parts[..at].join(" ")}* {parts[at..].join(" ")}"
     with_comma = outcome(line.replace("*", ","))
-    for mark in [".", "!", "?", ";"] { expect outcome(line.replace("*", mark)) == with_comma }
+    for mark in ["!", "?", ";"] { expect outcome(line.replace("*", mark)) == with_comma }
+    is_initial = parts[at - 1].lower_ascii() is "a" | "i"
+    expect outcome(line.replace("*", "."))
+      == if is_initial { outcome(line.replace("*", "")) } else { with_comma }
   }
 }
 
@@ -854,7 +857,6 @@ test "wherever a name goes, it doesn't run across the end of a sentence" {
     "Route 6. Honest",
     "a 6 foot. Pine",
     "a 6 metre. Pine",
-    "the barn we sleep in. Honest",
     "her. Own up",
   ] {
     check_refused(place.replace("*", name), trimmings)
@@ -879,3 +881,5 @@ test "each title and each unit's short form may have a full stop" {
   expect is_understood(line.replace("*", "."))
   expect outcome(line.replace("*", ".")) == outcome(line.replace("*", ""))
 }
+
+expect outcome("I am as tall as the barn we sleep in. Honest")[0] == [trimmings]

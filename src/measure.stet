@@ -52,6 +52,11 @@ pub fn Unit.named(word: Str) -> Unit? {
   none
 }
 
+// True of "ft", but not of "metre".
+pub fn Unit.is_short_form(word: Str) -> Bool {
+  Unit.all.any(unit => unit.aliases.words().has(word) and word.size < unit.singular.size)
+}
+
 pub fn Unit.size(self) -> Fraction { Fraction(@top, @bottom) }
 
 pub data Amount { count: Fraction, unit: Unit }

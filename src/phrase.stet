@@ -6,7 +6,7 @@ import ./measure { Amount, Measure, Unit }
 import ./number { NotPositive }
 import ./stray
 import ./thing { Thing, Topic }
-import ./words { Word, after, before, cut, has_comma, is_just, skip }
+import ./words { Word, after, before, cut, has_pause, is_just, skip }
 
 // Why a line wasn't understood.
 pub type Confusion =
@@ -149,7 +149,7 @@ pub fn is_joined(words: [Word]) -> Bool {
 fn name_words(words: [Word]) -> List<Text> {
   first = words.first() else fail Confusion.unclear
   has_speaker = words.size > 1 and cut(words, "i|i've") is not none
-  if not is_joined(words) and (has_speaker or has_comma(words)) { fail Confusion.trimmings }
+  if not is_joined(words) and (has_speaker or has_pause(words)) { fail Confusion.trimmings }
   if after(words, vague_numbers) is not none { fail Confusion.vague_number }
   if after(words, question_words) is not none { fail Confusion.unclear }
   if first.lower[0].is_digit() or is_joined(words) { fail Confusion.unclear }

@@ -41,7 +41,7 @@ pub fn without_too(words: [Word]) -> [Word] {
 pub fn without_own(words: [Word]) -> List<Word> {
   var kept = List<Word>()
   for word in words {
-    is_own = word.lower == "own" and not word.follows_comma
+    is_own = word.lower == "own" and not word.follows_pause()
     if not is_own or before(kept, phrase.possessives) is none { kept.push(word) }
   }
 

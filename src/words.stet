@@ -1,8 +1,11 @@
 // Splits a line into words, and matches phrases against them.
 import unicode
+import ./measure { Unit }
 
-// `said` keeps the player's capitals, for names.
-pub data Word { said: Text, lower: Text, follows_comma: Bool }
+// `said` keeps the player's capitals, for names. A stop is a mark that ends a sentence.
+pub data Word { said: Text, lower: Text, follows_comma: Bool, follows_stop: Bool }
+
+pub fn Word.follows_pause(self) -> Bool { @follows_comma or @follows_stop }
 
 const punctuation = ascii_set(",!?;:\"()#")
 
@@ -19,18 +22,40 @@ const respellings = [
 pub fn split(line: Str) -> List<Word> {
   var plain = copy line
   for (fancy, spelled) in respellings { plain = plain.replace(fancy, spelled) }
-  var words = List<Word>(), follows_comma = false
+  var words = List<Word>(), follows_comma = false, follows_stop = false
   for piece in unicode.split_where(plain, c => c.is_space() or c.is_unsafe_to_print()) {
     var said = piece.trim_chars(punctuation)
     while said.strip_suffix(".") is some(shorter) { said = shorter.trim_chars(punctuation) }
     (leading, trailing) = if said.is_empty() { (piece, none) } else { piece.cut_text(said) }
     if leading.has(',') { follows_comma = true }
     if said.is_empty() { continue }
-    words.push(Word { said, lower: unicode.lower(said), follows_comma })
+    words.push(Word { said, lower: unicode.lower(said), follows_comma, follows_stop })
     follows_comma = trailing is some(marks) and marks.has(',')
+    follows_stop = trailing is some(marks) and is_stop(marks, words)
   }
 
   words
+}
+
+// Says whether these marks, right after the last of the words, end a sentence.
+fn is_stop(marks: Str, words: [Word]) -> Bool {
+  marks.bytes.any(mark => mark is '!' | '?' | ';')
+    or (marks.has('.') and not ends_in_short_form(words))
+}
+
+fn ends_in_short_form(words: [Word]) -> Bool {
+  last = (words.last() else return false).lower
+  is_initial = last.split('.').all(part => part.char_list() is [only] and unicode.is_letter(only))
+  is_initial or before(words, "mr|mrs|ms|dr|st|mt|jr") is not none or ends_in_short_unit(words)
+}
+
+// True of "6 ft", "6-ft" and "6ft". "In" is only short for inches after a figure.
+fn ends_in_short_unit(words: [Word]) -> Bool {
+  text = words.last_items(2).map(word => word.lower.replace("-", " ")).join(" ")
+  start =
+    text.bytes.find_last_where(byte => byte.is_digit() or byte == ' ').map(at => at + 1) else 0
+  if text[start..] != "in" { return Unit.is_short_form(text[start..]) }
+  text[..start].trim_end().bytes.last() is some(byte) and byte.is_digit()
 }
 
 // Returns what follows the phrase, if the words begin with it. A bar sets off other phrases that
@@ -70,11 +95,11 @@ pub fn cut(words: [Word], phrases: Str) -> ([Word], [Word])? {
   none
 }
 
-// Says whether a comma comes between these words, even with no space after it. One between digits
-// is part of a figure.
-pub fn has_comma(words: [Word]) -> Bool {
+// Says whether a stop or a comma comes between these words. A comma needs no space after it, but
+// one between digits is part of a figure.
+pub fn has_pause(words: [Word]) -> Bool {
   for position, word in words {
-    if position > 0 and word.follows_comma { return true }
+    if position > 0 and word.follows_pause() { return true }
     text = word.said.bytes
     for at in 1..text.size - 1 {
       if text[at] == ',' and not (text[at - 1].is_digit() and text[at + 1].is_digit()) {
