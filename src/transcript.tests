@@ -404,3 +404,20 @@ test "a full stop after a title, an initial or a unit is let be" {
       So Mt Hood's paint job must take 1 1/4 days!
       """)
 }
+
+test "neither a second sentence nor \"up to\" is recorded" {
+  check_transcript("""
+      > My horse is as tall as three barns. Honest!
+      Just the boast, partner. Leave off the trimmings.
+      > Honest! My horse weighs 3 tons.
+      Just the boast, partner. Leave off the trimmings.
+      > My horse is as tall as three barns; honest.
+      Just the boast, partner. Leave off the trimmings.
+      > My horse runs up to 60 miles an hour.
+      I only deal in exact figures. Put a number on it.
+      > My horse weighs up to three tons.
+      I only deal in exact figures. Put a number on it.
+      > tale
+      Not one boast stands. The night is young.
+      """)
+}
