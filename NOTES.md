@@ -3,7 +3,7 @@
 ## Open questions
 - The spec wants a horse's height to say how long its breakfast takes, and also that measures are never confused. A height alone can't give a time, so the jackalope first boasts a rate with units on both sides ("1 minute for every 2 feet of your horse's height"). That boast is numbered, and can be called stretched like any other. Is that the link that was meant?
 - The spec doesn't say whether a tale outlives the program. It doesn't: nothing is saved.
-- Words that aren't known go into a name, as README.md says. That takes in "no longer weighs", "runs up to 60 miles an hour", and "a barn's heights". Should any of those be refused?
+- Words that aren't known go into a name, as README.md says. That takes in "no longer weighs" and "a barn's heights". Should any of those be refused?
 - Should a speed be told in any pair of units? Today the jackalope has five, and says so.
 
 ## Rules that must always hold
@@ -27,6 +27,7 @@
 - A question's names are held to the same rules as a boast's. A line that looks like two boasts ("…, and my dog …") gets "My ears missed that", even if it has a comma or an "I".
 - A pronoun inside a name gets "Who's that?" only if nothing else is wrong with the line. So does one that begins the words after a question's last "in" ("how tall is the cowboy in his saddle").
 - An initial is any single letter, capital or not. A unit's short form may be joined to its figure ("a 6-ft. pine"), and "in." is one only after digits. A mark with a space before it ends no word.
+- "Up to" is let be in a subject. So it is inside a later name ("as long as the climb up to Two Rivers"), unless a number and a unit follow.
 - "Is not 3 feet tall" and "does not weigh much" get "My ears missed that", as other denials do, and not a request for a figure. So does "runs very fast", since "runs … fast" isn't a form that's read.
 - "My horse's height" and "the speed of light" are never things, in a boast or a question. They stand for the horse or for light where that measure is wanted. Where another is, the line gets "Which measure?", or is told that its unit is wrong if that alone disagrees ("my height is 3 tons").
 - Height is the only length. "Is as long as" is read as a time if it's followed by a time unit or a well-known event, such as a winter. Otherwise, as with "as big as", the jackalope asks which measure was meant.

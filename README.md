@@ -58,7 +58,8 @@ It reads by a few simple rules, and no rule can read all English.
   hat" does. "The height of his hat" and "two of his horses" are fine.
 - A denial, with "not", "cannot" or a word ending in "n't", isn't a boast. Nor is "can my horse
   run 30 mph".
-- The gap in "is … tall" and its like has to begin with a number, "a" or "an".
+- The gap in "is … tall" and its like has to begin with a number, "a" or "an". Between the verb and
+  a number, "up to" is refused, since it gives no exact figure.
 - "A dozen and a half" is 18, and "a thousand pound bull" is one bull. A size in a name is only part
   of the name: to give a 100 foot pine a height, say how tall it is.
 - "My horse's height" and "the speed of light" mean that measure of the horse, or of light, and are

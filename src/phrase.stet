@@ -35,7 +35,7 @@ pub type Standard = things(count: Fraction, thing: Thing) | amount(Amount)
 const joining_words =
   "as|than|times|and|or|but|plus|not|never|isn't|is|are|weighs|takes|lasts|for every"
 
-const vague_numbers = "several|many|some|a few|few|a lot|lots|no|dozens|hundreds|thousands|millions|a zillion|a gazillion|umpteen|about|almost|nearly|over|at least"
+pub const vague_numbers = "several|many|some|a few|few|a lot|lots|no|dozens|hundreds|thousands|millions|a zillion|a gazillion|umpteen|about|almost|nearly|over|at least"
 const question_words = "what|what's|who|which|where|when|does|do|did|if|suppose"
 const pronouns = "he|she|it|they|him|her|them|his|its|their"
 pub const possessives = "his|her|its|their"

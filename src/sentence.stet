@@ -122,6 +122,7 @@ fn read_around(words: [Word], at: Int, verb: Verb, topic: Topic) -> Boast {
   // "Will Bo run …" is a question.
   is_inverted = after(opening, "{modals}|would|should|might|was|were") is not none
   if is_inverted and is_plain and before_modal is none { fail Confusion.unclear }
+  if gives_upper_limit(rest) { fail Confusion.vague_number }
   if verb is :be
       and read_named_measure(subject_words, topic) is some(Side { named: some(measure), .. }) {
     measuring =
@@ -136,6 +137,24 @@ fn read_around(words: [Word], at: Int, verb: Verb, topic: Topic) -> Boast {
   }
 
   read_clause(subject, verb, rest, topic)
+}
+
+// True of "up to 60 mph" and "as tall as up to three barns", but not of "as long as the climb up to
+// Two Rivers".
+fn gives_upper_limit(words: [Word]) -> Bool {
+  for at in 0..words.size {
+    rest = after(words[at..], "up to") else continue
+    limit = skip(stray.trim_start(rest), phrase.vague_numbers)
+    is_in_name = before(words[..at], "at|as|than|of") is none and may_follow_verb(words)
+    is_limit = (read_amount(limit) is not none
+        or (not is_in_name and read_multiple(limit) is not none)) catch NotPositive(_) {
+      true
+    }
+
+    if is_limit { return true }
+  }
+
+  false
 }
 
 // After the verb, "his" is the subject's if it can be, and otherwise the last boast's subject's.
