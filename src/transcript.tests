@@ -421,3 +421,50 @@ test "neither a second sentence nor \"up to\" is recorded" {
       Not one boast stands. The night is young.
       """)
 }
+
+test "a speed can be asked for as it was boasted" {
+  check_transcript("""
+      > Al runs 2 miles a minute.
+        ~ I raced against Al from here to Cheyenne,
+        ~ And my shadow gave up and went home again.
+      #1 You say Al goes 120 miles an hour.
+      That explains all the dust around here.
+      #2 I say Al's dust cloud is 10 feet tall for every mile an hour of Al's speed.
+      So Al's dust cloud must be 1,200 feet tall!
+      > How fast is Al in miles a minute?
+      By my figures, Al goes 2 miles a minute.
+      > why
+        #1 You say Al goes 120 miles an hour.
+      So Al must go 2 miles a minute!
+      > How fast is Al in meters per second?
+      By my figures, Al goes 53 403/625 meters a second.
+      > How fast is Al in miles a second?
+      By my figures, Al goes 1/30 of a mile a second.
+      > How fast is Al in yards per hour?
+      By my figures, Al goes 211,200 yards an hour.
+      > How fast is Al?
+      By my figures, Al goes 120 miles an hour.
+      """)
+}
+
+test "any pair of units is a speed's, but a counted time isn't" {
+  check_transcript("""
+      > My snail goes 12 inches a day.
+        ~ I raced against your snail from here to Cheyenne,
+        ~ And my shadow gave up and went home again.
+      #1 You say your snail goes 12 inches a day.
+      That explains all the dust around here.
+      #2 I say your snail's dust cloud is 10 feet tall for every mile an hour of your snail's speed.
+      So your snail's dust cloud must be 1/1,056 of an inch tall!
+      > How fast is my snail in feet a day?
+      By my figures, your snail goes 1 foot a day.
+      > How fast is my snail in inches an hour?
+      By my figures, your snail goes 1/2 of an inch an hour.
+      > How tall is my snail in miles a minute?
+      Miles a minute measure speed, partner, and you were talking height.
+      > How fast is Al in miles a minute?
+      I can't work that out yet. Tell me more about Al's speed.
+      > How fast is my snail in miles every 2 hours?
+      My ears missed that. Try one boast, like "my mule weighs as much as six cows".
+      """)
+}
