@@ -247,9 +247,7 @@ fn Night.ask(edit self, question: Question) {
   expect right_answers.has(answer)
   @deduced = [answer]
   if question.wanted is :unit(which) {
-    expect line.contains(
-      " {answer.ratio.over(player.pick_asked_scale(question.kind, which).size)} "
-    )
+    expect line.contains(" {answer.ratio.over(player.pick_scale(question.kind, which).size)} ")
   }
 }
 
@@ -303,8 +301,9 @@ test "a figure can be asked for in each unit" {
   kind = each(Kind.all)
   var night = Night(1)
   night.boast(:horse, :measure(kind, Figure { count: :mixed, unit: 1 }))
-  for unit in 0..8 {
+  for unit in 0..player.scales_for(kind).size {
     night.ask(Question { subject: :horse, kind, wanted: :unit(u8(unit)) })
+    night.check_memory()
   }
 }
 

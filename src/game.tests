@@ -212,26 +212,40 @@ test "a speed that's known isn't called unknown for its unit" {
     .starts_with("I can't work that out")
 }
 
-test "a speed is told in the unit that's asked for, or else the player is told which will do" {
-  far = each("miles", "mi", "yards", "feet", "ft", "inches", "kilometers", "km", "meters", "cm")
-  answers = Map.of_pairs([
-    ("miles hour", "60 miles an hour"),
-    ("mi hour", "60 miles an hour"),
-    ("feet second", "88 feet a second"),
-    ("ft second", "88 feet a second"),
-    ("feet minute", "5,280 feet a minute"),
-    ("ft minute", "5,280 feet a minute"),
-    ("inches day", "91,238,400 inches a day"),
-    ("kilometers hour", "96 1,752/3,125 kilometers an hour"),
-    ("km hour", "96 1,752/3,125 kilometers an hour"),
-  ])
+test "a speed is told in the unit that's asked for, and so is its reason" {
+  (names, long, speed) = each(
+    ("miles mi", "hour", "60 miles an hour"),
+    ("miles mi", "min", "1 mile a minute"),
+    ("miles mi", "second", "1/60 of a mile a second"),
+    ("feet ft", "second", "88 feet a second"),
+    ("feet ft", "minute", "5,280 feet a minute"),
+    ("yards yd", "hr", "105,600 yards an hour"),
+    ("inches", "day", "91,238,400 inches a day"),
+    ("kilometers km", "hour", "96 1,752/3,125 kilometers an hour"),
+    ("centimetres cm", "year", "84,587,120,640 centimeters a year"),
+  )
 
   var game = game_with(["Al runs 60 mph"])
-  for long in ["second", "minute", "hour", "day", "year"] {
-    expected = answers.get("{far} {long}").map(speed => "By my figures, Al goes {speed}.")
-      else "I tell speeds in miles or kilometers an hour, feet a second or a minute, or inches a day."
-    for per in ["per", "a", "an"] {
-      expect game.respond("how fast is Al in {far} {per} {long}") == [expected]
+  for far in names.words() {
+    for per in ["per", "a", "an", "each", "every", "every 1"] {
+      expect game.respond("how fast is Al in {far} {per} {long}")
+        == ["By my figures, Al goes {speed}."]
+      expect game.respond("why").last() == "So Al must go {speed}!"
     }
   }
+}
+
+test "a speed isn't told for a counted time or distance" {
+  var game = game_with(["Al runs 60 mph"])
+  scale = each(
+    "miles every 2 hours",
+    "miles every 60 minutes",
+    "miles every 0 hours",
+    "miles per half hour",
+    "miles an hour and a half",
+    "dozen miles an hour",
+    "hundred mph",
+  )
+
+  expect game.respond("how fast is Al in {scale}") == [voice.confused(:unclear)]
 }

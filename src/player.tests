@@ -132,21 +132,7 @@ pub fn Question.said(self) -> Text {
 
   match @wanted {
     :anything => "{asked}?"
-    :unit(which) => "{asked} in {pick_asked_scale(@kind, which).said}?"
+    :unit(which) => "{asked} in {pick_scale(@kind, which).said}?"
     :thing(other) => "{asked} next to {other.object}?"
   }
-}
-
-// A speed can only be asked for in these.
-const asked_speeds: List<Text> = [
-  "miles per hour",
-  "kilometers per hour",
-  "feet per second",
-  "feet per minute",
-  "inches per day",
-]
-
-pub fn pick_asked_scale(kind: Kind, which: u8) -> Scale {
-  scales = scales_for(kind).filter(scale => kind is not :speed or asked_speeds.has(scale.said))
-  scales[Int(which) % scales.size]
 }
