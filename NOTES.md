@@ -4,7 +4,6 @@
 - The spec wants a horse's height to say how long its breakfast takes, and also that measures are never confused. A height alone can't give a time, so the jackalope first boasts a rate with units on both sides ("1 minute for every 2 feet of your horse's height"). That boast is numbered, and can be called stretched like any other. Is that the link that was meant?
 - The spec doesn't say whether a tale outlives the program. It doesn't: nothing is saved.
 - Words that aren't known go into a name, as README.md says. That takes in "no longer weighs" and "a barn's heights". Should any of those be refused?
-- Should a speed be told in any pair of units? Today the jackalope has five, and says so.
 
 ## Rules that must always hold
 1. Every figure is exact. Nothing is ever rounded, however large or small it gets.
@@ -17,6 +16,7 @@
 8. A word that's passed over changes nothing: the answer is the same as without it.
 9. A line that isn't understood records nothing and uses no number.
 10. A boast with "his" or its like is refused, or is answered just as it would be with the owner named.
+11. A speed is the same speed in whichever units it's told.
 
 ## Other rules
 - "A barn", "the barn", "that barn" and "barns" are one thing, whatever the capitals, and a plural means each one. "My barn" is another thing.
@@ -35,7 +35,7 @@
 - Right after dozen, million, billion or trillion, "and a half" (or another part) is that part of one of those. After any other number it's a part of one.
 - "A thousand pound bull" is one thing, and "a thousand pound cakes" are a thousand. A size in a name is no boast, so it gives the thing no figure, and such a thing is never counted ("5 times as tall as a 100 foot pine").
 - A ton is 2,000 pounds, a year is 365 days, and a month is a twelfth of a year.
-- A speed may be boasted in any unit of height for any unit of time, but only asked for in miles or kilometers an hour, feet a second or a minute, or inches a day. Asked for any other, such as "miles a minute", the jackalope lists those five.
+- A speed may be boasted or asked for in any unit of height for any unit of time, and "why" keeps the unit that was asked for. Asking in a counted time gets "My ears missed that", even for "miles every 60 minutes", unless the count is one. Where no unit is asked for, the jackalope picks among miles or kilometers an hour, feet a second or a minute, and inches a day.
 - In a question, the words after the last "in" are what the answer is wanted in, unless they begin with an article, "my" or "your". So the man in black is asked about with "what is the height of …".
 - "3 tons of bricks" is 3 tons, and can be given a height but not a weight. A second figure, a second boast or a denial after the "of" gets "My ears missed that".
 - "Two quarter horses" are two horses, and "one ten-thousandth" is 1/10,000. A count in digits makes a part only before "of", "as" or an article, so "3 quarters" alone are coins.

@@ -36,6 +36,7 @@ Answer with a number. You may blame the jackalope's boasts as well as your own. 
     My cat climbs three barns a minute.
     My nap is as long as three winters.
     How much does my mule weigh in tons?
+    How fast am I in miles a minute?
     why
     tale
     forget 1

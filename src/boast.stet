@@ -13,7 +13,7 @@ pub fn Quantity.is_same(self, other: Quantity) -> Bool {
   @thing.key == other.thing.key and @measure == other.measure
 }
 
-pub type Span = Amount where it.unit.measure is :time
+pub type Span = Amount where it.unit.measure() is :time
 
 // A comparison has one measure for both of its sides, and an amount gets its measure from its unit,
 // so neither can mix two. Only the last two cases join measures, and they name the units that do
@@ -41,7 +41,7 @@ pub fn Boast.things(self) -> List<Thing> {
 pub fn Predicate.measure(self) -> Measure {
   match self {
     :compared(measure, _, _) => measure
-    :measured(amount) | :rated(amount, _, _) => amount.unit.measure
+    :measured(amount) | :rated(amount, _, _) => amount.unit.measure()
     :covers(_, _, _) => :speed
   }
 }
@@ -66,7 +66,7 @@ pub fn Boast.equation(self) -> Equation {
       (size, step) = (amount.size(), per.size())
       ratio = size.over(step)
       proof product_of_equals(size, ratio, step, in_base_units(amount), in_base_units(per))
-      Equation { left, ratio, right: Quantity { thing: other, measure: per.unit.measure } }
+      Equation { left, ratio, right: Quantity { thing: other, measure: per.unit.measure() } }
     }
     :covers(times, other, span) => {
       time = span.size()
@@ -108,11 +108,11 @@ pub fn Boast.with_ratio(self, ratio: Fraction) -> Boast {
 
   predicate: Predicate = match @predicate {
     :compared(measure, _, other) => :compared(measure, ratio, other)
-    :measured(amount) => :measured(Amount.of(amount.unit.measure, ratio))
+    :measured(amount) => :measured(Amount.of(amount.unit.measure(), ratio))
     :rated(amount, per, other) => {
       step = per.size()
       size = ratio.times(step)
-      changed = Amount.of(amount.unit.measure, size)
+      changed = Amount.of(amount.unit.measure(), size)
       proof product_of_equals(size, ratio, step, in_base_units(changed), in_base_units(per))
       :rated(changed, per, other)
     }
@@ -153,15 +153,15 @@ fn Boast.complement(self) -> Text {
     :compared(measure, times, other) => comparison_text(measure.adverb, times, other)
     :measured(amount) => amount_text(amount)
     :rated(amount, per, other) => {
-      step = if per.count.is_one() { copy per.unit.singular } else { "{per}" }
-      "{amount_text(amount)} for every {step} of {other.possessive()} {per.unit.measure.name}"
+      step = if per.count.is_one() { per.unit.singular() } else { "{per}" }
+      "{amount_text(amount)} for every {step} of {other.possessive()} {per.unit.measure().name}"
     }
     :covers(times, other, span) => "{distance_text(times, other)} in {span}"
   }
 }
 
 fn amount_text(amount: Amount) -> Text {
-  if amount.unit.measure is :height { "{amount} tall" } else { "{amount}" }
+  if amount.unit.measure() is :height { "{amount} tall" } else { "{amount}" }
 }
 
 fn comparison_text(adverb: Str, times: Fraction, other: Thing) -> Text {

@@ -1,8 +1,11 @@
-import ./measure { Unit }
+import ./measure { NamedUnit }
 
 fn horse() -> Thing { thing.player.owning(["horse"]) }
 fn barn() -> Thing { Thing.counted(["barns"]) }
-fn amount(count: Int, unit: Unit) -> Amount { Amount { count: Fraction(count), unit } }
+
+fn amount(count: Int, unit: NamedUnit) -> Amount {
+  Amount { count: Fraction(count), unit: :named(unit) }
+}
 
 fn examples() -> List<(Boast, Text, Fraction)> {
   [

@@ -1,7 +1,7 @@
 // The jackalope's own material.
 import ./boast { Boast, Quantity }
 import ./fraction { Fraction }
-import ./measure { Amount, Measure, Unit }
+import ./measure { Amount, Measure, NamedUnit }
 import ./thing { Thing, jackalope }
 
 const close_kin =
@@ -48,8 +48,8 @@ type Suits = critters | objects | anything
 
 // A yarn gives a thing something of its own, which comes to so much for every so much of the thing.
 // The rate is the same for every thing, so the jackalope's world has laws.
-table Yarn | suits: Suits | title: Str | count: Int | unit: Unit | per: Int | per_unit: Unit
-    | aside: Str {
+table Yarn | suits: Suits | title: Str | count: Int | unit: NamedUnit | per: Int
+    | per_unit: NamedUnit | aside: Str {
   breakfast | :critters | "breakfast"     | 1  | :minute | 2  | :foot   | "Think how far breakfast has to travel."
   hat       | :critters | "Sunday hat"    | 3  | :ounce  | 1  | :foot   | "It takes a heavy hat to stay on in that wind."
   paint     | :objects  | "paint job"     | 1  | :hour   | 3  | :foot   | "I pity whoever has to paint that."
@@ -71,8 +71,8 @@ pub fn yarns_about(quantity: Quantity) -> List<Spun> {
     .filter(yarn => yarn.per_unit.measure == quantity.measure)
     .filter(yarn => yarn.suits is :anything or (yarn.suits is :critters) == is_critter(owner))
     .map(yarn => {
-      amount = Amount { count: Fraction(yarn.count), unit: yarn.unit }
-      per = Amount { count: Fraction(yarn.per), unit: yarn.per_unit }
+      amount = Amount { count: Fraction(yarn.count), unit: :named(yarn.unit) }
+      per = Amount { count: Fraction(yarn.per), unit: :named(yarn.per_unit) }
       subject = owner.owning(yarn.title.words().map(word => copy word))
       Spun { aside: yarn.aside, boast: Boast { subject, predicate: :rated(amount, per, owner) } }
     })
@@ -91,7 +91,7 @@ fn is_critter(thing: Thing) -> Bool {
 }
 
 // What the jackalope will swear to, to give a tale its first figure.
-const almanac: List<(Text, Int, Unit)> = [
+const almanac: List<(Text, Int, NamedUnit)> = [
   ("barn", 30, :foot),
   ("windmill", 40, :foot),
   ("cactus", 12, :foot),
@@ -128,7 +128,7 @@ pub fn look_up(quantity: Quantity) -> Spun? {
     entry => quantity.thing.is_a(entry.0) and entry.2.measure == quantity.measure
   )
 
-  amount = Amount { count: Fraction(count), unit }
+  amount = Amount { count: Fraction(count), unit: :named(unit) }
   Spun {
     aside: "I've measured one of those myself.",
     boast: Boast { subject: quantity.thing, predicate: :measured(amount) },

@@ -22,7 +22,15 @@ pub spec fn value_of(number: Fraction) -> Value {
   Value { top: number.top(), bottom: number.bottom() }
 }
 
-pub spec fn unit_value(unit: Unit) -> Value { Value { top: unit.top, bottom: unit.bottom } }
+pub spec fn unit_value(unit: Unit) -> Value {
+  match unit {
+    :named(named) => Value { top: named.top, bottom: named.bottom }
+    :per(distance, time) => Value {
+      top: distance.top * time.bottom,
+      bottom: distance.bottom * time.top,
+    }
+  }
+}
 
 pub spec fn in_base_units(amount: Amount) -> Value {
   claim result.is_positive()
@@ -58,16 +66,16 @@ pub spec fn meaning_of(boast: Boast) -> Balance {
       right_times: value_of(times),
     }
     :measured(amount) => Balance {
-      left: Quantity { thing, measure: amount.unit.measure },
+      left: Quantity { thing, measure: amount.unit.measure() },
       left_times: once,
       right: none,
       right_times: in_base_units(amount),
     }
     // The subject is to the amount as the other thing is to `per`.
     :rated(amount, per, other) => Balance {
-      left: Quantity { thing, measure: amount.unit.measure },
+      left: Quantity { thing, measure: amount.unit.measure() },
       left_times: in_base_units(per),
-      right: Quantity { thing: other, measure: per.unit.measure },
+      right: Quantity { thing: other, measure: per.unit.measure() },
       right_times: in_base_units(amount),
     }
     // A speed times a time is a distance.

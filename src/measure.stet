@@ -12,7 +12,7 @@ pub table Measure | verb: Str | plain_verb: Str | adverb: Str {
 
 // A unit is top / bottom of its measure's base unit: a foot, a pound, a foot a second or a second.
 // The jackalope picks among those marked `is_spoken`, and prefers the earlier ones.
-pub table Unit | measure: Measure | top: Int | bottom: Int | is_spoken: Bool | singular: Str
+pub table NamedUnit | measure: Measure | top: Int | bottom: Int | is_spoken: Bool | singular: Str
     | plural: Str | aliases: Str {
   mile       | :height | 5280          | 1          | true  | "mile"              | "miles"              | "mi"
   yard       | :height | 3             | 1          | false | "yard"              | "yards"              | "yd"
@@ -42,8 +42,8 @@ pub table Unit | measure: Measure | top: Int | bottom: Int | is_spoken: Bool | s
   second     | :time   | 1             | 1          | true  | "second"            | "seconds"            | "sec secs"
 }
 
-pub fn Unit.named(word: Str) -> Unit? {
-  for unit in Unit.all {
+pub fn NamedUnit.spelled(word: Str) -> NamedUnit? {
+  for unit in NamedUnit.all {
     if word == unit.singular or word == unit.plural or unit.aliases.words().has(word) {
       return unit
     }
@@ -53,11 +53,51 @@ pub fn Unit.named(word: Str) -> Unit? {
 }
 
 // True of "ft", but not of "metre".
-pub fn Unit.is_short_form(word: Str) -> Bool {
-  Unit.all.any(unit => unit.aliases.words().has(word) and word.size < unit.singular.size)
+pub fn NamedUnit.is_short_form(word: Str) -> Bool {
+  NamedUnit.all.any(unit => unit.aliases.words().has(word) and word.size < unit.singular.size)
 }
 
-pub fn Unit.size(self) -> Fraction { Fraction(@top, @bottom) }
+pub fn NamedUnit.size(self) -> Fraction { Fraction(@top, @bottom) }
+
+pub type HeightUnit = NamedUnit where it.measure is :height
+pub type TimeUnit = NamedUnit where it.measure is :time
+
+// A speed can also be told in any unit of height for any unit of time.
+pub type Unit = named(NamedUnit) | per(distance: HeightUnit, time: TimeUnit)
+
+pub fn Unit.measure(self) -> Measure {
+  match self {
+    :named(unit) => unit.measure
+    :per(_, _) => :speed
+  }
+}
+
+fn Unit.size(self) -> Fraction {
+  claim value_of(result).equals(meaning.unit_value(self))
+
+  match self {
+    :named(unit) => unit.size()
+    :per(distance, time) => distance.size().over(time.size())
+  }
+}
+
+pub fn Unit.singular(self) -> Text {
+  match self {
+    :named(unit) => unit.singular
+    :per(distance, time) => "{distance.singular} {with_article(time.singular)}"
+  }
+}
+
+pub fn Unit.plural(self) -> Text {
+  match self {
+    :named(unit) => unit.plural
+    :per(distance, time) => "{distance.plural} {with_article(time.singular)}"
+  }
+}
+
+fn with_article(unit: Str) -> Text {
+  if unit.cut(' ').0 is "inch" | "ounce" | "hour" { "an {unit}" } else { "a {unit}" }
+}
 
 pub data Amount { count: Fraction, unit: Unit }
 
@@ -69,7 +109,7 @@ pub fn Amount.size(self) -> Fraction {
 }
 
 pub fn Amount.in_unit(self, unit: Unit) -> Amount {
-  require unit.measure == @unit.measure
+  require unit.measure() == @unit.measure()
   claim result.unit == unit and in_base_units(result).equals(in_base_units(self))
 
   Amount.counted_in(unit, @size())
@@ -86,16 +126,16 @@ fn Amount.counted_in(unit: Unit, size: Fraction) -> Amount {
 
 // Tells a size in the unit that reads best. The size itself is never rounded.
 pub fn Amount.of(measure: Measure, size: Fraction) -> Amount {
-  claim result.unit.measure == measure
+  claim result.unit.measure() == measure
   claim value_of(size).equals(in_base_units(result))
 
-  spoken = Unit.all.filter(unit => unit.measure == measure and unit.is_spoken)
+  spoken = NamedUnit.all.filter(unit => unit.measure == measure and unit.is_spoken)
   var best = spoken[0]
   for unit in spoken[1..] {
     if awkwardness(size.over(unit.size())) < awkwardness(size.over(best.size())) { best = unit }
   }
 
-  Amount.counted_in(best, size)
+  Amount.counted_in(:named(best), size)
 }
 
 // Halves, thirds and quarters read as easily as whole numbers do. Other counts go by their length.
@@ -113,11 +153,8 @@ fn awkwardness(count: Fraction) -> Int {
 
 pub Amount is Shown {
   fn text(self) -> Text {
-    if @count.is_below_one() {
-      article = if @unit is :inch | :ounce | :hour | :ipd { "an" } else { "a" }
-      return "{@count} of {article} {@unit.singular}"
-    }
+    if @count.is_below_one() { return "{@count} of {with_article(@unit.singular())}" }
 
-    "{@count} {if @count.is_one() { @unit.singular } else { @unit.plural }}"
+    "{@count} {if @count.is_one() { @unit.singular() } else { @unit.plural() }}"
   }
 }

@@ -1,13 +1,15 @@
 type Part = Int where 1 <= it <= 1_000_000
 
-fn size_of(count: Int, unit: Unit) -> Fraction { Amount { count: Fraction(count), unit }.size() }
+fn size_of(count: Int, unit: NamedUnit) -> Fraction {
+  Amount { count: Fraction(count), unit: :named(unit) }.size()
+}
 
 fn told(measure: Measure, top: Int, bottom: Int = 1) -> Text {
   "{Amount.of(measure, Fraction(top, bottom))}"
 }
 
 test "each unit is what its definition says" {
-  definitions: List<(Int, Unit, Int, Unit)> = [
+  definitions: List<(Int, NamedUnit, Int, NamedUnit)> = [
     (1, :mile, 1760, :yard),
     (1, :yard, 3, :foot),
     (1, :foot, 12, :inch),
@@ -32,7 +34,7 @@ test "each unit is what its definition says" {
     expect unit.measure == other.measure and size_of(count, unit) == size_of(other_count, other)
   }
 
-  speeds: List<(Unit, Unit, Unit)> = [
+  speeds: List<(NamedUnit, NamedUnit, NamedUnit)> = [
     (:mph, :mile, :hour),
     (:fps, :foot, :second),
     (:fpm, :foot, :minute),
@@ -44,9 +46,9 @@ test "each unit is what its definition says" {
 }
 
 test "no two units share a name" {
-  unit = each(Unit.all)
-  expect Unit.named(unit.singular) == unit and Unit.named(unit.plural) == unit
-  for alias in unit.aliases.words() { expect Unit.named(alias) == unit }
+  unit = each(NamedUnit.all)
+  expect NamedUnit.spelled(unit.singular) == unit and NamedUnit.spelled(unit.plural) == unit
+  for alias in unit.aliases.words() { expect NamedUnit.spelled(alias) == unit }
 }
 
 expect told(:height, 90) == "90 feet"
@@ -61,5 +63,5 @@ expect told(:time, 11_820) == "197 minutes"
 
 test "choosing a unit keeps the size and the measure" (measure: Measure, top: Part, bottom: Part) {
   amount = Amount.of(measure, Fraction(top, bottom))
-  expect amount.unit.measure == measure and amount.size() == Fraction(top, bottom)
+  expect amount.unit.measure() == measure and amount.size() == Fraction(top, bottom)
 }

@@ -2,7 +2,7 @@
 import unicode
 import ./boast { Quantity }
 import ./fraction { Fraction }
-import ./measure { Amount, Measure, Unit }
+import ./measure { Amount, Measure, NamedUnit, Unit }
 import ./number { NotPositive }
 import ./stray
 import ./thing { Thing, Topic }
@@ -19,7 +19,6 @@ pub type Confusion =
   | no_figure
   | unit_as_thing
   | needs_clock
-  | odd_speed
   | who
   | trimmings
 
@@ -88,10 +87,10 @@ pub fn hides_pronoun(name: [Word]) -> Bool {
 fn starts_with_size(name: [Word]) -> Bool {
   pieces = words.split(name.map(word => word.lower.replace("-", " ")).join(" "))
   first = pieces.first() else return false
-  if Unit.named(first.lower) is not none { return false }  // A pound cake has no number.
+  if NamedUnit.spelled(first.lower) is not none { return false }  // A pound cake has no number.
   with_article = words.split("a") + pieces
   (read_term(pieces) is not none or read_term(with_article) is not none) catch NotPositive(_) {
-    pieces.get(1) is some(second) and Unit.named(second.lower) is not none
+    pieces.get(1) is some(second) and NamedUnit.spelled(second.lower) is not none
   }
 }
 
@@ -153,7 +152,7 @@ fn name_words(words: [Word]) -> List<Text> {
   if after(words, vague_numbers) is not none { fail Confusion.vague_number }
   if after(words, question_words) is not none { fail Confusion.unclear }
   if first.lower[0].is_digit() or is_joined(words) { fail Confusion.unclear }
-  if skip(words, "a|an") is [only] and Unit.named(only.lower) is not none {
+  if skip(words, "a|an") is [only] and NamedUnit.spelled(only.lower) is not none {
     fail Confusion.unit_as_thing
   }
 
@@ -241,7 +240,7 @@ pub fn is_like_quarter_horse(words: [Word]) -> Bool {
 // Reads the amount that the words begin with, such as "6 feet 2 inches" or "a mile a minute".
 pub fn read_amount(words: [Word]) -> AmountReading? {
   first = try read_sum(words)
-  if first.amount.unit.measure is not :height { return first }
+  if first.amount.unit.measure() is not :height { return first }
   span = read_span(first.rest) else return first
   speed = first.amount.size().over(span.amount.size())
   AmountReading { amount: Amount.of(:speed, speed), rest: span.rest }
@@ -251,17 +250,17 @@ pub fn read_amount(words: [Word]) -> AmountReading? {
 pub fn read_span(words: [Word]) -> AmountReading? {
   rest = try after(words, "a|an|per|every|each|in")
   span = read_sum(rest) else (try read_unit(Fraction(1), rest)).with_part()
-  if span.amount.unit.measure is :time { span } else { none }
+  if span.amount.unit.measure() is :time { span } else { none }
 }
 
 fn read_sum(words: [Word]) -> AmountReading? {
   var sum = (try read_term(words)).with_part()
-  measure = sum.amount.unit.measure
+  measure = sum.amount.unit.measure()
   while read_term(skip(sum.rest, "and")) is some(next) {
     term = next.with_part()
 
     // "3 hours a day" isn't a sum.
-    if term.amount.unit.measure != measure or after(sum.rest, "a|an") is not none { break }
+    if term.amount.unit.measure() != measure or after(sum.rest, "a|an") is not none { break }
     sum = AmountReading {
       amount: Amount.of(measure, sum.amount.size().plus(term.amount.size())),
       rest: term.rest,
@@ -289,15 +288,15 @@ fn read_term(words: [Word]) -> AmountReading? {
 // Reads "90mph".
 fn read_run_together(word: Word) -> Amount? {
   at = try word.lower.bytes.find_where(byte => byte.is_letter())
-  unit = try Unit.named(word.lower[at..])
-  Amount { count: try number.read_digits(word.lower[..at]), unit }
+  unit = try NamedUnit.spelled(word.lower[at..])
+  Amount { count: try number.read_digits(word.lower[..at]), unit: :named(unit) }
 }
 
 fn read_unit(count: Fraction, words: [Word]) -> AmountReading? {
   from words
 
-  unit = try Unit.named((try words.first()).lower)
-  AmountReading { amount: Amount { count, unit }, rest: words[1..] }
+  unit = try NamedUnit.spelled((try words.first()).lower)
+  AmountReading { amount: Amount { count, unit: :named(unit) }, rest: words[1..] }
 }
 
 // Reads the end of "a mile and a half", unless that part has a unit of its own.

@@ -1,6 +1,6 @@
 // Works out what a line asks for.
 import ./boast { Boast, Quantity }
-import ./measure { Measure, Unit }
+import ./measure { HeightUnit, Measure, NamedUnit, Unit }
 import ./number
 import ./phrase { Confusion }
 import ./sentence { Adjective, Verb }
@@ -118,7 +118,7 @@ fn read_question(words: [Word], topic: Topic) -> Request {
     sentence.named_measure(verb, adjective) else fail Confusion.which_measure
   }
 
-  if scale is :unit(unit) and unit.measure != measure { fail Confusion.wrong_unit(measure, unit) }
+  if scale is :unit(unit) and unit.measure() != measure { fail Confusion.wrong_unit(measure, unit) }
   if (named else measure) != measure { fail Confusion.which_measure }
   :ask(Quantity { thing: phrase.read_thing_for(measure, name, topic), measure }, scale)
 }
@@ -147,16 +147,25 @@ fn split_scale(words: [Word], topic: Topic) -> ([Word], Scale, Measure?) {
 
 // Reads "tons" or "km per hour".
 fn read_unit(name: [Word]) -> Unit? {
+  if read_unit_pair(name) is some(pair) { return pair }
   one = words.split("1") + copy name
   reading = try (phrase.read_amount(one) catch number.NotPositive(_) { none })
   if not reading.rest.is_empty() { return none }
   amount = reading.amount
-  if amount.unit.measure is not :speed {
-    return if amount.count.is_one() { amount.unit } else { none }
-  }
 
-  Unit.all.first_where(unit => unit.measure is :speed and unit.size() == amount.size())
-    else fail Confusion.odd_speed
+  // "Dozen miles an hour" is no unit, and no thing either.
+  if amount.unit.measure() is :speed and name.size > 1 { fail Confusion.unclear }
+  if amount.count.is_one() { amount.unit } else { none }
+}
+
+// Reads "miles a minute", and refuses "miles every 2 hours".
+fn read_unit_pair(name: [Word]) -> Unit? {
+  distance = try HeightUnit.of(try NamedUnit.spelled((try name.first()).lower))
+  span = try (phrase.read_span(name[1..]) catch number.NotPositive(_) { fail Confusion.unclear })
+  if not span.rest.is_empty() { return none }
+  if not span.amount.count.is_one() { fail Confusion.unclear }
+  :named(time) = span.amount.unit else panic("a span is a time")
+  :per(distance, time)
 }
 
 fn read_boast_number(words: [Word]) -> Int? {

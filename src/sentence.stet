@@ -186,7 +186,7 @@ fn read_owner(subject: [Word], topic: Topic) -> Thing? {
 fn boast_about(subject: [Word], predicate: Predicate, topic: Topic) -> Boast {
   // A ton of hay may be given a height, but not a weight.
   if read_amount(subject) is some(reading) and reading.is_whole() {
-    is_own_measure = reading.amount.unit.measure == predicate.measure()
+    is_own_measure = reading.amount.unit.measure() == predicate.measure()
     if reading.rest.is_empty() or is_own_measure { fail Confusion.unit_as_thing }
   }
 
@@ -313,7 +313,7 @@ fn read_quantities(words: [Word], topic: Topic) -> (Measure, Standard)? {
   if phrase.read_measure_of(words) is some((measure, other)) {
     // In "the height of a ton of hay", the hay is a thing.
     if read_amount(other) is some(size)
-        and size.amount.unit.measure != measure
+        and size.amount.unit.measure() != measure
         and not size.rest.is_empty() {
       (count, thing) = read_things(other, topic)
       return (measure, :things(count, thing))
@@ -392,8 +392,8 @@ const events = """
 // The verb and the adjective have to agree. If neither names a measure, a unit or an event may.
 fn measure_of(verb: Verb, adjective: Adjective?, standard: Standard) -> Measure {
   if verb is :be and standard is :amount(amount) {
-    is_long_time = adjective is some(:long | :short) and amount.unit.measure is :time
-    if adjective is none or is_long_time { return amount.unit.measure }
+    is_long_time = adjective is some(:long | :short) and amount.unit.measure() is :time
+    if adjective is none or is_long_time { return amount.unit.measure() }
   }
 
   if verb is :be and adjective is some(:long | :short) and standard is :things(_, other) {
@@ -418,7 +418,7 @@ fn predicate_for(measure: Measure, times: Fraction, standard: Standard) -> Predi
   // Whatever was said to be tall comes out as a height, and likewise for the other measures.
   claim if succeeds {
     (result is :compared(told, _, _) and told == measure)
-      or (result is :measured(amount) and amount.unit.measure == measure)
+      or (result is :measured(amount) and amount.unit.measure() == measure)
   }
 
   match standard {
@@ -431,5 +431,5 @@ fn predicate_for(measure: Measure, times: Fraction, standard: Standard) -> Predi
 }
 
 fn check_unit(measure: Measure, amount: Amount) {
-  if amount.unit.measure != measure { fail Confusion.wrong_unit(measure, amount.unit) }
+  if amount.unit.measure() != measure { fail Confusion.wrong_unit(measure, amount.unit) }
 }

@@ -1,4 +1,4 @@
-import ./measure { Unit }
+import ./measure { NamedUnit, Unit }
 
 fn boast_in(text: Str) -> Boast {
   read_boast(words.split(text), Topic(thing.player.owning(["mule"])))
@@ -35,7 +35,7 @@ test "understands the ways to put a boast" {
 }
 
 test "a unit is only taken for its own measure" {
-  unit = each(Unit.all)
+  unit = each(NamedUnit.all)
   (measure, opening, ending) = each(
     (Measure.height, "is", "tall"),
     (Measure.height, "is twice as tall as", ""),
@@ -77,7 +77,11 @@ expect heard(
 expect heard(each("I weigh 0 pounds", "I am -2 times as fast as you")) fails :not_positive
 expect heard(each("a mile is as tall as 3 barns", "I am as tall as feet")) fails :unit_as_thing
 expect heard("I run 3 miles in a sneeze") fails :needs_clock
-expect heard("lunch takes 1 hour for every 2 tons of my height") fails :wrong_unit(:height, :ton)
+
+expect heard("lunch takes 1 hour for every 2 tons of my height") fails :wrong_unit(
+  :height,
+  :named(:ton),
+)
 
 expect heard(
   each(
@@ -124,7 +128,7 @@ test "whatever the jackalope says means the same when it's said back" (
     :measured(unit) => :measured(Amount { count: a, unit })
     :rated(unit, per) =>
       :rated(Amount { count: a, unit }, Amount { count: b, unit: per }, other.thing())
-    :covers => :covers(a, other.thing(), Amount { count: b, unit: :minute })
+    :covers => :covers(a, other.thing(), Amount { count: b, unit: :named(:minute) })
   }
 
   boast = Boast { subject: subject.thing(), predicate }

@@ -1,8 +1,11 @@
 import ./fraction { Fraction }
-import ./measure { Unit }
+import ./measure { NamedUnit }
 
 fn kind(name: Str) -> Thing { Thing.counted([name]) }
-fn amount(count: Int, unit: Unit) -> Amount { Amount { count: Fraction(count), unit } }
+
+fn amount(count: Int, unit: NamedUnit) -> Amount {
+  Amount { count: Fraction(count), unit: :named(unit) }
+}
 
 fn Tale.tell(edit self, subject: Str, predicate: Predicate) -> Deduction? {
   @offer(@hear(:player, Boast { subject: kind(subject), predicate }))

@@ -118,7 +118,7 @@ pub fn confused(confusion: Confusion) -> Text {
     :unclear => "My ears missed that. Try one boast, like \"my mule weighs as much as six cows\"."
     :not_positive => "Everything out here measures more than nothing. Give me a figure above zero."
     :wrong_unit(wanted, found) => {
-      "{capitalized(found.plural)} measure {found.measure.name}, partner, and you were talking {wanted.name}."
+      "{capitalized(found.plural())} measure {found.measure().name}, partner, and you were talking {wanted.name}."
     }
     :which_measure =>
       "Which measure? I know \"is as tall as\", \"weighs\", \"is as fast as\" and \"takes\"."
@@ -126,8 +126,6 @@ pub fn confused(confusion: Confusion) -> Text {
     :vague_number | :no_figure => "I only deal in exact figures. Put a number on it."
     :unit_as_thing => "Even out here a yardstick won't stretch. Boast about something else."
     :needs_clock => "Give me that by the clock, like \"runs three barns in a minute\"."
-    :odd_speed =>
-      "I tell speeds in miles or kilometers an hour, feet a second or a minute, or inches a day."
     :who => "Who's that? Give me a name first."
     :trimmings => "Just the boast, partner. Leave off the trimmings."
   }

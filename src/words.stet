@@ -1,6 +1,6 @@
 // Splits a line into words, and matches phrases against them.
 import unicode
-import ./measure { Unit }
+import ./measure { NamedUnit }
 
 // `said` keeps the player's capitals, for names. A stop is a mark that ends a sentence.
 pub data Word { said: Text, lower: Text, follows_comma: Bool, follows_stop: Bool }
@@ -54,7 +54,7 @@ fn ends_in_short_unit(words: [Word]) -> Bool {
   text = words.last_items(2).map(word => word.lower.replace("-", " ")).join(" ")
   start =
     text.bytes.find_last_where(byte => byte.is_digit() or byte == ' ').map(at => at + 1) else 0
-  if text[start..] != "in" { return Unit.is_short_form(text[start..]) }
+  if text[start..] != "in" { return NamedUnit.is_short_form(text[start..]) }
   text[..start].trim_end().bytes.last() is some(byte) and byte.is_digit()
 }
 

@@ -47,11 +47,11 @@ proof fn balance_is_ratio(
 
 // A figure says the same in any unit of its measure.
 pub proof fn unit_is_ignored(subject: Thing, a: Amount, b: Amount, world: World) {
-  require a.unit.measure == b.unit.measure and in_base_units(a).equals(in_base_units(b))
+  require a.unit.measure() == b.unit.measure() and in_base_units(a).equals(in_base_units(b))
   claim is_true(Boast { subject, predicate: :measured(a) }, world)
     == is_true(Boast { subject, predicate: :measured(b) }, world)
 
-  spec size = world.size_of(Quantity { thing: subject, measure: a.unit.measure })
+  spec size = world.size_of(Quantity { thing: subject, measure: a.unit.measure() })
   spec figure = Value {
     top: size.top() * world.yardstick.bottom(),
     bottom: size.bottom() * world.yardstick.top(),
