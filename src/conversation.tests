@@ -312,6 +312,7 @@ const vocabulary = """
     long much fast than taller times twice half 3 0 1/2 1,000 . - and of in for every feet miles hour
     tons height how does next to forget why hundred third # é
     only still too stacked up , mine that doesn't very dozen thousand foot 9-foot weight
+    her it own per ft. barn. B.
     """
 
 test "no jumble of words stops the game" (lines: List<List<u8>>) {

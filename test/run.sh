@@ -41,7 +41,7 @@ answers_promptly() {
 }
 
 for start in "I run far" "I am a mile" "How fast am I in"; do
-  for more in "and a half hour" "and a half mile" "a hundred" "horse's" "is" "of"; do
+  for more in "and a half hour" "and a half mile" "a hundred" "horse's" "is" "of" "runs his" "runs up to"; do
     answers_promptly "$start" "$more"
   done
 done
