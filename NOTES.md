@@ -1,9 +1,7 @@
 # Notes
 
 ## Open questions
-- The spec wants a horse's height to say how long its breakfast takes, and also that measures are never confused. A height alone can't give a time, so the jackalope first boasts a rate with units on both sides ("1 minute for every 2 feet of your horse's height"). That boast is numbered, and can be called stretched like any other. Is that the link that was meant?
-- The spec doesn't say whether a tale outlives the program. It doesn't: nothing is saved.
-- Words that aren't known go into a name, as README.md says. That takes in "no longer weighs" and "a barn's heights". Should any of those be refused?
+- In "half of it", "it" is counted like a barn, and makes a thing called "an it", though "half of him" means the last boast's subject. A lone "it" was to be answered as before, so it is. Should it mean that subject too?
 
 ## Rules that must always hold
 1. Every figure is exact. Nothing is ever rounded, however large or small it gets.
@@ -23,6 +21,7 @@
 - The last boast's subject, which "he" or "it" refers to, is that of the player's last boast even if it was refused. It's meant whole: after a boast about Bill's horse, "he weighs as much as his saddle" is about that horse's saddle.
 - Only the same measure of the same thing is "compared with itself". So in "my cat covers twice his height in a second", or in a rate, the height is the cat's own.
 - "The jackalope" isn't "you" to the rule for "his": in "the jackalope is twice as tall as his ears", the ears are the jackalope's.
+- "Own" is passed over even at the end of a name, so "her own" is a lone "her".
 - Stray words are passed over in questions too, except at the start of a name that has no article ("how fast is still water"). "Still" is a noun after an article, an owner, a number, "this" or "that".
 - A question's names are held to the same rules as a boast's. A line that looks like two boasts ("…, and my dog …") gets "My ears missed that", even if it has a comma or an "I".
 - A pronoun inside a name gets "Who's that?" only if nothing else is wrong with the line. So does one that begins the words after a question's last "in" ("how tall is the cowboy in his saddle").
@@ -42,8 +41,10 @@
 - "That one" and "why 3" take nothing back. "Why, 3" blames #3.
 - A thing that's covered in a time ("three barns a minute") counts by its height, and the time has to be in units.
 - The jackalope puts a figure on something of the player's tale at most once for each measure. It only does so for a common thing that nobody owns and whose name doesn't begin with a number and a unit or hold an "of", "in" or the like, and only if the player has no figure in that measure. Its other boasts are about sizes that nobody has mentioned.
+- A height alone gives no time, so the jackalope first boasts a rate ("1 minute for every 2 feet of your horse's height"). That boast is numbered, and can be called stretched like any other.
 - A boast that already follows from others is accepted, and gets a number of its own. "A barn is as tall as a barn" isn't recorded.
 - A yodel gives a shortest chain. If another chain still stands against the boast once a part has been blamed, that one is yodeled next.
 - During a dispute, questions are answered, but no new boast is heard and only a part of the chain or the new boast can be taken back.
 - Numbers aren't reused. Taking a boast back leaves the jackalope's boasts standing.
+- A tale doesn't outlive the program: nothing is saved.
 - The end of the input ends the game as "bye" does, with exit code 0. A wrong option or input that can't be read exits with 2.

@@ -68,17 +68,18 @@ It reads by a few simple rules, and no rule can read all English.
 
 **Their limit:** any other word is taken as part of a name, and so makes a new thing. That goes for
 "my horse *probably* weighs", "as tall as *only* three barns", "three barns *partner*" with no comma,
-"is *a bit* tall" and "my horse's *top speed*". The rules can also take too much: "my old still weighs
-3 tons" is about "your old", and "as tall as a salt flat" is about "a salt". So read the "You say" line,
-which shows what was recorded, and `forget` it if it's wrong.
+"is *a bit* tall", "*no longer* weighs", "a barn's *heights*" and "my horse's *top speed*". The rules
+can also take too much: "my old still weighs 3 tons" is about "your old", and "as tall as a salt flat"
+is about "a salt". So read the "You say" line, which shows what was recorded, and `forget` it if it's
+wrong.
 
 The rule for "his" goes by position, and not by sense. "My dog is as tall as his knee" is about the
 dog's knee, whoever came before, and "Bill's horse weighs as much as its saddle" is about Bill's
 saddle. To mean another owner, name it.
 
-A few slips don't show at all. A unit or a number that isn't known ("3 *decades*", "a *quadrillion*
-barns") makes a thing. So does an odd plural that src/noun.stet doesn't list. "The roof of a barn",
-"the roof of the barn" and "the barn's roof" are three things.
+A few slips don't show in the "You say" line. A unit or a number that isn't known ("3 *decades*", "a
+*quadrillion* barns") makes a thing. So does an odd plural that src/noun.stet doesn't list. "The roof
+of a barn", "the roof of the barn" and "the barn's roof" are three things.
 
 ## What's proved
 The proofs begin once a line has been read, and end where a boast is put into words.
@@ -88,7 +89,8 @@ its own, so a deduction that took a height for a weight couldn't be proved.
 Figures:
 - Fractions of any size are multiplied, divided, added and tested for equality exactly.
 - Every figure that's deduced, for a topper, a yodel, a correction or an answer, is true whenever the
-  boasts in its chain are, whichever unit it's told in.
+  boasts in its chain are, whichever unit it's told in. That includes a speed in any unit of height
+  for any unit of time.
 - Only a rate, such as "1 minute for every 2 feet" or "3 barns a minute", ties two measures together.
 - An answer rests on standing boasts, and is about the thing and the measure that were asked for. If
   a chain leads to the thing or the units that were asked for, the question is answered in those. If
@@ -115,7 +117,7 @@ consequence that it picks can be worked out. If one of those failed, the program
 proofs are about the turns that finish.
 
 ## What's only tested
-- Reading English and numbers, the sizes of the units, and telling which names are one thing.
+- Reading English and numbers, the names and sizes of the units, and telling which names are one thing.
 - The wording of every line, and all that's printed for "why", "tale" and a boast that's blamed or
   forgotten, including the topper or the next yodel that follows a blame.
 - That a yodel's chain is a shortest one, in order, and which answers settle a dispute.
@@ -129,4 +131,5 @@ src/listener.tests, which has its own grammar and units, and shares only fractio
 
 The rules of hearing are only tested too. src/hearing.tests tries each in many forms of sentence. It
 checks that a word that's passed over changes nothing, that a refused line records nothing and uses
-no number, and that "my horse's weight" is never read as a height.
+no number, that "his" is answered as its owner's name would be, and that "my horse's weight" is never
+read as a height.
