@@ -131,12 +131,13 @@ fn read_around(words: [Word], at: Int, verb: Verb, topic: Topic) -> Boast {
   }
 
   // "Barns" in "Barns are tall" only has its capital because it comes first.
-  var subject = copy subject_words
   if is_just(words[at..=at], "are|were|stand|weigh|go|run|last|take") and before_modal is none {
+    var subject = copy subject_words
     if edit subject.first() is some(first) { first.said = first.lower }
+    return read_clause(subject, verb, rest, topic)
   }
 
-  read_clause(subject, verb, rest, topic)
+  read_clause(subject_words, verb, rest, topic)
 }
 
 // True of "up to 60 mph" and "as tall as up to three barns", but not of "as long as the climb up to
