@@ -117,7 +117,8 @@ consequence that it picks can be worked out. If one of those failed, the program
 proofs are about the turns that finish.
 
 ## What's only tested
-- Reading English and numbers, the names and sizes of the units, and telling which names are one thing.
+- Reading English and numbers, each unit's name, measure and size, and telling which names are one
+  thing.
 - The wording of every line, and all that's printed for "why", "tale" and a boast that's blamed or
   forgotten, including the topper or the next yodel that follows a blame.
 - That a yodel's chain is a shortest one, in order, and which answers settle a dispute.
