@@ -1,13 +1,14 @@
 # Notes
 
 ## Open questions
-- In "half of it", "it" is counted like a barn, and makes a thing called "an it", though "half of him" means the last boast's subject. A lone "it" was to be answered as before, so it is. Should it mean that subject too?
+- "Is shorter" is a height, so "is 3 times shorter than a barn" and "is at least as short as a barn" are heights too. The exact "is as short as a barn" wasn't named, so it still gets "Which measure?". Should it be a height?
+- Limits can meet: "at least 30 feet" and "at most 30 feet". Then "is it 30 feet tall" gets "Yes.", but "how tall" gives the two limits, each with its own chain for "why". Should it give one figure?
 
 ## Rules that must always hold
 1. Every figure is exact. Nothing is ever rounded, however large or small it gets.
 2. A height is never taken for a weight, a speed or a time, nor any of those for another. Only a rate ties one measure to another.
 3. I'm only called out with a chain of accepted boasts that really can't be true along with my new one.
-4. The boasts that stand can all be true at once, so no contradiction slips by.
+4. The boasts that stand, limits included, can all be true at once, so no contradiction slips by.
 5. Whatever the jackalope boasts or deduces agrees with everything accepted so far.
 6. Every boast that's accepted is topped with a consequence.
 7. A boast stands until I say that it was stretched.
@@ -15,6 +16,8 @@
 9. A line that isn't understood records nothing and uses no number.
 10. A boast with "his" or its like is refused, or is answered just as it would be with the owner named.
 11. A speed is the same speed in whichever units it's told.
+12. A limit that the jackalope tells follows from boasts that stand, and in an answer no tighter one does.
+13. I get "No." just when that boast would be yodeled, and "Yes." just when it can't be false. Asking records nothing.
 
 ## Other rules
 - "A barn", "the barn", "that barn" and "barns" are one thing, whatever the capitals, and a plural means each one. "My barn" is another thing.
@@ -31,6 +34,11 @@
 - "My horse's height" and "the speed of light" are never things, in a boast or a question. They stand for the horse or for light where that measure is wanted. Where another is, the line gets "Which measure?", or is told that its unit is wrong if that alone disagrees ("my height is 3 tons").
 - Height is the only length. "Is as long as" is read as a time if it's followed by a time unit or a well-known event, such as a winter. Otherwise, as with "as big as", the jackalope asks which measure was meant.
 - "Three times taller" is three times as tall, and "three times slower" is a third as fast. "As light as three feathers" is the weight of three. "Three feet taller" is refused, as is a figure of zero or less.
+- A boast has one limit at most, so "at least taller than" is refused. "No more than" and "no less than" may go wherever "at most" and "at least" may. "Over" and "under" right after the verb are always limits, even in "digs under the barn in a minute".
+- A final "do", "does" or "am" is part of the name after a number or an article ("as much as three does").
+- After a leading is, are or am, the subject ends wherever that leaves the fewest words in names. It can't end in an amount, a count of things or a word like "about", so "is my horse 3 feet taller than a barn" is refused as the boast is. A question doesn't change who "he" is.
+- With no terms asked for and nothing known in units, an answer is against a thing of mine before one of the jackalope's, then exact before limited, and then against the thing that was last brought up.
+- Of several third things that a limit could be topped with, the jackalope takes the oldest that's newly limited against the subject, or else against the other thing.
 - Right after dozen, million, billion or trillion, "and a half" (or another part) is that part of one of those. After any other number it's a part of one.
 - "A thousand pound bull" is one thing, and "a thousand pound cakes" are a thousand. A size in a name is no boast, so it gives the thing no figure, and such a thing is never counted ("5 times as tall as a 100 foot pine").
 - A ton is 2,000 pounds, a year is 365 days, and a month is a twelfth of a year.
@@ -40,10 +48,11 @@
 - "Two quarter horses" are two horses, and "one ten-thousandth" is 1/10,000. A count in digits makes a part only before "of", "as" or an article, so "3 quarters" alone are coins.
 - "That one" and "why 3" take nothing back. "Why, 3" blames #3.
 - A thing that's covered in a time ("three barns a minute") counts by its height, and the time has to be in units.
-- The jackalope puts a figure on something of the player's tale at most once for each measure. It only does so for a common thing that nobody owns and whose name doesn't begin with a number and a unit or hold an "of", "in" or the like, and only if the player has no figure in that measure. Its other boasts are about sizes that nobody has mentioned.
+- The jackalope puts a figure on something of the player's tale at most once for each measure. It only does so for a common thing that nobody owns and whose name doesn't begin with a number and a unit or hold an "of", "in" or the like, and only if nothing of the player's has a figure or a limit in units in that measure. Its other boasts are about sizes that nobody has mentioned.
 - A height alone gives no time, so the jackalope first boasts a rate ("1 minute for every 2 feet of your horse's height"). That boast is numbered, and can be called stretched like any other.
-- A boast that already follows from others is accepted, and gets a number of its own. "A barn is as tall as a barn" isn't recorded.
+- A boast that already follows from others is accepted, and gets a number of its own. The "honest liar" line names a shortest chain that proves it. "A barn is as tall as a barn" isn't recorded, nor is anything else that's true of every barn ("less than twice as tall as a barn").
 - A yodel gives a shortest chain. If another chain still stands against the boast once a part has been blamed, that one is yodeled next.
+- "Told straight" repeats the yodel's "So" line if the new boast is blamed. For an older one, it gives the figure, or else the tightest limit that rules that boast out.
 - During a dispute, questions are answered, but no new boast is heard and only a part of the chain or the new boast can be taken back.
 - Numbers aren't reused. Taking a boast back leaves the jackalope's boasts standing.
 - A tale doesn't outlive the program: nothing is saved.
