@@ -937,3 +937,20 @@ test "a name may hold \"up to\"" {
 
   expect outcome(place.replace("*", name))[0][2].contains(" {name}")
 }
+
+test "\"half of it\" means what \"half of him\" does" {
+  line = each(
+    "My cat is as tall as half of *",
+    "My cat weighs half *",
+    "My cat is a third of * tall",
+    "My cat climbs two of * in a minute",
+    "My cat is the height of 3 times *",
+    "Half of * is 9 feet tall",
+  )
+
+  expect is_understood(line.replace("*", "it"))
+  expect outcome(line.replace("*", "it")) == outcome(line.replace("*", "him"))
+
+  var game = Game(1)
+  expect game.respond(line.replace("*", "it")) == [who]
+}

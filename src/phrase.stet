@@ -68,7 +68,7 @@ pub fn read_kind(words: [Word]) -> Thing {
   if starts_with_size(words) { kind.with_size() } else { kind }
 }
 
-// The "an" that counting puts before the "it" of "half of it" is no part of the name.
+// The "an" that counting puts before the "it" of "how tall am I in it" is no part of the name.
 pub fn name_of(thing: Thing) -> List<Word> {
   words.split(if pronouns.split('|').has(thing.key) { thing.key } else { thing.name })
 }
@@ -209,7 +209,8 @@ pub fn read_things(words: [Word], topic: Topic) -> (Fraction, Thing) {
   if after_size(words) is not none { return (Fraction(1), read_thing(words, topic)) }
   count = number.read(words) else return (Fraction(1), read_thing(words, topic))
   rest = skip(count.rest, "of|times")
-  if after(rest, determiners) is not none or rest.any(word => word.lower.has('\'')) {
+  is_named = after(rest, determiners) is not none or is_just(rest, "it")
+  if is_named or rest.any(word => word.lower.has('\'')) {
     return (count.value, read_thing(rest, topic))
   }
 
