@@ -93,7 +93,15 @@ pub fn Fraction.plus(self, other: Fraction) -> Fraction {
 pub fn Fraction.equals(self, other: Fraction) -> Bool {
   claim result == are_equal(self, other)
 
-  @numerator.mul(other.denominator).compare(other.numerator.mul(@denominator)) == 0
+  @compare(other) == 0
+}
+
+// Returns a number below zero if this is the smaller, and one above zero if it's the greater.
+pub fn Fraction.compare(self, other: Fraction) -> Int {
+  claim (result == 0) == are_equal(self, other)
+  claim (result < 0) == (@top() * other.bottom() < other.top() * @bottom())
+
+  @numerator.mul(other.denominator).compare(other.numerator.mul(@denominator))
 }
 
 pub fn Fraction.is_one(self) -> Bool {

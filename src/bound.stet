@@ -1,0 +1,93 @@
+// How one size stands to a multiple of another: exactly that much, or limited by it.
+import ./fraction { Fraction, is_product }
+
+pub type Side = lower | upper
+
+pub table Side.opposite(self) -> Side {
+  :lower => :upper
+  :upper => :lower
+}
+
+// A strict limit rules out its own figure.
+pub table Relation | side: Side? | is_strict: Bool | words: Str {
+  exactly          | none        | false           | "exactly"
+  more_than        | :lower      | true            | "more than"
+  at_least         | :lower      | false           | "at least"
+  less_than        | :upper      | true            | "less than"
+  at_most          | :upper      | false           | "at most"
+}
+
+pub spec fn Relation.holds(self, a: Int, b: Int) -> Bool {
+  match self {
+    :exactly => a == b
+    :more_than => a > b
+    :at_least => a >= b
+    :less_than => a < b
+    :at_most => a <= b
+  }
+}
+
+pub table Relation.limit(side: Side, is_strict: Bool) -> Relation {
+  :lower | true  => :more_than
+  :lower | false => :at_least
+  :upper | true  => :less_than
+  :upper | false => :at_most
+}
+
+// An exact figure is a limit on both sides.
+pub fn Relation.limits(self, side: Side) -> Bool { (@side else side) == side }
+
+// Says whether the two can be steps of one chain. Nothing follows from "more" and then "less".
+pub fn Relation.goes_with(self, other: Relation) -> Bool { other.limits(@side else return true) }
+
+// Says the same with the two sizes swapped.
+pub fn Relation.turned(self) -> Relation {
+  Relation.limit((@side else return self).opposite(), @is_strict)
+}
+
+// Returns the ways for it to be false.
+pub fn Relation.denials(self) -> List<Relation> {
+  claim every a: Int {
+    @holds(a, 0) == not any denial in result { denial.holds(a, 0) }
+  }
+
+  side = @side else return [:less_than, :more_than]
+  [Relation.limit(side.opposite(), not @is_strict)]
+}
+
+// "More than 3 times", or "exactly half".
+pub data Bound { relation: Relation, ratio: Fraction }
+
+pub fn exactly(take ratio: Fraction) -> Bound { Bound { relation: :exactly, ratio } }
+
+// Says how b stands to a, where this says how a stands to b.
+pub fn Bound.turned(self) -> Bound {
+  Bound { relation: @relation.turned(), ratio: @ratio.inverse() }
+}
+
+// Says how a stands to c, where this says how a stands to b, and `next` how b stands to c.
+pub fn Bound.then(self, next: Bound) -> Bound {
+  require @relation.goes_with(next.relation)
+
+  ratio = @ratio.times(next.ratio)
+  side = @relation.side else next.relation.side else return exactly(ratio)
+  Bound { relation: Relation.limit(side, @relation.is_strict or next.relation.is_strict), ratio }
+}
+
+// Says whether no two sizes can stand to each other in both ways.
+pub fn Bound.rules_out(self, other: Bound) -> Bool {
+  order = @ratio.compare(other.ratio)
+  is_open = @relation.is_strict or other.relation.is_strict
+  is_above = @relation.limits(:lower) and other.relation.limits(:upper) and order >= 0
+  is_below = @relation.limits(:upper) and other.relation.limits(:lower) and order <= 0
+  (is_above or is_below) and (order != 0 or is_open)
+}
+
+// Says whether this one is at least as tight as the other.
+pub fn Bound.implies(self, other: Bound) -> Bool {
+  order = @ratio.compare(other.ratio)
+  side = other.relation.side else return @relation is :exactly and order == 0
+  if not @relation.limits(side) { return false }
+  if order == 0 { return @relation.is_strict or not other.relation.is_strict }
+  (order > 0) == (side is :lower)
+}
