@@ -1,4 +1,5 @@
 // What a boast says, as an equation and in the jackalope's words.
+import ./bound { exactly }
 import ./fraction { Fraction }
 import ./meaning {
   World, comes_to, in_base_units, is_true, meaning_of, product_of_equals, value_of,
@@ -83,7 +84,13 @@ pub fn Boast.says_nothing(self) -> Bool {
   claim every world: World {
     if result { is_true(self, world) }
   } by {
-    meaning.truth_is_equation(self, @equation().left, @equation().ratio, @equation().right, world)
+    meaning.truth_is_equation(
+      self,
+      @equation().left,
+      exactly(@equation().ratio),
+      @equation().right,
+      world,
+    )
   }
 
   Equation { left, ratio, right } = @equation()

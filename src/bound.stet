@@ -1,6 +1,8 @@
 // How one size stands to a multiple of another: exactly that much, or limited by it.
 import ./fraction { Fraction, is_product }
 
+part proofs/bound
+
 pub type Side = lower | upper
 
 pub table Side.opposite(self) -> Side {
@@ -40,6 +42,10 @@ pub fn Relation.limits(self, side: Side) -> Bool { (@side else side) == side }
 // Says whether the two can be steps of one chain. Nothing follows from "more" and then "less".
 pub fn Relation.goes_with(self, other: Relation) -> Bool { other.limits(@side else return true) }
 
+pub fn Relation.then(self, next: Relation) -> Relation {
+  Relation.limit(@side else next.side else return :exactly, @is_strict or next.is_strict)
+}
+
 // Says the same with the two sizes swapped.
 pub fn Relation.turned(self) -> Relation {
   Relation.limit((@side else return self).opposite(), @is_strict)
@@ -60,6 +66,23 @@ pub data Bound { relation: Relation, ratio: Fraction }
 
 pub fn exactly(take ratio: Fraction) -> Bound { Bound { relation: :exactly, ratio } }
 
+// How far a is above ratio × b. Only its sign matters.
+pub spec fn excess(a: Int, ratio: Fraction, b: Int) -> Int { a * ratio.bottom() - ratio.top() * b }
+
+pub spec fn Bound.holds(self, a: Int, b: Int) -> Bool { @relation.holds(excess(a, @ratio, b), 0) }
+
+// Says that one is a floor and the other a ceiling, with no room between them.
+pub spec fn Bound.clashes_with(self, other: Bound) -> Bool {
+  leave_no_room(self, other) or leave_no_room(other, self)
+}
+
+spec fn leave_no_room(floor: Bound, ceiling: Bound) -> Bool {
+  overlap = excess(floor.ratio.top(), ceiling.ratio, floor.ratio.bottom())
+  floor.relation.limits(:lower)
+    and ceiling.relation.limits(:upper)
+    and (overlap > 0 or (overlap == 0 and (floor.relation.is_strict or ceiling.relation.is_strict)))
+}
+
 // Says how b stands to a, where this says how a stands to b.
 pub fn Bound.turned(self) -> Bound {
   Bound { relation: @relation.turned(), ratio: @ratio.inverse() }
@@ -68,14 +91,16 @@ pub fn Bound.turned(self) -> Bound {
 // Says how a stands to c, where this says how a stands to b, and `next` how b stands to c.
 pub fn Bound.then(self, next: Bound) -> Bound {
   require @relation.goes_with(next.relation)
+  claim result.relation == @relation.then(next.relation)
+  claim is_product(result.ratio, @ratio, next.ratio)
 
-  ratio = @ratio.times(next.ratio)
-  side = @relation.side else next.relation.side else return exactly(ratio)
-  Bound { relation: Relation.limit(side, @relation.is_strict or next.relation.is_strict), ratio }
+  Bound { relation: @relation.then(next.relation), ratio: @ratio.times(next.ratio) }
 }
 
 // Says whether no two sizes can stand to each other in both ways.
 pub fn Bound.rules_out(self, other: Bound) -> Bool {
+  claim result == @clashes_with(other)
+
   order = @ratio.compare(other.ratio)
   is_open = @relation.is_strict or other.relation.is_strict
   is_above = @relation.limits(:lower) and other.relation.limits(:upper) and order >= 0

@@ -1,41 +1,57 @@
 // The arithmetic of a chain of boasts. This module knows nothing of words or measures: an unknown
 // is just a number that stands for some size.
-import ./fraction { Fraction, is_product }
+import ./bound { Bound, exactly, order_carries, steps_compose }
+import ./fraction { Fraction }
 
 pub type Unknown = Size
 
-// What the boast with this number says: left = ratio × right.
-pub data Link { number: Int, left: Unknown, ratio: Fraction, right: Unknown }
+// What the boast with this number says of how left stands to right.
+pub data Link { number: Int, left: Unknown, bound: Bound, right: Unknown }
 
-// A world gives each unknown a size.
-pub spec fn relates(world: [Fraction], left: Unknown, ratio: Fraction, right: Unknown) -> Bool {
-  left < world.size and right < world.size and is_product(world[left], ratio, world[right])
+pub fn Link.other_end(self, end: Unknown) -> Unknown {
+  if @left == end { @right } else { @left }
 }
 
-pub spec fn holds(link: Link, world: [Fraction]) -> Bool {
-  relates(world, link.left, link.ratio, link.right)
+// Says how this end stands to the other, whichever way round the link was told.
+pub fn Link.seen_from(self, end: Unknown) -> Bound {
+  if @left == end { @bound } else { @bound.turned() }
 }
 
-pub spec fn all_hold(links: [Link], world: [Fraction]) -> Bool {
+// A world gives each unknown a size. Links only compare sizes, so a world of fractions can be drawn
+// to a scale that makes them all whole.
+pub spec data Sizes { all: List<Int> } where every size in all { size > 0 }
+
+pub spec fn relates(world: Sizes, left: Unknown, bound: Bound, right: Unknown) -> Bool {
+  left < world.all.size
+    and right < world.all.size
+    and bound.holds(world.all[left], world.all[right])
+}
+
+pub spec fn holds(link: Link, world: Sizes) -> Bool {
+  relates(world, link.left, link.bound, link.right)
+}
+
+pub spec fn all_hold(links: [Link], world: Sizes) -> Bool {
   every link in links { holds(link, world) }
 }
 
-// Links that lead from one unknown to another, and so show that start = ratio × end.
+// Links that lead from one unknown to another, and so show how start stands to end.
 pub type Chain {
   pub readonly start: Unknown,
-  pub readonly ratio: Fraction,
+  pub readonly bound: Bound,
   pub readonly end: Unknown,
   pub readonly links: List<Link>,
 }
   // The conclusion is true in every world where the links are.
-  claim every world: List<Fraction> {
-    if @start < world.size and all_hold(@links, world) { relates(world, @start, @ratio, @end) }
+  claim every world: Sizes {
+    if @start < world.all.size and all_hold(@links, world) { relates(world, @start, @bound, @end) }
   }
 
 pub fn Chain.new(start: Unknown) -> Chain {
   claim result.start == start and result.end == start and result.links.is_empty()
+  claim result.bound.relation is :exactly
 
-  Chain { start, ratio: Fraction(1), end: start, links: [] }
+  Chain { start, bound: exactly(Fraction(1)), end: start, links: [] }
 }
 
 // Adds a link that touches the chain's end, whichever way round it was told.
@@ -43,23 +59,19 @@ pub fn Chain.follow(edit self, link: Link) {
   require link.left == @end or link.right == @end
   claim @start == old @start and @links == old @links + [link]
   claim @end == if link.left == old @end { link.right } else { link.left }
+  claim if link.bound.relation is :exactly { @bound.relation == old @bound.relation }
 
-  is_forward = link.left == @end
-  ratio = if is_forward { @ratio.times(link.ratio) } else { @ratio.over(link.ratio) }
-  end = if is_forward { link.right } else { link.left }
-  prove every world: List<Fraction> {
-    if relates(world, @start, @ratio, @end) and holds(link, world) {
-      relates(world, @start, ratio, end)
+  (step, end) = (link.seen_from(@end), link.other_end(@end))
+  bound = @bound.then(step)
+  prove every world: Sizes {
+    if relates(world, @start, @bound, @end) and holds(link, world) {
+      relates(world, @start, bound, end)
     }
   } by {
-    if is_forward {
-      fraction.products_compose(world[@start], @ratio, world[@end], link.ratio, world[end], ratio)
-    } else {
-      fraction.quotients_compose(world[@start], @ratio, world[@end], link.ratio, world[end], ratio)
-    }
+    steps_compose(world.all[@start], @bound, world.all[@end], step, world.all[end], bound)
   }
 
-  @ratio = ratio
+  @bound = bound
   @end = end
   @links.push(link)
 }
@@ -67,22 +79,26 @@ pub fn Chain.follow(edit self, link: Link) {
 pub fn Chain.contradicts(self, link: Link) -> Bool {
   require link.left == @start and link.right == @end
   claim if result {
-    every world: List<Fraction> { not (all_hold(@links, world) and holds(link, world)) }
+    every world: Sizes { not (all_hold(@links, world) and holds(link, world)) }
   }
 
-  claim if not result {
-    every world: List<Fraction> {
-      if @start < world.size and all_hold(@links, world) { holds(link, world) }
+  claim if not result and @bound.relation is :exactly {
+    every world: Sizes {
+      if @start < world.all.size and all_hold(@links, world) { holds(link, world) }
     }
   }
 
-  prove every world: List<Fraction> {
-    if relates(world, @start, @ratio, @end) {
-      holds(link, world) == fraction.are_equal(@ratio, link.ratio)
+  prove every world: Sizes {
+    if relates(world, @start, @bound, @end) {
+      if @bound.clashes_with(link.bound) {
+        not holds(link, world)
+      } else {
+        holds(link, world) or @bound.relation is not :exactly
+      }
     }
   } by {
-    fraction.ratio_is_unique(world[@start], @ratio, link.ratio, world[@end])
+    order_carries(world.all[@start], @bound.ratio, link.bound.ratio, world.all[@end])
   }
 
-  not @ratio.equals(link.ratio)
+  @bound.rules_out(link.bound)
 }

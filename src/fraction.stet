@@ -2,8 +2,6 @@
 // fraction has an inverse.
 import big { Nat }
 
-part proofs/fraction
-
 pub type Fraction { pub readonly numerator: Nat, pub readonly denominator: Nat }
   claim @numerator.value() > 0 and @denominator.value() > 0
 
@@ -88,12 +86,6 @@ pub fn Fraction.plus(self, other: Fraction) -> Fraction {
 
   numerator = @numerator.mul(other.denominator).add(other.numerator.mul(@denominator))
   lowest_terms(numerator, @denominator.mul(other.denominator))
-}
-
-pub fn Fraction.equals(self, other: Fraction) -> Bool {
-  claim result == are_equal(self, other)
-
-  @compare(other) == 0
 }
 
 // Returns a number below zero if this is the smaller, and one above zero if it's the greater.

@@ -14,7 +14,7 @@ test "arithmetic matches machine integers, in lowest terms" (a: Part, b: Part, c
   expect x.times(y) == Fraction(a * c, b * d)
   expect x.over(y) == Fraction(a * d, b * c)
   expect x.plus(y) == Fraction(a * d + c * b, b * d)
-  expect x.equals(y) == (a * d == c * b)
+  expect x.compare(y).sign() == (a * d - c * b).sign()
   expect (x.is_below_one(), x.is_one(), x.is_above_one()) == (a < b, a == b, a > b)
 }
 

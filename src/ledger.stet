@@ -1,30 +1,33 @@
 // The links that have been accepted, which never disagree.
-import ./chain { Chain, Link, Unknown, all_hold, holds }
-import ./fraction { Fraction }
+import ./chain { Chain, Link, Sizes, Unknown, all_hold, holds }
+import ./room { agree }
 
-// `sizes` is one world in which every link holds. It's the evidence that they agree, and no answer
-// is read from it. Two unknowns have the same label in `groups` when a chain connects them.
-pub type Ledger {
-  pub readonly links: List<Link> = [],
-  pub readonly sizes: List<Fraction> = [],
-  groups: List<Unknown> = [],
-}
-  claim all_hold(@links, @sizes)
-  claim @groups.size == @sizes.size and stay_in_groups(@links, @groups)
+// Two unknowns have the same label in `groups` when a chain connects them.
+pub type Ledger { pub readonly links: List<Link> = [], groups: List<Unknown> = [] }
+  claim agree(@links, @groups.size)
+  claim stay_in_groups(@links, @groups)
 
 spec fn stay_in_groups(links: [Link], groups: [Unknown]) -> Bool {
   every link in links {
-    link.left < groups.size and link.right < groups.size and groups[link.left] == groups[link.right]
+    link.left < groups.size
+      and link.right < groups.size
+      and link.bound.relation is :exactly
+      and groups[link.left] == groups[link.right]
   }
 }
 
-pub fn Ledger.new() -> Ledger { Ledger {} }
+pub fn Ledger.new() -> Ledger {
+  prove room.fits(Sizes { all: [] }, [], 0)
+  Ledger {}
+}
+
+pub fn Ledger.unknown_count(self) -> Size { @groups.size }
 
 pub fn Ledger.add_unknown(edit self) -> Unknown {
-  claim @links == old @links and result == old @sizes.size and @sizes.size == result + 1
+  claim @links == old @links and result == old @unknown_count() and @unknown_count() == result + 1
 
-  unknown = @sizes.size
-  @sizes.push(Fraction(1))
+  unknown = @groups.size
+  proof room.one_more_fits(@links, unknown)
   @groups.push(unknown)
   unknown
 }
@@ -35,11 +38,14 @@ pub fn Ledger.connects(self, a: Unknown, b: Unknown) -> Bool { @groups[a] == @gr
 pub fn Ledger.chain(self, start: Unknown, end: Unknown) -> Chain? {
   claim (result is not none) == @connects(start, end)
   claim if result is some(found) {
-    found.start == start and found.end == end and every link in found.links { @links.has(link) }
+    found.start == start
+      and found.end == end
+      and found.bound.relation is :exactly
+      and every link in found.links { @links.has(link) }
   }
 
   if not @connects(start, end) { return none }
-  signposts = signposts_to(end, @links, @sizes.size)
+  signposts = signposts_to(end, @links, @groups.size)
   var found = Chain(start)
   while found.end != end {
     at = signposts[found.end] else panic("a chain connects any two unknowns in a group")
@@ -73,76 +79,26 @@ fn signposts_to(goal: Unknown, links: [Link], unknown_count: Size) -> List<Int?>
 
 // Accepts the link, or else returns the chain that contradicts it.
 pub fn Ledger.offer(edit self, link: Link) -> Chain? {
-  require link.left < @sizes.size and link.right < @sizes.size
-  claim @sizes.size == old @sizes.size
+  require link.left < @unknown_count() and link.right < @unknown_count()
+  require link.bound.relation is :exactly
+  claim @unknown_count() == old @unknown_count()
   claim @links == if result is none { old @links + [link] } else { old @links }
 
   // A link is only refused with accepted links that can't be true along with it.
   claim if result is some(against) {
-    (every step in against.links { @links.has(step) }) and every world: List<Fraction> {
-      not (all_hold(against.links, world) and holds(link, world))
-    }
+    (every step in against.links { @links.has(step) })
+      and every world: Sizes { not (all_hold(against.links, world) and holds(link, world)) }
   }
 
   if @chain(link.left, link.right) is some(found) {
     if found.contradicts(link) { return found }
   } else {
-    rescale_to_fit(edit @sizes, @groups, @links, link)
+    proof room.group_is_free(@links, @groups, @groups[link.left], link.left, link.bound, link.right)
     join_groups(edit @groups, link)
   }
 
   @links.push(link)
   none
-}
-
-// Makes a link between two groups hold, by scaling all of the group on its left.
-fn rescale_to_fit(edit sizes: List<Fraction>, groups: [Unknown], links: [Link], link: Link) {
-  proved require groups.size == sizes.size and link.left < sizes.size and link.right < sizes.size
-  proved require groups[link.left] != groups[link.right]
-  proved require all_hold(links, sizes) and stay_in_groups(links, groups)
-  claim sizes.size == old sizes.size and all_hold(links, sizes) and holds(link, sizes)
-
-  spec before = sizes
-  wanted = link.ratio.times(sizes[link.right])
-  factor = wanted.over(sizes[link.left])
-  scale_group(edit sizes, groups, groups[link.left], factor)
-
-  proof fraction.scaling_reaches(
-    sizes[link.left],
-    wanted,
-    factor,
-    before[link.left],
-    link.ratio,
-    before[link.right],
-  )
-  prove every other in links { holds(other, sizes) } by {
-    if groups[other.left] == groups[link.left] {
-      fraction.scaling_keeps_ratio(
-        before[other.left],
-        other.ratio,
-        before[other.right],
-        factor,
-        sizes[other.left],
-        sizes[other.right],
-      )
-    }
-  }
-}
-
-fn scale_group(edit sizes: List<Fraction>, groups: [Unknown], group: Unknown, factor: Fraction) {
-  proved require groups.size == sizes.size
-  claim sizes.size == old sizes.size
-  claim every at in 0..sizes.size {
-    if groups[at] == group {
-      fraction.is_product(sizes[at], factor, (old sizes)[at])
-    } else {
-      sizes[at] == (old sizes)[at]
-    }
-  }
-
-  for at in 0..sizes.size {
-    if groups[at] == group { sizes[at] = factor.times(sizes[at]) }
-  }
 }
 
 fn join_groups(edit groups: List<Unknown>, link: Link) {
@@ -165,14 +121,17 @@ fn join_groups(edit groups: List<Unknown>, link: Link) {
 // Takes back the link with this number, and all that followed from it alone.
 pub fn Ledger.retract(edit self, number: Int) {
   claim @links == (old @links).filter(link => link.number != number)
-  claim @sizes == old @sizes
+  claim @unknown_count() == old @unknown_count()
 
   @links.retain(link => link.number != number)
-  @groups = find_groups(@links, @sizes.size)
+  @groups = find_groups(@links, @groups.size)
 }
 
 fn find_groups(links: [Link], unknown_count: Size) -> List<Unknown> {
-  proved require every link in links { link.left < unknown_count and link.right < unknown_count }
+  proved require every link in links {
+    link.left < unknown_count and link.right < unknown_count and link.bound.relation is :exactly
+  }
+
   claim result.size == unknown_count and stay_in_groups(links, result)
 
   var groups = List<Unknown>.filled_by(unknown_count, unknown => unknown)

@@ -1,3 +1,6 @@
+import ./bound { exactly }
+import ./fraction { Fraction }
+
 const unknown_count = 5
 
 type Few = Int where 0 <= it < unknown_count
@@ -37,7 +40,7 @@ test "deduces and refuses just what a slow model does" (steps: List<Step>) {
     match step {
       :offer(left, exponent, right) => {
         agrees = (modeled_exponent(told, left, right) else exponent) == exponent
-        against = ledger.offer(Link { number, left, ratio: power_of_two(exponent), right })
+        against = ledger.offer(Link { number, left, bound: exactly(power_of_two(exponent)), right })
         expect (against is none) == agrees
         if agrees { told.push(Told { number, left, exponent, right }) }
       }
@@ -51,7 +54,7 @@ test "deduces and refuses just what a slow model does" (steps: List<Step>) {
 
   for left in 0..unknown_count {
     for right in 0..unknown_count {
-      expect ledger.chain(left, right).map(found => found.ratio)
+      expect ledger.chain(left, right).map(found => found.bound.ratio)
         == modeled_exponent(told, left, right).map(exponent => power_of_two(exponent))
     }
   }
@@ -60,10 +63,10 @@ test "deduces and refuses just what a slow model does" (steps: List<Step>) {
 test "a chain takes the shortest way, and the long way once that's taken back" {
   var ledger = ledger_with(4)
   for number, (left, ratio, right) in [(0, 2, 1), (1, 3, 2), (2, 5, 3), (0, 6, 2)] {
-    expect ledger.offer(Link { number, left, ratio: Fraction(ratio), right }) is none
+    expect ledger.offer(Link { number, left, bound: exactly(Fraction(ratio)), right }) is none
   }
 
-  wrong = Link { number: 9, left: 0, ratio: Fraction(31), right: 3 }
+  wrong = Link { number: 9, left: 0, bound: exactly(Fraction(31)), right: 3 }
   expect ledger.offer(wrong) is some(short) and short.links.map(link => link.number) == [3, 2]
   ledger.retract(3)
   expect ledger.offer(wrong) is some(long) and long.links.map(link => link.number) == [0, 1, 2]
@@ -75,8 +78,12 @@ test "a chain goes the short way round a ring" {
   size = 7
   var ledger = ledger_with(size)
   for at in 0..size {
-    expect ledger.offer(Link { number: at, left: at, ratio: Fraction(1), right: (at + 1) % size })
-      is none
+    expect ledger.offer(Link {
+      number: at,
+      left: at,
+      bound: exactly(Fraction(1)),
+      right: (at + 1) % size,
+    }) is none
   }
 
   for start in 0..size {

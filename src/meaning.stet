@@ -1,6 +1,7 @@
 // What it means for a boast to be true. Only claims use this. It's written apart from
 // Boast.equation, which is proved against it.
 import ./boast { Boast, Quantity }
+import ./bound { Bound, excess, have_one_sign, signs_add }
 import ./fraction { Fraction, is_product }
 import ./measure { Amount, Measure, Unit }
 import ./thing { Thing }
@@ -38,14 +39,18 @@ pub spec fn in_base_units(amount: Amount) -> Value {
   value_of(amount.count).times(unit_value(amount.unit))
 }
 
-// A world gives each measure of each thing a size of its own. They're drawn to a scale on which a
-// base unit is `yardstick`, and so is anything that isn't listed.
-pub spec data World { sizes: SpecMap<(Text, Measure), Fraction>, yardstick: Fraction }
+pub spec data Drawn { length: Int } where length > 0
+
+// A world gives each measure of each thing a size of its own. They're drawn to a scale that makes
+// them all whole, on which a base unit is `yardstick`, and so is anything that isn't listed.
+pub spec data World { sizes: SpecMap<(Text, Measure), Drawn>, yardstick: Drawn }
 
 // `none` stands for the base unit.
-pub spec fn World.size_of(self, quantity: Quantity?) -> Fraction {
-  named = quantity else return @yardstick
-  @sizes.get((named.thing.key, named.measure)) else @yardstick
+pub spec fn World.size_of(self, quantity: Quantity?) -> Int {
+  claim result > 0
+
+  named = quantity else return @yardstick.length
+  (@sizes.get((named.thing.key, named.measure)) else @yardstick).length
 }
 
 // Says that left × left_times = right × right_times.
@@ -92,9 +97,13 @@ pub spec fn is_true(boast: Boast, world: World) -> Bool {
   opaque
 
   meant = meaning_of(boast)
-  value_of(world.size_of(meant.left))
-    .times(meant.left_times)
-    .equals(value_of(world.size_of(meant.right)).times(meant.right_times))
+  tilt(world.size_of(meant.left), meant.left_times, world.size_of(meant.right), meant.right_times)
+    == 0
+}
+
+// Has the sign of a × a_times - b × b_times.
+spec fn tilt(a: Int, a_times: Value, b: Int, b_times: Value) -> Int {
+  a * a_times.top * b_times.bottom - b * b_times.top * a_times.bottom
 }
 
 // Says that the boast gives `left` in terms of `right`, or else in units.
@@ -112,12 +121,12 @@ pub spec fn comes_to(boast: Boast, left: Quantity, ratio: Fraction, right: Quant
 pub proof fn truth_is_equation(
   boast: Boast,
   left: Quantity,
-  ratio: Fraction,
+  bound: Bound,
   right: Quantity?,
   world: World,
 ) {
-  require comes_to(boast, left, ratio, right)
-  claim is_true(boast, world) == is_product(world.size_of(left), ratio, world.size_of(right))
+  require comes_to(boast, left, bound.ratio, right), bound.relation is :exactly
+  claim is_true(boast, world) == bound.holds(world.size_of(left), world.size_of(right))
 
   spec meant = meaning_of(boast)
   balance_is_ratio(
@@ -125,6 +134,6 @@ pub proof fn truth_is_equation(
     meant.left_times,
     world.size_of(right),
     meant.right_times,
-    ratio,
+    bound.ratio,
   )
 }

@@ -1,10 +1,11 @@
 // The boasts that stand, by number and by name. The ledger does their arithmetic.
 import ./boast { Boast, Predicate, Quantity }
-import ./chain { Chain, Link, Unknown }
-import ./fraction { Fraction }
+import ./bound { Bound, exactly }
+import ./chain { Chain, Link, Sizes, Unknown }
 import ./ledger { Ledger }
-import ./meaning { World, comes_to, is_about, is_true, meaning_of }
+import ./meaning { Drawn, World, comes_to, is_about, is_true, meaning_of }
 import ./measure { Amount, Measure, Unit }
+import ./room
 import ./thing { Thing }
 
 part proofs/tale
@@ -58,7 +59,7 @@ pub type Tale {
   unknowns: Unknowns = Map(),
 }
   // Each measure of each thing has an unknown of its own, and none has the yardstick's.
-  claim @quantities.size == @ledger.sizes.size and @quantities.size > 0
+  claim @quantities.size == @ledger.unknown_count() and @quantities.size > 0
   claim @quantities[yardstick] is none
   claim every key, unknown in @unknowns {
     unknown < @quantities.size
@@ -70,7 +71,7 @@ pub type Tale {
   claim every at, told in @told { told.number == at + 1 }
   claim every link in @ledger.links {
     1 <= link.number <= @told.size
-      and says(@told[link.number - 1].boast, link.left, link.ratio, link.right, @unknowns)
+      and says(@told[link.number - 1].boast, link.left, link.bound, link.right, @unknowns)
   }
 
 type Unknowns = Map<(Text, Measure), Unknown>
@@ -80,18 +81,19 @@ spec fn unknown_of(quantity: Quantity?, unknowns: Unknowns) -> Unknown? {
   unknowns.get((named.thing.key, named.measure))
 }
 
-// Says that the boast comes to left = ratio × right, in the ledger's terms.
+// Says that the boast comes to this bound between left and right, in the ledger's terms.
 spec fn says(
   boast: Boast,
   left: Unknown,
-  ratio: Fraction,
+  bound: Bound,
   right: Unknown,
   unknowns: Unknowns,
 ) -> Bool {
   meant = meaning_of(boast)
   unknown_of(meant.left, unknowns) == left
     and unknown_of(meant.right, unknowns) == right
-    and comes_to(boast, meant.left, ratio, meant.right)
+    and comes_to(boast, meant.left, bound.ratio, meant.right)
+    and bound.relation is :exactly
 }
 
 pub spec fn Tale.has_heard(self, told: Told) -> Bool {
@@ -104,6 +106,12 @@ pub spec fn Tale.stands(self, told: Told) -> Bool {
 
 pub spec fn Tale.supports(self, deduction: Deduction) -> Bool {
   every told in deduction.chain { @stands(told) }
+}
+
+pub spec fn Tale.is_true_in(self, world: World) -> Bool {
+  every told: Told {
+    if @stands(told) { is_true(told.boast, world) }
+  }
 }
 
 // Says that no boast has fallen since the earlier tale.
@@ -132,15 +140,14 @@ pub proof fn chains_connect(tale: Tale, told: Told, a: Quantity?, b: Quantity?, 
 
 // The boasts that stand can all be true at once.
 pub proof fn standing_boasts_agree(tale: Tale) {
-  claim any world: World {
-    every told: Told {
-      if tale.stands(told) { is_true(told.boast, world) }
-    }
-  }
+  claim any world: World { tale.is_true_in(world) }
 
-  spec world = ledgers_world(tale)
-  prove every link in tale.ledger.links { is_true(tale.told[link.number - 1].boast, world) } by {
-    link_is_true(tale, link)
+  prove every sizes: Sizes {
+    if tale.fits(sizes) {
+      any world: World { tale.is_true_in(world) }
+    }
+  } by {
+    standing_are_true(tale, sizes)
   }
 }
 
@@ -177,14 +184,14 @@ pub fn Tale.offer(edit self, told: Told) -> Deduction? {
   equation = told.boast.equation()
   left = @mention(equation.left, told.teller)
   right = if equation.right is some(quantity) { @mention(quantity, told.teller) } else { yardstick }
-  link = Link { number: told.number, left, ratio: equation.ratio, right }
+  link = Link { number: told.number, left, bound: exactly(equation.ratio), right }
   chain = try @ledger.offer(link)
-  against = @conclude(chain, told.boast.with_ratio(chain.ratio))
+  against = @conclude(chain, told.boast.with_ratio(chain.bound.ratio))
   prove every world: World {
     if all_true(against.chain, world) { not is_true(told.boast, world) }
   } by {
     links_hold(self, chain.links, against.chain, world)
-    truth_in_ledger(self, told.boast, left, link.ratio, right, world)
+    truth_in_ledger(self, told.boast, left, link.bound, right, world)
   }
 
   against
@@ -217,8 +224,8 @@ pub fn Tale.deduce(self, quantity: Quantity, against: Thing?) -> Deduction? {
   measure = quantity.measure
   chain = try @chain(quantity, against.map(thing => Quantity { thing, measure }))
   predicate: Predicate = match against {
-    some(other) => :compared(measure, chain.ratio, other)
-    none => :measured(Amount.of(measure, chain.ratio))
+    some(other) => :compared(measure, chain.bound.ratio, other)
+    none => :measured(Amount.of(measure, chain.bound.ratio))
   }
 
   @conclude(chain, Boast { subject: quantity.thing, predicate })
@@ -234,7 +241,7 @@ pub fn Tale.rework(self, boast: Boast) -> Deduction? {
 
   equation = boast.equation()
   chain = try @chain(equation.left, equation.right)
-  @conclude(chain, boast.with_ratio(chain.ratio))
+  @conclude(chain, boast.with_ratio(chain.bound.ratio))
 }
 
 pub fn Tale.has_heard_of(self, quantity: Quantity) -> Bool { @find(quantity) is not none }
@@ -267,7 +274,7 @@ fn Tale.chain(self, start: Quantity, end: Quantity?) -> Chain? {
 // Turns a chain of links into the boasts that they stand for.
 fn Tale.conclude(self, chain: Chain, take conclusion: Boast) -> Deduction {
   proved require every link in chain.links { @ledger.links.has(link) }
-  proved require says(conclusion, chain.start, chain.ratio, chain.end, @unknowns)
+  proved require says(conclusion, chain.start, chain.bound, chain.end, @unknowns)
   claim result.conclusion == conclusion and @supports(result)
   claim result.chain.size == chain.links.size
   claim every at, link in chain.links { result.chain[at].number == link.number }
@@ -277,7 +284,7 @@ fn Tale.conclude(self, chain: Chain, take conclusion: Boast) -> Deduction {
     if all_true(boasts, world) { is_true(conclusion, world) }
   } by {
     links_hold(self, chain.links, boasts, world)
-    truth_in_ledger(self, conclusion, chain.start, chain.ratio, chain.end, world)
+    truth_in_ledger(self, conclusion, chain.start, chain.bound, chain.end, world)
   }
 
   Deduction { conclusion, chain: boasts }

@@ -24,25 +24,17 @@ pub proof fn product_of_equals(
   cancel_sides(value_of(a).times(b_value), product_value, product.bottom() * b.bottom())
 }
 
-// If ratio × a_times = b_times, then a × a_times = b × b_times just when a = ratio × b.
-proof fn balance_is_ratio(
-  a: Fraction,
-  a_times: Value,
-  b: Fraction,
-  b_times: Value,
-  ratio: Fraction,
-) {
+// If ratio × a_times = b_times, then a × a_times stands to b × b_times as a does to ratio × b.
+proof fn balance_is_ratio(a: Int, a_times: Value, b: Int, b_times: Value, ratio: Fraction) {
   require a_times.is_positive(),
     b_times.is_positive(),
     value_of(ratio).times(a_times).equals(b_times)
-  claim value_of(a).times(a_times).equals(value_of(b).times(b_times)) == is_product(a, ratio, b)
+  claim have_one_sign(tilt(a, a_times, b, b_times), excess(a, ratio, b))
 
-  // Both say what a / b is.
-  equals_both_or_neither(
-    Value { top: a.top() * b.bottom(), bottom: b.top() * a.bottom() },
-    value_of(ratio),
-    Value { top: b_times.top * a_times.bottom, bottom: a_times.top * b_times.bottom },
-  )
+  equals_tilt_alike(a, b, value_of(ratio), Value {
+    top: b_times.top * a_times.bottom,
+    bottom: a_times.top * b_times.bottom,
+  })
 }
 
 // A figure says the same in any unit of its measure.
@@ -52,17 +44,16 @@ pub proof fn unit_is_ignored(subject: Thing, a: Amount, b: Amount, world: World)
     == is_true(Boast { subject, predicate: :measured(b) }, world)
 
   spec size = world.size_of(Quantity { thing: subject, measure: a.unit.measure() })
-  spec figure = Value {
-    top: size.top() * world.yardstick.bottom(),
-    bottom: size.bottom() * world.yardstick.top(),
-  }
-
-  equals_both_or_neither(figure, in_base_units(a), in_base_units(b))
+  equals_tilt_alike(size, world.size_of(none), in_base_units(a), in_base_units(b))
 }
 
-proof fn equals_both_or_neither(x: Value, a: Value, b: Value) {
-  require a.bottom > 0, b.bottom > 0, a.equals(b)
-  claim x.equals(a) == x.equals(b)
+// If r = s, then a stands to r × b as it does to s × b.
+proof fn equals_tilt_alike(a: Int, b: Int, r: Value, s: Value) {
+  require r.bottom > 0, s.bottom > 0, r.equals(s)
+  claim have_one_sign(a * r.bottom - b * r.top, a * s.bottom - b * s.top)
+
+  multiply_sides(r, s, b)
+  signs_add(a * r.bottom - b * r.top, s.bottom, a * s.bottom - b * s.top, r.bottom, 0, 1)
 }
 
 // Multiplies both sides of the equation that says a = b.

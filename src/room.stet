@@ -1,0 +1,105 @@
+// Builds worlds in which links hold, to show what those links leave room for. Only proofs use this.
+import ./bound { Bound, excess, have_one_sign }
+import ./chain { Link, Sizes, Unknown, all_hold, holds, relates }
+import ./fraction { Fraction }
+
+pub spec fn fits(world: Sizes, links: [Link], count: Int) -> Bool {
+  world.all.size == count and all_hold(links, world)
+}
+
+// Says that the links, among this many unknowns, can all be true at once.
+pub spec fn agree(links: [Link], count: Int) -> Bool {
+  any world: Sizes { fits(world, links, count) }
+}
+
+// Says that they can be true along with this bound.
+pub spec fn leave_room(
+  links: [Link],
+  count: Int,
+  left: Unknown,
+  bound: Bound,
+  right: Unknown,
+) -> Bool {
+  any world: Sizes {
+    fits(world, links, count) and relates(world, left, bound, right)
+  }
+}
+
+// Says that no link joins an unknown in the group to one outside it.
+pub spec fn stands_apart(links: [Link], groups: [Unknown], group: Unknown) -> Bool {
+  every link in links {
+    link.left < groups.size
+      and link.right < groups.size
+      and (groups[link.left] == group) == (groups[link.right] == group)
+  }
+}
+
+// A group that stands apart can be any size against the rest.
+pub proof fn group_is_free(
+  links: [Link],
+  groups: [Unknown],
+  group: Unknown,
+  left: Unknown,
+  bound: Bound,
+  right: Unknown,
+) {
+  require agree(links, groups.size), stands_apart(links, groups, group)
+  require left < groups.size,
+    right < groups.size,
+    (groups[left] == group) != (groups[right] == group)
+  claim leave_room(links, groups.size, left, bound, right)
+
+  prove every world: Sizes {
+    if fits(world, links, groups.size) { leave_room(links, groups.size, left, bound, right) }
+  } by {
+    // These bring the two ends to the bound's ratio, and then double one if it has to be past that.
+    spec left_times = bound.ratio.top() * world.all[right]
+      * if bound.relation is :more_than { 2 } else { 1 }
+    spec right_times = bound.ratio.bottom() * world.all[left]
+      * if bound.relation is :less_than { 2 } else { 1 }
+    spec factors = groups.map(each => if (each == group) == (groups[left] == group) {
+      left_times
+    } else {
+      right_times
+    })
+
+    spec moved = scaled(world, factors)
+    prove every link in links { holds(link, moved) } by {
+      scaling_keeps_sign(
+        world.all[link.left],
+        link.bound.ratio,
+        world.all[link.right],
+        factors[link.left],
+      )
+    }
+
+    prove fits(moved, links, groups.size) and relates(moved, left, bound, right)
+  }
+}
+
+spec fn scaled(world: Sizes, factors: [Int]) -> Sizes {
+  require factors.size == world.all.size, every factor in factors { factor > 0 }
+  claim result.all.size == factors.size
+  claim every at in 0..factors.size { result.all[at] == world.all[at] * factors[at] }
+
+  Sizes { all: range_list(0, factors.size).map(at => world.all[at] * factors[at]) }
+}
+
+proof fn scaling_keeps_sign(a: Int, ratio: Fraction, b: Int, factor: Int) {
+  require factor > 0
+  claim have_one_sign(excess(a * factor, ratio, b * factor), excess(a, ratio, b))
+
+  scaling_keeps_order(excess(a, ratio, b), 0, factor)
+}
+
+// An unknown that no link mentions can be given a size.
+pub proof fn one_more_fits(links: [Link], count: Int) {
+  require agree(links, count)
+  claim agree(links, count + 1)
+
+  prove every world: Sizes {
+    if fits(world, links, count) { agree(links, count + 1) }
+  } by {
+    prove fits(Sizes { all: world.all + [1] }, links, count + 1)
+  }
+}
