@@ -47,6 +47,11 @@ pub type Chain {
     if @start < world.all.size and all_hold(@links, world) { relates(world, @start, @bound, @end) }
   }
 
+// Says that it leads from start to end, by some of these links.
+pub spec fn Chain.leads(self, links: [Link], start: Unknown, end: Unknown) -> Bool {
+  @start == start and @end == end and every link in @links { links.has(link) }
+}
+
 pub fn Chain.new(start: Unknown) -> Chain {
   claim result.start == start and result.end == start and result.links.is_empty()
   claim result.bound.relation is :exactly
