@@ -83,6 +83,13 @@ spec fn leave_no_room(floor: Bound, ceiling: Bound) -> Bool {
     and (overlap > 0 or (overlap == 0 and (floor.relation.is_strict or ceiling.relation.is_strict)))
 }
 
+// Returns the limit on one side, which is "at least 3 times" for the lower side of "3 times".
+pub fn Bound.on(self, side: Side) -> Bound {
+  require @relation.limits(side)
+
+  Bound { ..self, relation: Relation.limit(side, @relation.is_strict) }
+}
+
 // Says how b stands to a, where this says how a stands to b.
 pub fn Bound.turned(self) -> Bound {
   Bound { relation: @relation.turned(), ratio: @ratio.inverse() }

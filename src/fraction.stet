@@ -93,6 +93,7 @@ pub fn Fraction.compare(self, other: Fraction) -> Int {
   claim (result == 0) == are_equal(self, other)
   claim (result < 0) == (@top() * other.bottom() < other.top() * @bottom())
 
+  if self == other { return 0 }  // This spares two long multiplications.
   @numerator.mul(other.denominator).compare(other.numerator.mul(@denominator))
 }
 

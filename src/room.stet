@@ -103,3 +103,63 @@ pub proof fn one_more_fits(links: [Link], count: Int) {
     prove fits(Sizes { all: world.all + [1] }, links, count + 1)
   }
 }
+
+// How far the link's left side is above its right, for sizes that may be zero.
+pub spec fn excess_in(sizes: [Int], link: Link) -> Int {
+  excess(sizes.get(link.left) else 0, link.bound.ratio, sizes.get(link.right) else 0)
+}
+
+// Links are linear, so in a mix of two lists of sizes, a link's excess is the same mix of its two.
+spec fn mixed(a: [Int], a_times: Int, b: [Int], b_times: Int) -> [Int] {
+  opaque
+
+  require a.size == b.size
+  claim result.size == a.size
+  claim every at in 0..a.size { result[at] == a[at] * a_times + b[at] * b_times }
+
+  range_list(0, a.size).map(at => a[at] * a_times + b[at] * b_times)
+}
+
+proof fn excesses_mix(a: [Int], a_times: Int, b: [Int], b_times: Int, link: Link) {
+  require a.size == b.size
+  claim excess_in(mixed(a, a_times, b, b_times), link)
+    == excess_in(a, link) * a_times + excess_in(b, link) * b_times
+}
+
+// Draws `coarse` so large that `fine`, added to it, only breaks its ties.
+pub spec fn refined(coarse: [Int], fine: [Int], links: [Link]) -> [Int] {
+  opaque
+
+  require coarse.size == fine.size
+  claim result.size == coarse.size
+  claim every at in 0..coarse.size {
+    if coarse[at] >= 0 { result[at] >= coarse[at] + fine[at] }
+  }
+
+  claim every link in links {
+    breaks_tie(excess_in(result, link), excess_in(coarse, link), excess_in(fine, link))
+  }
+
+  scale = above_every_excess(fine, links)
+  both = mixed(coarse, scale, fine, 1)
+  prove every link in links {
+    breaks_tie(excess_in(both, link), excess_in(coarse, link), excess_in(fine, link))
+  } by {
+    excesses_mix(coarse, scale, fine, 1, link)
+    scaling_keeps_order(excess_in(coarse, link), 0, scale)
+  }
+
+  both
+}
+
+pub spec fn breaks_tie(total: Int, coarse: Int, fine: Int) -> Bool {
+  have_one_sign(total, if coarse != 0 { coarse } else { fine })
+}
+
+spec fn above_every_excess(sizes: [Int], links: [Link]) -> Int {
+  claim result > 0 and every link in links { -result < excess_in(sizes, link) < result }
+
+  link = links.last() else return 1
+  last = excess_in(sizes, link)
+  above_every_excess(sizes, links[..links.size - 1]) + max(last, -last)
+}

@@ -46,3 +46,11 @@ test "a search goes round a ring of equals just once" {
   links = links_of([(0, :at_least, 1, 1), (1, :at_least, 1, 2), (2, :at_least, 1, 0)])
   expect limits(links, 3, :upper, 0).all(limit => limit == bound_of(:at_most, 1))
 }
+
+test "the check refuses a limit that's missing, too low or not strict enough" {
+  var found = limits(ladder(), 4, :lower, 3)
+  expect ladder().all(link => adds_nothing(link, found, :lower))
+
+  found[0] = each<Bound?>(none, bound_of(:more_than, 5), bound_of(:at_least, 6))
+  expect not ladder().all(link => adds_nothing(link, found, :lower))
+}
