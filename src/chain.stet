@@ -8,6 +8,8 @@ pub type Unknown = Size
 // What the boast with this number says of how left stands to right.
 pub data Link { number: Int, left: Unknown, bound: Bound, right: Unknown }
 
+pub fn Link.is_exact(self) -> Bool { @bound.relation is :exactly }
+
 pub fn Link.other_end(self, end: Unknown) -> Unknown {
   if @left == end { @right } else { @left }
 }
@@ -81,29 +83,34 @@ pub fn Chain.follow(edit self, link: Link) {
   @links.push(link)
 }
 
+pub spec fn Chain.disproves(self, link: Link) -> Bool {
+  every world: Sizes { not (all_hold(@links, world) and holds(link, world)) }
+}
+
 pub fn Chain.contradicts(self, link: Link) -> Bool {
   require link.left == @start and link.right == @end
-  claim if result {
-    every world: Sizes { not (all_hold(@links, world) and holds(link, world)) }
-  }
-
+  claim if result { @disproves(link) }
   claim if not result and @bound.relation is :exactly {
     every world: Sizes {
       if @start < world.all.size and all_hold(@links, world) { holds(link, world) }
     }
   }
 
-  prove every world: Sizes {
-    if relates(world, @start, @bound, @end) {
-      if @bound.clashes_with(link.bound) {
-        not holds(link, world)
+  proof figure_settles(self, link.bound)
+  @bound.rules_out(link.bound)
+}
+
+// Wherever a chain holds, a bound that clashes with it is false. If it's exact, any other is true.
+pub proof fn figure_settles(chain: Chain, bound: Bound) {
+  claim every world: Sizes {
+    if relates(world, chain.start, chain.bound, chain.end) {
+      if chain.bound.clashes_with(bound) {
+        not relates(world, chain.start, bound, chain.end)
       } else {
-        holds(link, world) or @bound.relation is not :exactly
+        relates(world, chain.start, bound, chain.end) or chain.bound.relation is not :exactly
       }
     }
   } by {
-    order_carries(world.all[@start], @bound.ratio, link.bound.ratio, world.all[@end])
+    order_carries(world.all[chain.start], chain.bound.ratio, bound.ratio, world.all[chain.end])
   }
-
-  @bound.rules_out(link.bound)
 }

@@ -1,8 +1,10 @@
 // The links that have been accepted, which never disagree.
+import ./bound { Bound, Side }
 import ./chain { Chain, Link, Sizes, Unknown, all_hold, holds }
-import ./room { agree }
+import ./room { agree, fits }
+import ./search
 
-// Two unknowns have the same label in `groups` when a chain connects them.
+// Two unknowns have the same label in `groups` when a chain of exact links connects them.
 pub type Ledger { pub readonly links: List<Link> = [], groups: List<Unknown> = [] }
   claim agree(@links, @groups.size)
   claim stay_in_groups(@links, @groups)
@@ -11,13 +13,17 @@ spec fn stay_in_groups(links: [Link], groups: [Unknown]) -> Bool {
   every link in links {
     link.left < groups.size
       and link.right < groups.size
-      and link.bound.relation is :exactly
-      and groups[link.left] == groups[link.right]
+      and (not link.is_exact() or groups[link.left] == groups[link.right])
   }
 }
 
+// Says that the links can all be true along with this bound.
+pub spec fn Ledger.allows(self, start: Unknown, bound: Bound, end: Unknown) -> Bool {
+  room.leave_room(@links, @groups.size, start, bound, end)
+}
+
 pub fn Ledger.new() -> Ledger {
-  prove room.fits(Sizes { all: [] }, [], 0)
+  prove fits(Sizes { all: [] }, [], 0)
   Ledger {}
 }
 
@@ -34,14 +40,11 @@ pub fn Ledger.add_unknown(edit self) -> Unknown {
 
 pub fn Ledger.connects(self, a: Unknown, b: Unknown) -> Bool { @groups[a] == @groups[b] }
 
-// Returns a shortest chain of accepted links from `start` to `end`, if there is one.
+// Returns a shortest chain of exact links from `start` to `end`, if there is one.
 pub fn Ledger.chain(self, start: Unknown, end: Unknown) -> Chain? {
   claim (result is not none) == @connects(start, end)
   claim if result is some(found) {
-    found.start == start
-      and found.end == end
-      and found.bound.relation is :exactly
-      and every link in found.links { @links.has(link) }
+    found.leads(@links, start, end) and found.bound.relation is :exactly
   }
 
   if not @connects(start, end) { return none }
@@ -49,6 +52,7 @@ pub fn Ledger.chain(self, start: Unknown, end: Unknown) -> Chain? {
   var found = Chain(start)
   while found.end != end {
     at = signposts[found.end] else panic("a chain connects any two unknowns in a group")
+    if not @links[at].is_exact() { panic("a signpost points along an exact link") }
     found.follow(@links[at])
   }
 
@@ -59,6 +63,7 @@ pub fn Ledger.chain(self, start: Unknown, end: Unknown) -> Chain? {
 fn signposts_to(goal: Unknown, links: [Link], unknown_count: Size) -> List<Int?> {
   var touching = List.filled(unknown_count, List<Int>())
   for at, link in links {
+    if not link.is_exact() { continue }
     touching[link.left].push(at)
     touching[link.right].push(at)
   }
@@ -67,7 +72,7 @@ fn signposts_to(goal: Unknown, links: [Link], unknown_count: Size) -> List<Int?>
   queue.push_back(goal)
   while queue.pop_front() is some(near) {
     for at in touching[near] {
-      far = if links[at].left == near { links[at].right } else { links[at].left }
+      far = links[at].other_end(near)
       if far == goal or signposts[far] is not none { continue }
       signposts[far] = at
       queue.push_back(far)
@@ -77,26 +82,133 @@ fn signposts_to(goal: Unknown, links: [Link], unknown_count: Size) -> List<Int?>
   signposts
 }
 
+// Says whether a limit touches the groups of both. If not, there's no need to search for one.
+fn Ledger.may_limit(self, a: Unknown, b: Unknown) -> Bool {
+  require a < @unknown_count() and b < @unknown_count()
+  claim every bound: Bound {
+    if not result and not @connects(a, b) { @allows(a, bound, b) }
+  } by {
+    spec group = if room.stands_apart(@links, @groups, @groups[a]) {
+      @groups[a]
+    } else {
+      @groups[b]
+    }
+
+    room.group_is_free(@links, @groups, group, a, bound, b)
+  }
+
+  @has_limit(a) and @has_limit(b)
+}
+
+fn Ledger.has_limit(self, unknown: Unknown) -> Bool {
+  require unknown < @unknown_count()
+  claim result or room.stands_apart(@links, @groups, @groups[unknown])
+
+  @links.any(
+    link => not link.is_exact()
+      and (@connects(link.left, unknown) or @connects(link.right, unknown))
+  )
+}
+
+// Returns the chain that gives an exact figure, or else those for the tightest limits, lower first.
+pub fn Ledger.tightest(self, start: Unknown, end: Unknown) -> List<Chain> {
+  claim every found in result { found.leads(@links, start, end) }
+  claim if @connects(start, end) { result is [only] and only.bound.relation is :exactly }
+
+  // What they don't rule out, nothing does.
+  claim every bound: Bound {
+    if every found in result { not found.bound.clashes_with(bound) } { @allows(start, bound, end) }
+  }
+
+  if @chain(start, end) is some(exact) {
+    prove every bound: Bound {
+      if not exact.bound.clashes_with(bound) { @allows(start, bound, end) }
+    } by {
+      chain.figure_settles(exact, bound)
+    }
+
+    return [exact]
+  }
+
+  if not @may_limit(start, end) { return [] }
+  var chains = List<Chain>()
+  if search.tightest(@links, @groups.size, start, :lower, end) is some(floor) { chains.push(floor) }
+  if search.tightest(@links, @groups.size, start, :upper, end) is some(ceiling) {
+    chains.push(ceiling)
+  }
+
+  prove every bound: Bound {
+    if bound.relation is :exactly
+        and every found in chains { not found.bound.clashes_with(bound) } {
+      @allows(start, bound, end)
+    }
+  } by {
+    room.sides_meet(@links, @groups.size, start, bound, end)
+  }
+
+  chains
+}
+
+// Returns a shortest chain that rules the link out, if it can't be true along with the others.
+pub fn Ledger.refutation(self, link: Link) -> Chain? {
+  claim if result is none { @allows(link.left, link.bound, link.right) }
+  claim if result is some(against) {
+    against.leads(@links, link.left, link.right) and against.disproves(link)
+  }
+
+  exact = @chain(link.left, link.right)
+  if exact is some(found) and not found.contradicts(link) { return none }
+  if not @may_limit(link.left, link.right) { return exact }
+
+  // Even an exact figure may be ruled out sooner by a limit.
+  against = @refutation_on(link, :lower) else @refutation_on(link, :upper)
+  proof if against is none and link.is_exact() {
+    room.sides_meet(@links, @groups.size, link.left, link.bound, link.right)
+  }
+
+  against
+}
+
+fn Ledger.refutation_on(self, link: Link, side: Side) -> Chain? {
+  if not link.bound.relation.limits(side) { return none }
+  against =
+    try search.shortest_against(@links, @groups.size, link.left, link.bound.on(side), link.right)
+  if not against.contradicts(link) { panic("a step's chain proves its limit") }
+  against
+}
+
+// If the link can't be false, returns the links that rule out each way for it to be.
+pub fn Ledger.grounds(self, link: Link) -> List<Link>? {
+  claim if result is some(reasons) {
+    every reason in reasons { @links.has(reason) }
+  }
+
+  claim (result is none) == any relation in link.bound.relation.denials() {
+    @allows(link.left, Bound { ..link.bound, relation }, link.right)
+  }
+
+  var reasons = List<Link>()
+  for relation in link.bound.relation.denials() {
+    against = try @refutation(Link { ..link, bound: Bound { ..link.bound, relation } })
+    for reason in against.links { reasons.push_unique(reason) }
+  }
+
+  reasons
+}
+
 // Accepts the link, or else returns the chain that contradicts it.
 pub fn Ledger.offer(edit self, link: Link) -> Chain? {
   require link.left < @unknown_count() and link.right < @unknown_count()
-  require link.bound.relation is :exactly
   claim @unknown_count() == old @unknown_count()
   claim @links == if result is none { old @links + [link] } else { old @links }
 
   // A link is only refused with accepted links that can't be true along with it.
   claim if result is some(against) {
-    (every step in against.links { @links.has(step) })
-      and every world: Sizes { not (all_hold(against.links, world) and holds(link, world)) }
+    against.leads(@links, link.left, link.right) and against.disproves(link)
   }
 
-  if @chain(link.left, link.right) is some(found) {
-    if found.contradicts(link) { return found }
-  } else {
-    proof room.group_is_free(@links, @groups, @groups[link.left], link.left, link.bound, link.right)
-    join_groups(edit @groups, link)
-  }
-
+  if @refutation(link) is some(against) { return against }
+  if link.is_exact() { join_groups(edit @groups, link) }
   @links.push(link)
   none
 }
@@ -128,14 +240,14 @@ pub fn Ledger.retract(edit self, number: Int) {
 }
 
 fn find_groups(links: [Link], unknown_count: Size) -> List<Unknown> {
-  proved require every link in links {
-    link.left < unknown_count and link.right < unknown_count and link.bound.relation is :exactly
-  }
+  proved require every link in links { link.left < unknown_count and link.right < unknown_count }
 
   claim result.size == unknown_count and stay_in_groups(links, result)
 
   var groups = List<Unknown>.filled_by(unknown_count, unknown => unknown)
-  for link in links { join_groups(edit groups, link) }
+  for link in links {
+    if link.is_exact() { join_groups(edit groups, link) }
+  }
 
   groups
 }

@@ -1,4 +1,4 @@
-import ./bound { exactly }
+import ./bound { Relation, exactly }
 import ./fraction { Fraction }
 
 const unknown_count = 5
@@ -91,6 +91,101 @@ test "a chain goes the short way round a ring" {
       apart = (start - end).abs()
       expect ledger.chain(start, end) is some(found)
         and found.links.size == min(apart, size - apart)
+    }
+  }
+}
+
+type Move = offer(Few, Relation, Exponent, Few) | retract(u8)
+
+// The model of limits measures in logarithms. A strict limit is a hair higher than one that's not,
+// and a doubling is more hairs than any chain can gather.
+const doubling = 100
+
+// Says that `high` is above `low` by at least `gap`.
+data Floor { high: Unknown, gap: Int, low: Unknown }
+
+fn floors_of(left: Unknown, bound: Bound, right: Unknown) -> List<Floor> {
+  gap = doubling * (bound.ratio.numerator.bit_length() - bound.ratio.denominator.bit_length())
+  (over, under) =
+    (Floor { high: left, gap, low: right }, Floor { high: right, gap: -gap, low: left })
+  match bound.relation {
+    :exactly => [over, under]
+    :more_than => [Floor { ..over, gap: gap + 1 }]
+    :at_least => [over]
+    :less_than => [Floor { ..under, gap: 1 - gap }]
+    :at_most => [under]
+  }
+}
+
+// Returns the widest gap that a chain of at most this length proves.
+fn widest_gap(links: [Link], high: Unknown, low: Unknown, length: Int = unknown_count) -> Int? {
+  var gaps = List<Int?>.filled(unknown_count, none)
+  gaps[low] = 0
+  for _ in 0..length {
+    before = copy gaps
+    for floor in links.flat_map(link => floors_of(link.left, link.bound, link.right)) {
+      gap = floor.gap + (before[floor.low] else continue)
+      gaps[floor.high] = max(gap, gaps[floor.high] else gap)
+    }
+  }
+
+  gaps[high].map(gap => gap - gap.floor_mod(doubling) + min(gap.floor_mod(doubling), 1))
+}
+
+// Counts the links in a shortest chain that rules this one out.
+fn fewest_against(links: [Link], link: Link) -> Int? {
+  for length in 0..=unknown_count {
+    for floor in floors_of(link.left, link.bound, link.right) {
+      if widest_gap(links, floor.low, floor.high, length) is some(back) and floor.gap + back > 0 {
+        return length
+      }
+    }
+  }
+
+  none
+}
+
+fn follows(links: [Link], link: Link) -> Bool {
+  floors_of(link.left, link.bound, link.right)
+    .all(floor => widest_gap(links, floor.high, floor.low) is some(gap) and gap >= floor.gap)
+}
+
+test "with limits too, it deduces and refuses just what a slow model does" (moves: List<Move>) {
+  var ledger = ledger_with(unknown_count), links = List<Link>()
+  for number, move in moves {
+    match move {
+      :offer(left, relation, exponent, right) => {
+        link = Link {
+          number,
+          left,
+          bound: Bound { relation, ratio: power_of_two(exponent) },
+          right,
+        }
+
+        expect (ledger.grounds(link) is not none) == follows(links, link)
+        if ledger.grounds(link) is some(reasons) { expect follows(reasons, link) }
+
+        against = ledger.offer(link)
+        expect against.map(found => found.links.size) == fewest_against(links, link)
+        match against {
+          some(found) => expect fewest_against(found.links, link) is not none
+          none => links.push(link)
+        }
+      }
+      :retract(which) => if not links.is_empty() {
+        ledger.retract(links.remove(Int(which) % links.size).number)
+      }
+    }
+
+    expect ledger.links == links
+  }
+
+  for left in 0..unknown_count {
+    for right in 0..unknown_count {
+      expect ledger.tightest(left, right).flat_map(found => floors_of(left, found.bound, right))
+        == [(left, right), (right, left)].filter_map(
+          ((high, low)) => widest_gap(links, high, low).map(gap => Floor { high, gap, low })
+        )
     }
   }
 }

@@ -1,5 +1,5 @@
 // Builds worlds in which links hold, to show what those links leave room for. Only proofs use this.
-import ./bound { Bound, excess, have_one_sign }
+import ./bound { Bound, excess, have_one_sign, signs_add }
 import ./chain { Link, Sizes, Unknown, all_hold, holds, relates }
 import ./fraction { Fraction }
 
@@ -124,6 +124,55 @@ proof fn excesses_mix(a: [Int], a_times: Int, b: [Int], b_times: Int, link: Link
   require a.size == b.size
   claim excess_in(mixed(a, a_times, b, b_times), link)
     == excess_in(a, link) * a_times + excess_in(b, link) * b_times
+}
+
+// If there's room for "at least" and for "at most", then a mix of those two worlds hits the figure.
+pub proof fn sides_meet(links: [Link], count: Int, left: Unknown, bound: Bound, right: Unknown) {
+  require bound.relation is :exactly
+  require leave_room(links, count, left, Bound { ..bound, relation: :at_least }, right)
+  require leave_room(links, count, left, Bound { ..bound, relation: :at_most }, right)
+  claim leave_room(links, count, left, bound, right)
+
+  spec wanted = Link { number: 0, left, bound, right }
+  prove every high: Sizes {
+    every low: Sizes {
+      if straddle(high, low, links, count, wanted) { leave_room(links, count, left, bound, right) }
+    }
+  } by {
+    mix_hits(high, low, links, count, wanted)
+  }
+}
+
+spec fn straddle(high: Sizes, low: Sizes, links: [Link], count: Int, wanted: Link) -> Bool {
+  fits(high, links, count)
+    and fits(low, links, count)
+    and wanted.left < count
+    and wanted.right < count
+    and excess_in(low.all, wanted) <= 0 <= excess_in(high.all, wanted)
+}
+
+proof fn mix_hits(high: Sizes, low: Sizes, links: [Link], count: Int, wanted: Link) {
+  require straddle(high, low, links, count, wanted), wanted.bound.relation is :exactly
+  claim leave_room(links, count, wanted.left, wanted.bound, wanted.right)
+
+  spec (over, under) = (excess_in(high.all, wanted), -excess_in(low.all, wanted))
+  if over > 0 and under > 0 {
+    spec between = Sizes { all: mixed(high.all, under, low.all, over) }
+    prove every link in links { holds(link, between) } by {
+      excesses_mix(high.all, under, low.all, over, link)
+      signs_add(
+        excess_in(between.all, link),
+        1,
+        excess_in(high.all, link),
+        under,
+        excess_in(low.all, link),
+        over,
+      )
+    }
+
+    excesses_mix(high.all, under, low.all, over, wanted)
+    prove fits(between, links, count) and holds(wanted, between)
+  }
 }
 
 // Draws `coarse` so large that `fine`, added to it, only breaks its ties.

@@ -23,6 +23,7 @@ fn Search.new(links: [Link], count: Size, side: Side, goal: Unknown) -> Search {
 
   var leading_to = List.filled(count, List<Size>())
   for at, link in links {
+    if link.left == link.right { continue }
     if link.bound.relation.limits(side) { leading_to[link.right].push(at) }
     if link.bound.relation.limits(side.opposite()) { leading_to[link.left].push(at) }
   }
@@ -107,9 +108,7 @@ pub fn shortest_against(
   end: Unknown,
 ) -> Chain? {
   proved require agree(links, count)
-  claim if result is some(found) {
-    found.leads(links, start, end) and found.bound.clashes_with(limit)
-  }
+  claim if result is some(found) { found.leads(links, start, end) }
 
   claim if result is none { leave_room(links, count, start, limit, end) }
 
@@ -126,9 +125,7 @@ pub fn shortest_against(
     return none
   }
 
-  found = search.chain(links, start, first)
-  if not found.bound.rules_out(limit) { panic("a step's chain proves its limit") }
-  found
+  search.chain(links, start, first)
 }
 
 // Returns the limit on `start`, once it's checked that no link could make any limit tighter.

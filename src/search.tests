@@ -54,3 +54,7 @@ test "the check refuses a limit that's missing, too low or not strict enough" {
   found[0] = each<Bound?>(none, bound_of(:more_than, 5), bound_of(:at_least, 6))
   expect not ladder().all(link => adds_nothing(link, found, :lower))
 }
+
+test "a link from an unknown to itself leads nowhere" {
+  expect limits(links_of([(0, :less_than, 2, 0)]), 1, :lower, 0) == [some(bound_of(:at_least, 1))]
+}
