@@ -1,5 +1,5 @@
 // What a boast says, as an equation and in the jackalope's words.
-import ./bound { exactly }
+import ./bound { Bound, Relation, exactly }
 import ./fraction { Fraction }
 import ./meaning {
   World, comes_to, in_base_units, is_true, meaning_of, product_of_equals, value_of,
@@ -25,9 +25,11 @@ pub type Predicate =
   | rated(amount: Amount, per: Amount, other: Thing)  // takes 1 minute for every 2 feet of a barn
   | covers(times: Fraction, other: Thing, span: Span)  // covers 3 barns in 1 minute
 
-pub data Boast { subject: Thing, predicate: Predicate }
+// A boast is a limit if its relation is "more than" or the like.
+pub data Boast { subject: Thing, relation: Relation = :exactly, predicate: Predicate }
 
 // Says that left = ratio × right, in base units. With no right side, it says that left = ratio.
+// A limit's equation gives the figure that it's above or below.
 pub data Equation { left: Quantity, ratio: Fraction, right: Quantity? }
 
 pub fn Boast.measure(self) -> Measure { @predicate.measure() }
@@ -78,23 +80,29 @@ pub fn Boast.equation(self) -> Equation {
   }
 }
 
-// True of "my horse is as tall as my horse".
+pub fn Boast.bound(self) -> Bound {
+  claim result.relation == @relation
+  claim comes_to(self, meaning_of(self).left, result.ratio, meaning_of(self).right)
+
+  Bound { relation: @relation, ratio: @equation().ratio }
+}
+
+// True of "my horse is at least as tall as my horse".
 pub fn Boast.says_nothing(self) -> Bool {
   // Such a boast is never weighed, so it has to be one that can't be false.
   claim every world: World {
     if result { is_true(self, world) }
   } by {
-    meaning.truth_is_equation(
-      self,
-      @equation().left,
-      exactly(@equation().ratio),
-      @equation().right,
-      world,
+    meaning.truth_is_equation(self, @equation().left, @bound(), @equation().right, world)
+    bound.order_carries(
+      world.size_of(@equation().left),
+      Fraction(1),
+      @bound().ratio,
+      world.size_of(@equation().left),
     )
   }
 
-  Equation { left, ratio, right } = @equation()
-  ratio.is_one() and right is some(other) and other.is_same(left)
+  @compares_with_itself() and not exactly(Fraction(1)).rules_out(@bound())
 }
 
 // True of "my horse is twice as tall as my horse".
@@ -103,8 +111,9 @@ pub fn Boast.compares_with_itself(self) -> Bool {
   right is some(other) and other.is_same(left)
 }
 
-// True of "my dog is half as tall as a flea".
+// True of "my dog is half as tall as a flea", and of "my dog is shorter than a barn".
 pub fn Boast.is_of_smallness(self) -> Bool {
+  if @relation.side is some(side) { return side is :upper }
   @predicate is :compared(_, times, _) and times.is_below_one()
 }
 
@@ -131,7 +140,15 @@ pub fn Boast.with_ratio(self, ratio: Fraction) -> Boast {
     }
   }
 
-  Boast { subject: @subject, predicate }
+  Boast { subject: @subject, relation: @relation, predicate }
+}
+
+// Puts a bound in this boast's terms.
+pub fn Boast.with_bound(self, bound: Bound) -> Boast {
+  claim result.measure() == @measure() and result.relation == bound.relation
+  claim comes_to(result, meaning_of(self).left, bound.ratio, meaning_of(self).right)
+
+  Boast { ..@with_ratio(bound.ratio), relation: bound.relation }
 }
 
 // Says it as a fact: "your horse is as tall as 3 barns".
@@ -156,6 +173,16 @@ fn Boast.verbs(self) -> (Str, Str) {
 }
 
 fn Boast.complement(self) -> Text {
+  (figure, measure) = (@figure_text(), @measure())
+  side = @relation.side else return figure
+  if @relation.is_strict and figure.strip_prefix("as {measure.adverb} as ") is some(other) {
+    return "{if side is :lower { measure.more } else { measure.less }} than {other}"
+  }
+
+  "{@relation.words} {figure}"
+}
+
+fn Boast.figure_text(self) -> Text {
   match @predicate {
     :compared(measure, times, other) => comparison_text(measure.adverb, times, other)
     :measured(amount) => amount_text(amount)

@@ -4,7 +4,6 @@ import ./boast { Boast, Quantity }
 import ./bound { Bound, excess, have_one_sign, signs_add }
 import ./fraction { Fraction, is_product }
 import ./measure { Amount, Measure, Unit }
-import ./thing { Thing }
 
 part proofs/meaning
 
@@ -53,7 +52,7 @@ pub spec fn World.size_of(self, quantity: Quantity?) -> Int {
   (@sizes.get((named.thing.key, named.measure)) else @yardstick).length
 }
 
-// Says that left × left_times = right × right_times.
+// Sets left × left_times against right × right_times.
 pub spec data Balance { left: Quantity, left_times: Value, right: Quantity?, right_times: Value }
 
 pub spec fn meaning_of(boast: Boast) -> Balance {
@@ -97,8 +96,8 @@ pub spec fn is_true(boast: Boast, world: World) -> Bool {
   opaque
 
   meant = meaning_of(boast)
-  tilt(world.size_of(meant.left), meant.left_times, world.size_of(meant.right), meant.right_times)
-    == 0
+  (left, right) = (world.size_of(meant.left), world.size_of(meant.right))
+  boast.relation.holds(tilt(left, meant.left_times, right, meant.right_times), 0)
 }
 
 // Has the sign of a × a_times - b × b_times.
@@ -111,13 +110,13 @@ pub spec fn is_about(boast: Boast, left: Quantity, right: Quantity?) -> Bool {
   meaning_of(boast).left == left and meaning_of(boast).right == right
 }
 
-// Says that the boast comes to left = ratio × right.
+// Says that the boast's figure comes to left = ratio × right.
 pub spec fn comes_to(boast: Boast, left: Quantity, ratio: Fraction, right: Quantity?) -> Bool {
   meant = meaning_of(boast)
   is_about(boast, left, right) and value_of(ratio).times(meant.left_times).equals(meant.right_times)
 }
 
-// A boast is true in just the worlds where the equation that it comes to holds.
+// A boast is true in just the worlds where the bound that it comes to holds.
 pub proof fn truth_is_equation(
   boast: Boast,
   left: Quantity,
@@ -125,7 +124,7 @@ pub proof fn truth_is_equation(
   right: Quantity?,
   world: World,
 ) {
-  require comes_to(boast, left, bound.ratio, right), bound.relation is :exactly
+  require comes_to(boast, left, bound.ratio, right), bound.relation == boast.relation
   claim is_true(boast, world) == bound.holds(world.size_of(left), world.size_of(right))
 
   spec meant = meaning_of(boast)

@@ -2,12 +2,12 @@
 import ./fraction { Fraction }
 import ./meaning { in_base_units, value_of }
 
-// The last three columns are the words in "is as tall as" and "must be as tall as".
-pub table Measure | verb: Str | plain_verb: Str | adverb: Str {
-  height          | "is"      | "be"            | "tall"
-  weight          | "weighs"  | "weigh"         | "much"
-  speed           | "goes"    | "go"            | "fast"
-  time            | "takes"   | "take"          | "long"
+// The columns have the words in "is as tall as", "must be taller than" and "is shorter than".
+pub table Measure | verb: Str | plain_verb: Str | adverb: Str | more: Str | less: Str {
+  height          | "is"      | "be"            | "tall"      | "taller"  | "shorter"
+  weight          | "weighs"  | "weigh"         | "much"      | "more"    | "less"
+  speed           | "goes"    | "go"            | "fast"      | "faster"  | "slower"
+  time            | "takes"   | "take"          | "long"      | "longer"  | "less time"
 }
 
 // A unit is top / bottom of its measure's base unit: a foot, a pound, a foot a second or a second.

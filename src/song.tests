@@ -1,3 +1,4 @@
+import ./bound { Relation }
 import ./fraction { Fraction }
 import ./thing
 
@@ -20,4 +21,11 @@ test "the couplets take turns" {
   var singer = Singer()
   boast = boast_of(each(Measure.all), Fraction(3))
   expect singer.sing(boast) != singer.sing(boast)
+}
+
+test "a limit gets the small song just for \"less than\" and \"at most\"" {
+  relation = each(Relation.more_than, :at_least, :less_than, :at_most)
+  var singer = Singer()
+  song = singer.sing(Boast { ..boast_of(:height, Fraction(each(1, 9), 3)), relation })
+  expect song[0].starts_with("I hunted") == (relation is :less_than | :at_most)
 }

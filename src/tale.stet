@@ -1,6 +1,6 @@
 // The boasts that stand, by number and by name. The ledger does their arithmetic.
 import ./boast { Boast, Predicate, Quantity }
-import ./bound { Bound, exactly }
+import ./bound { Bound }
 import ./chain { Chain, Link, Sizes, Unknown }
 import ./ledger { Ledger }
 import ./meaning { Drawn, World, comes_to, is_about, is_true, meaning_of }
@@ -23,8 +23,8 @@ pub spec fn all_true(boasts: [Told], world: World) -> Bool {
   every told in boasts { is_true(told.boast, world) }
 }
 
-// Says that the chain can't be true along with the boast, and that its conclusion is a figure for
-// just what the boast gave one for.
+// Says that the chain can't be true along with the boast, and that its conclusion is a figure or a
+// limit for just what the boast gave one for.
 pub spec fn Deduction.refutes(self, boast: Boast) -> Bool {
   is_about(@conclusion, meaning_of(boast).left, meaning_of(boast).right)
     and every world: World { not (all_true(@chain, world) and is_true(boast, world)) }
@@ -36,9 +36,9 @@ pub fn Deduction.in_unit(self, unit: Unit) -> Deduction {
   claim result.conclusion.predicate is :measured(amount) and amount.unit == unit
 
   :measured(amount) = @conclusion.predicate else panic("a figure is in units")
-  conclusion = Boast { subject: @conclusion.subject, predicate: :measured(amount.in_unit(unit)) }
+  conclusion = Boast { ..@conclusion, predicate: :measured(amount.in_unit(unit)) }
   prove every world: World { is_true(conclusion, world) == is_true(@conclusion, world) } by {
-    meaning.unit_is_ignored(conclusion.subject, amount.in_unit(unit), amount, world)
+    meaning.unit_is_ignored(conclusion, amount.in_unit(unit), amount, world)
   }
 
   Deduction { conclusion, chain: @chain }
@@ -93,7 +93,7 @@ spec fn says(
   unknown_of(meant.left, unknowns) == left
     and unknown_of(meant.right, unknowns) == right
     and comes_to(boast, meant.left, bound.ratio, meant.right)
-    and bound.relation is :exactly
+    and bound.relation == boast.relation
 }
 
 pub spec fn Tale.has_heard(self, told: Told) -> Bool {
@@ -121,16 +121,16 @@ pub spec fn Tale.keeps(self, earlier: Tale) -> Bool {
   }
 }
 
-// Says that one quantity can be worked out from the other. `none` stands for the base unit.
+// Says that one quantity can be worked out exactly from the other. `none` stands for the base unit.
 pub spec fn Tale.connects(self, a: Quantity?, b: Quantity?) -> Bool {
   unknown_of(a, @unknowns) is some(start)
     and unknown_of(b, @unknowns) is some(end)
     and @ledger.connects(start, end)
 }
 
-// Any chain of standing boasts connects its ends, whichever way round each was told.
+// Any chain of exact boasts connects its ends, whichever way round each was told.
 pub proof fn chains_connect(tale: Tale, told: Told, a: Quantity?, b: Quantity?, c: Quantity?) {
-  claim if tale.stands(told) {
+  claim if tale.stands(told) and told.boast.relation is :exactly {
     tale.connects(meaning_of(told.boast).left, meaning_of(told.boast).right)
   }
 
@@ -184,9 +184,9 @@ pub fn Tale.offer(edit self, told: Told) -> Deduction? {
   equation = told.boast.equation()
   left = @mention(equation.left, told.teller)
   right = if equation.right is some(quantity) { @mention(quantity, told.teller) } else { yardstick }
-  link = Link { number: told.number, left, bound: exactly(equation.ratio), right }
+  link = Link { number: told.number, left, bound: told.boast.bound(), right }
   chain = try @ledger.offer(link)
-  against = @conclude(chain, told.boast.with_ratio(chain.bound.ratio))
+  against = @conclude(chain, told.boast.with_bound(chain.bound))
   prove every world: World {
     if all_true(against.chain, world) { not is_true(told.boast, world) }
   } by {
@@ -241,7 +241,7 @@ pub fn Tale.rework(self, boast: Boast) -> Deduction? {
 
   equation = boast.equation()
   chain = try @chain(equation.left, equation.right)
-  @conclude(chain, boast.with_ratio(chain.bound.ratio))
+  @conclude(chain, boast.with_bound(chain.bound))
 }
 
 pub fn Tale.has_heard_of(self, quantity: Quantity) -> Bool { @find(quantity) is not none }

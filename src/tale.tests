@@ -1,3 +1,4 @@
+import ./bound { Relation }
 import ./fraction { Fraction }
 import ./measure { NamedUnit }
 
@@ -7,8 +8,13 @@ fn amount(count: Int, unit: NamedUnit) -> Amount {
   Amount { count: Fraction(count), unit: :named(unit) }
 }
 
-fn Tale.tell(edit self, subject: Str, predicate: Predicate) -> Deduction? {
-  @offer(@hear(:player, Boast { subject: kind(subject), predicate }))
+fn Tale.tell(
+  edit self,
+  subject: Str,
+  predicate: Predicate,
+  relation: Relation = :exactly,
+) -> Deduction? {
+  @offer(@hear(:player, Boast { subject: kind(subject), relation, predicate }))
 }
 
 fn Tale.answer(self, name: Str, measure: Measure, against: Thing? = none) -> Text? {
@@ -57,4 +63,13 @@ test "a rate carries a height over into a time or a speed" {
   expect tale.answer("breakfast", :time) == "a breakfast takes 45 minutes"
   expect tale.tell("squirrel", :covers(Fraction(44), kind("horse"), amount(1, :minute))) is none
   expect tale.answer("squirrel", :speed) == "a squirrel goes 45 miles an hour"
+}
+
+test "a limit is carried through exact boasts and rates" {
+  var tale = ranch()
+  expect tale.tell("ox", :compared(:height, Fraction(1), kind("horse")), :more_than) is none
+  expect tale.tell("nap", :rated(amount(1, :minute), amount(2, :foot), kind("ox"))) is none
+  against = tale.tell("nap", :measured(amount(45, :minute)), :at_most) else panic("it's refused")
+  expect against.conclusion.stated() == "a nap takes more than 45 minutes"
+  expect against.chain.map(told => told.number) == [4, 3, 1, 2]
 }

@@ -38,12 +38,12 @@ proof fn balance_is_ratio(a: Int, a_times: Value, b: Int, b_times: Value, ratio:
 }
 
 // A figure says the same in any unit of its measure.
-pub proof fn unit_is_ignored(subject: Thing, a: Amount, b: Amount, world: World) {
+pub proof fn unit_is_ignored(boast: Boast, a: Amount, b: Amount, world: World) {
   require a.unit.measure() == b.unit.measure() and in_base_units(a).equals(in_base_units(b))
-  claim is_true(Boast { subject, predicate: :measured(a) }, world)
-    == is_true(Boast { subject, predicate: :measured(b) }, world)
+  claim is_true(Boast { ..boast, predicate: :measured(a) }, world)
+    == is_true(Boast { ..boast, predicate: :measured(b) }, world)
 
-  spec size = world.size_of(Quantity { thing: subject, measure: a.unit.measure() })
+  spec size = world.size_of(Quantity { thing: boast.subject, measure: a.unit.measure() })
   equals_tilt_alike(size, world.size_of(none), in_base_units(a), in_base_units(b))
 }
 
