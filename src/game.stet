@@ -97,7 +97,8 @@ pub fn Game.respond(edit self, line: Str) -> List<Text> {
 
   // A question gets the answer that was worked out for it.
   claim if not line.is_blank() and request.read(line, old @topic) returns :ask(quantity, scale) {
-    if deduce_in(old @tale, quantity, scale) is some(found) { result == [voice.answered(found)] }
+    deduce_in(old @tale, quantity, scale).is_empty()
+      or result == voice.answered(deduce_in(old @tale, quantity, scale))
   }
 
   if line.is_blank() { return [] }
@@ -145,7 +146,7 @@ fn Game.weigh(edit self, told: Told) -> List<Text> {
   claim (@dispute is not none) == (voice.yodel called)
   claim @is_verdict(result, told)
 
-  foreseen = @tale.rework(told.boast)
+  grounds = @tale.grounds(told.boast)
   survey = @topper.survey(@tale, told.boast)
   if @tale.offer(told) is some(against) {
     @dispute = Dispute { told, against }
@@ -155,7 +156,7 @@ fn Game.weigh(edit self, told: Told) -> List<Text> {
 
   topping = @topper.top(edit @tale, told.boast, survey)
   @to_explain = topping.consequences()
-  voice.sung(@singer.sing(told.boast)) + voice.accepted(told, foreseen) + voice.topped(topping)
+  voice.sung(@singer.sing(told.boast)) + voice.accepted(told, grounds) + voice.topped(topping)
 }
 
 fn Game.blame_newest(edit self) -> List<Text> {
@@ -178,11 +179,16 @@ fn Game.blame(edit self, number: Int) -> List<Text> {
   @retract(number)
   outcome = @weigh(open.told)
   var lines: List<Text> = [voice.struck(stretched)]
-  if @dispute is none and @tale.rework(stretched.boast) is some(truth) {
+  if @dispute is none and @correction(stretched.boast) is some(truth) {
     if not outcome.has(voice.concluded(truth)) { lines.push(voice.corrected(truth)) }
   }
 
   lines + outcome
+}
+
+// Returns the figure that rules a boast out, or the tightest limit that does.
+fn Game.correction(self, boast: Boast) -> Deduction? {
+  @tale.rework(boast).first_where(truth => truth.conclusion.bound().rules_out(boast.bound()))
 }
 
 fn Game.take_back(edit self, number: Int) -> List<Text> {
@@ -204,48 +210,46 @@ fn Game.retract(edit self, number: Int) {
 
 fn Game.answer(edit self, quantity: Quantity, scale: Scale) -> List<Text> {
   claim identical(@tale, old @tale)
-  claim if deduce_in(@tale, quantity, scale) is some(found) { result == [voice.answered(found)] }
+  spec found = deduce_in(old @tale, quantity, scale)
+  claim found.is_empty() or result == voice.answered(found)
 
-  found = deduce_in(@tale, quantity, scale) else return [voice.unknown(quantity)]
-  @to_explain = [found]
-  [voice.answered(found)]
+  figures = deduce_in(@tale, quantity, scale)
+  if figures.is_empty() { return [voice.unknown(quantity)] }
+  @to_explain = figures
+  voice.answered(figures)
 }
 
-fn deduce_in(tale: Tale, quantity: Quantity, scale: Scale) -> Deduction? {
+fn deduce_in(tale: Tale, quantity: Quantity, scale: Scale) -> List<Deduction> {
   // An answer rests on standing boasts, and is about what was asked, in the terms that were asked
   // for.
-  claim if result is some(found) {
-    tale.supports(found) and meaning_of(found.conclusion).left == quantity
+  claim if result is [first, ..] {
+    tale.is_answer(result, quantity, meaning_of(first.conclusion).right)
   }
 
   claim match scale {
-    :thing(thing) => if tale.connects(quantity, Quantity { ..quantity, thing }) {
-      result is some(found) and is_about(found.conclusion, quantity, Quantity { ..quantity, thing })
-    } else {
-      result is none
+    :thing(thing) => tale.is_answer(result, quantity, Quantity { ..quantity, thing })
+    :unit(unit) => tale.is_answer(result, quantity, none) and every found in result {
+      found.conclusion.predicate is :measured(amount) and amount.unit == unit
     }
-    :unit(unit) => if tale.connects(quantity, none) {
-      result is some(found)
-        and found.conclusion.predicate is :measured(amount)
-        and amount.unit == unit
-    } else {
-      result is none
-    }
-    :anything => if tale.connects(quantity, none) {
-      result is some(found) and is_about(found.conclusion, quantity, none)
-    }
+    :anything => if tale.connects(quantity, none) { tale.is_answer(result, quantity, none) }
   }
 
   match scale {
     :thing(other) => tale.deduce(quantity, other)
-    :unit(unit) => (try tale.deduce(quantity, none)).in_unit(unit)
+    :unit(unit) => tale.deduce(quantity, none).map(found => found.in_unit(unit))
     :anything => {
-      if tale.has_figure(quantity) { return tale.deduce(quantity, none) }
-
-      // With no figure to give, it's told against the thing that was last brought up.
-      alike = tale.relatives(quantity).filter(known => known.quantity.measure == quantity.measure)
-      other = alike.last_where(known => not known.is_invented) else try alike.last()
-      tale.deduce(quantity, other.quantity.thing)
+      in_units = tale.deduce(quantity, none)
+      if not in_units.is_empty() { return in_units }
+      other = standard_for(tale, quantity) else return []
+      tale.deduce(quantity, other)
     }
   }
+}
+
+// Picks the thing to tell a size against: the player's before the jackalope's, then an exact
+// comparison before a limit, and then the one that was last brought up.
+fn standard_for(tale: Tale, quantity: Quantity) -> Thing? {
+  related = tale.limited_against(quantity) + tale.relatives(quantity)
+  alike = related.filter(known => known.quantity.measure == quantity.measure)
+  (alike.last_where(known => not known.is_invented) else try alike.last()).quantity.thing
 }

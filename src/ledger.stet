@@ -149,6 +149,22 @@ pub fn Ledger.tightest(self, start: Unknown, end: Unknown) -> List<Chain> {
   chains
 }
 
+// Returns the other unknowns that have a figure or a limit against this one.
+pub fn Ledger.limited_against(self, goal: Unknown) -> List<Unknown> {
+  sides = if @has_limit(goal) { Side.all.map(side => @limits(side, goal)) } else { [] }
+  var found = List<Unknown>()
+  for unknown in 0..@groups.size {
+    is_limited = @connects(unknown, goal) or sides.any(limits => limits[unknown] is not none)
+    if is_limited and unknown != goal { found.push(unknown) }
+  }
+
+  found
+}
+
+fn Ledger.limits(self, side: Side, goal: Unknown) -> List<Bound?> {
+  search.limits(@links, @groups.size, side, goal)
+}
+
 // Returns a shortest chain that rules the link out, if it can't be true along with the others.
 pub fn Ledger.refutation(self, link: Link) -> Chain? {
   claim if result is none { @allows(link.left, link.bound, link.right) }
@@ -185,6 +201,10 @@ pub fn Ledger.grounds(self, link: Link) -> List<Link>? {
 
   claim (result is none) == any relation in link.bound.relation.denials() {
     @allows(link.left, Bound { ..link.bound, relation }, link.right)
+  }
+
+  if link.is_exact() and @chain(link.left, link.right) is some(found) {
+    return if found.contradicts(link) { none } else { found.links }
   }
 
   var reasons = List<Link>()

@@ -1,7 +1,8 @@
 // The boasts that stand, by number and by name. The ledger does their arithmetic.
-import ./boast { Boast, Predicate, Quantity }
+import ./boast { Boast, Equation, Predicate, Quantity }
 import ./bound { Bound }
 import ./chain { Chain, Link, Sizes, Unknown }
+import ./fraction { Fraction }
 import ./ledger { Ledger }
 import ./meaning { Drawn, World, comes_to, is_about, is_true, meaning_of }
 import ./measure { Amount, Measure, Unit }
@@ -128,6 +129,13 @@ pub spec fn Tale.connects(self, a: Quantity?, b: Quantity?) -> Bool {
     and @ledger.connects(start, end)
 }
 
+// Says that these rest on standing boasts, and tell `left` in terms of `right`. If there's an exact
+// figure, that's all that they give.
+pub spec fn Tale.is_answer(self, figures: [Deduction], left: Quantity, right: Quantity?) -> Bool {
+  (every found in figures { @supports(found) and is_about(found.conclusion, left, right) })
+    and (not @connects(left, right) or (figures is [only] and only.conclusion.relation is :exactly))
+}
+
 // Any chain of exact boasts connects its ends, whichever way round each was told.
 pub proof fn chains_connect(tale: Tale, told: Told, a: Quantity?, b: Quantity?, c: Quantity?) {
   claim if tale.stands(told) and told.boast.relation is :exactly {
@@ -213,46 +221,43 @@ pub fn Tale.standing(self) -> List<Told> {
 }
 
 // Works out a quantity in units, or else against the same measure of another thing.
-pub fn Tale.deduce(self, quantity: Quantity, against: Thing?) -> Deduction? {
-  claim if result is some(found) { found.conclusion.measure() == quantity.measure }
-  spec standard = against.map(thing => Quantity { ..quantity, thing })
-  claim (result is not none) == @connects(quantity, standard)
-  claim if result is some(found) {
-    @supports(found) and is_about(found.conclusion, quantity, standard)
+pub fn Tale.deduce(self, quantity: Quantity, against: Thing?) -> List<Deduction> {
+  claim every found in result { found.conclusion.measure() == quantity.measure }
+  claim @is_answer(result, quantity, against.map(thing => Quantity { ..quantity, thing }))
+
+  terms: Predicate = match against {
+    some(other) => :compared(quantity.measure, Fraction(1), other)
+    none => :measured(Amount.of(quantity.measure, Fraction(1)))
   }
 
-  measure = quantity.measure
-  chain = try @chain(quantity, against.map(thing => Quantity { thing, measure }))
-  predicate: Predicate = match against {
-    some(other) => :compared(measure, chain.bound.ratio, other)
-    none => :measured(Amount.of(measure, chain.bound.ratio))
-  }
-
-  @conclude(chain, Boast { subject: quantity.thing, predicate })
+  @rework(Boast { subject: quantity.thing, predicate: terms })
 }
 
-// Works out what a boast's figure should be, by the boasts that stand.
-pub fn Tale.rework(self, boast: Boast) -> Deduction? {
-  spec meant = meaning_of(boast)
-  claim (result is not none) == @connects(meant.left, meant.right)
-  claim if result is some(found) {
-    @supports(found) and is_about(found.conclusion, meant.left, meant.right)
-  }
+// Works out what a boast's figure should be, by the boasts that stand. If there's no exact figure,
+// it returns the tightest limits, lower first.
+pub fn Tale.rework(self, boast: Boast) -> List<Deduction> {
+  claim every found in result { found.conclusion.measure() == boast.measure() }
+  claim @is_answer(result, meaning_of(boast).left, meaning_of(boast).right)
 
-  equation = boast.equation()
-  chain = try @chain(equation.left, equation.right)
-  @conclude(chain, boast.with_bound(chain.bound))
+  link = @link_for(boast) else return []
+  @ledger.tightest(link.left, link.right)
+    .map(chain => @conclude(chain, boast.with_bound(chain.bound)))
+}
+
+// Returns the standing boasts that this one already follows from, if it does.
+pub fn Tale.grounds(self, boast: Boast) -> List<Told>? {
+  @told_in(try @ledger.grounds(try @link_for(boast)))
 }
 
 pub fn Tale.has_heard_of(self, quantity: Quantity) -> Bool { @find(quantity) is not none }
 
-// Says whether the quantity can be told in units.
-pub fn Tale.has_figure(self, quantity: Quantity) -> Bool {
-  @find(quantity) is some(unknown) and @ledger.connects(unknown, yardstick)
+// Says whether the quantity can be told exactly, in units or else against another.
+pub fn Tale.has_figure(self, quantity: Quantity, against: Quantity? = none) -> Bool {
+  @find(quantity) is some(start) and @find(against) is some(end) and @ledger.connects(start, end)
 }
 
-// Returns the other quantities that a chain leads to, oldest first. Given none, it returns those
-// that have a figure.
+// Returns the other quantities that an exact chain leads to, oldest first. Given none, it returns
+// those that have a figure.
 pub fn Tale.relatives(self, quantity: Quantity?) -> List<read Known> {
   from self
 
@@ -267,8 +272,26 @@ pub fn Tale.relatives(self, quantity: Quantity?) -> List<read Known> {
   found
 }
 
-fn Tale.chain(self, start: Quantity, end: Quantity?) -> Chain? {
-  @ledger.chain(try @find(start), try @find(end))
+// The same for any chain, even one that only gives a limit.
+pub fn Tale.limited_against(self, quantity: Quantity?) -> List<read Known> {
+  from self
+
+  var found = List<read Known>()
+  goal = @find(quantity) else return found
+  for unknown in @ledger.limited_against(goal) {
+    if @quantities[unknown] is some(known) { found.push(known) }
+  }
+
+  found
+}
+
+// Puts a boast in the ledger's terms, if both of its sides have been heard of. The link is only for
+// asking about, so it has no boast's number.
+fn Tale.link_for(self, boast: Boast) -> Link? {
+  claim if result is some(link) { says(boast, link.left, link.bound, link.right, @unknowns) }
+
+  Equation { left, right, .. } = boast.equation()
+  Link { number: 0, left: try @find(left), bound: boast.bound(), right: try @find(right) }
 }
 
 // Turns a chain of links into the boasts that they stand for.

@@ -18,7 +18,9 @@ fn Tale.tell(
 }
 
 fn Tale.answer(self, name: Str, measure: Measure, against: Thing? = none) -> Text? {
-  @deduce(Quantity { thing: kind(name), measure }, against).map(found => found.conclusion.stated())
+  figures = @deduce(Quantity { thing: kind(name), measure }, against)
+  if figures.is_empty() { return none }
+  figures.map(found => found.conclusion.stated()).join(", and ")
 }
 
 fn ranch() -> Tale {
@@ -72,4 +74,26 @@ test "a limit is carried through exact boasts and rates" {
   against = tale.tell("nap", :measured(amount(45, :minute)), :at_most) else panic("it's refused")
   expect against.conclusion.stated() == "a nap takes more than 45 minutes"
   expect against.chain.map(told => told.number) == [4, 3, 1, 2]
+}
+
+test "with no exact figure, gives the tightest limits, lower first" {
+  var tale = ranch()
+  expect tale.tell("ox", :compared(:height, Fraction(1), kind("horse")), :less_than) is none
+  expect tale.tell("ox", :measured(amount(90, :foot)), :at_most) is none
+  expect tale.tell("ox", :measured(amount(20, :yard)), :at_least) is none
+  expect tale.answer("ox", :height)
+    == "an ox is at least 60 feet tall, and an ox is less than 90 feet tall"
+  expect tale.answer("ox", :height, kind("barn"))
+    == "an ox is at least as tall as 2 barns, and an ox is shorter than 3 barns"
+
+  expect tale.tell("ox", :measured(amount(70, :foot))) is none
+  expect tale.answer("ox", :height) == "an ox is 70 feet tall"
+}
+
+test "an exact boast follows from two limits that meet" {
+  var tale = Tale()
+  exact = Boast { subject: kind("ox"), predicate: :measured(amount(1, :ton)) }
+  expect tale.tell("ox", exact.predicate, :at_least) is none and tale.grounds(exact) is none
+  expect tale.tell("ox", exact.predicate, :at_most) is none
+  expect tale.grounds(exact) == tale.standing()
 }

@@ -49,7 +49,7 @@ pub fn Topper.new(seed: Int) -> Topper { Topper { rng: random.new(seed) } }
 // but can then, so each answer is a consequence of this boast, and one that nobody has stated.
 pub fn Topper.survey(edit self, tale: Tale, boast: Boast) -> Survey {
   Equation { left, right, .. } = boast.equation()
-  if tale.rework(boast) is not none { return Survey { questions: [], news: left } }
+  if tale.has_figure(left, right) { return Survey { questions: [], news: left } }
   Survey {
     questions: [@open_comparison(tale, boast), @open_figure(tale, boast)].filter_map(
       question => question
@@ -155,7 +155,7 @@ fn answer(tale: Tale, question: Question) -> Deduction {
   claim tale.supports(result)
 
   Question { quantity, against } = question
-  found = tale.deduce(quantity, against) else panic("the boast settled this question")
+  [found] = tale.deduce(quantity, against) else panic("the boast settled this question")
   if against is some(other) and found.conclusion.equation().ratio.is_below_one() {
     return answer(tale, Question {
       quantity: Quantity { ..quantity, thing: other },
@@ -186,7 +186,8 @@ fn Topper.boast_of_kin(edit self, edit tale: Tale, boast: Boast) -> List<Remark>
     predicate: :compared(measure, times, boast.subject),
   })
 
-  outdone = tale.rework(Boast { ..boast, subject: kin.thing }) else panic("two boasts make a chain")
+  [outdone] =
+    tale.rework(Boast { ..boast, subject: kin.thing }) else panic("two boasts make a chain")
   [:aside(lore.scoffs[@rng.below(lore.scoffs.size)]), :boast(own), :consequence(outdone)]
 }
 

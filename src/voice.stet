@@ -39,10 +39,10 @@ pub fn concluded(deduction: Deduction) -> Text { "So {deduction.conclusion.concl
 
 pub fn sung(couplet: [Text]) -> List<Text> { couplet.map(line => "  ~ {line}") }
 
-// `foreseen` is how the boast already followed from the others, if it did.
-pub fn accepted(told: Told, foreseen: Deduction?) -> List<Text> {
-  known = foreseen else return [numbered(told)]
-  numbers = known.chain.map(step => "#{step.number}")
+// `grounds` has the boasts that this one already followed from, if it did.
+pub fn accepted(told: Told, grounds: List<Told>?) -> List<Text> {
+  reasons = grounds else return [numbered(told)]
+  numbers = reasons.map(step => "#{step.number}")
   [numbered(told), "That squares exactly with {listed(numbers, "and")}. An honest liar!"]
 }
 
@@ -97,7 +97,9 @@ pub fn struck(told: Told) -> Text {
 
 pub fn corrected(deduction: Deduction) -> Text { "Told straight, {deduction.conclusion.stated()}." }
 
-pub fn answered(deduction: Deduction) -> Text { "By my figures, {deduction.conclusion.stated()}." }
+pub fn answered(figures: [Deduction]) -> List<Text> {
+  figures.map(found => "By my figures, {found.conclusion.stated()}.")
+}
 
 pub fn unknown(quantity: Quantity) -> Text {
   "I can't work that out yet. Tell me more about {quantity.thing.possessive()} {quantity.measure.name}."
