@@ -34,6 +34,8 @@ pub data Equation { left: Quantity, ratio: Fraction, right: Quantity? }
 
 pub fn Boast.measure(self) -> Measure { @predicate.measure() }
 
+pub fn Boast.is_in_units(self) -> Bool { @predicate is :measured(_) }
+
 pub fn Boast.things(self) -> List<Thing> {
   match @predicate {
     :compared(_, _, other) | :rated(_, _, other) | :covers(_, other, _) => [@subject, other]

@@ -161,6 +161,23 @@ pub fn Ledger.limited_against(self, goal: Unknown) -> List<Unknown> {
   found
 }
 
+// Returns the unknowns that `near` would have a new or tighter limit against, if it had this one
+// against `far`. It's none if it has no unknown yet.
+pub fn Ledger.tightened(self, near: Unknown?, limit: Bound, far: Unknown) -> List<Unknown> {
+  // A search tells how the others stand to its goal, so the limit is seen from their side.
+  step = limit.turned()
+  side = step.relation.side else panic("a limit has a side")
+  before = near.map(goal => @limits(side, goal))
+  var found = List<Unknown>()
+  for unknown, to_far in @limits(side, far) {
+    after = (to_far else continue).then(step)
+    is_known = before is some(limits) and limits[unknown] is some(known) and known.implies(after)
+    if not is_known { found.push(unknown) }
+  }
+
+  found
+}
+
 fn Ledger.limits(self, side: Side, goal: Unknown) -> List<Bound?> {
   search.limits(@links, @groups.size, side, goal)
 }

@@ -285,6 +285,13 @@ pub fn Tale.limited_against(self, quantity: Quantity?) -> List<read Known> {
   found
 }
 
+// Returns what `near` would have a new or tighter limit against, oldest first, if it had this one
+// against `far`. `none` stands for the base unit.
+pub fn Tale.tightened(self, near: Quantity, limit: Bound, far: Quantity?) -> List<Known?> {
+  end = @find(far) else return []
+  @ledger.tightened(@find(near), limit, end).map(unknown => copy @quantities[unknown])
+}
+
 // Puts a boast in the ledger's terms, if both of its sides have been heard of. The link is only for
 // asking about, so it has no boast's number.
 fn Tale.link_for(self, boast: Boast) -> Link? {
