@@ -645,7 +645,8 @@ test "\"at\" may come before any way to give a speed" {
   expect outcome("Bo runs {each("at", "at a speed of")} {speed}") == outcome("Bo runs {speed}")
 }
 
-expect outcome("Bo runs at least 60 miles an hour")[0] == [exact]
+expect outcome("Bo runs at least 60 miles an hour")[0]
+  .has("#3 You say Bo goes at least 60 miles an hour.")
 
 expect outcome("The height of a ton of hay is 9 feet") == outcome("A ton of hay is 9 feet tall")
 

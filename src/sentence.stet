@@ -1,5 +1,6 @@
 // Reads a whole boast.
 import ./boast { Boast, Predicate }
+import ./bound { Relation }
 import ./fraction { Fraction }
 import ./measure { Amount, Measure }
 import ./number { NotPositive, Reading }
@@ -46,7 +47,17 @@ pub table Adjective | measure: Measure? | is_inverse: Bool | comparative: Str {
   small             | none              | true             | "smaller"
 }
 
+fn Adjective.of_comparative(word: Word) -> Adjective? {
+  Adjective.all.first_where(each => each.comparative == word.lower)
+}
+
+// Turns a limit on slowness into one on speed.
+fn Adjective.directs(self, relation: Relation) -> Relation {
+  if @is_inverse { relation.turned() } else { relation }
+}
+
 const modals = "can|could|must|will"
+const emphasis = "exactly|every bit"
 
 // Says whether a modal can go with this verb, as it can with "run" but not "runs" or "ran".
 fn is_plain_form(verb: Word) -> Bool {
@@ -88,20 +99,29 @@ pub fn read_boast(words: [Word], topic: Topic) -> Boast fails Confusion {
 }
 
 // Returns each word that could be the verb, with its position, likeliest first. That's one that a
-// figure or an article follows, and then one like "runs", so that a race horse doesn't race.
+// figure or an article follows, then one that a limit follows, and then one like "runs", so that a
+// race horse doesn't race.
 fn find_verbs(words: [Word]) -> List<(Int, Verb)> {
   var verbs = List<(Int, Verb)>()
   for at in 1..words.size {
     if verb_of(words[at]) is some(verb) { verbs.push((at, verb)) }
   }
 
-  verbs.sorted_by(((at, _)) => (not may_follow_verb(words[at + 1..]), is_plain_form(words[at])))
+  verbs.sorted_by(((at, _)) => {
+    rest = words[at + 1..]
+    (not may_follow_verb(rest), not starts_with_limit(rest), is_plain_form(words[at]))
+  })
 }
 
 fn may_follow_verb(words: [Word]) -> Bool {
   rest = stray.trim_start(words)
   if after(rest, "at|as|twice|the|my|your") is not none { return true }
   starts_with_figure(rest) catch NotPositive(_) { true }
+}
+
+fn starts_with_limit(words: [Word]) -> Bool {
+  rest = stray.trim_start(words)
+  read_limit(rest) is not none or read_comparative(rest) is not none
 }
 
 // With a denial or a second verb in the line, a missing figure isn't what's wrong with it.
@@ -111,7 +131,7 @@ fn says_more(words: [Word], verb_at: Int) -> Bool {
 }
 
 fn read_around(words: [Word], at: Int, verb: Verb, topic: Topic) -> Boast {
-  rest = skip(stray.trim_start(words[at + 1..]), "exactly|every bit")
+  rest = skip(stray.trim_start(words[at + 1..]), emphasis)
   opening = stray.trim_end(words[..at])
 
   // The can in "my tin can weighs" stays.
@@ -146,7 +166,8 @@ fn gives_upper_limit(words: [Word]) -> Bool {
   for at in 0..words.size {
     rest = after(words[at..], "up to") else continue
     limit = skip(stray.trim_start(rest), phrase.vague_numbers)
-    is_in_name = before(words[..at], "at|as|than|of") is none and may_follow_verb(words)
+    is_in_name = before(words[..at], "at|as|than|of|over|under|least|most") is none
+      and (may_follow_verb(words) or starts_with_limit(words))
     is_limit = (read_amount(limit) is not none
         or (not is_in_name and read_multiple(limit) is not none)) catch NotPositive(_) {
       true
@@ -164,11 +185,11 @@ fn read_clause(subject: [Word], verb: Verb, rest: [Word], topic: Topic) -> Boast
     // A subject that can't be read is refused by boast_about. Until then anyone may stand in for
     // it, so that the player isn't asked who "his" is instead.
     his = read_owner(subject, topic) catch _ { thing.player }
-    boast = boast_about(subject, read_predicate(verb, rest, Topic { ..topic, his }), topic)
+    boast = boast_about(subject, read_assertion(verb, rest, Topic { ..topic, his }), topic)
     if not boast.compares_with_itself() { return boast }
   }
 
-  boast_about(subject, read_predicate(verb, rest, topic), topic)
+  boast_about(subject, read_assertion(verb, rest, topic), topic)
 }
 
 // Returns who "his" is after this subject.
@@ -184,7 +205,9 @@ fn read_owner(subject: [Word], topic: Topic) -> Thing? {
   if is_i_or_you { topic.his } else { named }
 }
 
-fn boast_about(subject: [Word], predicate: Predicate, topic: Topic) -> Boast {
+fn boast_about(subject: [Word], assertion: Assertion, topic: Topic) -> Boast {
+  Assertion { relation, predicate } = assertion
+
   // A ton of hay may be given a height, but not a weight.
   if read_amount(subject) is some(reading) and reading.is_whole() {
     is_own_measure = reading.amount.unit.measure() == predicate.measure()
@@ -193,7 +216,7 @@ fn boast_about(subject: [Word], predicate: Predicate, topic: Topic) -> Boast {
 
   // Ten cows that weigh five tons weigh half a ton each, but together they're no faster.
   (count, thing) = read_subject(predicate.measure(), subject, topic)
-  boast = Boast { subject: thing, predicate }
+  boast = Boast { subject: thing, relation, predicate }
   if count.is_one() { return boast }
   if boast.measure() is :speed { fail Confusion.unclear }
   boast.with_ratio(boast.equation().ratio.over(count))
@@ -205,22 +228,92 @@ fn read_subject(measure: Measure, words: [Word], topic: Topic) -> (Fraction, Thi
   (count, thing)
 }
 
-fn read_predicate(verb: Verb, said: [Word], topic: Topic) -> Predicate {
-  may_have_at = verb is :go and after(said, "at least") is none
-  words = if may_have_at { skip(said, "at a speed of|at") } else { said }
+// All that a boast says after its verb.
+data Assertion { relation: Relation, predicate: Predicate }
+
+fn read_assertion(verb: Verb, said: [Word], topic: Topic) -> Assertion {
+  words = without_at(verb, said)
   if cut(words, "for every|for each") is some((amount, basis)) {
     return read_rate(verb, amount, basis, topic)
   }
 
+  if read_comparative(words) is some(found) { return read_than(verb, found, topic) }
+  if read_limit(words) is some((relation, rest)) {
+    // "Is over the hill" has no limit in it.
+    return read_limited(verb, relation, rest, topic) catch Confusion.unclear {
+      read_predicate(verb, :exactly, words, topic)
+    }
+  }
+
+  read_predicate(verb, :exactly, words, topic)
+}
+
+fn without_at(verb: Verb, words: [Word]) -> [Word] {
+  if verb is :go and read_limit(words) is none { skip(words, "at a speed of|at") } else { words }
+}
+
+// "More than" and "less than" are read as comparatives.
+fn read_limit(words: [Word]) -> (Relation, [Word])? {
+  if after(words, "over") is some(rest) { return (:more_than, rest) }
+  if after(words, "under") is some(rest) { return (:less_than, rest) }
+  if after(words, "at least") is some(rest) { return (:at_least, rest) }
+  (:at_most, try after(words, "at most"))
+}
+
+fn read_limited(verb: Verb, relation: Relation, words: [Word], topic: Topic) -> Assertion {
+  read_predicate(verb, relation, without_at(verb, skip(words, emphasis)), topic)
+}
+
+// The relation goes with the adjective, so "no slower than" is at most as slow as.
+data Comparative { relation: Relation, adjective: Adjective, names_time: Bool, rest: [Word] }
+
+// Reads "much taller than", "no more than" or "less time than".
+fn read_comparative(words: [Word]) -> Comparative? {
+  relation: Relation = if after(words, "no") is none { :more_than } else { :at_most }
+  var said = skip(words, "no")
+  while after(said, "much|far") is some(shorter) { said = shorter }
+  adjective = try Adjective.of_comparative(try said.first())
+  timed = after(said, "more time|less time")
+  rest = try after(timed else said[1..], "than")
+  Comparative { relation, adjective, names_time: timed is not none, rest }
+}
+
+fn read_than(verb: Verb, comparative: Comparative, topic: Topic) -> Assertion {
+  Comparative { relation, adjective, names_time, rest } = comparative
+  if names_time and verb is not :last { fail Confusion.which_measure }
+  if adjective is :much | :little and not names_time and has_own_figure(verb, rest, topic) {
+    return read_limited(verb, adjective.directs(relation), rest, topic)
+  }
+
+  side = read_side(rest, topic)
+  compare(relation, Fraction(1), adjective, measure_or_height(verb, adjective, side.standard), side)
+}
+
+// Says whether the words after "more than" are for an exact boast, as "30 feet tall" is. "My ox"
+// and "a traffic light" are only names.
+fn has_own_figure(verb: Verb, words: [Word], topic: Topic) -> Bool {
+  after(words, "at|{emphasis}") is not none
+    or read_multiple(words) is not none
+    or (read_amount(words) is some(reading) and (verb is :be or reading.is_whole()))
+    or cut(words, "as") is not none
+    or before(words, "tall|high|heavy|fast|long") is not none
+    or (verb is :go and (cut(words, "in") is not none or split_span(words) is not none))
+    or (verb is :be and read_quantities(words, topic) is not none)
+}
+
+// Reads the words of an exact boast. `relation` is from any limit in front of them.
+fn read_predicate(verb: Verb, relation: Relation, words: [Word], topic: Topic) -> Assertion {
   if verb is :go
       and cut(words, "the height of") is some((lead, _))
       and cut(lead, "as|than") is none {
-    return read_pace(words, topic)
+    return Assertion { relation, predicate: read_pace(words, topic) }
   }
 
-  if read_comparison(verb, words, topic) is some(comparison) { return comparison }
+  if read_comparison(verb, relation, words, topic) is some(comparison) { return comparison }
   if cut(words, "than") is not none { fail Confusion.by_how_much }
-  if verb is :go { return read_pace(words, topic) }
+  if verb is :go {
+    return Assertion { relation, predicate: read_pace(words, topic) }
+  }
 
   // What's left is "is 90 feet tall", "is three barns tall" or "weighs three cows".
   (counted, adjective) = split_adjective(words)
@@ -230,7 +323,7 @@ fn read_predicate(verb: Verb, said: [Word], topic: Topic) -> Predicate {
     side.standard is :amount(_) or adjective is not none or number.read(counted) is not none
   if not is_counted { fail Confusion.unclear }
   measure = measure_of(verb, adjective, side.standard)
-  predicate_for(measure, Fraction(1), side.standard_for(measure))
+  Assertion { relation, predicate: predicate_for(measure, Fraction(1), side.standard_for(measure)) }
 }
 
 fn starts_with_figure(words: [Word]) -> Bool {
@@ -242,7 +335,7 @@ fn starts_with_figure(words: [Word]) -> Bool {
 }
 
 // Reads "twice as tall as …", "3 times slower than …" or "half the weight of …".
-fn read_comparison(verb: Verb, words: [Word], topic: Topic) -> Predicate? {
+fn read_comparison(verb: Verb, relation: Relation, words: [Word], topic: Topic) -> Assertion? {
   multiple = read_multiple(words)
   (times, rest) = if multiple is some(found) {
     (found.value, found.rest)
@@ -257,7 +350,7 @@ fn read_comparison(verb: Verb, words: [Word], topic: Topic) -> Predicate? {
     // What's covered in a time is a height.
     is_distance = verb is :go and standard is :things(_, _) and split_span(rest) is not none
     if is_distance or (verb.measure else measure) != measure { fail Confusion.which_measure }
-    return predicate_for(measure, times, standard)
+    return Assertion { relation, predicate: predicate_for(measure, times, standard) }
   }
 
   [first, second, ..] = rest else return none
@@ -268,14 +361,32 @@ fn read_comparison(verb: Verb, words: [Word], topic: Topic) -> Predicate? {
     // "A third taller" adds, so only a multiple that says "times" will do here.
     says_times = before(words[..words.size - rest.size], "times|twice|thrice") is not none
     if second.lower != "than" or not says_times { return none }
-    Adjective.all.first_where(each => each.comparative == first.lower)
-      else fail Confusion.which_measure
+    Adjective.of_comparative(first) else fail Confusion.which_measure
   }
 
   side = read_side(rest[if is_likeness { 3 } else { 2 }..], topic)
+  measure = if relation is not :exactly or (verb is :be and not is_likeness) {
+    measure_or_height(verb, adjective, side.standard)
+  } else {
+    measure_of(verb, adjective, side.standard)
+  }
+
+  compare(relation, times, adjective, measure, side)
+}
+
+// "At least twice as slow" is at most half as fast.
+fn compare(
+  relation: Relation,
+  times: Fraction,
+  adjective: Adjective,
+  measure: Measure,
+  side: Side,
+) -> Assertion {
   factor = if adjective.is_inverse { times.inverse() } else { times }
-  measure = measure_of(verb, adjective, side.standard)
-  predicate_for(measure, factor, side.standard_for(measure))
+  Assertion {
+    relation: adjective.directs(relation),
+    predicate: predicate_for(measure, factor, side.standard_for(measure)),
+  }
 }
 
 // One side of a comparison, and the measure that it names, as "my horse's height" does.
@@ -363,17 +474,18 @@ fn split_span(words: [Word]) -> ([Word], Amount)? {
 }
 
 // Reads the two sides of "1 minute for every 2 feet of my horse's height".
-fn read_rate(verb: Verb, amount_words: [Word], basis: [Word], topic: Topic) -> Predicate {
-  :measured(amount) = read_predicate(verb, amount_words, topic) else fail Confusion.unclear
+fn read_rate(verb: Verb, amount_words: [Word], basis: [Word], topic: Topic) -> Assertion {
+  Assertion { relation, predicate: :measured(amount) } =
+    read_assertion(verb, amount_words, topic) else fail Confusion.unclear
   counted = words.split("one") + copy basis  // "Every foot" is every one foot.
   per = read_amount(basis) else read_amount(counted) else fail Confusion.unclear
   whose = after(per.rest, "of") else fail Confusion.unclear
   if phrase.read_quantity(whose, topic) is some(quantity) {
     check_unit(quantity.measure, per.amount)
-    return :rated(amount, per.amount, quantity.thing)
+    return Assertion { relation, predicate: :rated(amount, per.amount, quantity.thing) }
   }
 
-  :rated(amount, per.amount, read_thing(whose, topic))
+  Assertion { relation, predicate: :rated(amount, per.amount, read_thing(whose, topic)) }
 }
 
 fn split_adjective(words: [Word]) -> ([Word], Adjective?) {
@@ -402,6 +514,13 @@ fn measure_of(verb: Verb, adjective: Adjective?, standard: Standard) -> Measure 
   }
 
   named_measure(verb, adjective) else fail Confusion.which_measure
+}
+
+// "Is shorter" is a height, unless a unit or an event makes it a time.
+fn measure_or_height(verb: Verb, adjective: Adjective, standard: Standard) -> Measure {
+  measure_of(verb, adjective, standard) catch confusion {
+    if adjective is :short and verb is :be | :stand { :height } else { fail confusion }
+  }
 }
 
 // Returns the one measure that these words are about, if there is just one.

@@ -34,6 +34,62 @@ test "understands the ways to put a boast" {
   }
 }
 
+test "understands the ways to put a limit" {
+  for line in """
+      weighs less than a ton = weighs less than 1 ton
+      is much taller than a barn = is taller than a barn
+      runs far far slower than molasses = goes slower than molasses
+      is no taller than 3 barns = is at most as tall as 3 barns
+      is no lighter than a cow = weighs at least as much as a cow
+      is no more than 30 feet tall = is at most 30 feet tall
+      weighs no less than my ox = weighs at least as much as your ox
+      is far less than a mile high = is less than 1 mile tall
+      is just over a ton = weighs more than 1 ton
+      is more than my dog's height = is taller than your dog
+      is under half the weight of a cow = weighs less than half as much as a cow
+      weighs more than a traffic light = weighs more than a traffic light
+      weighs more than a pound cake = weighs more than a pound cake
+      weighs more than a quarter horse = weighs more than a quarter horse
+      is shorter than a barn = is shorter than a barn
+      is 3 times shorter than a barn = is 1/3 as tall as a barn
+      is shorter than 3 feet = is less than 3 feet tall
+      is shorter than an hour = takes less than 1 hour
+      is shorter than a winter = takes less time than a winter
+      takes much more time than a barn = takes longer than a barn
+      is at least as short as a barn = is at most as tall as a barn
+      is at least as short as a wink = takes at most as long as a wink
+      is at most as light as 3 cows = weighs at least as much as 3 cows
+      is over 3 times slower than Bo = goes less than 1/3 as fast as Bo
+      runs at most 60 mph = goes at most 60 miles an hour
+      runs at over 60 mph = goes more than 60 miles an hour
+      runs at least at the speed of light = goes at least as fast as light
+      climbs more than a barn a minute = covers more than the height of a barn in 1 minute
+      lasts longer than an hour for every ton of me = takes more than 1 hour for every ton of your weight
+      lasts longer than the climb up to Two Rivers = takes longer than the climb up to Two Rivers
+      is taller than his hat = is taller than Al's hat
+      """.lines() {
+    (said, some(understood)) = line.cut_text(" = ") else panic("each line has both")
+    for subject in ["Al", "Al's race horse", "Al's walk over a hill"] {
+      expect heard("{subject} {said}") == "{subject} {understood}"
+    }
+  }
+}
+
+expect heard("ten cows weigh over five tons") == "a cow weighs more than 1,000 pounds"
+
+expect heard(
+  "Al is {each("bigger", "longer", "more", "less time")} than a barn"
+) fails :which_measure
+
+expect heard("Al is as short as a barn") fails :which_measure
+expect heard("Al is {each("taller", "shorter")} than 3 tons") fails :wrong_unit(:height, _)
+
+expect heard(
+  "Al {each("is over the hill", "weighs more than up to 3 tons", "climbs under up to 3 barns a minute")}"
+) fails :vague_number
+
+expect heard("Al {each("weighs more than twice my ox", "is under the barn")}") fails :unclear
+
 test "a unit is only taken for its own measure" {
   unit = each(NamedUnit.all)
   (measure, opening, ending) = each(
@@ -71,7 +127,12 @@ test "refuses to guess" {
 }
 
 expect heard(
-  each("I am taller than a barn", "I am 3 feet taller than Bill", "I am a third taller than Bill")
+  each(
+    "I am at least taller than a barn",
+    "I am not taller than Bill",
+    "I am 3 feet taller than Bill",
+    "I am a third taller than Bill",
+  )
 ) fails :by_how_much
 
 expect heard(each("I weigh 0 pounds", "I am -2 times as fast as you")) fails :not_positive
@@ -118,6 +179,7 @@ fn said_back(text: Str) -> Text {
 test "whatever the jackalope says means the same when it's said back" (
   subject: Name,
   other: Name,
+  relation: Relation,
   shape: Shape,
   first: Count,
   second: Count,
@@ -131,10 +193,11 @@ test "whatever the jackalope says means the same when it's said back" (
     :covers => :covers(a, other.thing(), Amount { count: b, unit: :named(:minute) })
   }
 
-  boast = Boast { subject: subject.thing(), predicate }
+  boast = Boast { subject: subject.thing(), relation, predicate }
   meant = boast.equation()
-  read = boast_in(said_back(each(boast.stated(), boast.concluded()))).equation()
-  expect read.ratio == meant.ratio
+  echo = boast_in(said_back(each(boast.stated(), boast.concluded())))
+  read = echo.equation()
+  expect echo.relation == relation and read.ratio == meant.ratio
   expect (read.left.thing.key, read.left.measure) == (meant.left.thing.key, meant.left.measure)
   expect read.right.map(it => (copy it.thing.key, it.measure))
     == meant.right.map(it => (copy it.thing.key, it.measure))

@@ -1,13 +1,10 @@
 import ./request
 
-// Has a tale accept each line, and returns how the last is topped. The others aren't. A line is
-// a limit if it begins with a relation's name and a colon.
+// Has a tale accept each line, and returns how the last is topped. The others aren't.
 fn topping_after(lines: [Str], seed: Int = 1) -> List<Text> {
   var tale = Tale(), topper = Topper(seed), said = List<Text>()
   for at, line in lines {
-    (name, rest) = line.cut(':')
-    :boast(exact) = request.read(rest else line, none) else panic("it's a boast")
-    boast = Boast { ..exact, relation: Relation.from_name(name) else :exactly }
+    :boast(boast) = request.read(line, none) else panic("it's a boast")
     survey = topper.survey(tale, boast)
     expect tale.offer(tale.hear(:player, boast)) is none
     if at < lines.size - 1 { continue }
@@ -88,46 +85,41 @@ test "a boast of smallness is outdone with something smaller" (seed: Int) {
 }
 
 test "a limit is topped in units, on its subject or else on the other thing, and then with a yarn" {
-  said = topping_after(["my dog is 4 feet tall", "more_than: my silo is as tall as my dog"])
+  said = topping_after(["my dog is 4 feet tall", "my silo is taller than my dog"])
   expect said is [
     "your silo must be more than 4 feet tall",
     _,
     "your silo's paint job must take more than 1 1/3 hours",
   ]
 
-  turned = topping_after(["my dog is 4 feet tall", "at_least: my dog is as tall as my cat"])
+  turned = topping_after(["my dog is 4 feet tall", "my dog is at least as tall as my cat"])
   expect turned is [
     "your cat must be at most 4 feet tall",
     _,
     "your cat's breakfast must take at most 2 minutes",
   ]
 
-  both = [
-    "at_most: Al is 9 feet tall",
-    "at_least: Bo is 2 feet tall",
-    "more_than: Al is as tall as Bo",
-  ]
+  both = ["Al is at most 9 feet tall", "Bo is at least 2 feet tall", "Al is taller than Bo"]
   expect topping_after(both)[0] == "Al must be more than 2 feet tall"
 }
 
 test "a limit in units is news only if it's tighter, as a strict one is" {
-  known = ["at_least: Al is 4 feet tall", "Bo is 4 feet tall"]
-  expect topping_after(known + ["more_than: Al is as tall as Bo"])[0]
-    == "Al must be more than 4 feet tall"
-  expect topping_after(known + ["at_least: Al is as tall as Bo"])[0].starts_with("my granddaddy")
+  known = ["Al is at least 4 feet tall", "Bo is 4 feet tall"]
+  expect topping_after(known + ["Al is taller than Bo"])[0] == "Al must be more than 4 feet tall"
+  expect topping_after(known + ["Al is at least as tall as Bo"])[0].starts_with("my granddaddy")
 }
 
 test "otherwise it's topped with a third thing, told from the greater side and with no yarn" {
-  known = "more_than: Al is half as tall as Bo"
-  expect topping_after([known, "at_most: Cy is as tall as Bo"])
+  known = "Al is more than half as tall as Bo"
+  expect topping_after([known, "Cy is at most as tall as Bo"])
     == ["Al must be more than half as tall as Cy"]
-  expect topping_after([known, "at_most: Al is as tall as Cy"])
+  expect topping_after([known, "Al is at most as tall as Cy"])
     == ["Cy must be more than half as tall as Bo"]
-  expect topping_after([known, "at_least: Cy is as tall as Bo"])[0].starts_with("my granddaddy")
+  expect topping_after([known, "Cy is at least as tall as Bo"])[0].starts_with("my granddaddy")
 }
 
 test "a limit that states its own units gets a third thing, and then a yarn" {
-  expect topping_after(["my dog is 3 feet tall", "more_than: my horse is 30 feet tall"]) is [
+  expect topping_after(["my dog is 3 feet tall", "my horse is more than 30 feet tall"]) is [
     "your horse must be more than 10 times as tall as your dog",
     _,
     "your horse's breakfast must take more than 15 minutes",
@@ -135,18 +127,18 @@ test "a limit that states its own units gets a third thing, and then a yarn" {
 }
 
 test "a limit that already follows is topped with what's known exactly" {
-  expect topping_after(["my horse is 30 feet tall", "less_than: my horse is 50 feet tall"]).last()
+  expect topping_after(["my horse is 30 feet tall", "my horse is less than 50 feet tall"]).last()
     == "your horse's breakfast must take 15 minutes"
-  expect topping_after(["Al is twice as tall as Bo", "more_than: Al is as tall as Bo"]).last()
+  expect topping_after(["Al is twice as tall as Bo", "Al is taller than Bo"]).last()
     == "my granddaddy must be 12 times as tall as Bo"
 }
 
-expect topping_after(["less_than: Al is twice as tall as Bo"])
+expect topping_after(["Al is less than twice as tall as Bo"])
   == ["my granddaddy is 1/6 as tall as Al", "my granddaddy must be less than 1/3 as tall as Bo"]
 
 test "a limit in units stops a guess in its measure, for both kinds of boast" {
-  boast = each("I am as tall as a barn", "more_than: I am as tall as a barn")
-  limit = each("more_than", "at_most")
-  expect topping_after(["{limit}: Al is 9 feet tall", boast])[0].starts_with("my granddaddy")
-  expect topping_after(["{limit}: Al weighs a ton", boast])[0] == "a barn is 30 feet tall"
+  boast = each("I am as tall as a barn", "I am taller than a barn")
+  limit = each("more than", "at most")
+  expect topping_after(["Al is {limit} 9 feet tall", boast])[0].starts_with("my granddaddy")
+  expect topping_after(["Al weighs {limit} a ton", boast])[0] == "a barn is 30 feet tall"
 }

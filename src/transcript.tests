@@ -468,3 +468,133 @@ test "any pair of units is a speed's, but a counted time isn't" {
       My ears missed that. Try one boast, like "my mule weighs as much as six cows".
       """)
 }
+
+test "a limit is topped, yodeled and explained" {
+  check_transcript("""
+      > My horse is taller than three barns.
+        ~ I looked up at your horse from down on the flat,
+        ~ Leaned back a mite farther, and off came my hat.
+      #1 You say your horse is taller than 3 barns.
+      I've measured one of those myself.
+      #2 I say a barn is 30 feet tall.
+      So your horse must be more than 90 feet tall!
+      Think how far breakfast has to travel.
+      #3 I say your horse's breakfast takes 1 minute for every 2 feet of your horse's height.
+      So your horse's breakfast must take more than 45 minutes!
+      > His breakfast takes 45 minutes.
+      Yodel-ay-ee-WHOA! Those figures don't agree.
+        Yodel-ay!   #3 I say your horse's breakfast takes 1 minute for every 2 feet of your horse's height.
+        Odel-ee!    #1 You say your horse is taller than 3 barns.
+        Ay-ee-oo!   #2 I say a barn is 30 feet tall.
+      So your horse's breakfast must take more than 45 minutes!
+        But-ee-hoo! #4 You say your horse's breakfast takes 45 minutes.
+      Which part was stretched? Say 3, 1, 2 or 4.
+      > 4
+      Out goes #4. It happens to the best of us.
+      Told straight, your horse's breakfast takes more than 45 minutes.
+      > How tall is my horse in yards?
+      By my figures, your horse is more than 30 yards tall.
+      > why
+        #1 You say your horse is taller than 3 barns.
+        #2 I say a barn is 30 feet tall.
+      So your horse must be more than 30 yards tall!
+      """)
+}
+
+test "a yodel takes a shortest chain, though a longer one is tighter" {
+  check_transcript("""
+      > My cat climbs more than three barns a minute.
+        ~ I raced against your cat from here to Cheyenne,
+        ~ And my shadow gave up and went home again.
+      #1 You say your cat covers more than the height of 3 barns in 1 minute.
+      I've measured one of those myself.
+      #2 I say a barn is 30 feet tall.
+      So your cat must go more than 1 1/2 feet a second!
+      That explains all the dust around here.
+      #3 I say your cat's dust cloud is 10 feet tall for every mile an hour of your cat's speed.
+      So your cat's dust cloud must be more than 10 5/22 feet tall!
+      > My cat goes faster than 1 foot a second.
+        ~ I hollered at your cat to hold up and wait,
+        ~ But my howdy got there about three Sundays late.
+      #4 You say your cat goes more than 1 foot a second.
+      That squares exactly with #1 and #2. An honest liar!
+      Going is easy. It's the stopping that's hard.
+      #5 I say your cat's skid takes 3 seconds for every mile an hour of your cat's speed.
+      So your cat's skid must take more than 3 3/44 seconds!
+      > My cat's dust cloud is 10 feet tall.
+      Yodel-ay-ee-WHOA! Those figures don't agree.
+        Yodel-ay!   #3 I say your cat's dust cloud is 10 feet tall for every mile an hour of your cat's speed.
+        Odel-ee!    #1 You say your cat covers more than the height of 3 barns in 1 minute.
+        Ay-ee-oo!   #2 I say a barn is 30 feet tall.
+      So your cat's dust cloud must be more than 10 5/22 feet tall!
+        But-ee-hoo! #6 You say your cat's dust cloud is 10 feet tall.
+      Which part was stretched? Say 3, 1, 2 or 6.
+      > 6
+      Out goes #6. It happens to the best of us.
+      Told straight, your cat's dust cloud is more than 10 5/22 feet tall.
+      > My cat's dust cloud is 5 feet tall.
+      Yodel-ay-ee-WHOA! Those figures don't agree.
+        Yodel-ay!   #3 I say your cat's dust cloud is 10 feet tall for every mile an hour of your cat's speed.
+        Odel-ee!    #4 You say your cat goes more than 1 foot a second.
+      So your cat's dust cloud must be more than 6 9/11 feet tall!
+        But-ee-hoo! #7 You say your cat's dust cloud is 5 feet tall.
+      Which part was stretched? Say 3, 4 or 7.
+      > 4
+      Out goes #4. It happens to the best of us.
+      Yodel-ay-ee-WHOA! Those figures don't agree.
+        Yodel-ay!   #3 I say your cat's dust cloud is 10 feet tall for every mile an hour of your cat's speed.
+        Odel-ee!    #1 You say your cat covers more than the height of 3 barns in 1 minute.
+        Ay-ee-oo!   #2 I say a barn is 30 feet tall.
+      So your cat's dust cloud must be more than 10 5/22 feet tall!
+        But-ee-hoo! #7 You say your cat's dust cloud is 5 feet tall.
+      Which part was stretched? Say 3, 1, 2 or 7.
+      > 7
+      Out goes #7. It happens to the best of us.
+      Told straight, your cat's dust cloud is more than 10 5/22 feet tall.
+      """)
+}
+
+test "a limit in units stops a guess, and can be blamed" {
+  check_transcript("""
+      > My dog is under 10 feet tall.
+        ~ I hunted for your dog till the summer was over,
+        ~ And never once thought to look under the clover.
+      #1 You say your dog is less than 10 feet tall.
+      Think how far breakfast has to travel.
+      #2 I say your dog's breakfast takes 1 minute for every 2 feet of your dog's height.
+      So your dog's breakfast must take less than 5 minutes!
+      > My cat is as tall as a barn.
+        ~ There's snow up on your cat the whole of July,
+        ~ And a line of tired eagles that couldn't get by.
+      #3 You say your cat is as tall as a barn.
+      Not bad, for someone with no antlers.
+      #4 I say my granddaddy is 6 times as tall as your cat.
+      So my granddaddy must be as tall as 6 barns!
+      > My dog is much taller than my cat.
+        ~ I climbed up on your dog one late afternoon,
+        ~ And got both my antlers hung up on the moon.
+      #5 You say your dog is taller than your cat.
+      So your cat must be less than 10 feet tall!
+      Think how far breakfast has to travel.
+      #6 I say your cat's breakfast takes 1 minute for every 2 feet of your cat's height.
+      So your cat's breakfast must take less than 5 minutes!
+      > A barn is 30 feet tall.
+      Yodel-ay-ee-WHOA! Those figures don't agree.
+        Yodel-ay!   #3 You say your cat is as tall as a barn.
+        Odel-ee!    #5 You say your dog is taller than your cat.
+        Ay-ee-oo!   #1 You say your dog is less than 10 feet tall.
+      So a barn must be less than 10 feet tall!
+        But-ee-hoo! #7 You say a barn is 30 feet tall.
+      Which part was stretched? Say 3, 5, 1 or 7.
+      > 1
+      Out goes #1. It happens to the best of us.
+      Told straight, your dog is more than 30 feet tall.
+        ~ I looked up at a barn from down on the flat,
+        ~ Leaned back a mite farther, and off came my hat.
+      #7 You say a barn is 30 feet tall.
+      So your cat must be 30 feet tall!
+      I pity whoever has to paint that.
+      #8 I say a barn's paint job takes 1 hour for every 3 feet of a barn's height.
+      So a barn's paint job must take 10 hours!
+      """)
+}
