@@ -36,6 +36,9 @@ const frames = """
     A friend of mine * weighs * a ton
     Well, I reckon he * weighs * a ton
     I'm * 6 feet tall
+    My mule * is * much taller than three barns +
+    My mule * weighs * more than ten cows +
+    My mule * can * run * at least 30 mph
     How tall * is * my horse
     How tall * does * my horse * stand * in yards
     What is * my horse's height
@@ -109,6 +112,8 @@ const places = """
     My dog is 3 times taller than *
     My dog weighs as much as two of *
     My dog weighs half *
+    My dog weighs more than *
+    My dog is no shorter than *
     My dog is half the height of *
     My dog covers the height of * in a minute
     Lunch takes an hour for every ton of *
@@ -296,6 +301,8 @@ const measured_places = """
     weight: * weighs a ton for every foot of me
     weight: My dog weighs as much as *
     weight: My dog is as light as *
+    weight: My dog weighs less than *
+    weight: * weighs over 3 tons
     weight: How much does * weigh
     speed: * can run 30 mph
     speed: * covers 3 barns a minute
@@ -955,3 +962,22 @@ test "\"half of it\" means what \"half of him\" does" {
   var game = Game(1)
   expect game.respond(line.replace("*", "it")) == [who]
 }
+
+test "a verb at the end of a comparison changes nothing" {
+  line = each(
+    "My dog is as tall as I",
+    "My dog is 3 times taller than you",
+    "My dog is shorter than he",
+    "My dog weighs more than three cows",
+    "My dog weighs at most half as much as my still",
+    "My dog runs no faster than his fleas",
+  )
+
+  expect is_understood(line)
+  for ending in ["am", "is", "are", "do", "DOES", "really is", "is now", "does, too"] {
+    expect outcome("{line} {ending}") == outcome(line)
+  }
+}
+
+expect outcome("Bo weighs as much as {each("my does", "my does do")}")[0]
+  .has("#3 You say Bo weighs as much as your does.")

@@ -79,7 +79,7 @@ pub fn read_boast(words: [Word], topic: Topic) -> Boast fails Confusion {
   }
 
   said = stray.without_too(words)
-  plain = before(said, "flat|exactly") else said
+  plain = stray.without_last_verb(before(said, "flat|exactly") else said)
   var confusion = Confusion.unclear
   for (at, verb) in find_verbs(plain) {
     return read_around(plain, at, verb, topic) catch e {

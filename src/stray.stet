@@ -37,6 +37,13 @@ pub fn without_too(words: [Word]) -> [Word] {
   rest
 }
 
+// Drops the verb that ends "as tall as I am". In "as heavy as my does", they're deer.
+pub fn without_last_verb(words: [Word]) -> [Word] {
+  at = words.find_last_where(word => is_just([word], "as|than")) else return words
+  name = before(trim_end(words[at + 1..]), "am|is|are|do|does") else return words
+  if is_no_name(name) { words } else { words[..at + 1 + trim_end(name).size] }
+}
+
 // Drops the "own" in "his own hat".
 pub fn without_own(words: [Word]) -> List<Word> {
   var kept = List<Word>()
