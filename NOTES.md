@@ -36,7 +36,7 @@
 - "Three times taller" is three times as tall, and "three times slower" is a third as fast. "As light as three feathers" is the weight of three. "Three feet taller" is refused, as is a figure of zero or less.
 - A boast has one limit at most, so "at least taller than" is refused. "No more than" and "no less than" may go wherever "at most" and "at least" may. "Over" and "under" right after the verb are always limits, even in "digs under the barn in a minute".
 - The verb at the end of a comparison stays if there's no name without it ("as much as my does").
-- After a leading is, are or am, the subject ends wherever that leaves the fewest words in names. It can't end in an amount, a count of things or a word like "about", so "is my horse 3 feet taller than a barn" is refused as the boast is. A question doesn't change who "he" is.
+- After a leading is, are or am, the subject ends wherever that leaves the fewest words in the other thing's name. It can't end in a word like "about", or in a figure before a comparative, so "is my horse 3 feet taller than a barn" is refused as the boast is. A question doesn't change who "he" is.
 - With no terms asked for and nothing known in units, an answer is against a thing of mine before one of the jackalope's, then exact before limited, and then against the thing that was last brought up.
 - Of several third things that a limit could be topped with, the jackalope takes the oldest that's newly limited against the subject, or else against the other thing.
 - Right after dozen, million, billion or trillion, "and a half" (or another part) is that part of one of those. After any other number it's a part of one.

@@ -74,12 +74,7 @@ pub fn starts_with_verb(words: [Word]) -> Bool {
 // Any word that could be the verb is tried, since the first may be part of a name, as in "the
 // cattle run takes a week".
 pub fn read_boast(words: [Word], topic: Topic) -> Boast fails Confusion {
-  if words.any(word => word.lower == "cannot" or word.lower.ends_with("n't")) {
-    fail Confusion.unclear
-  }
-
-  said = stray.without_too(words)
-  plain = stray.without_last_verb(before(said, "flat|exactly") else said)
+  plain = plain_words(words)
   var confusion = Confusion.unclear
   for (at, verb) in find_verbs(plain) {
     return read_around(plain, at, verb, topic) catch e {
@@ -98,6 +93,16 @@ pub fn read_boast(words: [Word], topic: Topic) -> Boast fails Confusion {
   fail confusion
 }
 
+// Refuses a denial, and drops the words at the end that add nothing.
+pub fn plain_words(words: [Word]) -> [Word] {
+  if words.any(word => word.lower == "cannot" or word.lower.ends_with("n't")) {
+    fail Confusion.unclear
+  }
+
+  said = stray.without_too(words)
+  stray.without_last_verb(before(said, "flat|exactly") else said)
+}
+
 // Returns each word that could be the verb, with its position, likeliest first. That's one that a
 // figure or an article follows, then one that a limit follows, and then one like "runs", so that a
 // race horse doesn't race.
@@ -113,13 +118,13 @@ fn find_verbs(words: [Word]) -> List<(Int, Verb)> {
   })
 }
 
-fn may_follow_verb(words: [Word]) -> Bool {
+pub fn may_follow_verb(words: [Word]) -> Bool {
   rest = stray.trim_start(words)
   if after(rest, "at|as|twice|the|my|your") is not none { return true }
   starts_with_figure(rest) catch NotPositive(_) { true }
 }
 
-fn starts_with_limit(words: [Word]) -> Bool {
+pub fn starts_with_limit(words: [Word]) -> Bool {
   rest = stray.trim_start(words)
   read_limit(rest) is not none or read_comparative(rest) is not none
 }
@@ -131,17 +136,30 @@ fn says_more(words: [Word], verb_at: Int) -> Bool {
 }
 
 fn read_around(words: [Word], at: Int, verb: Verb, topic: Topic) -> Boast {
-  rest = skip(stray.trim_start(words[at + 1..]), emphasis)
   opening = stray.trim_end(words[..at])
 
   // The can in "my tin can weighs" stays.
   is_plain = is_plain_form(words[at])
   before_modal = if is_plain { before(opening, modals) } else { none }
-  subject_words = stray.without_stacking(stray.trim_end(before_modal else opening))
 
   // "Will Bo run …" is a question.
   is_inverted = after(opening, "{modals}|would|should|might|was|were") is not none
   if is_inverted and is_plain and before_modal is none { fail Confusion.unclear }
+  is_plural =
+    is_just(words[at..=at], "are|were|stand|weigh|go|run|last|take") and before_modal is none
+  read_parts(before_modal else opening, verb, words[at + 1..], topic, is_plural)
+}
+
+// Reads a boast from the words on each side of its verb.
+pub fn read_parts(
+  opening: [Word],
+  verb: Verb,
+  ending: [Word],
+  topic: Topic,
+  is_plural: Bool = false,
+) -> Boast {
+  subject_words = stray.without_stacking(stray.trim_end(opening))
+  rest = skip(stray.trim_start(ending), emphasis)
   if gives_upper_limit(rest) { fail Confusion.vague_number }
   if verb is :be
       and read_named_measure(subject_words, topic) is some(Side { named: some(measure), .. }) {
@@ -151,7 +169,7 @@ fn read_around(words: [Word], at: Int, verb: Verb, topic: Topic) -> Boast {
   }
 
   // "Barns" in "Barns are tall" only has its capital because it comes first.
-  if is_just(words[at..=at], "are|were|stand|weigh|go|run|last|take") and before_modal is none {
+  if is_plural {
     var subject = copy subject_words
     if edit subject.first() is some(first) { first.said = first.lower }
     return read_clause(subject, verb, rest, topic)

@@ -65,7 +65,7 @@ pub fn without_stacking(words: [Word]) -> [Word] {
 fn is_no_name(words: [Word]) -> Bool { words.is_empty() or is_just(words, articles) }
 
 // True of "one", "half a", "Bill's" and "the height of his", but not of "a friend of his".
-fn wants_noun(words: [Word]) -> Bool {
+pub fn wants_noun(words: [Word]) -> Bool {
   count = number.read(words) catch _ { none }
   counted = if count is some(found) { found.rest } else { words }
   name = skip(counted, "of|the height of|the weight of|the speed of|the time of")

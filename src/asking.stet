@@ -1,0 +1,139 @@
+// Reads a boast that's put as a question, with its verb or a "does" in front.
+import ./boast { Boast }
+import ./measure { Measure }
+import ./number { NotPositive }
+import ./phrase { Confusion }
+import ./sentence { Verb, may_follow_verb, starts_with_limit }
+import ./stray
+import ./thing { Topic }
+import ./words { Word, after, before, is_just, skip }
+
+// These begin what's said of a subject, as vague numbers do, so they can't end its name.
+const hedges = "at most|under|up to|much|far|twice|thrice|double|triple|exactly|every bit"
+
+// One way to divide the words after "is" or "does".
+data Split { subject: [Word], verb: Verb, rest: [Word] }
+
+// Returns none if the words make no sense as a question.
+pub fn read(words: [Word], topic: Topic) -> Boast? fails Confusion {
+  question = try after(words, "is|are|am|do|does")
+  asked = stray.trim_up_to_name(sentence.plain_words(question))
+  splits = if after(words, "do|does") is none {
+    splits_at_gaps(asked)
+  } else {
+    splits_at_verbs(asked)
+  }
+
+  likely = best_reading(splits.filter(split => starts_assertion(split.rest)), topic)
+  likely else best_reading(splits.filter(split => not starts_assertion(split.rest)), topic)
+}
+
+data Reading { boast: Boast, subject_size: Size }
+
+// Any word can be part of a name, so the best reading leaves no pronoun inside one, and the fewest
+// words in the other thing's, and then in the subject's.
+fn Reading.oddness(self) -> (Bool, Int, Int) {
+  names = @boast.things().map(thing => phrase.name_of(thing))
+  (names.any(name => phrase.hides_pronoun(name)), names[1..].sum(name => name.size), @subject_size)
+}
+
+fn best_reading(splits: [Split], topic: Topic) -> Boast? fails Confusion {
+  var readings = List<Reading>(), confusion = Confusion.unclear
+  for Split { subject, verb, rest } in splits {
+    boast = sentence.read_parts(subject, verb, rest, topic) catch e {
+      if confusion is :unclear {
+        confusion = match e {
+          Confusion(reason) => reason
+          NotPositive(_) => :not_positive
+        }
+      }
+
+      continue
+    }
+
+    readings.push(Reading { boast, subject_size: subject.size })
+  }
+
+  if readings.is_empty() and confusion is not :unclear { fail confusion }
+  (try readings.min_by(reading => reading.oddness())).boast
+}
+
+fn splits_at_verbs(words: [Word]) -> List<Split> {
+  var splits = List<Split>()
+  for at in 1..words.size {
+    verb = sentence.verb_of(words[at]) else continue
+    if verb is :be or stray.wants_noun(words[..at]) { continue }
+    splits.push(Split { subject: words[..at], verb, rest: words[at + 1..] })
+  }
+
+  splits
+}
+
+// After "is", no verb shows where the subject ends. This lists where it could, last place first.
+fn splits_at_gaps(words: [Word]) -> List<Split> {
+  // "Bill's height" may follow a subject, and it can begin with any word.
+  names_measure = words.last() is some(last) and Measure.from_name(last.lower) is not none
+  var splits = List<Split>(), at = 1
+  while at < words.size and not is_just(words[at - 1..at], "as|than|times") {
+    (subject, rest) = (words[..at], words[at..])
+    if not (names_measure or starts_assertion(rest)) or is_unfinished(subject) {
+      at += 1
+      continue
+    }
+
+    is_numbered = starts_with_label(rest)
+    is_gap = before(subject, "{hedges}|{phrase.vague_numbers}") is none
+      and not (is_numbered
+        and after(rest[1..], "as|the|my|our|your|{phrase.possessives}") is not none)
+    if is_gap { splits.push(Split { subject, verb: :be, rest }) }
+
+    // "My horse 3 feet" isn't the subject of "taller than a barn".
+    beyond = if is_numbered {
+      none
+    } else {
+      after_figure(rest) catch NotPositive(_) { none }
+    }
+
+    if beyond is some(more) and starts_with_limit(more) { break }
+    at = words.size - (beyond else rest[1..]).size
+  }
+
+  splits.reversed()
+}
+
+fn starts_assertion(words: [Word]) -> Bool {
+  openings = "{hedges}|{phrase.vague_numbers}|our|{phrase.possessives}"
+  may_follow_verb(words)
+    or starts_with_limit(words)
+    or after(stray.trim_start(words), openings) is not none
+}
+
+// True of "my", "the roof of" and "the height of half".
+fn is_unfinished(name: [Word]) -> Bool {
+  before(name, "of|in|on|to|from|with|and|at") is not none
+    or stray.wants_noun(phrase.read_measure_of(name).map(found => found.1) else name)
+}
+
+// True of the words after "Apollo" in "Apollo 11 as tall as a barn".
+fn starts_with_label(words: [Word]) -> Bool {
+  count = (number.read(words) catch NotPositive(_) { none }) else return false
+  count.rest.size == words.size - 1
+    and count.value.denominator.to_u64() == 1
+    and starts_assertion(count.rest)
+}
+
+// Returns what follows "3 feet", "two barns", "a head" or "a third".
+fn after_figure(words: [Word]) -> [Word]? {
+  if phrase.read_amount(words) is some(amount) { return amount.rest }
+  count = number.read(words) else {
+    one = try after(words, "a|an")
+    return one.slice(1, one.size)
+  }
+
+  counted = skip(count.rest, "of an|of a|an|a")
+  if starts_with_limit(counted) { return counted }
+
+  // A half brother is no figure.
+  if count.value.is_below_one() and not starts_assertion(skip(count.rest, "of")) { return none }
+  counted.slice(1, counted.size)
+}
