@@ -112,6 +112,7 @@ pub fn Game.respond(edit self, line: Str) -> List<Text> {
     :blame_newest => @blame_newest()
     :forget(number) => if @dispute is none { @take_back(number) } else { @blame(number) }
     :ask(quantity, scale) => @answer(quantity, scale)
+    :check(boast) => @check(boast)
     :explain => voice.explained(@to_explain)
     :recite => voice.recited(@tale.standing())
     :help => voice.help
@@ -217,6 +218,12 @@ fn Game.answer(edit self, quantity: Quantity, scale: Scale) -> List<Text> {
   if figures.is_empty() { return [voice.unknown(quantity)] }
   @to_explain = figures
   voice.answered(figures)
+}
+
+fn Game.check(edit self, boast: Boast) -> List<Text> {
+  ruling = @tale.judge(boast)
+  if not ruling.figures.is_empty() { @to_explain = ruling.figures }
+  voice.ruled(ruling)
 }
 
 fn deduce_in(tale: Tale, quantity: Quantity, scale: Scale) -> List<Deduction> {

@@ -145,7 +145,7 @@ test "gives its reasons, but none that were taken back" {
 test "understands every example in its help" {
   for line in voice.help.filter(line => line.starts_with("  ")) {
     for example in line.split_text("  ").filter(part => not part.is_blank()) {
-      expect request.read(example, thing.player) is :boast(_) | :ask(_, _)
+      expect request.read(example, thing.player) is :boast(_) | :ask(_, _) | :check(_)
     }
   }
 }
@@ -248,4 +248,38 @@ test "a speed isn't told for a counted time or distance" {
   )
 
   expect game.respond("how fast is Al in {scale}") == [voice.confused(:unclear)]
+}
+
+test "two limits that meet make an exact boast true" {
+  var game = game_with(["Al is at least 30 feet tall", "Al is no taller than 10 yards"])
+  expect game.respond("Is Al 30 feet tall?") == [
+    "Yes.",
+    "By my figures, Al is at least 30 feet tall.",
+    "By my figures, Al is at most 30 feet tall.",
+  ]
+
+  expect game.respond("Al is 30 feet tall")
+    .has("That squares exactly with #1 and #2. An honest liar!")
+}
+
+test "a thing that nobody has heard of is as big as itself, and could be anything else" {
+  var game = Game(1)
+  expect game.respond("Is Al taller than Al?") == ["No.", "By my figures, Al is as tall as Al."]
+  expect game.respond("Is Al under twice as tall as Al?")[0] == "Yes."
+  expect game.respond("Is Al taller than Bo?") == ["Could be."]
+}
+
+test "with no terms asked for, limits in units come first, and then an exact comparison" {
+  known = ["Al is twice as tall as Bo", "Al is taller than Cy"]
+  var exact = game_with(known), limited = game_with(known + ["Cy is 3 feet tall"])
+  expect exact.respond("How tall is Al?") == ["By my figures, Al is twice as tall as Bo."]
+  expect limited.respond("How tall is Al?") == ["By my figures, Al is more than 3 feet tall."]
+}
+
+test "a stretched boast is told straight by the limit that rules it out" {
+  var game =
+    game_with(["Al is as tall as Bo", "Al is over half as tall as Bo", "Bo is 4 feet tall"])
+  _ = game.respond("Al is under 3 feet tall")
+  expect game.respond("1").filter(line => line.starts_with("Told straight"))
+    == ["Told straight, Al is less than 3/4 as tall as Bo."]
 }

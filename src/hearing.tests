@@ -525,14 +525,34 @@ test "a modal is part of the name, unless the verb's plain form follows it" {
 }
 
 test "no question that wants a yes or a no is recorded" {
-  opening = each("Can", "Could", "Must", "Will", "Would", "Should", "Might", "Does", "Well, can")
+  opening = each("Can", "Could", "Must", "Will", "Would", "Should", "Might", "Well, can")
   for name in ["my horse", "a barn", "Bo", "he", "you"] {
     for rest in ["run 30 mph", "weigh 3 tons", "be as tall as an oak", "really take a day"] {
       check_refused("{opening} {name} {rest}?", missed)
     }
   }
 
-  check_refused("{each("Is", "Was", "Were")} the water tower 30 feet tall?", missed)
+  check_refused("{each("Was", "Were")} the water tower 30 feet tall?", missed)
+}
+
+test "nor is one that's answered, and it doesn't change who \"he\" is" {
+  var lines: List<Text> = [
+    "Is the water tower 30 feet tall?",
+    "Do I weigh more than your granddaddy?",
+  ]
+  for name in ["my horse", "a barn", "Bo", "he", "you"] {
+    for rest in ["run 30 mph", "weigh 3 tons", "stand as tall as an oak", "really take a day"] {
+      lines.push("Does {name} {rest}?")
+    }
+
+    check_refused("Does {name} be as tall as an oak?", missed)
+  }
+
+  for line in lines {
+    expect outcome(line)[0] == ["Could be."] and outcome(line)[1..] == outcome("")[1..]
+  }
+
+  expect outcome("Is my horse {each("over", "under")} 9 feet tall?")[2..] == outcome("")[2..]
 }
 
 expect is_understood(each("Will Rogers weighs a ton", "Will Rogers can run 30 mph"))

@@ -1,4 +1,5 @@
 // Works out what a line asks for.
+import ./asking
 import ./boast { Boast, Quantity }
 import ./measure { HeightUnit, Measure, NamedUnit, Unit }
 import ./number
@@ -11,6 +12,7 @@ import ./words { Word, after, before, cut, is_just, skip }
 pub type Request =
   | boast(Boast)
   | ask(Quantity, Scale)
+  | check(Boast)
   | blame(number: Int)
   | blame_newest
   | forget(number: Int)
@@ -35,7 +37,7 @@ pub fn read(line: Str, last_subject: Thing?) -> Request fails Confusion {
 
 fn Request.names(self) -> List<List<Word>> {
   match self {
-    :boast(boast) => boast.things().map(thing => phrase.name_of(thing))
+    :boast(boast) | :check(boast) => boast.things().map(thing => phrase.name_of(thing))
     :ask(quantity, :thing(other)) => [uncounted(quantity.thing), uncounted(other)]
     :ask(quantity, _) => [uncounted(quantity.thing)]
     else => []
@@ -72,6 +74,8 @@ fn read_request(line: Str, topic: Topic) -> Request fails Confusion {
   if after(rest, "how") is some(question) {
     return read_question(stray.without_too(question), topic)
   }
+
+  if asking.read(rest, topic) is some(boast) { return :check(boast) }
 
   // "That" is an opener in "that tower is …", but in "that weighs …" it's all the name there is,
   // and the line is refused.

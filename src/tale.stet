@@ -45,6 +45,11 @@ pub fn Deduction.in_unit(self, unit: Unit) -> Deduction {
   Deduction { conclusion, chain: @chain }
 }
 
+pub type Verdict = yes | no | could_be
+
+// What the standing boasts make of one that's only asked about, and their figures in its terms.
+pub data Ruling { verdict: Verdict, figures: List<Deduction> }
+
 // `is_invented` is true until the player has spoken of the quantity.
 pub data Known { quantity: Quantity, is_invented: Bool }
 
@@ -189,17 +194,14 @@ pub fn Tale.offer(edit self, told: Told) -> Deduction? {
   // A boast is only refused with standing boasts that prove it false.
   claim if result is some(against) { @supports(against) and against.refutes(told.boast) }
 
-  equation = told.boast.equation()
-  left = @mention(equation.left, told.teller)
-  right = if equation.right is some(quantity) { @mention(quantity, told.teller) } else { yardstick }
-  link = Link { number: told.number, left, bound: told.boast.bound(), right }
+  link = @mention_sides(told)
   chain = try @ledger.offer(link)
   against = @conclude(chain, told.boast.with_bound(chain.bound))
   prove every world: World {
     if all_true(against.chain, world) { not is_true(told.boast, world) }
   } by {
     links_hold(self, chain.links, against.chain, world)
-    truth_in_ledger(self, told.boast, left, link.bound, right, world)
+    truth_in_ledger(self, told.boast, link.left, link.bound, link.right, world)
   }
 
   against
@@ -247,6 +249,21 @@ pub fn Tale.rework(self, boast: Boast) -> List<Deduction> {
 // Returns the standing boasts that this one already follows from, if it does.
 pub fn Tale.grounds(self, boast: Boast) -> List<Told>? {
   @told_in(try @ledger.grounds(try @link_for(boast)))
+}
+
+pub fn Tale.judge(self, boast: Boast) -> Ruling {
+  // A copy hears of the boast's things, so that this tale doesn't.
+  var supposed = copy self
+  link = supposed.mention_sides(Told { number: 0, teller: :player, boast })
+  verdict: Verdict = if supposed.ledger.refutation(link) is not none {
+    :no
+  } else if supposed.ledger.grounds(link) is not none {
+    :yes
+  } else {
+    :could_be
+  }
+
+  Ruling { verdict, figures: supposed.rework(boast) }
 }
 
 pub fn Tale.has_heard_of(self, quantity: Quantity) -> Bool { @find(quantity) is not none }
@@ -327,6 +344,18 @@ fn Tale.find(self, quantity: Quantity?) -> Unknown? {
 
   known = quantity else return yardstick
   @unknowns.get((known.thing.key, known.measure))
+}
+
+// Gives each side of a boast an unknown, and returns the link between them.
+fn Tale.mention_sides(edit self, told: Told) -> Link {
+  claim @told == old @told and @ledger.links == old @ledger.links
+  claim result.number == told.number
+  claim says(told.boast, result.left, result.bound, result.right, @unknowns)
+
+  equation = told.boast.equation()
+  left = @mention(equation.left, told.teller)
+  right = if equation.right is some(quantity) { @mention(quantity, told.teller) } else { yardstick }
+  Link { number: told.number, left, bound: told.boast.bound(), right }
 }
 
 fn Tale.mention(edit self, quantity: Quantity, teller: Teller) -> Unknown {

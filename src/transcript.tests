@@ -598,3 +598,178 @@ test "a limit in units stops a guess, and can be blamed" {
       So a barn's paint job must take 10 hours!
       """)
 }
+
+test "limits are chained, and asked about in a dispute" {
+  check_transcript("""
+      > My mule weighs more than my ox does.
+        ~ They tried to weigh your mule on the stockyard's new scale,
+        ~ And the needle came down by the Oregon Trail.
+      #1 You say your mule weighs more than your ox.
+      Not bad, for someone with no antlers.
+      #2 I say my granddaddy weighs 6 times as much as your mule.
+      So my granddaddy must weigh more than 6 times as much as your ox!
+      > My ox weighs at least twice as much as my hog.
+        ~ They rested your ox on the plain for a spell,
+        ~ And that's how the county came into a well.
+      #3 You say your ox weighs at least twice as much as your hog.
+      So your mule must weigh more than twice as much as your hog!
+      > My hog is heavier than my mule.
+      Yodel-ay-ee-WHOA! Those figures don't agree.
+        Yodel-ay!   #3 You say your ox weighs at least twice as much as your hog.
+        Odel-ee!    #1 You say your mule weighs more than your ox.
+      So your hog must weigh less than half as much as your mule!
+        But-ee-hoo! #4 You say your hog weighs more than your mule.
+      Which part was stretched? Say 3, 1 or 4.
+      > Does my mule weigh more than my hog?
+      Yes.
+      By my figures, your mule weighs more than twice as much as your hog.
+      > 4
+      Out goes #4. It happens to the best of us.
+      Told straight, your hog weighs less than half as much as your mule.
+      > tale
+      #1 You say your mule weighs more than your ox.
+      #2 I say my granddaddy weighs 6 times as much as your mule.
+      #3 You say your ox weighs at least twice as much as your hog.
+      """)
+}
+
+test "\"at least\" allows its own figure, and \"under\" doesn't" {
+  check_transcript("""
+      > My horse is at least 30 feet tall.
+        ~ I looked up at your horse from down on the flat,
+        ~ Leaned back a mite farther, and off came my hat.
+      #1 You say your horse is at least 30 feet tall.
+      Think how far breakfast has to travel.
+      #2 I say your horse's breakfast takes 1 minute for every 2 feet of your horse's height.
+      So your horse's breakfast must take at least 15 minutes!
+      > Is my horse 30 feet tall?
+      Could be.
+      By my figures, your horse is at least 30 feet tall.
+      > My horse is under 40 feet tall.
+        ~ I hunted for your horse till the summer was over,
+        ~ And never once thought to look under the clover.
+      #3 You say your horse is less than 40 feet tall.
+      It takes a heavy hat to stay on in that wind.
+      #4 I say your horse's Sunday hat weighs 3 ounces for every foot of your horse's height.
+      So your horse's Sunday hat must weigh less than 7 1/2 pounds!
+      > How tall is my horse?
+      By my figures, your horse is at least 30 feet tall.
+      By my figures, your horse is less than 40 feet tall.
+      > Is my horse 40 feet tall?
+      No.
+      By my figures, your horse is at least 30 feet tall.
+      By my figures, your horse is less than 40 feet tall.
+      > Is my horse at least 10 yards tall?
+      Yes.
+      By my figures, your horse is at least 30 feet tall.
+      By my figures, your horse is less than 40 feet tall.
+      > why
+        #1 You say your horse is at least 30 feet tall.
+      So your horse must be at least 30 feet tall!
+        #3 You say your horse is less than 40 feet tall.
+      So your horse must be less than 40 feet tall!
+      > forget 1
+      Out goes #1. It happens to the best of us.
+      > Is my horse at least 10 yards tall?
+      Could be.
+      By my figures, your horse is less than 40 feet tall.
+      """)
+}
+
+test "at least twice as slow is at most half as fast" {
+  check_transcript("""
+      > My pony runs 30 miles an hour.
+        ~ I raced against your pony from here to Cheyenne,
+        ~ And my shadow gave up and went home again.
+      #1 You say your pony goes 30 miles an hour.
+      That explains all the dust around here.
+      #2 I say your pony's dust cloud is 10 feet tall for every mile an hour of your pony's speed.
+      So your pony's dust cloud must be 300 feet tall!
+      > I am at least twice as slow as my pony is.
+        ~ I waited for you where the wagon roads cross,
+        ~ And my whole northern side has grown over with moss.
+      #3 You say you go at most half as fast as your pony.
+      So you must go at most 15 miles an hour!
+      That explains all the dust around here.
+      #4 I say your dust cloud is 10 feet tall for every mile an hour of your speed.
+      So your dust cloud must be at most 150 feet tall!
+      > Am I faster than my pony?
+      No.
+      By my figures, you go at most half as fast as your pony.
+      > My pony is no faster than I am.
+      Yodel-ay-ee-WHOA! Those figures don't agree.
+        Yodel-ay!   #3 You say you go at most half as fast as your pony.
+      So your pony must go at least twice as fast as you!
+        But-ee-hoo! #5 You say your pony goes at most as fast as you.
+      Which part was stretched? Say 3 or 5.
+      > 5
+      Out goes #5. It happens to the best of us.
+      Told straight, your pony goes at least twice as fast as you.
+      """)
+}
+
+test "a time may be shorter or longer" {
+  check_transcript("""
+      > My nap is shorter than a winter.
+        ~ I saved up for your nap and I got a front seat,
+        ~ Then I blinked, and they swept me back out in the street.
+      #1 You say your nap takes less time than a winter.
+      I've measured one of those myself.
+      #2 I say a winter takes 90 days.
+      So your nap must take less than 90 days!
+      Nobody sits through that without coffee.
+      #3 I say your nap's coffee ration weighs 1 ounce for every 5 minutes of your nap's time.
+      So your nap's coffee ration must weigh less than 1,620 pounds!
+      > My supper lasts longer than my nap does.
+        ~ At the start of your supper I let one acorn fall,
+        ~ By the end I had shade, and some firewood and all.
+      #4 You say your supper takes longer than your nap.
+      Not bad, for someone with no antlers.
+      #5 I say my granddaddy's yawn takes 6 times as long as your supper.
+      So my granddaddy's yawn must take more than 6 times as long as your nap!
+      > Is my supper longer than a winter?
+      Could be.
+      > How long does my supper take?
+      By my figures, your supper takes longer than your nap.
+      > How long does my supper take in days?
+      I can't work that out yet. Tell me more about your supper's time.
+      """)
+}
+
+test "a limit is refused where an exact boast would be" {
+  check_transcript("""
+      > My horse is 30 feet tall.
+        ~ I looked up at your horse from down on the flat,
+        ~ Leaned back a mite farther, and off came my hat.
+      #1 You say your horse is 30 feet tall.
+      Think how far breakfast has to travel.
+      #2 I say your horse's breakfast takes 1 minute for every 2 feet of your horse's height.
+      So your horse's breakfast must take 15 minutes!
+      > My cat is as tall as half of it.
+        ~ I hunted for your cat till the summer was over,
+        ~ And never once thought to look under the clover.
+      #3 You say your cat is half as tall as your horse.
+      So your cat must be 15 feet tall!
+      Think how far breakfast has to travel.
+      #4 I say your cat's breakfast takes 1 minute for every 2 feet of your cat's height.
+      So your cat's breakfast must take 7 1/2 minutes!
+      > My horse is 3 feet taller than a barn.
+      By how many times? Say it like "three times taller than a barn".
+      > My horse is bigger than a barn.
+      Which measure? I know "is as tall as", "weighs", "is as fast as" and "takes".
+      > My horse is taller than 3 tons.
+      Tons measure weight, partner, and you were talking height.
+      > My horse weighs more than 0 tons.
+      Everything out here measures more than nothing. Give me a figure above zero.
+      > Is my cat shorter than my horse?
+      Yes.
+      By my figures, your cat is half as tall as your horse.
+      > My horse is at least as tall as my horse.
+      Everything matches itself. That's no boast.
+      > My horse is shorter than my horse.
+      Yodel-ay-ee-WHOA! Those figures don't agree.
+      So your horse must be as tall as your horse!
+        But-ee-hoo! #5 You say your horse is shorter than your horse.
+      Which part was stretched? Say 5.
+      """)
+}

@@ -1,7 +1,7 @@
 // What the jackalope says. Each function returns whole lines.
 import ./boast { Quantity }
 import ./phrase { Confusion }
-import ./tale { Deduction, Told }
+import ./tale { Deduction, Ruling, Told }
 import ./thing { capitalized }
 import ./topping { Topping }
 
@@ -18,8 +18,10 @@ pub const help: List<Text> = [
   "  He weighs as much as a dozen cows.       My hat weighs 2 1/2 tons.",
   "  I run ten times faster than a train.     My cat climbs 3 barns a minute.",
   "  My nap lasts as long as three winters.   A sneeze takes half a second.",
+  "  My horse is taller than a mountain.      My mule weighs at least a ton.",
   "Or ask what I've worked out:",
   "  How tall is my dog?   How much does he weigh in cows?   How long is my nap?",
+  "  Is my dog taller than my cat?   Does my mule weigh over 3 tons?",
   "\"Why\" gets you my reasons, and \"tale\" every boast that stands.",
   "\"Forget 3\" takes back boast #3, yours or mine. \"Bye\" ends the night.",
 ]
@@ -99,6 +101,16 @@ pub fn corrected(deduction: Deduction) -> Text { "Told straight, {deduction.conc
 
 pub fn answered(figures: [Deduction]) -> List<Text> {
   figures.map(found => "By my figures, {found.conclusion.stated()}.")
+}
+
+pub fn ruled(ruling: Ruling) -> List<Text> {
+  verdict: Text = match ruling.verdict {
+    :yes => "Yes."
+    :no => "No."
+    :could_be => "Could be."
+  }
+
+  [verdict] + answered(ruling.figures)
 }
 
 pub fn unknown(quantity: Quantity) -> Text {
