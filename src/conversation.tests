@@ -313,6 +313,7 @@ const vocabulary = """
     tons height how does next to forget why hundred third # é
     only still too stacked up , mine that doesn't very dozen thousand foot 9-foot weight
     her it own per ft. barn. B.
+    more less shorter no far over under at least most time am do
     """
 
 test "no jumble of words stops the game" (lines: List<List<u8>>) {
@@ -330,6 +331,9 @@ test "a word out of place in a good line doesn't stop the game" {
     "I take 1 hour for every 2 feet of my horse's height",
     "my horse covers the height of 3 barns in 2 minutes",
     "how much does my horse weigh in tons",
+    "my horse weighs no more than 3 cows do",
+    "is my horse at least twice as tall as I am",
+    "does my horse run over 3 barns a minute",
   )
 
   parts = line.words().list()

@@ -5,11 +5,11 @@ import big { Nat }
 import system
 import ./fraction { Fraction }
 
-pub table Kind | verbs: Str             | adverb: Str {
-  height       | "is am are be"         | "tall"
-  weight       | "weighs weigh"         | "much"
-  speed        | "goes go covers cover" | "fast"
-  time         | "takes take"           | "long"
+pub table Kind | verbs: Str             | adverb: Str | greater: Str | lesser: Str {
+  height       | "is am are be"         | "tall"      | "taller"     | "shorter"
+  weight       | "weighs weigh"         | "much"      | "more"       | "less"
+  speed        | "goes go covers cover" | "fast"      | "faster"     | "slower"
+  time         | "takes take"           | "long"      | "longer"     | "less time"
 }
 
 // The sizes are the legal ones, in micrometers, nanograms and seconds.
@@ -40,8 +40,16 @@ pub table Unit | kind: Kind | plural: Str   | size: Int {
 // One measure of one thing. The name is in the jackalope's words, with no article or plural.
 pub data Term { name: Text, kind: Kind }
 
-// Says that left = ratio × right. With no right side, it says that left = ratio.
-pub data Fact { left: Term, ratio: Fraction, right: Term? }
+pub table Sense | said: Str {
+  exactly       | ""
+  more_than     | "more than "
+  at_least      | "at least "
+  less_than     | "less than "
+  at_most       | "at most "
+}
+
+// Says how left stands to ratio × right. With no right side, it says how left stands to the ratio.
+pub data Fact { left: Term, sense: Sense = :exactly, ratio: Fraction, right: Term? }
 
 // `line` is the whole of "#3 I say a barn is 30 feet tall."
 pub data Numbered { number: Int, is_players: Bool, fact: Fact, line: Text }
@@ -73,12 +81,29 @@ fn read_fact(sentence: Str) -> Fact? {
     for verb in kind.verbs.words() {
       (subject, some(rest)) = sentence.cut_text(" {verb} ") else continue
       left = Term { name: plain_name(subject), kind }
-      if verb.starts_with("cover") { return read_pace(left, rest) }
-      return read_comparison(left, rest) else read_rate(left, rest) else read_figure(left, rest)
+      sense =
+        Sense.all.last_where(each => rest.starts_with(each.said)) else panic("one has no words")
+      exact = rest.trim_prefix(sense.said)
+      fact = if verb.starts_with("cover") {
+        read_pace(left, exact)
+      } else {
+        read_comparison(left, exact) else read_rate(left, exact) else read_figure(left, exact)
+      }
+
+      return fact.map(found => Fact { ..found, sense }) else read_comparative(left, rest)
     }
   }
 
   none
+}
+
+// Reads "taller than your horse" or "less time than 3 winters".
+fn read_comparative(left: Term, text: Str) -> Fact? {
+  (comparative, other) = text.cut_text(" than ")
+  if comparative != left.kind.greater and comparative != left.kind.lesser { return none }
+  sense: Sense = if comparative == left.kind.greater { :more_than } else { :less_than }
+  (ratio, name) = try read_counted("", try other)
+  Fact { left, sense, ratio, right: Term { name, kind: left.kind } }
 }
 
 // Reads "twice as tall as your horse" or "as tall as 3 barns".

@@ -1,6 +1,6 @@
 // Makes up a player's lines for the tests, each with what the player means by it.
 import ./fraction { Fraction }
-import ./listener { Fact, Kind, Term, Unit }
+import ./listener { Fact, Kind, Sense, Term, Unit }
 
 // There are few things and counts, so that boasts often meet. A thing is spelled one way as a
 // subject and another way elsewhere. `heard` is the listener's name for it.
@@ -81,7 +81,20 @@ pub type Brag =
   | rate(Kind, Figure, Kind, Figure, Name)
   | cover(Count, Name, Figure)
 
-pub fn Brag.said(self) -> Text {
+pub fn Brag.said(self, sense: Sense = :exactly) -> Text {
+  exact = @said_exactly()
+  (verb, some(rest)) = exact.cut(' ') else panic("a brag begins with its verb")
+  "{verb} {sense.said}{rest}"
+}
+
+pub fn Brag.asked(self, subject: Name, sense: Sense) -> Text {
+  said = @said(sense)
+  (verb, some(rest)) = said.cut(' ') else panic("a brag begins with its verb")
+  if verb == "is" { return "Is {subject.object} {rest}?" }
+  "Does {subject.object} {if verb == "goes" { "go" } else { verb.trim_suffix("s") }} {rest}?"
+}
+
+fn Brag.said_exactly(self) -> Text {
   match self {
     :compare(how, count, other) => "{how.said.replace("*", count.said)} {other.object}"
     :measure(kind, figure) => "{verb_for(kind)} {figure.said(kind)}"
@@ -92,7 +105,20 @@ pub fn Brag.said(self) -> Text {
   }
 }
 
-pub fn Brag.meant(self, subject: Name) -> Fact {
+table opposite(sense: Sense) -> Sense {
+  :exactly   => :exactly
+  :more_than => :less_than
+  :at_least  => :at_most
+  :less_than => :more_than
+  :at_most   => :at_least
+}
+
+pub fn Brag.meant(self, subject: Name, sense: Sense = :exactly) -> Fact {
+  is_inverse = self is :compare(how, _, _) and how.is_inverse
+  Fact { ..@meant_exactly(subject), sense: if is_inverse { opposite(sense) } else { sense } }
+}
+
+fn Brag.meant_exactly(self, subject: Name) -> Fact {
   match self {
     :compare(how, count, other) => Fact {
       left: subject.term(how.kind),
