@@ -303,6 +303,11 @@ fn read_than(verb: Verb, comparative: Comparative, topic: Topic) -> Assertion {
     return read_limited(verb, adjective.directs(relation), rest, topic)
   }
 
+  // "Three barns a minute" is no thing to be faster than.
+  if adjective.measure == :speed and verb is :be | :go and split_span(rest) is not none {
+    return read_limited(:go, adjective.directs(relation), rest, topic)
+  }
+
   side = read_side(rest, topic)
   compare(relation, Fraction(1), adjective, measure_or_height(verb, adjective, side.standard), side)
 }

@@ -64,6 +64,7 @@ test "understands the ways to put a limit" {
       runs at over 60 mph = goes more than 60 miles an hour
       runs at least at the speed of light = goes at least as fast as light
       climbs more than a barn a minute = covers more than the height of a barn in 1 minute
+      is slower than a barn a minute = covers less than the height of a barn in 1 minute
       lasts longer than an hour for every ton of me = takes more than 1 hour for every ton of your weight
       lasts longer than the climb up to Two Rivers = takes longer than the climb up to Two Rivers
       is taller than his hat = is taller than Al's hat
