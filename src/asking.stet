@@ -6,7 +6,7 @@ import ./phrase { Confusion }
 import ./sentence { Verb, may_follow_verb, starts_with_limit }
 import ./stray
 import ./thing { Topic }
-import ./words { Word, after, before, is_just, skip }
+import ./words { Word, after, before, has_pause, is_just, skip }
 
 // These begin what's said of a subject, as vague numbers do, so they can't end its name.
 const hedges = "at most|under|up to|much|far|twice|thrice|double|triple|exactly|every bit"
@@ -62,7 +62,7 @@ fn splits_at_verbs(words: [Word]) -> List<Split> {
   var splits = List<Split>()
   for at in 1..words.size {
     verb = sentence.verb_of(words[at]) else continue
-    if verb is :be or stray.wants_noun(words[..at]) { continue }
+    if verb is :be or lacks_noun(words[..at]) { continue }
     splits.push(Split { subject: words[..at], verb, rest: words[at + 1..] })
   }
 
@@ -94,7 +94,12 @@ fn splits_at_gaps(words: [Word]) -> List<Split> {
       after_figure(rest) catch NotPositive(_) { none }
     }
 
-    if beyond is some(more) and starts_with_limit(more) { break }
+    if beyond is some(more)
+        and starts_with_limit(more)
+        and not has_pause(rest[..rest.size - more.size]) {
+      break
+    }
+
     at = words.size - (beyond else rest[1..]).size
   }
 
@@ -110,8 +115,15 @@ fn starts_assertion(words: [Word]) -> Bool {
 
 // True of "my", "the roof of" and "the height of half".
 fn is_unfinished(name: [Word]) -> Bool {
-  before(name, "of|in|on|to|from|with|and|at") is not none
-    or stray.wants_noun(phrase.read_measure_of(name).map(found => found.1) else name)
+  before(name, "of|in|on|to|from|with|and|at") is not none or lacks_noun(name)
+}
+
+// "That" and "the top of her" are whole subjects, so that the player is asked who they mean.
+fn lacks_noun(name: [Word]) -> Bool {
+  measured = phrase.read_measure_of(name).map(found => found.1) else name
+  stray.wants_noun(measured)
+    and not is_just(measured, "this|that")
+    and before(measured, "of her|of its|of their") is none
 }
 
 // True of the words after "Apollo" in "Apollo 11 as tall as a barn".

@@ -117,6 +117,9 @@ const places = """
     My dog is half the height of *
     My dog covers the height of * in a minute
     Lunch takes an hour for every ton of *
+    Is * taller than my horse
+    Is my horse at least as tall as *
+    Does * weigh over a ton
     How tall is *
     How much does * weigh
     How tall is my horse next to *
