@@ -31,6 +31,22 @@ figure=$(awk 'BEGIN { printf "100"; for (i = 0; i < 666; i++) printf ",000" }')
 expect_line "So Critter2000 must be $figure times as tall as Critter0!"
 test "$(sed -n '/WHOA/,$p' out | grep -c 'You say')" = 2001
 
+# A night of 500 limits, told so that each longer chain is tighter, which is hardest on the search.
+# The whole night gets a tenth of a second a line.
+awk 'BEGIN {
+  for (i = 1; i <= 250; i++) print "Critter" i " is over 1 foot tall"
+  for (i = 2; i <= 251; i++) print "Critter" i " is at least ten times as tall as Critter" (i - 1)
+  print "How tall is Critter251 in feet?"
+  print "Is Critter251 taller than Critter1?"
+  print "Critter251 is 100 feet tall"
+}' | timeout 50 "$PROGRAM" > out || { echo "500 limits weren't answered in time"; exit 1; }
+figure=$(awk 'BEGIN { printf "10"; for (i = 0; i < 83; i++) printf ",000" }')
+expect_line "By my figures, Critter251 is more than $figure feet tall."
+expect_line "Yes."
+expect_line "By my figures, Critter251 is at least $figure times as tall as Critter1."
+expect_line "So Critter251 must be more than 100 feet tall!"
+test "$(sed -n '/WHOA/,$p' out | grep -c 'You say')" = 4
+
 # A long line of nonsense is answered promptly.
 answers_promptly() {
   awk -v start="$1" -v more="$2" 'BEGIN {
@@ -44,4 +60,9 @@ for start in "I run far" "I am a mile" "How fast am I in"; do
   for more in "and a half hour" "and a half mile" "a hundred" "horse's" "is" "of" "runs his" "runs up to"; do
     answers_promptly "$start" "$more"
   done
+done
+
+for more in "and a half hour" "a hundred" "horse's" "much" "over"; do
+  answers_promptly "Is my horse" "$more"
+  answers_promptly "Does my horse run" "$more"
 done
