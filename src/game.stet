@@ -101,6 +101,21 @@ pub fn Game.respond(edit self, line: Str) -> List<Text> {
       or result == voice.answered(deduce_in(old @tale, quantity, scale))
   }
 
+  // A boast that's only asked gets the tale's ruling, even in a dispute, and records nothing.
+  claim if not line.is_blank() and request.read(line, old @topic) returns :check(boast) {
+    result == voice.ruled((old @tale).judge(boast))
+      and identical(@tale, old @tale)
+      and identical(@dispute, old @dispute)
+      and @topic == old @topic
+  }
+
+  // Outside a dispute, a boast is yodeled just when it can't be true along with those that stand.
+  claim if request.read(line, old @topic) returns :boast(boast) {
+    if old @dispute is none and not line.is_blank() {
+      (@dispute is none) == (old @tale).allows(boast)
+    }
+  }
+
   if line.is_blank() { return [] }
   asked = request.read(line, @topic) catch confusion {
     return [@reminder() else voice.confused(confusion)]
@@ -134,6 +149,9 @@ fn Game.hear(edit self, boast: Boast) -> List<Text> {
     @has_weighed(boast) and @is_verdict(result, (old self).next_told(boast))
   }
 
+  claim if old @dispute is none { (@dispute is none) == (old @tale).allows(boast) }
+
+  proof tale.standing_boasts_agree(@tale)
   if @reminder() is some(question) { return ["One whopper at a time.", question] }
   @topic = boast.subject
   if boast.says_nothing() { return ["Everything matches itself. That's no boast."] }
@@ -145,6 +163,7 @@ fn Game.weigh(edit self, told: Told) -> List<Text> {
   proved require @dispute is none and @tale.has_heard(told)
   claim @tale.keeps(old @tale)
   claim (@dispute is not none) == (voice.yodel called)
+  claim (@dispute is none) == (old @tale).allows(told.boast)
   claim @is_verdict(result, told)
 
   grounds = @tale.grounds(told.boast)
@@ -238,7 +257,7 @@ fn deduce_in(tale: Tale, quantity: Quantity, scale: Scale) -> List<Deduction> {
     :unit(unit) => tale.is_answer(result, quantity, none) and every found in result {
       found.conclusion.predicate is :measured(amount) and amount.unit == unit
     }
-    :anything => if tale.connects(quantity, none) { tale.is_answer(result, quantity, none) }
+    :anything => tale.is_answer(result, quantity, none) or tale.is_answer([], quantity, none)
   }
 
   match scale {

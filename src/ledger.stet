@@ -22,6 +22,12 @@ pub spec fn Ledger.allows(self, start: Unknown, bound: Bound, end: Unknown) -> B
   room.leave_room(@links, @groups.size, start, bound, end)
 }
 
+pub spec fn Ledger.allows_denial(self, link: Link) -> Bool {
+  any relation in link.bound.relation.denials() {
+    @allows(link.left, Bound { ..link.bound, relation }, link.right)
+  }
+}
+
 pub fn Ledger.new() -> Ledger {
   prove fits(Sizes { all: [] }, [], 0)
   Ledger {}
@@ -184,7 +190,7 @@ fn Ledger.limits(self, side: Side, goal: Unknown) -> List<Bound?> {
 
 // Returns a shortest chain that rules the link out, if it can't be true along with the others.
 pub fn Ledger.refutation(self, link: Link) -> Chain? {
-  claim if result is none { @allows(link.left, link.bound, link.right) }
+  claim (result is none) == @allows(link.left, link.bound, link.right)
   claim if result is some(against) {
     against.leads(@links, link.left, link.right) and against.disproves(link)
   }
@@ -216,9 +222,7 @@ pub fn Ledger.grounds(self, link: Link) -> List<Link>? {
     every reason in reasons { @links.has(reason) }
   }
 
-  claim (result is none) == any relation in link.bound.relation.denials() {
-    @allows(link.left, Bound { ..link.bound, relation }, link.right)
-  }
+  claim (result is none) == @allows_denial(link)
 
   if link.is_exact() and @chain(link.left, link.right) is some(found) {
     return if found.contradicts(link) { none } else { found.links }

@@ -52,6 +52,10 @@ pub spec fn World.size_of(self, quantity: Quantity?) -> Int {
   (@sizes.get((named.thing.key, named.measure)) else @yardstick).length
 }
 
+pub spec fn World.meets(self, left: Quantity, bound: Bound, right: Quantity?) -> Bool {
+  bound.holds(@size_of(left), @size_of(right))
+}
+
 // Sets left × left_times against right × right_times.
 pub spec data Balance { left: Quantity, left_times: Value, right: Quantity?, right_times: Value }
 
@@ -125,7 +129,7 @@ pub proof fn truth_is_equation(
   world: World,
 ) {
   require comes_to(boast, left, bound.ratio, right), bound.relation == boast.relation
-  claim is_true(boast, world) == bound.holds(world.size_of(left), world.size_of(right))
+  claim is_true(boast, world) == world.meets(left, bound, right)
 
   spec meant = meaning_of(boast)
   balance_is_ratio(

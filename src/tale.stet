@@ -1,6 +1,6 @@
 // The boasts that stand, by number and by name. The ledger does their arithmetic.
 import ./boast { Boast, Equation, Predicate, Quantity }
-import ./bound { Bound }
+import ./bound { Bound, order_carries }
 import ./chain { Chain, Link, Sizes, Unknown }
 import ./fraction { Fraction }
 import ./ledger { Ledger }
@@ -35,6 +35,10 @@ pub spec fn Deduction.refutes(self, boast: Boast) -> Bool {
 pub fn Deduction.in_unit(self, unit: Unit) -> Deduction {
   claim result.chain == @chain and is_about(result.conclusion, meaning_of(@conclusion).left, none)
   claim result.conclusion.predicate is :measured(amount) and amount.unit == unit
+  claim result.conclusion.relation == @conclusion.relation
+  claim every world: World {
+    is_true(result.conclusion, world) == is_true(@conclusion, world)
+  }
 
   :measured(amount) = @conclusion.predicate else panic("a figure is in units")
   conclusion = Boast { ..@conclusion, predicate: :measured(amount.in_unit(unit)) }
@@ -120,6 +124,18 @@ pub spec fn Tale.is_true_in(self, world: World) -> Bool {
   }
 }
 
+// Says that the boast can be true along with those that stand.
+pub spec fn Tale.allows(self, boast: Boast) -> Bool {
+  any world: World { @is_true_in(world) and is_true(boast, world) }
+}
+
+// Says that it can't be false if they're true.
+pub spec fn Tale.implies(self, boast: Boast) -> Bool {
+  every world: World {
+    if @is_true_in(world) { is_true(boast, world) }
+  }
+}
+
 // Says that no boast has fallen since the earlier tale.
 pub spec fn Tale.keeps(self, earlier: Tale) -> Bool {
   every told: Told {
@@ -134,10 +150,41 @@ pub spec fn Tale.connects(self, a: Quantity?, b: Quantity?) -> Bool {
     and @ledger.connects(start, end)
 }
 
-// Says that these rest on standing boasts, and tell `left` in terms of `right`. If there's an exact
-// figure, that's all that they give.
-pub spec fn Tale.is_answer(self, figures: [Deduction], left: Quantity, right: Quantity?) -> Bool {
+pub spec fn Tale.knows(self, quantity: Quantity?) -> Bool {
+  unknown_of(quantity, @unknowns) is not none
+}
+
+// Says that these rest on standing boasts, and tell `left` in terms of `right` as tightly as those
+// boasts do: any bound that could hold along with the figures could hold along with the boasts.
+pub spec fn Tale.is_summed_up(
+  self,
+  figures: [Deduction],
+  left: Quantity,
+  right: Quantity?,
+) -> Bool {
   (every found in figures { @supports(found) and is_about(found.conclusion, left, right) })
+    and every bound: Bound {
+      if leave_open(figures, left, bound, right) { @leaves_open(left, bound, right) }
+    }
+}
+
+spec fn leave_open(figures: [Deduction], left: Quantity, bound: Bound, right: Quantity?) -> Bool {
+  any world: World { are_met(figures, world) and world.meets(left, bound, right) }
+}
+
+spec fn are_met(figures: [Deduction], world: World) -> Bool {
+  every found in figures { is_true(found.conclusion, world) }
+}
+
+spec fn Tale.leaves_open(self, left: Quantity, bound: Bound, right: Quantity?) -> Bool {
+  any world: World { @is_true_in(world) and world.meets(left, bound, right) }
+}
+
+// Says that the figures sum up what's known, if both sides have been heard of, and that an exact
+// figure is given alone.
+pub spec fn Tale.is_answer(self, figures: [Deduction], left: Quantity, right: Quantity?) -> Bool {
+  if not @knows(left) or not @knows(right) { return figures.is_empty() }
+  @is_summed_up(figures, left, right)
     and (not @connects(left, right) or (figures is [only] and only.conclusion.relation is :exactly))
 }
 
@@ -145,6 +192,10 @@ pub spec fn Tale.is_answer(self, figures: [Deduction], left: Quantity, right: Qu
 pub proof fn chains_connect(tale: Tale, told: Told, a: Quantity?, b: Quantity?, c: Quantity?) {
   claim if tale.stands(told) and told.boast.relation is :exactly {
     tale.connects(meaning_of(told.boast).left, meaning_of(told.boast).right)
+  }
+
+  claim if tale.stands(told) {
+    tale.knows(meaning_of(told.boast).left) and tale.knows(meaning_of(told.boast).right)
   }
 
   claim tale.connects(a, b) == tale.connects(b, a)
@@ -193,9 +244,14 @@ pub fn Tale.offer(edit self, told: Told) -> Deduction? {
 
   // A boast is only refused with standing boasts that prove it false.
   claim if result is some(against) { @supports(against) and against.refutes(told.boast) }
+  claim (result is none) == (old self).allows(told.boast)
 
   link = @mention_sides(told)
-  chain = try @ledger.offer(link)
+  chain = @ledger.offer(link) else {
+    proof standing_boasts_agree(self)
+    return none
+  }
+
   against = @conclude(chain, told.boast.with_bound(chain.bound))
   prove every world: World {
     if all_true(against.chain, world) { not is_true(told.boast, world) }
@@ -242,8 +298,10 @@ pub fn Tale.rework(self, boast: Boast) -> List<Deduction> {
   claim @is_answer(result, meaning_of(boast).left, meaning_of(boast).right)
 
   link = @link_for(boast) else return []
-  @ledger.tightest(link.left, link.right)
-    .map(chain => @conclude(chain, boast.with_bound(chain.bound)))
+  chains = @ledger.tightest(link.left, link.right)
+  figures = chains.map(chain => @conclude(chain, boast.with_bound(chain.bound)))
+  proof chains_sum_up(self, chains, figures, meaning_of(boast).left, meaning_of(boast).right, link)
+  figures
 }
 
 // Returns the standing boasts that this one already follows from, if it does.
@@ -252,18 +310,21 @@ pub fn Tale.grounds(self, boast: Boast) -> List<Told>? {
 }
 
 pub fn Tale.judge(self, boast: Boast) -> Ruling {
+  claim (result.verdict is :no) == not @allows(boast)
+  claim (result.verdict is :yes) == @implies(boast)
+  claim @is_summed_up(result.figures, meaning_of(boast).left, meaning_of(boast).right)
+
   // A copy hears of the boast's things, so that this tale doesn't.
   var supposed = copy self
   link = supposed.mention_sides(Told { number: 0, teller: :player, boast })
-  verdict: Verdict = if supposed.ledger.refutation(link) is not none {
-    :no
-  } else if supposed.ledger.grounds(link) is not none {
-    :yes
-  } else {
-    :could_be
-  }
+  prove every world: World { supposed.is_true_in(world) == @is_true_in(world) }
+  proof ledger_decides(supposed, boast, link)
+  Ruling { verdict: supposed.verdict(link), figures: supposed.rework(boast) }
+}
 
-  Ruling { verdict, figures: supposed.rework(boast) }
+fn Tale.verdict(self, link: Link) -> Verdict {
+  if @ledger.refutation(link) is not none { return :no }
+  if @ledger.grounds(link) is not none { :yes } else { :could_be }
 }
 
 pub fn Tale.has_heard_of(self, quantity: Quantity) -> Bool { @find(quantity) is not none }

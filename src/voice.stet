@@ -104,6 +104,10 @@ pub fn answered(figures: [Deduction]) -> List<Text> {
 }
 
 pub fn ruled(ruling: Ruling) -> List<Text> {
+  claim result is [first, ..]
+    and (first == "Yes.") == (ruling.verdict is :yes)
+    and (first == "No.") == (ruling.verdict is :no)
+
   verdict: Text = match ruling.verdict {
     :yes => "Yes."
     :no => "No."

@@ -88,3 +88,95 @@ proof fn standing_are_true(tale: Tale, sizes: Sizes) {
     truth_by_name(tale, tale.told[link.number - 1].boast, link.left, link.bound, link.right, sizes)
   }
 }
+
+// The ledger leaves room for a bound just when the standing boasts do.
+proof fn room_is_alike(tale: Tale, left: Quantity, bound: Bound, right: Quantity?, ends: Link) {
+  require are_ends(tale, left, right, ends)
+  claim tale.ledger.allows(ends.left, bound, ends.right) == tale.leaves_open(left, bound, right)
+
+  prove every sizes: Sizes {
+    if tale.fits(sizes) and chain.relates(sizes, ends.left, bound, ends.right) {
+      tale.leaves_open(left, bound, right)
+    }
+  } by {
+    standing_are_true(tale, sizes)
+    prove world_of(tale, sizes).size_of(left) == sizes.all[ends.left]
+    prove world_of(tale, sizes).size_of(right) == sizes.all[ends.right]
+  }
+
+  prove every world: World {
+    if tale.is_true_in(world) and world.meets(left, bound, right) {
+      tale.ledger.allows(ends.left, bound, ends.right)
+    }
+  } by {
+    links_hold(
+      tale,
+      tale.ledger.links,
+      tale.ledger.links.map(link => tale.told[link.number - 1]),
+      world,
+    )
+    prove tale.fits(sizes_in(tale, world))
+      and chain.relates(sizes_in(tale, world), ends.left, bound, ends.right)
+  }
+}
+
+spec fn are_ends(tale: Tale, left: Quantity, right: Quantity?, link: Link) -> Bool {
+  unknown_of(left, tale.unknowns) == link.left and unknown_of(right, tale.unknowns) == link.right
+}
+
+proof fn ledger_decides(tale: Tale, boast: Boast, link: Link) {
+  require says(boast, link.left, link.bound, link.right, tale.unknowns)
+  claim tale.ledger.allows(link.left, link.bound, link.right) == tale.allows(boast)
+  claim tale.ledger.allows_denial(link) == not tale.implies(boast)
+  claim tale.allows(boast) or not tale.implies(boast)
+
+  spec (left, right) = (meaning_of(boast).left, meaning_of(boast).right)
+  standing_boasts_agree(tale)
+  prove every world: World {
+    is_true(boast, world) == world.meets(left, link.bound, right)
+  } by {
+    meaning.truth_is_equation(boast, left, link.bound, right, world)
+  }
+
+  prove every bound: Bound {
+    tale.ledger.allows(link.left, bound, link.right) == tale.leaves_open(left, bound, right)
+  } by {
+    room_is_alike(tale, left, bound, right, link)
+  }
+}
+
+proof fn chains_sum_up(
+  tale: Tale,
+  chains: [Chain],
+  figures: [Deduction],
+  left: Quantity,
+  right: Quantity?,
+  ends: Link,
+) {
+  require are_ends(tale, left, right, ends), figures.size == chains.size
+  require every at, found in figures {
+    comes_to(found.conclusion, left, chains[at].bound.ratio, right)
+      and found.conclusion.relation == chains[at].bound.relation
+  }
+
+  require every bound: Bound {
+    if every found in chains { not found.bound.clashes_with(bound) } {
+      tale.ledger.allows(ends.left, bound, ends.right)
+    }
+  }
+
+  claim every bound: Bound {
+    every world: World {
+      if are_met(figures, world) and world.meets(left, bound, right) {
+        tale.leaves_open(left, bound, right)
+      }
+    }
+  } by {
+    prove every at, found in chains { not found.bound.clashes_with(bound) } by {
+      meaning.truth_is_equation(figures[at].conclusion, left, found.bound, right, world)
+      order_carries(world.size_of(left), found.bound.ratio, bound.ratio, world.size_of(right))
+    }
+
+    room_is_alike(tale, left, bound, right, ends)
+  }
+}
