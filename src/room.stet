@@ -88,8 +88,6 @@ spec fn scaled(world: Sizes, factors: [Int]) -> Sizes {
 proof fn scaling_keeps_sign(a: Int, ratio: Fraction, b: Int, factor: Int) {
   require factor > 0
   claim have_one_sign(excess(a * factor, ratio, b * factor), excess(a, ratio, b))
-
-  scaling_keeps_order(excess(a, ratio, b), 0, factor)
 }
 
 // An unknown that no link mentions can be given a size.
@@ -159,6 +157,7 @@ proof fn mix_hits(high: Sizes, low: Sizes, links: [Link], count: Int, wanted: Li
   if over > 0 and under > 0 {
     spec between = Sizes { all: mixed(high.all, under, low.all, over) }
     prove every link in links { holds(link, between) } by {
+      // A link that holds in both worlds holds in any mix of them.
       excesses_mix(high.all, under, low.all, over, link)
       signs_add(
         excess_in(between.all, link),
@@ -171,7 +170,6 @@ proof fn mix_hits(high: Sizes, low: Sizes, links: [Link], count: Int, wanted: Li
     }
 
     excesses_mix(high.all, under, low.all, over, wanted)
-    prove fits(between, links, count) and holds(wanted, between)
   }
 }
 

@@ -161,9 +161,7 @@ fn checked(
     panic("a search keeps to its side, and a size is only as big as itself")
   }
 
-  for at, link in links {
-    invariant every earlier in links[..at] { is_spent(earlier, found, side) }
-
+  for link in links {
     if not adds_nothing(link, found, side) { panic("a search follows every link") }
   }
 

@@ -17,7 +17,6 @@ proof fn excesses_add(a: Int, r: Fraction, b: Int, s: Fraction, c: Int, rs: Frac
   require is_product(rs, r, s)
   claim is_like_sum(excess(a, rs, c), excess(a, r, b), excess(b, s, c))
 
-  multiply_both_sides(rs.top() * r.bottom() * s.bottom(), r.top() * s.top() * rs.bottom(), c)
   signs_add(
     excess(a, rs, c),
     r.bottom() * s.bottom(),
@@ -53,8 +52,4 @@ pub proof fn signs_add(total: Int, total_times: Int, x: Int, x_times: Int, y: In
   require total_times > 0, x_times > 0, y_times > 0
   require total * total_times == x * x_times + y * y_times
   claim is_like_sum(total, x, y)
-
-  scaling_keeps_order(total, 0, total_times)
-  scaling_keeps_order(x, 0, x_times)
-  scaling_keeps_order(y, 0, y_times)
 }

@@ -51,9 +51,6 @@ pub proof fn unit_is_ignored(boast: Boast, a: Amount, b: Amount, world: World) {
 proof fn equals_tilt_alike(a: Int, b: Int, r: Value, s: Value) {
   require r.bottom > 0, s.bottom > 0, r.equals(s)
   claim have_one_sign(a * r.bottom - b * r.top, a * s.bottom - b * s.top)
-
-  multiply_sides(r, s, b)
-  signs_add(a * r.bottom - b * r.top, s.bottom, a * s.bottom - b * s.top, r.bottom, 0, 1)
 }
 
 // Multiplies both sides of the equation that says a = b.

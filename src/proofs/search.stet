@@ -51,7 +51,6 @@ proof fn settled_limits_leave_room(found: [Bound?], links: [Link], side: Side, w
     }
 
     open_link_leans_right(wanted, world, found, side)
-    prove fits(pushed, links, found.size) and holds(wanted, pushed)
   }
 }
 
@@ -191,8 +190,6 @@ proof fn drawing_keeps_order(a: Fraction, ratio: Fraction, b: Fraction, x: Int, 
   require unit > 0, excess(x, a, unit) == 0, excess(y, b, unit) == 0
   claim have_one_sign(excess(x, ratio, y), excess_of(a, ratio, b))
 
-  multiply_both_sides(x * a.bottom(), a.top() * unit, ratio.bottom() * b.bottom())
-  multiply_both_sides(y * b.bottom(), b.top() * unit, ratio.top() * a.bottom())
   signs_add(excess(x, ratio, y), a.bottom() * b.bottom(), excess_of(a, ratio, b), unit, 0, 1)
 }
 
@@ -200,11 +197,6 @@ proof fn product_keeps_order(a: Fraction, ratio: Fraction, b: Fraction, product:
   require is_product(product, ratio, b)
   claim have_one_sign(excess(a.top(), product, a.bottom()), excess_of(a, ratio, b))
 
-  multiply_both_sides(
-    product.top() * ratio.bottom() * b.bottom(),
-    ratio.top() * b.top() * product.bottom(),
-    a.bottom(),
-  )
   signs_add(
     excess(a.top(), product, a.bottom()),
     ratio.bottom() * b.bottom(),

@@ -73,8 +73,6 @@ proof fn truth_by_name(
   claim is_true(boast, world_of(tale, sizes)) == chain.relates(sizes, left, bound, right)
 
   spec meant = meaning_of(boast)
-  prove world_of(tale, sizes).size_of(meant.left) == sizes.all[left]
-  prove world_of(tale, sizes).size_of(meant.right) == sizes.all[right]
   meaning.truth_is_equation(boast, meant.left, bound, meant.right, world_of(tale, sizes))
 }
 
@@ -100,8 +98,6 @@ proof fn room_is_alike(tale: Tale, left: Quantity, bound: Bound, right: Quantity
     }
   } by {
     standing_are_true(tale, sizes)
-    prove world_of(tale, sizes).size_of(left) == sizes.all[ends.left]
-    prove world_of(tale, sizes).size_of(right) == sizes.all[ends.right]
   }
 
   prove every world: World {
@@ -115,8 +111,6 @@ proof fn room_is_alike(tale: Tale, left: Quantity, bound: Bound, right: Quantity
       tale.ledger.links.map(link => tale.told[link.number - 1]),
       world,
     )
-    prove tale.fits(sizes_in(tale, world))
-      and chain.relates(sizes_in(tale, world), ends.left, bound, ends.right)
   }
 }
 
