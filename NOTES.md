@@ -32,7 +32,7 @@
 - "Up to" is let be in a subject. So it is inside a later name ("as long as the climb up to Two Rivers"), unless a number and a unit follow.
 - "Is not 3 feet tall" and "does not weigh much" get "My ears missed that", as other denials do, and not a request for a figure. So does "runs very fast", since "runs … fast" isn't a form that's read.
 - "My horse's height" and "the speed of light" are never things, in a boast or a question. They stand for the horse or for light where that measure is wanted. Where another is, the line gets "Which measure?", or is told that its unit is wrong if that alone disagrees ("my height is 3 tons").
-- Height is the only length. "Is as long as" is read as a time if it's followed by a time unit or a well-known event, such as a winter. Otherwise, as with "as big as", the jackalope asks which measure was meant.
+- Height is the only length. "Is as long as" or "is longer than" is read as a time if it's followed by a time unit or a well-known event, such as a winter. Otherwise, as with "as big as" and "bigger than", the jackalope asks which measure was meant.
 - "Three times taller" is three times as tall, and "three times slower" is a third as fast. "As light as three feathers" is the weight of three. "Three feet taller" is refused, as is a figure of zero or less.
 - A boast has one limit at most, so "at least taller than" is refused. "No more than" and "no less than" may go wherever "at most" and "at least" may. "Over" and "under" right after the verb are always limits, even in "digs under the barn in a minute".
 - The verb at the end of a comparison stays if there's no name without it ("as much as my does").
@@ -47,10 +47,10 @@
 - "3 tons of bricks" is 3 tons, and can be given a height but not a weight. A second figure, a second boast or a denial after the "of" gets "My ears missed that".
 - "Two quarter horses" are two horses, and "one ten-thousandth" is 1/10,000. A count in digits makes a part only before "of", "as" or an article, so "3 quarters" alone are coins.
 - "That one" and "why 3" take nothing back. "Why, 3" blames #3.
-- A thing that's covered in a time ("three barns a minute") counts by its height, and the time has to be in units.
+- A thing that's covered in a time ("three barns a minute") counts by its height, and the time has to be in units. "Faster than three barns a minute" is a limit on such a pace.
 - The jackalope puts a figure on something of the player's tale at most once for each measure. It only does so for a common thing that nobody owns and whose name doesn't begin with a number and a unit or hold an "of", "in" or the like, and only if nothing of the player's has a figure or a limit in units in that measure. Its other boasts are about sizes that nobody has mentioned.
 - A height alone gives no time, so the jackalope first boasts a rate ("1 minute for every 2 feet of your horse's height"). That boast is numbered, and can be called stretched like any other.
-- A boast that already follows from others is accepted, and gets a number of its own. The "honest liar" line names a shortest chain that proves it. "A barn is as tall as a barn" isn't recorded, nor is anything else that's true of every barn ("less than twice as tall as a barn").
+- A boast that already follows from others is accepted, and gets a number of its own. The "honest liar" line names a shortest chain that proves it, or one for each side if two limits meet. "A barn is as tall as a barn" isn't recorded, nor is anything else that's true of every barn ("less than twice as tall as a barn").
 - A yodel gives a shortest chain. If another chain still stands against the boast once a part has been blamed, that one is yodeled next.
 - "Told straight" repeats the yodel's "So" line if the new boast is blamed. For an older one, it gives the figure, or else the tightest limit that rules that boast out.
 - During a dispute, questions are answered, but no new boast is heard and only a part of the chain or the new boast can be taken back.

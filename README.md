@@ -41,12 +41,25 @@ Answer with a number. You may blame the jackalope's boasts as well as your own. 
     tale
     forget 1
 
+A boast may also be a limit, which is chained with exact boasts and rates. Any boast may be asked
+with a leading is, are, am, do or does, and gets "Yes.", "No." or "Could be.":
+
+    My horse is taller than a mountain.
+    My mule weighs at least twice as much as I do.
+    My nap is no longer than a winter.
+    How tall is my horse?
+    Is my horse over a mile high?
+
 ## What the jackalope can hear
 It reads by a few simple rules, and no rule can read all English.
 - Only, just, also, still, now, really, actually, sure, always, even and easily are passed over on
   either side of the verb, unless that leaves no name ("my still"). So is a final "too", and so is
   "stacked" or "piled" after what's counted, alone or with "up" or "on top of each other", and "own"
-  after "his", "her", "its" or "their".
+  after "his", "her", "its" or "their". So is "much" or "far" before a comparative, and the am, is,
+  are, do or does that ends a comparison ("as I am").
+- A limit is a comparative with no multiple ("taller than", "no taller than"), or an exact boast with
+  more than, over, less than, under, at least or at most after its verb. "At least as slow" is at most
+  as fast. "Is shorter" is a height, unless a time unit or a well-known event follows.
 - A name can't run across a comma, or hold "I" or "I've" among other words. Alone, "mine", "yours",
   "this", "that" and "himself" name nothing.
 - Nor can a name run across a full stop, "!", "?" or ";" that ends a word. A full stop doesn't count
@@ -54,13 +67,14 @@ It reads by a few simple rules, and no rule can read all English.
 - After a boast's verb, "his", "her", "its" or "their" before a word means that line's subject, up to
   its first owner: Bill, in "Bill's belt is half as tall as his hat". It means the last boast's
   subject where this line's subject is "I" or "you", begins with such a word, or would be compared
-  with itself ("my dog is twice his height"). So does any other pronoun, such as a lone "him".
+  with itself ("my dog is twice his height"). So does any other pronoun, such as a lone "him", or
+  the "it" of "half of it".
 - A name can't hold his, her, its, their, him, it or them after its first word, as "the top of his
   hat" does. "The height of his hat" and "two of his horses" are fine.
 - A denial, with "not", "cannot" or a word ending in "n't", isn't a boast. Nor is "can my horse
   run 30 mph".
 - The gap in "is … tall" and its like has to begin with a number, "a" or "an". Between the verb and
-  a number, "up to" is refused, since it gives no exact figure.
+  a number, "up to" is refused, and so is "3 feet taller".
 - "A dozen and a half" is 18, and "a thousand pound bull" is one bull. A size in a name is only part
   of the name: to give a 100 foot pine a height, say how tall it is.
 - "My horse's height" and "the speed of light" mean that measure of the horse, or of light, and are
@@ -77,6 +91,10 @@ The rule for "his" goes by position, and not by sense. "My dog is as tall as his
 dog's knee, whoever came before, and "Bill's horse weighs as much as its saddle" is about Bill's
 saddle. To mean another owner, name it.
 
+A question has no "You say" line, so a stray word in one just gets "Could be." After "is", nothing
+marks where the subject ends, and a few questions can be read two ways: "is Apollo 11 1/3 as tall as
+a barn" is about Apollo. "Does Apollo 11 stand 1/3 as tall as a barn" can't be mistaken.
+
 A few slips don't show in the "You say" line. A unit or a number that isn't known ("3 *decades*", "a
 *quadrillion* barns") makes a thing. So does an odd plural that src/noun.stet doesn't list. "The roof
 of a barn", "the roof of the barn" and "the barn's roof" are three things.
@@ -86,21 +104,30 @@ The proofs begin once a line has been read, and end where a boast is put into wo
 src/meaning.stet says what it is for a boast to be true. It gives each measure of each thing a size of
 its own, so a deduction that took a height for a weight couldn't be proved.
 
+The search for limits isn't proved, but its answer is checked on every call that settles a yodel, a
+figure or a verdict. A line marked † rests on that check wherever limits stand: what's proved is that
+an answer which passes it leaves nothing out.
+
 Figures:
-- Fractions of any size are multiplied, divided, added and tested for equality exactly.
-- Every figure that's deduced, for a topper, a yodel, a correction or an answer, is true whenever the
-  boasts in its chain are, whichever unit it's told in. That includes a speed in any unit of height
-  for any unit of time.
+- Fractions of any size are multiplied, divided, added and compared exactly.
+- Every figure or limit that's deduced, for a topper, a yodel, a correction or an answer, is true
+  whenever the boasts in its chain are, whichever unit it's told in. That includes a speed in any unit
+  of height for any unit of time.
 - Only a rate, such as "1 minute for every 2 feet" or "3 barns a minute", ties two measures together.
 - An answer rests on standing boasts, and is about the thing and the measure that were asked for. If
-  a chain leads to the thing or the units that were asked for, the question is answered in those. If
-  neither was asked for and a chain leads to a figure, that's given.
+  an exact chain leads to the thing or the units that were asked for, that figure alone is given. If
+  neither was asked for, anything that's known in units is given.
+- † No tighter limit follows, on either side, than those in an answer.
+- † A boast that's asked gets "Yes." just when it can't be false, and "No." just when it can't be true
+  with those that stand. Asking leaves the tale, any dispute and who "he" is as they were.
 
 Contradictions:
-- The boasts that stand, yours and the jackalope's, can always all be true at once.
+- † The boasts that stand, yours and the jackalope's, can always all be true at once.
+- † Outside a dispute, a boast is yodeled just when it can't be true with those that stand.
 - Outside a dispute, each boast is accepted or disputed, unless it's one that can't be false.
 - A yodel comes only with standing boasts that can't all be true along with the new one. It has a line
-  for each of them, then the figure that they give in place of the new one's, and then the new one.
+  for each of them, then the figure or limit that they give in the new one's terms, and then the new
+  one.
 
 The conversation:
 - Each of your boasts that's accepted at once is echoed, and topped with a consequence of boasts that
@@ -111,10 +138,10 @@ The conversation:
 - A line that isn't understood changes nothing.
 
 ## What's checked at run time
-Reducing a fraction leaves no remainder, a search for a chain that should exist finds it, a figure is
-only converted to a unit of its own measure, the jackalope's own boasts are never refused, and the
-consequence that it picks can be worked out. If one of those failed, the program would stop. The
-proofs are about the turns that finish.
+Reducing a fraction leaves no remainder, a search for a chain that should exist finds it, no boast
+could tighten the limits that a search found, a figure is only converted to a unit of its own measure,
+the jackalope's own boasts are never refused, and the consequence that it picks can be worked out. If
+one of those failed, the program would stop. The proofs are about the turns that finish.
 
 ## What's only tested
 - Reading English and numbers, each unit's name, measure and size, and telling which names are one
@@ -122,15 +149,20 @@ proofs are about the turns that finish.
 - The wording of every line, and all that's printed for "why", "tale" and a boast that's blamed or
   forgotten, including the topper or the next yodel that follows a blame.
 - That a yodel's chain is a shortest one, in order, and which answers settle a dispute.
-- That a size with no figure is told against another thing.
-- When the jackalope guesses a figure, and that a topper is news that follows from the boast it tops.
+- That a size with nothing known in units is told against another thing, and that the lower limit
+  comes first.
+- Which boasts get the "honest liar" line, and the numbers in it.
+- When the jackalope guesses a figure, which consequence tops a limit, and that a topper is news that
+  follows from the boast it tops.
+- That a tale of 500 limits is answered promptly (test/run.sh).
 
 src/conversation.tests plays generated games against a slow model. It checks each echo against what
 the player meant, and each consequence, yodel, answer and reason against the boasts that stand.
-src/echo.tests tries each unit, verb and word of comparison. Both read the jackalope's lines with
+src/limits.tests does the same for games with limits, and asks each boast before it's made.
+src/echo.tests tries each unit, verb and word of comparison. All read the jackalope's lines with
 src/listener.tests, which has its own grammar and units, and shares only fractions with the program.
 
 The rules of hearing are only tested too. src/hearing.tests tries each in many forms of sentence. It
 checks that a word that's passed over changes nothing, that a refused line records nothing and uses
 no number, that "his" is answered as its owner's name would be, and that "my horse's weight" is never
-read as a height.
+read as a height. src/asking.tests checks that a boast is read the same when it's asked.
