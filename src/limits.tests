@@ -249,12 +249,11 @@ test "every limit, yodel and verdict is the slow model's" (seed: Int, moves: Lis
   play(seed, moves)
 }
 
+// The model is slow on a long night, and this is plenty for five names.
+type Quarrel = List<(Name, Sense, Count, Name?, u8)> where it.size <= 64
+
 // With just one measure and one unit, chains are long, and ties and disputes are common.
-test "so it is in a quarrel over one measure" (
-  seed: Int,
-  how: Comparison,
-  boasts: List<(Name, Sense, Count, Name?, u8)>,
-) {
+test "so it is in a quarrel over one measure" (seed: Int, how: Comparison, boasts: Quarrel) {
   set_time_limit(120s)
   play(seed, boasts.map(((subject, sense, count, other, blame)) => {
     brag = other.map(name => Brag.compare(how, count, name))
