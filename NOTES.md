@@ -1,8 +1,8 @@
 # Notes
 
 ## Open questions
-- "Is shorter" is a height, so "is 3 times shorter than a barn" and "is at least as short as a barn" are heights too. The exact "is as short as a barn" wasn't named, so it still gets "Which measure?". Should it be a height?
-- Limits can meet: "at least 30 feet" and "at most 30 feet". Then "is it 30 feet tall" gets "Yes.", but "how tall" gives the two limits, each with its own chain for "why". Should it give one figure?
+- Some metric figures have no decimal that ends: a third of a meter, or a mile a day in meters a second. Nothing may be rounded (rule 1), so those keep their fractions, as in "1/3 of a meter" and "3 1/3 kilograms". Would you rather have a mark for repeating digits? They can run very long: 1/9,967 repeats only after 9,966.
+- "Is as short as a barn" is a height. "Stands as short as a barn", "my horse's height is 3 times shorter than a barn" and "how short is my horse" weren't named, so they still get "Which measure?". Should they be heights too?
 
 ## Rules that must always hold
 1. Every figure is exact. Nothing is ever rounded, however large or small it gets.
@@ -18,6 +18,8 @@
 11. A speed is the same speed in whichever units it's told.
 12. A limit that the jackalope tells follows from boasts that stand, and in an answer no tighter one does.
 13. I get "No." just when that boast would be yodeled, and "Yes." just when it can't be false. Asking records nothing.
+14. A metric figure is written the same way on whichever line it appears.
+15. Decimals change nothing about which boasts are accepted or yodeled.
 
 ## Other rules
 - "A barn", "the barn", "that barn" and "barns" are one thing, whatever the capitals, and a plural means each one. "My barn" is another thing.
@@ -33,14 +35,18 @@
 - "Is not 3 feet tall" and "does not weigh much" get "My ears missed that", as other denials do, and not a request for a figure. So does "runs very fast", since "runs … fast" isn't a form that's read.
 - "My horse's height" and "the speed of light" are never things, in a boast or a question. They stand for the horse or for light where that measure is wanted. Where another is, the line gets "Which measure?", or is told that its unit is wrong if that alone disagrees ("my height is 3 tons").
 - Height is the only length. "Is as long as" or "is longer than" is read as a time if it's followed by a time unit or a well-known event, such as a winter. Otherwise, as with "as big as" and "bigger than", the jackalope asks which measure was meant.
+- "Is as short as" is a height, unless it's a time by the same rule as "is shorter". "Twice as short" is half as tall.
 - "Three times taller" is three times as tall, and "three times slower" is a third as fast. "As light as three feathers" is the weight of three. "Three feet taller" is refused, as is a figure of zero or less.
 - A boast has one limit at most, so "at least taller than" is refused. "No more than" and "no less than" may go wherever "at most" and "at least" may. "Over" and "under" right after the verb are always limits, even in "digs under the barn in a minute".
 - The verb at the end of a comparison stays if there's no name without it ("as much as my does").
 - After a leading is, are or am, the subject ends wherever that leaves the fewest words in the other thing's name. It can't end in a word like "about", or in a figure before a comparative, so "is my horse 3 feet taller than a barn" is refused as the boast is. A question doesn't change who "he" is.
 - With no terms asked for and nothing known in units, an answer is against a thing of mine before one of the jackalope's, then exact before limited, and then against the thing that was last brought up.
+- When two limits meet, "how tall" gives both, each with its own chain for "why".
 - Of several third things that a limit could be topped with, the jackalope takes the oldest that's newly limited against the subject, or else against the other thing.
 - Right after dozen, million, billion or trillion, "and a half" (or another part) is that part of one of those. After any other number it's a part of one.
 - "A thousand pound bull" is one thing, and "a thousand pound cakes" are a thousand. A size in a name is no boast, so it gives the thing no figure, and such a thing is never counted ("5 times as tall as a 100 foot pine").
+- A figure in kilometers, meters, centimeters, kilograms or grams, or a speed whose distance is in one of those, is written as a decimal if it has one that ends, however long. That goes for limits and for both amounts of a rate, however they were typed. Other units and multiples keep their fractions.
+- A decimal has commas only before the point, and no trailing zero. A whole number has no point. One below one begins with "0." and takes the plural: "0.75 meters". A rate for each one of a unit has no figure there: "for every meter".
 - A ton is 2,000 pounds, a year is 365 days, and a month is a twelfth of a year.
 - A speed may be boasted or asked for in any unit of height for any unit of time, and "why" keeps the unit that was asked for. Asking in a counted time gets "My ears missed that", even for "miles every 60 minutes", unless the count is one. Where no unit is asked for, the jackalope picks among miles or kilometers an hour, feet a second or a minute, and inches a day.
 - In a question, the words after the last "in" are what the answer is wanted in, unless they begin with an article, "my" or "your". So the man in black is asked about with "what is the height of …".
