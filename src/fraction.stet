@@ -111,15 +111,36 @@ pub fn Fraction.is_above_one(self) -> Bool { @numerator.compare(@denominator) > 
 pub Fraction is Shown {
   fn text(self) -> Text {
     division = @numerator.div_rem(@denominator) else panic("a denominator is positive")
-    whole = with_commas(division.quotient)
+    whole = with_commas(division.quotient.decimal())
     if division.remainder.is_zero() { return whole }
-    part = "{with_commas(division.remainder)}/{with_commas(@denominator)}"
+    part = "{with_commas(division.remainder.decimal())}/{with_commas(@denominator.decimal())}"
     if division.quotient.is_zero() { part } else { "{whole} {part}" }
   }
 }
 
-fn with_commas(number: Nat) -> Text {
-  digits = number.decimal()
+// Writes "1,200", "0.75" or "7.5". Returns none for a number like 1/3, whose decimal never ends.
+pub fn Fraction.decimal(self) -> Text? {
+  Shifted { whole_number, places } = try @shifted()
+  digits = whole_number.decimal().pad_start(places + 1, '0')
+  point = digits.size - places
+  whole = with_commas(digits[..point])
+  last = digits[point..].bytes.find_last_where(digit => digit != '0') else return whole
+  "{whole}.{digits[point..=point + last]}"
+}
+
+// A number whose point has been moved to the right by `places`.
+data Shifted { whole_number: Nat, places: Size }
+
+fn Fraction.shifted(self) -> Shifted? {
+  // Each place cancels a 2 and a 5, and the denominator has fewer of either than it has bits.
+  places = @denominator.bit_length()
+  scaled = @numerator.mul(Nat.from_u64(10).pow(places))
+  division = scaled.div_rem(@denominator) else panic("a denominator is positive")
+  if not division.remainder.is_zero() { return none }
+  Shifted { whole_number: division.quotient, places }
+}
+
+fn with_commas(digits: Str) -> Text {
   var text = ""
   for at, digit in digits.bytes {
     if at > 0 and (digits.size - at) % 3 == 0 { text.push(',') }
