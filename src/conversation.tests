@@ -247,7 +247,8 @@ fn Night.ask(edit self, question: Question) {
   expect right_answers.has(answer)
   @deduced = [answer]
   if question.wanted is :unit(which) {
-    expect line.contains(" {answer.ratio.over(player.pick_scale(question.kind, which).size)} ")
+    scale = player.pick_scale(question.kind, which)
+    expect line.contains(" {listener.figure_for(answer.ratio.over(scale.size), scale.said)} ")
   }
 }
 

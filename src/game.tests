@@ -96,7 +96,7 @@ fn ranch() -> Game {
 test "answers a question in what it asks for" {
   (question, answer) = each(
     ("How tall is my horse?", "your horse is 90 feet tall"),
-    ("how tall is my horse in meters", "your horse is 27 54/125 meters tall"),
+    ("how tall is my horse in meters", "your horse is 27.432 meters tall"),
     ("how tall is a barn next to my horse", "a barn is 1/3 as tall as your horse"),
     ("how much does my horse weigh", "your horse weighs as much as 9 cows"),
     ("how heavy is my horse in cows", "your horse weighs as much as 9 cows"),
@@ -221,7 +221,7 @@ test "a speed is told in the unit that's asked for, and so is its reason" {
     ("feet ft", "minute", "5,280 feet a minute"),
     ("yards yd", "hr", "105,600 yards an hour"),
     ("inches", "day", "91,238,400 inches a day"),
-    ("kilometers km", "hour", "96 1,752/3,125 kilometers an hour"),
+    ("kilometers km", "hour", "96.56064 kilometers an hour"),
     ("centimetres cm", "year", "84,587,120,640 centimeters a year"),
   )
 

@@ -154,11 +154,56 @@ fn read_counted(multiple: Str, other: Str) -> (Fraction, Text)? {
   (count, plain_name(other))
 }
 
-// Reads "2 1/2 tons" or "1/3 of a mile an hour".
+// Reads "2 1/2 tons", "1/3 of a mile an hour" or "0.75 meters". A metric figure is refused in any
+// form but its own, so each line that's read is held to that.
 fn read_amount(kind: Kind, text: Str) -> Fraction? {
+  if text.cut(' ') is (figure, some(name)) and is_metric(name) and not figure.has('/') {
+    count = try read_decimal(figure)
+    if decimal_of(count) != figure { return none }
+    return count.times(try read_unit(kind, name, is_plural: not count.is_one()))
+  }
+
   (count, rest) = try read_number(text)
   unit = rest.trim_prefix("of an ").trim_prefix("of a ")
+  if is_metric(unit) and decimal_of(count) is not none { return none }
   count.times(try read_unit(kind, unit, is_plural: count.is_above_one()))
+}
+
+fn is_metric(unit: Str) -> Bool {
+  unit.cut(' ').0.trim_suffix("s") is "kilometer" | "meter" | "centimeter" | "kilogram" | "gram"
+}
+
+// Returns how a count of this unit should be written.
+pub fn figure_for(count: Fraction, unit: Str) -> Text {
+  if is_metric(unit) and decimal_of(count) is some(figure) { figure } else { "{count}" }
+}
+
+// Moves the point a place at a time. If that cancels nothing, the decimal never ends.
+fn decimal_of(count: Fraction) -> Text? {
+  var moved = copy count, places = 0
+  while moved.denominator != Nat.from_u64(1) {
+    next = moved.times(Fraction(10))
+    if next.denominator == moved.denominator { return none }
+    moved = next
+    places += 1
+  }
+
+  var whole = moved.numerator.decimal().pad_start(places + 1, '0')
+  part = copy whole[whole.size - places..]
+  whole.truncate(whole.size - places)
+  var at = whole.size - 3
+  while at > 0 {
+    whole.insert(at, ",")
+    at -= 3
+  }
+
+  if places == 0 { whole } else { "{whole}.{part}" }
+}
+
+fn read_decimal(word: Str) -> Fraction? {
+  (whole, point) = word.cut('.')
+  places = point else ""
+  read_digits("{whole}{places}/1{"0".repeat(places.size)}")
 }
 
 // Returns the size of a unit, if it's one for this kind of measure.
@@ -204,7 +249,23 @@ fn plain_name(name: Str) -> Text {
 
 test "the listener reads a figure, and refuses one in another measure's unit" {
   barn = Term { name: "barn", kind: :height }
-  expect fact_in("barns must be 2 1/2 meters tall!")
+  expect fact_in("barns must be 2.5 meters tall!")
     == Fact { left: barn, ratio: Fraction(2_500_000), right: none }
   expect read_fact(each("a barn is 3 tons tall", "a barn weighs twice as tall as me")) is none
+}
+
+test "the listener takes a figure in just one form" {
+  for figure in ["1 meter", "0.75 meters", "1,200.0625 meters", "3 1/3 meters", "1/3 of a meter"] {
+    expect read_amount(:height, figure) is not none
+  }
+
+  for figure in """
+      2 1/2 meters, 3/4 of a meter, 0.75 meter, 0.75 of a meter, .75 meters, 2.50 meters, 2.0 meters
+      1200.5 meters, 0.062,5 meters, 1 meters, 2.5 feet
+      """.lines()
+      .flat_map(line => line.split_text(", ")) {
+    expect read_amount(:height, figure) is none
+  }
+
+  expect read_fact("a barn is 2.5 times as tall as me") is none
 }

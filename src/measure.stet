@@ -59,6 +59,10 @@ pub fn NamedUnit.is_short_form(word: Str) -> Bool {
 
 pub fn NamedUnit.size(self) -> Fraction { Fraction(@top, @bottom) }
 
+fn NamedUnit.is_metric(self) -> Bool {
+  self is :kilometer | :meter | :centimeter | :kilogram | :gram | :kph
+}
+
 pub type HeightUnit = NamedUnit where it.measure is :height
 pub type TimeUnit = NamedUnit where it.measure is :time
 
@@ -69,6 +73,13 @@ pub fn Unit.measure(self) -> Measure {
   match self {
     :named(unit) => unit.measure
     :per(_, _) => :speed
+  }
+}
+
+fn Unit.is_metric(self) -> Bool {
+  match self {
+    :named(unit) => unit.is_metric()
+    :per(distance, _) => distance.is_metric()
   }
 }
 
@@ -151,10 +162,13 @@ fn awkwardness(count: Fraction) -> Int {
   }
 }
 
+// A metric figure is a decimal, unless it would have to be rounded, as 1/3 of a meter would.
 pub Amount is Shown {
   fn text(self) -> Text {
+    name = if @count.is_one() { @unit.singular() } else { @unit.plural() }
+    if @unit.is_metric() and @count.decimal() is some(figure) { return "{figure} {name}" }
     if @count.is_below_one() { return "{@count} of {with_article(@unit.singular())}" }
 
-    "{@count} {if @count.is_one() { @unit.singular() } else { @unit.plural() }}"
+    "{@count} {name}"
   }
 }

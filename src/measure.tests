@@ -65,3 +65,14 @@ test "choosing a unit keeps the size and the measure" (measure: Measure, top: Pa
   amount = Amount.of(measure, Fraction(top, bottom))
   expect amount.unit.measure() == measure and amount.size() == Fraction(top, bottom)
 }
+
+test "a metric figure with no decimal that ends keeps its fraction" {
+  (top, bottom, unit, text) = each(
+    (1, 3, Unit.named(:meter), "1/3 of a meter"),
+    (10, 3, Unit.named(:kilogram), "3 1/3 kilograms"),
+    (7, 6, Unit.named(:kph), "1 1/6 kilometers an hour"),
+    (1397, 75_000, Unit.per(:meter, :second), "1,397/75,000 of a meter a second"),
+  )
+
+  expect "{Amount { count: Fraction(top, bottom), unit }}" == text
+}

@@ -437,7 +437,7 @@ test "a speed can be asked for as it was boasted" {
         #1 You say Al goes 120 miles an hour.
       So Al must go 2 miles a minute!
       > How fast is Al in meters per second?
-      By my figures, Al goes 53 403/625 meters a second.
+      By my figures, Al goes 53.6448 meters a second.
       > How fast is Al in miles a second?
       By my figures, Al goes 1/30 of a mile a second.
       > How fast is Al in yards per hour?
@@ -771,5 +771,197 @@ test "a limit is refused where an exact boast would be" {
       So your horse must be as tall as your horse!
         But-ee-hoo! #5 You say your horse is shorter than your horse.
       Which part was stretched? Say 5.
+      """)
+}
+
+test "a weight in kilograms or grams is a decimal, and one in tons isn't" {
+  check_transcript("""
+      > My mule weighs 3 tons.
+        ~ They tried to weigh your mule on the stockyard's new scale,
+        ~ And the needle came down by the Oregon Trail.
+      #1 You say your mule weighs 3 tons.
+      Hauling that much around is tiring work.
+      #2 I say your mule's siesta takes 1 minute for every 10 pounds of your mule's weight.
+      So your mule's siesta must take 10 hours!
+      > How much does my mule weigh in kilograms?
+      By my figures, your mule weighs 2,721.55422 kilograms.
+      > why
+        #1 You say your mule weighs 3 tons.
+      So your mule must weigh 2,721.55422 kilograms!
+      > How much does my mule weigh in grams?
+      By my figures, your mule weighs 2,721,554.22 grams.
+      > My flea weighs 1 pound.
+        ~ They rested your flea on the plain for a spell,
+        ~ And that's how the county came into a well.
+      #3 You say your flea weighs 1 pound.
+      So your mule must weigh 6,000 times as much as your flea!
+      Hauling that much around is tiring work.
+      #4 I say your flea's siesta takes 1 minute for every 10 pounds of your flea's weight.
+      So your flea's siesta must take 6 seconds!
+      > How much does my flea weigh in kilograms?
+      By my figures, your flea weighs 0.45359237 kilograms.
+      > How much does my flea weigh in tons?
+      By my figures, your flea weighs 1/2,000 of a ton.
+      """)
+}
+
+test "a metric height is a decimal, and a whole one has no point" {
+  check_transcript("""
+      > My horse is 90 feet tall.
+        ~ I looked up at your horse from down on the flat,
+        ~ Leaned back a mite farther, and off came my hat.
+      #1 You say your horse is 90 feet tall.
+      Think how far breakfast has to travel.
+      #2 I say your horse's breakfast takes 1 minute for every 2 feet of your horse's height.
+      So your horse's breakfast must take 45 minutes!
+      > How tall is my horse in meters?
+      By my figures, your horse is 27.432 meters tall.
+      > How tall is my horse in centimeters?
+      By my figures, your horse is 2,743.2 centimeters tall.
+      > How tall is my horse in kilometers?
+      By my figures, your horse is 0.027432 kilometers tall.
+      > How tall is my horse in miles?
+      By my figures, your horse is 3/176 of a mile tall.
+      > My dog is 1 meter tall.
+        ~ There's snow up on your dog the whole of July,
+        ~ And a line of tired eagles that couldn't get by.
+      #3 You say your dog is 1 meter tall.
+      So your horse must be 27 54/125 times as tall as your dog!
+      Think how far breakfast has to travel.
+      #4 I say your dog's breakfast takes 1 minute for every 2 feet of your dog's height.
+      So your dog's breakfast must take 1 244/381 minutes!
+      > My cat is 2.0 meters tall.
+        ~ I climbed up on your cat one late afternoon,
+        ~ And got both my antlers hung up on the moon.
+      #5 You say your cat is 2 meters tall.
+      So your cat must be twice as tall as your dog!
+      Think how far breakfast has to travel.
+      #6 I say your cat's breakfast takes 1 minute for every 2 feet of your cat's height.
+      So your cat's breakfast must take 3 107/381 minutes!
+      """)
+}
+
+test "a speed over a metric distance is a decimal" {
+  check_transcript("""
+      > My cat goes 1 1/2 feet a second.
+        ~ I raced against your cat from here to Cheyenne,
+        ~ And my shadow gave up and went home again.
+      #1 You say your cat goes 1 1/2 feet a second.
+      That explains all the dust around here.
+      #2 I say your cat's dust cloud is 10 feet tall for every mile an hour of your cat's speed.
+      So your cat's dust cloud must be 10 5/22 feet tall!
+      > How fast is my cat in meters a second?
+      By my figures, your cat goes 0.4572 meters a second.
+      > How fast is my cat in kilometers an hour?
+      By my figures, your cat goes 1.64592 kilometers an hour.
+      > How fast is my cat in centimeters a minute?
+      By my figures, your cat goes 2,743.2 centimeters a minute.
+      > How fast is my cat in yards a second?
+      By my figures, your cat goes 1/2 of a yard a second.
+      """)
+}
+
+test "a decimal is yodeled, told straight and recited, and a multiple keeps its fraction" {
+  check_transcript("""
+      > My hat is two and a half meters tall.
+        ~ I looked up at your hat from down on the flat,
+        ~ Leaned back a mite farther, and off came my hat.
+      #1 You say your hat is 2.5 meters tall.
+      I pity whoever has to paint that.
+      #2 I say your hat's paint job takes 1 hour for every 3 feet of your hat's height.
+      So your hat's paint job must take 2 839/1,143 hours!
+      > My boot is half as tall as my hat.
+        ~ I hunted for your boot till the summer was over,
+        ~ And never once thought to look under the clover.
+      #3 You say your boot is half as tall as your hat.
+      So your boot must be 1.25 meters tall!
+      I pity whoever has to paint that.
+      #4 I say your boot's paint job takes 1 hour for every 3 feet of your boot's height.
+      So your boot's paint job must take 1 839/2,286 hours!
+      > My boot is 3/4 of a meter tall.
+      Yodel-ay-ee-WHOA! Those figures don't agree.
+        Yodel-ay!   #3 You say your boot is half as tall as your hat.
+        Odel-ee!    #1 You say your hat is 2.5 meters tall.
+      So your boot must be 1.25 meters tall!
+        But-ee-hoo! #5 You say your boot is 0.75 meters tall.
+      Which part was stretched? Say 3, 1 or 5.
+      > new
+      Out goes #5. It happens to the best of us.
+      Told straight, your boot is 1.25 meters tall.
+      > How tall is my hat next to my boot?
+      By my figures, your hat is twice as tall as your boot.
+      > My rope is 2.5 times as tall as my hat.
+        ~ I climbed up on your rope one late afternoon,
+        ~ And got both my antlers hung up on the moon.
+      #6 You say your rope is 2 1/2 times as tall as your hat.
+      So your rope must be 5 times as tall as your boot!
+      So your rope must be 6.25 meters tall!
+      > tale
+      #1 You say your hat is 2.5 meters tall.
+      #2 I say your hat's paint job takes 1 hour for every 3 feet of your hat's height.
+      #3 You say your boot is half as tall as your hat.
+      #4 I say your boot's paint job takes 1 hour for every 3 feet of your boot's height.
+      #6 You say your rope is 2 1/2 times as tall as your hat.
+      """)
+}
+
+test "a metric limit is a decimal" {
+  check_transcript("""
+      > My calf weighs more than 100 pounds.
+        ~ They tried to weigh your calf on the stockyard's new scale,
+        ~ And the needle came down by the Oregon Trail.
+      #1 You say your calf weighs more than 100 pounds.
+      Hauling that much around is tiring work.
+      #2 I say your calf's siesta takes 1 minute for every 10 pounds of your calf's weight.
+      So your calf's siesta must take more than 10 minutes!
+      > My calf weighs at most 120 pounds.
+        ~ Tie a string around your calf, and a rock, if you please,
+        ~ For I feel in my whiskers the start of a sneeze.
+      #3 You say your calf weighs at most 120 pounds.
+      Keep that out of the creek.
+      #4 I say your calf's splash is 1 foot tall for every 20 pounds of your calf's weight.
+      So your calf's splash must be at most 6 feet tall!
+      > How much does my calf weigh in kilograms?
+      By my figures, your calf weighs more than 45.359237 kilograms.
+      By my figures, your calf weighs at most 54.4310844 kilograms.
+      > Does my calf weigh over 60.5 kilograms?
+      No.
+      By my figures, your calf weighs more than 100 pounds.
+      By my figures, your calf weighs at most 120 pounds.
+      > My calf weighs less than 40.50 kilograms.
+      Yodel-ay-ee-WHOA! Those figures don't agree.
+        Yodel-ay!   #1 You say your calf weighs more than 100 pounds.
+      So your calf must weigh more than 100 pounds!
+        But-ee-hoo! #5 You say your calf weighs less than 40.5 kilograms.
+      Which part was stretched? Say 1 or 5.
+      > 5
+      Out goes #5. It happens to the best of us.
+      Told straight, your calf weighs more than 100 pounds.
+      """)
+}
+
+test "both amounts of a rate are decimals" {
+  check_transcript("""
+      > My beard weighs 3/4 of a kilogram for every half a meter of my height.
+        ~ They tried to weigh your beard on the stockyard's new scale,
+        ~ And the needle came down by the Oregon Trail.
+      #1 You say your beard weighs 0.75 kilograms for every 0.5 meters of your height.
+      Not bad, for someone with no antlers.
+      #2 I say my granddaddy weighs 6 times as much as your beard.
+      So my granddaddy must weigh 4.5 kilograms for every 0.5 meters of your height!
+      > I am 1.8 meters tall.
+        ~ I looked up at you from down on the flat,
+        ~ Leaned back a mite farther, and off came my hat.
+      #3 You say you are 1.8 meters tall.
+      So your beard must weigh 2,700 grams!
+      Think how far breakfast has to travel.
+      #4 I say your breakfast takes 1 minute for every 2 feet of your height.
+      So your breakfast must take 2 121/127 minutes!
+      > How much does my beard weigh in kilograms?
+      By my figures, your beard weighs 2.7 kilograms.
+      > why
+        #1 You say your beard weighs 0.75 kilograms for every 0.5 meters of your height.
+        #3 You say you are 1.8 meters tall.
+      So your beard must weigh 2.7 kilograms!
       """)
 }
