@@ -283,3 +283,76 @@ test "a stretched boast is told straight by the limit that rules it out" {
   expect game.respond("1").filter(line => line.starts_with("Told straight"))
     == ["Told straight, Al is less than 3/4 as tall as Bo."]
 }
+
+// Has the figure echoed, topped, answered, explained, recited, yodeled, told straight, given as a
+// limit, and put on both sides of a rate. `typed` is a height.
+fn night_of(typed: Str) -> List<Text> {
+  var game = Game(1), lines = List<Text>()
+  for line in [
+    "Al is {typed} tall",
+    "Bo is as tall as Al",
+    "How tall is Bo in meters?",
+    "why",
+    "Bo is 7 meters tall",
+    "new",
+    "Is Bo {typed} tall?",
+    "Cy is over {typed} tall",
+    "Di is {typed} tall for every {typed} of Cy's height",
+    "tale",
+  ] {
+    lines += game.respond(line)
+  }
+
+  lines
+}
+
+test "a metric figure is written one way on every line, however it was typed" {
+  (figure, ways) = each(
+    ("2.5 meters", "2.5 meters|2.500 m|2 1/2 meters|5/2 meters|two and a half meters"),
+    ("0.75 meters", "0.75 meters|3/4 of a meter|three quarters of a meter"),
+    ("2 meters", "2 meters|2.0 meters|4/2 meters|two meters"),
+    ("2 1/3 meters", "2 1/3 meters|7/3 meters|two and a third meters"),
+  )
+
+  lines = night_of(figure)
+  for way in ways.split('|') { expect night_of(way) == lines }
+  for opening in ["#1 You say Al is", "By my figures, Bo is", "Cy is more than"] {
+    expect lines.any(line => line.contains("{opening} {figure} tall"))
+  }
+
+  expect lines.any(line => line.contains("Di is {figure} tall for every {figure} of"))
+
+  // The jackalope picks the unit of a conclusion, which for 3/4 of a meter is the centimeter.
+  picked = if figure == "0.75 meters" { "75 centimeters" } else { figure }
+  expect lines.has("So Bo must be {picked} tall!")
+    and lines.has("Told straight, Bo is {picked} tall.")
+}
+
+test "a figure that's told can be boasted back, and a near miss is yodeled" {
+  (known, told, near) = each(
+    ("3 tons", "2,721.55422 kilograms", "2,721.554220000000000000001 kilograms"),
+    ("1 pound", "0.45359237 kilograms", "0.4535924 kilograms"),
+    ("1/3 kg", "1/3 of a kilogram", "0.333333333333333333333333 kilograms"),
+  )
+
+  var game = game_with(["Al weighs {known}"])
+  expect game.respond("How much does Al weigh in kg?") == ["By my figures, Al weighs {told}."]
+  expect game.respond("Al weighs {told}").has("That squares exactly with #1. An honest liar!")
+  expect game.respond("Al weighs {near}")
+    .any(line => line.contains("But-ee-hoo!") and line.ends_with("Al weighs {near}."))
+}
+
+test "two limits that meet are both told, each with its own chain" {
+  var game = game_with(["Al is at least 2 1/2 meters tall", "Al is at most 250 cm tall"])
+  expect game.respond("How tall is Al?") == [
+    "By my figures, Al is at least 2.5 meters tall.",
+    "By my figures, Al is at most 2.5 meters tall.",
+  ]
+
+  expect game.respond("why") == [
+    "  #1 You say Al is at least 2.5 meters tall.",
+    "So Al must be at least 2.5 meters tall!",
+    "  #2 You say Al is at most 250 centimeters tall.",
+    "So Al must be at most 2.5 meters tall!",
+  ]
+}
