@@ -42,6 +42,8 @@ const after_is = """
     a third as fast as light
     1/3 as tall as the roof of a house
     3 times taller than an oak
+    as short as 6 feet
+    twice as short as my dog
     the height of three oaks
     twice my dog's height
     double his boot's weight

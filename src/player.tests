@@ -27,6 +27,7 @@ fn Count.value(self) -> Fraction { Fraction(@top, @bottom) }
 pub table Comparison | kind: Kind | is_inverse: Bool | said: Str {
   as_tall            | :height    | false            | "stands * times as tall as"
   taller             | :height    | false            | "is * times taller than"
+  as_short           | :height    | true             | "is * times as short as"
   height_of          | :height    | false            | "is * times the height of"
   as_much            | :weight    | false            | "weighs * times as much as"
   heavier            | :weight    | false            | "is * times heavier than"
@@ -37,6 +38,11 @@ pub table Comparison | kind: Kind | is_inverse: Bool | said: Str {
   as_long            | :time      | false            | "takes * times as long as"
   longer             | :time      | false            | "lasts * times longer than"
   shorter            | :time      | true             | "lasts * times shorter than"
+}
+
+// A breakfast is a well-known event, so to be as short as one is a time.
+fn Comparison.kind_against(self, other: Name) -> Kind {
+  if self is :as_short and other is :breakfast { :time } else { @kind }
 }
 
 table verb_for(kind: Kind) -> Str {
@@ -121,9 +127,9 @@ pub fn Brag.meant(self, subject: Name, sense: Sense = :exactly) -> Fact {
 fn Brag.meant_exactly(self, subject: Name) -> Fact {
   match self {
     :compare(how, count, other) => Fact {
-      left: subject.term(how.kind),
+      left: subject.term(how.kind_against(other)),
       ratio: if how.is_inverse { count.value().inverse() } else { count.value() },
-      right: other.term(how.kind),
+      right: other.term(how.kind_against(other)),
     }
     :measure(kind, figure) => Fact {
       left: subject.term(kind),

@@ -9,9 +9,10 @@ import ./stray
 import ./thing { Thing, Topic }
 import ./words { Word, after, before, cut, is_just, skip }
 
-// Each form is listed without its final s.
+// Each form is listed without its final s. `be_tall` is the "is" after "my horse's height".
 pub table Verb | measure: Measure? | forms: Str {
   be           | none              | "be is are am was were"
+  be_tall      | :height           | ""
   stand        | :height           | "stand stood tower"
   weigh        | :weight           | "weigh weighed"
   go           | :speed            | "go goe went run ran gallop trot walk fly flie flew swim crawl creep move travel ride race roll blow hop climb cross crosse cover dig flow slither"
@@ -388,7 +389,7 @@ fn read_comparison(verb: Verb, relation: Relation, words: [Word], topic: Topic) 
   }
 
   side = read_side(rest[if is_likeness { 3 } else { 2 }..], topic)
-  measure = if relation is not :exactly or (verb is :be and not is_likeness) {
+  measure = if relation is not :exactly or verb is :be or (verb is :be_tall and is_likeness) {
     measure_or_height(verb, adjective, side.standard)
   } else {
     measure_of(verb, adjective, side.standard)
@@ -539,10 +540,10 @@ fn measure_of(verb: Verb, adjective: Adjective?, standard: Standard) -> Measure 
   named_measure(verb, adjective) else fail Confusion.which_measure
 }
 
-// "Is shorter" is a height, unless a unit or an event makes it a time.
+// "Is shorter" and "is as short as" are heights, unless a unit or an event makes them times.
 fn measure_or_height(verb: Verb, adjective: Adjective, standard: Standard) -> Measure {
   measure_of(verb, adjective, standard) catch confusion {
-    if adjective is :short and verb is :be | :stand { :height } else { fail confusion }
+    if adjective is :short and verb is :be | :be_tall | :stand { :height } else { fail confusion }
   }
 }
 

@@ -24,6 +24,12 @@ test "understands the ways to put a boast" {
       my horse's height is twice my dog's height = your horse is twice as tall as your dog
       the speed of my mule is half the speed of light = your mule goes half as fast as light
       my weight is 3 tons = you weigh 3 tons
+      Al is as short as a barn = Al is as tall as a barn
+      Al is twice as short as a barn = Al is half as tall as a barn
+      Al is half as short as 3 feet = Al is 6 feet tall
+      Al's height is twice as short as a barn = Al is half as tall as a barn
+      my nap is twice as short as a winter = your nap takes half as long as a winter
+      my nap is as short as an hour = your nap takes 1 hour
       my nap is 3 hours long = your nap takes 3 hours
       my nap lasts 2/3 as long as winter = your nap takes 2/3 as long as winter
       my cat climbs three barns a minute = your cat covers the height of 3 barns in 1 minute
@@ -82,7 +88,10 @@ expect heard(
   "Al is {each("bigger", "longer", "more", "less time")} than a barn"
 ) fails :which_measure
 
-expect heard("Al is as short as a barn") fails :which_measure
+expect heard("Al {each("stands", "weighs", "runs")} as short as a barn") fails :which_measure
+expect heard("Al's {each("weight", "speed")} is as short as a barn") fails :which_measure
+expect heard("Al is as {each("long", "big", "small")} as a barn") fails :which_measure
+expect heard("Al is as short as 3 tons") fails :wrong_unit(:height, _)
 expect heard("Al is {each("taller", "shorter")} than 3 tons") fails :wrong_unit(:height, _)
 
 expect heard(
@@ -90,6 +99,15 @@ expect heard(
 ) fails :vague_number
 
 expect heard("Al {each("weighs more than twice my ox", "is under the barn")}") fails :unclear
+
+test "\"is as short as\" has the measure that \"is shorter\" has" {
+  subject = each("Al", "my nap", "Al's height", "the time of my nap")
+  for other in ["a barn", "3 feet", "a winter", "two sneezes", "an hour", "Bo's height", "3 mph"] {
+    shorter = some(boast_in("{subject} is shorter than {other}").predicate) catch _ { none }
+    as_short = some(boast_in("{subject} is as short as {other}").predicate) catch _ { none }
+    expect as_short == shorter
+  }
+}
 
 test "a unit is only taken for its own measure" {
   unit = each(NamedUnit.all)

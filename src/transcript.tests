@@ -965,3 +965,39 @@ test "both amounts of a rate are decimals" {
       So your beard must weigh 2.7 kilograms!
       """)
 }
+
+test "\"is as short as\" is a height, unless it's a time" {
+  check_transcript("""
+      > My dog is as short as a cactus.
+        ~ I looked up at your dog from down on the flat,
+        ~ Leaned back a mite farther, and off came my hat.
+      #1 You say your dog is as tall as a cactus.
+      I've measured one of those myself.
+      #2 I say a cactus is 12 feet tall.
+      So your dog must be 12 feet tall!
+      Think how far breakfast has to travel.
+      #3 I say your dog's breakfast takes 1 minute for every 2 feet of your dog's height.
+      So your dog's breakfast must take 6 minutes!
+      > My cat is twice as short as my dog.
+        ~ I hunted for your cat till the summer was over,
+        ~ And never once thought to look under the clover.
+      #4 You say your cat is half as tall as your dog.
+      So a cactus must be twice as tall as your cat!
+      So your cat must be 6 feet tall!
+      > Is my cat as short as 6 feet?
+      Yes.
+      By my figures, your cat is 6 feet tall.
+      > My nap is as short as a sneeze.
+        ~ I sat through your nap, and just as I feared,
+        ~ I got up with grandkids asleep in my beard.
+      #5 You say your nap takes as long as a sneeze.
+      I've measured one of those myself.
+      #6 I say a sneeze takes 2 seconds.
+      So your nap must take 2 seconds!
+      Nobody sits through that without coffee.
+      #7 I say your nap's coffee ration weighs 1 ounce for every 5 minutes of your nap's time.
+      So your nap's coffee ration must weigh 1/150 of an ounce!
+      > How tall is my cat in meters?
+      By my figures, your cat is 1.8288 meters tall.
+      """)
+}
