@@ -1,6 +1,8 @@
 // Exact positive fractions of any size. Nothing in a tall tale measures zero or less, so every
 // fraction has an inverse.
-import big { Nat }
+import big { Nat, power }
+
+part proofs/fraction
 
 pub type Fraction { pub readonly numerator: Nat, pub readonly denominator: Nat }
   claim @numerator.value() > 0 and @denominator.value() > 0
@@ -118,8 +120,17 @@ pub Fraction is Shown {
   }
 }
 
+// Says that the number can be written exactly with this many digits after the point.
+spec fn Fraction.ends_within(self, places: Int) -> Bool {
+  (@top() * power(10, places)) % @bottom() == 0
+}
+
 // Writes "1,200", "0.75" or "7.5". Returns none for a number like 1/3, whose decimal never ends.
 pub fn Fraction.decimal(self) -> Text? {
+  claim every places: Int {
+    if places >= 0 and @ends_within(places) { result is not none }
+  }
+
   Shifted { whole_number, places } = try @shifted()
   digits = whole_number.decimal().pad_start(places + 1, '0')
   point = digits.size - places
@@ -132,6 +143,17 @@ pub fn Fraction.decimal(self) -> Text? {
 data Shifted { whole_number: Nat, places: Size }
 
 fn Fraction.shifted(self) -> Shifted? {
+  // Nothing is rounded off.
+  claim if result is some(moved) {
+    moved.whole_number.value() * @bottom() == @top() * power(10, moved.places)
+  }
+
+  claim every enough: Int {
+    if enough >= 0 and @ends_within(enough) { result is not none }
+  } by {
+    bits_are_enough_places(@top(), @bottom(), enough, @denominator.bit_length())
+  }
+
   // Each place cancels a 2 and a 5, and the denominator has fewer of either than it has bits.
   places = @denominator.bit_length()
   scaled = @numerator.mul(Nat.from_u64(10).pow(places))
