@@ -31,6 +31,15 @@ figure=$(awk 'BEGIN { printf "100"; for (i = 0; i < 666; i++) printf ",000" }')
 expect_line "So Critter2000 must be $figure times as tall as Critter0!"
 test "$(sed -n '/WHOA/,$p' out | grep -c 'You say')" = 2001
 
+# Each of 2,000 critters is a tenth of the last, and the smallest keeps every decimal place.
+awk 'BEGIN {
+  print "Critter0 is 1.5 meters tall"
+  for (i = 1; i <= 2000; i++) print "Critter" i " is a tenth as tall as Critter" (i - 1)
+  print "How tall is Critter2000 in meters?"
+}' | "$PROGRAM" > out
+figure=$(awk 'BEGIN { printf "0."; for (i = 1; i < 2000; i++) printf "0"; printf "15" }')
+expect_line "By my figures, Critter2000 is $figure meters tall."
+
 # A night of 500 limits, told so that each longer chain is tighter, which is hardest on the search.
 # The whole night gets a tenth of a second a line.
 awk 'BEGIN {
