@@ -50,6 +50,10 @@ with a leading is, are, am, do or does, and gets "Yes.", "No." or "Could be.":
     How tall is my horse?
     Is my horse over a mile high?
 
+Metric figures are written as decimals, so a three ton mule weighs "2,721.55422 kilograms". Nothing
+is rounded, so one whose decimal never ends keeps its fraction, as in "1/3 of a meter". Figures in
+other units and multiples keep theirs too.
+
 ## What the jackalope can hear
 It reads by a few simple rules, and no rule can read all English.
 - Only, just, also, still, now, really, actually, sure, always, even and easily are passed over on
@@ -59,7 +63,8 @@ It reads by a few simple rules, and no rule can read all English.
   are, do or does that ends a comparison ("as I am").
 - A limit is a comparative with no multiple ("taller than", "no taller than"), or an exact boast with
   more than, over, less than, under, at least or at most after its verb. "At least as slow" is at most
-  as fast. "Is shorter" is a height, unless a time unit or a well-known event follows.
+  as fast. "Is shorter" and "is as short as" are heights, unless a time unit or a well-known event
+  follows. "Twice as short" is half as tall.
 - A name can't run across a comma, or hold "I" or "I've" among other words. Alone, "mine", "yours",
   "this", "that" and "himself" name nothing.
 - Nor can a name run across a full stop, "!", "?" or ";" that ends a word. A full stop doesn't count
@@ -100,7 +105,7 @@ A few slips don't show in the "You say" line. A unit or a number that isn't know
 of a barn", "the roof of the barn" and "the barn's roof" are three things.
 
 ## What's proved
-The proofs begin once a line has been read, and end where a boast is put into words.
+The proofs begin once a line has been read, and end where a boast or a figure is put into words.
 src/meaning.stet says what it is for a boast to be true. It gives each measure of each thing a size of
 its own, so a deduction that took a height for a weight couldn't be proved.
 
@@ -110,6 +115,8 @@ an answer which passes it leaves nothing out.
 
 Figures:
 - Fractions of any size are multiplied, divided, added and compared exactly.
+- The digits and the number of places that are worked out for a decimal are exact, and they're found
+  for every fraction whose decimal ends. Writing them out is only tested.
 - Every figure or limit that's deduced, for a topper, a yodel, a correction or an answer, is true
   whenever the boasts in its chain are, whichever unit it's told in. That includes a speed in any unit
   of height for any unit of time.
@@ -148,13 +155,16 @@ one of those failed, the program would stop. The proofs are about the turns that
   thing.
 - The wording of every line, and all that's printed for "why", "tale" and a boast that's blamed or
   forgotten, including the topper or the next yodel that follows a blame.
+- A decimal's point, commas and zeros, which figures are metric, and that a metric figure is
+  written the same way on every line: the listener refuses any other form.
 - That a yodel's chain is a shortest one, in order, and which answers settle a dispute.
 - That a size with nothing known in units is told against another thing, and that the lower limit
   comes first.
 - Which boasts get the "honest liar" line, and the numbers in it.
 - When the jackalope guesses a figure, which consequence tops a limit, and that a topper is news that
   follows from the boast it tops.
-- That a tale of 500 limits is answered promptly (test/run.sh).
+- That a tale of 500 limits is answered promptly, and that a decimal of 2,001 places is told in full
+  (test/run.sh).
 
 src/conversation.tests plays generated games against a slow model. It checks each echo against what
 the player meant, and each consequence, yodel, answer and reason against the boasts that stand.
