@@ -105,44 +105,47 @@ A few slips don't show in the "You say" line. A unit or a number that isn't know
 of a barn", "the roof of the barn" and "the barn's roof" are three things.
 
 ## What's proved
-The proofs begin once a line has been read, and end where a boast or a figure is put into words.
-src/meaning.stet says what it is for a boast to be true. It gives each measure of each thing a size of
-its own, so a deduction that took a height for a weight couldn't be proved.
+The proofs are about boasts and questions as the jackalope heard them. Hearing is only tested: which
+things, measure and figure a line means. So a misheard line can still get a wrong answer or a wrong
+yodel, or let a contradiction by. Putting boasts and figures into words is only tested too.
+src/meaning.stet says what it is for a boast to be true.
 
-The search for limits isn't proved, but its answer is checked on every call that settles a yodel, a
-figure or a verdict. A line marked † rests on that check wherever limits stand: what's proved is that
-an answer which passes it leaves nothing out.
+Where limits stand, a rule marked † is checked on every call. The search through limits isn't proved,
+but a proved check stops the program if that search has missed anything.
 
 Figures:
 - Fractions of any size are multiplied, divided, added and compared exactly.
-- The digits and the number of places that are worked out for a decimal are exact, and they're found
-  for every fraction whose decimal ends. Writing them out is only tested.
+- Working out a decimal rounds nothing, and succeeds for every fraction whose decimal ends. Writing
+  out its digits is only tested.
 - Every figure or limit that's deduced, for a topper, a yodel, a correction or an answer, is true
   whenever the boasts in its chain are, whichever unit it's told in. That includes a speed in any unit
   of height for any unit of time.
-- Only a rate, such as "1 minute for every 2 feet" or "3 barns a minute", ties two measures together.
-- An answer rests on standing boasts, and is about the thing and the measure that were asked for. If
-  an exact chain leads to the thing or the units that were asked for, that figure alone is given. If
-  neither was asked for, anything that's known in units is given.
-- † No tighter limit follows, on either side, than those in an answer.
-- † A boast that's asked gets "Yes." just when it can't be false, and "No." just when it can't be true
-  with those that stand. Asking leaves the tale, any dispute and who "he" is as they were.
+- No deduction takes one measure for another. Only a rate, such as "1 minute for every 2 feet" or
+  "3 barns a minute", ties two of them together.
+- An answer rests on standing boasts, and is about the thing and the measure that you asked about.
+- If you ask "in feet" or "in barns", and exact boasts lead to that figure, you get it alone. If you
+  don't say what you want it in, you get it in units whenever anything is known in units.
+- † The limits that are worked out for an answer are the tightest that follow, on both sides. That each
+  of them is then printed is only tested.
+- † A yes-or-no question gets "Yes." just when the standing boasts make it true, and "No." just when
+  they rule it out. Asking leaves the tale, any dispute and who "he" is as they were.
 
 Contradictions:
 - † The boasts that stand, yours and the jackalope's, can always all be true at once.
 - † Outside a dispute, a boast is yodeled just when it can't be true with those that stand.
-- Outside a dispute, each boast is accepted or disputed, unless it's one that can't be false.
-- A yodel comes only with standing boasts that can't all be true along with the new one. It has a line
-  for each of them, then the figure or limit that they give in the new one's terms, and then the new
-  one.
+- Outside a dispute, each boast is accepted or yodeled, unless it says nothing, like "a barn is as tall
+  as a barn".
+- A yodel lists standing boasts that can't all be true along with the new one. It then gives a figure
+  or a limit that follows from them, and then the new boast.
 
 The conversation:
-- Each of your boasts that's accepted at once is echoed, and topped with a consequence of boasts that
-  stand.
-- The jackalope's boasts stand as it tells them, and the reasons that it keeps for "why" still stand.
+- Each of your boasts that's accepted without a dispute is echoed, and topped with a consequence of
+  boasts that stand.
+- The jackalope's own boasts join those that stand. The reasons that it keeps for "why" never include
+  a boast that was taken back.
 - A boast stands until a line blames or forgets its number. Outside a dispute, forgetting one removes
   just that one.
-- A line that isn't understood changes nothing.
+- A line that the jackalope refuses as not understood changes nothing.
 
 ## What's checked at run time
 Reducing a fraction leaves no remainder, a search for a chain that should exist finds it, no boast
