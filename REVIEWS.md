@@ -87,3 +87,101 @@ These look deliberate, or README.md or NOTES.md names them. Each could still hur
 - **A metric figure may change its unit, or keep a fraction.** "I'm 1.8 meters tall" is answered as "180
   centimeters", and "runs 1 centimeter a second" is echoed as "1 123/127 feet a minute". "100 meters in
   9.58 seconds" is "37 277/479 kilometers an hour", which is NOTES.md's first open question.
+
+## 2027-01-08, at 0a8818f (second review)
+The code is the same as above, so those four bugs stand and aren't repeated. I played the built
+program where that review didn't:
+- About 450 lines by hand: paces, names that hold a verb, a fraction or an apostrophe, plurals,
+  hyphens, fractions in words, rates and "why".
+- 1,500 generated games with pronouns, things rated against themselves, and the jackalope's own kin
+  and yarns as the player's subjects. None panicked. Each standing boast and answer was then said
+  back to it. Every game agreed, but for 28 where "shorter than a winter" or the like had meant a
+  height, and came back as a time by NOTES.md's rule.
+- 23,040 boasts with awkward figures, each told and then asked. Each accepted one got "Yes.", but for
+  150 about "Apollo 11", which README.md warns of.
+- The program piped into itself, a file with a byte order mark and CRLF, and a pipe left open.
+- 5,000 figures, a chain of 2,000 odd fractions, one boast 3,000 times, 1,000 forgotten in a row, and
+  a dispute of 300 chains. No whole game took 2 seconds.
+
+I found nothing wrong in the arithmetic or the disputes. All five bugs are in hearing.
+
+### Bugs, worst first
+**1. "As fast as three barns a minute" isn't a pace, so a contradiction slips by and a "No." is wrong.**
+
+    My cat climbs 10 barns a minute.
+    My cat is as fast as three barns a minute.
+    Is my cat as fast as ten barns a minute?
+
+- Right: a yodel (rule 4), and then "Yes." NOTES.md says that a thing that's covered in a time counts
+  by its height, and "faster than three barns a minute" is read that way.
+- Seen: the second line is accepted as "your cat goes as fast as 3 barns a minutes". The third gets
+  "No.", though it's the first boast over again.
+- "At least as fast as" and "twice as fast as" do the same.
+
+**2. An owner like "a quarter horse" is taken for a fraction, so the figure is four times out.**
+
+    A quarter horse's saddle weighs 40 pounds.
+    A horse's saddle weighs 40 pounds.
+
+- Right: both stand. A quarter horse is a whole horse everywhere else, as in "A quarter horse's height
+  is 5 feet".
+- Seen: "You say horse's saddle weighs 160 pounds", and the second line is yodeled (rule 3).
+- "My mule is a quarter horse's height" is "1/4 as tall as horse", though "twice a quarter horse's
+  height" is read rightly. "Two quarter horses' saddles" are half a saddle, and "A third grader's desk
+  is 2 feet tall" is "grader's desk is 6 feet tall".
+
+**3. A dropped letter, as in "Ol' Blue", makes an owner, so two dogs share one tail.**
+
+    Ol' Blue is 6 feet tall.
+    Ol' Blue is twice as tall as his tail.
+    Ol' Red is 4 feet tall.
+    Ol' Red is twice as tall as his tail.
+
+- Right: all four stand, with tails of 3 and 2 feet. "His" is answered as the owner's name would be
+  (rule 10), and "Ol'" owns nothing.
+- Seen: both tails are "Ol's tail", and the last line is yodeled (rule 3).
+- The names are garbled too: "Ol's Blue", "your ol's horse", "your buckin's bronco" and "a jack o's
+  lantern". This is how a cowhand talks.
+
+**4. How long a ride took is recorded as a speed and a height.**
+
+    A train goes 60 mph.
+    The train ride lasted almost a day.
+
+- Right: "I only deal in exact figures", as "The train ride lasts almost a day" gets, with nothing
+  recorded (rules 2 and 9).
+- Seen: "You say the train covers the height of lasted almost in 1 day", and "So lasted almost must be
+  1,440 miles tall!"
+- So it goes for "The horse race took about an hour", "My morning walk was about an hour" and "The
+  train ride will take about a day". No stray word joins a name here: the line's verb does.
+
+**5. A comparison of speeds is taken for one with a height.**
+
+    My horse runs faster than a train every day.
+    My horse is slower than a train.
+
+- Right: the first line is about a train's speed, so the second is yodeled. Or the first is refused.
+  SPEC.md says never to confuse one measure with another (rule 2).
+- Seen: "your horse covers more than the height of a train in 1 day", and both are accepted. This is
+  the least of the five, since "a train every day" has the form of a pace.
+
+### Gaps for the owner to decide
+README.md or NOTES.md names or allows these. Each could still hurt a player.
+- **A known unit becomes a thing after a hyphen or "the".** A 10 mph horse may also run "a quarter-mile
+  in 10 seconds" or "the mile in a minute", and a 2 hour nap may last "less than a half-hour": "So a
+  half-hour must take more than 2 hours!" "A half-dozen cows" and "two-and-a-half cows" count nothing.
+- **A percentage is a multiple.** "My pony is 50 percent of my horse's height" is accepted as "50 times
+  as tall as percent of your horse". Should it be half, or be refused as "50%" is?
+- **Some plain plurals are new things.** Beside an 8 foot yeti, a horse may be both 3 feet tall and "as
+  tall as 3 yetis" ("3 yetises"). The same goes for tsunamis and "3 sacks full of oats".
+- **"Each" and "a pair of" divide the figure.** "Ten cows each weigh a ton" is "a cows each weighs 200
+  pounds". "A pair of boots is 2 feet tall" is yodeled against a 2 foot boot.
+- **More words around a pace join a name,** as in the first review's bug 1: "a mile within a minute",
+  "a mile in a fraction of a second", "a mile twice a day" and "climbs up 3 barns a minute".
+- **A pace can't be asked for in things.** Right after "My cat climbs 3 barns a minute", "How fast is my
+  cat in barns a minute?" gets "I can't work that out yet".
+- **"Why" can explain something else.** After "I can't work that out yet", or a "Could be." with no
+  figures, it gives the reasons for an earlier line, with no sign of that.
+- **The jackalope guesses at people's names,** though NOTES.md allows only common things: "I say Sitting
+  Bull weighs 1 ton", and "I say Crazy Horse goes 30 miles an hour". The player's own figure for Crazy
+  Horse is then yodeled.
