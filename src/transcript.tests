@@ -1001,3 +1001,53 @@ test "\"is as short as\" is a height, unless it's a time" {
       By my figures, your cat is 1.8288 meters tall.
       """)
 }
+
+test "a mile in under a minute is more than 60 miles an hour" {
+  check_transcript("""
+      > My horse runs 10 miles an hour.
+        ~ I raced against your horse from here to Cheyenne,
+        ~ And my shadow gave up and went home again.
+      #1 You say your horse goes 10 miles an hour.
+      That explains all the dust around here.
+      #2 I say your horse's dust cloud is 10 feet tall for every mile an hour of your horse's speed.
+      So your horse's dust cloud must be 100 feet tall!
+      > Does my horse run a mile in under an hour?
+      Yes.
+      By my figures, your horse goes 10 miles an hour.
+      > My horse runs a mile in under a minute.
+      Yodel-ay-ee-WHOA! Those figures don't agree.
+        Yodel-ay!   #1 You say your horse goes 10 miles an hour.
+      So your horse must go 10 miles an hour!
+        But-ee-hoo! #3 You say your horse goes more than 60 miles an hour.
+      Which part was stretched? Say 1 or 3.
+      > 3
+      Out goes #3. It happens to the best of us.
+      Told straight, your horse goes 10 miles an hour.
+      > My horse runs a mile in about a minute.
+      I only deal in exact figures. Put a number on it.
+      > Does my horse run a mile within six minutes?
+      Yes.
+      By my figures, your horse goes 10 miles an hour.
+      > Does my horse run a mile in less than six minutes?
+      No.
+      By my figures, your horse goes 10 miles an hour.
+      > My mule runs a mile in just a minute.
+        ~ I hollered at your mule to hold up and wait,
+        ~ But my howdy got there about three Sundays late.
+      #4 You say your mule goes 60 miles an hour.
+      So your mule must go 6 times as fast as your horse!
+      That explains all the dust around here.
+      #5 I say your mule's dust cloud is 10 feet tall for every mile an hour of your mule's speed.
+      So your mule's dust cloud must be 600 feet tall!
+      > My cat climbs 3 barns in at least two minutes.
+        ~ I waited for your cat where the wagon roads cross,
+        ~ And my whole northern side has grown over with moss.
+      #6 You say your cat covers at most the height of 3 barns in 2 minutes.
+      I've measured one of those myself.
+      #7 I say a barn is 30 feet tall.
+      So your cat must go at most 45 feet a minute!
+      That explains all the dust around here.
+      #8 I say your cat's dust cloud is 10 feet tall for every mile an hour of your cat's speed.
+      So your cat's dust cloud must be at most 5 5/44 feet tall!
+      """)
+}
