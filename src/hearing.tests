@@ -3,13 +3,13 @@ import ./game { Game }
 
 // Returns the answer to a line partway through a game, and then what shows the state that it left:
 // the reasons, who "he" is, the next boast's number, and the boasts that stand.
-fn outcome(line: Str) -> List<List<Text>> {
+pub fn outcome(line: Str) -> List<List<Text>> {
   var game = Game(1)
   _ = game.respond("My horse is 60 feet tall")
   [line, "why", "how tall is he", "Bo weighs as much as Cy", "tale"].map(said => game.respond(said))
 }
 
-fn is_understood(line: Str) -> Bool {
+pub fn is_understood(line: Str) -> Bool {
   reply = outcome(line)[0]
   reply.size > 1 or reply[0].starts_with("By my figures")
 }
@@ -93,7 +93,7 @@ test "a stray word stays if there's no name without it" {
 }
 
 // Expects just this answer, and a game that goes on as if the line had been blank.
-fn check_refused(line: Str, answer: Str) {
+pub fn check_refused(line: Str, answer: Str) {
   replies = outcome(line)
   expect replies[0] == [answer]
   expect replies[1..] == outcome("")[1..]
@@ -166,7 +166,8 @@ expect is_understood(
   each("I weigh as much as a 1,000 pound bull", "My mine is as tall as I", "This mule weighs a ton")
 )
 
-const missed = "My ears missed that. Try one boast, like \"my mule weighs as much as six cows\"."
+pub const missed =
+  "My ears missed that. Try one boast, like \"my mule weighs as much as six cows\"."
 
 test "a denial anywhere in a boast keeps it from being recorded" {
   boasts =
@@ -183,7 +184,7 @@ test "a denial anywhere in a boast keeps it from being recorded" {
 
 expect is_understood(each("My aunt weighs a ton", "A cannon weighs a ton", "I weigh 3 ants"))
 
-const exact = "I only deal in exact figures. Put a number on it."
+pub const exact = "I only deal in exact figures. Put a number on it."
 
 // Each has a star for its gap.
 const gaps = """

@@ -1,0 +1,118 @@
+// Checks that a pace is the same speed, or the same limit on it, however it's worded.
+import ./hearing { check_refused, exact, is_understood, missed, outcome }
+import ./request
+
+const distances: List<Text> = [
+  "a mile",
+  "6 feet 3 inches",
+  "100m",
+  "3 barns",
+  "half a barn",
+  "his tree",
+  "the man in the moon",
+  "twice the height of a barn",
+]
+
+const times: List<Text> = [
+  "a minute", "two minutes", "half an hour", "an hour and a half", "1 hour 20 minutes", "9.58sec",
+]
+
+// Expects each line, told or asked, to be heard as the plain boast is.
+fn check_heard_as(plain: Str, lines: [Text]) {
+  :boast(meant) = request.read(plain, none) else panic("it's a boast")
+  for line in lines {
+    expect request.read(line, none)
+      == if line.ends_with("?") { :check(meant) } else { :boast(meant) }
+  }
+}
+
+// Each has what's said before a pace's time, and the limit that this puts on the speed.
+const time_limits: List<(Text, Text)> = [
+  ("in under", "more than"),
+  ("in less than", "more than"),
+  ("in far less time than", "more than"),
+  ("in just under", "more than"),
+  ("in over", "less than"),
+  ("in more than", "less than"),
+  ("in at least", "at most"),
+  ("in no less than", "at most"),
+  ("in at most", "at least"),
+  ("in no more than", "at least"),
+  ("in no longer than", "at least"),
+  ("within", "at least"),
+  ("just within", "at least"),
+  ("within only", "at least"),
+  ("in just", ""),
+  ("in only just", ""),
+  ("in exactly", ""),
+]
+
+test "a limit on a pace's time limits the speed the other way" {
+  (said, limit) = each(time_limits)
+  for distance in distances {
+    for time in times {
+      pace = "{distance} {said} {time}"
+      check_heard_as("Bill's race horse runs {limit} {distance} in {time}", [
+        "Bill's race horse runs {pace}",
+        "Bill's race horse can run at {pace} flat",
+        "Bill's race horse's speed is {pace}",
+        "Does Bill's race horse run {pace}?",
+        "Is Bill's race horse's speed {pace}?",
+      ])
+    }
+  }
+}
+
+test "so it does in a rate, and after a bare \"is\"" {
+  (said, limit) = each(time_limits)
+  for place in ["Bo runs * for every foot of my height", "Bo is *"] {
+    check_heard_as(place.replace("*", "{limit} 2 miles in a minute"), [
+      place.replace("*", "2 miles {said} a minute"),
+    ])
+  }
+}
+
+fn check_pace_refused(pace: Str, answer: Str) {
+  check_refused("Bill's race horse runs {pace}", answer)
+  check_refused("Does Bill's race horse run {pace}?", answer)
+}
+
+test "a pace with two limits is refused" {
+  first = each("over", "under", "at least", "at most", "more than", "no less than")
+  for distance in ["a mile", "3 barns"] {
+    for second in ["in under", "in at least", "in more than", "within"] {
+      check_pace_refused("{first} {distance} {second} a minute", missed)
+      check_pace_refused("{distance} {second} {first} a minute", missed)
+    }
+  }
+}
+
+test "a rough time asks for an exact one" {
+  rough = each("about", "almost", "nearly")
+  for distance in ["a mile", "3 barns"] {
+    for time in [
+      "in * a minute", "in just * 2 hours", "within * a day", "in under * a day", "* every day",
+    ] {
+      expect is_understood("Bo runs {distance} {time.replace("*", "")}")
+      check_pace_refused("{distance} {time.replace("*", rough)}", exact)
+    }
+  }
+}
+
+test "so does a rough limit" {
+  limit = "{each("well", "a little")} {each("under", "over")}"
+  check_pace_refused("{each("a mile", "3 barns")} in {limit} a minute", exact)
+}
+
+test "a limited time has to be in units, and more than nothing" {
+  (said, _) = each(time_limits)
+  for time in ["a sneeze", "0 minutes"] {
+    expect outcome("Bo runs 3 barns {said} {time}") == outcome("Bo runs 3 barns in {time}")
+  }
+}
+
+test "what's covered may have such words in its name" {
+  name = each("the barn in Over Creek", "the hill within sight", "the peak folks talk about")
+  expect outcome("Bo climbs {name} in a minute")[0]
+    .has("#3 You say Bo covers the height of {name} in 1 minute.")
+}
