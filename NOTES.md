@@ -20,6 +20,7 @@
 13. I get "No." just when that boast would be yodeled, and "Yes." just when it can't be false. Asking records nothing.
 14. A metric figure is written the same way on whichever line it appears.
 15. Decimals change nothing about which boasts are accepted or yodeled.
+16. A pace is the same speed, or the same limit on it, however it's worded.
 
 ## Other rules
 - "A barn", "the barn", "that barn" and "barns" are one thing, whatever the capitals, and a plural means each one. "My barn" is another thing.
@@ -54,6 +55,7 @@
 - "Two quarter horses" are two horses, and "one ten-thousandth" is 1/10,000. A count in digits makes a part only before "of", "as" or an article, so "3 quarters" alone are coins.
 - "That one" and "why 3" take nothing back. "Why, 3" blames #3.
 - A thing that's covered in a time ("three barns a minute") counts by its height, and the time has to be in units. "Faster than three barns a minute" is a limit on such a pace.
+- A pace with a limit on its time and another anywhere else gets "My ears missed that". "Just within" is "within". "About", "almost" or "nearly" is also refused before "every day" or "a day", but a name may end in "about" before "in" or "within". "In well under a minute" is refused as "in about a minute" is.
 - The jackalope puts a figure on something of the player's tale at most once for each measure. It only does so for a common thing that nobody owns and whose name doesn't begin with a number and a unit or hold an "of", "in" or the like, and only if nothing of the player's has a figure or a limit in units in that measure. Its other boasts are about sizes that nobody has mentioned.
 - A height alone gives no time, so the jackalope first boasts a rate ("1 minute for every 2 feet of your horse's height"). That boast is numbered, and can be called stretched like any other.
 - A boast that already follows from others is accepted, and gets a number of its own. The "honest liar" line names a shortest chain that proves it, or one for each side if two limits meet. "A barn is as tall as a barn" isn't recorded, nor is anything else that's true of every barn ("less than twice as tall as a barn").

@@ -87,6 +87,9 @@ fn splits_at_gaps(words: [Word]) -> List<Split> {
         and after(rest[1..], "as|the|my|our|your|{phrase.possessives}") is not none)
     if is_gap { splits.push(Split { subject, verb: :be, rest }) }
 
+    // "My cat's speed 3 barns within" isn't the subject of "a minute".
+    if phrase.split_owner(subject) is some((_, :speed)) and starts_assertion(rest) { break }
+
     // "My horse 3 feet" isn't the subject of "taller than a barn".
     beyond = if is_numbered {
       none

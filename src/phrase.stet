@@ -15,6 +15,7 @@ pub type Confusion =
   | wrong_unit(wanted: Measure, found: Unit)
   | which_measure
   | by_how_much
+  | second_limit
   | vague_number
   | no_figure
   | unit_as_thing
@@ -128,7 +129,7 @@ pub fn read_measure_of(words: [Word]) -> (Measure, [Word])? {
 }
 
 // Splits "my horse's height" or "your speed" into the owner's name and the measure.
-fn split_owner(said: [Word]) -> (List<Word>, Measure)? {
+pub fn split_owner(said: [Word]) -> (List<Word>, Measure)? {
   measure = try Measure.from_name((try said.last()).lower)
   var owner = copy said[..said.size - 1]
   if is_just(owner, "my|our") { return (words.split("me"), measure) }
@@ -247,10 +248,14 @@ pub fn read_amount(words: [Word]) -> AmountReading? {
   AmountReading { amount: Amount.of(:speed, speed), rest: span.rest }
 }
 
+pub const span_openings = "a|an|per|every|each|in"
+
 // Reads the time that a distance is covered in: "an hour", "per second" or "in 3 minutes".
-pub fn read_span(words: [Word]) -> AmountReading? {
-  rest = try after(words, "a|an|per|every|each|in")
-  span = read_sum(rest) else (try read_unit(Fraction(1), rest)).with_part()
+pub fn read_span(words: [Word]) -> AmountReading? { read_time(try after(words, span_openings)) }
+
+// Reads "3 minutes", or a lone "minute".
+pub fn read_time(words: [Word]) -> AmountReading? {
+  span = read_sum(words) else (try read_unit(Fraction(1), words)).with_part()
   if span.amount.unit.measure() is :time { span } else { none }
 }
 

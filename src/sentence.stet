@@ -4,6 +4,7 @@ import ./bound { Relation }
 import ./fraction { Fraction }
 import ./measure { Amount, Measure }
 import ./number { NotPositive, Reading }
+import ./pace
 import ./phrase { Confusion, Standard, read_amount, read_standard, read_thing, read_things }
 import ./stray
 import ./thing { Thing, Topic }
@@ -53,7 +54,7 @@ fn Adjective.of_comparative(word: Word) -> Adjective? {
 }
 
 // Turns a limit on slowness into one on speed.
-fn Adjective.directs(self, relation: Relation) -> Relation {
+pub fn Adjective.directs(self, relation: Relation) -> Relation {
   if @is_inverse { relation.turned() } else { relation }
 }
 
@@ -79,6 +80,8 @@ pub fn read_boast(words: [Word], topic: Topic) -> Boast fails Confusion {
   var confusion = Confusion.unclear
   for (at, verb) in find_verbs(plain) {
     return read_around(plain, at, verb, topic) catch e {
+      // Around another verb, the first limit would only be lost in a name.
+      if e is Confusion(:second_limit) { fail Confusion.second_limit }
       if confusion is :unclear {
         confusion = match e {
           Confusion(:no_figure) if says_more(plain, at) => :unclear
@@ -272,7 +275,7 @@ fn without_at(verb: Verb, words: [Word]) -> [Word] {
 }
 
 // "More than" and "less than" are read as comparatives.
-fn read_limit(words: [Word]) -> (Relation, [Word])? {
+pub fn read_limit(words: [Word]) -> (Relation, [Word])? {
   if after(words, "over") is some(rest) { return (:more_than, rest) }
   if after(words, "under") is some(rest) { return (:less_than, rest) }
   if after(words, "at least") is some(rest) { return (:at_least, rest) }
@@ -284,10 +287,10 @@ fn read_limited(verb: Verb, relation: Relation, words: [Word], topic: Topic) -> 
 }
 
 // The relation goes with the adjective, so "no slower than" is at most as slow as.
-data Comparative { relation: Relation, adjective: Adjective, names_time: Bool, rest: [Word] }
+pub data Comparative { relation: Relation, adjective: Adjective, names_time: Bool, rest: [Word] }
 
 // Reads "much taller than", "no more than" or "less time than".
-fn read_comparative(words: [Word]) -> Comparative? {
+pub fn read_comparative(words: [Word]) -> Comparative? {
   relation: Relation = if after(words, "no") is none { :more_than } else { :at_most }
   var said = skip(words, "no")
   while after(said, "much|far") is some(shorter) { said = shorter }
@@ -305,7 +308,7 @@ fn read_than(verb: Verb, comparative: Comparative, topic: Topic) -> Assertion {
   }
 
   // "Three barns a minute" is no thing to be faster than.
-  if adjective.measure == :speed and verb is :be | :go and split_span(rest) is not none {
+  if adjective.measure == :speed and verb is :be | :go and pace.read(rest) is not none {
     return read_limited(:go, adjective.directs(relation), rest, topic)
   }
 
@@ -321,7 +324,7 @@ fn has_own_figure(verb: Verb, words: [Word], topic: Topic) -> Bool {
     or (read_amount(words) is some(reading) and (verb is :be or reading.is_whole()))
     or cut(words, "as") is not none
     or before(words, "tall|high|heavy|fast|long") is not none
-    or (verb is :go and (cut(words, "in") is not none or split_span(words) is not none))
+    or (verb is :go and (cut(words, "in") is not none or pace.read(words) is not none))
     or (verb is :be and read_quantities(words, topic) is not none)
 }
 
@@ -330,14 +333,15 @@ fn read_predicate(verb: Verb, relation: Relation, words: [Word], topic: Topic) -
   if verb is :go
       and cut(words, "the height of") is some((lead, _))
       and cut(lead, "as|than") is none {
-    return Assertion { relation, predicate: read_pace(words, topic) }
+    return read_pace(relation, words, topic)
   }
 
   if read_comparison(verb, relation, words, topic) is some(comparison) { return comparison }
-  if cut(words, "than") is not none { fail Confusion.by_how_much }
-  if verb is :go {
-    return Assertion { relation, predicate: read_pace(words, topic) }
-  }
+  is_pace =
+    verb is :go or (verb is :be and pace.read(words) is some(found) and found.speed() is not none)
+  untimed = if is_pace { pace.without_time(words) } else { words }
+  if cut(untimed, "than") is not none { fail Confusion.by_how_much }
+  if is_pace { return read_pace(relation, words, topic) }
 
   // What's left is "is 90 feet tall", "is three barns tall" or "weighs three cows".
   (counted, adjective) = split_adjective(words)
@@ -372,7 +376,7 @@ fn read_comparison(verb: Verb, relation: Relation, words: [Word], topic: Topic) 
     or before(rest, "tall|high|heavy|fast") is not none
   if not has_adjective and read_quantities(rest, topic) is some((measure, standard)) {
     // What's covered in a time is a height.
-    is_distance = verb is :go and standard is :things(_, _) and split_span(rest) is not none
+    is_distance = verb is :go and standard is :things(_, _) and pace.read(rest) is not none
     if is_distance or (verb.measure else measure) != measure { fail Confusion.which_measure }
     return Assertion { relation, predicate: predicate_for(measure, times, standard) }
   }
@@ -470,31 +474,44 @@ fn read_multiple(words: [Word]) -> Reading? {
   Reading { value: count.value, rest: skip(count.rest, "times|of") }
 }
 
-// Reads "60 miles an hour" or "three barns in a minute".
-fn read_pace(words: [Word], topic: Topic) -> Predicate {
+// Reads "60 miles an hour" or "three barns in under a minute".
+fn read_pace(relation: Relation, words: [Word], topic: Topic) -> Assertion {
   if read_amount(words) is some(speed) and speed.rest.is_empty() {
-    return predicate_for(:speed, Fraction(1), :amount(speed.amount))
+    return Assertion {
+      relation,
+      predicate: predicate_for(:speed, Fraction(1), :amount(speed.amount)),
+    }
   }
 
-  (distance, span) = split_span(words)
-    else fail if cut(words, "in") is none { Confusion.unclear } else { Confusion.needs_clock }
-  (multiple, counted) = cut(distance, "the height of") else (distance[..0], distance)
-  :things(count, other) =
-    read_side(counted, topic).standard_for(:height) else fail Confusion.unclear
-  if multiple.is_empty() { return :covers(count, other, span) }
-  times = read_multiple(multiple) else fail Confusion.unclear
-  if not times.rest.is_empty() { fail Confusion.unclear }
-  :covers(times.value.times(count), other, span)
+  found = pace.read(words)
+    else fail if cut(words, "in|within") is none {
+      Confusion.unclear
+    } else {
+      Confusion.needs_clock
+    }
+
+  if not found.limits.is_empty() and starts_with_limit(found.distance) {
+    fail Confusion.second_limit
+  }
+
+  limit = pace.only_limit([relation, found.relation()])
+  if found.speed() is some(speed) {
+    return Assertion { relation: limit, predicate: :measured(speed) }
+  }
+
+  (count, other) = read_distance(found.distance, topic)
+  Assertion { relation: limit, predicate: :covers(count, other, found.span) }
 }
 
-// Splits "three barns in a minute" into the distance and the time.
-fn split_span(words: [Word]) -> ([Word], Amount)? {
-  for at in 1..words.size {
-    span = phrase.read_span(words[at..]) else continue
-    if span.rest.is_empty() { return (words[..at], span.amount) }
-  }
-
-  none
+// Reads "three barns" or "twice the height of a barn".
+fn read_distance(words: [Word], topic: Topic) -> (Fraction, Thing) {
+  (multiple, counted) = cut(words, "the height of") else (words[..0], words)
+  :things(count, other) =
+    read_side(counted, topic).standard_for(:height) else fail Confusion.unclear
+  if multiple.is_empty() { return (count, other) }
+  times = read_multiple(multiple) else fail Confusion.unclear
+  if not times.rest.is_empty() { fail Confusion.unclear }
+  (times.value.times(count), other)
 }
 
 // Reads the two sides of "1 minute for every 2 feet of my horse's height".

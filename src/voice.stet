@@ -133,7 +133,8 @@ pub fn recited(standing: [Told]) -> List<Text> {
 
 pub fn confused(confusion: Confusion) -> Text {
   match confusion {
-    :unclear => "My ears missed that. Try one boast, like \"my mule weighs as much as six cows\"."
+    :unclear | :second_limit =>
+      "My ears missed that. Try one boast, like \"my mule weighs as much as six cows\"."
     :not_positive => "Everything out here measures more than nothing. Give me a figure above zero."
     :wrong_unit(wanted, found) => {
       "{capitalized(found.plural())} measure {found.measure().name}, partner, and you were talking {wanted.name}."
