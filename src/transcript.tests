@@ -1051,3 +1051,39 @@ test "a mile in under a minute is more than 60 miles an hour" {
       So your cat's dust cloud must be at most 5 5/44 feet tall!
       """)
 }
+
+test "a height in stories isn't a time" {
+  check_transcript("""
+      > My barn is three stories tall.
+        ~ I looked up at your barn from down on the flat,
+        ~ Leaned back a mite farther, and off came my hat.
+      #1 You say your barn is as tall as 3 stories.
+      Not bad, for someone with no antlers.
+      #2 I say my granddaddy is 6 times as tall as your barn.
+      So my granddaddy must be as tall as 18 stories!
+      > Is my barn shorter than two stories?
+      No.
+      By my figures, your barn is as tall as 3 stories.
+      > Is my barn as short as three stories?
+      Yes.
+      By my figures, your barn is as tall as 3 stories.
+      > My barn is shorter than two stories.
+      Yodel-ay-ee-WHOA! Those figures don't agree.
+        Yodel-ay!   #1 You say your barn is as tall as 3 stories.
+      So your barn must be as tall as 3 stories!
+        But-ee-hoo! #3 You say your barn is shorter than 2 stories.
+      Which part was stretched? Say 1 or 3.
+      > 3
+      Out goes #3. It happens to the best of us.
+      Told straight, your barn is as tall as 3 stories.
+      > My nap is as long as a story.
+      Which measure? I know "is as tall as", "weighs", "is as fast as" and "takes".
+      > My nap takes as long as a story.
+        ~ I sat through your nap, and just as I feared,
+        ~ I got up with grandkids asleep in my beard.
+      #4 You say your nap takes as long as a story.
+      You call that a tall one?
+      #5 I say my aunt Hester's yawn takes 5 times as long as your nap.
+      So my aunt Hester's yawn must take as long as 5 stories!
+      """)
+}
