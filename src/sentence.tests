@@ -109,6 +109,26 @@ test "\"is as short as\" has the measure that \"is shorter\" has" {
   }
 }
 
+test "whatever a height is told in, \"short\" is about that height and \"long\" is no time" {
+  rulers = "stories|storeys|floors|flights|steps|rungs|heads|spans|poles|logs|bricks|barns"
+  units = NamedUnit.all.filter(unit => unit.measure is :height).map(unit => unit.plural)
+  ruler = each(rulers.split('|').list() + units)
+  for comparison in [
+    "shorter than",
+    "no shorter than",
+    "as short as",
+    "at least twice as short as",
+  ] {
+    expect boast_in("Al is {comparison} two {ruler}").measure() == :height
+  }
+
+  for comparison in ["as long as two *", "longer than two *", "two * long"] {
+    expect heard("Al is {comparison.replace("*", ruler)}") fails :which_measure
+  }
+}
+
+expect boast_in("Al takes as long as {each("a story", "two stories")}").measure() == :time
+
 test "a unit is only taken for its own measure" {
   unit = each(NamedUnit.all)
   (measure, opening, ending) = each(
