@@ -35,7 +35,7 @@
 - "Up to" is let be in a subject. So it is inside a later name ("as long as the climb up to Two Rivers"), unless a number and a unit follow.
 - "Is not 3 feet tall" and "does not weigh much" get "My ears missed that", as other denials do, and not a request for a figure. So does "runs very fast", since "runs … fast" isn't a form that's read.
 - "My horse's height" and "the speed of light" are never things, in a boast or a question. They stand for the horse or for light where that measure is wanted. Where another is, the line gets "Which measure?", or is told that its unit is wrong if that alone disagrees ("my height is 3 tons").
-- Height is the only length. "Is as long as" or "is longer than" is read as a time if it's followed by a time unit or a well-known event, such as a winter. Otherwise, as with "as big as" and "bigger than", the jackalope asks which measure was meant.
+- Height is the only length. "Is as long as" or "is longer than" is read as a time if it's followed by a time unit or a well-known event, such as a winter. A story isn't one. Otherwise, as with "as big as" and "bigger than", the jackalope asks which measure was meant.
 - "Is as short as" is a height, unless it's a time by the same rule as "is shorter". "Twice as short" is half as tall.
 - "Three times taller" is three times as tall, and "three times slower" is a third as fast. "As light as three feathers" is the weight of three. "Three feet taller" is refused, as is a figure of zero or less.
 - A boast has one limit at most, so "at least taller than" is refused. "No more than" and "no less than" may go wherever "at most" and "at least" may. "Over" and "under" right after the verb are always limits, even in "digs under the barn in a minute".

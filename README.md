@@ -64,7 +64,7 @@ It reads by a few simple rules, and no rule can read all English.
 - A limit is a comparative with no multiple ("taller than", "no taller than"), or an exact boast with
   more than, over, less than, under, at least or at most after its verb. "At least as slow" is at most
   as fast. "Is shorter" and "is as short as" are heights, unless a time unit or a well-known event
-  follows. "Twice as short" is half as tall.
+  follows, and a story is no such event. "Twice as short" is half as tall.
 - A limit on a pace's time limits the speed the other way, so "a mile in under a minute" is more than
   60 miles an hour. "Within" is "in at most", and a second limit is refused. Before the time, just,
   only and exactly are passed over, and about, almost and nearly are refused.

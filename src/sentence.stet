@@ -539,8 +539,8 @@ fn split_adjective(words: [Word]) -> ([Word], Adjective?) {
 // These have no length but a time, so "is as long as" one of them is plain enough.
 const events = """
     winter summer autumn night morning afternoon evening lifetime drought storm thunderstorm sermon
-    speech story song rodeo dance war nap siesta breakfast lunch supper dinner wait sneeze blink
-    wink yawn heartbeat
+    speech song rodeo dance war nap siesta breakfast lunch supper dinner wait sneeze blink wink
+    yawn heartbeat
     """
 
 // The verb and the adjective have to agree. If neither names a measure, a unit or an event may.
