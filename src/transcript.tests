@@ -1087,3 +1087,46 @@ test "a height in stories isn't a time" {
       So my aunt Hester's yawn must take as long as 5 stories!
       """)
 }
+
+test "Ol' Blue and Ol' Red each have a tail" {
+  check_transcript("""
+      > Ol' Blue is 6 feet tall.
+        ~ I looked up at Ol' Blue from down on the flat,
+        ~ Leaned back a mite farther, and off came my hat.
+      #1 You say Ol' Blue is 6 feet tall.
+      I pity whoever has to paint that.
+      #2 I say Ol' Blue's paint job takes 1 hour for every 3 feet of Ol' Blue's height.
+      So Ol' Blue's paint job must take 2 hours!
+      > Ol' Blue is twice as tall as his tail.
+        ~ There's snow up on Ol' Blue the whole of July,
+        ~ And a line of tired eagles that couldn't get by.
+      #3 You say Ol' Blue is twice as tall as Ol' Blue's tail.
+      So Ol' Blue's tail must be 3 feet tall!
+      I pity whoever has to paint that.
+      #4 I say Ol' Blue's tail's paint job takes 1 hour for every 3 feet of Ol' Blue's tail's height.
+      So Ol' Blue's tail's paint job must take 1 hour!
+      > Ol' Red is 4 feet tall.
+        ~ I climbed up on Ol' Red one late afternoon,
+        ~ And got both my antlers hung up on the moon.
+      #5 You say Ol' Red is 4 feet tall.
+      So Ol' Red must be 1 1/3 times as tall as Ol' Blue's tail!
+      I pity whoever has to paint that.
+      #6 I say Ol' Red's paint job takes 1 hour for every 3 feet of Ol' Red's height.
+      So Ol' Red's paint job must take 1 1/3 hours!
+      > Ol' Red is twice as tall as his tail.
+        ~ I looked up at Ol' Red from down on the flat,
+        ~ Leaned back a mite farther, and off came my hat.
+      #7 You say Ol' Red is twice as tall as Ol' Red's tail.
+      So Ol' Blue's tail must be 1 1/2 times as tall as Ol' Red's tail!
+      So Ol' Red's tail must be 2 feet tall!
+      > How tall is Ol' Blue's tail?
+      By my figures, Ol' Blue's tail is 3 feet tall.
+      > My buckin' bronco weighs twice as much as my cows' trough.
+        ~ They tried to weigh your buckin' bronco on the stockyard's new scale,
+        ~ And the needle came down by the Oregon Trail.
+      #8 You say your buckin' bronco weighs twice as much as your cows' trough.
+      You call that a tall one?
+      #9 I say my granddaddy weighs 5 times as much as your buckin' bronco.
+      So my granddaddy must weigh 10 times as much as your cows' trough!
+      """)
+}
