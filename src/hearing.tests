@@ -103,7 +103,7 @@ const trimmings = "Just the boast, partner. Leave off the trimmings."
 const who = "Who's that? Give me a name first."
 
 // Each has a star where a name goes.
-const places = """
+pub const places = """
     * weighs 3 tons
     * really can run 30 mph
     Well, I reckon * now is as tall as a barn
