@@ -683,7 +683,14 @@ expect outcome("The height of a ton of hay is 9 feet") == outcome("A ton of hay 
 
 test "an article owns nothing" {
   article = each("a", "an", "the", "that", "my", "our", "your", "his", "its", "their")
-  check_refused("{article}{each("' a", "'s horse")} is as tall as a barn", missed)
+  check_refused("{article}'s horse is as tall as a barn", missed)
+
+  line = "{article}' a is as tall as a barn"
+  if article.ends_with("s") {
+    check_refused(line, missed)
+  } else {
+    expect outcome(line)[0].has("#3 You say {line}.")
+  }
 }
 
 test "wherever a name goes, it holds no pronoun after its first word" {

@@ -211,7 +211,8 @@ pub fn read_things(words: [Word], topic: Topic) -> (Fraction, Thing) {
   count = number.read(words) else return (Fraction(1), read_thing(words, topic))
   rest = skip(count.rest, "of|times")
   is_named = after(rest, determiners) is not none or is_just(rest, "it")
-  if is_named or rest.any(word => word.lower.has('\'')) {
+  if is_named
+      or rest.any(word => word.lower.has('\'') and not thing.drops_last_letter(word.lower)) {
     return (count.value, read_thing(rest, topic))
   }
 

@@ -52,8 +52,14 @@ fn split_at_owners(words: [Text]) -> List<List<Text>> {
 
 // Returns the "horse" in "horse's", or the "horses" in "horses'".
 pub fn owner_in(word: Str) -> Str? {
+  if drops_last_letter(word) { return none }
   owner = word.strip_suffix("'s") else word.strip_suffix("'S") else try word.strip_suffix("'")
   if owner.is_empty() { none } else { owner }
+}
+
+// True of "ol'" and "buckin'".
+pub fn drops_last_letter(word: Str) -> Bool {
+  word.strip_suffix("'") is some(stem) and stem.bytes.last() is not some('s' | 'S')
 }
 
 fn first_part(words: [Text], topic: Topic) -> Thing? {
