@@ -1130,3 +1130,51 @@ test "Ol' Blue and Ol' Red each have a tail" {
       So my granddaddy must weigh 10 times as much as your cows' trough!
       """)
 }
+
+test "a quarter horse's saddle is a whole saddle" {
+  check_transcript("""
+      > A quarter horse's saddle weighs 40 pounds.
+        ~ They tried to weigh a quarter horse's saddle on the stockyard's new scale,
+        ~ And the needle came down by the Oregon Trail.
+      #1 You say a quarter horse's saddle weighs 40 pounds.
+      Keep that out of the creek.
+      #2 I say a quarter horse's saddle's splash is 1 foot tall for every 20 pounds of a quarter horse's saddle's weight.
+      So a quarter horse's saddle's splash must be 2 feet tall!
+      > A horse's saddle weighs 40 pounds.
+        ~ They rested a horse's saddle on the plain for a spell,
+        ~ And that's how the county came into a well.
+      #3 You say a horse's saddle weighs 40 pounds.
+      So a horse's saddle must weigh as much as a quarter horse's saddle!
+      Keep that out of the creek.
+      #4 I say a horse's saddle's splash is 1 foot tall for every 20 pounds of a horse's saddle's weight.
+      So a horse's saddle's splash must be 2 feet tall!
+      > A third grader's desk is 2 feet tall.
+        ~ I looked up at a third grader's desk from down on the flat,
+        ~ Leaned back a mite farther, and off came my hat.
+      #5 You say a third grader's desk is 2 feet tall.
+      I pity whoever has to paint that.
+      #6 I say a third grader's desk's paint job takes 1 hour for every 3 feet of a third grader's desk's height.
+      So a third grader's desk's paint job must take 40 minutes!
+      > My mule is a quarter horse's height.
+        ~ There's snow up on your mule the whole of July,
+        ~ And a line of tired eagles that couldn't get by.
+      #7 You say your mule is as tall as a quarter horse.
+      Not bad, for someone with no antlers.
+      #8 I say my granddaddy is 5 times as tall as your mule.
+      So my granddaddy must be as tall as 5 quarter horses!
+      > My dog is a third Bill's height.
+        ~ I hunted for your dog till the summer was over,
+        ~ And never once thought to look under the clover.
+      #9 You say your dog is 1/3 as tall as Bill.
+      Not bad, for someone with no antlers.
+      #10 I say my aunt Hester is 1/4 as tall as your dog.
+      So my aunt Hester must be 1/12 as tall as Bill!
+      > My cat is a quarter of a horse's height.
+        ~ I hunted for your cat till the summer was over,
+        ~ And never once thought to look under the clover.
+      #11 You say your cat is 1/4 as tall as a horse.
+      Shucks, that's nothing.
+      #12 I say my uncle Zeke is half as tall as your cat.
+      So my uncle Zeke must be 1/8 as tall as a horse!
+      """)
+}
