@@ -21,6 +21,7 @@
 14. A metric figure is written the same way on whichever line it appears.
 15. Decimals change nothing about which boasts are accepted or yodeled.
 16. A pace is the same speed, or the same limit on it, however it's worded.
+17. A name means the same thing whether it stands alone or owns something, except that a part before a capitalized owner's measure is a part ("a third Bill's height").
 
 ## Other rules
 - "A barn", "the barn", "that barn" and "barns" are one thing, whatever the capitals, and a plural means each one. "My barn" is another thing.
@@ -53,6 +54,8 @@
 - In a question, the words after the last "in" are what the answer is wanted in, unless they begin with an article, "my" or "your". So the man in black is asked about with "what is the height of …".
 - "3 tons of bricks" is 3 tons, and can be given a height but not a weight. A second figure, a second boast or a denial after the "of" gets "My ears missed that".
 - "Two quarter horses" are two horses, and "one ten-thousandth" is 1/10,000. A count in digits makes a part only before "of", "as" or an article, so "3 quarters" alone are coins.
+- A part before "this", "these" or "those" is a part. In a subject or after "as" or "than", one that has a capital itself belongs to the name, so "A Quarter Horse's height is 5 feet" is about a whole horse.
+- "My darlin'" is the owner in "my darlin's hat", and so is the same thing as "my darlin".
 - "That one" and "why 3" take nothing back. "Why, 3" blames #3.
 - A thing that's covered in a time ("three barns a minute") counts by its height, and the time has to be in units. "Faster than three barns a minute" is a limit on such a pace.
 - A pace with a limit on its time and another anywhere else gets "My ears missed that". "Just within" is "within". "About", "almost" or "nearly" is also refused before "every day" or "a day", but a name may end in "about" before "in" or "within". "In well under a minute" is refused as "in about a minute" is.

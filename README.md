@@ -74,6 +74,9 @@ It reads by a few simple rules, and no rule can read all English.
   after an initial, a unit's short form ("a 6 ft. pine"), or Mr, Mrs, Ms, Dr, St, Mt or Jr.
 - A final apostrophe makes an owner only after an s, as in "my cows' trough". In "Ol' Blue" and "my
   buckin' bronco" it's part of the word.
+- An owner is read as it would be alone, so "a quarter horse's saddle" is one saddle, and "two quarter
+  horses' saddles" are two. But before a capitalized owner's measure, a part is a part: "is a third
+  Bill's height".
 - After a boast's verb, "his", "her", "its" or "their" before a word means that line's subject, up to
   its first owner: Bill, in "Bill's belt is half as tall as his hat". It means the last boast's
   subject where this line's subject is "I" or "you", begins with such a word, or would be compared

@@ -3,7 +3,7 @@ import unicode
 import ./boast { Quantity }
 import ./fraction { Fraction }
 import ./measure { Amount, Measure, NamedUnit, Unit }
-import ./number { NotPositive }
+import ./number { NotPositive, Reading }
 import ./stray
 import ./thing { Thing, Topic }
 import ./words { Word, after, before, cut, has_pause, is_just, skip }
@@ -207,16 +207,29 @@ fn has_amount(words: [Word]) -> Bool {
 
 // Reads "my horse", "three barns", "half a barn" or "two of my horses".
 pub fn read_things(words: [Word], topic: Topic) -> (Fraction, Thing) {
-  if after_size(words) is not none { return (Fraction(1), read_thing(words, topic)) }
-  count = number.read(words) else return (Fraction(1), read_thing(words, topic))
+  Reading { value, rest } = read_count(words) else return (Fraction(1), read_thing(words, topic))
+  is_named = after(rest, determiners) is not none
+    or is_just(rest, "it")
+    or rest.any(word => word.lower.has('\'') and not thing.drops_last_letter(word.lower))
+  if is_named { return (value, read_thing(rest, topic)) }
+
+  // "Two of mine" names nothing, but one mine is a hole in the ground.
+  if is_just(rest, pointers) and not is_just(words, "one mine|1 mine") { fail Confusion.who }
+  (value, read_kind(rest))
+}
+
+// Reads as much of a number as isn't part of the name after it.
+pub fn read_count(words: [Word]) -> Reading? {
+  if after_size(words) is not none { return none }
+  count = try number.read(words)
   rest = skip(count.rest, "of|times")
-  is_named = after(rest, determiners) is not none or is_just(rest, "it")
-  if is_named
-      or rest.any(word => word.lower.has('\'') and not thing.drops_last_letter(word.lower)) {
-    return (count.value, read_thing(rest, topic))
+  if after(count.rest, "of|times|this|these|those|{determiners}") is not none
+      or is_just(rest, "it") {
+    return Reading { value: count.value, rest }
   }
 
-  if is_like_quarter_horse(words) { return (Fraction(1), read_thing(words, topic)) }
+  // A quarter horse is a whole one.
+  if count.value.is_below_one() and after(words, "a|an") is not none { return none }
 
   // "Two quarter horses" are two whole ones, where the count ends a word sooner.
   last = words.size - rest.size - 1
@@ -224,20 +237,10 @@ pub fn read_things(words: [Word], topic: Topic) -> (Fraction, Thing) {
       and number.read(words[..last]) is some(whole)
       and whole.rest.is_empty()
       and whole.value.is_above_one() {
-    return (whole.value, read_kind(words[last..]))
+    return Reading { value: whole.value, rest: words[last..] }
   }
 
-  // "Two of mine" names nothing, but one mine is a hole in the ground.
-  if is_just(rest, pointers) and not is_just(words, "one mine|1 mine") { fail Confusion.who }
-  (count.value, read_kind(rest))
-}
-
-// A quarter horse is a whole one.
-pub fn is_like_quarter_horse(words: [Word]) -> Bool {
-  count = number.read(words) else return false
-  count.value.is_below_one()
-    and after(words, "a|an") is not none
-    and after(count.rest, "of|times|{determiners}") is none
+  count
 }
 
 // Reads the amount that the words begin with, such as "6 feet 2 inches" or "a mile a minute".

@@ -364,21 +364,16 @@ fn starts_with_figure(words: [Word]) -> Bool {
 
 // Reads "twice as tall as …", "3 times slower than …" or "half the weight of …".
 fn read_comparison(verb: Verb, relation: Relation, words: [Word], topic: Topic) -> Assertion? {
-  multiple = read_multiple(words)
-  (times, rest) = if multiple is some(found) {
-    (found.value, found.rest)
-  } else {
-    (Fraction(1), words)
-  }
-
+  Reading { value: times, rest } = (read_multiple(words) else once(words))
   has_adjective = after(rest, "as") is not none
     or cut(rest, "than") is not none
     or before(rest, "tall|high|heavy|fast") is not none
-  if not has_adjective and read_quantities(rest, topic) is some((measure, standard)) {
+  measured = split_multiple(words)
+  if not has_adjective and read_quantities(measured.rest, topic) is some((measure, standard)) {
     // What's covered in a time is a height.
     is_distance = verb is :go and standard is :things(_, _) and pace.read(rest) is not none
     if is_distance or (verb.measure else measure) != measure { fail Confusion.which_measure }
-    return Assertion { relation, predicate: predicate_for(measure, times, standard) }
+    return Assertion { relation, predicate: predicate_for(measure, measured.value, standard) }
   }
 
   [first, second, ..] = rest else return none
@@ -431,13 +426,12 @@ fn read_side(words: [Word], topic: Topic) -> Side {
 
 // Reads "my horse's height" or "twice the height of three barns".
 fn read_named_measure(words: [Word], topic: Topic) -> Side? {
-  multiple = if phrase.is_like_quarter_horse(words) { none } else { read_multiple(words) }
-  (times, rest) = if multiple is some(found) {
-    (found.value, found.rest)
-  } else {
-    (Fraction(1), words)
-  }
-
+  // In "A Quarter Horse's height is …", no capital sets an owner off from a part.
+  is_one_name = words is [_, second, ..]
+    and second.is_capitalized()
+    and after(words, "a|an") is not none
+    and phrase.read_count(words) is none
+  Reading { value: times, rest } = if is_one_name { once(words) } else { split_multiple(words) }
   (measure, standard) = try read_quantities(rest, topic)
   scaled: Standard = match standard {
     :things(count, thing) => :things(times.times(count), thing)
@@ -448,7 +442,23 @@ fn read_named_measure(words: [Word], topic: Topic) -> Side? {
   Side { standard: scaled, named: measure }
 }
 
-// Reads "the height of three barns" or "my horse's height".
+// Splits off the multiple before a named measure, and leaves an owner its own count.
+fn split_multiple(words: [Word]) -> Reading {
+  multiple = read_multiple(words) else return once(words)
+  said = words[..words.size - multiple.rest.size]
+  is_plain = before(said, "times|twice|double|thrice|triple") is not none
+    or phrase.read_measure_of(multiple.rest) is not none
+
+  // Only its capital tells "a third Bill's height" from "a third grader's height".
+  is_part = multiple.rest is [first, ..]
+    and first.is_capitalized()
+    and phrase.read_count(words)?.rest.size != multiple.rest.size
+  if is_plain or is_part { multiple } else { once(words) }
+}
+
+fn once(words: [Word]) -> Reading { Reading { value: Fraction(1), rest: words } }
+
+// Reads "the height of three barns" or "two horses' height".
 fn read_quantities(words: [Word], topic: Topic) -> (Measure, Standard)? {
   if phrase.read_measure_of(words) is some((measure, other)) {
     // In "the height of a ton of hay", the hay is a thing.
@@ -462,8 +472,11 @@ fn read_quantities(words: [Word], topic: Topic) -> (Measure, Standard)? {
     return (measure, read_standard(other, topic))
   }
 
-  quantity = try phrase.read_quantity(stray.without_stacking(words), topic)
-  (quantity.measure, :things(Fraction(1), quantity.thing))
+  owned = stray.without_stacking(words)
+  if Measure.from_name((try owned.last()).lower) is none { return none }
+  count = phrase.read_count(owned) else once(owned)
+  quantity = try phrase.read_quantity(count.rest, topic)
+  (quantity.measure, :things(count.value, quantity.thing))
 }
 
 fn read_multiple(words: [Word]) -> Reading? {

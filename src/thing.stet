@@ -166,7 +166,11 @@ pub fn is_singular(words: [Text]) -> Bool {
   split_at_owners(words).first() is some(first) and person_of(first) is :singular
 }
 
-fn key_of(words: [Text]) -> Text { unicode.lower(with_head(words, noun.singular)) }
+// "My darlin'" is the owner in "my darlin's hat", where one apostrophe does for two.
+fn key_of(words: [Text]) -> Text {
+  key = unicode.lower(with_head(words, noun.singular))
+  if drops_last_letter(key) and words.last() != "'" { key.trim_suffix("'") } else { key }
+}
 
 // Joins the words, with the head in another form.
 fn with_head(words: [Text], form: fn(Str) -> Text) -> Text {

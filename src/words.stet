@@ -6,6 +6,7 @@ import ./measure { NamedUnit }
 pub data Word { said: Text, lower: Text, follows_comma: Bool, follows_stop: Bool }
 
 pub fn Word.follows_pause(self) -> Bool { @follows_comma or @follows_stop }
+pub fn Word.is_capitalized(self) -> Bool { @said != @lower }
 
 const punctuation = ascii_set(",!?;:\"()#")
 
