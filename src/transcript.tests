@@ -1178,3 +1178,45 @@ test "a quarter horse's saddle is a whole saddle" {
       So my uncle Zeke must be 1/8 as tall as a horse!
       """)
 }
+
+test "\"as fast as three barns a minute\" is a pace" {
+  check_transcript("""
+      > My cat climbs 10 barns a minute.
+        ~ I raced against your cat from here to Cheyenne,
+        ~ And my shadow gave up and went home again.
+      #1 You say your cat covers the height of 10 barns in 1 minute.
+      I've measured one of those myself.
+      #2 I say a barn is 30 feet tall.
+      So your cat must go 5 feet a second!
+      That explains all the dust around here.
+      #3 I say your cat's dust cloud is 10 feet tall for every mile an hour of your cat's speed.
+      So your cat's dust cloud must be 34 1/11 feet tall!
+      > Is my cat as fast as ten barns a minute?
+      Yes.
+      By my figures, your cat covers the height of 10 barns in 1 minute.
+      > My cat is as fast as three barns a minute.
+      Yodel-ay-ee-WHOA! Those figures don't agree.
+        Yodel-ay!   #1 You say your cat covers the height of 10 barns in 1 minute.
+      So your cat must cover the height of 10 barns in 1 minute!
+        But-ee-hoo! #4 You say your cat covers the height of 3 barns in 1 minute.
+      Which part was stretched? Say 1 or 4.
+      > 4
+      Out goes #4. It happens to the best of us.
+      Told straight, your cat covers the height of 10 barns in 1 minute.
+      > Is my cat at least as fast as three barns a minute?
+      Yes.
+      By my figures, your cat covers the height of 10 barns in 1 minute.
+      > My dog runs twice as fast as three barns a minute.
+        ~ I hollered at your dog to hold up and wait,
+        ~ But my howdy got there about three Sundays late.
+      #5 You say your dog covers the height of 6 barns in 1 minute.
+      So your cat must go 1 2/3 times as fast as your dog!
+      So your dog must go 3 feet a second!
+      > My hen is twice as slow as four barns a minute.
+        ~ One pass of your hen through the cattleman's lots,
+        ~ And the cows were all standing a yard from their spots.
+      #6 You say your hen covers the height of 2 barns in 1 minute.
+      So your dog must go 3 times as fast as your hen!
+      So your hen must go 1 foot a second!
+      """)
+}
