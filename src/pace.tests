@@ -116,3 +116,72 @@ test "what's covered may have such words in its name" {
   expect outcome("Bo climbs {name} in a minute")[0]
     .has("#3 You say Bo covers the height of {name} in 1 minute.")
 }
+
+// Each has a comparison of speeds, and the limit and the count that it makes of twelve.
+const comparisons: List<(Text, Text, Int)> = [
+  ("is as fast as", "", 12),
+  ("is every bit as quick as", "", 12),
+  ("runs as slow as", "", 12),
+  ("climbs as much as", "", 12),
+  ("runs twice as fast as", "", 24),
+  ("is a third as swift as", "", 4),
+  ("is twice as slow as", "", 6),
+  ("is 3 times faster than", "", 36),
+  ("runs 3 times slower than", "", 4),
+  ("is half the speed of", "", 6),
+  ("runs at the speed of", "", 12),
+  ("runs at twice the speed of", "", 24),
+  ("is faster than", "more than", 12),
+  ("runs no slower than", "at least", 12),
+  ("is at least as fast as", "at least", 12),
+  ("is more than twice as fast as", "more than", 24),
+  ("is at least twice as slow as", "at most", 6),
+  ("runs under 3 times slower than", "more than", 4),
+  ("is at most the speed of", "at most", 12),
+]
+
+fn told_and_asked(comparison: Str, pace: Str) -> List<Text> {
+  (verb, some(rest)) = comparison.cut(' ') else panic("each has a verb")
+  subject = "Bill's race horse"
+  question = if verb == "is" { "Is {subject}" } else { "Does {subject} {verb.trim_suffix("s")}" }
+  ["{subject} {comparison} {pace}", "{question} {rest} {pace}?"]
+}
+
+test "a pace is a pace in every comparison of speeds" {
+  (comparison, limit, count) = each(comparisons)
+  for pace in [
+    "* barns a minute",
+    "* barns in 2 hours",
+    "* of his trees every day",
+    "* quarter horses per second",
+    "the height of * barns in a minute",
+    "* times the height of a barn a minute",
+    "* miles an hour",
+  ] {
+    check_heard_as(
+      "Bill's race horse runs {limit} {pace.replace("*", "{count}")}",
+      told_and_asked(comparison, pace.replace("*", "12")),
+    )
+  }
+}
+
+test "a limit on its time is kept there, unless the comparison has one too" {
+  (comparison, limit, count) = each(comparisons)
+  for (said, kept) in [
+    ("in less than", "more than"),
+    ("within", "at least"),
+    ("in over", "less than"),
+  ] {
+    for counted in ["barns", "miles"] {
+      lines = told_and_asked(comparison, "12 {counted} {said} an hour")
+      if limit.is_empty() {
+        check_heard_as("Bill's race horse runs {kept} {count} {counted} an hour", lines)
+      } else {
+        for line in lines { check_refused(line, missed) }
+      }
+    }
+  }
+}
+
+expect outcome("Bo is as fast as a rocket in zero gravity")[0]
+  .has("#3 You say Bo goes as fast as a rocket in zero gravity.")
