@@ -57,7 +57,7 @@
 - A part before "this", "these" or "those" is a part. In a subject or after "as" or "than", one that has a capital itself belongs to the name, so "A Quarter Horse's height is 5 feet" is about a whole horse.
 - "My darlin'" is the owner in "my darlin's hat", and so is the same thing as "my darlin".
 - "That one" and "why 3" take nothing back. "Why, 3" blames #3.
-- A thing that's covered in a time ("three barns a minute") counts by its height, and the time has to be in units. "Faster than three barns a minute" is a limit on such a pace.
+- A thing that's covered in a time ("three barns a minute") counts by its height, and the time has to be in units. A limit on that time is kept through a multiple, so "twice as slow as a mile in under a minute" is more than 30 miles an hour. "The speed of" a pace is that pace, but with no "at" and no figure, "climbs the speed of the moon in a minute" gets "Which measure?".
 - A pace with a limit on its time and another anywhere else gets "My ears missed that". "Just within" is "within". "About", "almost" or "nearly" is also refused before "every day" or "a day", but a name may end in "about" before "in" or "within". "In well under a minute" is refused as "in about a minute" is.
 - The jackalope puts a figure on something of the player's tale at most once for each measure. It only does so for a common thing that nobody owns and whose name doesn't begin with a number and a unit or hold an "of", "in" or the like, and only if nothing of the player's has a figure or a limit in units in that measure. Its other boasts are about sizes that nobody has mentioned.
 - A height alone gives no time, so the jackalope first boasts a rate ("1 minute for every 2 feet of your horse's height"). That boast is numbered, and can be called stretched like any other.

@@ -68,6 +68,8 @@ It reads by a few simple rules, and no rule can read all English.
 - A limit on a pace's time limits the speed the other way, so "a mile in under a minute" is more than
   60 miles an hour. "Within" is "in at most", and a second limit is refused. Before the time, just,
   only and exactly are passed over, and about, almost and nearly are refused.
+- A pace may stand in any comparison of speeds, so "twice as slow as four barns a minute" is two barns
+  a minute.
 - A name can't run across a comma, or hold "I" or "I've" among other words. Alone, "mine", "yours",
   "this", "that" and "himself" name nothing.
 - Nor can a name run across a full stop, "!", "?" or ";" that ends a word. A full stop doesn't count

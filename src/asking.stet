@@ -2,11 +2,12 @@
 import ./boast { Boast }
 import ./measure { Measure }
 import ./number { NotPositive }
+import ./pace
 import ./phrase { Confusion }
 import ./sentence { Verb, may_follow_verb, starts_with_limit }
 import ./stray
 import ./thing { Topic }
-import ./words { Word, after, before, has_pause, is_just, skip }
+import ./words { Word, after, before, cut, has_pause, is_just, skip }
 
 // These begin what's said of a subject, as vague numbers do, so they can't end its name.
 const hedges = "at most|under|up to|much|far|twice|thrice|double|triple|exactly|every bit"
@@ -74,7 +75,8 @@ fn splits_at_gaps(words: [Word]) -> List<Split> {
   // "Bill's height" may follow a subject, and it can begin with any word.
   names_measure = words.last() is some(last) and Measure.from_name(last.lower) is not none
   var splits = List<Split>(), at = 1
-  while at < words.size and not is_just(words[at - 1..at], "as|than|times") {
+  end = start_of_pace_time(words) else words.size
+  while at < end and not is_just(words[at - 1..at], "as|than|times") {
     (subject, rest) = (words[..at], words[at..])
     if not (names_measure or starts_assertion(rest)) or is_unfinished(subject) {
       at += 1
@@ -107,6 +109,13 @@ fn splits_at_gaps(words: [Word]) -> List<Split> {
   }
 
   splits.reversed()
+}
+
+// Finds the time in "my cat half the speed of 3 barns a minute", which isn't said of a subject.
+fn start_of_pace_time(words: [Word]) -> Int? {
+  (subject, speed) = try cut(words, "the speed of")
+  found = try (pace.read(speed) catch NotPositive(_) { none })
+  if subject.is_empty() { none } else { words.size - speed.size + found.distance.size }
 }
 
 fn starts_assertion(words: [Word]) -> Bool {

@@ -51,6 +51,18 @@ pub fn Predicate.measure(self) -> Measure {
   }
 }
 
+// Multiplies the figure, and keeps its units.
+pub fn Predicate.times(self, factor: Fraction) -> Predicate {
+  claim result.measure() == @measure()
+
+  match self {
+    :compared(measure, times, other) => :compared(measure, factor.times(times), other)
+    :measured(amount) => :measured(amount.times(factor))
+    :rated(amount, per, other) => :rated(amount.times(factor), per, other)
+    :covers(times, other, span) => :covers(factor.times(times), other, span)
+  }
+}
+
 pub fn Boast.equation(self) -> Equation {
   claim comes_to(self, result.left, result.ratio, result.right)
 

@@ -119,6 +119,10 @@ pub fn Amount.size(self) -> Fraction {
   @count.times(@unit.size())
 }
 
+pub fn Amount.times(self, factor: Fraction) -> Amount {
+  Amount { ..self, count: factor.times(@count) }
+}
+
 pub fn Amount.in_unit(self, unit: Unit) -> Amount {
   require unit.measure() == @unit.measure()
   claim result.unit == unit and in_base_units(result).equals(in_base_units(self))

@@ -58,6 +58,11 @@ pub fn Adjective.directs(self, relation: Relation) -> Relation {
   if @is_inverse { relation.turned() } else { relation }
 }
 
+// Turns twice as slow into half as fast.
+fn Adjective.factor(self, times: Fraction) -> Fraction {
+  if @is_inverse { times.inverse() } else { times }
+}
+
 const modals = "can|could|must|will"
 const emphasis = "exactly|every bit"
 
@@ -271,7 +276,12 @@ fn read_assertion(verb: Verb, said: [Word], topic: Topic) -> Assertion {
 }
 
 fn without_at(verb: Verb, words: [Word]) -> [Word] {
-  if verb is :go and read_limit(words) is none { skip(words, "at a speed of|at") } else { words }
+  if verb is not :go or read_limit(words) is not none { return words }
+  if after(words, "at the speed of") is some(speed) and pace.read(speed) is not none {
+    return speed
+  }
+
+  skip(words, "at a speed of|at")
 }
 
 // "More than" and "less than" are read as comparatives.
@@ -307,9 +317,8 @@ fn read_than(verb: Verb, comparative: Comparative, topic: Topic) -> Assertion {
     return read_limited(verb, adjective.directs(relation), rest, topic)
   }
 
-  // "Three barns a minute" is no thing to be faster than.
-  if adjective.measure == :speed and verb is :be | :go and pace.read(rest) is not none {
-    return read_limited(:go, adjective.directs(relation), rest, topic)
+  if is_against_pace(verb, adjective, rest) {
+    return compare_with_pace(adjective.directs(relation), Fraction(1), rest, topic)
   }
 
   side = read_side(rest, topic)
@@ -332,7 +341,7 @@ fn has_own_figure(verb: Verb, words: [Word], topic: Topic) -> Bool {
 fn read_predicate(verb: Verb, relation: Relation, words: [Word], topic: Topic) -> Assertion {
   if verb is :go
       and cut(words, "the height of") is some((lead, _))
-      and cut(lead, "as|than") is none {
+      and cut(lead, "as|than|the speed of") is none {
     return read_pace(relation, words, topic)
   }
 
@@ -365,6 +374,13 @@ fn starts_with_figure(words: [Word]) -> Bool {
 // Reads "twice as tall as …", "3 times slower than …" or "half the weight of …".
 fn read_comparison(verb: Verb, relation: Relation, words: [Word], topic: Topic) -> Assertion? {
   Reading { value: times, rest } = (read_multiple(words) else once(words))
+  if after(rest, "the speed of") is some(speed) and is_against_pace(verb, :fast, speed) {
+    // With no figure, "climbs the speed of the moon in a minute" takes a speed for a height.
+    has_figure =
+      rest.size < words.size or read_multiple(speed) is not none or read_amount(speed) is not none
+    if verb is :be or has_figure { return compare_with_pace(relation, times, speed, topic) }
+  }
+
   has_adjective = after(rest, "as") is not none
     or cut(rest, "than") is not none
     or before(rest, "tall|high|heavy|fast") is not none
@@ -387,7 +403,12 @@ fn read_comparison(verb: Verb, relation: Relation, words: [Word], topic: Topic) 
     Adjective.of_comparative(first) else fail Confusion.which_measure
   }
 
-  side = read_side(rest[if is_likeness { 3 } else { 2 }..], topic)
+  other = rest[if is_likeness { 3 } else { 2 }..]
+  if is_against_pace(verb, adjective, other) {
+    return compare_with_pace(adjective.directs(relation), adjective.factor(times), other, topic)
+  }
+
+  side = read_side(other, topic)
   measure = if relation is not :exactly or verb is :be or (verb is :be_tall and is_likeness) {
     measure_or_height(verb, adjective, side.standard)
   } else {
@@ -405,10 +426,27 @@ fn compare(
   measure: Measure,
   side: Side,
 ) -> Assertion {
-  factor = if adjective.is_inverse { times.inverse() } else { times }
   Assertion {
     relation: adjective.directs(relation),
-    predicate: predicate_for(measure, factor, side.standard_for(measure)),
+    predicate: predicate_for(measure, adjective.factor(times), side.standard_for(measure)),
+  }
+}
+
+// "Three barns a minute" is no thing to be as fast as.
+fn is_against_pace(verb: Verb, adjective: Adjective, other: [Word]) -> Bool {
+  named_measure(verb, adjective) == :speed and pace.read(other) is not none
+}
+
+fn compare_with_pace(
+  relation: Relation,
+  factor: Fraction,
+  words: [Word],
+  topic: Topic,
+) -> Assertion {
+  said = read_limited(:go, :exactly, words, topic)
+  Assertion {
+    relation: pace.only_limit([relation, said.relation]),
+    predicate: said.predicate.times(factor),
   }
 }
 
@@ -435,7 +473,7 @@ fn read_named_measure(words: [Word], topic: Topic) -> Side? {
   (measure, standard) = try read_quantities(rest, topic)
   scaled: Standard = match standard {
     :things(count, thing) => :things(times.times(count), thing)
-    :amount(amount) => :amount(Amount { ..amount, count: times.times(amount.count) })
+    :amount(amount) => :amount(amount.times(times))
   }
 
   if scaled is :amount(amount) { check_unit(measure, amount) }
@@ -599,7 +637,7 @@ fn predicate_for(measure: Measure, times: Fraction, standard: Standard) -> Predi
     :things(count, other) => :compared(measure, times.times(count), other)
     :amount(amount) => {
       check_unit(measure, amount)
-      :measured(Amount { count: times.times(amount.count), unit: amount.unit })
+      :measured(amount.times(times))
     }
   }
 }
