@@ -1220,3 +1220,21 @@ test "\"as fast as three barns a minute\" is a pace" {
       So your hen must go 1 foot a second!
       """)
 }
+
+test "\"taller than a barn by 3 feet\" is refused" {
+  check_transcript("""
+      > My mule is taller than a barn by 3 feet.
+      By how many times? Say it like "three times taller than a barn".
+      > My mule weighs more than my ox by a ton.
+      By how many times? Say it like "three times taller than a barn".
+      > Is my mule taller than a barn by 3 feet?
+      By how many times? Say it like "three times taller than a barn".
+      > My mule is taller than the barn by the creek.
+        ~ I looked up at your mule from down on the flat,
+        ~ Leaned back a mite farther, and off came my hat.
+      #1 You say your mule is taller than the barn by the creek.
+      Not bad, for someone with no antlers.
+      #2 I say my granddaddy is 6 times as tall as your mule.
+      So my granddaddy must be more than 6 times as tall as the barn by the creek!
+      """)
+}
