@@ -39,6 +39,7 @@
 - Height is the only length. "Is as long as" or "is longer than" is read as a time if it's followed by a time unit or a well-known event, such as a winter. A story isn't one. Otherwise, as with "as big as" and "bigger than", the jackalope asks which measure was meant.
 - "Is as short as" is a height, unless it's a time by the same rule as "is shorter". "Twice as short" is half as tall.
 - "Three times taller" is three times as tall, and "three times slower" is a third as fast. "As light as three feathers" is the weight of three. "Three feet taller" is refused, as is a figure of zero or less.
+- A final "by" and an amount is refused after any comparison, with or without "than". That includes "by just a foot", "by over a ton", "by a few inches" and "by 2 tons of bricks".
 - A boast has one limit at most, so "at least taller than" is refused. "No more than" and "no less than" may go wherever "at most" and "at least" may. "Over" and "under" right after the verb are always limits, even in "digs under the barn in a minute".
 - The verb at the end of a comparison stays if there's no name without it ("as much as my does").
 - After a leading is, are or am, the subject ends wherever that leaves the fewest words in the other thing's name. It can't end in a word like "about", or in a figure before a comparative, so "is my horse 3 feet taller than a barn" is refused as the boast is. A question doesn't change who "he" is.

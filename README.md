@@ -89,7 +89,8 @@ It reads by a few simple rules, and no rule can read all English.
 - A denial, with "not", "cannot" or a word ending in "n't", isn't a boast. Nor is "can my horse
   run 30 mph".
 - The gap in "is … tall" and its like has to begin with a number, "a" or "an". Between the verb and
-  a number, "up to" is refused, and so is "3 feet taller".
+  a number, "up to" is refused, and so is "3 feet taller". So is a comparison that ends in "by" and
+  an amount in units, but "the barn by the creek" is a name.
 - "A dozen and a half" is 18, and "a thousand pound bull" is one bull. A size in a name is only part
   of the name: to give a 100 foot pine a height, say how tall it is.
 - "My horse's height" and "the speed of light" mean that measure of the horse, or of light, and are

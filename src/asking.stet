@@ -42,6 +42,8 @@ fn best_reading(splits: [Split], topic: Topic) -> Boast? fails Confusion {
   var readings = List<Reading>(), confusion = Confusion.unclear
   for Split { subject, verb, rest } in splits {
     boast = sentence.read_parts(subject, verb, rest, topic) catch e {
+      // Otherwise "my mule twice the height of a barn by" would be the subject of "3 feet".
+      if e is Confusion(:margin) { fail Confusion.margin }
       if confusion is :unclear {
         confusion = match e {
           Confusion(reason) => reason

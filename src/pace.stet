@@ -1,7 +1,7 @@
 // Finds the time at the end of a pace, and the limit that it puts on the speed.
 import ./bound { Relation }
 import ./hedge
-import ./measure { Amount, NamedUnit }
+import ./measure { Amount }
 import ./number { NotPositive }
 import ./phrase { Confusion }
 import ./words { Word, after, before, cut, is_just, skip }
@@ -13,7 +13,7 @@ pub fn read(words: [Word]) -> Pace? {
   for at in 1..words.size {
     found = split_at(words, at) catch NotPositive(e) {
       // "In zero gravity" is no time.
-      if ends_in_unit(words) { fail e }
+      if phrase.ends_in_unit(words) { fail e }
       continue
     }
 
@@ -45,11 +45,6 @@ fn ends_roughly(distance: [Word], is_before_in: Bool) -> Bool {
 pub fn without_time(words: [Word]) -> [Word] {
   at = words.find_last_where(word => is_just([word], "in|within")) else return words
   if cut(hedge.read(words[at + 1..]).rest, "than") is none { words[..at] } else { words }
-}
-
-fn ends_in_unit(words: [Word]) -> Bool {
-  words.last() is some(last)
-    and NamedUnit.spelled(last.lower.trim_chars(ascii_set("-.,0123456789"))) is not none
 }
 
 // Says how the speed stands to the distance over the time. Less time is more speed.

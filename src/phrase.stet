@@ -15,6 +15,7 @@ pub type Confusion =
   | wrong_unit(wanted: Measure, found: Unit)
   | which_measure
   | by_how_much
+  | margin
   | second_limit
   | vague_number
   | no_figure
@@ -194,6 +195,11 @@ pub fn read_standard(words: [Word], topic: Topic) -> Standard {
 
   (count, thing) = read_things(plain, topic)
   :things(count, thing)
+}
+
+pub fn ends_in_unit(words: [Word]) -> Bool {
+  words.last() is some(last)
+    and NamedUnit.spelled(last.lower.trim_chars(ascii_set("-.,0123456789"))) is not none
 }
 
 // True if "2 tons" or "per day" is anywhere among the words.

@@ -2,6 +2,7 @@
 import ./boast { Boast, Predicate }
 import ./bound { Relation }
 import ./fraction { Fraction }
+import ./hedge
 import ./measure { Amount, Measure }
 import ./number { NotPositive, Reading }
 import ./pace
@@ -85,8 +86,8 @@ pub fn read_boast(words: [Word], topic: Topic) -> Boast fails Confusion {
   var confusion = Confusion.unclear
   for (at, verb) in find_verbs(plain) {
     return read_around(plain, at, verb, topic) catch e {
-      // Around another verb, the first limit would only be lost in a name.
-      if e is Confusion(:second_limit) { fail Confusion.second_limit }
+      // Around another verb, the limit or the comparison would only be lost in a name.
+      if e is Confusion(reason) and reason is :second_limit | :margin { fail reason }
       if confusion is :unclear {
         confusion = match e {
           Confusion(:no_figure) if says_more(plain, at) => :unclear
@@ -208,6 +209,7 @@ fn gives_upper_limit(words: [Word]) -> Bool {
 
 // After the verb, "his" is the subject's if it can be, and otherwise the last boast's subject's.
 fn read_clause(subject: [Word], verb: Verb, rest: [Word], topic: Topic) -> Boast {
+  if before_margin(rest) is some(lead) and is_comparison(verb, lead) { fail Confusion.margin }
   if cut(rest, phrase.possessives) is not none {
     // A subject that can't be read is refused by boast_about. Until then anyone may stand in for
     // it, so that the player isn't asked who "his" is instead.
@@ -217,6 +219,25 @@ fn read_clause(subject: [Word], verb: Verb, rest: [Word], topic: Topic) -> Boast
   }
 
   boast_about(subject, read_assertion(verb, rest, topic), topic)
+}
+
+// Returns what comes before a final "by 3 feet", "by over a ton" or "by a few inches".
+fn before_margin(words: [Word]) -> [Word]? {
+  at = try words.find_last_where(word => word.lower == "by")
+  margin = hedge.read(words[at + 1..]).rest
+  is_vague = after(margin, phrase.vague_numbers) is some([_]) and phrase.ends_in_unit(margin)
+  is_amount = (read_amount(margin) is some(reading) and reading.is_whole()) catch NotPositive(_) {
+    phrase.ends_in_unit(margin)
+  }
+
+  if is_vague or is_amount { words[..at] } else { none }
+}
+
+// It doesn't matter here who "he" is.
+fn is_comparison(verb: Verb, words: [Word]) -> Bool {
+  if cut(words, "as|than") is not none { return true }
+  assertion = read_assertion(verb, words, Topic(thing.player)) catch _ { return false }
+  assertion.predicate is :compared(_, _, _)
 }
 
 // Returns who "his" is after this subject.

@@ -141,7 +141,7 @@ pub fn confused(confusion: Confusion) -> Text {
     }
     :which_measure =>
       "Which measure? I know \"is as tall as\", \"weighs\", \"is as fast as\" and \"takes\"."
-    :by_how_much => "By how many times? Say it like \"three times taller than a barn\"."
+    :by_how_much | :margin => "By how many times? Say it like \"three times taller than a barn\"."
     :vague_number | :no_figure => "I only deal in exact figures. Put a number on it."
     :unit_as_thing => "Even out here a yardstick won't stretch. Boast about something else."
     :needs_clock => "Give me that by the clock, like \"runs three barns in a minute\"."
