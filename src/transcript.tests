@@ -1238,3 +1238,41 @@ test "\"taller than a barn by 3 feet\" is refused" {
       So my granddaddy must be more than 6 times as tall as the barn by the creek!
       """)
 }
+
+test "a siesta of nearly ten minutes is told in minutes" {
+  check_transcript("""
+      > My calf weighs 45 kilograms.
+        ~ They tried to weigh your calf on the stockyard's new scale,
+        ~ And the needle came down by the Oregon Trail.
+      #1 You say your calf weighs 45 kilograms.
+      Hauling that much around is tiring work.
+      #2 I say your calf's siesta takes 1 minute for every 10 pounds of your calf's weight.
+      So your calf's siesta must take 9 41,766,867/45,359,237 minutes!
+      > My hen weighs 2 kilograms.
+        ~ They rested your hen on the plain for a spell,
+        ~ And that's how the county came into a well.
+      #3 You say your hen weighs 2 kilograms.
+      So your calf must weigh 22 1/2 times as much as your hen!
+      Hauling that much around is tiring work.
+      #4 I say your hen's siesta takes 1 minute for every 10 pounds of your hen's weight.
+      So your hen's siesta must take 26 20,659,838/45,359,237 seconds!
+      > My mule runs 40 km/h.
+        ~ I raced against your mule from here to Cheyenne,
+        ~ And my shadow gave up and went home again.
+      #5 You say your mule goes 40 kilometers an hour.
+      That explains all the dust around here.
+      #6 I say your mule's dust cloud is 10 feet tall for every mile an hour of your mule's speed.
+      So your mule's dust cloud must be 75 25/33 meters tall!
+      > My flea is half an inch tall.
+        ~ I looked up at your flea from down on the flat,
+        ~ Leaned back a mite farther, and off came my hat.
+      #7 You say your flea is 1/2 of an inch tall.
+      Think how far breakfast has to travel.
+      #8 I say your flea's breakfast takes 1 minute for every 2 feet of your flea's height.
+      So your flea's breakfast must take 1 1/4 seconds!
+      > How tall is my flea?
+      By my figures, your flea is 1/2 of an inch tall.
+      > How tall is my flea in feet?
+      By my figures, your flea is 1/24 of a foot tall.
+      """)
+}
