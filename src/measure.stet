@@ -144,6 +144,11 @@ pub fn Amount.of(measure: Measure, size: Fraction) -> Amount {
   claim result.unit.measure() == measure
   claim value_of(size).equals(in_base_units(result))
 
+  // No height, weight or time is told as a sliver of a large unit.
+  claim if measure is not :speed and result.count.top() < result.count.bottom() {
+    result.unit is :named(:inch | :centimeter | :ounce | :gram | :second)
+  }
+
   spoken = NamedUnit.all.filter(unit => unit.measure == measure and unit.is_spoken)
   var best = spoken[0]
   for unit in spoken[1..] {

@@ -66,6 +66,21 @@ test "choosing a unit keeps the size and the measure" (measure: Measure, top: Pa
   expect amount.unit.measure() == measure and amount.size() == Fraction(top, bottom)
 }
 
+test "a size that comes from any unit is below one only in a smallest unit" (
+  unit: NamedUnit,
+  top: Part,
+  bottom: Part,
+) {
+  for count in [Fraction(top, bottom), Fraction(1, bottom)] {
+    amount = Amount.of(unit.measure, count.times(unit.size()))
+    if amount.count.is_below_one() and unit.measure is not :speed {
+      expect "inch centimeter ounce gram second".words().has(amount.unit.singular())
+    }
+  }
+}
+
+expect told(:speed, 22, 15 * 97) == "1/97 of a mile an hour"
+
 test "a metric figure with no decimal that ends keeps its fraction" {
   (top, bottom, unit, text) = each(
     (1, 3, Unit.named(:meter), "1/3 of a meter"),
