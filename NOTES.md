@@ -22,6 +22,7 @@
 15. Decimals change nothing about which boasts are accepted or yodeled.
 16. A pace is the same speed, or the same limit on it, however it's worded.
 17. A name means the same thing whether it stands alone or owns something, except that a part before a capitalized owner's measure is a part ("a third Bill's height").
+18. The unit that the jackalope picks never changes a size.
 
 ## Other rules
 - "A barn", "the barn", "that barn" and "barns" are one thing, whatever the capitals, and a plural means each one. "My barn" is another thing.

@@ -52,7 +52,8 @@ with a leading is, are, am, do or does, and gets "Yes.", "No." or "Could be.":
 
 Metric figures are written as decimals, so a three ton mule weighs "2,721.55422 kilograms". Nothing
 is rounded, so one whose decimal never ends keeps its fraction, as in "1/3 of a meter". Figures in
-other units and multiples keep theirs too.
+other units and multiples keep theirs too. Where the jackalope picks the unit of a height, a weight or
+a time, only inches, centimeters, ounces, grams or seconds may have a figure below one.
 
 ## What the jackalope can hear
 It reads by a few simple rules, and no rule can read all English.
@@ -131,7 +132,10 @@ Figures:
 - Every figure or limit that's deduced, for a topper, a yodel, a correction or an answer, is true
   whenever the boasts in its chain are, whichever unit it's told in. That includes a speed in any unit
   of height for any unit of time.
-- No deduction takes one measure for another. Only a rate, such as "1 minute for every 2 feet" or
+- The unit that the jackalope picks never changes a size. If it makes a height, a weight or a time
+  less than one, it's inches, centimeters, ounces, grams or seconds. Which of the allowed units it
+  picks is only tested.
+ one measure for another. Only a rate, such as "1 minute for every 2 feet" or
   "3 barns a minute", ties two of them together.
 - An answer rests on standing boasts, and is about the thing and the measure that you asked about.
 - If you ask "in feet" or "in barns", and exact boasts lead to that figure, you get it alone. If you
@@ -161,8 +165,9 @@ The conversation:
 ## What's checked at run time
 Reducing a fraction leaves no remainder, a search for a chain that should exist finds it, no boast
 could tighten the limits that a search found, a figure is only converted to a unit of its own measure,
-the jackalope's own boasts are never refused, and the consequence that it picks can be worked out. If
-one of those failed, the program would stop. The proofs are about the turns that finish.
+some unit suits each size, the jackalope's own boasts are never refused, and the consequence that it
+picks can be worked out. If one of those failed, the program would stop. The proofs are about the
+turns that finish.
 
 ## What's only tested
 - Reading English and numbers, each unit's name, measure and size, and telling which names are one

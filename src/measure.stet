@@ -150,12 +150,15 @@ pub fn Amount.of(measure: Measure, size: Fraction) -> Amount {
   }
 
   spoken = NamedUnit.all.filter(unit => unit.measure == measure and unit.is_spoken)
-  var best = spoken[0]
-  for unit in spoken[1..] {
-    if awkwardness(size.over(unit.size())) < awkwardness(size.over(best.size())) { best = unit }
-  }
+  amounts = spoken.map(unit => Amount.counted_in(:named(unit), size))
+  readable = amounts.filter(amount => amount.is_readable())
+  readable.min_by(amount => awkwardness(amount.count)) else panic("a smallest unit suits any size")
+}
 
-  Amount.counted_in(:named(best), size)
+fn Amount.is_readable(self) -> Bool {
+  @unit is :named(:inch | :centimeter | :ounce | :gram | :second)
+    or @unit.measure() is :speed
+    or not @count.is_below_one()
 }
 
 // Halves, thirds and quarters read as easily as whole numbers do. Other counts go by their length.
