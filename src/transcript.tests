@@ -1276,3 +1276,17 @@ test "a siesta of nearly ten minutes is told in minutes" {
       By my figures, your flea is 1/24 of a foot tall.
       """)
 }
+
+test "Bill's boots keep their capital" {
+  check_transcript("""
+      > Bill's boots are 2 feet tall.
+        ~ I looked up at Bill's boots from down on the flat,
+        ~ Leaned back a mite farther, and off came my hat.
+      #1 You say Bill's boots are 2 feet tall.
+      I pity whoever has to paint that.
+      #2 I say Bill's boots' paint job takes 1 hour for every 3 feet of Bill's boots' height.
+      So Bill's boots' paint job must take 40 minutes!
+      > How tall are Bill's boots in inches?
+      By my figures, Bill's boots are 24 inches tall.
+      """)
+}
