@@ -128,3 +128,24 @@ expect heard("Bo is three two ton bulls' weight").stated()
   == "Bo weighs 3 times as much as two ton bulls"
 
 expect heard("Bo is a third my height").stated() == "Bo is 1/3 as tall as you"
+
+test "an owner is echoed the same, whatever it owns and whichever verb follows" {
+  owner = each("Bill's", "Pecos Bill's", "McCoy's", "Ol' Blue's", "Bill's mule's", "BILL's", "pa's")
+  for rest in [
+    "boot is 2 feet tall",
+    "boots are 2 feet tall",
+    "boots were taller than a barn",
+    "boots stand 2 feet tall",
+    "boots weigh a ton",
+    "mules go 3 mph",
+    "mules run 3 mph",
+    "mules can run 3 mph",
+    "naps last a day",
+    "naps take a day",
+  ] {
+    expect heard("{owner} {rest}").subject.name == "{owner} {rest.cut(' ').0}"
+  }
+}
+
+expect heard("Bill's boots weigh as much as his hat").stated().ends_with(" as Bill's hat")
+expect heard("Boots of Bill's are 2 feet tall").stated() == "boots of Bill's are 2 feet tall"
