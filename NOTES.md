@@ -57,6 +57,7 @@
 - "3 tons of bricks" is 3 tons, and can be given a height but not a weight. A second figure, a second boast or a denial after the "of" gets "My ears missed that".
 - "Two quarter horses" are two horses, and "one ten-thousandth" is 1/10,000. A count in digits makes a part only before "of", "as" or an article, so "3 quarters" alone are coins.
 - A part before "this", "these" or "those" is a part. In a subject or after "as" or "than", one that has a capital itself belongs to the name, so "A Quarter Horse's height is 5 feet" is about a whole horse.
+- An owner keeps its capital before any verb, even if it only has one for coming first in the line.
 - "My darlin'" is the owner in "my darlin's hat", and so is the same thing as "my darlin".
 - "That one" and "why 3" take nothing back. "Why, 3" blames #3.
 - A thing that's covered in a time ("three barns a minute") counts by its height, and the time has to be in units. A limit on that time is kept through a multiple, so "twice as slow as a mile in under a minute" is more than 30 miles an hour. "The speed of" a pace is that pace, but with no "at" and no figure, "climbs the speed of the moon in a minute" gets "Which measure?".

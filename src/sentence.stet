@@ -178,8 +178,9 @@ pub fn read_parts(
     return read_clause(subject_words, measuring, rest, topic)
   }
 
-  // "Barns" in "Barns are tall" only has its capital because it comes first.
-  if is_plural {
+  // "Barns" in "Barns are tall" only has its capital because it comes first. An owner keeps its
+  // capital, since it's likelier to be a name.
+  if is_plural and not thing.has_owner(subject_words.map(word => word.said)) {
     var subject = copy subject_words
     if edit subject.first() is some(first) { first.said = first.lower }
     return read_clause(subject, verb, rest, topic)

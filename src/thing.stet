@@ -50,6 +50,8 @@ fn split_at_owners(words: [Text]) -> List<List<Text>> {
   parts
 }
 
+pub fn has_owner(words: [Text]) -> Bool { split_at_owners(words).size > 1 }
+
 // Returns the "horse" in "horse's", or the "horses" in "horses'".
 pub fn owner_in(word: Str) -> Str? {
   if drops_last_letter(word) { return none }
