@@ -10,33 +10,48 @@ import ./words { Word, after, before, cut, is_just, skip }
 pub data Pace { distance: [Word], span: Amount, limits: List<Relation>, is_rough: Bool }
 
 pub fn read(words: [Word]) -> Pace? {
-  for at in 1..words.size {
-    found = split_at(words, at) catch NotPositive(e) {
-      // "In zero gravity" is no time.
-      if phrase.ends_in_unit(words) { fail e }
+  var at = 1
+  while at < words.size {
+    (distance, time) = (words[..at], words[at..])
+    opened = after_opening(time) else {
+      at += 1
       continue
     }
 
-    if found is not none { return found }
+    hedges = hedge.read(opened)
+    span = phrase.read_time(hedges.rest) catch NotPositive(e) {
+      // "In zero gravity" is no time.
+      if phrase.ends_in_unit(words) { fail e }
+      none
+    }
+
+    if span is some(found) and found.rest.is_empty() {
+      is_rough = hedges.is_rough or ends_roughly(distance, time)
+      return Pace { distance, span: found.amount, limits: hedges.limits, is_rough }
+    }
+
+    at = words.size - hedges.rest.size
   }
 
   none
 }
 
-fn split_at(words: [Word], at: Int) -> Pace? {
-  (distance, time) = (words[..at], words[at..])
-  is_within = after(skip(time, "only just|{hedge.precise}"), "within") is not none
-  hedges = hedge.read(if is_within { time } else { try after(time, phrase.span_openings) })
-  span = try phrase.read_time(hedges.rest)
-  if not span.rest.is_empty() { return none }
-  is_rough = hedges.is_rough or ends_roughly(distance, is_within or after(time, "in") is not none)
-  Pace { distance, span: span.amount, limits: hedges.limits, is_rough }
+// "Within" is a limit as well as an opening, so it stays.
+fn after_opening(time: [Word]) -> [Word]? {
+  if is_within(time) { time } else { after(time, phrase.span_openings) }
+}
+
+fn is_within(time: [Word]) -> Bool {
+  after(skip(skip(time, "only"), hedge.precise), "within") is not none
 }
 
 // True of what's left of "a mile almost every day" or "a mile in a little under a day". But "in a
 // day" may follow "the peak folks talk about".
-fn ends_roughly(distance: [Word], is_before_in: Bool) -> Bool {
-  if is_before_in { return before(distance, "almost|nearly") is not none }
+fn ends_roughly(distance: [Word], time: [Word]) -> Bool {
+  if is_within(time) or after(time, "in") is not none {
+    return before(distance, "almost|nearly") is not none
+  }
+
   before(distance, hedge.rough) is not none
     or (before(distance, "under|over") is some(lead) and cut(lead, "in") is not none)
 }

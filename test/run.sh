@@ -58,10 +58,10 @@ test "$(sed -n '/WHOA/,$p' out | grep -c 'You say')" = 4
 
 # A long line of nonsense is answered promptly.
 answers_promptly() {
-  awk -v start="$1" -v more="$2" 'BEGIN {
+  awk -v start="$1" -v more="$2" -v ending="${3:-zorp}" 'BEGIN {
     printf "%s", start
     for (i = 0; i < 1000; i++) printf " %s", more
-    print " zorp"
+    print " " ending
   }' | timeout 30 "$PROGRAM" > out || { echo "no answer to '$1 $2 $2 ...'"; exit 1; }
 }
 
@@ -75,3 +75,13 @@ for more in "and a half hour" "a hundred" "horse's" "much" "over"; do
   answers_promptly "Is my horse" "$more"
   answers_promptly "Does my horse run" "$more"
 done
+
+# So is one that ends as a pace or a margin does.
+for more in "within" "in just" "as fast as" "twice the speed of" "by a foot"; do
+  for ending in "in under a minute" "by 3 feet"; do
+    answers_promptly "My horse runs as fast as" "$more" "$ending"
+    answers_promptly "Does my horse run" "$more" "$ending"
+  done
+done
+
+answers_promptly "Is my horse" "within" "height"
