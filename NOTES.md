@@ -1,8 +1,7 @@
 # Notes
 
 ## Open questions
-- Some metric figures have no decimal that ends: a third of a meter, or a mile a day in meters a second. Nothing may be rounded (rule 1), so those keep their fractions, as in "1/3 of a meter" and "3 1/3 kilograms". Would you rather have a mark for repeating digits? They can run very long: 1/9,967 repeats only after 9,966.
-- "Is as short as a barn" is a height. "Stands as short as a barn", "my horse's height is 3 times shorter than a barn" and "how short is my horse" weren't named, so they still get "Which measure?". Should they be heights too?
+- An owner keeps its capital, and a capitalized name is taken to be one person. So "Cowboys' hats are 2 feet tall" is echoed as "Cowboys's hats", just as "Cowboys' hat" is. Should a capitalized owner that's typed with a lone apostrophe be echoed that way? "James' hat" would then stay "James' hat" too.
 
 ## Rules that must always hold
 1. Every figure is exact. Nothing is ever rounded, however large or small it gets.
@@ -38,7 +37,7 @@
 - "Is not 3 feet tall" and "does not weigh much" get "My ears missed that", as other denials do, and not a request for a figure. So does "runs very fast", since "runs … fast" isn't a form that's read.
 - "My horse's height" and "the speed of light" are never things, in a boast or a question. They stand for the horse or for light where that measure is wanted. Where another is, the line gets "Which measure?", or is told that its unit is wrong if that alone disagrees ("my height is 3 tons").
 - Height is the only length. "Is as long as" or "is longer than" is read as a time if it's followed by a time unit or a well-known event, such as a winter. A story isn't one. Otherwise, as with "as big as" and "bigger than", the jackalope asks which measure was meant.
-- "Is as short as" is a height, unless it's a time by the same rule as "is shorter". "Twice as short" is half as tall.
+- "Is as short as" is a height, unless it's a time by the same rule as "is shorter". "Twice as short" is half as tall. "Stands as short as a barn", "my horse's height is 3 times shorter than a barn" and "how short is my horse" get "Which measure?".
 - "Three times taller" is three times as tall, and "three times slower" is a third as fast. "As light as three feathers" is the weight of three. "Three feet taller" is refused, as is a figure of zero or less.
 - A final "by" and an amount is refused after any comparison, with or without "than". That includes "by just a foot", "by over a ton", "by a few inches" and "by 2 tons of bricks".
 - A boast has one limit at most, so "at least taller than" is refused. "No more than" and "no less than" may go wherever "at most" and "at least" may. "Over" and "under" right after the verb are always limits, even in "digs under the barn in a minute".

@@ -104,6 +104,13 @@ can also take too much: "my old still weighs 3 tons" is about "your old", and "a
 is about "a salt". So read the "You say" line, which shows what was recorded, and `forget` it if it's
 wrong.
 
+Where the words can't settle the meaning, the rules do:
+- "My nap is shorter than a story" is about heights. Say "takes less time than a story".
+- "Max' hat" is one name, with no owner. Say "Max's hat".
+- "A third grandpa's height" is all of a third grandpa's. Say "a third of grandpa's height". The other
+  way round, "is a Quarter Horse's height" is a quarter of Horse's, so leave off its capitals.
+- "As fast as a train every day" is a pace, of one train's height a day. Leave off "every day".
+
 The rule for "his" goes by position, and not by sense. "My dog is as tall as his knee" is about the
 dog's knee, whoever came before, and "Bill's horse weighs as much as its saddle" is about Bill's
 saddle. To mean another owner, name it.
@@ -195,3 +202,5 @@ The rules of hearing are only tested too. src/hearing.tests tries each in many f
 checks that a word that's passed over changes nothing, that a refused line records nothing and uses
 no number, that "his" is answered as its owner's name would be, and that "my horse's weight" is never
 read as a height. src/asking.tests checks that a boast is read the same when it's asked.
+src/pace.tests checks that a pace is the same speed or limit in each wording, and src/owner.tests that
+a name means the same alone as when it owns something.

@@ -241,3 +241,16 @@ test "whatever the jackalope says means the same when it's said back" (
   expect read.right.map(it => (copy it.thing.key, it.measure))
     == meant.right.map(it => (copy it.thing.key, it.measure))
 }
+
+test "where the words can't settle the meaning, the rules do" {
+  for line in """
+      my nap is shorter than a story = your nap is shorter than a story
+      Max' hat is twice as tall as his boot = Max' hat is twice as tall as Max' hat's boot
+      Al is a third grandpa's height = Al is as tall as a third grandpa
+      Al is a Quarter Horse's height = Al is 1/4 as tall as Horse
+      Al is as fast as a train every day = Al covers the height of a train in 1 day
+      """.lines() {
+    (said, some(understood)) = line.cut_text(" = ") else panic("each line has both")
+    expect heard(said) == understood
+  }
+}
