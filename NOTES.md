@@ -1,27 +1,20 @@
 # Notes
 
-## Open questions
-- An owner keeps its capital, and a capitalized name is taken to be one person. So "Cowboys' hats are 2 feet tall" is echoed as "Cowboys's hats", just as "Cowboys' hat" is. Should a capitalized owner that's typed with a lone apostrophe be echoed that way? "James' hat" would then stay "James' hat" too.
-
 ## Rules that must always hold
 1. Every figure is exact. Nothing is ever rounded, however large or small it gets.
 2. A height is never taken for a weight, a speed or a time, nor any of those for another. Only a rate ties one measure to another.
-3. I'm only called out with a chain of accepted boasts that really can't be true along with my new one.
-4. The boasts that stand, limits included, can all be true at once, so no contradiction slips by.
-5. Whatever the jackalope boasts or deduces agrees with everything accepted so far.
-6. Every boast that's accepted is topped with a consequence.
-7. A boast stands until I say that it was stretched.
-8. A word that's passed over changes nothing: the answer is the same as without it.
-9. A line that isn't understood records nothing and uses no number.
-10. A boast with "his" or its like is refused, or is answered just as it would be with the owner named.
-11. A speed is the same speed in whichever units it's told.
-12. A limit that the jackalope tells follows from boasts that stand, and in an answer no tighter one does.
-13. I get "No." just when that boast would be yodeled, and "Yes." just when it can't be false. Asking records nothing.
-14. A metric figure is written the same way on whichever line it appears.
-15. Decimals change nothing about which boasts are accepted or yodeled.
-16. A pace is the same speed, or the same limit on it, however it's worded.
-17. A name means the same thing whether it stands alone or owns something, except that a part before a capitalized owner's measure is a part ("a third Bill's height").
-18. The unit that the jackalope picks never changes a size.
+3. A size, or a limit on it, is the same however it's worded and whichever unit it's told in. That goes for a pace, and for a unit that the jackalope picks.
+4. A metric figure is written the same way on whichever line it appears.
+5. I'm only called out with a chain of accepted boasts that really can't be true along with my new one.
+6. The boasts that stand, limits and the jackalope's own included, can all be true at once, so no contradiction slips by.
+7. Each figure or limit that the jackalope deduces follows from boasts that stand, and in an answer no tighter limit does.
+8. Every boast that's accepted is topped with a consequence.
+9. A boast stands until I say that it was stretched.
+10. I get "No." just when that boast would be yodeled, and "Yes." just when it can't be false.
+11. A question, or a line that isn't understood, records nothing and uses no number.
+12. A word that's passed over changes nothing: the answer is the same as without it.
+13. A boast with "his" or its like is refused, or is answered just as it would be with the owner named.
+14. A name means the same thing whether it stands alone or owns something, except that a part before a capitalized owner's measure is a part ("a third Bill's height").
 
 ## Other rules
 - "A barn", "the barn", "that barn" and "barns" are one thing, whatever the capitals, and a plural means each one. "My barn" is another thing.

@@ -107,6 +107,8 @@ wrong.
 Where the words can't settle the meaning, the rules do:
 - "My nap is shorter than a story" is about heights. Say "takes less time than a story".
 - "Max' hat" is one name, with no owner. Say "Max's hat".
+- "Cowboys' hats" at the start of a line is echoed as "Cowboys's hats", since a capitalized owner is
+  taken for one person. "The cowboys' hats" is echoed as typed.
 - "A third grandpa's height" is all of a third grandpa's. Say "a third of grandpa's height". The other
   way round, "is a Quarter Horse's height" is a quarter of Horse's, so leave off its capitals.
 - "As fast as a train every day" is a pace, of one train's height a day. Leave off "every day".
@@ -142,7 +144,7 @@ Figures:
 - The unit that the jackalope picks never changes a size. If it makes a height, a weight or a time
   less than one, it's inches, centimeters, ounces, grams or seconds. Which of the allowed units it
   picks is only tested.
- one measure for another. Only a rate, such as "1 minute for every 2 feet" or
+- No deduction takes one measure for another. Only a rate, such as "1 minute for every 2 feet" or
   "3 barns a minute", ties two of them together.
 - An answer rests on standing boasts, and is about the thing and the measure that you asked about.
 - If you ask "in feet" or "in barns", and exact boasts lead to that figure, you get it alone. If you
