@@ -1290,3 +1290,215 @@ test "Bill's boots keep their capital" {
       By my figures, Bill's boots are 24 inches tall.
       """)
 }
+
+test "a dispute waits for a part of its chain, which may be the jackalope's" {
+  check_transcript("""
+      > My horse is as tall as three barns.
+        ~ I looked up at your horse from down on the flat,
+        ~ Leaned back a mite farther, and off came my hat.
+      #1 You say your horse is as tall as 3 barns.
+      I've measured one of those myself.
+      #2 I say a barn is 30 feet tall.
+      So your horse must be 90 feet tall!
+      Think how far breakfast has to travel.
+      #3 I say your horse's breakfast takes 1 minute for every 2 feet of your horse's height.
+      So your horse's breakfast must take 45 minutes!
+      > My horse is 60 feet tall.
+      Yodel-ay-ee-WHOA! Those figures don't agree.
+        Yodel-ay!   #1 You say your horse is as tall as 3 barns.
+        Odel-ee!    #2 I say a barn is 30 feet tall.
+      So your horse must be 90 feet tall!
+        But-ee-hoo! #4 You say your horse is 60 feet tall.
+      Which part was stretched? Say 1, 2 or 4.
+      > My dog weighs a ton.
+      One whopper at a time.
+      Which part was stretched? Say 1, 2 or 4.
+      > 3
+      #3 is no part of this.
+      Which part was stretched? Say 1, 2 or 4.
+      > How tall is my horse in barns?
+      By my figures, your horse is as tall as 3 barns.
+      > Number 2 was stretched.
+      Out goes #2. Caught by the antlers! I did stretch that one.
+        ~ There's snow up on your horse the whole of July,
+        ~ And a line of tired eagles that couldn't get by.
+      #4 You say your horse is 60 feet tall.
+      So a barn must be 20 feet tall!
+      It takes a heavy hat to stay on in that wind.
+      #5 I say your horse's Sunday hat weighs 3 ounces for every foot of your horse's height.
+      So your horse's Sunday hat must weigh 11 1/4 pounds!
+      > What is a barn's height?
+      By my figures, a barn is 20 feet tall.
+      > How long does my horse's breakfast take?
+      By my figures, your horse's breakfast takes 30 minutes.
+      """)
+}
+
+test "each chain against a boast is yodeled in turn" {
+  check_transcript("""
+      > My mule weighs a ton.
+        ~ They tried to weigh your mule on the stockyard's new scale,
+        ~ And the needle came down by the Oregon Trail.
+      #1 You say your mule weighs 1 ton.
+      Hauling that much around is tiring work.
+      #2 I say your mule's siesta takes 1 minute for every 10 pounds of your mule's weight.
+      So your mule's siesta must take 3 1/3 hours!
+      > He weighs 2,000 pounds.
+        ~ They rested your mule on the plain for a spell,
+        ~ And that's how the county came into a well.
+      #3 You say your mule weighs 2,000 pounds.
+      That squares exactly with #1. An honest liar!
+      Keep that out of the creek.
+      #4 I say your mule's splash is 1 foot tall for every 20 pounds of your mule's weight.
+      So your mule's splash must be 100 feet tall!
+      > He's 3 tons.
+      Yodel-ay-ee-WHOA! Those figures don't agree.
+        Yodel-ay!   #1 You say your mule weighs 1 ton.
+      So your mule must weigh 1 ton!
+        But-ee-hoo! #5 You say your mule weighs 3 tons.
+      Which part was stretched? Say 1 or 5.
+      > 1
+      Out goes #1. It happens to the best of us.
+      Yodel-ay-ee-WHOA! Those figures don't agree.
+        Yodel-ay!   #3 You say your mule weighs 2,000 pounds.
+      So your mule must weigh 1 ton!
+        But-ee-hoo! #5 You say your mule weighs 3 tons.
+      Which part was stretched? Say 3 or 5.
+      > the new one
+      Out goes #5. It happens to the best of us.
+      Told straight, your mule weighs 1 ton.
+      > Take back 3.
+      Out goes #3. It happens to the best of us.
+      > How much does my mule weigh?
+      I can't work that out yet. Tell me more about your mule's weight.
+      """)
+}
+
+test "\"short\" is a height in some wordings, and is asked about in others" {
+  check_transcript("""
+      > My mule stands shorter than a barn.
+        ~ I hunted for your mule till the summer was over,
+        ~ And never once thought to look under the clover.
+      #1 You say your mule is shorter than a barn.
+      I've measured one of those myself.
+      #2 I say a barn is 30 feet tall.
+      So your mule must be less than 30 feet tall!
+      Think how far breakfast has to travel.
+      #3 I say your mule's breakfast takes 1 minute for every 2 feet of your mule's height.
+      So your mule's breakfast must take less than 15 minutes!
+      > My mule stands as short as a barn.
+      Which measure? I know "is as tall as", "weighs", "is as fast as" and "takes".
+      > My mule stands at least as short as a barn.
+        ~ I hunted for your mule till the summer was over,
+        ~ And never once thought to look under the clover.
+      #4 You say your mule is at most as tall as a barn.
+      That squares exactly with #1. An honest liar!
+      Not bad, for someone with no antlers.
+      #5 I say my granddaddy is 1/6 as tall as your mule.
+      So my granddaddy must be less than 1/6 as tall as a barn!
+      > My mule's height is 3 times shorter than a barn.
+      Which measure? I know "is as tall as", "weighs", "is as fast as" and "takes".
+      > My mule's height is at least 3 times shorter than a barn.
+        ~ I hunted for your mule till the summer was over,
+        ~ And never once thought to look under the clover.
+      #6 You say your mule is at most 1/3 as tall as a barn.
+      So your mule must be at most 10 feet tall!
+      It takes a heavy hat to stay on in that wind.
+      #7 I say your mule's Sunday hat weighs 3 ounces for every foot of your mule's height.
+      So your mule's Sunday hat must weigh at most 30 ounces!
+      > My hen's height is twice as short as a barn.
+        ~ I hunted for your hen till the summer was over,
+        ~ And never once thought to look under the clover.
+      #8 You say your hen is half as tall as a barn.
+      So your hen must be 15 feet tall!
+      Think how far breakfast has to travel.
+      #9 I say your hen's breakfast takes 1 minute for every 2 feet of your hen's height.
+      So your hen's breakfast must take 7 1/2 minutes!
+      > How short is my hen?
+      Which measure? I know "is as tall as", "weighs", "is as fast as" and "takes".
+      """)
+}
+
+test "a pace is compared and asked about, but not with two limits or a margin" {
+  check_transcript("""
+      > My cat runs at the speed of 12 barns a minute.
+        ~ I raced against your cat from here to Cheyenne,
+        ~ And my shadow gave up and went home again.
+      #1 You say your cat covers the height of 12 barns in 1 minute.
+      I've measured one of those myself.
+      #2 I say a barn is 30 feet tall.
+      So your cat must go 6 feet a second!
+      That explains all the dust around here.
+      #3 I say your cat's dust cloud is 10 feet tall for every mile an hour of your cat's speed.
+      So your cat's dust cloud must be 40 10/11 feet tall!
+      > Is my cat half the speed of 24 barns a minute?
+      Yes.
+      By my figures, your cat covers the height of 12 barns in 1 minute.
+      > Is my cat twice as slow as 24 barns in under a minute?
+      No.
+      By my figures, your cat covers the height of 12 barns in 1 minute.
+      > Is my cat's speed 12 barns within a minute?
+      Yes.
+      By my figures, your cat covers the height of 12 barns in 1 minute.
+      > Is my cat 6 feet a second?
+      Yes.
+      By my figures, your cat goes 6 feet a second.
+      > My cat runs over a mile in under a minute.
+      My ears missed that. Try one boast, like "my mule weighs as much as six cows".
+      > My cat runs a mile in well under a minute.
+      I only deal in exact figures. Put a number on it.
+      > My cat climbs the speed of the moon in a minute.
+      Which measure? I know "is as tall as", "weighs", "is as fast as" and "takes".
+      > My cat runs faster than a train by a few mph.
+      By how many times? Say it like "three times taller than a barn".
+      > My cat runs twice the speed of a train by just a foot.
+      By how many times? Say it like "three times taller than a barn".
+      """)
+}
+
+test "a part or an apostrophe may belong to an owner" {
+  check_transcript("""
+      > A Quarter Horse's height is 5 feet.
+        ~ I looked up at a Quarter Horse from down on the flat,
+        ~ Leaned back a mite farther, and off came my hat.
+      #1 You say a Quarter Horse is 5 feet tall.
+      Think how far breakfast has to travel.
+      #2 I say a Quarter Horse's breakfast takes 1 minute for every 2 feet of a Quarter Horse's height.
+      So a Quarter Horse's breakfast must take 2 1/2 minutes!
+      > My mule is twice two quarter horses' height.
+        ~ There's snow up on your mule the whole of July,
+        ~ And a line of tired eagles that couldn't get by.
+      #3 You say your mule is 4 times as tall as quarter horses.
+      So your mule must be 20 feet tall!
+      Think how far breakfast has to travel.
+      #4 I say your mule's breakfast takes 1 minute for every 2 feet of your mule's height.
+      So your mule's breakfast must take 10 minutes!
+      > Is my mule four times a quarter horse's height?
+      Yes.
+      By my figures, your mule is as tall as 4 quarter horses.
+      > My dog is a third this horse's height.
+        ~ I hunted for your dog till the summer was over,
+        ~ And never once thought to look under the clover.
+      #5 You say your dog is 1/3 as tall as this horse.
+      Not bad, for someone with no antlers.
+      #6 I say my granddaddy is 1/6 as tall as your dog.
+      So my granddaddy must be 1/18 as tall as this horse!
+      > My darlin's hat weighs half as much as my darlin'.
+        ~ Tie a string around your darlin's hat, and a rock, if you please,
+        ~ For I feel in my whiskers the start of a sneeze.
+      #7 You say your darlin's hat weighs half as much as your darlin'.
+      You call that a tall one?
+      #8 I say my aunt Hester weighs 1/5 as much as your darlin's hat.
+      So my aunt Hester must weigh 1/10 as much as your darlin'!
+      > Cowboys' hats are 2 feet tall.
+        ~ I looked up at Cowboys's hats from down on the flat,
+        ~ Leaned back a mite farther, and off came my hat.
+      #9 You say Cowboys's hats are 2 feet tall.
+      So your mule must be 10 times as tall as Cowboys's hats!
+      I pity whoever has to paint that.
+      #10 I say Cowboys's hats' paint job takes 1 hour for every 3 feet of Cowboys's hats' height.
+      So Cowboys's hats' paint job must take 40 minutes!
+      > How tall are the cowboys' hats in inches?
+      By my figures, the cowboys' hats are 24 inches tall.
+      """)
+}
