@@ -5,6 +5,7 @@ import ./number { NotPositive }
 import ./pace
 import ./phrase { Confusion }
 import ./sentence { Verb, may_follow_verb, starts_with_limit }
+import ./small_words { definite_determiners, possessives }
 import ./stray
 import ./thing { Topic }
 import ./words { Word, after, before, cut, has_pause, is_just, skip }
@@ -87,8 +88,7 @@ fn splits_at_gaps(words: [Word]) -> List<Split> {
 
     is_numbered = starts_with_label(rest)
     is_gap = before(subject, "{hedges}|{phrase.vague_numbers}") is none
-      and not (is_numbered
-        and after(rest[1..], "as|the|my|our|your|{phrase.possessives}") is not none)
+      and not (is_numbered and after(rest[1..], "as|{definite_determiners}") is not none)
     if is_gap { splits.push(Split { subject, verb: :be, rest }) }
 
     // "My cat's speed 3 barns within" isn't the subject of "a minute".
@@ -121,7 +121,7 @@ fn start_of_pace_time(words: [Word]) -> Int? {
 }
 
 fn starts_assertion(words: [Word]) -> Bool {
-  openings = "{hedges}|{phrase.vague_numbers}|our|{phrase.possessives}"
+  openings = "{hedges}|{phrase.vague_numbers}|our|{possessives}"
   may_follow_verb(words)
     or starts_with_limit(words)
     or after(stray.trim_start(words), openings) is not none

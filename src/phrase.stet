@@ -4,6 +4,7 @@ import ./boast { Quantity }
 import ./fraction { Fraction }
 import ./measure { Amount, Measure, NamedUnit, Unit }
 import ./number { NotPositive, Reading }
+import ./small_words { inner_pronouns, is_among, object_openers, pointers, possessives, pronouns }
 import ./stray
 import ./thing { Thing, Topic }
 import ./words { Word, after, before, cut, has_pause, is_just, skip }
@@ -38,10 +39,6 @@ const joining_words =
 
 pub const vague_numbers = "several|many|some|a few|few|a lot|lots|no|dozens|hundreds|thousands|millions|a zillion|a gazillion|umpteen|about|almost|nearly|over|at least"
 const question_words = "what|what's|who|which|where|when|does|do|did|if|suppose"
-const pronouns = "he|she|it|they|him|her|them|his|its|their"
-pub const possessives = "his|her|its|their"
-const pointers = "mine|yours|this|that|himself|herself|itself|themselves"
-const determiners = "a|an|the|that|my|our|your|his|her|its|their|me|you|him|them"
 
 // A measure of a thing is no thing, so "my horse's weight" is refused here. Otherwise it could be
 // given a height.
@@ -72,16 +69,13 @@ pub fn read_kind(words: [Word]) -> Thing {
 
 // The "an" that counting puts before the "it" of "how tall am I in it" is no part of the name.
 pub fn name_of(thing: Thing) -> List<Word> {
-  words.split(if pronouns.split('|').has(thing.key) { thing.key } else { thing.name })
+  words.split(if is_among(thing.key, pronouns) { thing.key } else { thing.name })
 }
 
 // True of "the top of his hat", which would be one thing whoever was meant.
 pub fn hides_pronoun(name: [Word]) -> Bool {
   rest = name.slice(1, name.size) else return false
-  rest.any(word => {
-    bare = thing.owner_in(word.lower) else word.lower
-    bare is "his" | "her" | "its" | "their" | "him" | "it" | "them"
-  })
+  rest.any(word => is_among(thing.owner_in(word.lower) else word.lower, inner_pronouns))
 }
 
 // Says whether a name, less its article, begins with a number and a unit: "100-foot pine", or
@@ -214,7 +208,7 @@ fn has_amount(words: [Word]) -> Bool {
 // Reads "my horse", "three barns", "half a barn" or "two of my horses".
 pub fn read_things(words: [Word], topic: Topic) -> (Fraction, Thing) {
   Reading { value, rest } = read_count(words) else return (Fraction(1), read_thing(words, topic))
-  is_named = after(rest, determiners) is not none
+  is_named = after(rest, object_openers) is not none
     or is_just(rest, "it")
     or rest.any(word => word.lower.has('\'') and not thing.drops_last_letter(word.lower))
   if is_named { return (value, read_thing(rest, topic)) }
@@ -229,7 +223,7 @@ pub fn read_count(words: [Word]) -> Reading? {
   if after_size(words) is not none { return none }
   count = try number.read(words)
   rest = skip(count.rest, "of|times")
-  if after(count.rest, "of|times|this|these|those|{determiners}") is not none
+  if after(count.rest, "of|times|this|these|those|{object_openers}") is not none
       or is_just(rest, "it") {
     return Reading { value: count.value, rest }
   }

@@ -7,6 +7,7 @@ import ./measure { Amount, Measure }
 import ./number { NotPositive, Reading }
 import ./pace
 import ./phrase { Confusion, Standard, read_amount, read_standard, read_thing, read_things }
+import ./small_words { possessives }
 import ./stray
 import ./thing { Thing, Topic }
 import ./words { Word, after, before, cut, is_just, skip }
@@ -211,7 +212,7 @@ fn gives_upper_limit(words: [Word]) -> Bool {
 // After the verb, "his" is the subject's if it can be, and otherwise the last boast's subject's.
 fn read_clause(subject: [Word], verb: Verb, rest: [Word], topic: Topic) -> Boast {
   if before_margin(rest) is some(lead) and is_comparison(verb, lead) { fail Confusion.margin }
-  if cut(rest, phrase.possessives) is not none {
+  if cut(rest, possessives) is not none {
     // A subject that can't be read is refused by boast_about. Until then anyone may stand in for
     // it, so that the player isn't asked who "his" is instead.
     his = read_owner(subject, topic) catch _ { thing.player }

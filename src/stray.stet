@@ -1,10 +1,9 @@
 // Passes over the words that add nothing to a boast, so that they don't end up in a name.
 import ./number
-import ./phrase
+import ./small_words { determiners, possessives, subject_openers }
 import ./words { Word, after, before, is_just, skip }
 
 const adverbs = "only|just|also|still|now|really|actually|sure|always|even|easily"
-const articles = "a|an|the|my|our|your|his|her|its|their"
 
 // Drops the stray words that come right after a verb.
 pub fn trim_start(words: [Word]) -> [Word] {
@@ -16,7 +15,7 @@ pub fn trim_start(words: [Word]) -> [Word] {
 // The same, where a name comes next. A name may begin with one, as "still water" does.
 pub fn trim_up_to_name(words: [Word]) -> [Word] {
   rest = trim_start(words)
-  if after(rest, "{articles}|i|you|he|she|it|they") is none { words } else { rest }
+  if after(rest, subject_openers) is none { words } else { rest }
 }
 
 // Drops the stray words between a name and its verb, unless that leaves no name.
@@ -49,7 +48,7 @@ pub fn without_own(words: [Word]) -> List<Word> {
   var kept = List<Word>()
   for word in words {
     is_own = word.lower == "own" and not word.follows_pause()
-    if not is_own or before(kept, phrase.possessives) is none { kept.push(word) }
+    if not is_own or before(kept, possessives) is none { kept.push(word) }
   }
 
   kept
@@ -62,7 +61,7 @@ pub fn without_stacking(words: [Word]) -> [Word] {
   if heaped.size == words.size and is_no_name(counted) { words } else { counted }
 }
 
-fn is_no_name(words: [Word]) -> Bool { words.is_empty() or is_just(words, articles) }
+fn is_no_name(words: [Word]) -> Bool { words.is_empty() or is_just(words, determiners) }
 
 // True of "one", "half a", "Bill's" and "the height of his", but not of "a friend of his".
 pub fn wants_noun(words: [Word]) -> Bool {
@@ -71,5 +70,5 @@ pub fn wants_noun(words: [Word]) -> Bool {
   name = skip(counted, "of|the height of|the weight of|the speed of|the time of")
   last = name.last() else return true
   if is_just([last], "his|this|that") { return name.size == 1 }
-  is_just([last], articles) or last.lower.ends_with("'s") or last.lower.ends_with("s'")
+  is_just([last], determiners) or last.lower.ends_with("'s") or last.lower.ends_with("s'")
 }

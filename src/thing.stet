@@ -1,6 +1,7 @@
 // The things that boasts are about, and how the jackalope says their names.
 import unicode
 import ./noun
+import ./small_words { determiners, is_among, lone_pronouns, possessives }
 
 // Which form of a verb goes with a name.
 pub type Person = singular | plural | player | jackalope
@@ -71,16 +72,17 @@ fn first_part(words: [Text], topic: Topic) -> Thing? {
     match first[..] {
       "i" | "me" | "myself" => return player
       "you" | "yourself" | "jackalope" => return jackalope
-      "he" | "she" | "it" | "they" | "him" | "her" | "them" => return topic.him
-      "a" | "an" | "the" | "that" | "my" | "our" | "your" | "his" | "its" | "their" => return none
       else => {}
     }
+
+    if is_among(first, lone_pronouns) { return topic.him }
+    if first == "that" or is_among(first, determiners) { return none }
   }
 
+  if is_among(first, possessives) { return (try topic.his).owning(rest) }
   match first[..] {
     "my" | "our" => player.owning(rest).as_one_part()
     "your" => jackalope.owning(rest).as_one_part()
-    "his" | "her" | "its" | "their" => (try topic.his).owning(rest)
     "a" | "an" => Thing { ..Thing.counted(rest), name: "{first} {rest.join(" ")}" }
     "the" | "that" if key_of(rest) == "jackalope" => jackalope
     "the" | "that" => Thing {
