@@ -1,4 +1,5 @@
 // Reads a boast that's put as a question, with its verb or a "does" in front.
+import ./amount { read_amount }
 import ./boast { Boast }
 import ./measure { Measure }
 import ./number { NotPositive }
@@ -150,7 +151,7 @@ fn starts_with_label(words: [Word]) -> Bool {
 
 // Returns what follows "3 feet", "two barns", "a head" or "a third".
 fn after_figure(words: [Word]) -> [Word]? {
-  if phrase.read_amount(words) is some(amount) { return amount.rest }
+  if read_amount(words) is some(amount) { return amount.rest }
   count = number.read(words) else {
     one = try after(words, "a|an")
     return one.slice(1, one.size)

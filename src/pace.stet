@@ -1,4 +1,5 @@
 // Finds the time at the end of a pace, and the limit that it puts on the speed.
+import ./amount { ends_in_unit, read_amount, read_time, span_openings }
 import ./bound { Relation }
 import ./hedge
 import ./measure { Amount }
@@ -19,9 +20,9 @@ pub fn read(words: [Word]) -> Pace? {
     }
 
     hedges = hedge.read(opened)
-    span = phrase.read_time(hedges.rest) catch NotPositive(e) {
+    span = read_time(hedges.rest) catch NotPositive(e) {
       // "In zero gravity" is no time.
-      if phrase.ends_in_unit(words) { fail e }
+      if ends_in_unit(words) { fail e }
       none
     }
 
@@ -38,7 +39,7 @@ pub fn read(words: [Word]) -> Pace? {
 
 // "Within" is a limit as well as an opening, so it stays.
 fn after_opening(time: [Word]) -> [Word]? {
-  if is_within(time) { time } else { after(time, phrase.span_openings) }
+  if is_within(time) { time } else { after(time, span_openings) }
 }
 
 fn is_within(time: [Word]) -> Bool {
@@ -70,7 +71,7 @@ pub fn Pace.relation(self) -> Relation {
 
 // Returns the speed, if the distance is in units.
 pub fn Pace.speed(self) -> Amount? {
-  length = try phrase.read_amount(@distance)
+  length = try read_amount(@distance)
   if length.amount.unit.measure() is not :height or not length.rest.is_empty() { return none }
   Amount.of(:speed, length.amount.size().over(@span.size()))
 }

@@ -1,4 +1,5 @@
 // Works out what a line asks for.
+import ./amount { read_amount, read_span }
 import ./asking
 import ./boast { Boast, Quantity }
 import ./measure { HeightUnit, Measure, NamedUnit, Unit }
@@ -153,7 +154,7 @@ fn split_scale(words: [Word], topic: Topic) -> ([Word], Scale, Measure?) {
 fn read_unit(name: [Word]) -> Unit? {
   if read_unit_pair(name) is some(pair) { return pair }
   one = words.split("1") + copy name
-  reading = try (phrase.read_amount(one) catch number.NotPositive(_) { none })
+  reading = try (read_amount(one) catch number.NotPositive(_) { none })
   if not reading.rest.is_empty() { return none }
   amount = reading.amount
 
@@ -165,7 +166,7 @@ fn read_unit(name: [Word]) -> Unit? {
 // Reads "miles a minute", and refuses "miles every 2 hours".
 fn read_unit_pair(name: [Word]) -> Unit? {
   distance = try HeightUnit.of(try NamedUnit.spelled((try name.first()).lower))
-  span = try (phrase.read_span(name[1..]) catch number.NotPositive(_) { fail Confusion.unclear })
+  span = try (read_span(name[1..]) catch number.NotPositive(_) { fail Confusion.unclear })
   if not span.rest.is_empty() { return none }
   if not span.amount.count.is_one() { fail Confusion.unclear }
   :named(time) = span.amount.unit else panic("a span is a time")

@@ -1,4 +1,5 @@
 // Reads a whole boast.
+import ./amount { after_size, ends_in_unit, read_amount, starts_with_figure }
 import ./boast { Boast, Predicate }
 import ./bound { Relation }
 import ./fraction { Fraction }
@@ -6,7 +7,7 @@ import ./hedge
 import ./measure { Amount, Measure }
 import ./number { NotPositive, Reading }
 import ./pace
-import ./phrase { Confusion, Standard, read_amount, read_standard, read_thing, read_things }
+import ./phrase { Confusion, Standard, read_standard, read_thing, read_things }
 import ./small_words { possessives }
 import ./stray
 import ./thing { Thing, Topic }
@@ -227,9 +228,9 @@ fn read_clause(subject: [Word], verb: Verb, rest: [Word], topic: Topic) -> Boast
 fn before_margin(words: [Word]) -> [Word]? {
   at = try words.find_last_where(word => word.lower == "by")
   margin = hedge.read(words[at + 1..]).rest
-  is_vague = after(margin, phrase.vague_numbers) is some([_]) and phrase.ends_in_unit(margin)
+  is_vague = after(margin, phrase.vague_numbers) is some([_]) and ends_in_unit(margin)
   is_amount = (read_amount(margin) is some(reading) and reading.is_whole()) catch NotPositive(_) {
-    phrase.ends_in_unit(margin)
+    ends_in_unit(margin)
   }
 
   if is_vague or is_amount { words[..at] } else { none }
@@ -386,14 +387,6 @@ fn read_predicate(verb: Verb, relation: Relation, words: [Word], topic: Topic) -
   Assertion { relation, predicate: predicate_for(measure, Fraction(1), side.standard_for(measure)) }
 }
 
-fn starts_with_figure(words: [Word]) -> Bool {
-  first = words.first() else return false
-  is_just([first], "a|an")
-    or first.lower[0].is_digit()
-    or number.read(words) is not none
-    or read_amount(words) is not none
-}
-
 // Reads "twice as tall as …", "3 times slower than …" or "half the weight of …".
 fn read_comparison(verb: Verb, relation: Relation, words: [Word], topic: Topic) -> Assertion? {
   Reading { value: times, rest } = (read_multiple(words) else once(words))
@@ -543,7 +536,7 @@ fn read_quantities(words: [Word], topic: Topic) -> (Measure, Standard)? {
 fn read_multiple(words: [Word]) -> Reading? {
   if after(words, "twice|double") is some(rest) { return Reading { value: Fraction(2), rest } }
   if after(words, "thrice|triple") is some(rest) { return Reading { value: Fraction(3), rest } }
-  if phrase.after_size(words) is not none { return none }
+  if after_size(words) is not none { return none }
   count = try number.read(words)
   Reading { value: count.value, rest: skip(count.rest, "times|of") }
 }
