@@ -5,10 +5,11 @@ import ./measure { Measure }
 import ./number { NotPositive }
 import ./pace
 import ./phrase { Confusion }
-import ./sentence { Verb, may_follow_verb, starts_with_limit }
+import ./sentence { starts_with_limit }
 import ./small_words { definite_determiners, possessives }
 import ./stray
 import ./thing { Topic }
+import ./vocabulary { Verb, may_follow_verb, read_measure_of, verb_of }
 import ./words { Word, after, before, cut, has_pause, is_just, skip }
 
 // These begin what's said of a subject, as vague numbers do, so they can't end its name.
@@ -66,7 +67,7 @@ fn best_reading(splits: [Split], topic: Topic) -> Boast? fails Confusion {
 fn splits_at_verbs(words: [Word]) -> List<Split> {
   var splits = List<Split>()
   for at in 1..words.size {
-    verb = sentence.verb_of(words[at]) else continue
+    verb = verb_of(words[at]) else continue
     if verb is :be or lacks_noun(words[..at]) { continue }
     splits.push(Split { subject: words[..at], verb, rest: words[at + 1..] })
   }
@@ -135,7 +136,7 @@ fn is_unfinished(name: [Word]) -> Bool {
 
 // "That" and "the top of her" are whole subjects, so that the player is asked who they mean.
 fn lacks_noun(name: [Word]) -> Bool {
-  measured = phrase.read_measure_of(name).map(found => found.1) else name
+  measured = read_measure_of(name).map(found => found.1) else name
   stray.wants_noun(measured)
     and not is_just(measured, "this|that")
     and before(measured, "of her|of its|of their") is none

@@ -8,6 +8,7 @@ import ./number { NotPositive, Reading }
 import ./small_words { inner_pronouns, is_among, object_openers, pointers, possessives, pronouns }
 import ./stray
 import ./thing { Thing, Topic }
+import ./vocabulary { read_measure_of }
 import ./words { Word, after, before, cut, has_pause, is_just, skip }
 
 // Why a line wasn't understood.
@@ -86,12 +87,6 @@ pub fn read_quantity(words: [Word], topic: Topic) -> Quantity? {
   }
 
   Quantity { thing: read_thing(owner, topic), measure }
-}
-
-// Reads the start of "the height of a barn".
-pub fn read_measure_of(words: [Word]) -> (Measure, [Word])? {
-  rest = try after(words, "the")
-  (try Measure.from_name((try rest.first()).lower), try after(rest[1..], "of"))
 }
 
 // Splits "my horse's height" or "your speed" into the owner's name and the measure.

@@ -5,9 +5,10 @@ import ./boast { Boast, Quantity }
 import ./measure { HeightUnit, Measure, NamedUnit, Unit }
 import ./number
 import ./phrase { Confusion }
-import ./sentence { Adjective, Verb }
+import ./sentence
 import ./stray
 import ./thing { Thing, Topic }
+import ./vocabulary { Adjective, Verb, named_measure, verb_of }
 import ./words { Word, after, before, cut, is_just, skip }
 
 pub type Request =
@@ -120,7 +121,7 @@ fn read_question(words: [Word], topic: Topic) -> Request {
   measure = if is_time {
     :time
   } else {
-    sentence.named_measure(verb, adjective) else fail Confusion.which_measure
+    named_measure(verb, adjective) else fail Confusion.which_measure
   }
 
   if scale is :unit(unit) and unit.measure() != measure { fail Confusion.wrong_unit(measure, unit) }
@@ -131,7 +132,7 @@ fn read_question(words: [Word], topic: Topic) -> Request {
 fn split_verb(words: [Word]) -> (Verb, [Word])? {
   if after(words, "is|are|am|was|were") is some(name) { return (:be, stray.trim_up_to_name(name)) }
   rest = stray.trim_end(stray.trim_up_to_name(try after(words, "does|do|did|must|can")))
-  (try sentence.verb_of(try rest.last()), stray.trim_end(rest[..rest.size - 1]))
+  (try verb_of(try rest.last()), stray.trim_end(rest[..rest.size - 1]))
 }
 
 // A name may have an "in" of its own, as "the man in the moon" does. A scale has no article.

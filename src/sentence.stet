@@ -11,60 +11,8 @@ import ./phrase { Confusion, Standard, read_standard, read_thing, read_things }
 import ./small_words { possessives }
 import ./stray
 import ./thing { Thing, Topic }
+import ./vocabulary { Adjective, Verb, may_follow_verb, named_measure, read_measure_of, verb_of }
 import ./words { Word, after, before, cut, is_just, skip }
-
-// Each form is listed without its final s. `be_tall` is the "is" after "my horse's height".
-pub table Verb | measure: Measure? | forms: Str {
-  be           | none              | "be is are am was were"
-  be_tall      | :height           | ""
-  stand        | :height           | "stand stood tower"
-  weigh        | :weight           | "weigh weighed"
-  go           | :speed            | "go goe went run ran gallop trot walk fly flie flew swim crawl creep move travel ride race roll blow hop climb cross crosse cover dig flow slither"
-  last         | :time             | "last lasted take took"
-}
-
-pub fn verb_of(word: Word) -> Verb? {
-  for verb in Verb.all {
-    if verb.forms.words().any(form => word.lower == form or word.lower.trim_suffix("s") == form) {
-      return verb
-    }
-  }
-
-  none
-}
-
-// One with no measure leaves that to the verb, since "is as long as" could be about a rope or a
-// nap.
-pub table Adjective | measure: Measure? | is_inverse: Bool | comparative: Str {
-  tall              | :height           | false            | "taller"
-  high              | :height           | false            | "higher"
-  heavy             | :weight           | false            | "heavier"
-  light             | :weight           | true             | "lighter"
-  fast              | :speed            | false            | "faster"
-  quick             | :speed            | false            | "quicker"
-  swift             | :speed            | false            | "swifter"
-  slow              | :speed            | true             | "slower"
-  long              | none              | false            | "longer"
-  short             | none              | true             | "shorter"
-  much              | none              | false            | "more"
-  little            | none              | true             | "less"
-  big               | none              | false            | "bigger"
-  small             | none              | true             | "smaller"
-}
-
-fn Adjective.of_comparative(word: Word) -> Adjective? {
-  Adjective.all.first_where(each => each.comparative == word.lower)
-}
-
-// Turns a limit on slowness into one on speed.
-pub fn Adjective.directs(self, relation: Relation) -> Relation {
-  if @is_inverse { relation.turned() } else { relation }
-}
-
-// Turns twice as slow into half as fast.
-fn Adjective.factor(self, times: Fraction) -> Fraction {
-  if @is_inverse { times.inverse() } else { times }
-}
 
 const modals = "can|could|must|will"
 const emphasis = "exactly|every bit"
@@ -130,12 +78,6 @@ fn find_verbs(words: [Word]) -> List<(Int, Verb)> {
   })
 }
 
-pub fn may_follow_verb(words: [Word]) -> Bool {
-  rest = stray.trim_start(words)
-  if after(rest, "at|as|twice|the|my|your") is not none { return true }
-  starts_with_figure(rest) catch NotPositive(_) { true }
-}
-
 pub fn starts_with_limit(words: [Word]) -> Bool {
   rest = stray.trim_start(words)
   read_limit(rest) is not none or read_comparative(rest) is not none
@@ -175,9 +117,7 @@ pub fn read_parts(
   if gives_upper_limit(rest) { fail Confusion.vague_number }
   if verb is :be
       and read_named_measure(subject_words, topic) is some(Side { named: some(measure), .. }) {
-    measuring =
-      Verb.all.first_where(each => each.measure == measure) else panic("each measure has a verb")
-    return read_clause(subject_words, measuring, rest, topic)
+    return read_clause(subject_words, Verb.for_measure(measure), rest, topic)
   }
 
   // "Barns" in "Barns are tall" only has its capital because it comes first. An owner keeps its
@@ -501,7 +441,7 @@ fn split_multiple(words: [Word]) -> Reading {
   multiple = read_multiple(words) else return once(words)
   said = words[..words.size - multiple.rest.size]
   is_plain = before(said, "times|twice|double|thrice|triple") is not none
-    or phrase.read_measure_of(multiple.rest) is not none
+    or read_measure_of(multiple.rest) is not none
 
   // Only its capital tells "a third Bill's height" from "a third grader's height".
   is_part = multiple.rest is [first, ..]
@@ -514,7 +454,7 @@ fn once(words: [Word]) -> Reading { Reading { value: Fraction(1), rest: words } 
 
 // Reads "the height of three barns" or "two horses' height".
 fn read_quantities(words: [Word], topic: Topic) -> (Measure, Standard)? {
-  if phrase.read_measure_of(words) is some((measure, other)) {
+  if read_measure_of(words) is some((measure, other)) {
     // In "the height of a ton of hay", the hay is a thing.
     if read_amount(other) is some(size)
         and size.amount.unit.measure() != measure
@@ -629,17 +569,6 @@ fn measure_or_height(verb: Verb, adjective: Adjective, standard: Standard) -> Me
   measure_of(verb, adjective, standard) catch confusion {
     if adjective is :short and verb is :be | :be_tall | :stand { :height } else { fail confusion }
   }
-}
-
-// Returns the one measure that these words are about, if there is just one.
-pub fn named_measure(verb: Verb, adjective: Adjective?) -> Measure? {
-  word = adjective else return verb.measure
-  if word is :long | :short {
-    return if verb is :last { :time } else { none }
-  }
-
-  measure = word.measure else return verb.measure
-  if (verb.measure else measure) == measure { measure } else { none }
 }
 
 fn predicate_for(measure: Measure, times: Fraction, standard: Standard) -> Predicate {
