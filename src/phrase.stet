@@ -2,6 +2,7 @@
 import unicode
 import ./amount { after_size, has_amount, read_amount, starts_with_size }
 import ./boast { Quantity }
+import ./count { read_count }
 import ./fraction { Fraction }
 import ./measure { Amount, Measure, NamedUnit, Unit }
 import ./number { NotPositive, Reading }
@@ -168,29 +169,4 @@ pub fn read_things(words: [Word], topic: Topic) -> (Fraction, Thing) {
   // "Two of mine" names nothing, but one mine is a hole in the ground.
   if is_just(rest, pointers) and not is_just(words, "one mine|1 mine") { fail Confusion.who }
   (value, read_kind(rest))
-}
-
-// Reads as much of a number as isn't part of the name after it.
-pub fn read_count(words: [Word]) -> Reading? {
-  if after_size(words) is not none { return none }
-  count = try number.read(words)
-  rest = skip(count.rest, "of|times")
-  if after(count.rest, "of|times|this|these|those|{object_openers}") is not none
-      or is_just(rest, "it") {
-    return Reading { value: count.value, rest }
-  }
-
-  // A quarter horse is a whole one.
-  if count.value.is_below_one() and after(words, "a|an") is not none { return none }
-
-  // "Two quarter horses" are two whole ones, where the count ends a word sooner.
-  last = words.size - rest.size - 1
-  if number.parts_in(words[last].lower) is not none
-      and number.read(words[..last]) is some(whole)
-      and whole.rest.is_empty()
-      and whole.value.is_above_one() {
-    return Reading { value: whole.value, rest: words[last..] }
-  }
-
-  count
 }

@@ -2,6 +2,7 @@
 import ./amount { after_size, ends_in_unit, read_amount, starts_with_figure }
 import ./boast { Boast, Predicate }
 import ./bound { Relation }
+import ./count { once, read_count, read_multiple, split_multiple }
 import ./fraction { Fraction }
 import ./hedge
 import ./measure { Amount, Measure }
@@ -340,7 +341,7 @@ fn read_comparison(verb: Verb, relation: Relation, words: [Word], topic: Topic) 
   has_adjective = after(rest, "as") is not none
     or cut(rest, "than") is not none
     or before(rest, "tall|high|heavy|fast") is not none
-  measured = split_multiple(words)
+  measured = split_multiple(words, :after_verb)
   if not has_adjective and read_quantities(measured.rest, topic) is some((measure, standard)) {
     // What's covered in a time is a height.
     is_distance = verb is :go and standard is :things(_, _) and pace.read(rest) is not none
@@ -420,12 +421,7 @@ fn read_side(words: [Word], topic: Topic) -> Side {
 
 // Reads "my horse's height" or "twice the height of three barns".
 fn read_named_measure(words: [Word], topic: Topic) -> Side? {
-  // In "A Quarter Horse's height is …", no capital sets an owner off from a part.
-  is_one_name = words is [_, second, ..]
-    and second.is_capitalized()
-    and after(words, "a|an") is not none
-    and phrase.read_count(words) is none
-  Reading { value: times, rest } = if is_one_name { once(words) } else { split_multiple(words) }
+  Reading { value: times, rest } = split_multiple(words, :elsewhere)
   (measure, standard) = try read_quantities(rest, topic)
   scaled: Standard = match standard {
     :things(count, thing) => :things(times.times(count), thing)
@@ -435,22 +431,6 @@ fn read_named_measure(words: [Word], topic: Topic) -> Side? {
   if scaled is :amount(amount) { check_unit(measure, amount) }
   Side { standard: scaled, named: measure }
 }
-
-// Splits off the multiple before a named measure, and leaves an owner its own count.
-fn split_multiple(words: [Word]) -> Reading {
-  multiple = read_multiple(words) else return once(words)
-  said = words[..words.size - multiple.rest.size]
-  is_plain = before(said, "times|twice|double|thrice|triple") is not none
-    or read_measure_of(multiple.rest) is not none
-
-  // Only its capital tells "a third Bill's height" from "a third grader's height".
-  is_part = multiple.rest is [first, ..]
-    and first.is_capitalized()
-    and phrase.read_count(words)?.rest.size != multiple.rest.size
-  if is_plain or is_part { multiple } else { once(words) }
-}
-
-fn once(words: [Word]) -> Reading { Reading { value: Fraction(1), rest: words } }
 
 // Reads "the height of three barns" or "two horses' height".
 fn read_quantities(words: [Word], topic: Topic) -> (Measure, Standard)? {
@@ -468,17 +448,9 @@ fn read_quantities(words: [Word], topic: Topic) -> (Measure, Standard)? {
 
   owned = stray.without_stacking(words)
   if Measure.from_name((try owned.last()).lower) is none { return none }
-  count = phrase.read_count(owned) else once(owned)
+  count = read_count(owned) else once(owned)
   quantity = try phrase.read_quantity(count.rest, topic)
   (quantity.measure, :things(count.value, quantity.thing))
-}
-
-fn read_multiple(words: [Word]) -> Reading? {
-  if after(words, "twice|double") is some(rest) { return Reading { value: Fraction(2), rest } }
-  if after(words, "thrice|triple") is some(rest) { return Reading { value: Fraction(3), rest } }
-  if after_size(words) is not none { return none }
-  count = try number.read(words)
-  Reading { value: count.value, rest: skip(count.rest, "times|of") }
 }
 
 // Reads "60 miles an hour" or "three barns in under a minute".
