@@ -1,19 +1,19 @@
 // Reads a boast that's put as a question, with its verb or a "does" in front.
 import ./amount { read_amount }
 import ./boast { Boast }
+import ./hedge { qualifiers, starts_with_limit }
 import ./measure { Measure }
 import ./number { NotPositive }
 import ./pace
 import ./phrase { Confusion }
-import ./sentence { starts_with_limit }
+import ./sentence
 import ./small_words { definite_determiners, possessives }
 import ./stray
 import ./thing { Topic }
 import ./vocabulary { Verb, may_follow_verb, read_measure_of, verb_of }
 import ./words { Word, after, before, cut, has_pause, is_just, skip }
 
-// These begin what's said of a subject, as vague numbers do, so they can't end its name.
-const hedges = "at most|under|up to|much|far|twice|thrice|double|triple|exactly|every bit"
+const assertion_openings = "{qualifiers}|our|{possessives}"
 
 // One way to divide the words after "is" or "does".
 data Split { subject: [Word], verb: Verb, rest: [Word] }
@@ -89,7 +89,9 @@ fn splits_at_gaps(words: [Word]) -> List<Split> {
     }
 
     is_numbered = starts_with_label(rest)
-    is_gap = before(subject, "{hedges}|{phrase.vague_numbers}") is none
+
+    // A word like "about" begins what's said of a subject, so it can't end its name.
+    is_gap = before(subject, qualifiers) is none
       and not (is_numbered and after(rest[1..], "as|{definite_determiners}") is not none)
     if is_gap { splits.push(Split { subject, verb: :be, rest }) }
 
@@ -123,10 +125,9 @@ fn start_of_pace_time(words: [Word]) -> Int? {
 }
 
 fn starts_assertion(words: [Word]) -> Bool {
-  openings = "{hedges}|{phrase.vague_numbers}|our|{possessives}"
   may_follow_verb(words)
     or starts_with_limit(words)
-    or after(stray.trim_start(words), openings) is not none
+    or after(stray.trim_start(words), assertion_openings) is not none
 }
 
 // True of "my", "the roof of" and "the height of half".

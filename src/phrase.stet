@@ -4,6 +4,7 @@ import ./amount { after_size, has_amount, read_amount, starts_with_size }
 import ./boast { Quantity }
 import ./count { read_count }
 import ./fraction { Fraction }
+import ./hedge
 import ./measure { Amount, Measure, NamedUnit, Unit }
 import ./number { NotPositive, Reading }
 import ./small_words { inner_pronouns, is_among, object_openers, pointers, possessives, pronouns }
@@ -35,7 +36,6 @@ pub type Standard = things(count: Fraction, thing: Thing) | amount(Amount)
 const joining_words =
   "as|than|times|and|or|but|plus|not|never|isn't|is|are|weighs|takes|lasts|for every"
 
-pub const vague_numbers = "several|many|some|a few|few|a lot|lots|no|dozens|hundreds|thousands|millions|a zillion|a gazillion|umpteen|about|almost|nearly|over|at least"
 const question_words = "what|what's|who|which|where|when|does|do|did|if|suppose"
 
 // A measure of a thing is no thing, so "my horse's weight" is refused here. Otherwise it could be
@@ -112,7 +112,7 @@ fn name_words(words: [Word]) -> List<Text> {
   first = words.first() else fail Confusion.unclear
   has_speaker = words.size > 1 and cut(words, "i|i've") is not none
   if not is_joined(words) and (has_speaker or has_pause(words)) { fail Confusion.trimmings }
-  if after(words, vague_numbers) is not none { fail Confusion.vague_number }
+  if after(words, hedge.inexact_openings) is not none { fail Confusion.vague_number }
   if after(words, question_words) is not none { fail Confusion.unclear }
   if first.lower[0].is_digit() or is_joined(words) { fail Confusion.unclear }
   if skip(words, "a|an") is [only] and NamedUnit.spelled(only.lower) is not none {

@@ -4,7 +4,7 @@ import ./boast { Boast, Predicate }
 import ./bound { Relation }
 import ./count { once, read_count, read_multiple, split_multiple }
 import ./fraction { Fraction }
-import ./hedge
+import ./hedge { Comparative, emphasis, read_comparative, read_limit, starts_with_limit }
 import ./measure { Amount, Measure }
 import ./number { NotPositive, Reading }
 import ./pace
@@ -16,7 +16,6 @@ import ./vocabulary { Adjective, Verb, may_follow_verb, named_measure, read_meas
 import ./words { Word, after, before, cut, is_just, skip }
 
 const modals = "can|could|must|will"
-const emphasis = "exactly|every bit"
 
 // Says whether a modal can go with this verb, as it can with "run" but not "runs" or "ran".
 fn is_plain_form(verb: Word) -> Bool {
@@ -79,11 +78,6 @@ fn find_verbs(words: [Word]) -> List<(Int, Verb)> {
   })
 }
 
-pub fn starts_with_limit(words: [Word]) -> Bool {
-  rest = stray.trim_start(words)
-  read_limit(rest) is not none or read_comparative(rest) is not none
-}
-
 // With a denial or a second verb in the line, a missing figure isn't what's wrong with it.
 fn says_more(words: [Word], verb_at: Int) -> Bool {
   phrase.is_joined(words[..verb_at])
@@ -115,7 +109,7 @@ pub fn read_parts(
 ) -> Boast {
   subject_words = stray.without_stacking(stray.trim_end(opening))
   rest = skip(stray.trim_start(ending), emphasis)
-  if gives_upper_limit(rest) { fail Confusion.vague_number }
+  if hedge.has_up_to_figure(rest) { fail Confusion.vague_number }
   if verb is :be
       and read_named_measure(subject_words, topic) is some(Side { named: some(measure), .. }) {
     return read_clause(subject_words, Verb.for_measure(measure), rest, topic)
@@ -130,25 +124,6 @@ pub fn read_parts(
   }
 
   read_clause(subject_words, verb, rest, topic)
-}
-
-// True of "up to 60 mph" and "as tall as up to three barns", but not of "as long as the climb up to
-// Two Rivers".
-fn gives_upper_limit(words: [Word]) -> Bool {
-  for at in 0..words.size {
-    rest = after(words[at..], "up to") else continue
-    limit = skip(stray.trim_start(rest), phrase.vague_numbers)
-    is_in_name = before(words[..at], "at|as|than|of|over|under|least|most") is none
-      and (may_follow_verb(words) or starts_with_limit(words))
-    is_limit = (read_amount(limit) is not none
-        or (not is_in_name and read_multiple(limit) is not none)) catch NotPositive(_) {
-      true
-    }
-
-    if is_limit { return true }
-  }
-
-  false
 }
 
 // After the verb, "his" is the subject's if it can be, and otherwise the last boast's subject's.
@@ -169,7 +144,7 @@ fn read_clause(subject: [Word], verb: Verb, rest: [Word], topic: Topic) -> Boast
 fn before_margin(words: [Word]) -> [Word]? {
   at = try words.find_last_where(word => word.lower == "by")
   margin = hedge.read(words[at + 1..]).rest
-  is_vague = after(margin, phrase.vague_numbers) is some([_]) and ends_in_unit(margin)
+  is_vague = after(margin, hedge.vague_counts) is some([_]) and ends_in_unit(margin)
   is_amount = (read_amount(margin) is some(reading) and reading.is_whole()) catch NotPositive(_) {
     ends_in_unit(margin)
   }
@@ -249,30 +224,8 @@ fn without_at(verb: Verb, words: [Word]) -> [Word] {
   skip(words, "at a speed of|at")
 }
 
-// "More than" and "less than" are read as comparatives.
-pub fn read_limit(words: [Word]) -> (Relation, [Word])? {
-  if after(words, "over") is some(rest) { return (:more_than, rest) }
-  if after(words, "under") is some(rest) { return (:less_than, rest) }
-  if after(words, "at least") is some(rest) { return (:at_least, rest) }
-  (:at_most, try after(words, "at most"))
-}
-
 fn read_limited(verb: Verb, relation: Relation, words: [Word], topic: Topic) -> Assertion {
   read_predicate(verb, relation, without_at(verb, skip(words, emphasis)), topic)
-}
-
-// The relation goes with the adjective, so "no slower than" is at most as slow as.
-pub data Comparative { relation: Relation, adjective: Adjective, names_time: Bool, rest: [Word] }
-
-// Reads "much taller than", "no more than" or "less time than".
-pub fn read_comparative(words: [Word]) -> Comparative? {
-  relation: Relation = if after(words, "no") is none { :more_than } else { :at_most }
-  var said = skip(words, "no")
-  while after(said, "much|far") is some(shorter) { said = shorter }
-  adjective = try Adjective.of_comparative(try said.first())
-  timed = after(said, "more time|less time")
-  rest = try after(timed else said[1..], "than")
-  Comparative { relation, adjective, names_time: timed is not none, rest }
 }
 
 fn read_than(verb: Verb, comparative: Comparative, topic: Topic) -> Assertion {
