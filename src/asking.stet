@@ -1,11 +1,12 @@
 // Reads a boast that's put as a question, with its verb or a "does" in front.
 import ./amount { read_amount }
 import ./boast { Boast }
+import ./confusion { Confusion }
 import ./hedge { qualifiers, starts_with_limit }
 import ./measure { Measure }
 import ./number { NotPositive }
 import ./pace
-import ./phrase { Confusion }
+import ./phrase
 import ./sentence
 import ./small_words { definite_determiners, possessives }
 import ./stray
@@ -44,16 +45,8 @@ fn Reading.oddness(self) -> (Bool, Int, Int) {
 fn best_reading(splits: [Split], topic: Topic) -> Boast? fails Confusion {
   var readings = List<Reading>(), confusion = Confusion.unclear
   for Split { subject, verb, rest } in splits {
-    boast = sentence.read_parts(subject, verb, rest, topic) catch e {
-      // Otherwise "my mule twice the height of a barn by" would be the subject of "3 feet".
-      if e is Confusion(:margin) { fail Confusion.margin }
-      if confusion is :unclear {
-        confusion = match e {
-          Confusion(reason) => reason
-          NotPositive(_) => :not_positive
-        }
-      }
-
+    boast = sentence.read_parts(subject, verb, rest, topic) catch reason {
+      confusion.note(reason)
       continue
     }
 

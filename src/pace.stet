@@ -1,10 +1,11 @@
 // Finds the time at the end of a pace, and the limit that it puts on the speed.
 import ./amount { ends_in_unit, read_amount, read_time, span_openings }
 import ./bound { Relation }
+import ./confusion { Confusion }
 import ./hedge
 import ./measure { Amount }
 import ./number { NotPositive }
-import ./phrase { Confusion }
+import ./phrase
 import ./words { Word, after, before, cut, is_just, skip }
 
 // `limits` are on the time, as the "under" is in "three barns in under a minute".

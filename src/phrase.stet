@@ -2,6 +2,7 @@
 import unicode
 import ./amount { after_size, has_amount, read_amount, starts_with_size }
 import ./boast { Quantity }
+import ./confusion { Confusion }
 import ./count { read_count }
 import ./fraction { Fraction }
 import ./hedge
@@ -12,22 +13,6 @@ import ./stray
 import ./thing { Thing, Topic }
 import ./vocabulary { read_measure_of }
 import ./words { Word, after, before, cut, has_pause, is_just, skip }
-
-// Why a line wasn't understood.
-pub type Confusion =
-  | unclear
-  | not_positive
-  | wrong_unit(wanted: Measure, found: Unit)
-  | which_measure
-  | by_how_much
-  | margin
-  | second_limit
-  | vague_number
-  | no_figure
-  | unit_as_thing
-  | needs_clock
-  | who
-  | trimmings
 
 // What a thing is held up against: "three barns", or "90 feet".
 pub type Standard = things(count: Fraction, thing: Thing) | amount(Amount)

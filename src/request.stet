@@ -2,9 +2,10 @@
 import ./amount { read_amount, read_span }
 import ./asking
 import ./boast { Boast, Quantity }
+import ./confusion { Confusion }
 import ./measure { HeightUnit, Measure, NamedUnit, Unit }
 import ./number
-import ./phrase { Confusion }
+import ./phrase
 import ./sentence
 import ./stray
 import ./thing { Thing, Topic }

@@ -2,13 +2,14 @@
 import ./amount { after_size, ends_in_unit, read_amount, starts_with_figure }
 import ./boast { Boast, Predicate }
 import ./bound { Relation }
+import ./confusion { Confusion }
 import ./count { once, read_count, read_multiple, split_multiple }
 import ./fraction { Fraction }
 import ./hedge { Comparative, emphasis, read_comparative, read_limit, starts_with_limit }
 import ./measure { Amount, Measure }
 import ./number { NotPositive, Reading }
 import ./pace
-import ./phrase { Confusion, Standard, read_standard, read_thing, read_things }
+import ./phrase { Standard, read_standard, read_thing, read_things }
 import ./small_words { possessives }
 import ./stray
 import ./thing { Thing, Topic }
@@ -35,17 +36,10 @@ pub fn read_boast(words: [Word], topic: Topic) -> Boast fails Confusion {
   plain = plain_words(words)
   var confusion = Confusion.unclear
   for (at, verb) in find_verbs(plain) {
-    return read_around(plain, at, verb, topic) catch e {
-      // Around another verb, the limit or the comparison would only be lost in a name.
-      if e is Confusion(reason) and reason is :second_limit | :margin { fail reason }
-      if confusion is :unclear {
-        confusion = match e {
-          Confusion(:no_figure) if says_more(plain, at) => :unclear
-          Confusion(reason) => reason
-          NotPositive(_) => :not_positive
-        }
-      }
-
+    return read_around(plain, at, verb, topic) catch reason {
+      if reason is :second_limit { fail reason }
+      if reason is :no_figure and confusion is :unclear and says_more(plain, at) { continue }
+      confusion.note(reason)
       continue
     }
   }
@@ -106,6 +100,18 @@ pub fn read_parts(
   ending: [Word],
   topic: Topic,
   is_plural: Bool = false,
+) -> Boast fails Confusion {
+  read_trimmed(opening, verb, ending, topic, is_plural) catch NotPositive(_) {
+    fail Confusion.not_positive
+  }
+}
+
+fn read_trimmed(
+  opening: [Word],
+  verb: Verb,
+  ending: [Word],
+  topic: Topic,
+  is_plural: Bool,
 ) -> Boast {
   subject_words = stray.without_stacking(stray.trim_end(opening))
   rest = skip(stray.trim_start(ending), emphasis)

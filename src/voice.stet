@@ -1,6 +1,7 @@
 // What the jackalope says. Each function returns whole lines.
 import ./boast { Quantity }
-import ./phrase { Confusion }
+import ./confusion { Confusion }
+import ./phrase
 import ./tale { Deduction, Ruling, Told }
 import ./thing { capitalized }
 import ./topping { Topping }
