@@ -33,28 +33,29 @@ pub fn read(words: [Word], topic: Topic) -> Boast? fails Confusion {
   likely else best_reading(splits.filter(split => not starts_assertion(split.rest)), topic)
 }
 
-data Reading { boast: Boast, subject_size: Size }
+// What the question means if it's split in one way.
+data Candidate { boast: Boast, subject_size: Size }
 
 // Any word can be part of a name, so the best reading leaves no pronoun inside one, and the fewest
 // words in the other thing's, and then in the subject's.
-fn Reading.oddness(self) -> (Bool, Int, Int) {
+fn Candidate.oddness(self) -> (Bool, Int, Int) {
   names = @boast.things().map(thing => phrase.name_of(thing))
   (names.any(name => phrase.hides_pronoun(name)), names[1..].sum(name => name.size), @subject_size)
 }
 
 fn best_reading(splits: [Split], topic: Topic) -> Boast? fails Confusion {
-  var readings = List<Reading>(), confusion = Confusion.unclear
+  var candidates = List<Candidate>(), confusion = Confusion.unclear
   for Split { subject, verb, rest } in splits {
     boast = sentence.read_parts(subject, verb, rest, topic) catch reason {
       confusion.note(reason)
       continue
     }
 
-    readings.push(Reading { boast, subject_size: subject.size })
+    candidates.push(Candidate { boast, subject_size: subject.size })
   }
 
-  if readings.is_empty() and confusion is not :unclear { fail confusion }
-  (try readings.min_by(reading => reading.oddness())).boast
+  if candidates.is_empty() and confusion is not :unclear { fail confusion }
+  (try candidates.min_by(candidate => candidate.oddness())).boast
 }
 
 fn splits_at_verbs(words: [Word]) -> List<Split> {

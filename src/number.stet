@@ -15,13 +15,13 @@ const tens = "twenty thirty forty fifty sixty seventy eighty ninety"
 const ordinal_ones = "first second third fourth fifth sixth seventh eighth ninth tenth eleventh twelfth thirteenth fourteenth fifteenth sixteenth seventeenth eighteenth nineteenth"
 const ordinal_tens = "twentieth thirtieth fortieth fiftieth sixtieth seventieth eightieth ninetieth"
 
-table Scale | size: Int {
-  dozen     | 12
-  hundred   | 100
-  thousand  | 1000
-  million   | 1_000_000
-  billion   | 1_000_000_000
-  trillion  | 1_000_000_000_000
+table Magnitude | size: Int {
+  dozen         | 12
+  hundred       | 100
+  thousand      | 1000
+  million       | 1_000_000
+  billion       | 1_000_000_000
+  trillion      | 1_000_000_000_000
 }
 
 // Reads the number that the words begin with, such as "2 1/2", "two and a half" or "half a dozen".
@@ -29,17 +29,18 @@ pub fn read(words: [Word]) -> Reading? {
   var number = read_part(words) else try read_mixed(words)
   loop {
     rest = if number.value.is_below_one() { skip(number.rest, "of a|a") } else { number.rest }
-    scale = scale_at(rest) else return number
-    value = number.value.times(Fraction(scale.size))
-    number = add_part_of_scale(value, scale, rest[1..]) else Reading { value, rest: rest[1..] }
+    magnitude = magnitude_at(rest) else return number
+    value = number.value.times(Fraction(magnitude.size))
+    number = add_part_of_magnitude(value, magnitude, rest[1..])
+      else Reading { value, rest: rest[1..] }
   }
 }
 
 fn read_mixed(words: [Word]) -> Reading? {
   whole = try read_whole(words, none)
   last_read = words.size - whole.rest.size - 1
-  if scale_at(words[last_read..]) is some(scale)
-      and add_part_of_scale(whole.value, scale, whole.rest) is some(sum) {
+  if magnitude_at(words[last_read..]) is some(magnitude)
+      and add_part_of_magnitude(whole.value, magnitude, whole.rest) is some(sum) {
     return sum
   }
 
@@ -54,12 +55,12 @@ fn read_mixed(words: [Word]) -> Reading? {
 
 // Reads the end of "a dozen and a half", which is half a dozen more. "A hundred and a half" isn't
 // said that way.
-fn add_part_of_scale(value: Fraction, scale: Scale, rest: [Word]) -> Reading? {
+fn add_part_of_magnitude(value: Fraction, magnitude: Magnitude, rest: [Word]) -> Reading? {
   from rest
 
-  if scale is :hundred | :thousand { return none }
+  if magnitude is :hundred | :thousand { return none }
   extra = try read_part(try after(rest, "and"))
-  Reading { value: value.plus(extra.value.times(Fraction(scale.size))), rest: extra.rest }
+  Reading { value: value.plus(extra.value.times(Fraction(magnitude.size))), rest: extra.rest }
 }
 
 // Reads "3/4", "half", "a third", "two thirds" or "two-thirds".
@@ -118,24 +119,25 @@ pub fn parts_in(name: Str) -> Int? {
   if ordinal_ones.words().list()[2..].find(name) is some(at) { return at + 3 }
   if ordinal_tens.words().list().find(name) is some(at) { return 20 + 10 * at }
   (first, second) = name.cut('-')
-  last = second else return scale_of_part(name)
-  if scale_of_part(last) is some(size) {
+  last = second else return magnitude_of_part(name)
+  if magnitude_of_part(last) is some(size) {
     return size * if first == "hundred" { 100 } else { try below_hundred(first) }
   }
 
   21 + 10 * (try tens.words().list().find(first)) + try ordinal_ones.words().list()[..9].find(last)
 }
 
-fn scale_of_part(name: Str) -> Int? { Scale.from_name(try name.strip_suffix("th"))?.size }
+fn magnitude_of_part(name: Str) -> Int? { Magnitude.from_name(try name.strip_suffix("th"))?.size }
 
-// Reads "12.5", "a dozen" or "two hundred and six". What follows a scale may only use smaller ones.
-fn read_whole(words: [Word], below: Scale?) -> Reading? {
+// Reads "12.5", "a dozen" or "two hundred and six". What follows a magnitude may only use smaller
+// ones.
+fn read_whole(words: [Word], below: Magnitude?) -> Reading? {
   var number = try read_small(words)
-  while scale_at(number.rest) is some(scale) {
-    if below is some(limit) and scale.size >= limit.size { break }
-    number = Reading { value: number.value.times(Fraction(scale.size)), rest: number.rest[1..] }
+  while magnitude_at(number.rest) is some(magnitude) {
+    if below is some(limit) and magnitude.size >= limit.size { break }
+    number = Reading { value: number.value.times(Fraction(magnitude.size)), rest: number.rest[1..] }
     rest = skip(number.rest, "and")
-    if read_part(rest) is none and read_whole(rest, scale) is some(extra) {
+    if read_part(rest) is none and read_whole(rest, magnitude) is some(extra) {
       number = Reading { value: number.value.plus(extra.value), rest: extra.rest }
     }
   }
@@ -147,7 +149,7 @@ fn read_small(words: [Word]) -> Reading? {
   first = (try words.first()).lower
   rest = words[1..]
   if first == "zero" or first == "minus" or first == "negative" { fail NotPositive {} }
-  if first == "a" and scale_at(rest) is not none { return Reading { value: Fraction(1), rest } }
+  if first == "a" and magnitude_at(rest) is not none { return Reading { value: Fraction(1), rest } }
   if after(words, "a couple|a pair") is some(more) {
     return Reading { value: Fraction(2), rest: skip(more, "of") }
   }
@@ -169,7 +171,7 @@ fn below_hundred(word: Str) -> Int? {
   round + 1 + try ones.words().list()[..9].find(extra)
 }
 
-fn scale_at(words: [Word]) -> Scale? { Scale.from_name((try words.first()).lower) }
+fn magnitude_at(words: [Word]) -> Magnitude? { Magnitude.from_name((try words.first()).lower) }
 
 // Reads "1,200" or "0.75". Commas have to set off thousands, so "1,5" is no number.
 pub fn read_digits(text: Str) -> Fraction? {

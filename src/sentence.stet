@@ -117,7 +117,7 @@ fn read_trimmed(
   rest = skip(stray.trim_start(ending), emphasis)
   if hedge.has_up_to_figure(rest) { fail Confusion.vague_number }
   if verb is :be
-      and read_named_measure(subject_words, topic) is some(Side { named: some(measure), .. }) {
+      and read_named_measure(subject_words, topic) is some(Mention { named: some(measure), .. }) {
     return read_clause(subject_words, Verb.for_measure(measure), rest, topic)
   }
 
@@ -196,8 +196,8 @@ fn boast_about(subject: [Word], assertion: Assertion, topic: Topic) -> Boast {
 }
 
 fn read_subject(measure: Measure, words: [Word], topic: Topic) -> (Fraction, Thing) {
-  side = read_named_measure(words, topic) else return read_things(words, topic)
-  :things(count, thing) = side.standard_for(measure) else fail Confusion.unit_as_thing
+  mention = read_named_measure(words, topic) else return read_things(words, topic)
+  :things(count, thing) = mention.standard_for(measure) else fail Confusion.unit_as_thing
   (count, thing)
 }
 
@@ -245,8 +245,14 @@ fn read_than(verb: Verb, comparative: Comparative, topic: Topic) -> Assertion {
     return compare_with_pace(adjective.directs(relation), Fraction(1), rest, topic)
   }
 
-  side = read_side(rest, topic)
-  compare(relation, Fraction(1), adjective, measure_or_height(verb, adjective, side.standard), side)
+  mention = read_mention(rest, topic)
+  compare(
+    relation,
+    Fraction(1),
+    adjective,
+    measure_or_height(verb, adjective, mention.standard),
+    mention,
+  )
 }
 
 // Says whether the words after "more than" are for an exact boast, as "30 feet tall" is. "My ox"
@@ -279,12 +285,15 @@ fn read_predicate(verb: Verb, relation: Relation, words: [Word], topic: Topic) -
   // What's left is "is 90 feet tall", "is three barns tall" or "weighs three cows".
   (counted, adjective) = split_adjective(words)
   if adjective is not none and not starts_with_figure(counted) { fail Confusion.no_figure }
-  side = read_side(counted, topic)
+  mention = read_mention(counted, topic)
   is_counted =
-    side.standard is :amount(_) or adjective is not none or number.read(counted) is not none
+    mention.standard is :amount(_) or adjective is not none or number.read(counted) is not none
   if not is_counted { fail Confusion.unclear }
-  measure = measure_of(verb, adjective, side.standard)
-  Assertion { relation, predicate: predicate_for(measure, Fraction(1), side.standard_for(measure)) }
+  measure = measure_of(verb, adjective, mention.standard)
+  Assertion {
+    relation,
+    predicate: predicate_for(measure, Fraction(1), mention.standard_for(measure)),
+  }
 }
 
 // Reads "twice as tall as …", "3 times slower than …" or "half the weight of …".
@@ -324,14 +333,14 @@ fn read_comparison(verb: Verb, relation: Relation, words: [Word], topic: Topic) 
     return compare_with_pace(adjective.directs(relation), adjective.factor(times), other, topic)
   }
 
-  side = read_side(other, topic)
+  mention = read_mention(other, topic)
   measure = if relation is not :exactly or verb is :be or (verb is :be_tall and is_likeness) {
-    measure_or_height(verb, adjective, side.standard)
+    measure_or_height(verb, adjective, mention.standard)
   } else {
-    measure_of(verb, adjective, side.standard)
+    measure_of(verb, adjective, mention.standard)
   }
 
-  compare(relation, times, adjective, measure, side)
+  compare(relation, times, adjective, measure, mention)
 }
 
 // "At least twice as slow" is at most half as fast.
@@ -340,11 +349,11 @@ fn compare(
   times: Fraction,
   adjective: Adjective,
   measure: Measure,
-  side: Side,
+  mention: Mention,
 ) -> Assertion {
   Assertion {
     relation: adjective.directs(relation),
-    predicate: predicate_for(measure, adjective.factor(times), side.standard_for(measure)),
+    predicate: predicate_for(measure, adjective.factor(times), mention.standard_for(measure)),
   }
 }
 
@@ -367,19 +376,20 @@ fn compare_with_pace(
 }
 
 // One side of a comparison, and the measure that it names, as "my horse's height" does.
-data Side { standard: Standard, named: Measure? }
+data Mention { standard: Standard, named: Measure? }
 
-fn Side.standard_for(self, measure: Measure) -> Standard {
+fn Mention.standard_for(self, measure: Measure) -> Standard {
   if (@named else measure) != measure { fail Confusion.which_measure }
   @standard
 }
 
-fn read_side(words: [Word], topic: Topic) -> Side {
-  read_named_measure(words, topic) else Side { standard: read_standard(words, topic), named: none }
+fn read_mention(words: [Word], topic: Topic) -> Mention {
+  read_named_measure(words, topic)
+    else Mention { standard: read_standard(words, topic), named: none }
 }
 
 // Reads "my horse's height" or "twice the height of three barns".
-fn read_named_measure(words: [Word], topic: Topic) -> Side? {
+fn read_named_measure(words: [Word], topic: Topic) -> Mention? {
   Reading { value: times, rest } = split_multiple(words, :elsewhere)
   (measure, standard) = try read_quantities(rest, topic)
   scaled: Standard = match standard {
@@ -388,7 +398,7 @@ fn read_named_measure(words: [Word], topic: Topic) -> Side? {
   }
 
   if scaled is :amount(amount) { check_unit(measure, amount) }
-  Side { standard: scaled, named: measure }
+  Mention { standard: scaled, named: measure }
 }
 
 // Reads "the height of three barns" or "two horses' height".
@@ -445,7 +455,7 @@ fn read_pace(relation: Relation, words: [Word], topic: Topic) -> Assertion {
 fn read_distance(words: [Word], topic: Topic) -> (Fraction, Thing) {
   (multiple, counted) = cut(words, "the height of") else (words[..0], words)
   :things(count, other) =
-    read_side(counted, topic).standard_for(:height) else fail Confusion.unclear
+    read_mention(counted, topic).standard_for(:height) else fail Confusion.unclear
   if multiple.is_empty() { return (count, other) }
   times = read_multiple(multiple) else fail Confusion.unclear
   if not times.rest.is_empty() { fail Confusion.unclear }
