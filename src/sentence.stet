@@ -7,6 +7,9 @@ import ./count { once, read_count, read_multiple, split_multiple }
 import ./fraction { Fraction }
 import ./hedge { Comparative, emphasis, read_comparative, read_limit, starts_with_limit }
 import ./measure { Amount, Measure }
+import ./mention {
+  Mention, check_unit, predicate_for, read_mention, read_named_measure, read_quantities,
+}
 import ./number { NotPositive, Reading }
 import ./pace
 import ./phrase { Standard, read_standard, read_thing, read_things }
@@ -375,53 +378,6 @@ fn compare_with_pace(
   }
 }
 
-// One side of a comparison, and the measure that it names, as "my horse's height" does.
-data Mention { standard: Standard, named: Measure? }
-
-fn Mention.standard_for(self, measure: Measure) -> Standard {
-  if (@named else measure) != measure { fail Confusion.which_measure }
-  @standard
-}
-
-fn read_mention(words: [Word], topic: Topic) -> Mention {
-  read_named_measure(words, topic)
-    else Mention { standard: read_standard(words, topic), named: none }
-}
-
-// Reads "my horse's height" or "twice the height of three barns".
-fn read_named_measure(words: [Word], topic: Topic) -> Mention? {
-  Reading { value: times, rest } = split_multiple(words, :elsewhere)
-  (measure, standard) = try read_quantities(rest, topic)
-  scaled: Standard = match standard {
-    :things(count, thing) => :things(times.times(count), thing)
-    :amount(amount) => :amount(amount.times(times))
-  }
-
-  if scaled is :amount(amount) { check_unit(measure, amount) }
-  Mention { standard: scaled, named: measure }
-}
-
-// Reads "the height of three barns" or "two horses' height".
-fn read_quantities(words: [Word], topic: Topic) -> (Measure, Standard)? {
-  if read_measure_of(words) is some((measure, other)) {
-    // In "the height of a ton of hay", the hay is a thing.
-    if read_amount(other) is some(size)
-        and size.amount.unit.measure() != measure
-        and not size.rest.is_empty() {
-      (count, thing) = read_things(other, topic)
-      return (measure, :things(count, thing))
-    }
-
-    return (measure, read_standard(other, topic))
-  }
-
-  owned = stray.without_stacking(words)
-  if Measure.from_name((try owned.last()).lower) is none { return none }
-  count = read_count(owned) else once(owned)
-  quantity = try phrase.read_quantity(count.rest, topic)
-  (quantity.measure, :things(count.value, quantity.thing))
-}
-
 // Reads "60 miles an hour" or "three barns in under a minute".
 fn read_pace(relation: Relation, words: [Word], topic: Topic) -> Assertion {
   if read_amount(words) is some(speed) and speed.rest.is_empty() {
@@ -510,24 +466,4 @@ fn measure_or_height(verb: Verb, adjective: Adjective, standard: Standard) -> Me
   measure_of(verb, adjective, standard) catch confusion {
     if adjective is :short and verb is :be | :be_tall | :stand { :height } else { fail confusion }
   }
-}
-
-fn predicate_for(measure: Measure, times: Fraction, standard: Standard) -> Predicate {
-  // Whatever was said to be tall comes out as a height, and likewise for the other measures.
-  claim if succeeds {
-    (result is :compared(told, _, _) and told == measure)
-      or (result is :measured(amount) and amount.unit.measure() == measure)
-  }
-
-  match standard {
-    :things(count, other) => :compared(measure, times.times(count), other)
-    :amount(amount) => {
-      check_unit(measure, amount)
-      :measured(amount.times(times))
-    }
-  }
-}
-
-fn check_unit(measure: Measure, amount: Amount) {
-  if amount.unit.measure() != measure { fail Confusion.wrong_unit(measure, amount.unit) }
 }
