@@ -12,7 +12,7 @@ import ./small_words { definite_determiners, possessives }
 import ./stray
 import ./thing { Topic }
 import ./vocabulary { Verb, may_follow_verb, read_measure_of, verb_of }
-import ./words { Word, after, before, cut, has_pause, is_just, skip }
+import ./words { Word, after, before, has_pause, is_just, skip }
 
 const assertion_openings = "{qualifiers}|our|{possessives}"
 
@@ -74,7 +74,7 @@ fn splits_at_gaps(words: [Word]) -> List<Split> {
   // "Bill's height" may follow a subject, and it can begin with any word.
   names_measure = words.last() is some(last) and Measure.from_name(last.lower) is not none
   var splits = List<Split>(), at = 1
-  end = start_of_pace_time(words) else words.size
+  end = pace.start_of_time(words) else words.size
   while at < end and not is_just(words[at - 1..at], "as|than|times") {
     (subject, rest) = (words[..at], words[at..])
     if not (names_measure or starts_assertion(rest)) or is_unfinished(subject) {
@@ -109,13 +109,6 @@ fn splits_at_gaps(words: [Word]) -> List<Split> {
   }
 
   splits.reversed()
-}
-
-// Finds the time in "my cat half the speed of 3 barns a minute", which isn't said of a subject.
-fn start_of_pace_time(words: [Word]) -> Int? {
-  (subject, speed) = try cut(words, "the speed of")
-  found = try (pace.read(speed) catch NotPositive(_) { none })
-  if subject.is_empty() { none } else { words.size - speed.size + found.distance.size }
 }
 
 fn starts_assertion(words: [Word]) -> Bool {

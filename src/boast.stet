@@ -28,6 +28,9 @@ pub type Predicate =
 // A boast is a limit if its relation is "more than" or the like.
 pub data Boast { subject: Thing, relation: Relation = :exactly, predicate: Predicate }
 
+// All that a boast says after its verb.
+pub data Assertion { relation: Relation, predicate: Predicate }
+
 // Says that left = ratio × right, in base units. With no right side, it says that left = ratio.
 // A limit's equation gives the figure that it's above or below.
 pub data Equation { left: Quantity, ratio: Fraction, right: Quantity? }

@@ -1,17 +1,102 @@
-// Finds the time at the end of a pace, and the limit that it puts on the speed.
+// Says where words are a pace, such as "three barns a minute", and reads the speed that they give.
 import ./amount { ends_in_unit, read_amount, read_time, span_openings }
+import ./boast { Assertion }
 import ./bound { Relation }
 import ./confusion { Confusion }
-import ./hedge
+import ./count { read_multiple }
+import ./fraction { Fraction }
+import ./hedge { read_limit, starts_with_limit }
 import ./measure { Amount }
+import ./mention { predicate_for, read_mention }
 import ./number { NotPositive }
-import ./phrase
+import ./thing { Thing, Topic }
+import ./vocabulary { Adjective, Verb, named_measure }
 import ./words { Word, after, before, cut, is_just, skip }
 
-// `limits` are on the time, as the "under" is in "three barns in under a minute".
-pub data Pace { distance: [Word], span: Amount, limits: List<Relation>, is_rough: Bool }
+// Wherever a speed is wanted, words that end in a time are a pace. "Three barns a minute" is no
+// thing to be as fast as.
+pub fn is_meant(verb: Verb, adjective: Adjective?, words: [Word]) -> Bool {
+  named_measure(verb, adjective) == :speed and find(words) is not none
+}
 
-pub fn read(words: [Word]) -> Pace? {
+// True of what follows the verb in "covers twice the height of a barn in a minute". That has the
+// look of a comparison of heights.
+pub fn names_distance(verb: Verb, words: [Word]) -> Bool {
+  verb is :go
+    and cut(words, "the height of") is some((lead, _))
+    and cut(lead, "as|than|the speed of") is none
+}
+
+// Reads words that compare nothing, if they have to be a pace. They do after "runs", but after "is"
+// only a distance in units shows it.
+pub fn read_bare(verb: Verb, relation: Relation, words: [Word], topic: Topic) -> Assertion? {
+  is_pace =
+    verb is :go or (verb is :be and find(words) is some(found) and found.speed() is not none)
+  if not is_pace { return none }
+  if cut(without_time(words), "than") is not none { fail Confusion.by_how_much }
+  read(relation, words, topic)
+}
+
+// Drops the "at" that may come before a speed, but not that of "at least". "At the speed of" goes
+// whole before a pace, and is needed before a name.
+pub fn without_at(verb: Verb, words: [Word]) -> [Word] {
+  if verb is not :go or read_limit(words) is not none { return words }
+  if after(words, "at the speed of") is some(speed) and find(speed) is not none { return speed }
+  skip(words, "at a speed of|at")
+}
+
+// Finds the time in "my cat half the speed of 3 barns a minute", which isn't said of a subject.
+pub fn start_of_time(words: [Word]) -> Int? {
+  (subject, speed) = try cut(words, "the speed of")
+  found = try (find(speed) catch NotPositive(_) { none })
+  if subject.is_empty() { none } else { words.size - speed.size + found.distance.size }
+}
+
+// Reads "60 miles an hour" or "three barns in under a minute".
+pub fn read(relation: Relation, words: [Word], topic: Topic) -> Assertion {
+  if read_amount(words) is some(speed) and speed.rest.is_empty() {
+    return Assertion {
+      relation,
+      predicate: predicate_for(:speed, Fraction(1), :amount(speed.amount)),
+    }
+  }
+
+  found = find(words)
+    else fail if cut(words, "in|within") is none {
+      Confusion.unclear
+    } else {
+      Confusion.needs_clock
+    }
+
+  if not found.limits.is_empty() and starts_with_limit(found.distance) {
+    fail Confusion.second_limit
+  }
+
+  limit = only_limit([relation, found.relation()])
+  if found.speed() is some(speed) {
+    return Assertion { relation: limit, predicate: :measured(speed) }
+  }
+
+  (count, other) = read_distance(found.distance, topic)
+  Assertion { relation: limit, predicate: :covers(count, other, found.span) }
+}
+
+// Reads "three barns" or "twice the height of a barn".
+fn read_distance(words: [Word], topic: Topic) -> (Fraction, Thing) {
+  (multiple, counted) = cut(words, "the height of") else (words[..0], words)
+  :things(count, other) =
+    read_mention(counted, topic).standard_for(:height) else fail Confusion.unclear
+  if multiple.is_empty() { return (count, other) }
+  times = read_multiple(multiple) else fail Confusion.unclear
+  if not times.rest.is_empty() { fail Confusion.unclear }
+  (times.value.times(count), other)
+}
+
+// `limits` are on the time, as the "under" is in "three barns in under a minute".
+data Pace { distance: [Word], span: Amount, limits: List<Relation>, is_rough: Bool }
+
+// Finds the time that the words end with.
+fn find(words: [Word]) -> Pace? {
   var at = 1
   while at < words.size {
     (distance, time) = (words[..at], words[at..])
@@ -59,19 +144,19 @@ fn ends_roughly(distance: [Word], time: [Word]) -> Bool {
 }
 
 // Drops the end of "three barns in less than a sneeze", whose "than" compares nothing.
-pub fn without_time(words: [Word]) -> [Word] {
+fn without_time(words: [Word]) -> [Word] {
   at = words.find_last_where(word => is_just([word], "in|within")) else return words
   if cut(hedge.read(words[at + 1..]).rest, "than") is none { words[..at] } else { words }
 }
 
 // Says how the speed stands to the distance over the time. Less time is more speed.
-pub fn Pace.relation(self) -> Relation {
+fn Pace.relation(self) -> Relation {
   if @is_rough { fail Confusion.vague_number }
   only_limit(@limits).turned()
 }
 
 // Returns the speed, if the distance is in units.
-pub fn Pace.speed(self) -> Amount? {
+fn Pace.speed(self) -> Amount? {
   length = try read_amount(@distance)
   if length.amount.unit.measure() is not :height or not length.rest.is_empty() { return none }
   Amount.of(:speed, length.amount.size().over(@span.size()))

@@ -6,8 +6,8 @@ import ./confusion { Confusion }
 import ./count { read_count }
 import ./fraction { Fraction }
 import ./hedge
-import ./measure { Amount, Measure, NamedUnit, Unit }
-import ./number { NotPositive, Reading }
+import ./measure { Amount, Measure, NamedUnit }
+import ./number { Reading }
 import ./small_words { inner_pronouns, is_among, object_openers, pointers, possessives, pronouns }
 import ./stray
 import ./thing { Thing, Topic }

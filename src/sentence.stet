@@ -1,22 +1,22 @@
 // Reads a whole boast.
-import ./amount { after_size, ends_in_unit, read_amount, starts_with_figure }
-import ./boast { Boast, Predicate }
+import ./amount { ends_in_unit, read_amount, starts_with_figure }
+import ./boast { Assertion, Boast }
 import ./bound { Relation }
 import ./confusion { Confusion }
-import ./count { once, read_count, read_multiple, split_multiple }
+import ./count { once, read_multiple, split_multiple }
 import ./fraction { Fraction }
 import ./hedge { Comparative, emphasis, read_comparative, read_limit, starts_with_limit }
-import ./measure { Amount, Measure }
+import ./measure { Measure }
 import ./mention {
   Mention, check_unit, predicate_for, read_mention, read_named_measure, read_quantities,
 }
 import ./number { NotPositive, Reading }
 import ./pace
-import ./phrase { Standard, read_standard, read_thing, read_things }
+import ./phrase { Standard, read_thing, read_things }
 import ./small_words { possessives }
 import ./stray
 import ./thing { Thing, Topic }
-import ./vocabulary { Adjective, Verb, may_follow_verb, named_measure, read_measure_of, verb_of }
+import ./vocabulary { Adjective, Verb, may_follow_verb, named_measure, verb_of }
 import ./words { Word, after, before, cut, is_just, skip }
 
 const modals = "can|could|must|will"
@@ -204,11 +204,8 @@ fn read_subject(measure: Measure, words: [Word], topic: Topic) -> (Fraction, Thi
   (count, thing)
 }
 
-// All that a boast says after its verb.
-data Assertion { relation: Relation, predicate: Predicate }
-
 fn read_assertion(verb: Verb, said: [Word], topic: Topic) -> Assertion {
-  words = without_at(verb, said)
+  words = pace.without_at(verb, said)
   if cut(words, "for every|for each") is some((amount, basis)) {
     return read_rate(verb, amount, basis, topic)
   }
@@ -224,17 +221,8 @@ fn read_assertion(verb: Verb, said: [Word], topic: Topic) -> Assertion {
   read_predicate(verb, :exactly, words, topic)
 }
 
-fn without_at(verb: Verb, words: [Word]) -> [Word] {
-  if verb is not :go or read_limit(words) is not none { return words }
-  if after(words, "at the speed of") is some(speed) and pace.read(speed) is not none {
-    return speed
-  }
-
-  skip(words, "at a speed of|at")
-}
-
 fn read_limited(verb: Verb, relation: Relation, words: [Word], topic: Topic) -> Assertion {
-  read_predicate(verb, relation, without_at(verb, skip(words, emphasis)), topic)
+  read_predicate(verb, relation, pace.without_at(verb, skip(words, emphasis)), topic)
 }
 
 fn read_than(verb: Verb, comparative: Comparative, topic: Topic) -> Assertion {
@@ -244,7 +232,7 @@ fn read_than(verb: Verb, comparative: Comparative, topic: Topic) -> Assertion {
     return read_limited(verb, adjective.directs(relation), rest, topic)
   }
 
-  if is_against_pace(verb, adjective, rest) {
+  if pace.is_meant(verb, adjective, rest) {
     return compare_with_pace(adjective.directs(relation), Fraction(1), rest, topic)
   }
 
@@ -266,24 +254,17 @@ fn has_own_figure(verb: Verb, words: [Word], topic: Topic) -> Bool {
     or (read_amount(words) is some(reading) and (verb is :be or reading.is_whole()))
     or cut(words, "as") is not none
     or before(words, "tall|high|heavy|fast|long") is not none
-    or (verb is :go and (cut(words, "in") is not none or pace.read(words) is not none))
+    or (verb is :go and cut(words, "in") is not none)
+    or pace.is_meant(verb, none, words)
     or (verb is :be and read_quantities(words, topic) is not none)
 }
 
 // Reads the words of an exact boast. `relation` is from any limit in front of them.
 fn read_predicate(verb: Verb, relation: Relation, words: [Word], topic: Topic) -> Assertion {
-  if verb is :go
-      and cut(words, "the height of") is some((lead, _))
-      and cut(lead, "as|than|the speed of") is none {
-    return read_pace(relation, words, topic)
-  }
-
+  if pace.names_distance(verb, words) { return pace.read(relation, words, topic) }
   if read_comparison(verb, relation, words, topic) is some(comparison) { return comparison }
-  is_pace =
-    verb is :go or (verb is :be and pace.read(words) is some(found) and found.speed() is not none)
-  untimed = if is_pace { pace.without_time(words) } else { words }
-  if cut(untimed, "than") is not none { fail Confusion.by_how_much }
-  if is_pace { return read_pace(relation, words, topic) }
+  if pace.read_bare(verb, relation, words, topic) is some(speed) { return speed }
+  if cut(words, "than") is not none { fail Confusion.by_how_much }
 
   // What's left is "is 90 feet tall", "is three barns tall" or "weighs three cows".
   (counted, adjective) = split_adjective(words)
@@ -302,7 +283,7 @@ fn read_predicate(verb: Verb, relation: Relation, words: [Word], topic: Topic) -
 // Reads "twice as tall as …", "3 times slower than …" or "half the weight of …".
 fn read_comparison(verb: Verb, relation: Relation, words: [Word], topic: Topic) -> Assertion? {
   Reading { value: times, rest } = (read_multiple(words) else once(words))
-  if after(rest, "the speed of") is some(speed) and is_against_pace(verb, :fast, speed) {
+  if after(rest, "the speed of") is some(speed) and pace.is_meant(verb, :fast, speed) {
     // With no figure, "climbs the speed of the moon in a minute" takes a speed for a height.
     has_figure =
       rest.size < words.size or read_multiple(speed) is not none or read_amount(speed) is not none
@@ -315,7 +296,7 @@ fn read_comparison(verb: Verb, relation: Relation, words: [Word], topic: Topic) 
   measured = split_multiple(words, :after_verb)
   if not has_adjective and read_quantities(measured.rest, topic) is some((measure, standard)) {
     // What's covered in a time is a height.
-    is_distance = verb is :go and standard is :things(_, _) and pace.read(rest) is not none
+    is_distance = standard is :things(_, _) and pace.is_meant(verb, none, rest)
     if is_distance or (verb.measure else measure) != measure { fail Confusion.which_measure }
     return Assertion { relation, predicate: predicate_for(measure, measured.value, standard) }
   }
@@ -332,7 +313,7 @@ fn read_comparison(verb: Verb, relation: Relation, words: [Word], topic: Topic) 
   }
 
   other = rest[if is_likeness { 3 } else { 2 }..]
-  if is_against_pace(verb, adjective, other) {
+  if pace.is_meant(verb, adjective, other) {
     return compare_with_pace(adjective.directs(relation), adjective.factor(times), other, topic)
   }
 
@@ -360,11 +341,6 @@ fn compare(
   }
 }
 
-// "Three barns a minute" is no thing to be as fast as.
-fn is_against_pace(verb: Verb, adjective: Adjective, other: [Word]) -> Bool {
-  named_measure(verb, adjective) == :speed and pace.read(other) is not none
-}
-
 fn compare_with_pace(
   relation: Relation,
   factor: Fraction,
@@ -376,46 +352,6 @@ fn compare_with_pace(
     relation: pace.only_limit([relation, said.relation]),
     predicate: said.predicate.times(factor),
   }
-}
-
-// Reads "60 miles an hour" or "three barns in under a minute".
-fn read_pace(relation: Relation, words: [Word], topic: Topic) -> Assertion {
-  if read_amount(words) is some(speed) and speed.rest.is_empty() {
-    return Assertion {
-      relation,
-      predicate: predicate_for(:speed, Fraction(1), :amount(speed.amount)),
-    }
-  }
-
-  found = pace.read(words)
-    else fail if cut(words, "in|within") is none {
-      Confusion.unclear
-    } else {
-      Confusion.needs_clock
-    }
-
-  if not found.limits.is_empty() and starts_with_limit(found.distance) {
-    fail Confusion.second_limit
-  }
-
-  limit = pace.only_limit([relation, found.relation()])
-  if found.speed() is some(speed) {
-    return Assertion { relation: limit, predicate: :measured(speed) }
-  }
-
-  (count, other) = read_distance(found.distance, topic)
-  Assertion { relation: limit, predicate: :covers(count, other, found.span) }
-}
-
-// Reads "three barns" or "twice the height of a barn".
-fn read_distance(words: [Word], topic: Topic) -> (Fraction, Thing) {
-  (multiple, counted) = cut(words, "the height of") else (words[..0], words)
-  :things(count, other) =
-    read_mention(counted, topic).standard_for(:height) else fail Confusion.unclear
-  if multiple.is_empty() { return (count, other) }
-  times = read_multiple(multiple) else fail Confusion.unclear
-  if not times.rest.is_empty() { fail Confusion.unclear }
-  (times.value.times(count), other)
 }
 
 // Reads the two sides of "1 minute for every 2 feet of my horse's height".

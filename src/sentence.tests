@@ -1,4 +1,9 @@
-import ./measure { NamedUnit, Unit }
+import ./boast { Predicate }
+import ./bound { Relation }
+import ./fraction { Fraction }
+import ./measure { Amount, Measure, NamedUnit, Unit }
+import ./phrase { read_thing }
+import ./thing { Thing }
 
 fn boast_in(text: Str) -> Boast {
   read_boast(words.split(text), Topic(thing.player.owning(["mule"])))

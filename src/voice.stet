@@ -1,7 +1,6 @@
 // What the jackalope says. Each function returns whole lines.
 import ./boast { Quantity }
 import ./confusion { Confusion }
-import ./phrase
 import ./tale { Deduction, Ruling, Told }
 import ./thing { capitalized }
 import ./topping { Topping }
