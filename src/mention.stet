@@ -10,7 +10,7 @@ import ./number { Reading }
 import ./phrase { Standard, read_standard, read_things }
 import ./stray
 import ./thing { Topic }
-import ./vocabulary { read_measure_of }
+import ./vocabulary { Adjective, Verb, named_measure, read_measure_of }
 import ./words { Word }
 
 // A subject or what it's held up against, and the measure that it names, as "my horse's height"
@@ -59,6 +59,27 @@ pub fn read_quantities(words: [Word], topic: Topic) -> (Measure, Standard)? {
   count = read_count(owned) else once(owned)
   quantity = try phrase.read_quantity(count.rest, topic)
   (quantity.measure, :things(count.value, quantity.thing))
+}
+
+// These have no length but a time, so "is as long as" one of them is plain enough.
+const events = """
+    winter summer autumn night morning afternoon evening lifetime drought storm thunderstorm sermon
+    speech song rodeo dance war nap siesta breakfast lunch supper dinner wait sneeze blink wink
+    yawn heartbeat
+    """
+
+// The verb and the adjective have to agree. If neither names a measure, a unit or an event may.
+pub fn measure_of(verb: Verb, adjective: Adjective?, standard: Standard) -> Measure {
+  if verb is :be and standard is :amount(amount) {
+    is_long_time = adjective is some(:long | :short) and amount.unit.measure() is :time
+    if adjective is none or is_long_time { return amount.unit.measure() }
+  }
+
+  if verb is :be and adjective is some(:long | :short) and standard is :things(_, other) {
+    if events.words().any(event => other.is_a(event)) { return :time }
+  }
+
+  named_measure(verb, adjective) else fail Confusion.which_measure
 }
 
 pub fn predicate_for(measure: Measure, times: Fraction, standard: Standard) -> Predicate {

@@ -8,7 +8,7 @@ import ./fraction { Fraction }
 import ./hedge { read_limit, starts_with_limit }
 import ./measure { Amount }
 import ./mention { predicate_for, read_mention }
-import ./number { NotPositive }
+import ./number { NotPositive, Reading }
 import ./thing { Thing, Topic }
 import ./vocabulary { Adjective, Verb, named_measure }
 import ./words { Word, after, before, cut, is_just, skip }
@@ -25,6 +25,18 @@ pub fn names_distance(verb: Verb, words: [Word]) -> Bool {
   verb is :go
     and cut(words, "the height of") is some((lead, _))
     and cut(lead, "as|than|the speed of") is none
+}
+
+// Returns the pace in "twice the speed of three barns a minute". The words begin with `multiple`.
+pub fn after_speed_of(verb: Verb, words: [Word], multiple: Reading) -> [Word]? {
+  speed = try after(multiple.rest, "the speed of")
+  if not is_meant(verb, :fast, speed) { return none }
+
+  // With no figure, "climbs the speed of the moon in a minute" takes a speed for a height.
+  has_figure = multiple.rest.size < words.size
+    or read_multiple(speed) is not none
+    or read_amount(speed) is not none
+  if verb is :be or has_figure { speed } else { none }
 }
 
 // Reads words that compare nothing, if they have to be a pace. They do after "runs", but after "is"
