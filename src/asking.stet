@@ -1,6 +1,7 @@
 // Reads a boast that's put as a question, with its verb or a "does" in front.
 import ./amount { read_amount }
 import ./boast { Boast }
+import ./clause
 import ./confusion { Confusion }
 import ./hedge { qualifiers, starts_with_limit }
 import ./measure { Measure }
@@ -46,7 +47,7 @@ fn Candidate.oddness(self) -> (Bool, Int, Int) {
 fn best_reading(splits: [Split], topic: Topic) -> Boast? fails Confusion {
   var candidates = List<Candidate>(), confusion = Confusion.unclear
   for Split { subject, verb, rest } in splits {
-    boast = sentence.read_parts(subject, verb, rest, topic) catch reason {
+    boast = clause.read(subject, verb, rest, topic) catch reason {
       confusion.note(reason)
       continue
     }

@@ -1,17 +1,11 @@
-// Reads a whole boast.
-import ./amount { ends_in_unit, read_amount }
-import ./assertion { read_assertion }
-import ./boast { Assertion, Boast }
+// Finds the verb of a boast, and reads the boast around it.
+import ./boast { Boast }
+import ./clause
 import ./confusion { Confusion }
-import ./fraction { Fraction }
-import ./hedge { emphasis, starts_with_limit }
-import ./measure { Measure }
-import ./mention { Mention, read_named_measure }
-import ./number { NotPositive }
-import ./phrase { read_things }
-import ./small_words { possessives }
+import ./hedge { starts_with_limit }
+import ./phrase
 import ./stray
-import ./thing { Thing, Topic }
+import ./thing { Topic }
 import ./vocabulary { Verb, may_follow_verb, verb_of }
 import ./words { Word, after, before, cut, is_just, skip }
 
@@ -89,113 +83,5 @@ fn read_around(words: [Word], at: Int, verb: Verb, topic: Topic) -> Boast {
   if is_inverted and is_plain and before_modal is none { fail Confusion.unclear }
   is_plural =
     is_just(words[at..=at], "are|were|stand|weigh|go|run|last|take") and before_modal is none
-  read_parts(before_modal else opening, verb, words[at + 1..], topic, is_plural)
-}
-
-// Reads a boast from the words on each side of its verb.
-pub fn read_parts(
-  opening: [Word],
-  verb: Verb,
-  ending: [Word],
-  topic: Topic,
-  is_plural: Bool = false,
-) -> Boast fails Confusion {
-  read_trimmed(opening, verb, ending, topic, is_plural) catch NotPositive(_) {
-    fail Confusion.not_positive
-  }
-}
-
-fn read_trimmed(
-  opening: [Word],
-  verb: Verb,
-  ending: [Word],
-  topic: Topic,
-  is_plural: Bool,
-) -> Boast {
-  subject_words = stray.without_stacking(stray.trim_end(opening))
-  rest = skip(stray.trim_start(ending), emphasis)
-  if hedge.has_up_to_figure(rest) { fail Confusion.vague_number }
-  if verb is :be
-      and read_named_measure(subject_words, topic) is some(Mention { named: some(measure), .. }) {
-    return read_clause(subject_words, Verb.for_measure(measure), rest, topic)
-  }
-
-  // "Barns" in "Barns are tall" only has its capital because it comes first. An owner keeps its
-  // capital, since it's likelier to be a name.
-  if is_plural and not thing.has_owner(subject_words.map(word => word.said)) {
-    var subject = copy subject_words
-    if edit subject.first() is some(first) { first.said = first.lower }
-    return read_clause(subject, verb, rest, topic)
-  }
-
-  read_clause(subject_words, verb, rest, topic)
-}
-
-// After the verb, "his" is the subject's if it can be, and otherwise the last boast's subject's.
-fn read_clause(subject: [Word], verb: Verb, rest: [Word], topic: Topic) -> Boast {
-  if before_margin(rest) is some(lead) and is_comparison(verb, lead) { fail Confusion.margin }
-  if cut(rest, possessives) is not none {
-    // A subject that can't be read is refused by boast_about. Until then anyone may stand in for
-    // it, so that the player isn't asked who "his" is instead.
-    his = read_owner(subject, topic) catch _ { thing.player }
-    boast = boast_about(subject, read_assertion(verb, rest, Topic { ..topic, his }), topic)
-    if not boast.compares_with_itself() { return boast }
-  }
-
-  boast_about(subject, read_assertion(verb, rest, topic), topic)
-}
-
-// Returns what comes before a final "by 3 feet", "by over a ton" or "by a few inches".
-fn before_margin(words: [Word]) -> [Word]? {
-  at = try words.find_last_where(word => word.lower == "by")
-  margin = hedge.read(words[at + 1..]).rest
-  is_vague = after(margin, hedge.vague_counts) is some([_]) and ends_in_unit(margin)
-  is_amount = (read_amount(margin) is some(reading) and reading.is_whole()) catch NotPositive(_) {
-    ends_in_unit(margin)
-  }
-
-  if is_vague or is_amount { words[..at] } else { none }
-}
-
-// It doesn't matter here who "he" is.
-fn is_comparison(verb: Verb, words: [Word]) -> Bool {
-  if cut(words, "as|than") is not none { return true }
-  assertion = read_assertion(verb, words, Topic(thing.player)) catch _ { return false }
-  assertion.predicate is :compared(_, _, _)
-}
-
-// Returns who "his" is after this subject.
-fn read_owner(subject: [Word], topic: Topic) -> Thing? {
-  named = match read_named_measure(subject, topic)?.standard {
-    some(:things(_, measured)) => measured
-    else => read_things(subject, topic).1
-  }
-
-  if named.first_owner is some(owner) { return owner.value }
-  is_i_or_you =
-    named.person is :player | :jackalope and cut(subject, "jackalope|jackalope's") is none
-  if is_i_or_you { topic.his } else { named }
-}
-
-fn boast_about(subject: [Word], assertion: Assertion, topic: Topic) -> Boast {
-  Assertion { relation, predicate } = assertion
-
-  // A ton of hay may be given a height, but not a weight.
-  if read_amount(subject) is some(reading) and reading.is_whole() {
-    is_own_measure = reading.amount.unit.measure() == predicate.measure()
-    if reading.rest.is_empty() or is_own_measure { fail Confusion.unit_as_thing }
-  }
-
-  // Ten cows that weigh five tons weigh half a ton each, but together they're no faster.
-  (count, thing) = read_subject(predicate.measure(), subject, topic)
-  boast = Boast { subject: thing, relation, predicate }
-  if count.is_one() { return boast }
-  if boast.measure() is :speed { fail Confusion.unclear }
-  boast.with_ratio(boast.equation().ratio.over(count))
-}
-
-fn read_subject(measure: Measure, words: [Word], topic: Topic) -> (Fraction, Thing) {
-  mention = read_named_measure(words, topic) else return read_things(words, topic)
-  :things(count, thing) = mention.standard_for(measure) else fail Confusion.unit_as_thing
-  (count, thing)
+  clause.read(before_modal else opening, verb, words[at + 1..], topic, is_plural)
 }
