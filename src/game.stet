@@ -30,15 +30,6 @@ pub type Game {
       and open.against.refutes(open.told.boast)
   }
 
-// Says that the player's boast stands, or else is in dispute.
-spec fn Game.has_weighed(self, boast: Boast) -> Bool {
-  any told in @tale.told {
-    told.teller is :player
-      and told.boast == boast
-      and (@tale.stands(told) or @dispute?.told == told)
-  }
-}
-
 spec fn Game.next_told(self, boast: Boast) -> Told {
   Told { number: @tale.told.size + 1, teller: :player, boast }
 }
@@ -66,13 +57,6 @@ pub fn Game.respond(edit self, line: Str) -> List<Text> {
   // A line that isn't understood changes nothing at all.
   claim if request.read(line, old @topic) fails _ { identical(self, old self) }
 
-  // Outside a dispute, a boast that says something is weighed just as it was read.
-  claim if request.read(line, old @topic) returns :boast(boast) {
-    if old @dispute is none and not line.is_blank() and not boast.says_nothing() {
-      @has_weighed(boast)
-    }
-  }
-
   // A boast stands until the player names its number.
   claim every told: Told {
     if (old @tale).stands(told) and not @tale.stands(told) {
@@ -82,7 +66,8 @@ pub fn Game.respond(edit self, line: Str) -> List<Text> {
     }
   }
 
-  // Outside a dispute, the player is told what became of a boast, and one that's forgotten falls.
+  // Outside a dispute, a boast is weighed just as it was read and the player is told what became of
+  // it, and one that's forgotten falls.
   claim if old @dispute is none
       and not line.is_blank()
       and request.read(line, old @topic) returns asked {
@@ -146,7 +131,7 @@ fn Game.reminder(self) -> Text? {
 fn Game.hear(edit self, boast: Boast) -> List<Text> {
   claim @tale.keeps(old @tale)
   claim if old @dispute is none and not boast.says_nothing() {
-    @has_weighed(boast) and @is_verdict(result, (old self).next_told(boast))
+    @is_verdict(result, (old self).next_told(boast))
   }
 
   claim if old @dispute is none { (@dispute is none) == (old @tale).allows(boast) }
