@@ -34,4 +34,4 @@ pub const subject_openers = "{determiners}|i|you|{subject_pronouns}"
 pub const object_openers = "{determiners}|that|me|you|him|them"
 
 // Says whether a word in lower case is in one of these lists.
-pub fn is_among(word: Str, list: Str) -> Bool { list.split('|').has(word) }
+pub fn is_among(word: Str, list: Str) -> Bool { list.contains(word) and list.split('|').has(word) }

@@ -62,7 +62,9 @@ fn ends_in_short_unit(words: [Word]) -> Bool {
 // Returns what follows the phrase, if the words begin with it. A bar sets off other phrases that
 // will do, as in "a|an", and the first that matches wins.
 pub fn after(words: [Word], phrases: Str) -> [Word]? {
+  first = try words.first()
   for phrase in phrases.split('|') {
+    if not phrase.starts_with(first.lower) { continue }  // This saves counting its words.
     size = phrase.words().count()
     if size <= words.size and spells(words[..size], phrase) { return words[size..] }
   }
@@ -72,7 +74,9 @@ pub fn after(words: [Word], phrases: Str) -> [Word]? {
 
 // Returns what comes before the phrase, if the words end with it.
 pub fn before(words: [Word], phrases: Str) -> [Word]? {
+  last = try words.last()
   for phrase in phrases.split('|') {
+    if not phrase.ends_with(last.lower) { continue }
     start = words.size - phrase.words().count()
     if start >= 0 and spells(words[start..], phrase) { return words[..start] }
   }
