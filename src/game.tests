@@ -1,9 +1,10 @@
+import ./helpers { heard }
+
 // Makes a game in which just these boasts stand, numbered from 1.
 fn game_with(boasts: [Str]) -> Game {
   var game = Game(1)
   for line in boasts {
-    :boast(boast) = request.read(line, none) else panic("it's a boast")
-    expect game.tale.offer(game.tale.hear(:player, boast)) is none
+    expect game.tale.offer(game.tale.hear(:player, heard(line))) is none
   }
 
   game

@@ -1,51 +1,8 @@
 // Checks that the jackalope hears what the player said, across the ways to say it.
 import ./game { Game }
-
-// Returns the answer to a line partway through a game, and then what shows the state that it left:
-// the reasons, who "he" is, the next boast's number, and the boasts that stand.
-pub fn outcome(line: Str) -> List<List<Text>> {
-  var game = Game(1)
-  _ = game.respond("My horse is 60 feet tall")
-  [line, "why", "how tall is he", "Bo weighs as much as Cy", "tale"].map(said => game.respond(said))
-}
-
-pub fn is_understood(line: Str) -> Bool {
-  reply = outcome(line)[0]
-  reply.size > 1 or reply[0].starts_with("By my figures")
-}
-
-// A star is beside the verb, and a plus follows what's counted.
-const frames = """
-    My horse * is * as tall as three barns +
-    My horse * is * twice as tall as two barns + exactly
-    My horse * is * three barns + high
-    My horse * stands * every bit as tall as a barn +
-    My horse * is * the height of three barns +
-    My horse * weighs * 3 tons +
-    My horse * can * run * 30 mph
-    My cat * climbs * three barns + a minute
-    The cattle run * takes * a week flat
-    Lunch * takes * an hour for every ton of me
-    Barns + * are * 30 feet tall
-    Ten cows + * weigh * five tons
-    My horse's height * is * 90 feet
-    My still * must * be * 9 feet tall
-    Bill's still * is * 9 feet tall
-    The height of my still * is * 9 feet
-    My darlin' * weighs * a ton
-    A friend of mine * weighs * a ton
-    Well, I reckon he * weighs * a ton
-    I'm * 6 feet tall
-    My mule * is * much taller than three barns +
-    My mule * weighs * more than ten cows +
-    My mule * can * run * at least 30 mph
-    How tall * is * my horse
-    How tall * does * my horse * stand * in yards
-    What is * my horse's height
-    """
-
-fn filled(frame: Str, beside_verb: Str = "", after_count: Str = "") -> Text {
-  frame.replace("*", beside_verb).replace("+", after_count)
+import ./helpers {
+  by_how_much, check_refused, exact, filled, frames, is_disputed, is_understood, missed, outcome,
+  places, trimmings, which, who, yardstick,
 }
 
 expect is_understood(filled(each(frames.lines())))
@@ -92,40 +49,6 @@ test "a stray word stays if there's no name without it" {
     == ["By my figures, {name} weighs 3 tons."]
 }
 
-// Expects just this answer, and a game that goes on as if the line had been blank.
-pub fn check_refused(line: Str, answer: Str) {
-  replies = outcome(line)
-  expect replies[0] == [answer]
-  expect replies[1..] == outcome("")[1..]
-}
-
-const trimmings = "Just the boast, partner. Leave off the trimmings."
-const who = "Who's that? Give me a name first."
-
-// Each has a star where a name goes.
-pub const places = """
-    * weighs 3 tons
-    * really can run 30 mph
-    Well, I reckon * now is as tall as a barn
-    The height of * is 9 feet
-    My dog is twice as tall as *
-    My dog is 3 times taller than *
-    My dog weighs as much as two of *
-    My dog weighs half *
-    My dog weighs more than *
-    My dog is no shorter than *
-    My dog is half the height of *
-    My dog covers the height of * in a minute
-    Lunch takes an hour for every ton of *
-    Is * taller than my horse
-    Is my horse at least as tall as *
-    Does * weigh over a ton
-    How tall is *
-    How much does * weigh
-    How tall is my horse next to *
-    What is the speed of *
-    """
-
 test "wherever a name goes, it doesn't run across a comma or hold \"I\"" {
   place = each(places.lines())
   for name in [
@@ -166,9 +89,6 @@ expect is_understood(
   each("I weigh as much as a 1,000 pound bull", "My mine is as tall as I", "This mule weighs a ton")
 )
 
-pub const missed =
-  "My ears missed that. Try one boast, like \"my mule weighs as much as six cows\"."
-
 test "a denial anywhere in a boast keeps it from being recorded" {
   boasts =
     frames.lines().filter(frame => not frame.starts_with("How") and not frame.starts_with("What"))
@@ -183,8 +103,6 @@ test "a denial anywhere in a boast keeps it from being recorded" {
 }
 
 expect is_understood(each("My aunt weighs a ton", "A cannon weighs a ton", "I weigh 3 ants"))
-
-pub const exact = "I only deal in exact figures. Put a number on it."
 
 // Each has a star for its gap.
 const gaps = """
@@ -286,9 +204,6 @@ test "a count is still a count" {
   expect outcome("Bo weighs {said}")[0].has("#3 You say Bo weighs {understood}.")
 }
 
-const which =
-  "Which measure? I know \"is as tall as\", \"weighs\", \"is as fast as\" and \"takes\"."
-
 // Each has a star where a name goes, after the measure that's taken of that name.
 const measured_places = """
     height: * stands 90 feet tall
@@ -374,12 +289,6 @@ test "capitals change nothing but capitals" {
     == outcome(line).map(reply => reply.join("\n").lower_ascii())
 }
 
-// Says whether the last of these lines is yodeled.
-fn is_disputed(lines: [Str]) -> Bool {
-  var game = Game(1)
-  lines.map(line => game.respond(line)).last() is some(reply) and reply[0].contains("WHOA")
-}
-
 test "the weight of ten cows is ten times a cow's" {
   expect is_disputed(["The weight of ten cows is five tons", "A cow weighs 3 tons"])
 }
@@ -435,8 +344,6 @@ test "what an amount is of can't hide another figure, another boast or a denial"
 }
 
 expect is_understood("My mule weighs 3 tons, of course")
-
-const yardstick = "Even out here a yardstick won't stretch. Boast about something else."
 
 test "a ton of bricks can't be given another weight" {
   check_refused("3 tons of bricks weigh as much as my horse", yardstick)
@@ -1012,8 +919,6 @@ test "a verb at the end of a comparison changes nothing" {
 
 expect outcome("Bo weighs as much as {each("my does", "my does do")}")[0]
   .has("#3 You say Bo weighs as much as your does.")
-
-const by_how_much = "By how many times? Say it like \"three times taller than a barn\"."
 
 const comparisons = """
     Bill's race horse is taller than a barn

@@ -1,7 +1,5 @@
 // Checks which words make an owner, and that a name means the same whether or not it owns anything.
-import ./boast { Boast }
-import ./hearing { outcome, places }
-import ./request
+import ./helpers { heard, outcome, places }
 
 fn played(line: Str) -> Text { outcome(line).map(reply => reply.join("\n")).join("\n") }
 
@@ -27,11 +25,6 @@ test "after an s, a final apostrophe makes an owner" {
     line = place.replace("*", name)
     expect outcome(line.replace("*", "'")) == outcome(line.replace("*", "'s"))
   }
-}
-
-fn heard(line: Str) -> Boast {
-  :boast(boast) | :check(boast) = request.read(line, none) else panic("it's a boast")
-  boast
 }
 
 // Returns what a line comes to, whichever words it's echoed in.

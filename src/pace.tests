@@ -1,6 +1,5 @@
 // Checks that a pace is the same speed, or the same limit on it, however it's worded.
-import ./hearing { check_refused, exact, is_understood, missed, outcome }
-import ./request
+import ./helpers { check_refused, exact, heard, is_understood, missed, outcome }
 
 const distances: List<Text> = [
   "a mile",
@@ -19,11 +18,8 @@ const times: List<Text> = [
 
 // Expects each line, told or asked, to be heard as the plain boast is.
 fn check_heard_as(plain: Str, lines: [Text]) {
-  :boast(meant) = request.read(plain, none) else panic("it's a boast")
-  for line in lines {
-    expect request.read(line, none)
-      == if line.ends_with("?") { :check(meant) } else { :boast(meant) }
-  }
+  meant = heard(plain)
+  for line in lines { expect heard(line) == meant }
 }
 
 // Each has what's said before a pace's time, and the limit that this puts on the speed.

@@ -5,11 +5,11 @@ import ./measure { Amount, Measure, NamedUnit, Unit }
 import ./phrase { read_thing }
 import ./thing { Thing }
 
-fn boast_in(text: Str) -> Boast {
+fn boasted(text: Str) -> Boast {
   read_boast(words.split(text), Topic(thing.player.owning(["mule"])))
 }
 
-fn heard(text: Str) -> Text { boast_in(text).stated() }
+fn echoed(text: Str) -> Text { boasted(text).stated() }
 
 test "understands the ways to put a boast" {
   for line in """
@@ -41,7 +41,7 @@ test "understands the ways to put a boast" {
       lunch takes an hour for every ton of me = lunch takes 1 hour for every ton of your weight
       """.lines() {
     (said, some(understood)) = line.cut_text(" = ") else panic("each line has both")
-    expect heard(said) == understood
+    expect echoed(said) == understood
   }
 }
 
@@ -82,34 +82,34 @@ test "understands the ways to put a limit" {
       """.lines() {
     (said, some(understood)) = line.cut_text(" = ") else panic("each line has both")
     for subject in ["Al", "Al's race horse", "Al's walk over a hill"] {
-      expect heard("{subject} {said}") == "{subject} {understood}"
+      expect echoed("{subject} {said}") == "{subject} {understood}"
     }
   }
 }
 
-expect heard("ten cows weigh over five tons") == "a cow weighs more than 1,000 pounds"
+expect echoed("ten cows weigh over five tons") == "a cow weighs more than 1,000 pounds"
 
-expect heard(
+expect echoed(
   "Al is {each("bigger", "longer", "more", "less time")} than a barn"
 ) fails :which_measure
 
-expect heard("Al {each("stands", "weighs", "runs")} as short as a barn") fails :which_measure
-expect heard("Al's {each("weight", "speed")} is as short as a barn") fails :which_measure
-expect heard("Al is as {each("long", "big", "small")} as a barn") fails :which_measure
-expect heard("Al is as short as 3 tons") fails :wrong_unit(:height, _)
-expect heard("Al is {each("taller", "shorter")} than 3 tons") fails :wrong_unit(:height, _)
+expect echoed("Al {each("stands", "weighs", "runs")} as short as a barn") fails :which_measure
+expect echoed("Al's {each("weight", "speed")} is as short as a barn") fails :which_measure
+expect echoed("Al is as {each("long", "big", "small")} as a barn") fails :which_measure
+expect echoed("Al is as short as 3 tons") fails :wrong_unit(:height, _)
+expect echoed("Al is {each("taller", "shorter")} than 3 tons") fails :wrong_unit(:height, _)
 
-expect heard(
+expect echoed(
   "Al {each("is over the hill", "weighs more than up to 3 tons", "climbs under up to 3 barns a minute")}"
 ) fails :vague_number
 
-expect heard("Al {each("weighs more than twice my ox", "is under the barn")}") fails :unclear
+expect echoed("Al {each("weighs more than twice my ox", "is under the barn")}") fails :unclear
 
 test "\"is as short as\" has the measure that \"is shorter\" has" {
   subject = each("Al", "my nap", "Al's height", "the time of my nap")
   for other in ["a barn", "3 feet", "a winter", "two sneezes", "an hour", "Bo's height", "3 mph"] {
-    shorter = some(boast_in("{subject} is shorter than {other}").predicate) catch _ { none }
-    as_short = some(boast_in("{subject} is as short as {other}").predicate) catch _ { none }
+    shorter = some(boasted("{subject} is shorter than {other}").predicate) catch _ { none }
+    as_short = some(boasted("{subject} is as short as {other}").predicate) catch _ { none }
     expect as_short == shorter
   }
 }
@@ -124,15 +124,15 @@ test "whatever a height is told in, \"short\" is about that height and \"long\" 
     "as short as",
     "at least twice as short as",
   ] {
-    expect boast_in("Al is {comparison} two {ruler}").measure() == :height
+    expect boasted("Al is {comparison} two {ruler}").measure() == :height
   }
 
   for comparison in ["as long as two *", "longer than two *", "two * long"] {
-    expect heard("Al is {comparison.replace("*", ruler)}") fails :which_measure
+    expect echoed("Al is {comparison.replace("*", ruler)}") fails :which_measure
   }
 }
 
-expect boast_in("Al takes as long as {each("a story", "two stories")}").measure() == :time
+expect boasted("Al takes as long as {each("a story", "two stories")}").measure() == :time
 
 test "a unit is only taken for its own measure" {
   unit = each(NamedUnit.all)
@@ -150,14 +150,14 @@ test "a unit is only taken for its own measure" {
 
   said = "my horse {opening} 3 {unit.plural} {ending}"
   if unit.measure == measure {
-    expect boast_in(said).measure() == measure
+    expect boasted(said).measure() == measure
   } else {
-    expect boast_in(said) fails :wrong_unit(_, _)
+    expect boasted(said) fails :wrong_unit(_, _)
   }
 }
 
 test "refuses to guess" {
-  expect heard(
+  expect echoed(
     each(
       "my rope is as long as three barns",
       "my rope is 30 feet long",
@@ -170,7 +170,7 @@ test "refuses to guess" {
   ) fails :which_measure
 }
 
-expect heard(
+expect echoed(
   each(
     "I am at least taller than a barn",
     "I am not taller than Bill",
@@ -179,16 +179,16 @@ expect heard(
   )
 ) fails :by_how_much
 
-expect heard(each("I weigh 0 pounds", "I am -2 times as fast as you")) fails :not_positive
-expect heard(each("a mile is as tall as 3 barns", "I am as tall as feet")) fails :unit_as_thing
-expect heard("I run 3 miles in a sneeze") fails :needs_clock
+expect echoed(each("I weigh 0 pounds", "I am -2 times as fast as you")) fails :not_positive
+expect echoed(each("a mile is as tall as 3 barns", "I am as tall as feet")) fails :unit_as_thing
+expect echoed("I run 3 miles in a sneeze") fails :needs_clock
 
-expect heard("lunch takes 1 hour for every 2 tons of my height") fails :wrong_unit(
+expect echoed("lunch takes 1 hour for every 2 tons of my height") fails :wrong_unit(
   :height,
   :named(:ton),
 )
 
-expect heard(
+expect echoed(
   each(
     "I am not as tall as a barn",
     "my horse takes a nap",
@@ -239,7 +239,7 @@ test "whatever the jackalope says means the same when it's said back" (
 
   boast = Boast { subject: subject.thing(), relation, predicate }
   meant = boast.equation()
-  echo = boast_in(said_back(each(boast.stated(), boast.concluded())))
+  echo = boasted(said_back(each(boast.stated(), boast.concluded())))
   read = echo.equation()
   expect echo.relation == relation and read.ratio == meant.ratio
   expect (read.left.thing.key, read.left.measure) == (meant.left.thing.key, meant.left.measure)
@@ -256,6 +256,6 @@ test "where the words can't settle the meaning, the rules do" {
       Al is as fast as a train every day = Al covers the height of a train in 1 day
       """.lines() {
     (said, some(understood)) = line.cut_text(" = ") else panic("each line has both")
-    expect heard(said) == understood
+    expect echoed(said) == understood
   }
 }

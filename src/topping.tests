@@ -1,10 +1,10 @@
-import ./request
+import ./helpers { heard }
 
 // Has a tale accept each line, and returns how the last is topped. The others aren't.
 fn topping_after(lines: [Str], seed: Int = 1) -> List<Text> {
   var tale = Tale(), topper = Topper(seed), said = List<Text>()
   for at, line in lines {
-    :boast(boast) = request.read(line, none) else panic("it's a boast")
+    boast = heard(line)
     survey = topper.survey(tale, boast)
     expect tale.offer(tale.hear(:player, boast)) is none
     if at < lines.size - 1 { continue }
