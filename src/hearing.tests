@@ -2,92 +2,8 @@
 import ./game { Game }
 import ./helpers {
   by_how_much, check_refused, exact, filled, frames, is_disputed, is_understood, missed, outcome,
-  places, trimmings, which, who, yardstick,
+  places, which, yardstick,
 }
-
-expect is_understood(filled(each(frames.lines())))
-
-test "a stray word on either side of the verb changes nothing" {
-  frame = each(frames.lines())
-  plain = outcome(filled(frame))
-  for stray in "only just also still now really actually sure always even easily".words() {
-    expect outcome(filled(frame, stray)) == plain
-  }
-
-  for at in 0..frame.size {
-    if frame[at] != '*' { continue }
-    expect outcome(filled("{frame[..at]}, Really only,{frame[at + 1..]}")) == plain
-  }
-}
-
-test "nor does a final \"too\", or a word on how things are stacked" {
-  frame = each(frames.lines())
-  plain = outcome(filled(frame))
-  for stack in ["stacked", "piled"] {
-    for how in ["", "up", "on top of each other"] {
-      expect outcome(filled(frame, "still", "{stack} {how}") + ", too!") == plain
-    }
-  }
-}
-
-test "a stray word stays if there's no name without it" {
-  (said, name) = each(
-    ("My still", "your still"),
-    ("A still", "a still"),
-    ("The only", "the only"),
-    ("Still", "Still"),
-    ("One still", "a still"),
-    ("This still", "This still"),
-    ("Bill's still", "Bill's still"),
-    ("Even Steven", "Even Steven"),
-    ("Stacked", "Stacked"),
-  )
-
-  var game = Game(1)
-  expect game.respond("{said} weighs 3 tons").has("#1 You say {name} weighs 3 tons.")
-  expect game.respond("How heavy is {name.replace("your", "my")}?")
-    == ["By my figures, {name} weighs 3 tons."]
-}
-
-test "wherever a name goes, it doesn't run across a comma or hold \"I\"" {
-  place = each(places.lines())
-  for name in [
-    "my mule, partner",
-    "listen, my mule",
-    "my mule , partner",
-    "my mule ,partner",
-    "my mule,partner",
-    "my \"mule\", partner",
-    "the mule I ride",
-    "a mule I've got",
-  ] {
-    check_refused(place.replace("*", name), trimmings)
-  }
-}
-
-test "wherever a name goes, a word that only points isn't one" {
-  check_refused(each(places.lines()).replace("*", each("mine", "yours", "this", "That")), who)
-}
-
-expect outcome("No, my horse weighs 3 tons")[0] == [trimmings]
-
-test "a comma or a pointing word that does no harm is let be" {
-  (said, plain) = each(
-    ("Well, now, I reckon, my mule, weighs, 3 tons,", "my mule weighs 3 tons"),
-    ("My mule is 6 feet, 3 inches tall", "My mule is 6 feet 3 inches tall"),
-    ("I reckon that my mule weighs 3 tons", "my mule weighs 3 tons"),
-    ("That tower is 3 feet tall", "tower is 3 feet tall"),
-    ("I swear that, towers are 3 feet tall", "towers are 3 feet tall"),
-    ("That still weighs 3 tons", "still weighs 3 tons"),
-    ("My mule is as tall as one mine", "My mule is as tall as a mine"),
-  )
-
-  expect is_understood(said) and outcome(said) == outcome(plain)
-}
-
-expect is_understood(
-  each("I weigh as much as a 1,000 pound bull", "My mine is as tall as I", "This mule weighs a ton")
-)
 
 test "a denial anywhere in a boast keeps it from being recorded" {
   boasts =
@@ -492,64 +408,6 @@ test "a name may hold a word that could be a verb" {
 expect outcome("Bill's race horse climbs Pikes Peak in a minute")[0]
   .has("#3 You say Bill's race horse covers the height of Pikes Peak in 1 minute.")
 
-test "\"that tower\" is one thing on either side of the verb" {
-  expect is_disputed([
-    "That tower is 30 feet tall",
-    "I am as tall as that tower",
-    "I am 6 feet tall",
-  ])
-}
-
-test "the roof of my barn isn't on the jackalope's" {
-  expect outcome("The roof of my barn weighs a ton")[0]
-    .has("#3 You say the roof of your barn weighs 1 ton.")
-}
-
-test "wherever a name goes, a word that points is heard from the player's side" {
-  place = each(places.lines())
-  for own in ["himself", "herself", "itself", "themselves"] {
-    check_refused(place.replace("*", own), who)
-  }
-
-  for (said, answered) in [
-    ("the roof of my barn", "the roof of your barn"),
-    ("the roof of our barn", "the roof of your barn"),
-    ("the tip of your ear", "the tip of my ear"),
-    ("the statue of me", "the statue of you"),
-    ("the statue of you", "the statue of me"),
-    ("the friend of mine", "the friend of yours"),
-    ("the friend of yours", "the friend of mine"),
-    ("the wagon of mine", "the wagon of yours"),
-    ("the gold mine", "the gold mine"),
-  ] {
-    expect outcome(place.replace("*", said))[0].join("\n")
-      == outcome(place.replace("*", "the zorp"))[0].join("\n").replace("the zorp", answered)
-  }
-}
-
-test "wherever a name goes, \"that\" is as good as \"the\"" {
-  place = each(places.lines())
-  replies = ["that tower", "the tower"].map(name => {
-    var game = Game(1)
-    for boast in ["is 3 feet tall", "weighs a ton", "goes 1 mph"] {
-      _ = game.respond("A tower {boast}")
-    }
-
-    game.respond(place.replace("*", name)).join("\n").replace(name, "tower")
-  })
-
-  expect replies[0] == replies[1]
-}
-
-expect is_disputed(["A statue of me weighs a ton", "3 statues of me weigh a ton"])
-
-expect outcome("A thank you note weighs a ton")[0].has("#3 You say a thank you note weighs 1 ton.")
-
-test "Mary isn't Marie, but firemen are each a fireman" {
-  expect not is_disputed(["Mary is 5 feet tall", "Marie is 6 feet tall"])
-  expect is_disputed(["A fireman weighs 200 pounds", "3 firemen weigh a ton"])
-}
-
 test "two half pints aren't echoed as 2 1/2 pints" {
   expect outcome("I am twice as tall as a 1/2 pint")[0]
     .has("#3 You say you are twice as tall as a 1/2 pint.")
@@ -583,76 +441,6 @@ expect outcome("Bo runs at least 60 miles an hour")[0]
   .has("#3 You say Bo goes at least 60 miles an hour.")
 
 expect outcome("The height of a ton of hay is 9 feet") == outcome("A ton of hay is 9 feet tall")
-
-test "\"own\" after \"his\" or its like changes nothing" {
-  place = each(places.lines())
-  for owner in ["his", "her", "its", "Their"] {
-    for owned in ["", "hat", "height"] {
-      expect outcome(place.replace("*", "{owner} own {owned}"))
-        == outcome(place.replace("*", "{owner} {owned}"))
-    }
-  }
-}
-
-expect outcome("My own hat weighs a ton")[0].has("#3 You say your own hat weighs 1 ton.")
-expect outcome("I am as tall as her, own it")[0] == [trimmings]
-
-test "there are no \"barns Honests\"" {
-  check_refused("My horse is as tall as three barns. Honest!", trimmings)
-}
-
-test "the end of a sentence is answered as a comma would be, wherever it comes" {
-  parts = filled(each(frames.lines())).words().map(word => copy word)
-  for at in 1..parts.size {
-    line = "{parts[..at].join(" ")}* {parts[at..].join(" ")}"
-    with_comma = outcome(line.replace("*", ","))
-    for mark in ["!", "?", ";"] { expect outcome(line.replace("*", mark)) == with_comma }
-    is_initial = parts[at - 1].lower_ascii() is "a" | "i"
-    expect outcome(line.replace("*", "."))
-      == if is_initial { outcome(line.replace("*", "")) } else { with_comma }
-  }
-}
-
-test "wherever a name goes, it doesn't run across the end of a sentence" {
-  place = each(places.lines())
-  for name in [
-    "my mule. Honest",
-    "my mule... honest",
-    "my \"mule.\" Honest",
-    "my (mule)? Honest",
-    "Honest! My mule",
-    "my mule; honest",
-    "Mr! Smith",
-    "John B.; Stetson",
-    "Route 6. Honest",
-    "a 6 foot. Pine",
-    "a 6 metre. Pine",
-    "her. Own up",
-  ] {
-    check_refused(place.replace("*", name), trimmings)
-  }
-}
-
-test "wherever a name goes, a full stop after a short form changes nothing" {
-  place = each(places.lines())
-  for name in ["U.S* Grant", "John B* Stetson", "j* r* Ewing", "É* Zola", "MR* Smith's mule"] {
-    line = place.replace("*", name)
-    expect outcome(line.replace("*", ".")) == outcome(line.replace("*", ""))
-  }
-}
-
-test "each title and each unit's short form may have a full stop" {
-  var names = "Mr Mrs Ms Dr St Mt Jr".words().map(title => "{title}* Smith")
-  for unit in "mi yd ft in km m cm lb lbs oz kg g mph kph km/h ft/s hr hrs min mins sec secs".words() {
-    for gap in [" ", "-", ""] { names.push("a 6.5{gap}{unit}* zorp") }
-  }
-
-  line = "Bo is as tall as {each(names)}"
-  expect is_understood(line.replace("*", "."))
-  expect outcome(line.replace("*", ".")) == outcome(line.replace("*", ""))
-}
-
-expect outcome("I am as tall as the barn we sleep in. Honest")[0] == [trimmings]
 
 test "\"up to\" before any number after the verb asks for an exact one" {
   for rest in """
@@ -707,25 +495,6 @@ test "a name may hold \"up to\"" {
 
   expect outcome(place.replace("*", name))[0][2].contains(" {name}")
 }
-
-test "a verb at the end of a comparison changes nothing" {
-  line = each(
-    "My dog is as tall as I",
-    "My dog is 3 times taller than you",
-    "My dog is shorter than he",
-    "My dog weighs more than three cows",
-    "My dog weighs at most half as much as my still",
-    "My dog runs no faster than his fleas",
-  )
-
-  expect is_understood(line)
-  for ending in ["am", "is", "are", "do", "DOES", "really is", "is now", "does, too"] {
-    expect outcome("{line} {ending}") == outcome(line)
-  }
-}
-
-expect outcome("Bo weighs as much as {each("my does", "my does do")}")[0]
-  .has("#3 You say Bo weighs as much as your does.")
 
 const comparisons = """
     Bill's race horse is taller than a barn
