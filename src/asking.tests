@@ -1,3 +1,4 @@
+import ./helpers { check_refused, missed, outcome }
 import ./thing
 
 fn topic() -> Topic { Topic(thing.player.owning(["old", "gray", "mule"])) }
@@ -144,3 +145,23 @@ expect asked(
     "Bo is 3 feet tall",
   )
 ) is none
+
+test "nor is one that's answered, and it doesn't change who \"he\" is" {
+  var lines: List<Text> = [
+    "Is the water tower 30 feet tall?",
+    "Do I weigh more than your granddaddy?",
+  ]
+  for name in ["my horse", "a barn", "Bo", "he", "you"] {
+    for rest in ["run 30 mph", "weigh 3 tons", "stand as tall as an oak", "really take a day"] {
+      lines.push("Does {name} {rest}?")
+    }
+
+    check_refused("Does {name} be as tall as an oak?", missed)
+  }
+
+  for line in lines {
+    expect outcome(line)[0] == ["Could be."] and outcome(line)[1..] == outcome("")[1..]
+  }
+
+  expect outcome("Is my horse {each("over", "under")} 9 feet tall?")[2..] == outcome("")[2..]
+}

@@ -1,5 +1,5 @@
 // Checks that a pace is the same speed, or the same limit on it, however it's worded.
-import ./helpers { check_refused, exact, heard, is_understood, missed, outcome }
+import ./helpers { check_refused, exact, heard, is_disputed, is_understood, missed, outcome }
 
 const distances: List<Text> = [
   "a mile",
@@ -181,3 +181,23 @@ test "a limit on its time is kept there, unless the comparison has one too" {
 
 expect outcome("Bo is as fast as a rocket in zero gravity")[0]
   .has("#3 You say Bo goes as fast as a rocket in zero gravity.")
+
+test "a horse can run at a speed of 60 miles an hour" {
+  expect is_disputed(["My horse runs at a speed of 60 miles an hour", "My horse runs 5 mph"])
+}
+
+test "\"at\" may come before any way to give a speed" {
+  speed = each(
+    "60 miles an hour",
+    "3 barns a minute",
+    "the height of a barn in a minute",
+    "the speed of light",
+    "twice my horse's speed",
+  )
+
+  expect is_understood("Bo runs {speed}")
+  expect outcome("Bo runs {each("at", "at a speed of")} {speed}") == outcome("Bo runs {speed}")
+}
+
+expect outcome("Bo runs at least 60 miles an hour")[0]
+  .has("#3 You say Bo goes at least 60 miles an hour.")

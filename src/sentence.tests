@@ -1,6 +1,7 @@
 import ./boast { Predicate }
 import ./bound { Relation }
 import ./fraction { Fraction }
+import ./helpers { check_refused, filled, frames, is_disputed, is_understood, missed, outcome }
 import ./measure { Amount, Measure, NamedUnit, Unit }
 import ./phrase { read_thing }
 import ./thing { Thing }
@@ -259,3 +260,80 @@ test "where the words can't settle the meaning, the rules do" {
     expect echoed(said) == understood
   }
 }
+
+test "a race horse doesn't race" {
+  expect outcome("Bill's race horse runs 60 miles an hour")[0]
+    .has("#3 You say Bill's race horse goes 60 miles an hour.")
+}
+
+test "a name may hold a word that could be a verb" {
+  name = each("race horse", "horse fly", "morning walk", "water tower", "last stand", "hops wagon")
+  for place in [
+    "Bill's * runs 60 miles an hour",
+    "The * can go a mile a minute",
+    "My old * goes at 3 feet per second",
+    "My old * climbs 3 barns a minute",
+    "My old * weighs 3 tons",
+    "My cat crosses the * in a minute",
+    "My cat crosses Bill's old * road in a minute",
+  ] {
+    expect outcome(place.replace("*", name))[0]
+      .has(outcome(place.replace("*", "zorp"))[0][2].replace("zorp", name))
+  }
+}
+
+expect outcome("Bill's race horse climbs Pikes Peak in a minute")[0]
+  .has("#3 You say Bill's race horse covers the height of Pikes Peak in 1 minute.")
+
+test "an oil can isn't oil" {
+  expect not is_disputed(["My oil can weighs 2 pounds", "My oil weighs 1 pound"])
+}
+
+test "a modal is part of the name, unless the verb's plain form follows it" {
+  modal = each("can", "could", "must", "will")
+  for (plain, others, figure) in [
+    ("be", "is was", "3 feet"),
+    ("stand", "stands stood towers", "3 feet"),
+    ("weigh", "weighs weighed", "3 tons"),
+    ("cross", "goes went ran flies flew crosses", "3 mph"),
+    ("last", "lasts lasted takes took", "3 days"),
+  ] {
+    expect outcome("Uncle {modal} {plain} {figure}")
+      == outcome("Uncle {others.cut(' ').0} {figure}")
+    for verb in others.words() {
+      expect outcome("Uncle {modal} {verb} {figure}")[0]
+        .any(line => line.starts_with("#3 You say Uncle {modal} "))
+      expect is_understood("{modal} {verb} {figure}")
+    }
+  }
+}
+
+expect is_understood(each("Will Rogers weighs a ton", "Will Rogers can run 30 mph"))
+
+test "a question isn't recorded as a boast" { check_refused("Can my horse run 30 mph?", missed) }
+
+test "no question that wants a yes or a no is recorded" {
+  opening = each("Can", "Could", "Must", "Will", "Would", "Should", "Might", "Well, can")
+  for name in ["my horse", "a barn", "Bo", "he", "you"] {
+    for rest in ["run 30 mph", "weigh 3 tons", "be as tall as an oak", "really take a day"] {
+      check_refused("{opening} {name} {rest}?", missed)
+    }
+  }
+
+  check_refused("{each("Was", "Were")} the water tower 30 feet tall?", missed)
+}
+
+test "a denial anywhere in a boast keeps it from being recorded" {
+  boasts =
+    frames.lines().filter(frame => not frame.starts_with("How") and not frame.starts_with("What"))
+  parts = filled(each(boasts)).words().map(word => copy word)
+  for at in 0..=parts.size {
+    for denial in ["cannot", "doesn't", "Can’t", "ain't,", "WOULDN'T"] {
+      var denied = copy parts
+      denied.insert(at, denial)
+      check_refused(denied.join(" "), missed)
+    }
+  }
+}
+
+expect is_understood(each("My aunt weighs a ton", "A cannon weighs a ton", "I weigh 3 ants"))
