@@ -2,7 +2,10 @@
 // only the printed lines, which it reads without the program's parser or units.
 import ./fraction { Fraction }
 import ./game { Game }
-import ./listener { Fact, Kind, Numbered, Term, boast_in, conclusion_in, fact_in }
+import ./listener {
+  Fact, Kind, Numbered, Term, boasts_in, conclusion_in, conclusions_in, figures_in, toppers_in,
+}
+import ./night { Night, Yodel }
 import ./player { Brag, Comparison, Count, Figure, Name, Question, Wanted }
 
 // Goes over the boasts until nothing more follows, and returns what they say of left and right.
@@ -51,18 +54,11 @@ fn end_of(chain: [Numbered], start: Term) -> Term? {
   end
 }
 
-fn check_yodel(standing: [Numbered], lines: [Text]) {
-  var chain = lines.filter_map(line => boast_in(line))
-  newest = (chain.pop() else panic("a yodel ends with the new boast")).fact
-  expect chain.all(step => standing.has(step))
+fn check_yodel(standing: [Numbered], yodel: Yodel) {
+  (chain, newest) = (yodel.chain, yodel.newest.fact)
   expect implied(chain, newest) is some(ratio) and ratio != newest.ratio
-  expect lines.filter_map(line => conclusion_in(line)) is [said]
-    and worked_out(chain, newest.left, newest.right) == said
+  expect worked_out(chain, newest.left, newest.right) == yodel.conclusion
   expect end_of(chain, newest.left) == newest.right and distance(standing, newest) == chain.size
-
-  offered =
-    lines[lines.size - 1].words().filter_map(word => word.trim_chars(ascii_set(",.")).to_int())
-  expect offered == lines.filter_map(line => boast_in(line)?.number)
 
   // No part of the chain is idle, so any of them could be the stretched one.
   for idle in chain {
@@ -71,19 +67,17 @@ fn check_yodel(standing: [Numbered], lines: [Text]) {
 }
 
 fn check_acceptance(edit standing: List<Numbered>, lines: [Text]) {
-  boasts = lines.filter_map(line => boast_in(line))
+  boasts = boasts_in(lines)
   was_open = boasts.first() is some(first) and implied(standing, first.fact) is none
   for boast in boasts {
     expect (implied(standing, boast.fact) else boast.fact.ratio) == boast.fact.ratio
     standing.push(boast)
   }
 
-  for said in lines.filter_map(line => conclusion_in(line)) {
-    expect implied(standing, said) == said.ratio
-  }
+  for said in conclusions_in(lines) { expect implied(standing, said) == said.ratio }
 
   newest = boasts.first() else return
-  toppers = deductions_in(lines)
+  toppers = toppers_in(lines)
   expect not toppers.is_empty()
 
   // If the boast was news, then nobody stated what tops it, and that wouldn't follow without it.
@@ -96,9 +90,8 @@ fn check_acceptance(edit standing: List<Numbered>, lines: [Text]) {
 
 // The player's boast is the last in a yodel, and the first otherwise. Only one that's true of
 // anything may go without an echo.
-fn check_echo(meant: Fact, lines: [Text]) {
-  boasts = lines.filter_map(line => boast_in(line))
-  echo = if is_yodel(lines) { boasts.last() } else { boasts.first() }
+fn check_echo(night: Night, meant: Fact, lines: [Text]) {
+  echo = night.yodel_in(lines)?.newest else boasts_in(lines).first()
   if meant.right == meant.left and meant.ratio == Fraction(1) {
     expect lines == ["Everything matches itself. That's no boast."]
   } else {
@@ -106,46 +99,23 @@ fn check_echo(meant: Fact, lines: [Text]) {
   }
 }
 
-fn is_yodel(lines: [Text]) -> Bool { lines.any(line => line.starts_with("Which part")) }
+// `deduced` has the conclusions that "why" would explain, and `topic` is who "he" is.
+type ExactModel { night: Night, deduced: List<Fact> = [], topic: Name? = none }
 
-// A game, and what the model has gathered from its lines. `heard` has every boast, even one that
-// was refused, and `deduced` has the conclusions that "why" would explain.
-type Night {
-  game: Game,
-  heard: List<Numbered> = [],
-  standing: List<Numbered> = [],
-  deduced: List<Fact> = [],
-  topic: Name? = none,
-}
+fn ExactModel.new(seed: Int) -> ExactModel { ExactModel { night: Night(seed) } }
 
-fn Night.new(seed: Int) -> Night { Night { game: Game(seed) } }
-
-// Numbers are given out in turn, and each is always told with the same words.
-fn Night.say(edit self, line: Str) -> List<Text> {
-  lines = @game.respond(line)
-  for boast in lines.filter_map(reply => boast_in(reply)) {
-    if boast.number == @heard.size + 1 { @heard.push(boast) }
-    expect @heard.get(boast.number - 1) == boast
-  }
-
-  lines
-}
-
-fn Night.mentioned(self) -> List<Term> {
-  terms = @heard.map(boast => boast.fact.left) + @heard.filter_map(boast => boast.fact.right)
+fn ExactModel.mentioned(self) -> List<Term> {
+  terms =
+    @night.heard.map(boast => boast.fact.left) + @night.heard.filter_map(boast => boast.fact.right)
   Set.of(terms).keys()
-}
-
-fn deductions_in(lines: [Text]) -> List<Fact> {
-  lines.filter(line => line.starts_with("So ")).filter_map(line => conclusion_in(line))
 }
 
 // How the player meets a yodel. `part` picks the boast to blame.
 data Blame { part: u8 = 0, says_forget: Bool = false, stalls: Bool = false }
 
 // With no name, the boast is about "he".
-fn Night.boast(edit self, name: Name?, brag: Brag, blame: Blame = Blame {}) {
-  var lines = @say("{name?.subject else "He"} {brag.said()}")
+fn ExactModel.boast(edit self, name: Name?, brag: Brag, blame: Blame = Blame {}) {
+  var lines = @night.say("{name?.subject else "He"} {brag.said()}")
   subject = name else @topic else {
     expect lines == ["Who's that? Give me a name first."]
     return
@@ -153,97 +123,73 @@ fn Night.boast(edit self, name: Name?, brag: Brag, blame: Blame = Blame {}) {
 
   @topic = subject
   meant = brag.meant(subject)
-  check_echo(meant, lines)
-  while is_yodel(lines) {
-    check_yodel(@standing, lines)
-    @deduced = deductions_in(lines)
-    suspects = lines.filter_map(line => boast_in(line))
+  check_echo(@night, meant, lines)
+  while @night.yodel_in(lines) is some(yodel) {
+    check_yodel(@night.standing, yodel)
+    @deduced = toppers_in(lines)
     if blame.stalls {
-      @stall(suspects, lines[lines.size - 1])
+      @stall(yodel)
       @ask(Question { subject, kind: meant.left.kind, wanted: :anything })
     }
 
-    stretched = suspects[Int(blame.part) % suspects.size]
-    lines = @strike(if blame.says_forget { "forget" } else { "number" }, stretched.number)
-    if suspects.last() == stretched {
+    stretched = yodel.pick(blame.part)
+    lines = @night.strike(if blame.says_forget { "forget" } else { "number" }, stretched.number)
+    if stretched == yodel.newest {
       expect lines is [_, told_straight]
-        and conclusion_in(told_straight) == worked_out(@standing, meant.left, meant.right)
+        and conclusion_in(told_straight) == worked_out(@night.standing, meant.left, meant.right)
     } else {
-      check_echo(meant, lines)
+      check_echo(@night, meant, lines)
     }
   }
 
-  check_acceptance(edit @standing, lines)
-  if lines.any(line => line.starts_with("So ")) { @deduced = deductions_in(lines) }
+  check_acceptance(edit @night.standing, lines)
+  if not toppers_in(lines).is_empty() { @deduced = toppers_in(lines) }
 }
 
 // Says all sorts of things that mustn't settle a dispute, or change the tale.
-fn Night.stall(edit self, suspects: [Numbered], question: Str) {
+fn ExactModel.stall(edit self, yodel: Yodel) {
   var stalls: List<Text> = ["My dog weighs 3 tons", "My horse isn't 3 feet tall", "huh", "9999"]
-  for bystander in @heard.filter(boast => not suspects.has(boast)) {
+  for bystander in @night.heard.filter(boast => not yodel.suspects().has(boast)) {
     stalls += ["{bystander.number}", "forget {bystander.number}"]
   }
 
-  for line in stalls { expect @say(line).last() == question }
+  for line in stalls { expect @night.say(line).last() == yodel.question }
   @check_memory()
 }
 
-// "Tale" gives the boasts that stand, and "why" proves each of the latest deductions from them.
-fn Night.check_memory(edit self) {
-  expect @say("tale").filter_map(line => boast_in(line)) == @standing
-
-  reasons = @say("why")
-  expect deductions_in(reasons) == @deduced
-  var chain = List<Numbered>()
-  for line in reasons {
-    if boast_in(line) is some(step) { chain.push(step) }
-    said = conclusion_in(line) else continue
-    expect chain.all(step => @standing.has(step)) and implied(chain, said) == said.ratio
-    chain.clear()
-  }
+fn ExactModel.check_memory(edit self) {
+  expect @night.check_memory((chain, said) => implied(chain, said) == said.ratio) == @deduced
 }
 
-fn Night.strike(edit self, command: Str, number: Int) -> List<Text> {
-  lines = @say("{command} {number}")
-  expect lines[0].starts_with("Out goes #{number}.")
-  @standing.retain(boast => boast.number != number)
-  lines
-}
-
-fn Night.forget(edit self, which: u8) {
-  if @standing.is_empty() {
-    expect @say("forget 1")[0].starts_with("No boast #1 stands.")
-  } else {
-    expect @strike("forget", @standing[Int(which) % @standing.size].number).size == 1
-    @deduced = []
-  }
+fn ExactModel.forget(edit self, which: u8) {
+  if not @night.standing.is_empty() { @deduced = [] }
+  @night.forget(which)
 }
 
 // Returns every answer that would be right. A figure is better than a comparison.
-fn Night.answers_to(self, question: Question) -> List<Fact> {
+fn ExactModel.answers_to(self, question: Question) -> List<Fact> {
   left = question.subject.term(question.kind)
   if not @mentioned().has(left) { return [] }
   rights: List<Term?> = match question.wanted {
     :thing(other) => [other.term(question.kind)]
-    :anything if worked_out(@standing, left, none) is none => @mentioned()
+    :anything if worked_out(@night.standing, left, none) is none => @mentioned()
       .filter(term => term.kind == left.kind and term != left)
       .map(term => some(copy term))
     :anything | :unit(_) => [none]
   }
 
-  rights.filter_map(right => worked_out(@standing, left, right))
+  rights.filter_map(right => worked_out(@night.standing, left, right))
 }
 
-fn Night.ask(edit self, question: Question) {
-  [line] = @say(question.said()) else panic("an answer is one line")
+fn ExactModel.ask(edit self, question: Question) {
+  [line] = @night.say(question.said()) else panic("an answer is one line")
   right_answers = @answers_to(question)
   if right_answers.is_empty() {
     expect line.starts_with("I can't work that out yet.")
     return
   }
 
-  expect line.starts_with("By my figures, ")
-  answer = fact_in(line.trim_prefix("By my figures, "))
+  [answer] = figures_in([line]) else panic("it gives no figure: {line}")
   expect right_answers.has(answer)
   @deduced = [answer]
   if question.wanted is :unit(which) {
@@ -254,7 +200,7 @@ fn Night.ask(edit self, question: Question) {
 
 type Move = boast(Name, Brag, Blame) | boast_of_him(Brag, Blame) | forget(u8) | ask(Question)
 
-fn Night.play(edit self, moves: [Move]) {
+fn ExactModel.play(edit self, moves: [Move]) {
   for move in moves {
     match move {
       :boast(subject, brag, blame) => @boast(subject, brag, blame)
@@ -274,14 +220,14 @@ test "everything that the jackalope says follows from the boasts that stand" (
   other: Name,
 ) {
   set_time_limit(120s)
-  var night = Night(seed)
-  night.play(moves)
+  var model = ExactModel(seed)
+  model.play(moves)
 
   // Few of the generated questions have an answer, so every size is asked for at the end.
   for subject in Name.all {
     for kind in Kind.all {
       for wanted in [Wanted.anything, :unit(unit), :thing(other)] {
-        night.ask(Question { subject, kind, wanted })
+        model.ask(Question { subject, kind, wanted })
       }
     }
   }
@@ -294,17 +240,17 @@ test "so it does in a quarrel over one measure" (
   boasts: List<(Name, Count, Name, Blame)>,
 ) {
   set_time_limit(120s)
-  var night = Night(seed)
-  night.play(boasts.map(((a, count, b, blame)) => Move.boast(a, :compare(how, count, b), blame)))
+  var model = ExactModel(seed)
+  model.play(boasts.map(((a, count, b, blame)) => Move.boast(a, :compare(how, count, b), blame)))
 }
 
 test "a figure can be asked for in each unit" {
   kind = each(Kind.all)
-  var night = Night(1)
-  night.boast(:horse, :measure(kind, Figure { count: :mixed, unit: 1 }))
+  var model = ExactModel(1)
+  model.boast(:horse, :measure(kind, Figure { count: :mixed, unit: 1 }))
   for unit in 0..player.scales_for(kind).size {
-    night.ask(Question { subject: :horse, kind, wanted: :unit(u8(unit)) })
-    night.check_memory()
+    model.ask(Question { subject: :horse, kind, wanted: :unit(u8(unit)) })
+    model.check_memory()
   }
 }
 

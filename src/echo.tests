@@ -1,11 +1,11 @@
 // The "You say" line has to mean what the player did.
 import ./game { Game }
-import ./listener { Fact, Kind, boast_in, fact_in }
+import ./listener { Fact, Kind, boasts_in, fact_in }
 import ./player { Brag, Comparison, Count, Figure, Name, scales_for }
 
 fn echo_of(line: Str) -> Fact? {
   var game = Game(1)
-  game.respond(line).filter_map(reply => boast_in(reply)).first()?.fact
+  boasts_in(game.respond(line)).first()?.fact
 }
 
 fn check_echo(subject: Name, brag: Brag) {

@@ -1,8 +1,10 @@
 // Plays whole games with limits in them, and checks what the jackalope prints against a slow model.
 // As in conversation.tests, the model sees only the printed lines.
 import ./fraction { Fraction }
-import ./game { Game }
-import ./listener { Fact, Kind, Numbered, Sense, Term, boast_in, conclusion_in, fact_in }
+import ./listener {
+  Fact, Kind, Numbered, Sense, Term, boasts_in, conclusion_in, figures_in, toppers_in,
+}
+import ./night { Night, Yodel }
 import ./player { Brag, Comparison, Count, Figure, Name, Question, Wanted }
 
 // Says that `high` is at least ratio × low, or more than that if it's strict. None is the number 1.
@@ -75,22 +77,16 @@ fn is_tightest(boasts: [Numbered], fact: Fact) -> Bool {
   floors_of(fact).all(floor => highest(boasts, floor.high, floor.low) == floor)
 }
 
-fn boasts_in(lines: [Text]) -> List<Numbered> { lines.filter_map(line => boast_in(line)) }
-
-fn figures_in(lines: [Text]) -> List<Fact> {
-  lines.filter_map(line => line.strip_prefix("By my figures, ").map(said => fact_in(said)))
-}
-
 // `spoken` has each term that the player has boasted of.
-type Night { game: Game, standing: List<Numbered> = [], spoken: List<Term> = [] }
+type LimitModel { night: Night, spoken: List<Term> = [] }
 
 // Asks the boast first, and then makes it. `blame` picks the stretched part of any yodel.
-fn Night.boast(edit self, subject: Name, sense: Sense, brag: Brag, blame: u8) {
+fn LimitModel.boast(edit self, subject: Name, sense: Sense, brag: Brag, blame: u8) {
   meant = brag.meant(subject, sense)
-  answer = @game.respond(brag.asked(subject, sense))
-  verdict = if rule_out(@standing, meant) {
+  answer = @night.say(brag.asked(subject, sense))
+  verdict = if rule_out(@night.standing, meant) {
     "No."
-  } else if imply(@standing, meant) {
+  } else if imply(@night.standing, meant) {
     "Yes."
   } else {
     "Could be."
@@ -99,7 +95,7 @@ fn Night.boast(edit self, subject: Name, sense: Sense, brag: Brag, blame: u8) {
   expect answer[0] == verdict
   @check_figures(answer[1..], meant.left, meant.right)
 
-  var lines = @game.respond("{subject.subject} {brag.said(sense)}")
+  var lines = @night.say("{subject.subject} {brag.said(sense)}")
   expect lines[0].contains("WHOA") == (verdict == "No.")
   if imply([], meant) {
     expect lines == ["Everything matches itself. That's no boast."]
@@ -107,45 +103,40 @@ fn Night.boast(edit self, subject: Name, sense: Sense, brag: Brag, blame: u8) {
   }
 
   @spoken += [meant.left, meant.right else meant.left]
-  while lines.any(line => line.contains("WHOA")) {
-    @check_yodel(meant, lines)
-    suspects = boasts_in(lines)
-    stretched = suspects[Int(blame) % suspects.size]
-    lines = @game.respond("{stretched.number}")
-    @standing.retain(boast => boast != stretched)
+  while @night.yodel_in(lines) is some(yodel) {
+    @check_yodel(meant, yodel)
+    stretched = yodel.pick(blame)
+    lines = @night.strike("", stretched.number)
     if conclusion_in(lines[1]) is some(truth) {
       expect rule_out([Numbered { ..stretched, fact: truth }], stretched.fact)
-      expect imply(@standing + boasts_in(lines), truth)
+      expect imply(@night.standing + boasts_in(lines), truth)
     }
 
-    if suspects.last() == stretched { return }
+    if stretched == yodel.newest { return }
   }
 
   @check_acceptance(meant, lines)
 }
 
-fn Night.check_figures(self, lines: [Text], left: Term, right: Term?) {
+fn LimitModel.check_figures(self, lines: [Text], left: Term, right: Term?) {
   figures = figures_in(lines)
   expect figures.all(fact => fact.left == left)
-  expect figures.flat_map(fact => floors_of(fact)) == tightest(@standing, left, right)
+  expect figures.flat_map(fact => floors_of(fact)) == tightest(@night.standing, left, right)
 }
 
-fn Night.check_yodel(self, meant: Fact, lines: [Text]) {
-  var chain = boasts_in(lines)
-  expect chain.pop()?.fact == meant and chain.all(step => @standing.has(step))
-  expect rule_out(chain, meant)
-  expect chain.is_empty() or not rule_out(@standing, meant, chain.size - 1)
-
-  [said] = lines.filter_map(line => conclusion_in(line)) else panic("a yodel has one conclusion")
+fn LimitModel.check_yodel(self, meant: Fact, yodel: Yodel) {
+  Yodel { chain, conclusion: said, newest, .. } = yodel
+  expect newest.fact == meant and rule_out(chain, meant)
+  expect chain.is_empty() or not rule_out(@night.standing, meant, chain.size - 1)
   expect said.left == meant.left and floors_of(said) == tightest(chain, meant.left, meant.right)
 }
 
-fn Night.check_acceptance(edit self, meant: Fact, lines: [Text]) {
-  (before, boasts) = (copy @standing, boasts_in(lines))
+fn LimitModel.check_acceptance(edit self, meant: Fact, lines: [Text]) {
+  (before, boasts) = (copy @night.standing, boasts_in(lines))
   expect boasts[0].fact == meant
   for boast in boasts {
-    expect not rule_out(@standing, boast.fact)
-    @standing.push(boast)
+    expect not rule_out(@night.standing, boast.fact)
+    @night.standing.push(boast)
   }
 
   praise = lines.first_where(line => line.ends_with("An honest liar!")) else ""
@@ -153,13 +144,13 @@ fn Night.check_acceptance(edit self, meant: Fact, lines: [Text]) {
   expect named.is_empty() != imply(before, meant)
   expect named.is_empty() or imply(before.filter(boast => named.has(boast.number)), meant)
 
-  toppers = lines.filter(line => line.starts_with("So ")).filter_map(line => conclusion_in(line))
-  expect not toppers.is_empty() and toppers.all(fact => is_tightest(@standing, fact))
+  toppers = toppers_in(lines)
+  expect not toppers.is_empty() and toppers.all(fact => is_tightest(@night.standing, fact))
   if meant.sense is not :exactly { @check_first_topper(before, boasts, toppers[0]) }
 }
 
 // A limit is topped in units if it can be, then with a third thing, and only then with a boast.
-fn Night.check_first_topper(self, before: [Numbered], boasts: [Numbered], topper: Fact) {
+fn LimitModel.check_first_topper(self, before: [Numbered], boasts: [Numbered], topper: Fact) {
   limit = boasts[0].fact
   ends = [limit.left, limit.right else limit.left]
   if limit.right is not none
@@ -185,13 +176,7 @@ fn is_news(before: [Numbered], boast: Numbered, left: Term, right: Term?) -> Boo
   tightest(before, left, right) != tightest(before + [boast], left, right)
 }
 
-fn Night.forget(edit self, which: u8) {
-  if @standing.is_empty() { return }
-  number = @standing.remove(Int(which) % @standing.size).number
-  expect @game.respond("forget {number}")[0].starts_with("Out goes #{number}.")
-}
-
-fn Night.ask_everything(edit self, kind: Kind) {
+fn LimitModel.ask_everything(edit self, kind: Kind) {
   for subject in Name.all {
     left = subject.term(kind)
     @check_figures(@answer(subject, kind, :unit(1)), left, none)
@@ -203,45 +188,35 @@ fn Night.ask_everything(edit self, kind: Kind) {
     lines = @answer(subject, kind, :anything)
     right = figures_in(lines).first()?.right
     @check_figures(lines, left, right)
-    expect right is none or tightest(@standing, left, none).is_empty()
+    expect right is none or tightest(@night.standing, left, none).is_empty()
     if figures_in(lines).is_empty() {
       expect @spoken.all(
-        term => term == left or term.kind != kind or tightest(@standing, left, term).is_empty()
+        term => term == left
+          or term.kind != kind
+          or tightest(@night.standing, left, term).is_empty()
       )
     }
   }
 }
 
-fn Night.answer(edit self, subject: Name, kind: Kind, wanted: Wanted) -> List<Text> {
-  @game.respond(Question { subject, kind, wanted }.said())
-}
-
-// "Tale" gives the boasts that stand, and "why" proves each of the latest deductions from them.
-fn Night.check_memory(edit self) {
-  expect boasts_in(@game.respond("tale")) == @standing
-  var chain = List<Numbered>()
-  for line in @game.respond("why") {
-    if boast_in(line) is some(step) { chain.push(step) }
-    said = conclusion_in(line) else continue
-    expect chain.all(step => @standing.has(step)) and imply(chain, said)
-    chain.clear()
-  }
+fn LimitModel.answer(edit self, subject: Name, kind: Kind, wanted: Wanted) -> List<Text> {
+  @night.say(Question { subject, kind, wanted }.said())
 }
 
 type Move = boast(Name, Sense, Brag, u8) | forget(u8)
 
 fn play(seed: Int, moves: [Move]) {
-  var night = Night { game: Game(seed) }
+  var model = LimitModel { night: Night(seed) }
   for move in moves {
     match move {
-      :boast(subject, sense, brag, blame) => night.boast(subject, sense, brag, blame)
-      :forget(which) => night.forget(which)
+      :boast(subject, sense, brag, blame) => model.boast(subject, sense, brag, blame)
+      :forget(which) => model.night.forget(which)
     }
 
-    night.check_memory()
+    _ = model.night.check_memory((chain, said) => imply(chain, said))
   }
 
-  for kind in Kind.all { night.ask_everything(kind) }
+  for kind in Kind.all { model.ask_everything(kind) }
 }
 
 test "every limit, yodel and verdict is the slow model's" (seed: Int, moves: List<Move>) {

@@ -71,6 +71,19 @@ pub fn conclusion_in(line: Str) -> Fact? {
   fact_in(line.strip_prefix("So ") else try line.strip_prefix("Told straight, "))
 }
 
+pub fn boasts_in(lines: [Text]) -> List<Numbered> { lines.filter_map(line => boast_in(line)) }
+
+pub fn conclusions_in(lines: [Text]) -> List<Fact> { lines.filter_map(line => conclusion_in(line)) }
+
+// These are the conclusions that aren't corrections.
+pub fn toppers_in(lines: [Text]) -> List<Fact> {
+  conclusions_in(lines.filter(line => line.starts_with("So ")))
+}
+
+pub fn figures_in(lines: [Text]) -> List<Fact> {
+  lines.filter_map(line => line.strip_prefix("By my figures, ").map(said => fact_in(said)))
+}
+
 pub fn fact_in(sentence: Str) -> Fact {
   read_fact(sentence.trim_chars(ascii_set(".!")).replace(" must ", " "))
     else panic("the jackalope's sentence makes no sense: {sentence}")
