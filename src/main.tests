@@ -82,3 +82,23 @@ test "prints a whole night, and answers nothing after goodbye" with scenarios {
         + "\n\n"
   })
 }
+
+const readme: [u8] = embed "../README.md"
+
+test "the game in README.md runs as it's shown" with scenarios {
+  page = (readme.utf8() else panic("it's text")).lines()
+  first = page.find_where(line => line.contains("Dusk on the range")) else panic("it has a start")
+  last = page.find_where(line => line.ends_with("jackalope is gone.")) else panic("it has an end")
+  var typed = "", printed = ""
+  for line in page[first..=last].map(line => line.trim_prefix("    ")) {
+    if line.is_empty() or line.starts_with(" ") {
+      printed += "{line}\n"
+    } else {
+      typed += "{line}\n"
+    }
+  }
+
+  with_program(() => {
+    expect run_command("--seed 1", input: typed).stdout == "{printed}\n"
+  })
+}
