@@ -30,7 +30,9 @@ pub fn read(
   {
     if verb is :be and read_named_measure(subject, topic)?.named is some(measure) {
       read_sides(subject, Verb.for_measure(measure), rest, topic)
-    } else if is_plural {
+    } else if is_plural and not thing.has_owner(subject.map(word => word.said)) {
+      // "Barns" in "Barns are tall" only has its capital because it comes first. An owner keeps its
+      // capital, since it's likelier to be a name.
       read_sides(without_first_capital(subject), verb, rest, topic)
     } else {
       read_sides(subject, verb, rest, topic)
@@ -40,11 +42,8 @@ pub fn read(
   }
 }
 
-// "Barns" in "Barns are tall" only has its capital because it comes first. An owner keeps its
-// capital, since it's likelier to be a name.
 fn without_first_capital(plural: [Word]) -> List<Word> {
   var subject = copy plural
-  if thing.has_owner(plural.map(word => word.said)) { return subject }
   if edit subject.first() is some(first) { first.said = first.lower }
   subject
 }
